@@ -1,0 +1,49 @@
+# Notes
+
+## Open questions
+The brief is silent on these. Each says what the app does today.
+
+- **Is a lead that has outgrown the days left final?** Not until the month closes, since an excuse can still change a day that has counted. The app announces such a lead, and says how many passes the partner who is behind holds.
+- **What if someone never reports a day that they'd lose?** It never counts, as the brief says. There's no penalty, but both partners see who hasn't reported.
+- **May a purchase be taken back?** That could be a way to excuse it for free. So it's allowed only for a slip: before the day counts, and before the partner has been asked about it.
+- **Do passes expire?** No, they carry over from month to month.
+
+## Rules that must always hold
+
+Who may see and do what:
+- A visitor can only join, sign in or reset a password.
+- Someone with no match can invite a partner, or accept an invitation whose link they hold.
+- A partner sees all of their own match. Nobody else sees or changes any of it, and nobody is in charge.
+- Nobody is in two matches, plays against themselves, or is put in a match that they didn't choose.
+
+Days:
+- Only I can report my day, or list and correct my purchases.
+- I'm clear on a day if I've reported it and every purchase that I listed is excused.
+- A day counts only after both of us have reported it, and then it stays counted.
+- A day is won by whoever alone stayed clear.
+- Nobody reports a day that hasn't come, or one from before the match began.
+- A month that has closed never changes.
+- The app says that a lead has outgrown the days left just when it's larger than the number of days in the month that haven't counted yet.
+
+Excuses and passes:
+- I can excuse my own purchase only by spending one of my own passes.
+- I can't make a purchase disappear once its day counts, or once I've asked about it.
+- Only my partner can grant or decline my request, and only while I'm asking.
+- Granting a request earns exactly one pass, for whoever granted it. Nothing else earns one, so spending a pass earns my partner nothing.
+- A pass is used once, even from two screens.
+- A purchase is excused once, and stays excused.
+
+## Other rules that a user would notice
+- An invitation's link works once, for seven days. Canceling it or making a new one ends it.
+- A match starts on the day that the invitation is accepted, so its first month may be short.
+- Days follow the match's time zone, wherever each partner is.
+- A month stays open through the 3rd of the next, for late reports and excuses. Then it closes, and its unanswered requests lapse.
+- Today can be reported before it's over. A purchase can be added to any open day, even one that was reported as clear.
+- A partner can list up to 20 purchases a day. A price is optional, and never affects the score.
+- Taking back a day's only purchase leaves that day unreported, and not clear.
+- A purchase's name and price can be corrected, except while a request for it is waiting or once it's excused.
+- A request can be withdrawn, and one that was withdrawn or declined can be made again.
+- Spending a pass on a purchase ends any request that was waiting for it.
+- A pass can be spent on any purchase of an open day, even one that was listed before the pass was earned.
+- Either partner can change the stake, the currency or the time zone. A new currency relabels prices without converting them. A new time zone is refused if it's a different date there at that moment.
+- Either partner can end the match, which deletes its days, purchases and passes for both.
