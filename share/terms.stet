@@ -1,0 +1,26 @@
+// What a couple agree on before they play. A form shows the message that follows each `where`.
+
+pub type Stake = Text where it.char_count() <= 80, "Keep the stake to 80 characters."
+
+pub table Currency | code: Str | label: Str {
+  usd              | "USD"     | "US dollar"
+  eur              | "EUR"     | "Euro"
+  gbp              | "GBP"     | "British pound"
+  aud              | "AUD"     | "Australian dollar"
+  brl              | "BRL"     | "Brazilian real"
+  cad              | "CAD"     | "Canadian dollar"
+  chf              | "CHF"     | "Swiss franc"
+  dkk              | "DKK"     | "Danish krone"
+  inr              | "INR"     | "Indian rupee"
+  jpy              | "JPY"     | "Japanese yen"
+  mxn              | "MXN"     | "Mexican peso"
+  nok              | "NOK"     | "Norwegian krone"
+  nzd              | "NZD"     | "New Zealand dollar"
+  pln              | "PLN"     | "Polish złoty"
+  sek              | "SEK"     | "Swedish krona"
+  zar              | "ZAR"     | "South African rand"
+}
+
+// The stake is what a month's winner gets, and may be empty. The zone, such as "Europe/Berlin",
+// says when a day ends for both partners.
+pub data Terms { stake: Stake, currency: Currency, zone: Text }
