@@ -5,7 +5,6 @@ import server/private_rows { Private }
 import server/saved_state
 import server/store
 import ../share/terms { Terms }
-import ./roles { Role }
 
 // A form shows the message that follows each `where`.
 pub type UserName = Text
@@ -28,19 +27,12 @@ pub const database = saved_state.Database<State>.new()
 
 // Users sign in with an email address that they've shown is theirs. Their session is in a cookie.
 pub const store_options: saved_state.Options = saved_state.Options {
-  members: members.Options {
-    token_transport: :cookie,
-    names: :confirmed_emails,
-    // So that an admin who leaves can be removed by another. Any admin can then demote or disable
-    // the rest, so say that in your README.
-    top_role: Role.admin.rank(),
-  },
+  members: members.Options { token_transport: :cookie, names: :confirmed_emails },
 }
 
 pub State is saved_state.Stored {
   keeps_members = true
   keeps_jobs = true
-  staff_role = Role.staff.rank()  // The lowest rank for an export that takes `Staff`.
 
   // This runs after every change, whichever mutation, job or sign-up made it. If a rule is broken,
   // nothing is saved. To add a rule, copy one of these, and test it in state.tests.
@@ -49,10 +41,7 @@ pub State is saved_state.Stored {
     State { names, invitations } = after
 
     only_own_name = names.all_changes(before.names, (member_id, _, _) => member_id == tx.user_id)
-    tx.guard_rule(
-      "only staff can set someone else's name",
-      only_own_name or tx.role >= Role.staff.rank(),
-    )
+    tx.guard_rule("nobody sets someone else's name", only_own_name)
 
     only_own_invitation =
       invitations.all_changes(before.invitations, (host_id, _, _) => { host_id == tx.user_id })
