@@ -2,7 +2,7 @@ import server/access_test { Customer }
 import server/scenarios { anonymous }
 import server/two_worlds
 import ./account { joined }
-import ./invitations { usual_terms }
+import ./invitations { invite, usual_terms }
 import ./main { play }
 
 // This fails if a user can see or change what's another's. It finds each export by itself.
@@ -11,28 +11,36 @@ test "each route keeps users apart" with scenarios {
   access_test.run(play, set_up_users, [
     :shared("/_calls/account/join"),
     :shared("/_calls/reset/*"),
+    // A link works for whoever holds it.
+    :shared_input("/_calls/invitations/offer", "code"),
+    :shared_input("/_calls/invitations/accept", "code"),
   ])
 }
 
 // This plays a scene twice, changing only a secret, and fails if any route then sends an outsider
 // something different.
-test "an outsider can't tell that someone has made an invitation" with scenarios {
+test "an outsider with an old link can't tell whether it started a match" with scenarios {
   set_time_limit(5m)
   two_worlds.run(play, worlds => {
-    (ann, mal) = (joined("ann"), joined("mal"))
-    _ = worlds.secretly(
+    (ann, bo, mal) = (joined("ann"), joined("bo"), joined("mal"))
+    code = invite(ann)
+    _ = worlds.secretly_either(
       owner: ann,
       outsiders: [copy mal, anonymous()],
-      () => ann.post_call(Server.invitations.create(usual_terms)),
+      () => bo.post_call(Server.invitations.accept(code)),
+      () => ann.post_call(Server.invitations.cancel()),
     )
     mal.send(Server.invitations.create(usual_terms))
   })
 }
 
-// This is called for each of two users, on one server.
+// This is called for each of two households, on one server. Each has a couple, and someone who is
+// still waiting for their partner.
 fn set_up_users(name: Str) -> Customer {
-  (user, signed_out) = (joined(name), joined("old-{name}"))
+  (host, guest) = (joined(name), joined("guest-{name}"))
+  (single, signed_out) = (joined("single-{name}"), joined("old-{name}"))
   expect signed_out.post("/_calls/sign_out", "").status() == 204
-  user.send(Server.invitations.create(usual_terms))
-  Customer { people: [user], refused: [(signed_out, "/_calls/account/my_name")] }
+  _ = invite(single)
+  guest.send(Server.invitations.accept(invite(host)))
+  Customer { people: [host, guest, single], refused: [(signed_out, "/_calls/account/my_name")] }
 }

@@ -1,10 +1,17 @@
-import server/scenarios { anonymous, wait }
+import tasks
+import server/scenarios { TestClient, anonymous, wait }
 import ./account { joined }
 import ./main { play }
 
 with scenarios
 
 pub const usual_terms = Terms { stake: "Breakfast in bed", currency: :usd, zone: "UTC" }
+
+// Makes an invitation, and returns its code.
+pub fn invite(host: TestClient, terms: Terms = usual_terms) -> Text {
+  host.send(Server.invitations.create(terms))
+  host.send(Server.invitations.mine())?.code else panic("it has just been made")
+}
 
 test "an invitation takes an account, and a time zone that exists" {
   play(() => {
@@ -27,5 +34,63 @@ test "only its host sees an invitation, and only for a week" {
     expect ann.send(Server.invitations.mine()) is not none
     wait(1h)
     expect ann.send(Server.invitations.mine()) is none
+  })
+}
+
+test "a link shows who sent it, and starts one match" {
+  play(() => {
+    (ann, bo, cy) = (joined("Ann"), joined("Bo"), joined("Cy"))
+    (code, bos_code) = (invite(ann), invite(bo))
+    expect bo.send(Server.invitations.offer(code)) == :open("Ann", usual_terms)
+    bo.send(Server.invitations.accept(code))
+
+    for used in [copy code, bos_code] {
+      expect cy.send(Server.invitations.offer(used)) is :ended
+      expect cy.send(Server.invitations.accept(used)) fails e and e.kind is :not_found
+    }
+  })
+}
+
+test "nobody plays against themselves, or in two matches" {
+  play(() => {
+    (ann, bo, cy) = (joined("Ann"), joined("Bo"), joined("Cy"))
+    (code, cys_code) = (invite(ann), invite(cy))
+    expect ann.send(Server.invitations.offer(code)) is :own_link
+    expect ann.send(Server.invitations.accept(code)) fails e and e.message.contains("your own link")
+    bo.send(Server.invitations.accept(code))
+
+    for partner in [ann, bo] {
+      expect partner.send(Server.invitations.offer(cys_code)) is :already_playing
+      for call in [Server.invitations.accept(cys_code), Server.invitations.create(usual_terms)] {
+        expect partner.send(call) fails e and e.message == "You're already in a match."
+      }
+    }
+  })
+}
+
+test "a link stops working when it's canceled, replaced or a week old" {
+  play(() => {
+    (ann, bo) = (joined("Ann"), joined("Bo"))
+    code = invite(ann)
+    match each("canceled", "replaced", "expired") {
+      "canceled" => ann.send(Server.invitations.cancel())
+      "replaced" => ann.send(Server.invitations.create(usual_terms))
+      else => wait(168h)
+    }
+
+    expect bo.send(Server.invitations.accept(code)) fails e
+      and e.message == "This link no longer works. Ask your partner for a new one."
+  })
+}
+
+test "two people who accept each other's links at once get one match" {
+  play(() => {
+    simulate(only: [], () => {
+      people = [joined("Ann"), joined("Bo")]
+      codes = people.map(person => invite(person))
+      replies =
+        tasks.map_index(2, i => people[i].post_call(Server.invitations.accept(codes[1 - i])))
+      expect replies.map(reply => reply.status()).sorted() == [200, 400]
+    })
   })
 }

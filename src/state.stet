@@ -1,24 +1,62 @@
-// What the server saves, and the rules that it follows. Rows are held in memory, and each change is
-// synced to a log on disk before the reply is sent.
+// What the server saves, and the rules that every change has to follow. rules.stet spells them out.
+import codec
+import sha256
+import time { Date }
 import server/members
 import server/private_rows { Private }
 import server/saved_state
 import server/store
 import ../share/terms { Terms }
+import ./rules
 
 // A form shows the message that follows each `where`.
 pub type UserName = Text
-  where not it.is_blank() and it.char_count() <= 100, "Enter a name of up to 100 characters."
+  where not it.is_blank() and it.char_count() <= 40, "Enter a name of up to 40 characters."
 
 // Whoever has the code can accept, and become the host's partner.
 pub data Invitation { code: Text, terms: Terms, expires: Moment }
 
+pub data InvitationIndexes { code_hash: store.Index<Text> }
+
+pub InvitationIndexes is store.Indexes<Text, Private<Invitation>> {
+  fn add_keys(edit self, _host_id: Text, stored: Private<Invitation>) {
+    hash = hash_of(stored.read_for_index(@code_hash).code)
+    @code_hash.add_unique(hash)
+  }
+}
+
+// An index's keys aren't private, so an invitation is found by its code's hash.
+pub fn hash_of(code: Str) -> Text { codec.hex(sha256.sha256(code)) }
+
+// The host made the invitation, and the guest accepted it. From then on they're equals.
+pub data Couple { host_id: Text, guest_id: Text, started: Date, terms: Terms }
+  where host_id != guest_id
+
+pub fn Couple.includes(self, user_id: Str) -> Bool { user_id == @host_id or user_id == @guest_id }
+
+pub fn Couple.partner_of(self, user_id: Str) -> Text {
+  claim if @includes(user_id) { @includes(result) and result != user_id }
+
+  if user_id == @host_id { @guest_id } else { @host_id }
+}
+
+pub data CoupleIndexes { partner: store.Index<Text> }
+
+pub CoupleIndexes is store.Indexes<Text, Couple> {
+  // These keys are unique, so nobody is in two matches.
+  fn add_keys(edit self, _id: Text, couple: Couple) {
+    @partner.add_unique(couple.host_id)
+    @partner.add_unique(couple.guest_id)
+  }
+}
+
 pub type State {
-  // By user id. Show these to others, and not email addresses.
-  pub names: store.Table<Text, UserName> = store.Table(),
+  pub names: store.Table<Text, UserName> = store.Table(),  // by user id
 
   // By the host's id, who also owns the row.
-  pub invitations: store.Table<Text, Private<Invitation>> = store.Table(),
+  pub invitations: store.Table<Text, Private<Invitation>, store.InMemory, InvitationIndexes> =
+    store.Table(),
+  pub couples: store.Table<Text, Couple, store.InMemory, CoupleIndexes> = store.Table(),
 }
 
 pub State is store.Tables
@@ -34,18 +72,29 @@ pub State is saved_state.Stored {
   keeps_members = true
   keeps_jobs = true
 
-  // This runs after every change, whichever mutation, job or sign-up made it. If a rule is broken,
-  // nothing is saved. To add a rule, copy one of these, and test it in state.tests.
+  // This runs after every change, and nothing is saved if a rule is broken. `stet prove` shows that
+  // no mutation can break one.
   fn rules(before: State, after: State, edit tx: saved_state.Tx) {
-    // A new table won't compile until it's listed here. Give it a rule, or write `name: _`.
-    State { names, invitations } = after
+    State { names, invitations, couples } = after
+    actor = rules.Actor { id: tx.user_id, time: tx.now }
 
-    only_own_name = names.all_changes(before.names, (member_id, _, _) => member_id == tx.user_id)
-    tx.guard_rule("nobody sets someone else's name", only_own_name)
+    own_name = names.all_changes(before.names, (user_id, _, _) => user_id == actor.id)
+    kept_own_name = tx.keeps_rule("nobody sets someone else's name", own_name)
+    proved require kept_own_name
 
-    only_own_invitation =
-      invitations.all_changes(before.invitations, (host_id, _, _) => { host_id == tx.user_id })
+    own_invitation = invitations.all_changes(before.invitations, (host_id, _, invitation) => {
+      host_id == actor.id or invitation is none
+    })
 
-    tx.guard_rule("nobody invites in someone else's name", only_own_invitation)
+    kept_own_invitation = tx.keeps_rule("nobody invites in someone else's name", own_invitation)
+    proved require kept_own_invitation
+
+    by_consent = couples.all_changes(before.couples, (_, was, now) => {
+      rules.couple_may_change(before, after, actor, was, now)
+    })
+
+    kept_by_consent =
+      tx.keeps_rule("a match begins by invitation, and only its partners change it", by_consent)
+    proved require kept_by_consent
   }
 }

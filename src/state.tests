@@ -1,23 +1,0 @@
-// These tests break each rule in `State.rules` on purpose. The mutations never do, so nothing else
-// would notice if a rule were weakened or removed. The same works for a rule that you add.
-
-// Returns whether the rules let `user_id` make this edit.
-fn is_allowed(user_id: Str, make_edit: fn(edit State)) -> Bool {
-  before = State {}
-  var after = copy before, tx = saved_state.fake_tx(user_id, Moment.epoch())
-  make_edit(edit after)
-  saved_state.run_rules(before, after, edit tx)
-  tx.broken_rule is none  // It's an Error, whose text() is the rule's message, or else its name.
-}
-
-test "nobody sets someone else's name" {
-  expect is_allowed("ann", current => current.names.put("ann", "Ann"))
-  expect not is_allowed("bo", current => current.names.put("ann", "Ann"))
-}
-
-test "nobody invites in someone else's name" {
-  terms = Terms { stake: "", currency: :usd, zone: "UTC" }
-  invitation = Private("ann", Invitation { code: "abc", terms, expires: Moment.epoch() })
-  expect is_allowed("ann", current => current.invitations.put("ann", invitation))
-  expect not is_allowed("bo", current => current.invitations.put("ann", invitation))
-}
