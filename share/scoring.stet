@@ -1,0 +1,83 @@
+// Who wins a day, and who is ahead. Everything here is from the side of whoever is looking.
+
+pub type Side = me | partner
+
+// One partner's day. Someone whose purchases have all been excused is clear.
+pub type Standing = unreported | clear | spent
+
+pub type Outcome = not_counted | i_won | partner_won | both_clear | both_spent
+
+pub table outcome(mine: Standing, theirs: Standing) -> Outcome {
+  :unreported | _           => :not_counted
+  _           | :unreported => :not_counted
+  :clear      | :spent      => :i_won
+  :spent      | :clear      => :partner_won
+  :clear      | :clear      => :both_clear
+  :spent      | :spent      => :both_spent
+}
+
+pub proof fn day_follows_the_rules(mine: Standing, theirs: Standing) {
+  // A day counts only after both partners have reported it.
+  claim (outcome(mine, theirs) != :not_counted) == (mine != :unreported and theirs != :unreported)
+
+  // It's won by whoever alone stayed clear.
+  claim (outcome(mine, theirs) == :i_won) == (mine == :clear and theirs == :spent)
+
+  // The two partners are never shown different winners.
+  claim (outcome(mine, theirs) == :partner_won) == (outcome(theirs, mine) == :i_won)
+}
+
+// A day that has passed is still one of the days left until both partners have reported it.
+pub data Score { mine: Size, theirs: Size, drawn: Size, days_left: Size }
+
+pub fn Score.of(days: [Outcome]) -> Score {
+  Score {
+    mine: days.count(day => day == :i_won),
+    theirs: days.count(day => day == :partner_won),
+    drawn: days.count(day => day is :both_clear | :both_spent),
+    days_left: days.count(day => day == :not_counted),
+  }
+}
+
+pub fn Score.leader(self) -> Side? {
+  claim (result == some(:me)) == (@mine > @theirs)
+  claim (result == some(:partner)) == (@theirs > @mine)
+
+  if @mine > @theirs { :me } else if @theirs > @mine { :partner } else { none }
+}
+
+pub fn Score.lead(self) -> Int { (Int(@mine) - @theirs).abs() }
+
+pub fn Score.has_outgrown_days_left(self) -> Bool {
+  // It's announced as soon as the one behind couldn't draw level by winning every day that's left.
+  claim result == (@theirs + @days_left < @mine or @mine + @days_left < @theirs)
+
+  @lead() > @days_left
+}
+
+// Whether `later` differs from `days` only on days that hadn't counted yet.
+spec fn plays_on(days: [Outcome], later: [Outcome]) -> Bool {
+  later.size == days.size
+    and every i in 0..days.size { days[i] == :not_counted or later[i] == days[i] }
+}
+
+// Nobody is told that they're out of reach and then caught, however the days left turn out. Only an
+// excuse or a late purchase, on a day that has counted, could change that.
+pub proof fn outgrown_lead_is_never_caught(days: [Outcome], later: [Outcome]) {
+  require plays_on(days, later)
+  claim if Score.of(days).has_outgrown_days_left() {
+    Score.of(later).leader() == Score.of(days).leader()
+  }
+
+  wins_come_from_days_left(days, later)
+}
+
+proof fn wins_come_from_days_left(days: [Outcome], later: [Outcome]) {
+  require plays_on(days, later)
+
+  spec (was, now) = (Score.of(days), Score.of(later))
+  claim was.mine <= now.mine <= was.mine + was.days_left
+  claim was.theirs <= now.theirs <= was.theirs + was.days_left
+
+  if days.size > 0 { wins_come_from_days_left(days[1..], later[1..]) }
+}
