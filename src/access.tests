@@ -2,8 +2,10 @@ import server/access_test { Customer }
 import server/scenarios { anonymous }
 import server/two_worlds
 import ./account { joined }
+import ./calendar { march }
 import ./invitations { invite, usual_terms }
 import ./main { play }
+import ./days
 
 // This fails if a user can see or change what's another's. It finds each export by itself.
 test "each route keeps users apart" with scenarios {
@@ -42,5 +44,6 @@ fn set_up_users(name: Str) -> Customer {
   expect signed_out.post("/_calls/sign_out", "").status() == 204
   _ = invite(single)
   guest.send(Server.invitations.accept(invite(host)))
+  host.send(Server.days.report_clear(march(1)))
   Customer { people: [host, guest, single], refused: [(signed_out, "/_calls/account/my_name")] }
 }

@@ -1,10 +1,24 @@
-// Which day it is for a couple.
-import calls
-import time { Date }
+// Which day it is for a couple, and which days they can still change.
+import time { Date, YearMonth }
 import tzdata
 
-// Refuses a zone that the server doesn't know, so that only known ones are saved.
-pub fn date_in(zone: Str, now: Moment) -> Date {
-  tzdata.load(zone)?.to_local(now).date
-    else fail calls.invalid("Choose a time zone from the list.", field: "zone")
+// How many days into the next month a month stays open, for late reports and excuses.
+const grace_days = 3
+
+// This is none for a zone that the server doesn't know.
+pub fn date_in(zone: Str, now: Moment) -> Date? { tzdata.load(zone)?.to_local(now).date }
+
+pub fn is_closed(month: YearMonth, today: Date) -> Bool {
+  months_ago = month.months_until(today.year_month())
+  months_ago > 1 or (months_ago == 1 and today.day > grace_days)
+}
+
+pub proof fn months_close_for_good(month: YearMonth, today: Date, later: Date) {
+  // A month never closes while it's being played, or opens again.
+  claim if today.year_month() <= month { not is_closed(month, today) }
+  claim if is_closed(month, today) and today <= later { is_closed(month, later) }
+}
+
+pub fn is_open(day: Date, started: Date, today: Date) -> Bool {
+  started <= day <= today and not is_closed(day.year_month(), today)
 }

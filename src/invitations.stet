@@ -6,7 +6,7 @@ import server/private_rows { Private }
 import ../share/terms { Terms }
 import ./access
 import ./account
-import ./calendar
+import ./couples
 import ./state { Couple, Invitation, State }
 
 const lifetime = 24h * 7
@@ -28,7 +28,7 @@ data NewInvitation { code: Text, terms: Terms }
 NewInvitation is backend.Change {
   fn save(self, user: User, edit db: State, edit tx: Tx) {
     check_has_no_match(db, user)
-    _ = calendar.date_in(@terms.zone, tx.now)
+    _ = couples.today_under(@terms, tx.now)
     invitation = Invitation { code: @code, terms: @terms, expires: tx.now + lifetime }
     db.invitations.put(user.id, Private(user.id, invitation))
   }
@@ -56,7 +56,7 @@ export mutation accept(user: User, edit db: State, edit tx: Tx, code: Text) {
   }
 
   terms = invitation.terms
-  started = calendar.date_in(terms.zone, tx.now)
+  started = couples.today_under(terms, tx.now)
   db.couples.insert(tx.new_id(), Couple { host_id, guest_id: user.id, started, terms })
 
   // The guest may have made a link too, before they got this one.

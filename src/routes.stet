@@ -3,6 +3,8 @@ import server/backend
 import server/http
 import ./account
 import ./account_mail
+import ./couples
+import ./days
 import ./invitations
 import ./reset
 import ./state { database }
@@ -17,6 +19,8 @@ pub fn config() -> http.Config {
 // A file's add_routes serves its queries and mutations.
 pub fn add(edit router: backend.Router) {
   account.add_routes(edit router)
+  couples.add_routes(edit router)
+  days.add_routes(edit router)
   invitations.add_routes(edit router)
   reset.add_routes(edit router)
   backend.add_sign_out(edit router, database)

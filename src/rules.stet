@@ -1,7 +1,9 @@
 // How each kind of row may change. `State.rules` asks about every row that a change adds, edits or
 // removes: `was` is none for a new row, and `now` is none for one that's gone. The mutations don't
 // call these, so a slip in one of them isn't repeated here.
-import ./state { Couple, State }
+import time { Date }
+import ./calendar
+import ./state { Couple, Report, ReportKey, State }
 
 // Who is making the change, and when.
 pub data Actor { id: Text, time: Moment }
@@ -25,4 +27,24 @@ pub fn couple_may_change(
     (some(couple), none) => couple.includes(actor.id)
     (none, none) => true
   }
+}
+
+// Whether the actor is one of this couple, and the day is still open for them.
+fn is_playing(before: State, actor: Actor, couple_id: Str, day: Date) -> Bool {
+  before.couples.get(couple_id) is some(couple)
+    and couple.includes(actor.id)
+    and calendar.is_open(day, couple.started, couple.today(actor.time))
+}
+
+fn has_counted(before: State, couple_id: Str, day: Date) -> Bool {
+  before.couples.get(couple_id) is some(couple)
+    and before.reports.has((couple_id, day, couple.host_id))
+    and before.reports.has((couple_id, day, couple.guest_id))
+}
+
+pub fn report_may_change(before: State, actor: Actor, key: ReportKey, now: Report?) -> Bool {
+  (couple_id, day, reporter_id) = key
+  reporter_id == actor.id
+    and is_playing(before, actor, couple_id, day)
+    and (now is not none or not has_counted(before, couple_id, day))
 }

@@ -1,12 +1,10 @@
 // These tests break each rule in `State.rules` on purpose. The mutations never do, so nothing else
 // would notice if a rule were weakened.
-import time { Date }
 import server/private_rows { Private }
 import server/saved_state
 import ../share/terms { Terms }
+import ./calendar { date, march }
 import ./state { Invitation }
-
-fn march(day: Int) -> Date { Date.of(2027, 3, day) else panic("March has that day") }
 
 const plain_terms = Terms { stake: "", currency: :usd, zone: "UTC" }
 
@@ -18,18 +16,25 @@ fn invitation_by(host_id: Str) -> Private<Invitation> {
   Private(host_id, Invitation { code: host_id, terms: plain_terms, expires: Moment.epoch() })
 }
 
-// Ann and Bo are a couple, and Cy has made an invitation.
+const report = Report { made: Moment.epoch() }
+
+// Ann and Bo began on March 2. Both have reported the 3rd, and only Ann the 4th. Cy has made an
+// invitation.
 fn sample_state() -> State {
   var sample = State {}
   sample.couples.insert("us", couple_of("ann", "bo"))
   sample.invitations.insert("cy", invitation_by("cy"))
+  for (day, id) in [(3, "ann"), (3, "bo"), (4, "ann")] {
+    sample.reports.insert(("us", march(day), id), report)
+  }
+
   sample
 }
 
-// Whether the rules let this user make this edit, on March 10.
-fn is_allowed(user_id: Str, make_edit: fn(edit State)) -> Bool {
+// Whether the rules let this user make this edit.
+fn is_allowed(user_id: Str, today: Date = march(10), make_edit: fn(edit State)) -> Bool {
   before = sample_state()
-  var after = copy before, tx = saved_state.fake_tx(user_id, march(10).start_of_day())
+  var after = copy before, tx = saved_state.fake_tx(user_id, today.start_of_day())
   make_edit(edit after)
   saved_state.run_rules(before, after, edit tx)
   tx.broken_rule is none
@@ -66,4 +71,25 @@ test "a match's partners and first day never change" {
   expect not is_allowed("ann", db => db.couples.put("us", couple_of("ann", "cy")))
   backdated = Couple { ..couple_of("ann", "bo"), started: march(1) }
   expect not is_allowed("ann", db => db.couples.put("us", backdated))
+}
+
+test "only I report my day, and only in my own match" {
+  (user, reporter) = (each("ann", "bo", "cy"), each("ann", "cy"))
+  expect is_allowed(user, db => db.reports.put(("us", march(5), reporter), report))
+    == (user == "ann" and reporter == "ann")
+}
+
+test "only an open day is reported" {
+  day = each(1, 2, 10, 11)
+  expect is_allowed("bo", db => db.reports.put(("us", march(day), "bo"), report)) == (day is 2 | 10)
+  expect not is_allowed(
+    "bo",
+    date("2027-04-04"),
+    db => db.reports.put(("us", march(5), "bo"), report),
+  )
+}
+
+test "a day that counts stays counted" {
+  day = each(3, 4)
+  expect is_allowed("ann", db => db.reports.remove(("us", march(day), "ann"))) == (day == 4)
 }

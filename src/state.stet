@@ -7,6 +7,7 @@ import server/private_rows { Private }
 import server/saved_state
 import server/store
 import ../share/terms { Terms }
+import ./calendar
 import ./rules
 
 // A form shows the message that follows each `where`.
@@ -40,6 +41,10 @@ pub fn Couple.partner_of(self, user_id: Str) -> Text {
   if user_id == @host_id { @guest_id } else { @host_id }
 }
 
+pub fn Couple.today(self, now: Moment) -> Date {
+  calendar.date_in(@terms.zone, now) else panic("only a known zone is saved")
+}
+
 pub data CoupleIndexes { partner: store.Index<Text> }
 
 pub CoupleIndexes is store.Indexes<Text, Couple> {
@@ -50,6 +55,11 @@ pub CoupleIndexes is store.Indexes<Text, Couple> {
   }
 }
 
+// The couple's id, the day, and the id of the partner who reported it.
+pub type ReportKey = (Text, Date, Text)
+
+pub data Report { made: Moment }
+
 pub type State {
   pub names: store.Table<Text, UserName> = store.Table(),  // by user id
 
@@ -57,6 +67,7 @@ pub type State {
   pub invitations: store.Table<Text, Private<Invitation>, store.InMemory, InvitationIndexes> =
     store.Table(),
   pub couples: store.Table<Text, Couple, store.InMemory, CoupleIndexes> = store.Table(),
+  pub reports: store.Table<ReportKey, Report> = store.Table(),
 }
 
 pub State is store.Tables
@@ -75,7 +86,7 @@ pub State is saved_state.Stored {
   // This runs after every change, and nothing is saved if a rule is broken. `stet prove` shows that
   // no mutation can break one.
   fn rules(before: State, after: State, edit tx: saved_state.Tx) {
-    State { names, invitations, couples } = after
+    State { names, invitations, couples, reports } = after
     actor = rules.Actor { id: tx.user_id, time: tx.now }
 
     own_name = names.all_changes(before.names, (user_id, _, _) => user_id == actor.id)
@@ -96,5 +107,13 @@ pub State is saved_state.Stored {
     kept_by_consent =
       tx.keeps_rule("a match begins by invitation, and only its partners change it", by_consent)
     proved require kept_by_consent
+
+    own_reports = reports.all_changes(before.reports, (key, _, now) => {
+      rules.report_may_change(before, actor, key, now)
+    })
+
+    kept_own_reports =
+      tx.keeps_rule("only I report my open days, and a day that counts stays counted", own_reports)
+    proved require kept_own_reports
   }
 }

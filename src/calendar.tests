@@ -1,0 +1,21 @@
+pub fn date(text: Str) -> Date { Date.parse(text) else panic("{text} isn't a date") }
+
+pub fn march(day: Int) -> Date { date("2027-03-{day.zero_pad(2)}") }
+
+test "a month stays open through the 3rd of the next, even over New Year" {
+  december = YearMonth { year: 2026, month: 12 }
+  expect not is_closed(december, date(each("2026-12-31", "2027-01-01", "2027-01-03")))
+  expect is_closed(december, date(each("2027-01-04", "2027-02-01", "2027-12-02", "9999-01-01")))
+}
+
+test "the open days run from the match's first day through today" {
+  open_days = march(1).through(march(31)).filter(day => is_open(day, march(5), march(7)))
+  expect open_days == [march(5), march(6), march(7)]
+}
+
+test "the date is the one in the couple's time zone" {
+  evening = march(1).start_of_day() + 20h
+  expect date_in("America/Chicago", evening) == march(1)
+  expect date_in("Asia/Tokyo", evening) == march(2)
+  expect date_in("Mars/Olympus", evening) is none
+}

@@ -1,0 +1,61 @@
+import server/scenarios { TestClient, move_clock }
+import ../share/terms { Terms }
+import ./calendar { date, march }
+import ./couples { ann_and_bo }
+import ./invitations { usual_terms }
+import ./main { play }
+
+with scenarios
+
+// Moves the server's clock on. A session ends after 30 days.
+pub fn skip_days(count: Int) { move_clock(24h * count) }
+
+pub fn outcome_on(viewer: TestClient, when: Date) -> Outcome {
+  viewer.send(Server.days.one(when)).outcome
+}
+
+test "a day counts only after both partners have reported it" {
+  play(() => {
+    (ann, bo) = ann_and_bo()
+    ann.send(Server.days.report_clear(march(1)))
+    ann.send(Server.days.report_clear(march(1)))
+    bos = bo.send(Server.days.one(march(1)))
+    expect (bos.mine, bos.theirs, bos.outcome) == (:unreported, :clear, :not_counted)
+
+    bo.send(Server.days.report_clear(march(1)))
+    expect outcome_on(ann, march(1)) == :both_clear
+  })
+}
+
+test "nobody reports a day that hasn't come, or one from before the match" {
+  play(() => {
+    (ann, _) = ann_and_bo()
+    expect ann.send(Server.days.report_clear(each(march(2), date("9999-12-31")))) fails e
+      and e.message == "That day hasn't come yet."
+    expect ann.send(Server.days.report_clear(date("2027-02-28"))) fails e
+      and e.message == "Your match hadn't begun on that day."
+  })
+}
+
+test "a day begins at midnight in the match's time zone" {
+  play(() => {
+    (ann, _) = ann_and_bo(Terms { ..usual_terms, zone: "Asia/Tokyo" })
+    move_clock(5h + 50m)
+    expect ann.send(Server.days.report_clear(march(2))) fails _
+    move_clock(10m)
+    ann.send(Server.days.report_clear(march(2)))
+  })
+}
+
+test "a day can be reported late, until its month closes" {
+  play(() => {
+    skip_days(29)
+    (ann, bo) = ann_and_bo()
+    skip_days(4)
+    ann.send(Server.days.report_clear(march(30)))
+    skip_days(1)
+    expect bo.send(Server.days.report_clear(march(30))) fails e
+      and e.message == "That month has closed, so its days can't change."
+    expect outcome_on(ann, march(30)) == :not_counted
+  })
+}
