@@ -3,10 +3,10 @@
 import calls
 import time { Date }
 import server/backend { User }
-import server/private_rows
+import server/private_rows { Reader }
 import ../share/scoring { Side }
 import ./calendar
-import ./state { Couple, Invitation, ReportKey, State }
+import ./state { Couple, Invitation, Purchase, ReportKey, State }
 
 // ## Invitations
 
@@ -38,17 +38,20 @@ pub check Viewer {
   pub readonly couple_id: Text,
   pub readonly couple: Couple,
   pub readonly today: Date,
+  reader: Reader,
 }
 
 pub fn viewer(db: State, user: User, now: Moment) -> Viewer {
+  // The Reader is only ever for the user's own match.
   claim if succeeds {
-    db.couples.row(result.couple_id) is some(own) and own.includes(user.id)
+    db.couples.row(result.reader.owner) is some(own) and own.includes(user.id)
   }
 
   (couple_id, couple) = db.couples.find(it => it.partner, user.id)
     else fail calls.not_found("You aren't in a match yet.")
 
-  Viewer { id: user.id, couple_id, couple, today: couple.today(now) }
+  reader = private_rows.read_as(couple_id)
+  Viewer { id: user.id, couple_id, couple, today: couple.today(now), reader }
 }
 
 pub fn Viewer.id_of(self, side: Side) -> Text {
@@ -56,6 +59,10 @@ pub fn Viewer.id_of(self, side: Side) -> Text {
     :me => @id
     :partner => @couple.partner_of(@id)
   }
+}
+
+pub fn Viewer.side_of(self, user_id: Str) -> Side {
+  if user_id == @id { :me } else { :partner }
 }
 
 // ## Days
@@ -80,4 +87,37 @@ fn Viewer.report_key(self, day: Date, side: Side) -> ReportKey { (@couple_id, da
 
 pub fn has_reported(db: State, who: Viewer, day: Date, side: Side) -> Bool {
   db.reports.has(who.report_key(day, side))
+}
+
+// ## Purchases
+
+fn read_purchase(db: State, who: Viewer, id: Str) -> Purchase? {
+  stored = try db.purchases.get((who.couple_id, id))
+  stored.read(who.reader)
+}
+
+// One partner's purchases on a day, with their ids, in the order that they were listed.
+pub fn purchases_on(db: State, who: Viewer, day: Date, side: Side) -> List<(Text, Purchase)> {
+  keys = db.purchases.all_with_key(it => it.report, who.report_key(day, side)).keys()
+  keys.map(((_, id)) => (id, read_purchase(db, who, id) else panic("a couple owns its purchases")))
+}
+
+pub type Action = correct | take_back
+
+// Returns why the viewer may not do this to the purchase, or none if they may.
+pub fn refusal(db: State, who: Viewer, purchase: Purchase, action: Action) -> Str? {
+  if not who.is_open(purchase.day) { return month_is_closed }
+  if who.side_of(purchase.buyer_id) is :partner { return "That isn't your purchase." }
+  if action is :take_back and has_reported(db, who, purchase.day, :partner) {
+    return "That day has counted, so the purchase stays. You can still have it excused."
+  }
+
+  none
+}
+
+pub fn purchase_to_change(db: State, who: Viewer, id: Str, action: Action) -> Purchase {
+  purchase =
+    read_purchase(db, who, id) else fail calls.not_found("That purchase is no longer listed.")
+  if refusal(db, who, purchase, action) is some(reason) { fail calls.forbidden(reason) }
+  purchase
 }

@@ -1,10 +1,13 @@
+import calls { Edit }
 import server/access_test { Customer }
 import server/scenarios { anonymous }
 import server/two_worlds
+import ../share/details { Details }
 import ./account { joined }
 import ./calendar { march }
 import ./invitations { invite, usual_terms }
 import ./main { play }
+import ./purchases { buy }
 import ./days
 
 // This fails if a user can see or change what's another's. It finds each export by itself.
@@ -44,6 +47,11 @@ fn set_up_users(name: Str) -> Customer {
   expect signed_out.post("/_calls/sign_out", "").status() == 204
   _ = invite(single)
   guest.send(Server.invitations.accept(invite(host)))
-  host.send(Server.days.report_clear(march(1)))
+  shoes = buy(host, march(1), "Shoes for {name}")
+  (typed, priced) =
+    (shoes.seen_by(host).value.details, Details { item: "Shoes for {name}", price: 80 })
+  _ = host.send(Server.purchases.correct(shoes.id, Edit.of(typed, priced)))
+  host.send(Server.purchases.take_back(buy(host, march(1), "Slip by {name}").seen_by(host)))
+  guest.send(Server.days.report_clear(march(1)))
   Customer { people: [host, guest, single], refused: [(signed_out, "/_calls/account/my_name")] }
 }

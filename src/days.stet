@@ -1,19 +1,38 @@
 // Reporting a day, and how each day stands.
+import calls
 import time { Date }
 import server/backend { Now, Tx, User }
 import ../share/scoring { Outcome, Side, Standing }
 import ./access { Viewer }
+import ./purchases { ListedPurchase }
 import ./state { Report, State }
 
-pub data Day { key date: Date, mine: Standing, theirs: Standing, outcome: Outcome, is_open: Bool }
+pub data PartnersDay { standing: Standing, purchases: List<ListedPurchase> }
+
+pub data Day {
+  key date: Date,
+  mine: PartnersDay,
+  theirs: PartnersDay,
+  outcome: Outcome,
+  is_open: Bool,
+}
 
 fn standing(db: State, viewer: Viewer, date: Date, side: Side) -> Standing {
-  if access.has_reported(db, viewer, date, side) { :clear } else { :unreported }
+  if not access.has_reported(db, viewer, date, side) { return :unreported }
+  if access.purchases_on(db, viewer, date, side).is_empty() { :clear } else { :spent }
+}
+
+fn partners_day(db: State, viewer: Viewer, date: Date, side: Side) -> PartnersDay {
+  PartnersDay {
+    standing: standing(db, viewer, date, side),
+    purchases: purchases.listed_on(db, viewer, date, side),
+  }
 }
 
 pub fn describe(db: State, viewer: Viewer, date: Date) -> Day {
-  (mine, theirs) = (standing(db, viewer, date, :me), standing(db, viewer, date, :partner))
-  Day { date, mine, theirs, outcome: scoring.outcome(mine, theirs), is_open: viewer.is_open(date) }
+  (mine, theirs) = (partners_day(db, viewer, date, :me), partners_day(db, viewer, date, :partner))
+  outcome = scoring.outcome(mine.standing, theirs.standing)
+  Day { date, mine, theirs, outcome, is_open: viewer.is_open(date) }
 }
 
 export query one(user: User, db: State, now: Now, date: Date) -> Day {
@@ -27,5 +46,9 @@ export query one(user: User, db: State, now: Now, date: Date) -> Day {
 export mutation report_clear(user: User, edit db: State, edit tx: Tx, date: Date) {
   viewer = access.viewer(db, user, tx.now)
   key = viewer.report_to_change(date)
+  if db.purchases.count_by(it => it.report, key) > 0 {
+    fail calls.invalid("You've already listed a purchase for that day.")
+  }
+
   if not db.reports.has(key) { db.reports.insert(key, Report { made: tx.now }) }
 }

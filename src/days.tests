@@ -20,7 +20,8 @@ test "a day counts only after both partners have reported it" {
     ann.send(Server.days.report_clear(march(1)))
     ann.send(Server.days.report_clear(march(1)))
     bos = bo.send(Server.days.one(march(1)))
-    expect (bos.mine, bos.theirs, bos.outcome) == (:unreported, :clear, :not_counted)
+    expect (bos.mine.standing, bos.theirs.standing, bos.outcome)
+      == (:unreported, :clear, :not_counted)
 
     bo.send(Server.days.report_clear(march(1)))
     expect outcome_on(ann, march(1)) == :both_clear

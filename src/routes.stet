@@ -6,6 +6,7 @@ import ./account_mail
 import ./couples
 import ./days
 import ./invitations
+import ./purchases
 import ./reset
 import ./state { database }
 
@@ -22,6 +23,7 @@ pub fn add(edit router: backend.Router) {
   couples.add_routes(edit router)
   days.add_routes(edit router)
   invitations.add_routes(edit router)
+  purchases.add_routes(edit router)
   reset.add_routes(edit router)
   backend.add_sign_out(edit router, database)
   router.background(() => account_mail.send_codes(database))

@@ -2,8 +2,9 @@
 // removes: `was` is none for a new row, and `now` is none for one that's gone. The mutations don't
 // call these, so a slip in one of them isn't repeated here.
 import time { Date }
+import server/private_rows { Private, Reader }
 import ./calendar
-import ./state { Couple, Report, ReportKey, State }
+import ./state { Couple, Purchase, Report, ReportKey, State }
 
 // Who is making the change, and when.
 pub data Actor { id: Text, time: Moment }
@@ -42,9 +43,42 @@ fn has_counted(before: State, couple_id: Str, day: Date) -> Bool {
     and before.reports.has((couple_id, day, couple.guest_id))
 }
 
-pub fn report_may_change(before: State, actor: Actor, key: ReportKey, now: Report?) -> Bool {
+pub fn report_may_change(
+  before: State,
+  after: State,
+  actor: Actor,
+  key: ReportKey,
+  now: Report?,
+) -> Bool {
   (couple_id, day, reporter_id) = key
+  may_go =
+    not has_counted(before, couple_id, day) and after.purchases.count_by(it => it.report, key) == 0
+
   reporter_id == actor.id
     and is_playing(before, actor, couple_id, day)
-    and (now is not none or not has_counted(before, couple_id, day))
+    and (now is not none or may_go)
+}
+
+// `reader` is for the couple in the row's key.
+pub fn purchase_may_change(
+  before: State,
+  after: State,
+  actor: Actor,
+  reader: Reader,
+  was: Private<Purchase>?,
+  now: Private<Purchase>?,
+) -> Bool {
+  couple_id = reader.owner
+  stored = was else now else return true
+  purchase = stored.read(reader) else return false
+  if not is_playing(before, actor, couple_id, purchase.day) { return false }
+
+  is_buyer = purchase.buyer_id == actor.id
+  if was is none {
+    return is_buyer and after.reports.has((couple_id, purchase.day, actor.id))
+  }
+
+  kept = now else return is_buyer and not has_counted(before, couple_id, purchase.day)
+  edited = kept.read(reader) else return false
+  is_buyer and edited == Purchase { ..purchase, details: edited.details }
 }

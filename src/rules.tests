@@ -2,6 +2,7 @@
 // would notice if a rule were weakened.
 import server/private_rows { Private }
 import server/saved_state
+import ../share/details { Details }
 import ../share/terms { Terms }
 import ./calendar { date, march }
 import ./state { Invitation }
@@ -18,16 +19,22 @@ fn invitation_by(host_id: Str) -> Private<Invitation> {
 
 const report = Report { made: Moment.epoch() }
 
-// Ann and Bo began on March 2. Both have reported the 3rd, and only Ann the 4th. Cy has made an
-// invitation.
+fn shoes(buyer_id: Str, day: Int) -> Purchase {
+  Purchase { buyer_id, day: march(day), details: Details { item: "Shoes", price: none } }
+}
+
+// Ann and Bo began on March 2. Both have reported the 3rd, and only Ann the 4th and 6th. She
+// bought something on the 3rd and 6th. Cy has made an invitation.
 fn sample_state() -> State {
   var sample = State {}
   sample.couples.insert("us", couple_of("ann", "bo"))
   sample.invitations.insert("cy", invitation_by("cy"))
-  for (day, id) in [(3, "ann"), (3, "bo"), (4, "ann")] {
+  for (day, id) in [(3, "ann"), (3, "bo"), (4, "ann"), (6, "ann")] {
     sample.reports.insert(("us", march(day), id), report)
   }
 
+  sample.put_purchase("us", "counted", shoes("ann", 3))
+  sample.put_purchase("us", "slip", shoes("ann", 6))
   sample
 }
 
@@ -92,4 +99,31 @@ test "only an open day is reported" {
 test "a day that counts stays counted" {
   day = each(3, 4)
   expect is_allowed("ann", db => db.reports.remove(("us", march(day), "ann"))) == (day == 4)
+}
+
+test "a purchase always has its day's report" {
+  expect not is_allowed("ann", db => db.reports.remove(("us", march(6), "ann")))
+  expect not is_allowed("ann", db => db.put_purchase("us", "new", shoes("ann", 5)))
+}
+
+test "only I list or correct my purchases, and only while their month is open" {
+  (user, today, id) =
+    (each("ann", "bo", "cy"), each(march(10), date("2027-04-04")), each("new", "counted"))
+  hat = Purchase { ..shoes("ann", 3), details: Details { item: "Hat", price: 5 } }
+  expect is_allowed(user, today, db => db.put_purchase("us", id, hat))
+    == (user == "ann" and today == march(10))
+}
+
+test "a purchase never moves to another day, buyer or couple" {
+  expect not is_allowed("ann", db => db.put_purchase("us", "counted", shoes("ann", 4)))
+  expect not is_allowed("ann", db => db.put_purchase("us", "counted", shoes("bo", 3)))
+  expect not is_allowed(
+    "ann",
+    db => db.purchases.put(("us", "counted"), Private("them", shoes("ann", 3))),
+  )
+}
+
+test "only its buyer takes a purchase back, and only before its day counts" {
+  (user, id) = (each("ann", "bo"), each("slip", "counted"))
+  expect is_allowed(user, db => db.purchases.remove(("us", id))) == (user == "ann" and id == "slip")
 }

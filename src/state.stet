@@ -6,6 +6,7 @@ import server/members
 import server/private_rows { Private }
 import server/saved_state
 import server/store
+import ../share/details { Details }
 import ../share/terms { Terms }
 import ./calendar
 import ./rules
@@ -60,6 +61,20 @@ pub type ReportKey = (Text, Date, Text)
 
 pub data Report { made: Moment }
 
+pub data Purchase { buyer_id: Text, day: Date, details: Details }
+
+// The couple's id, and then the row's own.
+pub type CoupleKey = (Text, Text)
+
+pub data PurchaseIndexes { report: store.Index<ReportKey> }
+
+pub PurchaseIndexes is store.Indexes<CoupleKey, Private<Purchase>> {
+  fn add_keys(edit self, key: CoupleKey, stored: Private<Purchase>) {
+    purchase = stored.read_for_index(@report)
+    @report.add((key.0, purchase.day, purchase.buyer_id))
+  }
+}
+
 pub type State {
   pub names: store.Table<Text, UserName> = store.Table(),  // by user id
 
@@ -68,9 +83,17 @@ pub type State {
     store.Table(),
   pub couples: store.Table<Text, Couple, store.InMemory, CoupleIndexes> = store.Table(),
   pub reports: store.Table<ReportKey, Report> = store.Table(),
+
+  // Each row's owner is its couple.
+  pub purchases: store.Table<CoupleKey, Private<Purchase>, store.InMemory, PurchaseIndexes> =
+    store.Table(),
 }
 
 pub State is store.Tables
+
+pub fn State.put_purchase(edit self, couple_id: Str, id: Str, take purchase: Purchase) {
+  @purchases.put((couple_id, id), Private(couple_id, purchase))
+}
 
 pub const database = saved_state.Database<State>.new()
 
@@ -86,7 +109,7 @@ pub State is saved_state.Stored {
   // This runs after every change, and nothing is saved if a rule is broken. `stet prove` shows that
   // no mutation can break one.
   fn rules(before: State, after: State, edit tx: saved_state.Tx) {
-    State { names, invitations, couples, reports } = after
+    State { names, invitations, couples, reports, purchases } = after
     actor = rules.Actor { id: tx.user_id, time: tx.now }
 
     own_name = names.all_changes(before.names, (user_id, _, _) => user_id == actor.id)
@@ -109,11 +132,20 @@ pub State is saved_state.Stored {
     proved require kept_by_consent
 
     own_reports = reports.all_changes(before.reports, (key, _, now) => {
-      rules.report_may_change(before, actor, key, now)
+      rules.report_may_change(before, after, actor, key, now)
     })
 
     kept_own_reports =
       tx.keeps_rule("only I report my open days, and a day that counts stays counted", own_reports)
     proved require kept_own_reports
+
+    own_purchases = purchases.all_changes(before.purchases, ((couple_id, _), was, now) => {
+      reader = private_rows.read_as(couple_id)
+      rules.purchase_may_change(before, after, actor, reader, was, now)
+    })
+
+    kept_own_purchases =
+      tx.keeps_rule("only I list my purchases, and only a slip is taken back", own_purchases)
+    proved require kept_own_purchases
   }
 }

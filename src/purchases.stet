@@ -1,0 +1,78 @@
+// Listing what was bought on impulse, and mending a slip.
+import calls { Edit, Seen }
+import time { Date }
+import server/backend { Tx, User }
+import server/private_rows { Private }
+import ../share/details { Details }
+import ../share/scoring { Side }
+import ./access { Action, Viewer }
+import ./state { Purchase, Report, State }
+
+const max_per_day = 20
+
+// A purchase as someone saw it when they made a decision about it. The page passes this back, and
+// the mutation refuses if any of it has changed since.
+pub data ShownPurchase { id: Text, date: Date, buyer: Side, details: Details }
+
+// `actions` is what the viewer may do with it, so the page offers only what the server allows.
+pub data ListedPurchase { shown: ShownPurchase, actions: List<Action> }
+
+fn show(viewer: Viewer, id: Str, purchase: Purchase) -> ShownPurchase {
+  ShownPurchase {
+    id,
+    date: purchase.day,
+    buyer: viewer.side_of(purchase.buyer_id),
+    details: purchase.details,
+  }
+}
+
+pub fn listed_on(db: State, viewer: Viewer, date: Date, side: Side) -> List<ListedPurchase> {
+  access.purchases_on(db, viewer, date, side).map(((id, purchase)) => ListedPurchase {
+    shown: show(viewer, id, purchase),
+    actions: Action.all.filter(action => access.refusal(db, viewer, purchase, action) is none),
+  })
+}
+
+// Returns the saved purchase, if the viewer may do this to it and it's still as they saw it.
+pub fn decide_on(db: State, viewer: Viewer, seen: Seen<ShownPurchase>, action: Action) -> Purchase {
+  purchase = access.purchase_to_change(db, viewer, seen.value.id, action)
+  seen.check_unchanged(show(viewer, seen.value.id, purchase))
+  purchase
+}
+
+// Listing a purchase reports its day too.
+export mutation add(user: User, edit db: State, edit tx: Tx, date: Date, bought: Details) {
+  viewer = access.viewer(db, user, tx.now)
+  key = viewer.report_to_change(date)
+  if db.purchases.count_by(it => it.report, key) >= max_per_day {
+    fail calls.invalid("You can list up to {max_per_day} purchases a day.")
+  }
+
+  if not db.reports.has(key) { db.reports.insert(key, Report { made: tx.now }) }
+  purchase = Purchase { buyer_id: viewer.id, day: date, details: bought }
+  db.purchases.insert((viewer.couple_id, tx.new_id()), Private(viewer.couple_id, purchase))
+}
+
+export mutation correct(
+  user: User,
+  edit db: State,
+  edit tx: Tx,
+  id: Text,
+  change: Edit<Details>,
+) -> Details {
+  viewer = access.viewer(db, user, tx.now)
+  purchase = access.purchase_to_change(db, viewer, id, :correct)
+  corrected = change.over(purchase.details)
+  db.put_purchase(viewer.couple_id, id, Purchase { ..purchase, details: corrected })
+  corrected
+}
+
+export mutation take_back(user: User, edit db: State, edit tx: Tx, seen: Seen<ShownPurchase>) {
+  viewer = access.viewer(db, user, tx.now)
+  purchase = decide_on(db, viewer, seen, :take_back)
+  db.purchases.remove((viewer.couple_id, seen.value.id))
+
+  // They never said that they stayed clear, so an emptied day has to be reported again.
+  key = viewer.report_to_change(purchase.day)
+  if db.purchases.count_by(it => it.report, key) == 0 { db.reports.remove(key) }
+}
