@@ -5,6 +5,7 @@ import time { Date }
 import server/backend { User }
 import server/private_rows { Reader }
 import ../share/scoring { Side }
+import ../share/status { Status }
 import ./calendar
 import ./state { Couple, Invitation, Purchase, ReportKey, State }
 
@@ -102,12 +103,32 @@ pub fn purchases_on(db: State, who: Viewer, day: Date, side: Side) -> List<(Text
   keys.map(((_, id)) => (id, read_purchase(db, who, id) else panic("a couple owns its purchases")))
 }
 
-pub type Action = correct | take_back
+pub type Action = correct | take_back | ask | withdraw | answer
+
+// The first row that matches wins.
+table status_refusal(action: Action, buyer: Side, status: Status) -> Str? {
+  :answer    | :me      | _                       => "You can only excuse your own purchase by spending a pass."
+  :answer    | _        | :asked                  => none
+  :answer    | _        | :granted                => "You've already excused that purchase."
+  :answer    | _        | :declined               => "You've already declined that request."
+  :answer    | _        | :withdrawn              => "Your partner has withdrawn that request."
+  :answer    | _        | :listed                 => "Your partner hasn't asked you to excuse that."
+  _          | :partner | _                       => "That isn't your purchase."
+  _          | _        | :granted                => "That purchase has already been excused."
+  :withdraw  | _        | :asked                  => none
+  :withdraw  | _        | _                       => "That request is no longer waiting for an answer."
+  _          | _        | :asked                  => "You're waiting for your partner's answer about that."
+  :take_back | _        | :withdrawn or :declined => "You've asked about that purchase, so it stays."
+  _          | _        | _                       => none
+}
 
 // Returns why the viewer may not do this to the purchase, or none if they may.
 pub fn refusal(db: State, who: Viewer, purchase: Purchase, action: Action) -> Str? {
   if not who.is_open(purchase.day) { return month_is_closed }
-  if who.side_of(purchase.buyer_id) is :partner { return "That isn't your purchase." }
+  if status_refusal(action, who.side_of(purchase.buyer_id), purchase.status) is some(reason) {
+    return reason
+  }
+
   if action is :take_back and has_reported(db, who, purchase.day, :partner) {
     return "That day has counted, so the purchase stays. You can still have it excused."
   }

@@ -5,6 +5,7 @@ import server/two_worlds
 import ../share/details { Details }
 import ./account { joined }
 import ./calendar { march }
+import ./excuses { ask_about, say_yes }
 import ./invitations { invite, usual_terms }
 import ./main { play }
 import ./purchases { buy }
@@ -53,5 +54,11 @@ fn set_up_users(name: Str) -> Customer {
   _ = host.send(Server.purchases.correct(shoes.id, Edit.of(typed, priced)))
   host.send(Server.purchases.take_back(buy(host, march(1), "Slip by {name}").seen_by(host)))
   guest.send(Server.days.report_clear(march(1)))
+  ask_about(host, shoes)
+  host.send(Server.excuses.withdraw(shoes.seen_by(host)))
+  ask_about(host, shoes)
+  guest.send(Server.excuses.decline(shoes.seen_by(guest), "No, {name}"))
+  ask_about(host, shoes)
+  say_yes(guest, shoes)
   Customer { people: [host, guest, single], refused: [(signed_out, "/_calls/account/my_name")] }
 }

@@ -17,9 +17,13 @@ pub data Day {
   is_open: Bool,
 }
 
-fn standing(db: State, viewer: Viewer, date: Date, side: Side) -> Standing {
+pub fn count_unexcused(db: State, viewer: Viewer, date: Date, side: Side) -> Int {
+  access.purchases_on(db, viewer, date, side).count(((_, it)) => not it.status.is_excused())
+}
+
+pub fn standing(db: State, viewer: Viewer, date: Date, side: Side) -> Standing {
   if not access.has_reported(db, viewer, date, side) { return :unreported }
-  if access.purchases_on(db, viewer, date, side).is_empty() { :clear } else { :spent }
+  if count_unexcused(db, viewer, date, side) == 0 { :clear } else { :spent }
 }
 
 fn partners_day(db: State, viewer: Viewer, date: Date, side: Side) -> PartnersDay {

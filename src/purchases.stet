@@ -4,31 +4,55 @@ import time { Date }
 import server/backend { Tx, User }
 import server/private_rows { Private }
 import ../share/details { Details }
-import ../share/scoring { Side }
+import ../share/scoring { Outcome, Side }
+import ../share/status { Status }
 import ./access { Action, Viewer }
+import ./days
 import ./state { Purchase, Report, State }
 
 const max_per_day = 20
 
 // A purchase as someone saw it when they made a decision about it. The page passes this back, and
 // the mutation refuses if any of it has changed since.
-pub data ShownPurchase { id: Text, date: Date, buyer: Side, details: Details }
+pub data ShownPurchase {
+  id: Text,
+  date: Date,
+  buyer: Side,
+  details: Details,
+  status: Status,
+  plea: Text,
+  reply: Text,
+  effect: Effect?,  // This is none once it's excused.
+}
+
+// What excusing a purchase would do to its day.
+pub type Effect =
+  | changes(from: Outcome, to: Outcome)
+  | clears_buyer  // The day hasn't counted yet.
+  | not_enough    // The buyer has another unexcused purchase that day.
 
 // `actions` is what the viewer may do with it, so the page offers only what the server allows.
 pub data ListedPurchase { shown: ShownPurchase, actions: List<Action> }
 
-fn show(viewer: Viewer, id: Str, purchase: Purchase) -> ShownPurchase {
-  ShownPurchase {
-    id,
-    date: purchase.day,
-    buyer: viewer.side_of(purchase.buyer_id),
-    details: purchase.details,
-  }
+fn show(db: State, viewer: Viewer, id: Str, purchase: Purchase) -> ShownPurchase {
+  Purchase { buyer_id, day, details: bought, status: stage, plea, reply } = purchase
+  buyer = viewer.side_of(buyer_id)
+  effect = if stage.is_excused() { none } else { some(effect_of_excuse(db, viewer, day, buyer)) }
+  ShownPurchase { id, date: day, buyer, details: bought, status: stage, plea, reply, effect }
+}
+
+fn effect_of_excuse(db: State, viewer: Viewer, date: Date, buyer: Side) -> Effect {
+  if days.count_unexcused(db, viewer, date, buyer) > 1 { return :not_enough }
+  (mine, theirs) = (days.standing(db, viewer, date, :me), days.standing(db, viewer, date, :partner))
+  from = scoring.outcome(mine, theirs)
+  if from is :not_counted { return :clears_buyer }
+  to = if buyer is :me { scoring.outcome(:clear, theirs) } else { scoring.outcome(mine, :clear) }
+  :changes(from, to)
 }
 
 pub fn listed_on(db: State, viewer: Viewer, date: Date, side: Side) -> List<ListedPurchase> {
   access.purchases_on(db, viewer, date, side).map(((id, purchase)) => ListedPurchase {
-    shown: show(viewer, id, purchase),
+    shown: show(db, viewer, id, purchase),
     actions: Action.all.filter(action => access.refusal(db, viewer, purchase, action) is none),
   })
 }
@@ -36,7 +60,7 @@ pub fn listed_on(db: State, viewer: Viewer, date: Date, side: Side) -> List<List
 // Returns the saved purchase, if the viewer may do this to it and it's still as they saw it.
 pub fn decide_on(db: State, viewer: Viewer, seen: Seen<ShownPurchase>, action: Action) -> Purchase {
   purchase = access.purchase_to_change(db, viewer, seen.value.id, action)
-  seen.check_unchanged(show(viewer, seen.value.id, purchase))
+  seen.check_unchanged(show(db, viewer, seen.value.id, purchase))
   purchase
 }
 

@@ -5,6 +5,7 @@ import ./account
 import ./account_mail
 import ./couples
 import ./days
+import ./excuses
 import ./invitations
 import ./purchases
 import ./reset
@@ -22,6 +23,7 @@ pub fn add(edit router: backend.Router) {
   account.add_routes(edit router)
   couples.add_routes(edit router)
   days.add_routes(edit router)
+  excuses.add_routes(edit router)
   invitations.add_routes(edit router)
   purchases.add_routes(edit router)
   reset.add_routes(edit router)

@@ -2,7 +2,8 @@
 // removes: `was` is none for a new row, and `now` is none for one that's gone. The mutations don't
 // call these, so a slip in one of them isn't repeated here.
 import time { Date }
-import server/private_rows { Private, Reader }
+import server/private_rows { Reader }
+import ../share/status { Status }
 import ./calendar
 import ./state { Couple, Purchase, Report, ReportKey, State }
 
@@ -59,26 +60,71 @@ pub fn report_may_change(
     and (now is not none or may_go)
 }
 
-// `reader` is for the couple in the row's key.
 pub fn purchase_may_change(
   before: State,
   after: State,
   actor: Actor,
-  reader: Reader,
-  was: Private<Purchase>?,
-  now: Private<Purchase>?,
+  couple_id: Str,
+  was: Purchase?,
+  now: Purchase?,
 ) -> Bool {
-  couple_id = reader.owner
-  stored = was else now else return true
-  purchase = stored.read(reader) else return false
-  if not is_playing(before, actor, couple_id, purchase.day) { return false }
+  purchase = was else now else return true
+  is_own_and_unasked = purchase.buyer_id == actor.id and purchase.status is :listed
+  is_playing(before, actor, couple_id, purchase.day) and match (was, now) {
+    (none, _) => is_own_and_unasked and after.reports.has((couple_id, purchase.day, actor.id))
+    (_, none) => is_own_and_unasked and not has_counted(before, couple_id, purchase.day)
+    (_, some(edited)) => is_fair_edit(actor, purchase, edited)
+  }
+}
 
-  is_buyer = purchase.buyer_id == actor.id
-  if was is none {
-    return is_buyer and after.reports.has((couple_id, purchase.day, actor.id))
+fn is_fair_edit(actor: Actor, was: Purchase, now: Purchase) -> Bool {
+  is_buyer = was.buyer_id == actor.id
+  if now.status == was.status {
+    return is_buyer
+      and was.status is :listed | :withdrawn | :declined
+      and now == Purchase { ..was, details: now.details }
   }
 
-  kept = now else return is_buyer and not has_counted(before, couple_id, purchase.day)
-  edited = kept.read(reader) else return false
-  is_buyer and edited == Purchase { ..purchase, details: edited.details }
+  is_fair_step(was.status, now.status, is_buyer)
+    and now == Purchase { ..was, status: now.status, plea: now.plea, reply: now.reply }
+}
+
+table is_fair_step(was: Status, now: Status, is_buyer: Bool) -> Bool {
+  :listed or :withdrawn or :declined | :asked                | true  => true
+  :asked                             | :withdrawn            | true  => true
+  :asked                             | :granted or :declined | false => true
+  _                                  | _                     | _     => false
+}
+
+// ## Passes
+// Each of these gets a Reader for the couple in the row's key, and the rest of that key.
+
+fn purchase_in(db: State, reader: Reader, id: Str) -> Purchase? {
+  stored = try db.purchases.get((reader.owner, id))
+  stored.read(reader)
+}
+
+pub fn excuse_is_paid_for(
+  before: State,
+  after: State,
+  actor: Actor,
+  reader: Reader,
+  id: Str,
+) -> Bool {
+  purchase = purchase_in(after, reader, id) else return true
+  match purchase.status {
+    :granted => not before.passes.has((reader.owner, id))
+      and after.passes.get((reader.owner, id))?.holder_id == actor.id
+    else => true
+  }
+}
+
+pub fn pass_may_change(before: State, after: State, actor: Actor, reader: Reader, id: Str) -> Bool {
+  pass = after.passes.get((reader.owner, id)) else return false
+  not before.passes.has((reader.owner, id))
+    and pass.holder_id == actor.id
+    and purchase_in(before, reader, id) is some(request)
+    and request.status is :asked
+    and request.buyer_id != actor.id
+    and purchase_in(after, reader, id)?.status == :granted
 }

@@ -5,7 +5,7 @@ import server/saved_state
 import ../share/details { Details }
 import ../share/terms { Terms }
 import ./calendar { date, march }
-import ./state { Invitation }
+import ./state { Invitation, Pass }
 
 const plain_terms = Terms { stake: "", currency: :usd, zone: "UTC" }
 
@@ -19,12 +19,20 @@ fn invitation_by(host_id: Str) -> Private<Invitation> {
 
 const report = Report { made: Moment.epoch() }
 
-fn shoes(buyer_id: Str, day: Int) -> Purchase {
-  Purchase { buyer_id, day: march(day), details: Details { item: "Shoes", price: none } }
+fn shoes(buyer_id: Str, day: Int, stage: Status = :listed) -> Purchase {
+  Purchase {
+    buyer_id,
+    day: march(day),
+    details: Details { item: "Shoes", price: none },
+    status: stage,
+  }
 }
 
+fn pass_for(holder_id: Str) -> Pass { Pass { holder_id, earned: Moment.epoch() } }
+
 // Ann and Bo began on March 2. Both have reported the 3rd, and only Ann the 4th and 6th. She
-// bought something on the 3rd and 6th. Cy has made an invitation.
+// bought something on the 3rd and 6th. Bo has excused one of those, and holds its pass. Cy has made
+// an invitation.
 fn sample_state() -> State {
   var sample = State {}
   sample.couples.insert("us", couple_of("ann", "bo"))
@@ -35,6 +43,10 @@ fn sample_state() -> State {
 
   sample.put_purchase("us", "counted", shoes("ann", 3))
   sample.put_purchase("us", "slip", shoes("ann", 6))
+  sample.put_purchase("us", "asked", shoes("ann", 6, :asked))
+  sample.put_purchase("us", "declined", shoes("ann", 6, :declined))
+  sample.put_purchase("us", "granted", shoes("ann", 6, :granted))
+  sample.passes.insert(("us", "granted"), pass_for("bo"))
   sample
 }
 
@@ -123,7 +135,47 @@ test "a purchase never moves to another day, buyer or couple" {
   )
 }
 
-test "only its buyer takes a purchase back, and only before its day counts" {
-  (user, id) = (each("ann", "bo"), each("slip", "counted"))
+test "only its buyer takes a purchase back, and only before it counts or is asked about" {
+  (user, id) = (each("ann", "bo"), each("slip", "counted", "asked", "declined", "granted"))
   expect is_allowed(user, db => db.purchases.remove(("us", id))) == (user == "ann" and id == "slip")
+}
+
+test "only the buyer asks or withdraws, and only their partner declines" {
+  user = each("ann", "bo", "cy")
+  expect is_allowed(user, db => db.put_purchase("us", "slip", shoes("ann", 6, :asked)))
+    == (user == "ann")
+  expect is_allowed(user, db => db.put_purchase("us", "asked", shoes("ann", 6, :withdrawn)))
+    == (user == "ann")
+  expect is_allowed(user, db => db.put_purchase("us", "asked", shoes("ann", 6, :declined)))
+    == (user == "bo")
+}
+
+test "a request isn't reworded while it waits, or as it's answered" {
+  hat = Details { item: "Hat", price: 5 }
+  (user, stage) = (each("ann", "bo"), each(Status.asked, Status.declined))
+  reworded = Purchase { ..shoes("ann", 6, stage), details: hat }
+  expect not is_allowed(user, db => db.put_purchase("us", "asked", reworded))
+}
+
+test "only a partner who was asked can grant, and that earns them a pass" {
+  (user, holder) = (each("ann", "bo", "cy"), each("ann", "bo", "nobody"))
+  id = each("asked", "slip", "declined", "new")
+  allowed = is_allowed(user, db => {
+    db.put_purchase("us", id, shoes("ann", 6, :granted))
+    if holder != "nobody" { db.passes.put(("us", id), pass_for(holder)) }
+  })
+
+  expect allowed == (user == "bo" and holder == "bo" and id == "asked")
+}
+
+test "a pass isn't made up, handed over or thrown away" {
+  (user, id) = (each("ann", "bo"), each("asked", "granted", "new"))
+  expect not is_allowed(user, db => db.passes.put(("us", id), pass_for("ann")))
+  expect not is_allowed(user, db => db.passes.put(("us", "asked"), pass_for("bo")))
+  expect not is_allowed(user, db => db.passes.remove(("us", "granted")))
+}
+
+test "an excused purchase stays excused" {
+  (user, stage) = (each("ann", "bo"), each(Status.listed, Status.asked, Status.declined))
+  expect not is_allowed(user, db => db.put_purchase("us", "granted", shoes("ann", 6, stage)))
 }

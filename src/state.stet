@@ -6,7 +6,8 @@ import server/members
 import server/private_rows { Private }
 import server/saved_state
 import server/store
-import ../share/details { Details }
+import ../share/details { Details, Note }
+import ../share/status { Status }
 import ../share/terms { Terms }
 import ./calendar
 import ./rules
@@ -61,7 +62,14 @@ pub type ReportKey = (Text, Date, Text)
 
 pub data Report { made: Moment }
 
-pub data Purchase { buyer_id: Text, day: Date, details: Details }
+pub data Purchase {
+  buyer_id: Text,
+  day: Date,
+  details: Details,
+  status: Status = :listed,
+  plea: Note = "",
+  reply: Note = "",
+}
 
 // The couple's id, and then the row's own.
 pub type CoupleKey = (Text, Text)
@@ -75,6 +83,9 @@ pub PurchaseIndexes is store.Indexes<CoupleKey, Private<Purchase>> {
   }
 }
 
+// A pass has the id of the purchase that its holder excused, so no purchase can earn two.
+pub data Pass { holder_id: Text, earned: Moment }
+
 pub type State {
   pub names: store.Table<Text, UserName> = store.Table(),  // by user id
 
@@ -87,6 +98,7 @@ pub type State {
   // Each row's owner is its couple.
   pub purchases: store.Table<CoupleKey, Private<Purchase>, store.InMemory, PurchaseIndexes> =
     store.Table(),
+  pub passes: store.Table<CoupleKey, Pass> = store.Table(),
 }
 
 pub State is store.Tables
@@ -109,7 +121,7 @@ pub State is saved_state.Stored {
   // This runs after every change, and nothing is saved if a rule is broken. `stet prove` shows that
   // no mutation can break one.
   fn rules(before: State, after: State, edit tx: saved_state.Tx) {
-    State { names, invitations, couples, reports, purchases } = after
+    State { names, invitations, couples, reports, purchases, passes } = after
     actor = rules.Actor { id: tx.user_id, time: tx.now }
 
     own_name = names.all_changes(before.names, (user_id, _, _) => user_id == actor.id)
@@ -141,11 +153,43 @@ pub State is saved_state.Stored {
 
     own_purchases = purchases.all_changes(before.purchases, ((couple_id, _), was, now) => {
       reader = private_rows.read_as(couple_id)
-      rules.purchase_may_change(before, after, actor, reader, was, now)
+      rules.purchase_may_change(
+        before,
+        after,
+        actor,
+        couple_id,
+        was?.read(reader),
+        now?.read(reader),
+      )
     })
 
-    kept_own_purchases =
-      tx.keeps_rule("only I list my purchases, and only a slip is taken back", own_purchases)
+    kept_own_purchases = tx.keeps_rule(
+      "only I list my purchases or ask about them, and only my partner answers",
+      own_purchases,
+    )
     proved require kept_own_purchases
+
+    fair_excuses = purchases.all_changes(before.purchases, ((couple_id, id), _, _) => {
+      rules.excuse_is_paid_for(before, after, actor, private_rows.read_as(couple_id), id)
+    })
+
+    kept_fair_excuses = tx.keeps_rule("granting a request earns a pass", fair_excuses)
+    proved require kept_fair_excuses
+
+    fair_passes = passes.all_changes(before.passes, ((couple_id, id), _, _) => {
+      rules.pass_may_change(before, after, actor, private_rows.read_as(couple_id), id)
+    })
+
+    kept_fair_passes = tx.keeps_rule("only granting a request earns a pass", fair_passes)
+    proved require kept_fair_passes
+  }
+
+  fn invariants(before: State, after: State, edit checks: saved_state.Checks) {
+    owned = after.purchases.all_changes(before.purchases, ((couple_id, _), _, now) => {
+      now is none or now?.owner == couple_id
+    })
+
+    kept_owned = checks.keeps_rule("a purchase belongs to the couple in its key", owned)
+    proved require kept_owned
   }
 }

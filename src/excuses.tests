@@ -1,0 +1,98 @@
+import calls { Edit }
+import server/scenarios { TestClient }
+import ../share/details { Details }
+import ./calendar { march }
+import ./couples { ann_and_bo }
+import ./days { outcome_on }
+import ./main { play }
+import ./purchases { Bought, buy }
+
+with scenarios
+
+pub fn ask_about(buyer: TestClient, bought: Bought, plea: Note = "") {
+  buyer.send(Server.excuses.ask(bought.seen_by(buyer), plea))
+}
+
+pub fn say_yes(partner: TestClient, bought: Bought, reply: Note = "") {
+  partner.send(Server.excuses.grant(bought.seen_by(partner), reply))
+}
+
+test "a granted request makes the buyer clear, once it's their last unexcused purchase" {
+  play(() => {
+    (ann, bo) = ann_and_bo()
+    (shoes, hat) = (buy(ann, march(1), "Shoes"), buy(ann, march(1), "Hat"))
+    bo.send(Server.days.report_clear(march(1)))
+    for bought in [copy shoes, copy hat] { ask_about(ann, bought) }
+    expect shoes.listed_for(bo).shown.effect == some(:not_enough)
+
+    say_yes(bo, shoes)
+    expect outcome_on(bo, march(1)) == :i_won
+    expect hat.listed_for(bo).shown.effect == some(:changes(:i_won, :both_clear))
+    expect hat.listed_for(ann).shown.effect == some(:changes(:partner_won, :both_clear))
+
+    say_yes(bo, hat)
+    expect outcome_on(bo, march(1)) == :both_clear
+  })
+}
+
+test "nobody grants their own request, or one that wasn't made" {
+  play(() => {
+    (ann, bo) = ann_and_bo()
+    shoes = buy(ann, march(1), "Shoes")
+    expect say_yes(bo, shoes) fails e
+      and e.message == "Your partner hasn't asked you to excuse that."
+    expect ask_about(bo, shoes) fails e and e.message == "That isn't your purchase."
+    ask_about(ann, shoes)
+    expect say_yes(ann, shoes) fails e
+      and e.message == "You can only excuse your own purchase by spending a pass."
+  })
+}
+
+test "a declined purchase can be asked about again, but not taken back" {
+  play(() => {
+    (ann, bo) = ann_and_bo()
+    shoes = buy(ann, march(1), "Shoes")
+    ask_about(ann, shoes, "Half price")
+    bo.send(Server.excuses.decline(shoes.seen_by(bo), "You have nine pairs"))
+    expect shoes.listed_for(ann).shown.reply == "You have nine pairs"
+
+    ask_about(ann, shoes, "Not in green")
+    ann.send(Server.excuses.withdraw(shoes.seen_by(ann)))
+    expect ann.send(Server.purchases.take_back(shoes.seen_by(ann))) fails e
+      and e.message == "You've asked about that purchase, so it stays."
+  })
+}
+
+test "a request isn't granted from a screen that shows an older price" {
+  play(() => {
+    (ann, bo) = ann_and_bo()
+    shoes = buy(ann, march(1), "Shoes", 8)
+    ask_about(ann, shoes)
+    as_bo_saw_it = shoes.seen_by(bo)
+    granting = Server.excuses.grant(as_bo_saw_it, "")
+    ann.send(Server.excuses.withdraw(shoes.seen_by(ann)))
+    expect bo.send(granting) fails e and e.message == "Your partner has withdrawn that request."
+
+    cheap = as_bo_saw_it.value.details
+    _ = ann.send(Server.purchases.correct(shoes.id, Edit.of(cheap, Details {
+      ..cheap,
+      price: 800,
+    })))
+
+    ask_about(ann, shoes)
+    expect bo.send(granting) fails e and e.code == "changed_elsewhere"
+  })
+}
+
+test "a request isn't granted from a screen that's wrong about what it would cost" {
+  play(() => {
+    (ann, bo) = ann_and_bo()
+    shoes = buy(ann, march(1), "Shoes")
+    ask_about(ann, shoes)
+    before_it_counted = shoes.seen_by(bo)
+    expect before_it_counted.value.effect == some(:clears_buyer)
+    bo.send(Server.days.report_clear(march(1)))
+    expect bo.send(Server.excuses.grant(before_it_counted, "")) fails e
+      and e.code == "changed_elsewhere"
+  })
+}
