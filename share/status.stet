@@ -5,5 +5,6 @@ pub type Status =
   | withdrawn  // The buyer asked, and thought better of it.
   | declined
   | granted
+  | passed(pass_id: Text)  // The buyer has spent this pass on it.
 
-pub fn Status.is_excused(self) -> Bool { self is :granted }
+pub fn Status.is_excused(self) -> Bool { self is :granted | :passed(_) }

@@ -7,7 +7,7 @@ import server/private_rows { Reader }
 import ../share/scoring { Side }
 import ../share/status { Status }
 import ./calendar
-import ./state { Couple, Invitation, Purchase, ReportKey, State }
+import ./state { Couple, CoupleKey, Invitation, Pass, Purchase, ReportKey, State }
 
 // ## Invitations
 
@@ -92,7 +92,7 @@ pub fn has_reported(db: State, who: Viewer, day: Date, side: Side) -> Bool {
 
 // ## Purchases
 
-fn read_purchase(db: State, who: Viewer, id: Str) -> Purchase? {
+pub fn read_purchase(db: State, who: Viewer, id: Str) -> Purchase? {
   stored = try db.purchases.get((who.couple_id, id))
   stored.read(who.reader)
 }
@@ -103,23 +103,25 @@ pub fn purchases_on(db: State, who: Viewer, day: Date, side: Side) -> List<(Text
   keys.map(((_, id)) => (id, read_purchase(db, who, id) else panic("a couple owns its purchases")))
 }
 
-pub type Action = correct | take_back | ask | withdraw | answer
+pub type Action = correct | take_back | ask | withdraw | answer | spend_pass
 
 // The first row that matches wins.
 table status_refusal(action: Action, buyer: Side, status: Status) -> Str? {
-  :answer    | :me      | _                       => "You can only excuse your own purchase by spending a pass."
-  :answer    | _        | :asked                  => none
-  :answer    | _        | :granted                => "You've already excused that purchase."
-  :answer    | _        | :declined               => "You've already declined that request."
-  :answer    | _        | :withdrawn              => "Your partner has withdrawn that request."
-  :answer    | _        | :listed                 => "Your partner hasn't asked you to excuse that."
-  _          | :partner | _                       => "That isn't your purchase."
-  _          | _        | :granted                => "That purchase has already been excused."
-  :withdraw  | _        | :asked                  => none
-  :withdraw  | _        | _                       => "That request is no longer waiting for an answer."
-  _          | _        | :asked                  => "You're waiting for your partner's answer about that."
-  :take_back | _        | :withdrawn or :declined => "You've asked about that purchase, so it stays."
-  _          | _        | _                       => none
+  :answer     | :me      | _                       => "You can only excuse your own purchase by spending a pass."
+  :answer     | _        | :asked                  => none
+  :answer     | _        | :granted                => "You've already excused that purchase."
+  :answer     | _        | :passed(_)              => "Your partner has already spent a pass on that purchase."
+  :answer     | _        | :declined               => "You've already declined that request."
+  :answer     | _        | :withdrawn              => "Your partner has withdrawn that request."
+  :answer     | _        | :listed                 => "Your partner hasn't asked you to excuse that."
+  _           | :partner | _                       => "That isn't your purchase."
+  _           | _        | :granted or :passed(_)  => "That purchase has already been excused."
+  :spend_pass | _        | _                       => none
+  :withdraw   | _        | :asked                  => none
+  :withdraw   | _        | _                       => "That request is no longer waiting for an answer."
+  _           | _        | :asked                  => "You're waiting for your partner's answer about that."
+  :take_back  | _        | :withdrawn or :declined => "You've asked about that purchase, so it stays."
+  _           | _        | _                       => none
 }
 
 // Returns why the viewer may not do this to the purchase, or none if they may.
@@ -133,6 +135,7 @@ pub fn refusal(db: State, who: Viewer, purchase: Purchase, action: Action) -> St
     return "That day has counted, so the purchase stays. You can still have it excused."
   }
 
+  if action is :spend_pass and passes_in_hand(db, who, :me) == 0 { return no_pass }
   none
 }
 
@@ -141,4 +144,32 @@ pub fn purchase_to_change(db: State, who: Viewer, id: Str, action: Action) -> Pu
     read_purchase(db, who, id) else fail calls.not_found("That purchase is no longer listed.")
   if refusal(db, who, purchase, action) is some(reason) { fail calls.forbidden(reason) }
   purchase
+}
+
+// ## Passes
+
+const no_pass = "You have no pass to spend. You earn one by excusing your partner's purchase."
+
+// Both partners' passes, with their ids, oldest first.
+pub fn passes(db: State, who: Viewer) -> List<(Text, Pass)> {
+  db.passes.all().under(who.couple_id).map(row => (row.key().1, row.value()))
+}
+
+fn unspent_passes(db: State, who: Viewer, side: Side) -> List<CoupleKey> {
+  unspent = Pass { holder_id: who.id_of(side), spent_on: none }
+  db.passes.all().under(who.couple_id).keys().filter(key => db.passes.get(key) == unspent)
+}
+
+pub fn passes_in_hand(db: State, who: Viewer, side: Side) -> Int {
+  unspent_passes(db, who, side).size
+}
+
+// Returns the id of the viewer's oldest unspent pass.
+pub fn pass_to_spend(db: State, who: Viewer) -> Text {
+  claim if succeeds {
+    db.passes.row((who.couple_id, result)) == Pass { holder_id: who.id, spent_on: none }
+  }
+
+  (_, id) = unspent_passes(db, who, :me).first() else fail calls.forbidden(no_pass)
+  id
 }

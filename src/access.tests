@@ -8,6 +8,7 @@ import ./calendar { march }
 import ./excuses { ask_about, say_yes }
 import ./invitations { invite, usual_terms }
 import ./main { play }
+import ./passes
 import ./purchases { buy }
 import ./days
 
@@ -60,5 +61,6 @@ fn set_up_users(name: Str) -> Customer {
   guest.send(Server.excuses.decline(shoes.seen_by(guest), "No, {name}"))
   ask_about(host, shoes)
   say_yes(guest, shoes)
+  guest.send(Server.passes.spend(buy(guest, march(1), "Donut for {name}").seen_by(guest)))
   Customer { people: [host, guest, single], refused: [(signed_out, "/_calls/account/my_name")] }
 }

@@ -16,6 +16,8 @@ pub data Match {
   terms: Terms,
   started: Date,
   today: Date,
+  my_passes: Int,
+  partner_passes: Int,
 }
 
 pub fn describe(db: State, viewer: access.Viewer) -> Match {
@@ -26,6 +28,8 @@ pub fn describe(db: State, viewer: access.Viewer) -> Match {
     terms: viewer.couple.terms,
     started: viewer.couple.started,
     today: viewer.today,
+    my_passes: access.passes_in_hand(db, viewer, :me),
+    partner_passes: access.passes_in_hand(db, viewer, :partner),
   }
 }
 

@@ -51,5 +51,5 @@ export mutation grant(
   viewer = access.viewer(db, user, tx.now)
   purchase = purchases.decide_on(db, viewer, seen, :answer)
   db.put_purchase(viewer.couple_id, seen.value.id, Purchase { ..purchase, status: :granted, reply })
-  db.passes.insert((viewer.couple_id, seen.value.id), Pass { holder_id: viewer.id, earned: tx.now })
+  db.passes.insert((viewer.couple_id, seen.value.id), Pass { holder_id: viewer.id })
 }

@@ -7,6 +7,7 @@ import ./couples
 import ./days
 import ./excuses
 import ./invitations
+import ./passes
 import ./purchases
 import ./reset
 import ./state { database }
@@ -25,6 +26,7 @@ pub fn add(edit router: backend.Router) {
   days.add_routes(edit router)
   excuses.add_routes(edit router)
   invitations.add_routes(edit router)
+  passes.add_routes(edit router)
   purchases.add_routes(edit router)
   reset.add_routes(edit router)
   backend.add_sign_out(edit router, database)

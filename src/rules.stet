@@ -5,7 +5,7 @@ import time { Date }
 import server/private_rows { Reader }
 import ../share/status { Status }
 import ./calendar
-import ./state { Couple, Purchase, Report, ReportKey, State }
+import ./state { Couple, CoupleKey, Pass, Purchase, Report, ReportKey, State }
 
 // Who is making the change, and when.
 pub data Actor { id: Text, time: Moment }
@@ -91,40 +91,50 @@ fn is_fair_edit(actor: Actor, was: Purchase, now: Purchase) -> Bool {
 
 table is_fair_step(was: Status, now: Status, is_buyer: Bool) -> Bool {
   :listed or :withdrawn or :declined | :asked                | true  => true
+  :listed or :withdrawn or :declined or :asked | :passed(_)  | true  => true
   :asked                             | :withdrawn            | true  => true
   :asked                             | :granted or :declined | false => true
   _                                  | _                     | _     => false
 }
 
 // ## Passes
-// Each of these gets a Reader for the couple in the row's key, and the rest of that key.
+
+pub fn excuse_is_paid_for(before: State, after: State, key: CoupleKey, purchase: Purchase) -> Bool {
+  (couple_id, id) = key
+  match purchase.status {
+    :granted => not before.passes.has(key) and after.passes.has(key)
+
+    :passed(pass_id) => {
+      holder_id = purchase.buyer_id
+      before.passes.get((couple_id, pass_id)) == Pass { holder_id, spent_on: none }
+        and after.passes.get((couple_id, pass_id)) == Pass { holder_id, spent_on: id }
+    }
+
+    else => true
+  }
+}
 
 fn purchase_in(db: State, reader: Reader, id: Str) -> Purchase? {
   stored = try db.purchases.get((reader.owner, id))
   stored.read(reader)
 }
 
-pub fn excuse_is_paid_for(
-  before: State,
-  after: State,
-  actor: Actor,
-  reader: Reader,
-  id: Str,
-) -> Bool {
-  purchase = purchase_in(after, reader, id) else return true
-  match purchase.status {
-    :granted => not before.passes.has((reader.owner, id))
-      and after.passes.get((reader.owner, id))?.holder_id == actor.id
-    else => true
-  }
-}
-
+// `reader` is for the couple in the pass's key, and `id` is the rest of that key.
 pub fn pass_may_change(before: State, after: State, actor: Actor, reader: Reader, id: Str) -> Bool {
   pass = after.passes.get((reader.owner, id)) else return false
-  not before.passes.has((reader.owner, id))
-    and pass.holder_id == actor.id
-    and purchase_in(before, reader, id) is some(request)
-    and request.status is :asked
-    and request.buyer_id != actor.id
-    and purchase_in(after, reader, id)?.status == :granted
+  if pass.holder_id != actor.id { return false }
+
+  // A new pass has to come from a request that its holder has just granted.
+  was = before.passes.get((reader.owner, id))
+    else return pass.spent_on is none
+      and purchase_in(before, reader, id) is some(request)
+      and request.status is :asked
+      and request.buyer_id != actor.id
+      and purchase_in(after, reader, id)?.status == :granted
+
+  // All that can then happen is that it's spent, on a purchase that it has just excused.
+  spent_on = pass.spent_on else return false
+  was == Pass { ..pass, spent_on: none }
+    and purchase_in(before, reader, spent_on)?.status.is_excused() == false
+    and purchase_in(after, reader, spent_on)?.status == :passed(id)
 }

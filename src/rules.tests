@@ -28,7 +28,7 @@ fn shoes(buyer_id: Str, day: Int, stage: Status = :listed) -> Purchase {
   }
 }
 
-fn pass_for(holder_id: Str) -> Pass { Pass { holder_id, earned: Moment.epoch() } }
+fn pass_for(holder_id: Str) -> Pass { Pass { holder_id } }
 
 // Ann and Bo began on March 2. Both have reported the 3rd, and only Ann the 4th and 6th. She
 // bought something on the 3rd and 6th. Bo has excused one of those, and holds its pass. Cy has made
@@ -47,6 +47,11 @@ fn sample_state() -> State {
   sample.put_purchase("us", "declined", shoes("ann", 6, :declined))
   sample.put_purchase("us", "granted", shoes("ann", 6, :granted))
   sample.passes.insert(("us", "granted"), pass_for("bo"))
+
+  // Ann has two passes, and has spent one of them.
+  sample.passes.insert(("us", "in hand"), pass_for("ann"))
+  sample.passes.insert(("us", "used"), Pass { ..pass_for("ann"), spent_on: "passed" })
+  sample.put_purchase("us", "passed", shoes("ann", 6, :passed("used")))
   sample
 }
 
@@ -178,4 +183,43 @@ test "a pass isn't made up, handed over or thrown away" {
 test "an excused purchase stays excused" {
   (user, stage) = (each("ann", "bo"), each(Status.listed, Status.asked, Status.declined))
   expect not is_allowed(user, db => db.put_purchase("us", "granted", shoes("ann", 6, stage)))
+}
+
+fn force_spend(edit db: State, pass_id: Str, purchase_id: Str) {
+  db.put_purchase("us", purchase_id, shoes("ann", 6, :passed(pass_id)))
+  _ = db.passes.update(("us", pass_id), pass => { pass.spent_on = purchase_id })
+}
+
+test "I excuse my own purchase only with my own unspent pass" {
+  (user, pass_id) = (each("ann", "bo"), each("in hand", "used", "granted", "made up"))
+  id = each("slip", "asked", "declined")
+  expect is_allowed(user, db => force_spend(edit db, pass_id, id))
+    == (user == "ann" and pass_id == "in hand")
+}
+
+test "a pass and the purchase that it excuses change together" {
+  expect not is_allowed(
+    "ann",
+    db => db.put_purchase("us", "slip", shoes("ann", 6, :passed("in hand"))),
+  )
+  burned = Pass { ..pass_for("ann"), spent_on: each("slip", "passed") }
+  expect not is_allowed("ann", db => db.passes.put(("us", "in hand"), burned))
+}
+
+test "a pass is used once, on a purchase that isn't excused yet" {
+  expect not is_allowed("ann", db => {
+    force_spend(edit db, "in hand", "slip")
+    force_spend(edit db, "in hand", "declined")
+  })
+
+  expect not is_allowed("ann", db => db.passes.put(("us", "used"), pass_for("ann")))
+  id = each("granted", "passed")
+  expect not is_allowed("ann", db => force_spend(edit db, "in hand", id))
+}
+
+test "spending a pass earns my partner nothing" {
+  expect not is_allowed(each("ann", "bo"), db => {
+    force_spend(edit db, "in hand", "asked")
+    db.passes.put(("us", "asked"), pass_for("bo"))
+  })
 }

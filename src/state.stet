@@ -84,7 +84,8 @@ pub PurchaseIndexes is store.Indexes<CoupleKey, Private<Purchase>> {
 }
 
 // A pass has the id of the purchase that its holder excused, so no purchase can earn two.
-pub data Pass { holder_id: Text, earned: Moment }
+// `spent_on` is the id of the purchase that they then used it for.
+pub data Pass { holder_id: Text, spent_on: Text? = none }
 
 pub type State {
   pub names: store.Table<Text, UserName> = store.Table(),  // by user id
@@ -169,18 +170,22 @@ pub State is saved_state.Stored {
     )
     proved require kept_own_purchases
 
-    fair_excuses = purchases.all_changes(before.purchases, ((couple_id, id), _, _) => {
-      rules.excuse_is_paid_for(before, after, actor, private_rows.read_as(couple_id), id)
+    fair_excuses = purchases.all_changes(before.purchases, (key, _, now) => {
+      stored = now else return true
+      purchase = stored.read(private_rows.read_as(key.0)) else return false
+      rules.excuse_is_paid_for(before, after, key, purchase)
     })
 
-    kept_fair_excuses = tx.keeps_rule("granting a request earns a pass", fair_excuses)
+    kept_fair_excuses =
+      tx.keeps_rule("an excuse earns my partner a pass, or costs me one of mine", fair_excuses)
     proved require kept_fair_excuses
 
     fair_passes = passes.all_changes(before.passes, ((couple_id, id), _, _) => {
       rules.pass_may_change(before, after, actor, private_rows.read_as(couple_id), id)
     })
 
-    kept_fair_passes = tx.keeps_rule("only granting a request earns a pass", fair_passes)
+    kept_fair_passes =
+      tx.keeps_rule("only granting a request earns a pass, and each is used once", fair_passes)
     proved require kept_fair_passes
   }
 
