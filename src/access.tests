@@ -8,6 +8,7 @@ import ./calendar { march }
 import ./excuses { ask_about, say_yes }
 import ./invitations { invite, usual_terms }
 import ./main { play }
+import ./months
 import ./passes
 import ./purchases { buy }
 import ./days
@@ -62,5 +63,6 @@ fn set_up_users(name: Str) -> Customer {
   ask_about(host, shoes)
   say_yes(guest, shoes)
   guest.send(Server.passes.spend(buy(guest, march(1), "Donut for {name}").seen_by(guest)))
+  _ = host.send(Server.months.one(march(1).year_month()))
   Customer { people: [host, guest, single], refused: [(signed_out, "/_calls/account/my_name")] }
 }

@@ -7,6 +7,7 @@ import ./couples
 import ./days
 import ./excuses
 import ./invitations
+import ./months
 import ./passes
 import ./purchases
 import ./reset
@@ -26,6 +27,7 @@ pub fn add(edit router: backend.Router) {
   days.add_routes(edit router)
   excuses.add_routes(edit router)
   invitations.add_routes(edit router)
+  months.add_routes(edit router)
   passes.add_routes(edit router)
   purchases.add_routes(edit router)
   reset.add_routes(edit router)
