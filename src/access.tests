@@ -3,6 +3,7 @@ import server/access_test { Customer }
 import server/scenarios { anonymous }
 import server/two_worlds
 import ../share/details { Details }
+import ../share/terms { Terms }
 import ./account { joined }
 import ./calendar { march }
 import ./excuses { ask_about, say_yes }
@@ -11,6 +12,7 @@ import ./main { play }
 import ./months
 import ./passes
 import ./purchases { buy }
+import ./couples { ann_and_bo }
 import ./days
 
 // This fails if a user can see or change what's another's. It finds each export by itself.
@@ -19,6 +21,7 @@ test "each route keeps users apart" with scenarios {
   access_test.run(play, set_up_users, [
     :shared("/_calls/account/join"),
     :shared("/_calls/reset/*"),
+    :shared("/_calls/couples/zones"),
     // A link works for whoever holds it.
     :shared_input("/_calls/invitations/offer", "code"),
     :shared_input("/_calls/invitations/accept", "code"),
@@ -39,6 +42,23 @@ test "an outsider with an old link can't tell whether it started a match" with s
       () => ann.post_call(Server.invitations.cancel()),
     )
     mal.send(Server.invitations.create(usual_terms))
+  })
+}
+
+test "another couple can't tell that someone has bought anything" with scenarios {
+  set_time_limit(5m)
+  two_worlds.run(play, worlds => {
+    ((ann, bo), mal) = (ann_and_bo(), joined("mal"))
+    mal.send(Server.invitations.accept(invite(joined("nia"))))
+    mal.send(Server.days.report_clear(march(1)))
+    _ = worlds.secretly(owner: ann, outsiders: [copy mal, anonymous()], () => {
+      shoes = buy(ann, march(1), "Shoes", 80)
+      ask_about(ann, shoes, "Half price")
+      bo.post_call(Server.excuses.grant(shoes.seen_by(bo), "Fine"))
+    })
+
+    _ = mal.send(Server.months.one(march(1).year_month()))
+    _ = mal.send(Server.days.one(march(1)))
   })
 }
 
@@ -64,5 +84,7 @@ fn set_up_users(name: Str) -> Customer {
   say_yes(guest, shoes)
   guest.send(Server.passes.spend(buy(guest, march(1), "Donut for {name}").seen_by(guest)))
   _ = host.send(Server.months.one(march(1).year_month()))
+  new_terms = Terms { ..usual_terms, stake: "Tea for {name}" }
+  _ = host.send(Server.couples.change_terms(Edit.of(usual_terms, new_terms)))
   Customer { people: [host, guest, single], refused: [(signed_out, "/_calls/account/my_name")] }
 }

@@ -1,12 +1,13 @@
 // A couple's match as a whole.
-import calls
+import calls { Edit, Seen }
 import time { Date }
-import server/backend { Now, User }
+import tzdata
+import server/backend { Now, Tx, User }
 import ../share/terms { Terms }
 import ./access
 import ./account
 import ./calendar
-import ./state { State }
+import ./state { Couple, State }
 
 // What every screen needs to know about the match.
 pub data Match {
@@ -41,4 +42,37 @@ export query mine(user: User, db: State, now: Now) -> Match {
 pub fn today_under(agreed: Terms, now: Moment) -> Date {
   calendar.date_in(agreed.zone, now)
     else fail calls.invalid("Choose a time zone from the list.", field: "zone")
+}
+
+export query zones(_user: User) -> List<Text> { tzdata.names() }
+
+export mutation change_terms(
+  user: User,
+  edit db: State,
+  edit tx: Tx,
+  change: Edit<Terms>,
+) -> Terms {
+  viewer = access.viewer(db, user, tx.now)
+  agreed = change.over(viewer.couple.terms)
+
+  // Otherwise a new zone could close a month early, or open one again.
+  if today_under(agreed, tx.now) != viewer.today {
+    fail calls.invalid(
+      "It's a different date there right now. Try at another time of day.",
+      field: "zone",
+    )
+  }
+
+  db.couples.put(viewer.couple_id, Couple { ..viewer.couple, terms: agreed })
+  agreed
+}
+
+// `seen_id` keeps an old tab from ending a match that has been started since.
+export mutation end(user: User, edit db: State, edit tx: Tx, seen_id: Seen<Text>) {
+  id = copy access.viewer(db, user, tx.now).couple_id
+  seen_id.check_unchanged(id, message: "That match has already ended.")
+  db.couples.remove(id)
+  _ = db.reports.remove_range(:under(id))
+  _ = db.purchases.remove_range(:under(id))
+  _ = db.passes.remove_range(:under(id))
 }

@@ -1,8 +1,10 @@
 import server/scenarios { TestClient }
 import ./account { joined }
 import ./calendar { march }
+import ./days
 import ./invitations { invite, usual_terms }
 import ./main { play }
+import ./passes { earn_pass, in_hand }
 
 with scenarios
 
@@ -21,5 +23,45 @@ test "each partner sees the match from their own side, and a stranger sees none"
     expect bo.send(Server.couples.mine()) == Match { ..anns, my_name: "Bo", partner_name: "Ann" }
     expect joined("Mal").send(Server.couples.mine()) fails e
       and e.message == "You aren't in a match yet."
+  })
+}
+
+test "either partner can change the terms, but not so that the date changes" {
+  play(() => {
+    (ann, bo) = ann_and_bo()
+    moved = Terms { stake: "Dishes for a week", currency: :eur, zone: "Europe/Berlin" }
+    _ = bo.send(Server.couples.change_terms(Edit.of(usual_terms, moved)))
+    expect ann.send(Server.couples.mine()).terms == moved
+
+    yesterday = Terms { ..moved, zone: "Pacific/Honolulu" }
+    expect ann.send(Server.couples.change_terms(Edit.of(moved, yesterday))) fails e
+      and e.message.starts_with("It's a different date there")
+  })
+}
+
+test "a new name is shown to the partner" {
+  play(() => {
+    (ann, bo) = ann_and_bo()
+    _ = ann.send(Server.account.rename(Edit.of("Ann", "Annie")))
+    expect bo.send(Server.couples.mine()).partner_name == "Annie"
+  })
+}
+
+test "ending a match frees both partners, and leaves other matches alone" {
+  play(() => {
+    ((ann, bo), cy, di) = (ann_and_bo(), joined("Cy"), joined("Di"))
+    di.send(Server.invitations.accept(invite(cy)))
+    earn_pass(ann, bo)
+    earn_pass(cy, di)
+    ending = Server.couples.end(Seen.of(ann.send(Server.couples.mine()).id))
+    expect cy.send(ending) fails _
+    bo.send(ending)
+    expect ann.send(Server.couples.mine()) fails e and e.kind is :not_found
+    expect in_hand(cy) == (1, 0)
+
+    ann.send(Server.invitations.accept(invite(bo)))
+    expect in_hand(ann) == (0, 0)
+      and ann.send(Server.days.one(march(1))).theirs.standing is :unreported
+    expect ann.send(ending) fails e and e.message == "That match has already ended."
   })
 }

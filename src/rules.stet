@@ -14,6 +14,7 @@ pub fn couple_may_change(
   before: State,
   after: State,
   actor: Actor,
+  id: Str,
   was: Couple?,
   now: Couple?,
 ) -> Bool {
@@ -26,9 +27,20 @@ pub fn couple_may_change(
     (some(couple), some(edited)) => couple.includes(actor.id)
       and edited == Couple { ..couple, terms: edited.terms }
 
-    (some(couple), none) => couple.includes(actor.id)
+    (some(couple), none) => couple.includes(actor.id) and has_no_rows(after, id)
     (none, none) => true
   }
+}
+
+fn has_no_rows(db: State, couple_id: Str) -> Bool {
+  db.reports.count_under(couple_id) == 0
+    and db.purchases.count_under(couple_id) == 0
+    and db.passes.count_under(couple_id) == 0
+}
+
+// A row that's removed with its whole match needn't follow the rules below.
+pub fn goes_with_match<T>(after: State, couple_id: Str, now: T?) -> Bool {
+  now is none and not after.couples.has(couple_id)
 }
 
 // Whether the actor is one of this couple, and the day is still open for them.

@@ -88,7 +88,19 @@ test "only a match's partners can change its terms or end it" {
   user = each("ann", "bo", "cy")
   edited = Couple { ..couple_of("ann", "bo"), terms: Terms { ..plain_terms, stake: "Tea" } }
   expect is_allowed(user, db => db.couples.put("us", edited)) == (user != "cy")
-  expect is_allowed(user, db => db.couples.remove("us")) == (user != "cy")
+  expect is_allowed(user, db => end_match(edit db)) == (user != "cy")
+}
+
+fn end_match(edit db: State, but_keep: Str = "") {
+  if but_keep != "couple" { db.couples.remove("us") }
+  if but_keep != "reports" { _ = db.reports.remove_range(:under("us")) }
+  if but_keep != "purchases" { _ = db.purchases.remove_range(:under("us")) }
+  if but_keep != "passes" { _ = db.passes.remove_range(:under("us")) }
+}
+
+test "a match is deleted whole, or not at all" {
+  kept = each("couple", "reports", "purchases", "passes")
+  expect not is_allowed("ann", db => end_match(edit db, but_keep: kept))
 }
 
 test "a match's partners and first day never change" {

@@ -136,8 +136,8 @@ pub State is saved_state.Stored {
     kept_own_invitation = tx.keeps_rule("nobody invites in someone else's name", own_invitation)
     proved require kept_own_invitation
 
-    by_consent = couples.all_changes(before.couples, (_, was, now) => {
-      rules.couple_may_change(before, after, actor, was, now)
+    by_consent = couples.all_changes(before.couples, (id, was, now) => {
+      rules.couple_may_change(before, after, actor, id, was, now)
     })
 
     kept_by_consent =
@@ -145,7 +145,8 @@ pub State is saved_state.Stored {
     proved require kept_by_consent
 
     own_reports = reports.all_changes(before.reports, (key, _, now) => {
-      rules.report_may_change(before, after, actor, key, now)
+      rules.goes_with_match(after, key.0, now)
+        or rules.report_may_change(before, after, actor, key, now)
     })
 
     kept_own_reports =
@@ -154,14 +155,15 @@ pub State is saved_state.Stored {
 
     own_purchases = purchases.all_changes(before.purchases, ((couple_id, _), was, now) => {
       reader = private_rows.read_as(couple_id)
-      rules.purchase_may_change(
-        before,
-        after,
-        actor,
-        couple_id,
-        was?.read(reader),
-        now?.read(reader),
-      )
+      rules.goes_with_match(after, couple_id, now)
+        or rules.purchase_may_change(
+          before,
+          after,
+          actor,
+          couple_id,
+          was?.read(reader),
+          now?.read(reader),
+        )
     })
 
     kept_own_purchases = tx.keeps_rule(
@@ -180,8 +182,9 @@ pub State is saved_state.Stored {
       tx.keeps_rule("an excuse earns my partner a pass, or costs me one of mine", fair_excuses)
     proved require kept_fair_excuses
 
-    fair_passes = passes.all_changes(before.passes, ((couple_id, id), _, _) => {
-      rules.pass_may_change(before, after, actor, private_rows.read_as(couple_id), id)
+    fair_passes = passes.all_changes(before.passes, ((couple_id, id), _, now) => {
+      rules.goes_with_match(after, couple_id, now)
+        or rules.pass_may_change(before, after, actor, private_rows.read_as(couple_id), id)
     })
 
     kept_fair_passes =
