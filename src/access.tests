@@ -86,5 +86,5 @@ fn set_up_users(name: Str) -> Customer {
   _ = host.send(Server.months.one(march(1).year_month()))
   new_terms = Terms { ..usual_terms, stake: "Tea for {name}" }
   _ = host.send(Server.couples.change_terms(Edit.of(usual_terms, new_terms)))
-  Customer { people: [host, guest, single], refused: [(signed_out, "/_calls/account/my_name")] }
+  Customer { people: [host, guest, single], refused: [(signed_out, "/_calls/home/header")] }
 }

@@ -49,7 +49,7 @@ test "signing in takes the right password, which its owner can change" with scen
     sign_in_by_form(tab, "ann", "a-wrong-one")
     expect tab.is_visible("Those details don't match an account.")
     sign_in_by_form(tab, "ann", "a-password")
-    tab.visit("/account")
+    tab.visit("/settings")
     tab.type("Current password", "a-password")
     tab.type("New password", "another-password")
     tab.click("Change password")

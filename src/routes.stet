@@ -6,6 +6,7 @@ import ./account_mail
 import ./couples
 import ./days
 import ./excuses
+import ./home
 import ./invitations
 import ./months
 import ./passes
@@ -26,6 +27,7 @@ pub fn add(edit router: backend.Router) {
   couples.add_routes(edit router)
   days.add_routes(edit router)
   excuses.add_routes(edit router)
+  home.add_routes(edit router)
   invitations.add_routes(edit router)
   months.add_routes(edit router)
   passes.add_routes(edit router)

@@ -1,12 +1,18 @@
 // The first screen.
-import ../../src/account
-import ./layout { Layout }
+import ../../src/home
+import ../../src/invitations
+import ./inviting { Inviting }
+import ./layout { Shell }
 
-view HomeScreen() at "/" in Layout {
-  live name = await Server.account.my_name()
+view HomeScreen() at "/" in Shell {
+  live overview = await Server.home.overview()
+  live sent = await Server.invitations.mine()
 
-  <header>
-    <h1><a href="/account">{@name}</a></h1>
-    <button on.click={Server.sign_out("/")}>"Sign out"</button>
-  </header>
+  <main class="flow">
+    if @overview is some(overview) {
+      <h1>"You and {overview.contest.partner_name}"</h1>
+    } else {
+      <Inviting sent={@sent}/>
+    }
+  </main>
 }

@@ -3,7 +3,9 @@ import router
 import ../../src/reset
 import ./layout { Field, Layout }
 
-view ForgotPassword() at "/forgot-password" in Layout {
+view Narrow(children: view()) in Layout { <main class="flow narrow">children()</main> }
+
+view ForgotPassword() at "/forgot-password" in Narrow {
   var is_sent = false
 
   <title>"Forgot your password?"</title>
@@ -28,7 +30,7 @@ view ForgotPassword() at "/forgot-password" in Layout {
 }
 
 // The mailed link is /reset#CODE. Opening a second one in the same tab changes only the code.
-view ChoosePassword() at "/reset" in Layout {
+view ChoosePassword() at "/reset" in Narrow {
   var is_set = false
 
   <title>"Choose a password"</title>

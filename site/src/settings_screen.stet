@@ -1,15 +1,18 @@
 // A user's own account.
 import ../../src/account
-import ./layout { Field, Layout }
+import ./layout { Field, Shell }
 
-view AccountScreen() at "/account" in Layout {
+view SettingsScreen() at "/settings" in Shell {
+  <title>"Settings"</title>
+  <main class="flow narrow">
+    <h1>"Settings"</h1>
+    <PasswordForm/>
+  </main>
+}
+
+view PasswordForm() {
   var is_changed = false
 
-  <title>"Your account"</title>
-  <nav class="row">
-    <a href="/">"Back"</a>
-  </nav>
-  <h1>"Your account"</h1>
   <form
     class="card"
     on.submit={
