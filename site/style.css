@@ -22,3 +22,8 @@
 .sign-in-again > .row { order: -1 }
 .sign-in-again::backdrop { background: var(--background) }
 fieldset[name=code] { display: contents }
+
+.avatar:is(.me, .partner) { background: var(--side); color: var(--on-side) }
+.outcome.i_won { background: var(--me); color: var(--on-side) }
+.outcome.partner_won { background: var(--partner); color: var(--on-side) }
+.purchases { display: grid; gap: 0.5rem; margin: 0; padding: 0; list-style: none }

@@ -3,6 +3,7 @@
 import calls { CallError }
 import site
 import ./layout { Layout }
+import ./day_screen
 import ./home_screen
 import ./join_screen
 import ./reset_screens

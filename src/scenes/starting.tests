@@ -1,9 +1,9 @@
-// Scenes of the page: getting a match started.
+// Getting a match started, through the page.
 import test_tabs { css, open_tab }
 import server/scenarios { becomes_true }
-import ./account { join_by_form, joined }
-import ./invitations { invite }
-import ./main { play }
+import ../account { join_by_form, joined }
+import ../invitations { invite }
+import ../main { play }
 
 with scenarios
 
