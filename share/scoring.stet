@@ -2,6 +2,10 @@
 
 pub type Side = me | partner
 
+pub fn Side.other(self) -> Side {
+  if self is :me { :partner } else { :me }
+}
+
 // One partner's day. Someone whose purchases have all been excused is clear.
 pub type Standing = unreported | clear | spent
 

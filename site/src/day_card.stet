@@ -1,7 +1,6 @@
 // One day, with both partners' reports. This is where a day is reported.
 import avatar { Avatar }
 import icons { Icon }
-import time { Date }
 import ../../share/scoring { Side, Standing }
 import ../../src/couples { Match }
 import ../../src/days { Day, PartnersDay }
@@ -16,14 +15,19 @@ pub view DayCard(day: Day, contest: Match, title: Str) {
       <span class="badge end outcome {day.outcome.name}">{headline(day, contest)}</span>
     </div>
     <Report side={:me} report={day.mine} contest={contest}>
-      if day.is_open { <ReportButtons key={day.date} day={day} contest={contest}/> }
+      if day.is_open {
+        <ReportButtons key={day.date} day={day} contest={contest}/>
+      }
     </Report>
     <Report side={:partner} report={day.theirs} contest={contest}/>
   </div>
 }
 
 fn headline(day: Day, contest: Match) -> Text {
-  if day.outcome is not :not_counted or not day.is_open { return words.outcome(day.outcome, contest) }
+  if day.outcome is not :not_counted or not day.is_open {
+    return words.outcome(day.outcome, contest)
+  }
+
   match (day.mine.standing, day.theirs.standing) {
     (:unreported, :unreported) => "Waiting for you both"
     (:unreported, _) => "Waiting for you"
@@ -58,7 +62,10 @@ fn standing_words(report: PartnersDay) -> Str {
 }
 
 pub view Initials(side: Side, contest: Match) {
-  <Avatar class={side.name} name={if side is :me { contest.my_name } else { contest.partner_name }}/>
+  <Avatar
+    class={side.name}
+    name={if side is :me { contest.my_name } else { contest.partner_name }}
+  />
 }
 
 view ReportButtons(day: Day, contest: Match) {
@@ -70,10 +77,16 @@ view ReportButtons(day: Day, contest: Match) {
         <Icon name={icons.check}/>
         "I stayed clear"
       </button>
-      <button on.click={@is_adding = true}><Icon name={icons.shopping_bag}/>"I bought something"</button>
+      <button on.click={@is_adding = true}>
+        <Icon name={icons.shopping_bag}/>"I bought something"
+      </button>
     } else {
-      <button class="ghost small" on.click={@is_adding = true}><Icon name={icons.plus}/>"Add a purchase"</button>
+      <button class="ghost small" on.click={@is_adding = true}>
+        <Icon name={icons.plus}/>"Add a purchase"
+      </button>
     }
   </div>
-  if @is_adding { <AddDialog day={day} contest={contest} on.close={@is_adding = false}/> }
+  if @is_adding {
+    <AddDialog day={day} contest={contest} on.close={@is_adding = false}/>
+  }
 }

@@ -1,6 +1,5 @@
 // Any day of the match, with links to the days on either side.
 import icons { Icon }
-import locale
 import time { Date }
 import ../../src/couples
 import ../../src/days
@@ -18,14 +17,20 @@ view DayScreen(date: Date) at "/days/{date}" in Shell {
       <h1>{words.day_name(date)}</h1>
       <div class="row">
         if date > @contest.started and date.plus_days(-1) is some(previous) {
-          <a class="button icon" href="/days/{previous}" aria-label="The day before"><Icon name={icons.chevron_left}/></a>
+          <a class="button icon" href="/days/{previous}" aria-label="The day before">
+            <Icon name={icons.chevron_left}/>
+          </a>
         }
         if date < @contest.today and date.plus_days(1) is some(next) {
-          <a class="button icon" href="/days/{next}" aria-label="The day after"><Icon name={icons.chevron_right}/></a>
+          <a class="button icon" href="/days/{next}" aria-label="The day after">
+            <Icon name={icons.chevron_right}/>
+          </a>
         }
       </div>
     </header>
-    if not @day.is_open { <p class="alert">"This month has closed, so the day can't change."</p> }
+    if not @day.is_open {
+      <p class="alert">"This month has closed, so the day can't change."</p>
+    }
     <DayCard day={@day} contest={@contest} title="Your reports"/>
   </main>
 }

@@ -23,7 +23,9 @@ pub view Inviting(sent: SentInvitation?) {
 
 view InviteForm() {
   live zones = Server.couples.zones()
-  var draft = Draft.of(Terms { stake: "", currency: :usd, zone: locale.zone_name() else "UTC" })
+  var draft = Draft<Terms>.blank().preset((edit new) => {
+    new.set(Terms { stake: "", currency: :usd, zone: locale.zone_name() else "UTC" })
+  })
 
   <form class="card" edits={edit @draft} key={1} on.submit={await Server.invitations.create(form)}>
     <h2>"Start a match"</h2>

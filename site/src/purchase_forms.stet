@@ -59,5 +59,10 @@ pub view CorrectDialog(purchase: ShownPurchase, contest: Match, on.close) {
 
 view DetailsFields(edit draft: Draft<Details>, contest: Match) {
   <Field label="What was it?" value={edit @draft.item} required autofocus autocomplete="off"/>
-  <Field label="Price in {contest.terms.currency.code} (optional)" value={edit @draft.price} inputmode="decimal" autocomplete="off"/>
+  <Field
+    label="Price in {contest.terms.currency.code} (optional)"
+    value={edit @draft.price}
+    inputmode="decimal"
+    autocomplete="off"
+  />
 }

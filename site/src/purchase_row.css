@@ -8,5 +8,8 @@
   overflow-wrap: anywhere;
 }
 
-.title { display: flex; gap: 1rem; justify-content: space-between }
-.title .number { flex: none }
+.title { display: flex; flex-wrap: wrap; gap: 0.25rem 0.625rem; align-items: center }
+.title .number { margin-inline-start: auto }
+.date { justify-self: start; margin-block-start: -0.375rem; font-size: 0.875em; color: var(--muted-foreground) }
+.said b { color: var(--side) }
+.effect { font-size: 0.875em }

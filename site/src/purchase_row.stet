@@ -1,40 +1,143 @@
 // One purchase, with a button for each thing that the server would let the viewer do to it.
 import calls
 import icons { Icon }
+import widgets/dialog
+import widgets/toasts
+import ../../share/details { Note }
 import ../../src/couples { Match }
-import ../../src/purchases { ListedPurchase }
+import ../../src/excuses
+import ../../src/passes
+import ../../src/purchases { ListedPurchase, ShownPurchase }
+import ./note_dialog { NoteDialog, Step }
 import ./purchase_forms { CorrectDialog }
 import ./words
 
-pub view PurchaseRow(listed: ListedPurchase, contest: Match) {
+// `shows_date` is for a list that mixes days.
+pub view PurchaseRow(listed: ListedPurchase, contest: Match, shows_date: Bool = false) {
   live purchase = listed.shown
-  live item = @purchase.details.item
-  live decision = calls.deciding_on(@purchase)
-  var is_correcting = false
 
   <li class="purchase" tabindex="-1">
     <div class="title">
-      <strong>{@item}</strong>
+      <strong>{@purchase.details.item}</strong>
+      <StatusBadge purchase={@purchase} contest={contest}/>
       if @purchase.details.price is some(price) {
         <span class="number">{words.money(price, contest)}</span>
       }
     </div>
-    if not listed.actions.is_empty() {
-      <div class="row">
-        if listed.actions.has(:correct) {
-          <button class="ghost small end" aria-label="Correct {@item}" on.click={@is_correcting = true}>
-            "Correct"
-          </button>
-        }
-        if listed.actions.has(:take_back) {
-          <button class="ghost small" aria-label="Take back {@item}" on.click={await Server.purchases.take_back(@decision.seen)}>
-            "Take back"
-          </button>
-        }
-      </div>
+    if shows_date {
+      <a class="date" href="/days/{@purchase.date}">{words.day_name(@purchase.date)}</a>
     }
-    if @is_correcting {
-      <CorrectDialog purchase={@purchase} contest={contest} on.close={@is_correcting = false}/>
+    <Conversation purchase={@purchase} contest={contest}/>
+    if not listed.actions.is_empty() {
+      <p class="effect muted">{words.effect(@purchase, contest)}</p>
+      <Buttons listed={listed} contest={contest}/>
     }
   </li>
+}
+
+view StatusBadge(purchase: ShownPurchase, contest: Match) {
+  live judge = if purchase.buyer is :me { contest.partner_name } else { "you" }
+
+  match purchase.status {
+    :listed | :withdrawn => {}
+    :asked => <span class="badge warning">"Waiting for {@judge}"</span>
+    :declined => <span class="badge danger">"Declined by {@judge}"</span>
+    :granted => <span class="badge success">"Excused by {@judge}"</span>
+    :passed(_) => <span class="badge success">"Excused with a pass"</span>
+  }
+}
+
+view Conversation(purchase: ShownPurchase, contest: Match) {
+  for (side, said) in [(purchase.buyer, purchase.plea), (purchase.buyer.other(), purchase.reply)]
+      key side {
+    if not said.is_blank() {
+      <p class="said {side.name}"><b>"{words.name_of(side, contest)}: "</b>"“{said}”"</p>
+    }
+  }
+}
+
+view Buttons(listed: ListedPurchase, contest: Match) {
+  live purchase = listed.shown
+  live item = @purchase.details.item
+  live decision = calls.deciding_on(@purchase)
+  var step: Step? = none
+  var is_correcting = false
+
+  fn send(chosen: Step, note: Note) {
+    match chosen {
+      :ask => await Server.excuses.ask(@decision.seen, note)
+      :decline => await Server.excuses.decline(@decision.seen, note)
+      :grant => {
+        await Server.excuses.grant(@decision.seen, note)
+        toasts.show("You've earned a pass.", kind: :success)
+      }
+    }
+
+    @step = none
+  }
+
+  fn spend_pass() {
+    detail = "{words.effect(@purchase, contest)} You have {words.passes(contest.my_passes)}."
+    if await dialog.confirm("Spend a pass on “{@item}”?", detail, accept: "Spend it") {
+      await Server.passes.spend(@decision.seen)
+    }
+  }
+
+  <div class="row">
+    if listed.actions.has(:answer) {
+      <button class="primary small" aria-label="Excuse {@item}" on.click={@step = :grant}>
+        "Excuse it"
+      </button>
+      <button class="small" aria-label="Decline {@item}" on.click={@step = :decline}>
+        "Decline"
+      </button>
+    }
+    if listed.actions.has(:ask) {
+      <button class="small" aria-label="Ask to excuse {@item}" on.click={@step = :ask}>
+        <Icon name={icons.hand_heart}/>
+        if @purchase.status is :listed { "Ask to excuse" } else { "Ask again" }
+      </button>
+    }
+    if listed.actions.has(:spend_pass) {
+      <button class="small" aria-label="Spend a pass on {@item}" on.click={await spend_pass()}>
+        <Icon name={icons.ticket}/>
+        "Spend a pass"
+      </button>
+    }
+    if listed.actions.has(:withdraw) {
+      <button
+        class="ghost small"
+        aria-label="Withdraw the request for {@item}"
+        on.click={await Server.excuses.withdraw(@decision.seen)}
+      >
+        "Withdraw"
+      </button>
+    }
+    if listed.actions.has(:correct) {
+      <button class="ghost small" aria-label="Correct {@item}" on.click={@is_correcting = true}>
+        "Correct"
+      </button>
+    }
+    if listed.actions.has(:take_back) {
+      <button
+        class="ghost small"
+        aria-label="Take back {@item}"
+        on.click={await Server.purchases.take_back(@decision.seen)}
+      >
+        "Take back"
+      </button>
+    }
+  </div>
+  if @step is some(chosen) {
+    <NoteDialog
+      step={chosen}
+      purchase={@purchase}
+      contest={contest}
+      on.send={await send(chosen, value)}
+      on.close={@step = none}
+    />
+  }
+  if @is_correcting {
+    <CorrectDialog purchase={@purchase} contest={contest} on.close={@is_correcting = false}/>
+  }
 }

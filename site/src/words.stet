@@ -4,6 +4,7 @@ import time { Date }
 import ../../share/details { Money }
 import ../../share/scoring { Outcome, Side }
 import ../../src/couples { Match }
+import ../../src/purchases { ShownPurchase }
 
 pub fn name_of(side: Side, contest: Match) -> Text {
   if side is :me { "You" } else { contest.partner_name }
@@ -25,5 +26,29 @@ pub fn outcome(result: Outcome, contest: Match) -> Text {
     :partner_won => "{contest.partner_name} won"
     :both_clear => "Both clear"
     :both_spent => "Both spent"
+  }
+}
+
+pub fn passes(count: Int) -> Text {
+  if count == 0 { "no passes" } else { count.with_noun("pass", "passes") }
+}
+
+// What excusing this purchase would do to its day.
+pub fn effect(purchase: ShownPurchase, contest: Match) -> Text {
+  buyer = if purchase.buyer is :me { "you" } else { contest.partner_name }
+  match purchase.effect {
+    none => "It's already excused."
+    some(:not_enough) => "An excuse for this alone won't make {buyer} clear that day."
+    some(:clears_buyer) => "An excuse would make {buyer} clear that day."
+    some(:changes(from, to)) =>
+      "An excuse would turn {as_noun(from, contest)} into {as_noun(to, contest)}."
+  }
+}
+
+fn as_noun(result: Outcome, contest: Match) -> Text {
+  match result {
+    :i_won => "your win"
+    :partner_won => "{contest.partner_name}'s win"
+    else => "a draw"
   }
 }

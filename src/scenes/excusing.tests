@@ -1,0 +1,112 @@
+// Requests, answers and passes, through the page.
+import test_tabs { BrowserTab, css }
+import server/scenarios { becomes_true, wait }
+import ../calendar { march }
+import ../couples { ann_and_bo }
+import ../days
+import ../excuses { ask_about }
+import ../main { play }
+import ../passes { earn_pass, in_hand, spend_on }
+import ../purchases { buy }
+
+with scenarios
+
+const first_day = "/days/2027-03-01"
+
+fn buttons(tab: BrowserTab) -> List<Text> { tab.texts(css(".purchase button")) }
+
+test "Ann asks, and Bo gives up his win for a pass" with test_tabs {
+  play(() => {
+    (ann, bo) = ann_and_bo()
+    bo.send(Server.days.report_clear(march(1)))
+    _ = buy(ann, march(1), "Shoes")
+    (anns, bos) = (ann.open_tab(first_day), bo.open_tab(first_day))
+    expect buttons(anns) == ["Ask to excuse", "Correct"] and buttons(bos).is_empty()
+    expect anns.is_visible("An excuse would turn Bo's win into a draw.")
+
+    anns.click("Ask to excuse Shoes")
+    anns.type("Make your case (optional)", "Half price")
+    anns.click("Send request")
+    expect buttons(anns) == ["Withdraw"] and anns.is_visible("Waiting for Bo")
+    expect becomes_true(5s, () => buttons(bos) == ["Excuse it", "Decline"])
+    expect bos.is_visible("An excuse would turn your win into a draw.")
+
+    wait(1s)
+    bos.click("Excuse Shoes")
+    bos.type("Add a reply (optional)", "They suit you")
+    bos.click("Excuse it and earn a pass")
+    expect bos.is_visible("You've earned a pass.") and in_hand(bo) == (1, 0)
+    expect becomes_true(5s, () => anns.is_visible("Excused by Bo"))
+    expect anns.texts(css(".said")) == ["You: “Half price”", "Bo: “They suit you”"]
+    expect anns.is_visible("Both clear") and buttons(anns).is_empty()
+  })
+}
+
+test "Bo declines, so Ann spends a pass" with test_tabs {
+  play(() => {
+    (ann, bo) = ann_and_bo()
+    earn_pass(ann, bo)
+    _ = buy(bo, march(1), "Donut")
+    ask_about(ann, buy(ann, march(1), "Shoes"))
+    bos = bo.open_tab(first_day)
+    bos.click("Decline Shoes")
+    bos.click("Decline the request")
+
+    anns = ann.open_tab(first_day)
+    expect anns.is_visible("Declined by Bo")
+    expect buttons(anns) == ["Ask again", "Spend a pass", "Correct"]
+    anns.click("Spend a pass on Shoes")
+    expect anns.is_visible("An excuse would turn a draw into your win. You have 1 pass.")
+    anns.click("Spend it")
+    expect anns.is_visible("Excused with a pass") and anns.is_visible("You won")
+    expect in_hand(ann) == (0, 0)
+  })
+}
+
+test "a request can be withdrawn" with test_tabs {
+  play(() => {
+    (ann, _) = ann_and_bo()
+    ask_about(ann, buy(ann, march(1), "Shoes"))
+    tab = ann.open_tab(first_day)
+    expect tab.is_visible("An excuse would make you clear that day.")
+    tab.click("Withdraw the request for Shoes")
+    expect buttons(tab) == ["Ask again", "Correct"]
+  })
+}
+
+test "of two screens that spend the last pass, the slower one is told" with test_tabs {
+  play(() => {
+    (ann, bo) = ann_and_bo()
+    earn_pass(ann, bo)
+    for item in ["Shoes", "Hat"] { _ = buy(ann, march(1), item) }
+    (laptop, phone) = (ann.open_tab(first_day), ann.open_tab(first_day, browser: "phone"))
+    expect laptop.texts(css(".effect"))[0]
+      == "An excuse for this alone won't make you clear that day."
+    phone.click("Spend a pass on Hat")
+    laptop.click("Spend a pass on Shoes")
+    phone.set_network(:late_request(2s))
+    phone.click("Spend it")
+    laptop.click("Spend it")
+    expect becomes_true(10s, () => phone.has_text(css("body"), "You have no pass to spend."))
+    expect becomes_true(
+      10s,
+      () => phone.texts(css(".me .purchase .badge")) == ["Excused with a pass"],
+    )
+  })
+}
+
+test "a grant that arrives after a pass was spent earns nothing, and says so" with test_tabs {
+  play(() => {
+    (ann, bo) = ann_and_bo()
+    earn_pass(ann, bo)
+    shoes = buy(ann, march(1), "Shoes")
+    ask_about(ann, shoes)
+    bos = bo.open_tab(first_day)
+    bos.click("Excuse Shoes")
+    bos.set_network(:late_request(2s))
+    bos.click("Excuse it and earn a pass")
+    spend_on(ann, shoes)
+    expect becomes_true(10s, () => bos.has_text(css("body"), "has already spent a pass"))
+    expect in_hand(bo) == (0, 0) and not bos.is_visible("You've earned a pass.")
+  })
+}
