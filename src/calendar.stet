@@ -13,6 +13,10 @@ pub fn is_closed(month: YearMonth, today: Date) -> Bool {
   months_ago > 1 or (months_ago == 1 and today.day > grace_days)
 }
 
+pub fn last_open_day(month: YearMonth) -> Date {
+  month.last_day().plus_days(grace_days) else panic("no month is played in the year 9999")
+}
+
 pub proof fn months_close_for_good(month: YearMonth, today: Date, later: Date) {
   // A month never closes while it's being played, or opens again.
   claim if today.year_month() <= month { not is_closed(month, today) }

@@ -19,3 +19,10 @@ test "the date is the one in the couple's time zone" {
   expect date_in("Asia/Tokyo", evening) == march(2)
   expect date_in("Mars/Olympus", evening) is none
 }
+
+test "a month closes just after the last day that it's said to be open" {
+  month = YearMonth { year: 2028, month: each(1..=12) }
+  last = last_open_day(month)
+  expect last.day == 3 and not is_closed(month, last)
+  expect is_closed(month, last.with_day(4))
+}

@@ -12,7 +12,14 @@ import ./state { State }
 // One partner's month. `spent` adds up every purchase that has a price, excused or not.
 pub data Totals { clear_days: Int, longest_run: Int, spent: Money }
 
-pub data Summary { month: YearMonth, score: Score, is_closed: Bool, mine: Totals, theirs: Totals }
+pub data Summary {
+  month: YearMonth,
+  score: Score,
+  last_open_day: Date,
+  is_closed: Bool,
+  mine: Totals,
+  theirs: Totals,
+}
 
 // `days` has each day that's in play, including those that haven't come yet.
 pub data Month { summary: Summary, days: List<Day> }
@@ -41,6 +48,7 @@ pub fn describe(db: State, viewer: Viewer, month: YearMonth) -> Month {
   summary = Summary {
     month,
     score: Score.of(in_play.map(day => day.outcome)),
+    last_open_day: calendar.last_open_day(month),
     is_closed: calendar.is_closed(month, viewer.today),
     mine: Totals.of(in_play.map(day => day.mine)),
     theirs: Totals.of(in_play.map(day => day.theirs)),

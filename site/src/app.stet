@@ -6,6 +6,7 @@ import ./layout { Layout }
 import ./day_screen
 import ./home_screen
 import ./join_screen
+import ./month_screen
 import ./reset_screens
 import ./settings_screen
 import ./welcome { Welcome }

@@ -1,6 +1,6 @@
 // How the page words what the server tells it.
 import locale
-import time { Date }
+import time { Date, YearMonth }
 import ../../share/details { Money }
 import ../../share/scoring { Outcome, Side }
 import ../../src/couples { Match }
@@ -14,6 +14,8 @@ pub fn name_of(side: Side, contest: Match) -> Text {
 pub fn day_name(date: Date) -> Text {
   "{locale.date(date, :weekday)}, {locale.date(date, :month_and_day)}"
 }
+
+pub fn month_name(month: YearMonth) -> Text { locale.date(month.first_day(), :month_and_year) }
 
 pub fn money(amount: Money, contest: Match) -> Text {
   locale.money(amount, contest.terms.currency.code)

@@ -1,0 +1,35 @@
+// Any month of the match.
+import locale
+import time { YearMonth }
+import ../../src/couples
+import ../../src/months
+import ./layout { Shell }
+import ./month_calendar { MonthCalendar }
+import ./month_totals { MonthTotals }
+import ./scoreboard { Scoreboard }
+import ./words
+
+view MonthScreen(which: YearMonth) at "/months/{which}" in Shell {
+  live contest = await Server.couples.mine()
+  live month = await Server.months.one(which)
+  live summary = @month.summary
+
+  <title>{words.month_name(which)}</title>
+  <main class="flow">
+    <hgroup>
+      <h1>{words.month_name(which)}</h1>
+      if @summary.is_closed {
+        <p>"This month has closed, and its result is final."</p>
+      } else {
+        <p>
+          "Open for reports and excuses through {locale.date(@summary.last_open_day, :month_and_day)}."
+        </p>
+      }
+    </hgroup>
+    <Scoreboard summary={@summary} contest={@contest}/>
+    <div class="halves">
+      <MonthCalendar month={@month} contest={@contest}/>
+      <MonthTotals summary={@summary} contest={@contest}/>
+    </div>
+  </main>
+}

@@ -1,0 +1,49 @@
+// What a score means, in words.
+import locale
+import ../../share/scoring { Side }
+import ../../src/couples { Match }
+import ../../src/months { Summary }
+import ./words
+
+pub fn headline(summary: Summary, contest: Match) -> Text {
+  score = summary.score
+  leader = score.leader() else return if summary.is_closed { "It was a tie" } else { "All square" }
+  name = words.name_of(leader, contest)
+  if summary.is_closed { return "{name} won by {score.lead()}" }
+  if score.has_outgrown_days_left() {
+    return "{if leader is :me { "Your" } else { "{name}'s" }} lead has outgrown the days left"
+  }
+
+  "{name} {if leader is :me { "are" } else { "is" }} ahead by {score.lead()}"
+}
+
+pub fn detail(summary: Summary, contest: Match) -> Text {
+  score = summary.score
+  drawn = "{score.drawn.with_noun("day", "days")} drawn"
+  if summary.is_closed {
+    return if score.days_left == 0 {
+      "{drawn}."
+    } else {
+      "{drawn}, and {score.days_left} never counted."
+    }
+  }
+
+  left = "{score.days_left.with_noun("day", "days")} left to count"
+  if score.leader() is some(leader) and score.has_outgrown_days_left() {
+    return "That's {score.lead()} ahead, with {left}. {last_chance(leader.other(), summary, contest)}"
+  }
+
+  "{left}, and {drawn}."
+}
+
+// The days left can't change the result, but an excuse can change a day that has counted.
+fn last_chance(behind: Side, summary: Summary, contest: Match) -> Text {
+  closing = locale.date(summary.last_open_day, :month_and_day)
+  holder = if behind is :me { "you hold" } else { "{contest.partner_name} holds" }
+  held = words.passes(passes_of(behind, contest))
+  "An excuse or a late purchase can still change a day through {closing}, and {holder} {held}."
+}
+
+pub fn passes_of(side: Side, contest: Match) -> Int {
+  if side is :me { contest.my_passes } else { contest.partner_passes }
+}

@@ -1,0 +1,91 @@
+// The score, the calendar and the totals, read back from the page.
+import test_tabs { BrowserTab, css }
+import server/scenarios { TestClient, becomes_true }
+import ../calendar { march }
+import ../couples { ann_and_bo }
+import ../days { skip_days }
+import ../main { play }
+import ../months { report_days }
+import ../passes { earn_pass, spend_on }
+import ../purchases { buy }
+
+with scenarios
+
+fn open_march(partner: TestClient) -> BrowserTab { partner.open_tab("/months/2027-03") }
+
+fn verdict(tab: BrowserTab) -> List<Text> { tab.texts(css(".verdict > *")) }
+
+// The day of the month in each of the calendar's cells that has this class.
+fn cells(tab: BrowserTab, class: Str) -> List<Text> { tab.texts(css(".cell.{class}")) }
+
+test "each partner sees the same month from their own side" with test_tabs {
+  play(() => {
+    (ann, bo) = ann_and_bo()
+    skip_days(8)
+    report_days(ann, march(1), "cccss.ccs")
+    report_days(bo, march(1), "sscsccs..")
+    earn_pass(ann, bo, march(6))
+
+    tab = open_march(ann)
+    expect tab.texts(css(".score span")) == ["3", "–", "1"]
+    expect tab.texts(css(".passes")) == ["1 pass", "no passes"]
+    expect verdict(tab) == ["You are ahead by 2", "25 days left to count, and 2 days drawn."]
+    expect ["me", "drawn", "left", "partner"].map(it => tab.count(css(".bar .{it}")))
+      == [3, 2, 25, 1]
+    expect tab.texts(css(".versus .me")) == ["5", "3", "$30.00"]
+    expect tab.texts(css(".versus .partner")) == ["3", "2", "$40.00"]
+
+    expect cells(tab, "i_won") == ["1", "2", "7"] and cells(tab, "partner_won") == ["5"]
+    expect cells(tab, "not_counted") == ["6", "8", "9"] and cells(tab, "unplayed").size == 22
+    expect tab.texts(css(".cell:has(.me.spent)")) == ["4", "5", "9"]
+    expect tab.texts(css(".cell:has(.partner.unreported)")) == ["8", "9"]
+    expect tab.texts(css(".cell[aria-current]")) == ["9"]
+
+    // March 2027 begins on a Monday.
+    expect tab.texts(css(".weekday"))[1] == "Mon" and tab.count(css(".blank")) == 1
+    tab.click("Friday, Mar 5: Bo won")
+    expect tab.address() == "/days/2027-03-05"
+
+    bos = open_march(bo)
+    expect bos.texts(css(".score span")) == ["1", "–", "3"]
+      and verdict(bos)[0] == "Ann is ahead by 2"
+    expect bos.texts(css(".passes")) == ["no passes", "1 pass"]
+  })
+}
+
+test "a lead is announced once it outgrows the days left, and a pass can undo that" with test_tabs {
+  play(() => {
+    skip_days(25)
+    (ann, bo) = ann_and_bo()
+    skip_days(3)
+    report_days(ann, march(26), "cccc")
+    report_days(bo, march(26), "ss")
+    donut = buy(bo, march(28), "Donut")
+    earn_pass(bo, ann, march(29))
+
+    // The 29th has been played, but it's still left until Bo reports it.
+    expect verdict(open_march(ann))
+      == ["You are ahead by 3", "3 days left to count, and 0 days drawn."]
+    report_days(bo, march(29), "c")
+    (anns, bos) = (open_march(ann), open_march(bo))
+    numbers = "That's 3 ahead, with 2 days left to count."
+    still = "An excuse or a late purchase can still change a day through Apr 3"
+    expect verdict(anns)
+      == ["Your lead has outgrown the days left", "{numbers} {still}, and Bo holds 1 pass."]
+    expect verdict(bos)
+      == ["Ann's lead has outgrown the days left", "{numbers} {still}, and you hold 1 pass."]
+
+    spend_on(bo, donut)
+    expect becomes_true(5s, () => verdict(anns)[0] == "You are ahead by 2")
+  })
+}
+
+test "a month with no reports is all square, and closes as a tie" with test_tabs {
+  play(() => {
+    skip_days(30)
+    (ann, _) = ann_and_bo()
+    expect verdict(open_march(ann)) == ["All square", "1 day left to count, and 0 days drawn."]
+    skip_days(4)
+    expect verdict(open_march(ann)) == ["It was a tie", "0 days drawn, and 1 never counted."]
+  })
+}
