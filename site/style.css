@@ -26,7 +26,6 @@ fieldset[name=code] { display: contents }
 .avatar:is(.me, .partner) { background: var(--side); color: var(--on-side) }
 .outcome.i_won { background: var(--me); color: var(--on-side) }
 .outcome.partner_won { background: var(--partner); color: var(--on-side) }
-.purchases { display: grid; gap: 0.5rem; margin: 0; padding: 0; list-style: none }
 
 /* Two columns where there's room. Neither stretches to the other's height. */
 .halves { display: grid; grid-template-columns: repeat(auto-fit, minmax(min(24rem, 100%), 1fr)); gap: 1.25rem; align-items: start }

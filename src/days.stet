@@ -39,6 +39,13 @@ pub fn describe(db: State, viewer: Viewer, date: Date) -> Day {
   Day { date, mine, theirs, outcome, is_open: viewer.is_open(date) }
 }
 
+// The days that can still change, newest first. They're all in this month or the last.
+pub fn still_open(db: State, viewer: Viewer) -> List<Day> {
+  earliest = viewer.today.with_day(1).plus_months(-1) else viewer.today
+  dates = earliest.through(viewer.today).filter(date => viewer.is_open(date))
+  dates.reversed().map(date => describe(db, viewer, date))
+}
+
 export query one(user: User, db: State, now: Now, date: Date) -> Day {
   viewer = access.viewer(db, user, now)
   viewer.check_has_been_played(date)

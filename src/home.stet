@@ -3,6 +3,8 @@ import server/backend { Now, User }
 import ./access
 import ./account
 import ./couples { Match }
+import ./days { Day }
+import ./months { Month, Summary }
 import ./state { State }
 
 pub data Header { name: Text, has_match: Bool }
@@ -11,10 +13,19 @@ export query header(user: User, db: State) -> Header {
   Header { name: account.name_of(db, user.id), has_match: access.has_match(db, user) }
 }
 
-pub data Overview { contest: Match }
+pub data Overview { contest: Match, month: Month, open_days: List<Day>, last_month: Summary? }
+
+// For this many days into a month, the first screen also has the last one's result.
+const recap_days = 7
 
 export query overview(user: User, db: State, now: Now) -> Overview? {
   if not access.has_match(db, user) { return none }
   viewer = access.viewer(db, user, now)
-  Overview { contest: couples.describe(db, viewer) }
+  previous = if viewer.today.day <= recap_days { months.played(viewer).get(1) } else { none }
+  Overview {
+    contest: couples.describe(db, viewer),
+    month: months.describe(db, viewer, viewer.today.year_month()),
+    open_days: days.still_open(db, viewer),
+    last_month: previous.map(month => months.describe(db, viewer, month).summary),
+  }
 }

@@ -5,7 +5,7 @@ import ../../share/scoring { Side, Standing }
 import ../../src/couples { Match }
 import ../../src/days { Day, PartnersDay }
 import ./purchase_forms { AddDialog }
-import ./purchase_row { PurchaseRow }
+import ./purchase_row { PurchaseList }
 import ./words
 
 pub view DayCard(day: Day, contest: Match, title: Str) {
@@ -43,11 +43,7 @@ view Report(side: Side, report: PartnersDay, contest: Match, children: view()) {
       <p class="standing {report.standing.name}">{standing_words(report)}</p>
     </div>
     if not report.purchases.is_empty() {
-      <ul class="purchases">
-        for listed in report.purchases key listed.shown.id {
-          <PurchaseRow listed={listed} contest={contest}/>
-        }
-      </ul>
+      <PurchaseList purchases={report.purchases} contest={contest}/>
     }
     children()
   </div>

@@ -1,8 +1,19 @@
-// The first screen.
-import ../../src/home
+// The first screen: this month's score, and whatever is waiting to be done.
+import locale
+import ../../src/couples { Match }
+import ../../src/home { Overview }
 import ../../src/invitations
+import ../../src/months { Summary }
+import ./catch_up { CatchUp }
+import ./day_card { DayCard }
 import ./inviting { Inviting }
 import ./layout { Shell }
+import ./month_calendar { MonthCalendar }
+import ./month_totals { MonthTotals }
+import ./purchase_row { PurchaseList }
+import ./scoreboard { Scoreboard }
+import ./verdict
+import ./words
 
 view HomeScreen() at "/" in Shell {
   live overview = await Server.home.overview()
@@ -10,9 +21,65 @@ view HomeScreen() at "/" in Shell {
 
   <main class="flow">
     if @overview is some(overview) {
-      <h1>"You and {overview.contest.partner_name}"</h1>
+      <ThisMonth overview={overview}/>
     } else {
       <Inviting sent={@sent}/>
     }
   </main>
+}
+
+view ThisMonth(overview: Overview) {
+  live contest = overview.contest
+  live summary = overview.month.summary
+  live stake = @contest.terms.stake
+
+  <hgroup>
+    <h1>{words.month_name(@summary.month)}</h1>
+    <p>"Playing for: {if @stake.is_blank() { "pride" } else { @stake }}"</p>
+  </hgroup>
+  if overview.last_month is some(last) { <Recap summary={last} contest={@contest}/> }
+  <Scoreboard summary={@summary} contest={@contest}/>
+  <div class="halves">
+    <div class="stack"><ToDo overview={overview}/></div>
+    <div class="stack">
+      <MonthCalendar month={overview.month} contest={@contest}/>
+      <MonthTotals summary={@summary} contest={@contest}/>
+    </div>
+  </div>
+}
+
+view ToDo(overview: Overview) {
+  live contest = overview.contest
+  live earlier = overview.open_days.filter(day => day.date != @contest.today)
+
+  // Today's requests are in today's card.
+  live requests =
+    @earlier.flat_map(day => day.theirs.purchases).filter(it => it.actions.has(:answer))
+
+  for today in overview.open_days if today.date == @contest.today {
+    <DayCard
+      day={today}
+      contest={@contest}
+      title="Today, {locale.date(today.date, :month_and_day)}"
+    />
+  }
+  if not @requests.is_empty() {
+    <div class="card stack requests">
+      <h2>"{@contest.partner_name} is asking you"</h2>
+      <PurchaseList purchases={@requests} contest={@contest} shows_dates={true}/>
+    </div>
+  }
+  <CatchUp earlier={@earlier} contest={@contest}/>
+}
+
+view Recap(summary: Summary, contest: Match) {
+  <div class="alert recap">
+    <p>
+      <a href="/months/{summary.month}">{locale.month_name(summary.month.month)}</a>
+      ": {verdict.headline(summary, contest)}."
+      if not summary.is_closed {
+        " It's open through {locale.date(summary.last_open_day, :month_and_day)}."
+      }
+    </p>
+  </div>
 }

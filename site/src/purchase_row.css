@@ -1,3 +1,5 @@
+.purchases { display: grid; gap: 0.5rem; margin: 0; padding: 0; list-style: none }
+
 .purchase {
   display: grid;
   gap: 0.5rem;
@@ -8,8 +10,10 @@
   overflow-wrap: anywhere;
 }
 
-.title { display: flex; flex-wrap: wrap; gap: 0.25rem 0.625rem; align-items: center }
-.title .number { margin-inline-start: auto }
+.purchase > p { margin: 0 }
+.title { display: flex; gap: 1rem; align-items: baseline; justify-content: space-between }
+.title .row { --gap: 0.25rem 0.625rem; min-width: 0 }
+.title .number { flex: none }
 .date { justify-self: start; margin-block-start: -0.375rem; font-size: 0.875em; color: var(--muted-foreground) }
 .said b { color: var(--side) }
 .effect { font-size: 0.875em }

@@ -12,14 +12,24 @@ import ./note_dialog { NoteDialog, Step }
 import ./purchase_forms { CorrectDialog }
 import ./words
 
-// `shows_date` is for a list that mixes days.
-pub view PurchaseRow(listed: ListedPurchase, contest: Match, shows_date: Bool = false) {
+// `shows_dates` is for a list that mixes days.
+pub view PurchaseList(purchases: List<ListedPurchase>, contest: Match, shows_dates: Bool = false) {
+  <ul class="purchases" tabindex="-1">
+    for listed in purchases key listed.shown.id {
+      <PurchaseRow listed={listed} contest={contest} shows_date={shows_dates}/>
+    }
+  </ul>
+}
+
+view PurchaseRow(listed: ListedPurchase, contest: Match, shows_date: Bool) {
   live purchase = listed.shown
 
   <li class="purchase" tabindex="-1">
     <div class="title">
-      <strong>{@purchase.details.item}</strong>
-      <StatusBadge purchase={@purchase} contest={contest}/>
+      <div class="row">
+        <strong>{@purchase.details.item}</strong>
+        <StatusBadge purchase={@purchase} contest={contest}/>
+      </div>
       if @purchase.details.price is some(price) {
         <span class="number">{words.money(price, contest)}</span>
       }

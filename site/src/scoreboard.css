@@ -7,6 +7,7 @@
   background: linear-gradient(100deg, #0c3d36, #1b2422 45% 55%, #4a2314);
 }
 
+p, h2 { margin: 0 }
 .sides { display: grid; grid-template-columns: minmax(0, 1fr) auto minmax(0, 1fr); gap: 0.75rem; align-items: center }
 .player { display: grid; justify-items: center; gap: 0.25rem; text-align: center; overflow-wrap: anywhere }
 .player :global(.avatar) { width: 3rem; height: 3rem; font-size: 1.125rem }

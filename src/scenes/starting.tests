@@ -23,8 +23,8 @@ test "one partner sends a link, and the other joins by it" with test_tabs {
     join_by_form(bos, "Bo")
     expect bos.is_visible("Ann challenges you") and bos.is_visible("The winner gets: Pancakes")
     bos.click("Accept the challenge")
-    expect bos.address() == "/" and bos.has_text(css("main"), "Ann")
-    expect becomes_true(5s, () => anns.has_text(css("main"), "Bo"))
+    expect bos.address() == "/" and bos.is_visible("Playing for: Pancakes")
+    expect becomes_true(5s, () => anns.texts(css(".player strong")) == ["You", "Bo"])
   })
 }
 
