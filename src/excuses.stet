@@ -1,10 +1,30 @@
 // Asking a partner to excuse a purchase, and their answer.
 import calls { Seen }
-import server/backend { Tx, User }
+import server/backend { Now, Tx, User }
 import ../share/details { Note }
-import ./access
-import ./purchases { ShownPurchase }
+import ./access { Viewer }
+import ./days
+import ./purchases { ListedPurchase, ShownPurchase }
 import ./state { Pass, Purchase, State }
+
+// The purchases that the viewer can still do something about, newest day first.
+pub data Agenda { to_answer: List<ListedPurchase>, unexcused: List<ListedPurchase> }
+
+pub fn agenda_for(db: State, viewer: Viewer) -> Agenda {
+  open_days = days.still_open(db, viewer)
+  Agenda {
+    to_answer: open_days
+      .flat_map(day => day.theirs.purchases)
+      .filter(it => it.actions.has(:answer)),
+    unexcused: open_days
+      .flat_map(day => day.mine.purchases)
+      .filter(it => not it.shown.status.is_excused()),
+  }
+}
+
+export query agenda(user: User, db: State, now: Now) -> Agenda {
+  agenda_for(db, access.viewer(db, user, now))
+}
 
 export mutation ask(
   user: User,

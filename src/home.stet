@@ -4,13 +4,17 @@ import ./access
 import ./account
 import ./couples { Match }
 import ./days { Day }
+import ./excuses
 import ./months { Month, Summary }
 import ./state { State }
 
-pub data Header { name: Text, has_match: Bool }
+pub data Header { name: Text, has_match: Bool = false, requests_to_answer: Int = 0 }
 
-export query header(user: User, db: State) -> Header {
-  Header { name: account.name_of(db, user.id), has_match: access.has_match(db, user) }
+export query header(user: User, db: State, now: Now) -> Header {
+  name = account.name_of(db, user.id)
+  if not access.has_match(db, user) { return Header { name } }
+  agenda = excuses.agenda_for(db, access.viewer(db, user, now))
+  Header { name, has_match: true, requests_to_answer: agenda.to_answer.size }
 }
 
 pub data Overview { contest: Match, month: Month, open_days: List<Day>, last_month: Summary? }

@@ -4,6 +4,7 @@ import calls { CallError }
 import site
 import ./layout { Layout }
 import ./day_screen
+import ./excuses_screen
 import ./home_screen
 import ./join_screen
 import ./month_screen

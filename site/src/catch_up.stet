@@ -26,7 +26,7 @@ pub view CatchUp(earlier: List<Day>, contest: Match) {
 
 fn list_days(missed: [Day]) -> Text {
   if missed.size > 3 { return "{missed.size} earlier days" }
-  locale.list(missed.reversed().map(day => locale.date(day.date, :month_and_day)), :disjunction)
+  locale.list(missed.reversed().map(day => words.short_date(day.date)), :disjunction)
 }
 
 view MissedDay(day: Day, contest: Match) {

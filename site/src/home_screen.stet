@@ -57,11 +57,7 @@ view ToDo(overview: Overview) {
     @earlier.flat_map(day => day.theirs.purchases).filter(it => it.actions.has(:answer))
 
   for today in overview.open_days if today.date == @contest.today {
-    <DayCard
-      day={today}
-      contest={@contest}
-      title="Today, {locale.date(today.date, :month_and_day)}"
-    />
+    <DayCard day={today} contest={@contest} title="Today, {words.short_date(today.date)}"/>
   }
   if not @requests.is_empty() {
     <div class="card stack requests">
@@ -78,7 +74,7 @@ view Recap(summary: Summary, contest: Match) {
       <a href="/months/{summary.month}">{locale.month_name(summary.month.month)}</a>
       ": {verdict.headline(summary, contest)}."
       if not summary.is_closed {
-        " It's open through {locale.date(summary.last_open_day, :month_and_day)}."
+        " It's open through {words.short_date(summary.last_open_day)}."
       }
     </p>
   </div>

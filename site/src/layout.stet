@@ -32,6 +32,17 @@ pub view Shell(children: view()) in Layout {
       <a class="brand" href="/"><Icon name={icons.piggy_bank}/>"No Spend Match"</a>
       <nav>
         <a href="/" aria-current={if_current("")}><Icon name={icons.trophy}/>"Scoreboard"</a>
+        if @header.has_match {
+          <a href="/excuses" aria-current={if_current("excuses")}>
+            <Icon name={icons.ticket}/>
+            "Excuses"
+            if @header.requests_to_answer > 0 {
+              <span class="badge warning" title="Requests to answer">
+                "{@header.requests_to_answer}"
+              </span>
+            }
+          </a>
+        }
         <a href="/settings" aria-current={if_current("settings")}>
           <Icon name={icons.settings}/>
           "Settings"

@@ -1,5 +1,4 @@
 // Any month of the match.
-import locale
 import time { YearMonth }
 import ../../src/couples
 import ../../src/months
@@ -21,9 +20,7 @@ view MonthScreen(which: YearMonth) at "/months/{which}" in Shell {
       if @summary.is_closed {
         <p>"This month has closed, and its result is final."</p>
       } else {
-        <p>
-          "Open for reports and excuses through {locale.date(@summary.last_open_day, :month_and_day)}."
-        </p>
+        <p>"Open for reports and excuses through {words.short_date(@summary.last_open_day)}."</p>
       }
     </hgroup>
     <Scoreboard summary={@summary} contest={@contest}/>

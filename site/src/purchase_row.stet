@@ -28,7 +28,7 @@ view PurchaseRow(listed: ListedPurchase, contest: Match, shows_date: Bool) {
     <div class="title">
       <div class="row">
         <strong>{@purchase.details.item}</strong>
-        <StatusBadge purchase={@purchase} contest={contest}/>
+        <StatusBadge listed={listed} contest={contest}/>
       </div>
       if @purchase.details.price is some(price) {
         <span class="number">{words.money(price, contest)}</span>
@@ -45,11 +45,13 @@ view PurchaseRow(listed: ListedPurchase, contest: Match, shows_date: Bool) {
   </li>
 }
 
-view StatusBadge(purchase: ShownPurchase, contest: Match) {
-  live judge = if purchase.buyer is :me { contest.partner_name } else { "you" }
+view StatusBadge(listed: ListedPurchase, contest: Match) {
+  live purchase = listed.shown
+  live judge = if @purchase.buyer is :me { contest.partner_name } else { "you" }
 
-  match purchase.status {
+  match @purchase.status {
     :listed | :withdrawn => {}
+    :asked if listed.actions.is_empty() => <span class="badge">"Never answered"</span>
     :asked => <span class="badge warning">"Waiting for {@judge}"</span>
     :declined => <span class="badge danger">"Declined by {@judge}"</span>
     :granted => <span class="badge success">"Excused by {@judge}"</span>

@@ -1,5 +1,4 @@
 // What a score means, in words.
-import locale
 import ../../share/scoring { Side }
 import ../../src/couples { Match }
 import ../../src/months { Summary }
@@ -38,7 +37,7 @@ pub fn detail(summary: Summary, contest: Match) -> Text {
 
 // The days left can't change the result, but an excuse can change a day that has counted.
 fn last_chance(behind: Side, summary: Summary, contest: Match) -> Text {
-  closing = locale.date(summary.last_open_day, :month_and_day)
+  closing = words.short_date(summary.last_open_day)
   holder = if behind is :me { "you hold" } else { "{contest.partner_name} holds" }
   held = words.passes(passes_of(behind, contest))
   "An excuse or a late purchase can still change a day through {closing}, and {holder} {held}."

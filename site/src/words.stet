@@ -11,9 +11,10 @@ pub fn name_of(side: Side, contest: Match) -> Text {
 }
 
 // As in "Monday, Mar 1".
-pub fn day_name(date: Date) -> Text {
-  "{locale.date(date, :weekday)}, {locale.date(date, :month_and_day)}"
-}
+pub fn day_name(date: Date) -> Text { "{locale.date(date, :weekday)}, {short_date(date)}" }
+
+// As in "Mar 1".
+pub fn short_date(date: Date) -> Text { locale.date(date, :month_and_day) }
 
 pub fn month_name(month: YearMonth) -> Text { locale.date(month.first_day(), :month_and_year) }
 

@@ -3,7 +3,7 @@ import test_tabs { BrowserTab, css }
 import server/scenarios { becomes_true, wait }
 import ../calendar { march }
 import ../couples { ann_and_bo }
-import ../days
+import ../days { skip_days }
 import ../excuses { ask_about }
 import ../main { play }
 import ../passes { earn_pass, in_hand, spend_on }
@@ -108,5 +108,52 @@ test "a grant that arrives after a pass was spent earns nothing, and says so" wi
     spend_on(ann, shoes)
     expect becomes_true(10s, () => bos.has_text(css("body"), "has already spent a pass"))
     expect in_hand(bo) == (0, 0) and not bos.is_visible("You've earned a pass.")
+  })
+}
+
+test "the excuses screen lists what's waiting, and the story of each pass" with test_tabs {
+  play(() => {
+    (ann, bo) = ann_and_bo()
+    tab = ann.open_tab("/excuses")
+    expect tab.texts(css(".wallet")) == ["You hold no passes", "Bo holds no passes"]
+    expect tab.is_visible("Nobody has earned a pass yet.") and tab.count(css("nav .badge")) == 0
+
+    skip_days(2)
+    earn_pass(ann, bo, march(1), "Book")
+    earn_pass(bo, ann, march(1), "Tea")
+    earn_pass(bo, ann, march(2), "Socks")
+    earn_pass(bo, ann, march(2), "Lamp")
+    spend_on(bo, buy(bo, march(3), "Drill"))
+    for item in ["Donut", "Gum"] { ask_about(bo, buy(bo, march(2), item)) }
+    _ = buy(bo, march(2), "Comic")
+    ask_about(ann, buy(ann, march(1), "Shoes"))
+    _ = buy(ann, march(3), "Hat")
+
+    tab.reload()
+    expect tab.texts(css(".wallet")) == ["You hold 1 pass", "Bo holds 2 passes"]
+    expect tab.texts(css("nav .badge")) == ["2"]
+    expect tab.texts(css(".requests strong")) == ["Donut", "Gum"]
+    expect tab.texts(css(".unexcused strong")) == ["Hat", "Shoes"]
+    expect tab.texts(css("tbody td")).chunks(3).map(row => row.join(" | ")) == [
+      "Bo | Lamp (Mar 2) | Still in hand",
+      "Bo | Socks (Mar 2) | Still in hand",
+      "Bo | Tea (Mar 1) | Drill (Mar 3)",
+      "You | Book (Mar 1) | Still in hand",
+    ]
+  })
+}
+
+test "a request lapses when its month closes" with test_tabs {
+  play(() => {
+    skip_days(30)
+    (ann, bo) = ann_and_bo()
+    ask_about(bo, buy(bo, march(31), "Donut"))
+    skip_days(3)
+    expect ann.open_tab("/excuses").texts(css(".requests strong")) == ["Donut"]
+    skip_days(1)
+    tab = ann.open_tab("/excuses")
+    expect tab.is_visible("There's nothing to answer.") and tab.count(css("nav .badge")) == 0
+    tab.visit("/days/2027-03-31")
+    expect tab.texts(css(".purchase .badge")) == ["Never answered"]
   })
 }
