@@ -26,6 +26,12 @@ pub fn mailed_code(name: Str, since: Checkpoint) -> Text {
   Text(line.cut('#').1 else line)
 }
 
+// A session ends after 30 days, so a long scene signs in again.
+pub fn signed_in(name: Str) -> TestClient {
+  signing_in = Server.account.sign_in("{name}@example.com", "a-password")
+  as_user(name).with_login(anonymous().post_call(signing_in))
+}
+
 pub fn join_by_form(tab: BrowserTab, name: Str) {
   tab.click("Create an account")
   tab.type("Email", "{name}@example.com")

@@ -8,6 +8,7 @@ import ./excuses_screen
 import ./home_screen
 import ./join_screen
 import ./month_screen
+import ./months_screen
 import ./reset_screens
 import ./settings_screen
 import ./welcome { Welcome }

@@ -42,6 +42,9 @@ pub view Shell(children: view()) in Layout {
               </span>
             }
           </a>
+          <a href="/months" aria-current={if_current("months")}>
+            <Icon name={icons.calendar_days}/>"Months"
+          </a>
         }
         <a href="/settings" aria-current={if_current("settings")}>
           <Icon name={icons.settings}/>

@@ -1,7 +1,8 @@
 // The score, the calendar and the totals, read back from the page.
 import test_tabs { BrowserTab, css }
 import server/scenarios { TestClient, becomes_true }
-import ../calendar { march }
+import ../account { signed_in }
+import ../calendar { date, march }
 import ../couples { ann_and_bo }
 import ../days { skip_days }
 import ../main { play }
@@ -87,5 +88,33 @@ test "a month with no reports is all square, and closes as a tie" with test_tabs
     expect verdict(open_march(ann)) == ["All square", "1 day left to count, and 0 days drawn."]
     skip_days(4)
     expect verdict(open_march(ann)) == ["It was a tie", "0 days drawn, and 1 never counted."]
+  })
+}
+
+test "the list of months has each result, and tallies only the closed ones" with test_tabs {
+  play(() => {
+    skip_days(29)
+    (ann, bo) = ann_and_bo()
+    skip_days(4)
+    report_days(ann, march(30), "sscs")
+    report_days(bo, march(30), "ccss")
+    skip_days(59)
+    report_days(signed_in("Ann"), date("2027-06-01"), "c")
+    report_days(signed_in("Bo"), date("2027-06-01"), "s")
+
+    tab = signed_in("Ann").open_tab("/months")
+    expect tab.texts(css("tbody td")).chunks(5).map(row => row.join(" | ")) == [
+      "June 2027 | You are ahead by 1 | 1 – 0 | $0.00 | $10.00",
+      "May 2027 | All square | 0 – 0 | $0.00 | $0.00",
+      "April 2027 | You won by 1 | 1 – 0 | $10.00 | $20.00",
+      "March 2027 | Bo won by 2 | 0 – 2 | $20.00 | $0.00",
+    ]
+    expect tab.texts(css(".stats dd")) == ["1", "0", "1"]
+
+    skip_days(3)
+    tab.reload()
+    expect tab.texts(css(".stats dd")) == ["1", "1", "1"]
+    tab.click("March 2027")
+    expect verdict(tab) == ["Bo won by 2", "0 days drawn."] and tab.count(css(".passes")) == 0
   })
 }

@@ -1,0 +1,1 @@
+dd:is(.me, .partner) { color: var(--side) }

@@ -1,0 +1,71 @@
+// Every month so far, and how many each partner has won.
+import fields
+import time { YearMonth }
+import extra/data_table
+import ../../share/details { Money }
+import ../../share/scoring { Side }
+import ../../src/couples { Match }
+import ../../src/months { Summary }
+import ./layout { Shell }
+import ./verdict
+import ./words
+
+view MonthsScreen() at "/months" in Shell {
+  live contest = await Server.couples.mine()
+  live played = await Server.months.list()
+
+  <title>"Months"</title>
+  <main class="flow">
+    <hgroup>
+      <h1>"Months"</h1><p>"A month is won once it has closed, early in the next one."</p>
+    </hgroup>
+    <dl class="stats">
+      <div><dt>"Won by you"</dt><dd class="me">"{count_won_by(:me, @played)}"</dd></div>
+      <div><dt>"Tied"</dt><dd>"{count_won_by(none, @played)}"</dd></div>
+      <div>
+        <dt>"Won by {@contest.partner_name}"</dt>
+        <dd class="partner">"{count_won_by(:partner, @played)}"</dd>
+      </div>
+    </dl>
+    <MonthTable played={@played} contest={@contest}/>
+  </main>
+}
+
+fn count_won_by(winner: Side?, played: [Summary]) -> Int {
+  played.count(month => month.is_closed and month.score.leader() == winner)
+}
+
+data MonthRow { month: YearMonth, result: Text, score: Text, i_spent: Money, they_spent: Money }
+
+MonthRow is fields.Fields
+
+view MonthTable(played: List<Summary>, contest: Match) {
+  live rows = played.map(summary => MonthRow {
+    month: summary.month,
+    result: verdict.headline(summary, contest),
+    score: "{summary.score.mine} – {summary.score.theirs}",
+    i_spent: summary.mine.spent,
+    they_spent: summary.theirs.spent,
+  })
+
+  live columns = [
+    data_table.column("month", "Month"),
+    data_table.column("result", "Result", sortable: false),
+    data_table.column("score", "You – {contest.partner_name}", sortable: false),
+    data_table.column("i_spent", "You spent", numeric: true),
+    data_table.column("they_spent", "{contest.partner_name} spent", numeric: true),
+  ]
+  live table = data_table.table(@rows, row => "{row.month}", @columns, default_sort: "-month")
+
+  <data_table.Table table={@table} label="Months">
+    view cell(row, field) {
+      match field {
+        "month" => <a class="row-link" href="/months/{row.month}">{words.month_name(row.month)}</a>
+        "i_spent" => "{words.money(row.i_spent, contest)}"
+        "they_spent" => "{words.money(row.they_spent, contest)}"
+        else => "{@table.cell_text(row, field)}"
+      }
+    }
+  </data_table.Table>
+  if @table.page_count > 1 { <data_table.Footer table={@table}/> }
+}
