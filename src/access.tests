@@ -84,6 +84,7 @@ fn set_up_users(name: Str) -> Customer {
   say_yes(guest, shoes)
   guest.send(Server.passes.spend(buy(guest, march(1), "Donut for {name}").seen_by(guest)))
   _ = host.send(Server.months.one(march(1).year_month()))
+  for item in ["Hat", "Scarf", "Belt"] { ask_about(host, buy(host, march(1), "{item} for {name}")) }
   new_terms = Terms { ..usual_terms, stake: "Tea for {name}" }
   _ = host.send(Server.couples.change_terms(Edit.of(usual_terms, new_terms)))
   Customer { people: [host, guest, single], refused: [(signed_out, "/_calls/home/header")] }

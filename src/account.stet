@@ -6,10 +6,12 @@ import ./state { database, State }
 
 pub type UserName = state.UserName
 
-pub fn name_of(db: State, user_id: Str) -> Text { db.names.get(user_id) else "" }
+pub fn name_of(db: State, user_id: Str) -> UserName {
+  db.names.get(user_id) else panic("joining saves a name")
+}
 
 export mutation rename(user: User, edit db: State, change: Edit<UserName>) -> UserName {
-  name = change.over(db.names.get(user.id) else panic("joining saves a name"))
+  name = change.over(name_of(db, user.id))
   db.names.put(user.id, name)
   name
 }

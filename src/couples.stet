@@ -44,6 +44,11 @@ pub fn today_under(agreed: Terms, now: Moment) -> Date {
     else fail calls.invalid("Choose a time zone from the list.", field: "zone")
 }
 
+// The settings screen is also for someone who has no match.
+export query mine_if_any(user: User, db: State, now: Now) -> Match? {
+  if access.has_match(db, user) { describe(db, access.viewer(db, user, now)) } else { none }
+}
+
 export query zones(_user: User) -> List<Text> { tzdata.names() }
 
 export mutation change_terms(

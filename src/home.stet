@@ -8,7 +8,7 @@ import ./excuses
 import ./months { Month, Summary }
 import ./state { State }
 
-pub data Header { name: Text, has_match: Bool = false, requests_to_answer: Int = 0 }
+pub data Header { name: account.UserName, has_match: Bool = false, requests_to_answer: Int = 0 }
 
 export query header(user: User, db: State, now: Now) -> Header {
   name = account.name_of(db, user.id)

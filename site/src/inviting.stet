@@ -5,7 +5,6 @@ import icons { Icon }
 import locale
 import widgets/toasts
 import ../../share/terms { Terms }
-import ../../src/couples
 import ../../src/invitations { SentInvitation }
 import ./terms_fields { TermsFields }
 import ./welcome { HowItWorks }
@@ -22,14 +21,13 @@ pub view Inviting(sent: SentInvitation?) {
 }
 
 view InviteForm() {
-  live zones = Server.couples.zones()
   var draft = Draft<Terms>.blank().preset((edit new) => {
     new.set(Terms { stake: "", currency: :usd, zone: locale.zone_name() else "UTC" })
   })
 
   <form class="card" edits={edit @draft} key={1} on.submit={await Server.invitations.create(form)}>
     <h2>"Start a match"</h2>
-    <TermsFields draft={edit @draft} zones={@zones else []}/>
+    <TermsFields draft={edit @draft}/>
     <button class="primary">"Get a link for your partner"</button>
   </form>
 }

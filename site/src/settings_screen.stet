@@ -1,44 +1,76 @@
-// A user's own account.
-import ../../src/account
-import ./layout { Field, Shell }
+// The match's terms, the user's own account, and the way out.
+import calls { Seen }
+import editing { Draft }
+import router
+import widgets/dialog
+import widgets/toasts
+import ../../src/couples { Match }
+import ../../src/home
+import ./account_forms { NameForm, PasswordForm }
+import ./layout { Shell }
+import ./terms_fields { TermsFields }
 
 view SettingsScreen() at "/settings" in Shell {
+  live header = await Server.home.header()
+  live contest = await Server.couples.mine_if_any()
+
   <title>"Settings"</title>
-  <main class="flow narrow">
+  <main class="flow">
     <h1>"Settings"</h1>
-    <PasswordForm/>
+    <div class="halves">
+      if @contest is some(contest) {
+        <div class="stack">
+          <TermsForm contest={contest}/>
+          <EndMatch key={contest.id} contest={contest}/>
+        </div>
+      }
+      <div class="stack"><NameForm name={@header.name}/><PasswordForm/></div>
+    </div>
   </main>
 }
 
-view PasswordForm() {
-  var is_changed = false
+view TermsForm(contest: Match) {
+  var draft = Draft.of(contest.terms)
 
   <form
     class="card"
+    edits={edit @draft}
+    key={contest.id}
     on.submit={
-      @is_changed = false
-      await Server.account.change_password(form)
-      form.reset()
-      @is_changed = true
+      await Server.couples.change_terms(form)
+      toasts.show("The terms are saved, for you both.", kind: :success)
     }
   >
-    <Field
-      label="Current password"
-      name="old_password"
-      type="password"
-      required
-      autocomplete="current-password"
-    />
-    <Field
-      label="New password"
-      name="new_password"
-      type="password"
-      required
-      autocomplete="new-password"
-    />
-    <button class="primary">"Change password"</button>
-    <p role="status">
-      if @is_changed { "Your password has been changed." }
-    </p>
+    <h2>"Your match with {contest.partner_name}"</h2>
+    <TermsFields draft={edit @draft}/>
+    <button class="primary">"Save terms"</button>
   </form>
+}
+
+view EndMatch(contest: Match) {
+  live decision = calls.deciding_on(contest.id)
+
+  fn end_match() {
+    is_sure = await dialog.confirm(
+      "End your match with {contest.partner_name}?",
+      "Every day, purchase and pass is deleted, for you both. This can't be undone.",
+      accept: "End it and delete everything",
+      is_destructive: true,
+    )
+
+    if is_sure {
+      await Server.couples.end(@decision.seen)
+      router.push("/")
+    }
+  }
+
+  <div class="card stack">
+    <h2>"Stop playing"</h2>
+    <p class="muted">
+      "Ending the match deletes its history, and leaves you both free to start another."
+    </p>
+    <div class="row">
+      <button class="danger" on.click={await end_match()}>"End the match"</button>
+    </div>
+  </div>
 }

@@ -3,8 +3,11 @@ import editing { Draft }
 import text_search
 import widgets/combobox
 import ../../share/terms { Currency, Terms }
+import ../../src/couples
 
-pub view TermsFields(edit draft: Draft<Terms>, zones: List<Text>) {
+pub view TermsFields(edit draft: Draft<Terms>) {
+  live zones = Server.couples.zones()
+
   <div>
     <label>
       "Stake"
@@ -25,7 +28,7 @@ pub view TermsFields(edit draft: Draft<Terms>, zones: List<Text>) {
   <div>
     <label>
       "Time zone"
-      <ZonePicker zone={edit @draft.zone} zones={zones}/>
+      <ZonePicker zone={edit @draft.zone} zones={@zones else []}/>
       <small>"Your days end at midnight there."</small>
     </label>
   </div>
