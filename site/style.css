@@ -30,3 +30,5 @@ fieldset[name=code] { display: contents }
 /* Two columns where there's room. Neither stretches to the other's height. */
 .halves { display: grid; grid-template-columns: repeat(auto-fit, minmax(min(24rem, 100%), 1fr)); gap: 1.25rem; align-items: start }
 .halves > .stack:not(.card) { --gap: 1.25rem }
+
+.shell nav .badge { color: var(--on-side); background: var(--partner) }

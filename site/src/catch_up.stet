@@ -34,17 +34,19 @@ view MissedDay(day: Day, contest: Match) {
   var is_adding = false
 
   <li>
-    <div><a href="/days/{day.date}">{@name}</a></div>
-    <button
-      class="small"
-      aria-label="Stayed clear on {@name}"
-      on.click={await Server.days.report_clear(day.date)}
-    >
-      "Stayed clear"
-    </button>
-    <button class="small" aria-label="Spent on {@name}" on.click={@is_adding = true}>
-      "Spent"
-    </button>
+    <a href="/days/{day.date}">{@name}</a>
+    <span class="row end">
+      <button
+        class="small"
+        aria-label="Stayed clear on {@name}"
+        on.click={await Server.days.report_clear(day.date)}
+      >
+        "Clear"
+      </button>
+      <button class="small" aria-label="Spent on {@name}" on.click={@is_adding = true}>
+        "Spent"
+      </button>
+    </span>
     if @is_adding {
       <AddDialog day={day} contest={contest} on.close={@is_adding = false}/>
     }

@@ -5,3 +5,4 @@
 .standing { flex: none; margin: 0; margin-inline-start: auto; font-weight: 600 }
 .standing.clear { color: var(--side) }
 .standing.unreported { font-weight: 400; color: var(--muted-foreground) }
+.choice > button { flex: 1 1 11rem; min-height: 2.75rem }

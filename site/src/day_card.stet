@@ -67,7 +67,7 @@ pub view Initials(side: Side, contest: Match) {
 view ReportButtons(day: Day, contest: Match) {
   var is_adding = false
 
-  <div class="row">
+  <div class="row" class.choice={day.mine.standing is :unreported}>
     if day.mine.standing is :unreported {
       <button class="primary" on.click={await Server.days.report_clear(day.date)}>
         <Icon name={icons.check}/>

@@ -14,7 +14,12 @@ view DayScreen(date: Date) at "/days/{date}" in Shell {
   <title>{words.day_name(date)}</title>
   <main class="flow narrow">
     <header>
-      <h1>{words.day_name(date)}</h1>
+      <hgroup>
+        <h1>{words.day_name(date)}</h1>
+        <p>
+          <a href="/months/{date.year_month()}">"All of {words.month_name(date.year_month())}"</a>
+        </p>
+      </hgroup>
       <div class="row">
         if date > @contest.started and date.plus_days(-1) is some(previous) {
           <a class="button icon" href="/days/{previous}" aria-label="The day before">
@@ -31,6 +36,6 @@ view DayScreen(date: Date) at "/days/{date}" in Shell {
     if not @day.is_open {
       <p class="alert">"This month has closed, so the day can't change."</p>
     }
-    <DayCard day={@day} contest={@contest} title="Your reports"/>
+    <DayCard day={@day} contest={@contest} title="How it went"/>
   </main>
 }

@@ -48,10 +48,10 @@ view ExcusesScreen() at "/excuses" in Shell {
         }
       </div>
     </div>
-    <section>
+    <div class="card stack">
       <h2>"Every pass so far"</h2>
       <PassTable history={@history} contest={@contest}/>
-    </section>
+    </div>
   </main>
 }
 

@@ -37,9 +37,7 @@ pub view Shell(children: view()) in Layout {
             <Icon name={icons.ticket}/>
             "Excuses"
             if @header.requests_to_answer > 0 {
-              <span class="badge warning" title="Requests to answer">
-                "{@header.requests_to_answer}"
-              </span>
+              <span class="badge" title="Requests to answer">"{@header.requests_to_answer}"</span>
             }
           </a>
           <a href="/months" aria-current={if_current("months")}>

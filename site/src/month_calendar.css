@@ -17,7 +17,7 @@
 
 a.cell:hover { filter: brightness(0.94) }
 .cell[aria-current] { box-shadow: 0 0 0 1px var(--card), 0 0 0 3px var(--foreground) }
-.cell.unplayed { font-weight: 400; color: var(--muted-foreground); background: none }
+.cell.unplayed { font-weight: 400; color: var(--muted-foreground); background: color-mix(in srgb, var(--muted) 35%, transparent) }
 .cell.not_counted { background: none; border: 1px dashed var(--muted-foreground) }
 .cell.i_won { color: var(--on-side); background: var(--me) }
 .cell.partner_won { color: var(--on-side); background: var(--partner) }

@@ -19,15 +19,14 @@ view MonthsScreen() at "/months" in Shell {
     <hgroup>
       <h1>"Months"</h1><p>"A month is won once it has closed, early in the next one."</p>
     </hgroup>
-    <dl class="stats">
-      <div><dt>"Won by you"</dt><dd class="me">"{count_won_by(:me, @played)}"</dd></div>
+    <dl class="tally">
+      <div class="me"><dt>"Won by you"</dt><dd>"{count_won_by(:me, @played)}"</dd></div>
       <div><dt>"Tied"</dt><dd>"{count_won_by(none, @played)}"</dd></div>
-      <div>
-        <dt>"Won by {@contest.partner_name}"</dt>
-        <dd class="partner">"{count_won_by(:partner, @played)}"</dd>
+      <div class="partner">
+        <dt>"Won by {@contest.partner_name}"</dt><dd>"{count_won_by(:partner, @played)}"</dd>
       </div>
     </dl>
-    <MonthTable played={@played} contest={@contest}/>
+    <div class="card stack"><MonthTable played={@played} contest={@contest}/></div>
   </main>
 }
 

@@ -9,7 +9,8 @@
 
 p, h2 { margin: 0 }
 .sides { display: grid; grid-template-columns: minmax(0, 1fr) auto minmax(0, 1fr); gap: 0.75rem; align-items: center }
-.player { display: grid; justify-items: center; gap: 0.25rem; text-align: center; overflow-wrap: anywhere }
+.player { display: grid; justify-items: center; gap: 0.25rem; text-align: center }
+.player strong { max-width: 100%; overflow: hidden; text-overflow: ellipsis; white-space: nowrap }
 .player :global(.avatar) { width: 3rem; height: 3rem; font-size: 1.125rem }
 .passes { display: flex; gap: 0.375rem; align-items: center; font-weight: 600; color: var(--side) }
 .passes.none { font-weight: 400; color: #b9b8b0 }

@@ -61,7 +61,7 @@ view JoinForm() {
       autocomplete="username"
       autofocus
     />
-    <Field label="Name" name="name" required autocomplete="name"/>
+    <Field label="Name" name="name" required autocomplete="given-name"/>
     <Field label="Password" name="password" type="password" required autocomplete="new-password"/>
     <fieldset name="code">
       if @needs_code {

@@ -18,21 +18,18 @@ pub fn headline(summary: Summary, contest: Match) -> Text {
 
 pub fn detail(summary: Summary, contest: Match) -> Text {
   score = summary.score
-  drawn = "{score.drawn.with_noun("day", "days")} drawn"
+  uncounted = score.days_left.with_noun("day", "days")
   if summary.is_closed {
-    return if score.days_left == 0 {
-      "{drawn}."
-    } else {
-      "{drawn}, and {score.days_left} never counted."
-    }
+    return if score.days_left == 0 { "Every day counted." } else { "{uncounted} never counted." }
   }
 
-  left = "{score.days_left.with_noun("day", "days")} left to count"
   if score.leader() is some(leader) and score.has_outgrown_days_left() {
-    return "That's {score.lead()} ahead, with {left}. {last_chance(leader.other(), summary, contest)}"
+    caveat = last_chance(leader.other(), summary, contest)
+    return "That's {score.lead()} ahead, with {uncounted} left to count. {caveat}"
   }
 
-  "{left}, and {drawn}."
+  drawn = if score.drawn == 0 { "" } else { " {score.drawn} drawn so far." }
+  "{uncounted} left to count.{drawn}"
 }
 
 // The days left can't change the result, but an excuse can change a day that has counted.

@@ -30,7 +30,7 @@ test "each partner sees the same month from their own side" with test_tabs {
     tab = open_march(ann)
     expect tab.texts(css(".score span")) == ["3", "–", "1"]
     expect tab.texts(css(".passes")) == ["1 pass", "no passes"]
-    expect verdict(tab) == ["You are ahead by 2", "25 days left to count, and 2 days drawn."]
+    expect verdict(tab) == ["You are ahead by 2", "25 days left to count. 2 drawn so far."]
     expect ["me", "drawn", "left", "partner"].map(it => tab.count(css(".bar .{it}")))
       == [3, 2, 25, 1]
     expect tab.texts(css(".versus .me")) == ["5", "3", "$30.00"]
@@ -65,8 +65,7 @@ test "a lead is announced once it outgrows the days left, and a pass can undo th
     earn_pass(bo, ann, march(29))
 
     // The 29th has been played, but it's still left until Bo reports it.
-    expect verdict(open_march(ann))
-      == ["You are ahead by 3", "3 days left to count, and 0 days drawn."]
+    expect verdict(open_march(ann)) == ["You are ahead by 3", "3 days left to count."]
     report_days(bo, march(29), "c")
     (anns, bos) = (open_march(ann), open_march(bo))
     numbers = "That's 3 ahead, with 2 days left to count."
@@ -85,9 +84,9 @@ test "a month with no reports is all square, and closes as a tie" with test_tabs
   play(() => {
     skip_days(30)
     (ann, _) = ann_and_bo()
-    expect verdict(open_march(ann)) == ["All square", "1 day left to count, and 0 days drawn."]
+    expect verdict(open_march(ann)) == ["All square", "1 day left to count."]
     skip_days(4)
-    expect verdict(open_march(ann)) == ["It was a tie", "0 days drawn, and 1 never counted."]
+    expect verdict(open_march(ann)) == ["It was a tie", "1 day never counted."]
   })
 }
 
@@ -109,12 +108,12 @@ test "the list of months has each result, and tallies only the closed ones" with
       "April 2027 | You won by 1 | 1 – 0 | $10.00 | $20.00",
       "March 2027 | Bo won by 2 | 0 – 2 | $20.00 | $0.00",
     ]
-    expect tab.texts(css(".stats dd")) == ["1", "0", "1"]
+    expect tab.texts(css(".tally dd")) == ["1", "0", "1"]
 
     skip_days(3)
     tab.reload()
-    expect tab.texts(css(".stats dd")) == ["1", "1", "1"]
+    expect tab.texts(css(".tally dd")) == ["1", "1", "1"]
     tab.click("March 2027")
-    expect verdict(tab) == ["Bo won by 2", "0 days drawn."] and tab.count(css(".passes")) == 0
+    expect verdict(tab) == ["Bo won by 2", "Every day counted."] and tab.count(css(".passes")) == 0
   })
 }
