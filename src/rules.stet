@@ -24,8 +24,10 @@ pub fn couple_may_change(
       and before.invitations.has(couple.host_id)
       and not after.invitations.has(couple.host_id)
 
+    // A new time zone mustn't move the date, which could open a month that has closed.
     (some(couple), some(edited)) => couple.includes(actor.id)
       and edited == Couple { ..couple, terms: edited.terms }
+      and edited.today(actor.time) == couple.today(actor.time)
 
     (some(couple), none) => couple.includes(actor.id) and has_no_rows(after, id)
     (none, none) => true

@@ -109,6 +109,12 @@ test "a match's partners and first day never change" {
   expect not is_allowed("ann", db => db.couples.put("us", backdated))
 }
 
+test "a new time zone doesn't change the date" {
+  zone = each("Europe/Berlin", "America/Chicago")
+  moved = Couple { ..couple_of("ann", "bo"), terms: Terms { ..plain_terms, zone } }
+  expect is_allowed("ann", db => db.couples.put("us", moved)) == (zone == "Europe/Berlin")
+}
+
 test "only I report my day, and only in my own match" {
   (user, reporter) = (each("ann", "bo", "cy"), each("ann", "cy"))
   expect is_allowed(user, db => db.reports.put(("us", march(5), reporter), report))
