@@ -7,7 +7,7 @@ import server/private_rows { Reader }
 import ../share/scoring { Side }
 import ../share/status { Status }
 import ./calendar
-import ./state { Couple, CoupleKey, Invitation, Pass, Purchase, ReportKey, State }
+import ./state { Couple, Invitation, Pass, Purchase, ReportKey, State }
 
 // ## Invitations
 
@@ -155,13 +155,8 @@ pub fn passes(db: State, who: Viewer) -> List<(Text, Pass)> {
   db.passes.all().under(who.couple_id).map(row => (row.key().1, row.value()))
 }
 
-fn unspent_passes(db: State, who: Viewer, side: Side) -> List<CoupleKey> {
-  unspent = Pass { holder_id: who.id_of(side), spent_on: none }
-  db.passes.all().under(who.couple_id).keys().filter(key => db.passes.get(key) == unspent)
-}
-
 pub fn passes_in_hand(db: State, who: Viewer, side: Side) -> Int {
-  unspent_passes(db, who, side).size
+  db.passes.count_by(it => it.in_hand, (who.couple_id, who.id_of(side)))
 }
 
 // Returns the id of the viewer's oldest unspent pass.
@@ -170,6 +165,7 @@ pub fn pass_to_spend(db: State, who: Viewer) -> Text {
     db.passes.row((who.couple_id, result)) == Pass { holder_id: who.id, spent_on: none }
   }
 
-  (_, id) = unspent_passes(db, who, :me).first() else fail calls.forbidden(no_pass)
+  unspent = db.passes.all_with_key(it => it.in_hand, (who.couple_id, who.id)).keys()
+  (_, id) = unspent.first() else fail calls.forbidden(no_pass)
   id
 }

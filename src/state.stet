@@ -87,6 +87,15 @@ pub PurchaseIndexes is store.Indexes<CoupleKey, Private<Purchase>> {
 // `spent_on` is the id of the purchase that they then used it for.
 pub data Pass { holder_id: Text, spent_on: Text? = none }
 
+// The key is the couple's id and the holder's.
+pub data PassIndexes { in_hand: store.Index<(Text, Text)> }
+
+pub PassIndexes is store.Indexes<CoupleKey, Pass> {
+  fn add_keys(edit self, key: CoupleKey, pass: Pass) {
+    if pass.spent_on is none { @in_hand.add((key.0, pass.holder_id)) }
+  }
+}
+
 pub type State {
   pub names: store.Table<Text, UserName> = store.Table(),  // by user id
 
@@ -99,7 +108,7 @@ pub type State {
   // Each row's owner is its couple.
   pub purchases: store.Table<CoupleKey, Private<Purchase>, store.InMemory, PurchaseIndexes> =
     store.Table(),
-  pub passes: store.Table<CoupleKey, Pass> = store.Table(),
+  pub passes: store.Table<CoupleKey, Pass, store.InMemory, PassIndexes> = store.Table(),
 }
 
 pub State is store.Tables
