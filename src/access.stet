@@ -105,32 +105,40 @@ pub fn purchases_on(db: State, who: Viewer, day: Date, side: Side) -> List<(Text
 
 pub type Action = correct | take_back | ask | withdraw | answer | spend_pass
 
-// The first row that matches wins.
-table status_refusal(action: Action, buyer: Side, status: Status) -> Str? {
-  :answer     | :me      | _                       => "You can only excuse your own purchase by spending a pass."
-  :answer     | _        | :asked                  => none
-  :answer     | _        | :granted                => "You've already excused that purchase."
-  :answer     | _        | :passed(_)              => "Your partner has already spent a pass on that purchase."
-  :answer     | _        | :declined               => "You've already declined that request."
-  :answer     | _        | :withdrawn              => "Your partner has withdrawn that request."
-  :answer     | _        | :listed                 => "Your partner hasn't asked you to excuse that."
-  _           | :partner | _                       => "That isn't your purchase."
-  _           | _        | :granted or :passed(_)  => "That purchase has already been excused."
-  :spend_pass | _        | _                       => none
-  :withdraw   | _        | :asked                  => none
-  :withdraw   | _        | _                       => "That request is no longer waiting for an answer."
-  _           | _        | :asked                  => "You're waiting for your partner's answer about that."
-  :take_back  | _        | :withdrawn or :declined => "You've asked about that purchase, so it stays."
-  _           | _        | _                       => none
+// What stops someone from answering about their partner's purchase.
+table answer_refusal(status: Status) -> Str? {
+  :asked     => none
+  :listed    => "Your partner hasn't asked you to excuse that."
+  :withdrawn => "Your partner has withdrawn that request."
+  :declined  => "You've already declined that request."
+  :granted   => "You've already excused that purchase."
+  :passed(_) => "Your partner has already spent a pass on that purchase."
+}
+
+// What stops someone from doing this to their own purchase. The first row that matches wins.
+table buyer_refusal(action: Action, status: Status) -> Str? {
+  :answer     | _                       => "Only a pass can excuse your own purchase."
+  _           | :granted or :passed(_)  => "That purchase has already been excused."
+  :spend_pass | _                       => none
+  :withdraw   | :asked                  => none
+  :withdraw   | _                       => "That request is no longer waiting for an answer."
+  _           | :asked                  => "You're waiting for your partner's answer about that."
+  :take_back  | :withdrawn or :declined => "You've asked about that purchase, so it stays."
+  _           | _                       => none
 }
 
 // Returns why the viewer may not do this to the purchase, or none if they may.
 pub fn refusal(db: State, who: Viewer, purchase: Purchase, action: Action) -> Str? {
   if not who.is_open(purchase.day) { return month_is_closed }
-  if status_refusal(action, who.side_of(purchase.buyer_id), purchase.status) is some(reason) {
-    return reason
+  if purchase.buyer_id != who.id {
+    return if action is :answer {
+      answer_refusal(purchase.status)
+    } else {
+      "That isn't your purchase."
+    }
   }
 
+  if buyer_refusal(action, purchase.status) is some(reason) { return reason }
   if action is :take_back and has_reported(db, who, purchase.day, :partner) {
     return "That day has counted, so the purchase stays. You can still have it excused."
   }

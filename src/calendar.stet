@@ -21,8 +21,15 @@ pub proof fn months_close_for_good(month: YearMonth, today: Date, later: Date) {
   // A month never closes while it's being played, or opens again.
   claim if today.year_month() <= month { not is_closed(month, today) }
   claim if is_closed(month, today) and today <= later { is_closed(month, later) }
+
+  // By the 4th, every earlier month has closed.
+  claim if month < today.year_month() and today.day >= 4 { is_closed(month, today) }
 }
 
 pub fn is_open(day: Date, started: Date, today: Date) -> Bool {
+  // The rules and the mutations both call this, so only these claims would notice a slip in it.
+  claim if day > today or day < started or is_closed(day.year_month(), today) { not result }
+  claim if started <= day <= today and day.year_month() == today.year_month() { result }
+
   started <= day <= today and not is_closed(day.year_month(), today)
 }

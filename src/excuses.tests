@@ -43,8 +43,7 @@ test "nobody grants their own request, or one that wasn't made" {
       and e.message == "Your partner hasn't asked you to excuse that."
     expect ask_about(bo, shoes) fails e and e.message == "That isn't your purchase."
     ask_about(ann, shoes)
-    expect say_yes(ann, shoes) fails e
-      and e.message == "You can only excuse your own purchase by spending a pass."
+    expect say_yes(ann, shoes) fails e and e.message == "Only a pass can excuse your own purchase."
   })
 }
 

@@ -104,11 +104,10 @@ fn is_fair_edit(actor: Actor, was: Purchase, now: Purchase) -> Bool {
 }
 
 table is_fair_step(was: Status, now: Status, is_buyer: Bool) -> Bool {
-  :listed or :withdrawn or :declined | :asked                | true  => true
-  :listed or :withdrawn or :declined or :asked | :passed(_)  | true  => true
-  :asked                             | :withdrawn            | true  => true
-  :asked                             | :granted or :declined | false => true
-  _                                  | _                     | _     => false
+  :listed or :withdrawn or :declined | :asked or :passed(_)     | true  => true
+  :asked                             | :withdrawn or :passed(_) | true  => true
+  :asked                             | :granted or :declined    | false => true
+  _                                  | _                        | _     => false
 }
 
 // ## Passes

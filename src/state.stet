@@ -35,7 +35,12 @@ pub fn hash_of(code: Str) -> Text { codec.hex(sha256.sha256(code)) }
 pub data Couple { host_id: Text, guest_id: Text, started: Date, terms: Terms }
   where host_id != guest_id
 
-pub fn Couple.includes(self, user_id: Str) -> Bool { user_id == @host_id or user_id == @guest_id }
+pub fn Couple.includes(self, user_id: Str) -> Bool {
+  // The rules and access.stet both call this, so only this claim would notice a slip in it.
+  claim result == [@host_id, @guest_id].has(user_id)
+
+  user_id == @host_id or user_id == @guest_id
+}
 
 pub fn Couple.partner_of(self, user_id: Str) -> Text {
   claim if @includes(user_id) { @includes(result) and result != user_id }
