@@ -38,6 +38,7 @@ test "Ann asks, and Bo gives up his win for a pass" with test_tabs {
     expect bos.is_visible("You've earned a pass.") and in_hand(bo) == (1, 0)
     expect becomes_true(5s, () => anns.is_visible("Excused by Bo"))
     expect anns.texts(css(".said")) == ["You: “Half price”", "Bo: “They suit you”"]
+    expect anns.texts(css(".standing")) == ["Clear, with an excuse", "Stayed clear"]
     expect anns.is_visible("Both clear") and buttons(anns).is_empty()
   })
 }
@@ -124,15 +125,15 @@ test "the excuses screen lists what's waiting, and the story of each pass" with 
     earn_pass(bo, ann, march(2), "Socks")
     earn_pass(bo, ann, march(2), "Lamp")
     spend_on(bo, buy(bo, march(3), "Drill"))
-    for item in ["Donut", "Gum"] { ask_about(bo, buy(bo, march(2), item)) }
+    for item in ["Donut", "Gum", "Kite"] { ask_about(bo, buy(bo, march(2), item)) }
     _ = buy(bo, march(2), "Comic")
     ask_about(ann, buy(ann, march(1), "Shoes"))
     _ = buy(ann, march(3), "Hat")
 
     tab.reload()
     expect tab.texts(css(".wallet")) == ["You hold 1 pass", "Bo holds 2 passes"]
-    expect tab.texts(css("nav .badge")) == ["2"]
-    expect tab.texts(css(".requests strong")) == ["Donut", "Gum"]
+    expect tab.texts(css("nav .badge")) == ["3"]
+    expect tab.texts(css(".requests strong")) == ["Donut", "Gum", "Kite"]
     expect tab.texts(css(".unexcused strong")) == ["Hat", "Shoes"]
     expect tab.texts(css("tbody td")).chunks(3).map(row => row.join(" | ")) == [
       "Bo | Lamp (Mar 2) | Still in hand",

@@ -83,3 +83,15 @@ test "the arrows stay within the match, and a closed day has no buttons" with te
     expect tab.is_visible("That day hasn't come yet.")
   })
 }
+
+test "only someone whose partner has reported is warned that a purchase will stay" with test_tabs {
+  play(() => {
+    (ann, bo) = ann_and_bo()
+    _ = buy(bo, march(1), "Donut")
+    (anns, bos) = (ann.open_tab(first_day), bo.open_tab(first_day))
+    anns.click("I bought something")
+    bos.click("Add a purchase")
+    expect anns.has_text(css("dialog"), "can't be taken back")
+    expect not bos.has_text(css("dialog"), "can't be taken back")
+  })
+}

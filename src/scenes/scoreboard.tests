@@ -16,6 +16,8 @@ fn open_march(partner: TestClient) -> BrowserTab { partner.open_tab("/months/202
 
 fn verdict(tab: BrowserTab) -> List<Text> { tab.texts(css(".verdict > *")) }
 
+fn has_trophy(tab: BrowserTab) -> Bool { tab.count(css(".verdict svg")) == 1 }
+
 // The day of the month in each of the calendar's cells that has this class.
 fn cells(tab: BrowserTab, class: Str) -> List<Text> { tab.texts(css(".cell.{class}")) }
 
@@ -29,6 +31,7 @@ test "each partner sees the same month from their own side" with test_tabs {
 
     tab = open_march(ann)
     expect tab.texts(css(".score span")) == ["3", "–", "1"]
+    expect tab.name_of(css(".score")) == "You 3, Bo 1" and not has_trophy(tab)
     expect tab.texts(css(".passes")) == ["1 pass", "no passes"]
     expect verdict(tab) == ["You are ahead by 2", "25 days left to count. 2 drawn so far."]
     expect ["me", "drawn", "left", "partner"].map(it => tab.count(css(".bar .{it}")))
@@ -75,8 +78,10 @@ test "a lead is announced once it outgrows the days left, and a pass can undo th
     expect verdict(bos)
       == ["Ann's lead has outgrown the days left", "{numbers} {still}, and you hold 1 pass."]
 
+    expect has_trophy(anns)
     spend_on(bo, donut)
     expect becomes_true(5s, () => verdict(anns)[0] == "You are ahead by 2")
+    expect not has_trophy(anns)
   })
 }
 
@@ -115,5 +120,13 @@ test "the list of months has each result, and tallies only the closed ones" with
     expect tab.texts(css(".tally dd")) == ["1", "1", "1"]
     tab.click("March 2027")
     expect verdict(tab) == ["Bo won by 2", "Every day counted."] and tab.count(css(".passes")) == 0
+  })
+}
+
+test "a month that begins on a Sunday starts in the calendar's first column" with test_tabs {
+  play(() => {
+    skip_days(153)
+    tab = ann_and_bo().0.open_tab("/months/2027-08")
+    expect tab.texts(css(".weekday"))[0] == "Sun" and tab.count(css(".blank")) == 0
   })
 }
