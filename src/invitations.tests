@@ -85,9 +85,9 @@ test "a link stops working when it's canceled, replaced or a week old" {
 
 test "two people who accept each other's links at once get one match" {
   play(() => {
+    people = [joined("Ann"), joined("Bo")]
+    codes = people.map(person => invite(person))
     simulate(only: [], () => {
-      people = [joined("Ann"), joined("Bo")]
-      codes = people.map(person => invite(person))
       replies =
         tasks.map_index(2, i => people[i].post_call(Server.invitations.accept(codes[1 - i])))
       expect replies.map(reply => reply.status()).sorted() == [200, 400]

@@ -59,11 +59,11 @@ test "declining earns nothing, and a partner's pass can't be spent" {
 
 test "one pass that's spent from two screens at once excuses one purchase" {
   play(() => {
+    (ann, bo) = ann_and_bo()
+    earn_pass(ann, bo)
+    bought = [buy(ann, march(1), "Shoes"), buy(ann, march(1), "Hat")]
+    spends = bought.map(it => Server.passes.spend(it.seen_by(ann)))
     simulate(only: [], () => {
-      (ann, bo) = ann_and_bo()
-      earn_pass(ann, bo)
-      bought = [buy(ann, march(1), "Shoes"), buy(ann, march(1), "Hat")]
-      spends = bought.map(it => Server.passes.spend(it.seen_by(ann)))
       replies = tasks.map_index(2, i => ann.post_call(spends[i]))
       expect replies.map(reply => reply.status()).sorted() == [200, 403]
       expect bought.count(it => it.listed_for(ann).shown.status.is_excused()) == 1
@@ -85,16 +85,16 @@ test "one purchase that's excused from two screens costs one pass" {
 
 test "if a pass and a grant race for one purchase, just one of them happens" {
   play(() => {
-    simulate(only: [], () => {
-      (ann, bo) = ann_and_bo()
-      earn_pass(ann, bo)
-      shoes = buy(ann, march(1), "Shoes")
-      ask_about(ann, shoes)
-      racing = [
-        ann.new_call(Server.passes.spend(shoes.seen_by(ann))),
-        bo.new_call(Server.excuses.grant(shoes.seen_by(bo), "")),
-      ]
+    (ann, bo) = ann_and_bo()
+    earn_pass(ann, bo)
+    shoes = buy(ann, march(1), "Shoes")
+    ask_about(ann, shoes)
+    racing = [
+      ann.new_call(Server.passes.spend(shoes.seen_by(ann))),
+      bo.new_call(Server.excuses.grant(shoes.seen_by(bo), "")),
+    ]
 
+    simulate(only: [], () => {
       statuses = tasks.map_index(2, i => racing[i].send().status())
       expect statuses.sorted() == [200, 403]
       expect in_hand(ann) == if statuses[0] == 200 { (0, 0) } else { (1, 1) }
