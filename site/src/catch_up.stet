@@ -41,7 +41,7 @@ view MissedDay(day: Day, contest: Match) {
         aria-label="Stayed clear on {@name}"
         on.click={await Server.days.report_clear(day.date)}
       >
-        "Clear"
+        "Stayed clear"
       </button>
       <button class="small" aria-label="Spent on {@name}" on.click={@is_adding = true}>
         "Spent"
