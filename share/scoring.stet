@@ -3,6 +3,8 @@
 pub type Side = me | partner
 
 pub fn Side.other(self) -> Side {
+  claim result != self
+
   if self is :me { :partner } else { :me }
 }
 
@@ -35,6 +37,9 @@ pub proof fn day_follows_the_rules(mine: Standing, theirs: Standing) {
 pub data Score { mine: Size, theirs: Size, drawn: Size, days_left: Size }
 
 pub fn Score.of(days: [Outcome]) -> Score {
+  // No day is left out, or counted twice.
+  claim result.mine + result.theirs + result.drawn + result.days_left == days.size
+
   Score {
     mine: days.count(day => day == :i_won),
     theirs: days.count(day => day == :partner_won),
@@ -50,7 +55,11 @@ pub fn Score.leader(self) -> Side? {
   if @mine > @theirs { :me } else if @theirs > @mine { :partner } else { none }
 }
 
-pub fn Score.lead(self) -> Int { (Int(@mine) - @theirs).abs() }
+pub fn Score.lead(self) -> Int {
+  claim result == max(@mine, @theirs) - min(@mine, @theirs)
+
+  (Int(@mine) - @theirs).abs()
+}
 
 pub fn Score.has_outgrown_days_left(self) -> Bool {
   // It's announced as soon as the one behind couldn't draw level by winning every day that's left.

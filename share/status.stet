@@ -7,4 +7,10 @@ pub type Status =
   | granted
   | passed(pass_id: Text)  // The buyer has spent this pass on it.
 
-pub fn Status.is_excused(self) -> Bool { self is :granted | :passed(_) }
+pub fn Status.is_excused(self) -> Bool {
+  // The rules, the score and the page all call this, so only this claim would notice a slip in it.
+  // Asking isn't enough: a purchase is unexcused until it's granted or a pass is spent on it.
+  claim result == (self is not :listed | :asked | :withdrawn | :declined)
+
+  self is :granted | :passed(_)
+}
