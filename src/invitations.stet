@@ -46,7 +46,19 @@ export query offer(user: User, db: State, now: Now, code: Text) -> Offer {
   :open(account.name_of(db, host_id), invitation.terms)
 }
 
+spec fn saved_code(db: State, host_id: Str) -> Text? {
+  stored = try db.invitations.row(host_id)
+  stored.read(private_rows.read_as(host_id))?.code
+}
+
 export mutation accept(user: User, edit db: State, edit tx: Tx, code: Text) {
+  // The rules can't see a call's arguments, so this is what says that a guest needs the link.
+  claim every id: Text {
+    if db.couples.row(id) is some(couple) and (old db).couples.row(id) is none {
+      couple.guest_id == user.id and saved_code(old db, couple.host_id) == code
+    }
+  }
+
   check_has_no_match(db, user)
   (host_id, invitation) = access.invitation_with_code(db, code, tx.now)
     else fail calls.not_found("This link no longer works. Ask your partner for a new one.")

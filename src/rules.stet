@@ -5,33 +5,63 @@ import time { Date }
 import server/private_rows { Reader }
 import ../share/status { Status }
 import ./calendar
-import ./state { Couple, CoupleKey, Pass, Purchase, Report, ReportKey, State }
+import ./state { Couple, CoupleKey, Invitation, Pass, Purchase, Report, ReportKey, State }
 
 // Who is making the change, and when.
 pub data Actor { id: Text, time: Moment }
 
-pub fn couple_may_change(
+// ## Invitations and matches
+
+// `reader` is for the host.
+fn invitation_in(db: State, reader: Reader) -> Invitation? {
+  stored = try db.invitations.get(reader.owner)
+  stored.read(reader)
+}
+
+fn is_in_a_match(db: State, user_id: Str) -> Bool {
+  db.couples.count_by(it => it.partner, user_id) > 0
+}
+
+// `reader` is for the host, whose id is the invitation's key.
+pub fn invitation_may_change(before: State, after: State, actor: Actor, reader: Reader) -> Bool {
+  host_id = reader.owner
+  if after.invitations.has(host_id) {
+    return host_id == actor.id
+      and not is_in_a_match(after, host_id)
+      and invitation_in(after, reader)?.expires == actor.time + 168h
+  }
+
+  // Someone else can only end it by accepting it.
+  host_id == actor.id
+    or (after.couples.find(it => it.partner, actor.id) is some((id, couple))
+      and couple.host_id == host_id
+      and not before.couples.has(id))
+}
+
+// `reader` is for the host.
+pub fn couple_may_begin(
   before: State,
   after: State,
   actor: Actor,
-  id: Str,
-  was: Couple?,
-  now: Couple?,
+  couple: Couple,
+  reader: Reader,
 ) -> Bool {
-  match (was, now) {
-    // The guest has used up the host's invitation.
-    (none, some(couple)) => couple.guest_id == actor.id
-      and before.invitations.has(couple.host_id)
-      and not after.invitations.has(couple.host_id)
+  invitation = invitation_in(before, reader) else return false
+  is_as_offered = actor.time < invitation.expires and couple.terms == invitation.terms
+  starts_today = calendar.date_in(couple.terms.zone, actor.time) == couple.started
 
-    // A new time zone mustn't move the date, which could open a month that has closed.
-    (some(couple), some(edited)) => couple.includes(actor.id)
-      and edited == Couple { ..couple, terms: edited.terms }
-      and edited.today(actor.time) == couple.today(actor.time)
+  // A link that was left over would work again once this match had ended.
+  has_link_left = after.invitations.has(couple.host_id) or after.invitations.has(couple.guest_id)
+  couple.guest_id == actor.id and is_as_offered and starts_today and not has_link_left
+}
 
-    (some(couple), none) => couple.includes(actor.id) and has_no_rows(after, id)
-    (none, none) => true
-  }
+pub fn couple_may_change(after: State, actor: Actor, id: Str, was: Couple, now: Couple?) -> Bool {
+  if not was.includes(actor.id) { return false }
+  edited = now else return has_no_rows(after, id)
+
+  // A new time zone mustn't move the date, which could open a month that has closed.
+  edited == Couple { ..was, terms: edited.terms }
+    and edited.today(actor.time) == was.today(actor.time)
 }
 
 fn has_no_rows(db: State, couple_id: Str) -> Bool {
@@ -44,6 +74,8 @@ fn has_no_rows(db: State, couple_id: Str) -> Bool {
 pub fn goes_with_match<T>(after: State, couple_id: Str, now: T?) -> Bool {
   now is none and not after.couples.has(couple_id)
 }
+
+// ## Days and purchases
 
 // Whether the actor is one of this couple, and the day is still open for them.
 fn is_playing(before: State, actor: Actor, couple_id: Str, day: Date) -> Bool {

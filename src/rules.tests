@@ -5,7 +5,7 @@ import server/saved_state
 import ../share/details { Details }
 import ../share/terms { Terms }
 import ./calendar { date, march }
-import ./state { Invitation, Pass }
+import ./state { Pass }
 
 const plain_terms = Terms { stake: "", currency: :usd, zone: "UTC" }
 
@@ -13,8 +13,10 @@ fn couple_of(host_id: Str, guest_id: Str) -> Couple {
   Couple { host_id, guest_id, started: march(2), terms: plain_terms }
 }
 
-fn invitation_by(host_id: Str) -> Private<Invitation> {
-  Private(host_id, Invitation { code: host_id, terms: plain_terms, expires: Moment.epoch() })
+// It's made at the start of that day in March, and lasts for a week.
+fn invitation_by(host_id: Str, day: Int = 10) -> Private<Invitation> {
+  expires = march(day + 7).start_of_day()
+  Private(host_id, Invitation { code: host_id, terms: plain_terms, expires })
 }
 
 const report = Report { made: Moment.epoch() }
@@ -31,12 +33,12 @@ fn shoes(buyer_id: Str, day: Int, stage: Status = :listed) -> Purchase {
 fn pass_for(holder_id: Str) -> Pass { Pass { holder_id } }
 
 // Ann and Bo began on March 2. Both have reported the 3rd, and only Ann the 4th and 6th. She
-// bought something on the 3rd and 6th. Bo has excused one of those, and holds its pass. Cy has made
-// an invitation.
+// bought something on the 3rd and 6th. Bo has excused one of those, and holds its pass. Cy and Gus
+// have each made an invitation on the 10th.
 fn sample_state() -> State {
   var sample = State {}
   sample.couples.insert("us", couple_of("ann", "bo"))
-  sample.invitations.insert("cy", invitation_by("cy"))
+  for id in ["cy", "gus"] { sample.invitations.insert(id, invitation_by(id)) }
   for (day, id) in [(3, "ann"), (3, "bo"), (4, "ann"), (6, "ann")] {
     sample.reports.insert(("us", march(day), id), report)
   }
@@ -74,14 +76,71 @@ test "nobody invites in someone else's name" {
   expect is_allowed(user, db => db.invitations.put("di", invitation_by("di"))) == (user == "di")
 }
 
+test "an invitation is made for seven days, by someone who has no match" {
+  (user, day) = (each("di", "ann"), each(9, 10, 11))
+  expect is_allowed(user, db => db.invitations.put(user, invitation_by(user, day)))
+    == (user == "di" and day == 10)
+  expect not is_allowed("di", db => db.invitations.put("di", invitation_by("ed")))
+}
+
+test "only its host cancels an invitation" {
+  user = each("cy", "di", "ann")
+  expect is_allowed(user, db => db.invitations.remove("cy")) == (user == "cy")
+  expect not is_allowed("di", db => {
+    begin_match(edit db, new_couple("cy", "di"))
+    db.invitations.remove("gus")
+  })
+}
+
+fn new_couple(host_id: Str, guest_id: Str, day: Int = 10) -> Couple {
+  Couple { ..couple_of(host_id, guest_id), started: march(day) }
+}
+
+fn begin_match(edit db: State, couple: Couple) {
+  db.invitations.remove(couple.host_id)
+  db.couples.insert("new", couple)
+}
+
 test "a match begins when its guest uses up its host's invitation" {
   (user, host, is_used_up) = (each("di", "cy", "ed"), each("cy", "flo"), each(true, false))
   allowed = is_allowed(user, db => {
-    db.couples.insert("new", couple_of(host, "di"))
+    db.couples.insert("new", new_couple(host, "di"))
     if is_used_up { db.invitations.remove(host) }
   })
 
   expect allowed == (user == "di" and host == "cy" and is_used_up)
+}
+
+test "a match doesn't begin from an invitation that has expired" {
+  day = each(16, 17)
+  expect is_allowed("di", march(day), db => begin_match(edit db, new_couple("cy", "di", day)))
+    == (day == 16)
+}
+
+test "a match begins on the day that it's accepted" {
+  day = each(9, 10, 11)
+  expect is_allowed("di", db => begin_match(edit db, new_couple("cy", "di", day))) == (day == 10)
+}
+
+test "a match begins on the terms that its host offered" {
+  other_terms = each(
+    Terms { ..plain_terms, stake: "The car" },
+    Terms { ..plain_terms, currency: :jpy },
+    Terms { ..plain_terms, zone: "Europe/Berlin" },
+  )
+
+  changed = Couple { ..new_couple("cy", "di"), terms: other_terms }
+  expect not is_allowed("di", db => begin_match(edit db, changed))
+}
+
+test "a guest's own invitation ends when they accept another" {
+  is_removed = each(true, false)
+  allowed = is_allowed("gus", db => {
+    begin_match(edit db, new_couple("cy", "gus"))
+    if is_removed { db.invitations.remove("gus") }
+  })
+
+  expect allowed == is_removed
 }
 
 test "only a match's partners can change its terms or end it" {

@@ -143,15 +143,23 @@ pub State is saved_state.Stored {
     kept_own_name = tx.keeps_rule("nobody sets someone else's name", own_name)
     proved require kept_own_name
 
-    own_invitation = invitations.all_changes(before.invitations, (host_id, _, invitation) => {
-      host_id == actor.id or invitation is none
+    own_invitation = invitations.all_changes(before.invitations, (host_id, _, _) => {
+      rules.invitation_may_change(before, after, actor, private_rows.read_as(host_id))
     })
 
-    kept_own_invitation = tx.keeps_rule("nobody invites in someone else's name", own_invitation)
+    kept_own_invitation = tx.keeps_rule(
+      "an invitation is its host's, for seven days or until it's accepted",
+      own_invitation,
+    )
     proved require kept_own_invitation
 
     by_consent = couples.all_changes(before.couples, (id, was, now) => {
-      rules.couple_may_change(before, after, actor, id, was, now)
+      if was is some(couple) {
+        return rules.couple_may_change(after, actor, id, couple, now)
+      }
+
+      couple = now else return true
+      rules.couple_may_begin(before, after, actor, couple, private_rows.read_as(couple.host_id))
     })
 
     kept_by_consent =
