@@ -7,6 +7,7 @@ import server/private_rows { Reader }
 import ../share/scoring { Side }
 import ../share/status { Status }
 import ./calendar
+import ./meaning
 import ./state { Couple, Invitation, Pass, Purchase, ReportKey, State }
 
 // ## Invitations
@@ -40,12 +41,18 @@ pub check Viewer {
   pub readonly couple: Couple,
   pub readonly today: Date,
   reader: Reader,
-}
+} where reader.owner == couple_id and couple.includes(id)
 
 pub fn viewer(db: State, user: User, now: Moment) -> Viewer {
   // The Reader is only ever for the user's own match.
   claim if succeeds {
     db.couples.row(result.reader.owner) is some(own) and own.includes(user.id)
+  }
+
+  claim if succeeds {
+    result.id == user.id
+      and db.couples.row(result.couple_id) == result.couple
+      and calendar.date_in(result.couple.terms.zone, now) == result.today
   }
 
   (couple_id, couple) = db.couples.find(it => it.partner, user.id)
@@ -56,6 +63,8 @@ pub fn viewer(db: State, user: User, now: Moment) -> Viewer {
 }
 
 pub fn Viewer.id_of(self, side: Side) -> Text {
+  claim @couple.includes(result) and (result == @id) == (side is :me)
+
   match side {
     :me => @id
     :partner => @couple.partner_of(@id)
@@ -99,6 +108,20 @@ pub fn read_purchase(db: State, who: Viewer, id: Str) -> Purchase? {
 
 // One partner's purchases on a day, with their ids, in the order that they were listed.
 pub fn purchases_on(db: State, who: Viewer, day: Date, side: Side) -> List<(Text, Purchase)> {
+  claim every (id, found) in result {
+    meaning.purchase_in(db, who.couple_id, id) == found
+      and found.day == day
+      and found.buyer_id == who.id_of(side)
+  }
+
+  claim every id: Text {
+    if meaning.purchase_in(db, who.couple_id, id) is some(saved)
+        and saved.day == day
+        and saved.buyer_id == who.id_of(side) {
+      result.has((id, saved))
+    }
+  }
+
   keys = db.purchases.all_with_key(it => it.report, who.report_key(day, side)).keys()
   keys.map(((_, id)) => (id, read_purchase(db, who, id) else panic("a couple owns its purchases")))
 }
@@ -127,8 +150,25 @@ table buyer_refusal(action: Action, status: Status) -> Str? {
   _           | _                       => none
 }
 
+// Just when the viewer may do this to the purchase, as NOTES.md has it.
+pub spec fn may(db: State, who: Viewer, purchase: Purchase, action: Action) -> Bool {
+  is_own = purchase.buyer_id == who.id
+  calendar.is_open(purchase.day, who.couple.started, who.today) and match action {
+    :correct | :ask => is_own and purchase.status is :listed | :withdrawn | :declined
+    :take_back => is_own
+      and purchase.status is :listed
+      and not meaning.has_reported(db, who.couple_id, purchase.day, who.couple.partner_of(who.id))
+    :withdraw => is_own and purchase.status is :asked
+    :answer => not is_own and purchase.status is :asked
+    :spend_pass =>
+      is_own and purchase.status is not :granted | :passed(_) and passes_in_hand(db, who, :me) > 0
+  }
+}
+
 // Returns why the viewer may not do this to the purchase, or none if they may.
 pub fn refusal(db: State, who: Viewer, purchase: Purchase, action: Action) -> Str? {
+  claim (result is none) == may(db, who, purchase, action)
+
   if not who.is_open(purchase.day) { return month_is_closed }
   if purchase.buyer_id != who.id {
     return if action is :answer {

@@ -4,6 +4,8 @@ import time { Date }
 import server/backend { Now, Tx, User }
 import ../share/scoring { Outcome, Side, Standing }
 import ./access { Viewer }
+import ./calendar
+import ./meaning
 import ./purchases { ListedPurchase }
 import ./state { Report, State }
 
@@ -22,6 +24,8 @@ pub fn count_unexcused(db: State, viewer: Viewer, date: Date, side: Side) -> Int
 }
 
 pub fn standing(db: State, viewer: Viewer, date: Date, side: Side) -> Standing {
+  claim result == meaning.standing(db, viewer.couple_id, date, viewer.id_of(side))
+
   if not access.has_reported(db, viewer, date, side) { return :unreported }
   if count_unexcused(db, viewer, date, side) == 0 { :clear } else { :spent }
 }
@@ -33,20 +37,49 @@ fn partners_day(db: State, viewer: Viewer, date: Date, side: Side) -> PartnersDa
   }
 }
 
+// What the saved rows say about this day, from the viewer's side.
+pub spec fn saved_outcome(db: State, viewer: Viewer, date: Date) -> Outcome {
+  meaning.outcome(db, viewer.couple_id, date, viewer.id, viewer.id_of(:partner))
+}
+
+pub spec fn Day.is_as_saved(self, db: State, viewer: Viewer) -> Bool {
+  @mine.standing == meaning.standing(db, viewer.couple_id, @date, viewer.id)
+    and @theirs.standing == meaning.standing(db, viewer.couple_id, @date, viewer.id_of(:partner))
+    and @outcome == saved_outcome(db, viewer, @date)
+    and @is_open == calendar.is_open(@date, viewer.couple.started, viewer.today)
+}
+
 pub fn describe(db: State, viewer: Viewer, date: Date) -> Day {
+  claim result.date == date and result.is_as_saved(db, viewer)
+
   (mine, theirs) = (partners_day(db, viewer, date, :me), partners_day(db, viewer, date, :partner))
   outcome = scoring.outcome(mine.standing, theirs.standing)
   Day { date, mine, theirs, outcome, is_open: viewer.is_open(date) }
 }
 
+// No day that's waiting for a report or an answer is left out.
+pub spec fn are_the_open_days(shown: [Day], db: State, viewer: Viewer) -> Bool {
+  (every day in shown { day.is_as_saved(db, viewer) }) and every date: Date {
+    calendar.is_open(date, viewer.couple.started, viewer.today)
+      == any day in shown { day.date == date }
+  }
+}
+
 // The days that can still change, newest first. They're all in this month or the last.
 pub fn still_open(db: State, viewer: Viewer) -> List<Day> {
-  earliest = viewer.today.with_day(1).plus_months(-1) else viewer.today
+  claim are_the_open_days(result, db, viewer)
+
+  first = viewer.today.with_day(1)
+  earliest = first.plus_months(-1) else first
   dates = earliest.through(viewer.today).filter(date => viewer.is_open(date))
   dates.reversed().map(date => describe(db, viewer, date))
 }
 
 export query one(user: User, db: State, now: Now, date: Date) -> Day {
+  claim if succeeds {
+    result.date == date and result.is_as_saved(db, access.viewer(db, user, now))
+  }
+
   viewer = access.viewer(db, user, now)
   viewer.check_has_been_played(date)
   describe(db, viewer, date)

@@ -19,10 +19,21 @@ export query header(user: User, db: State, now: Now) -> Header {
 
 pub data Overview { contest: Match, month: Month, open_days: List<Day>, last_month: Summary? }
 
+spec fn Overview.is_as_saved(self, db: State, viewer: access.Viewer) -> Bool {
+  @month.summary.month == viewer.today.year_month()
+    and @month.is_as_saved(db, viewer)
+    and days.are_the_open_days(@open_days, db, viewer)
+    and if @last_month is some(last) { last.is_as_saved(db, viewer) }
+}
+
 // For this many days into a month, the first screen also has the last one's result.
 const recap_days = 7
 
 export query overview(user: User, db: State, now: Now) -> Overview? {
+  claim if succeeds and result is some(shown) {
+    shown.is_as_saved(db, access.viewer(db, user, now))
+  }
+
   if not access.has_match(db, user) { return none }
   viewer = access.viewer(db, user, now)
   previous = if viewer.today.day <= recap_days { months.played(viewer).get(1) } else { none }

@@ -3,10 +3,11 @@ import calls
 import time { Date, YearMonth }
 import server/backend { Now, User }
 import ../share/details { Money }
-import ../share/scoring { Score }
+import ../share/scoring { Outcome, Score }
 import ./access { Viewer }
 import ./calendar
 import ./days { Day, PartnersDay }
+import ./meaning
 import ./state { State }
 
 // One partner's month. `spent` adds up every purchase that has a price, excused or not.
@@ -40,14 +41,50 @@ fn Totals.of(reports: [PartnersDay]) -> Totals {
 
 // A match's first month begins on the day that the match did.
 fn dates_in_play(month: YearMonth, started: Date) -> List<Date> {
-  month.first_day().through(month.last_day()).filter(date => date >= started)
+  claim result == meaning.days_in_play(month, started)
+
+  whole = month.first_day().through(month.last_day())
+  prove whole.size == month.last_day().day
+  prove every i, date in whole { date == month.first_day().with_day(i + 1) } by {
+    prove date.day_number() == month.first_day().with_day(i + 1).day_number()
+    time.epoch_day_round_trip(date)
+    time.epoch_day_round_trip(month.first_day().with_day(i + 1))
+  }
+
+  prove whole == meaning.whole_month(month)
+  whole.filter(date => date >= started)
+}
+
+spec fn saved_outcomes(db: State, viewer: Viewer, month: YearMonth) -> [Outcome] {
+  meaning.days_in_play(month, viewer.couple.started)
+    .map(date => days.saved_outcome(db, viewer, date))
+}
+
+// The score counts each of the month's days once, as the saved rows have it.
+pub spec fn Summary.is_as_saved(self, db: State, viewer: Viewer) -> Bool {
+  outcomes = saved_outcomes(db, viewer, @month)
+  @score.mine == outcomes.count(it => it == :i_won)
+    and @score.theirs == outcomes.count(it => it == :partner_won)
+    and @score.days_left == outcomes.count(it => it == :not_counted)
+    and @score.mine + @score.theirs + @score.drawn + @score.days_left == outcomes.size
+    and @is_closed == calendar.is_closed(@month, viewer.today)
+}
+
+pub spec fn Month.is_as_saved(self, db: State, viewer: Viewer) -> Bool {
+  @summary.is_as_saved(db, viewer)
+    and @days.map(day => day.date) == meaning.days_in_play(@summary.month, viewer.couple.started)
+    and every day in @days { day.is_as_saved(db, viewer) }
 }
 
 pub fn describe(db: State, viewer: Viewer, month: YearMonth) -> Month {
+  claim result.summary.month == month and result.is_as_saved(db, viewer)
+
   in_play = dates_in_play(month, viewer.couple.started).map(date => days.describe(db, viewer, date))
+  outcomes = in_play.map(day => day.outcome)
+  prove outcomes == saved_outcomes(db, viewer, month)
   summary = Summary {
     month,
-    score: Score.of(in_play.map(day => day.outcome)),
+    score: Score.of(outcomes),
     last_open_day: calendar.last_open_day(month),
     is_closed: calendar.is_closed(month, viewer.today),
     mine: Totals.of(in_play.map(day => day.mine)),
@@ -63,12 +100,21 @@ pub fn played(viewer: Viewer) -> List<YearMonth> {
 }
 
 export query one(user: User, db: State, now: Now, month: YearMonth) -> Month {
+  claim if succeeds {
+    result.summary.month == month and result.is_as_saved(db, access.viewer(db, user, now))
+  }
+
   viewer = access.viewer(db, user, now)
   if not played(viewer).has(month) { fail calls.not_found("You have no match in that month.") }
   describe(db, viewer, month)
 }
 
 export query list(user: User, db: State, now: Now) -> List<Summary> {
+  claim if succeeds {
+    result.map(summary => summary.month) == played(access.viewer(db, user, now))
+      and every summary in result { summary.is_as_saved(db, access.viewer(db, user, now)) }
+  }
+
   viewer = access.viewer(db, user, now)
   played(viewer).map(month => describe(db, viewer, month).summary)
 }

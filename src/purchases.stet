@@ -59,6 +59,12 @@ pub fn listed_on(db: State, viewer: Viewer, date: Date, side: Side) -> List<List
 
 // Returns the saved purchase, if the viewer may do this to it and it's still as they saw it.
 pub fn decide_on(db: State, viewer: Viewer, seen: Seen<ShownPurchase>, action: Action) -> Purchase {
+  claim if succeeds {
+    db.purchases.get((viewer.couple_id, seen.value.id)) is some(stored)
+      and identical(stored, Private(viewer.couple_id, result))
+      and access.may(db, viewer, result, action)
+  }
+
   purchase = access.purchase_to_change(db, viewer, seen.value.id, action)
   seen.check_unchanged(show(db, viewer, seen.value.id, purchase))
   purchase

@@ -159,27 +159,18 @@ pub fn excuse_is_paid_for(before: State, after: State, key: CoupleKey, purchase:
   }
 }
 
-fn purchase_in(db: State, reader: Reader, id: Str) -> Purchase? {
-  stored = try db.purchases.get((reader.owner, id))
-  stored.read(reader)
+// A new pass has to come from a request that its holder has just granted. `was` and `now` are the
+// purchase that has its key.
+pub fn pass_is_earned(actor: Actor, pass: Pass, was: Purchase?, now: Purchase?) -> Bool {
+  pass == Pass { holder_id: actor.id, spent_on: none }
+    and was?.status == :asked
+    and was?.buyer_id != actor.id
+    and now?.status == :granted
 }
 
-// `reader` is for the couple in the pass's key, and `id` is the rest of that key.
-pub fn pass_may_change(before: State, after: State, actor: Actor, reader: Reader, id: Str) -> Bool {
-  pass = after.passes.get((reader.owner, id)) else return false
-  if pass.holder_id != actor.id { return false }
-
-  // A new pass has to come from a request that its holder has just granted.
-  was = before.passes.get((reader.owner, id))
-    else return pass.spent_on is none
-      and purchase_in(before, reader, id) is some(request)
-      and request.status is :asked
-      and request.buyer_id != actor.id
-      and purchase_in(after, reader, id)?.status == :granted
-
-  // All that can then happen is that it's spent, on a purchase that it has just excused.
-  spent_on = pass.spent_on else return false
-  was == Pass { ..pass, spent_on: none }
-    and purchase_in(before, reader, spent_on)?.status.is_excused() == false
-    and purchase_in(after, reader, spent_on)?.status == :passed(id)
+// All that can then happen is that its holder spends it, on a purchase that wasn't excused yet.
+pub fn pass_may_be_spent(actor: Actor, was: Pass, now: Pass, purchase: Purchase?) -> Bool {
+  was == Pass { holder_id: actor.id, spent_on: none }
+    and now.holder_id == actor.id
+    and purchase?.status.is_excused() == false
 }

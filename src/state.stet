@@ -204,14 +204,41 @@ pub State is saved_state.Stored {
       tx.keeps_rule("an excuse earns my partner a pass, or costs me one of mine", fair_excuses)
     proved require kept_fair_excuses
 
-    fair_passes = passes.all_changes(before.passes, ((couple_id, id), _, now) => {
-      rules.goes_with_match(after, couple_id, now)
-        or rules.pass_may_change(before, after, actor, private_rows.read_as(couple_id), id)
+    earned = passes.all_changes(before.passes, (key, was, now) => {
+      (none, some(pass)) = (was, now) else return true
+      reader = private_rows.read_as(key.0)
+      rules.pass_is_earned(
+        actor,
+        pass,
+        before.purchases.get(key)?.read(reader),
+        purchases.get(key)?.read(reader),
+      )
     })
 
-    kept_fair_passes =
-      tx.keeps_rule("only granting a request earns a pass, and each is used once", fair_passes)
-    proved require kept_fair_passes
+    kept_earned = tx.keeps_rule("only granting a request earns a pass", earned)
+    proved require kept_earned
+
+    used_once = passes.all_changes(before.passes, (key, was, now) => {
+      (couple_id, _) = key
+      pass = was else return true
+      spent = now else return rules.goes_with_match(after, couple_id, now)
+      purchase_id = spent.spent_on else return false
+      reader = private_rows.read_as(couple_id)
+
+      // The purchase has to name this pass, or a second one could be used up along with it.
+      some(:passed(used)) =
+        purchases.get((couple_id, purchase_id))?.read(reader)?.status else return false
+      if (couple_id, used) != key { return false }
+      rules.pass_may_be_spent(
+        actor,
+        pass,
+        spent,
+        before.purchases.get((couple_id, purchase_id))?.read(reader),
+      )
+    })
+
+    kept_used_once = tx.keeps_rule("a pass is used once, by its holder", used_once)
+    proved require kept_used_once
   }
 
   fn invariants(before: State, after: State, edit checks: saved_state.Checks) {
