@@ -8,6 +8,7 @@ import ../share/scoring { Side }
 import ../share/status { Status }
 import ./calendar
 import ./meaning
+import ./pass_count
 import ./state { Couple, Invitation, Pass, Purchase, ReportKey, State }
 
 // ## Invitations
@@ -160,8 +161,9 @@ pub spec fn may(db: State, who: Viewer, purchase: Purchase, action: Action) -> B
       and not meaning.has_reported(db, who.couple_id, purchase.day, who.couple.partner_of(who.id))
     :withdraw => is_own and purchase.status is :asked
     :answer => not is_own and purchase.status is :asked
-    :spend_pass =>
-      is_own and purchase.status is not :granted | :passed(_) and passes_in_hand(db, who, :me) > 0
+    :spend_pass => is_own
+      and purchase.status is not :granted | :passed(_)
+      and pass_count.unspent(db, who.couple_id, who.id).size > 0
   }
 }
 
@@ -204,6 +206,8 @@ pub fn passes(db: State, who: Viewer) -> List<(Text, Pass)> {
 }
 
 pub fn passes_in_hand(db: State, who: Viewer, side: Side) -> Int {
+  claim result == min(pass_count.unspent(db, who.couple_id, who.id_of(side)).size, 1 << 50)
+
   db.passes.count_by(it => it.in_hand, (who.couple_id, who.id_of(side)))
 }
 

@@ -7,6 +7,7 @@ import ../share/terms { Terms }
 import ./access
 import ./account
 import ./calendar
+import ./pass_count
 import ./state { Couple, State }
 
 // What every screen needs to know about the match.
@@ -21,7 +22,26 @@ pub data Match {
   partner_passes: Int,
 }
 
+// The store's counts stop at 2^50, which is more rows than would fit in memory.
+spec fn granted_less_spent(db: State, couple_id: Str, holder_id: Str, other_id: Str) -> Int {
+  granted = pass_count.granted(db, couple_id, other_id)
+  min(granted.size - pass_count.passed(db, couple_id, holder_id).size, 1 << 50)
+}
+
+pub spec fn Match.has_true_passes(self, db: State, viewer: access.Viewer) -> Bool {
+  @my_passes == granted_less_spent(db, viewer.couple_id, viewer.id, viewer.id_of(:partner))
+    and @partner_passes
+      == granted_less_spent(db, viewer.couple_id, viewer.id_of(:partner), viewer.id)
+}
+
 pub fn describe(db: State, viewer: access.Viewer) -> Match {
+  claim if pass_count.is_valid(db) and db.couples.row(viewer.couple_id) == viewer.couple {
+    result.has_true_passes(db, viewer)
+  } by {
+    pass_count.passes_add_up(db, viewer.couple_id, viewer.id, viewer.id_of(:partner))
+    pass_count.passes_add_up(db, viewer.couple_id, viewer.id_of(:partner), viewer.id)
+  }
+
   Match {
     id: viewer.couple_id,
     my_name: account.name_of(db, viewer.id),
@@ -35,6 +55,10 @@ pub fn describe(db: State, viewer: access.Viewer) -> Match {
 }
 
 export query mine(user: User, db: State, now: Now) -> Match {
+  claim if succeeds and pass_count.is_valid(db) {
+    result.has_true_passes(db, access.viewer(db, user, now))
+  }
+
   describe(db, access.viewer(db, user, now))
 }
 

@@ -6,6 +6,7 @@ import ./couples { Match }
 import ./days { Day }
 import ./excuses
 import ./months { Month, Summary }
+import ./pass_count
 import ./state { State }
 
 pub data Header { name: account.UserName, has_match: Bool = false, requests_to_answer: Int = 0 }
@@ -23,6 +24,7 @@ spec fn Overview.is_as_saved(self, db: State, viewer: access.Viewer) -> Bool {
   @month.summary.month == viewer.today.year_month()
     and @month.is_as_saved(db, viewer)
     and days.are_the_open_days(@open_days, db, viewer)
+    and (if pass_count.is_valid(db) { @contest.has_true_passes(db, viewer) })
     and if @last_month is some(last) { last.is_as_saved(db, viewer) }
 }
 

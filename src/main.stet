@@ -16,12 +16,13 @@ import ./access
 import ./routes
 import ./state { database }
 
-// Only these can look inside a private row.
+// Only these can look inside a private row. The last two send nobody what they read.
 claim never uses private_rows.read_as except [
   access.own_invitation,
   access.invitation_with_code,
   access.viewer,
   state.State.rules,
+  state.State.invariants,
 ]
 
 fn main() {

@@ -2,7 +2,7 @@
 // removes: `was` is none for a new row, and `now` is none for one that's gone. The mutations don't
 // call these, so a slip in one of them isn't repeated here.
 import time { Date }
-import server/private_rows { Reader }
+import server/private_rows { Private, Reader }
 import ../share/status { Status }
 import ./calendar
 import ./state { Couple, CoupleKey, Invitation, Pass, Purchase, Report, ReportKey, State }
@@ -173,4 +173,45 @@ pub fn pass_may_be_spent(actor: Actor, was: Pass, now: Pass, purchase: Purchase?
   was == Pass { holder_id: actor.id, spent_on: none }
     and now.holder_id == actor.id
     and purchase?.status.is_excused() == false
+}
+
+// ## What's true of all the rows
+
+pub fn is_partner(db: State, couple_id: Str, user_id: Str) -> Bool {
+  db.couples.get(couple_id) is some(couple) and couple.includes(user_id)
+}
+
+// A pass is the partner's reward for the granted purchase that has its key. Here and below,
+// `reader` is for the couple in that key.
+pub fn pass_has_grant(db: State, reader: Reader, key: CoupleKey, pass: Pass) -> Bool {
+  purchase = db.purchases.get(key)?.read(reader) else return false
+  is_partner(db, key.0, pass.holder_id)
+    and purchase.status is :granted
+    and purchase.buyer_id != pass.holder_id
+}
+
+// A pass that's spent has excused the purchase that it names.
+pub fn spent_pass_has_excuse(db: State, reader: Reader, key: CoupleKey, pass: Pass) -> Bool {
+  id = pass.spent_on else return true
+  db.purchases.get((key.0, id))?.read(reader)?.status is some(:passed(used))
+    and (key.0, used) == key
+}
+
+// A purchase is a partner's, and if it's excused, it has the pass that it earned or cost.
+pub fn excuse_is_backed(
+  db: State,
+  reader: Reader,
+  key: CoupleKey,
+  stored: Private<Purchase>,
+) -> Bool {
+  purchase = stored.read(reader) else return false
+  if not is_partner(db, key.0, purchase.buyer_id) { return false }
+  match purchase.status {
+    :granted => db.passes.has(key)
+    :passed(used) => db.passes.get((key.0, used)) is some(pass)
+      and pass.holder_id == purchase.buyer_id
+      and pass.spent_on is some(id)
+      and (key.0, id) == key
+    else => true
+  }
 }

@@ -50,7 +50,8 @@ fn sample_state() -> State {
   sample.put_purchase("us", "granted", shoes("ann", 6, :granted))
   sample.passes.insert(("us", "granted"), pass_for("bo"))
 
-  // Ann has two passes, and has spent one of them.
+  // Ann has earned two passes on the 3rd, and has spent one of them.
+  for id in ["in hand", "used"] { sample.put_purchase("us", id, shoes("bo", 3, :granted)) }
   sample.passes.insert(("us", "in hand"), pass_for("ann"))
   sample.passes.insert(("us", "used"), Pass { ..pass_for("ann"), spent_on: "passed" })
   sample.put_purchase("us", "passed", shoes("ann", 6, :passed("used")))
@@ -299,4 +300,38 @@ test "spending a pass earns my partner nothing" {
     force_spend(edit db, "in hand", "asked")
     db.passes.put(("us", "asked"), pass_for("bo"))
   })
+}
+
+// ## What's true of all the rows
+
+// Whether each row passes the invariants' tests, once this edit has got past the rules.
+fn is_sound(make_edit: fn(edit State)) -> Bool {
+  var db = sample_state()
+  make_edit(edit db)
+  db.passes.all().to_list().all(((key, pass)) => {
+    reader = private_rows.read_as(key.0)
+    pass_has_grant(db, reader, key, pass) and spent_pass_has_excuse(db, reader, key, pass)
+  })
+    and db.purchases.all()
+      .to_list()
+      .all(((key, stored)) => excuse_is_backed(db, private_rows.read_as(key.0), key, stored))
+}
+
+test "saved passes and excuses that don't agree are noticed" {
+  expect is_sound(_ => {})
+  expect not is_sound(db => db.passes.put(("us", each("asked", "made up")), pass_for("bo")))
+  expect not is_sound(db => db.passes.put(("us", "granted"), pass_for(each("ann", "cy"))))
+  expect not is_sound(db => db.passes.remove(("us", each("granted", "used"))))
+}
+
+test "a saved pass that's spent on the wrong thing, or on nothing, is noticed" {
+  burned = Pass { holder_id: "ann", spent_on: each("slip", "passed", "made up") }
+  expect not is_sound(db => db.passes.put(("us", "in hand"), burned))
+  expect not is_sound(db => db.put_purchase("us", "slip", shoes("ann", 6, :passed("used"))))
+  expect not is_sound(db => db.put_purchase("us", "passed", shoes("bo", 3, :passed("used"))))
+}
+
+test "a saved purchase that's a stranger's is noticed" {
+  expect not is_sound(db => db.put_purchase("us", "slip", shoes("cy", 6)))
+  expect not is_sound(db => db.put_purchase("them", "slip", shoes("ann", 6)))
 }

@@ -10,6 +10,7 @@ import ../share/details { Details, Note }
 import ../share/status { Status }
 import ../share/terms { Terms }
 import ./calendar
+import ./pass_count
 import ./rules
 
 // A form shows the message that follows each `where`.
@@ -248,5 +249,35 @@ pub State is saved_state.Stored {
 
     kept_owned = checks.keeps_rule("a purchase belongs to the couple in its key", owned)
     proved require kept_owned
+
+    have_grants = after.passes.all_changes(before.passes, (key, _, now) => {
+      pass = now else return true
+      rules.pass_has_grant(after, private_rows.read_as(key.0), key, pass)
+    })
+
+    checks.guard_rule("a pass has the grant that earned it", have_grants)
+    proved require if pass_count.passes_have_grants(before) and checks.have_passed() {
+      pass_count.passes_have_grants(after)
+    }
+
+    have_excuses = after.passes.all_changes(before.passes, (key, _, now) => {
+      pass = now else return true
+      rules.spent_pass_has_excuse(after, private_rows.read_as(key.0), key, pass)
+    })
+
+    checks.guard_rule("a spent pass has the purchase that it excused", have_excuses)
+    proved require if pass_count.spent_passes_have_excuses(before) and checks.have_passed() {
+      pass_count.spent_passes_have_excuses(after)
+    }
+
+    excuses_backed = after.purchases.all_changes(before.purchases, (key, _, now) => {
+      stored = now else return true
+      rules.excuse_is_backed(after, private_rows.read_as(key.0), key, stored)
+    })
+
+    checks.guard_rule("an excused purchase has the pass that it earned or cost", excuses_backed)
+    proved require if pass_count.excuses_are_backed(before) and checks.have_passed() {
+      pass_count.excuses_are_backed(after)
+    }
   }
 }
