@@ -1,0 +1,92 @@
+// What no change may do to a partner, in terms of how their days stand. rules.stet is about rows,
+// and a slip in it could let one of these through, so they're proved of any change that follows it.
+// None of this runs.
+import time { Date }
+import ./calendar
+import ./meaning
+import ./rules { Actor }
+import ./state { CoupleKey, Pass, ReportKey, State }
+
+// This repeats what `State.rules` asks of a change to one couple's reports and purchases, if their
+// match goes on.
+pub spec fn follows_rules(before: State, after: State, actor: Actor, couple_id: Text) -> Bool {
+  (every day: Date {
+    every user_id: Text {
+      report_follows_rules(before, after, actor, (couple_id, day, user_id))
+    }
+  }) and every id: Text { purchase_follows_rules(before, after, actor, couple_id, id) }
+}
+
+spec fn report_follows_rules(before: State, after: State, actor: Actor, key: ReportKey) -> Bool {
+  now = after.reports.get(key)
+  before.reports.get(key) == now or rules.report_may_change(before, after, actor, key, now)
+}
+
+spec fn purchase_follows_rules(
+  before: State,
+  after: State,
+  actor: Actor,
+  couple_id: Text,
+  id: Text,
+) -> Bool {
+  was = meaning.purchase_in(before, couple_id, id)
+  now = meaning.purchase_in(after, couple_id, id)
+  was == now
+    or (rules.purchase_may_change(before, after, actor, couple_id, was, now)
+      and if now is some(purchase) {
+        rules.excuse_is_paid_for(before, after, (couple_id, id), purchase)
+      })
+}
+
+// Nobody rewrites a month that has closed, and no stranger changes any.
+pub proof fn closed_month_stands(
+  before: State,
+  after: State,
+  actor: Actor,
+  couple_id: Text,
+  day: Date,
+  user_id: Text,
+) {
+  require follows_rules(before, after, actor, couple_id)
+  claim if before.couples.get(couple_id) is some(couple)
+      and (calendar.is_closed(day.year_month(), couple.today(actor.time))
+        or not couple.includes(actor.id)) {
+    meaning.standing(after, couple_id, day, user_id)
+      == meaning.standing(before, couple_id, day, user_id)
+  }
+}
+
+// Nobody else reports my day, takes my report away, or costs me a clear day.
+pub proof fn others_cost_me_nothing(
+  before: State,
+  after: State,
+  actor: Actor,
+  couple_id: Text,
+  day: Date,
+  me: Text,
+) {
+  require follows_rules(before, after, actor, couple_id), me != actor.id
+  claim meaning.has_reported(after, couple_id, day, me)
+    == meaning.has_reported(before, couple_id, day, me)
+  claim if meaning.is_all_excused(before, couple_id, day, me) {
+    meaning.is_all_excused(after, couple_id, day, me)
+  }
+}
+
+// Once a day counts, I can't get out of it, or clear myself without giving up a pass of my own.
+pub proof fn no_free_escape(before: State, after: State, actor: Actor, couple_id: Text, day: Date) {
+  require follows_rules(before, after, actor, couple_id)
+  require before.couples.get(couple_id) is some(couple)
+    and meaning.counts(before, couple_id, day, couple.host_id, couple.guest_id)
+
+  spec me = actor.id
+  claim meaning.has_reported(after, couple_id, day, me)
+    == meaning.has_reported(before, couple_id, day, me)
+  claim if meaning.is_all_excused(after, couple_id, day, me)
+      and not meaning.is_all_excused(before, couple_id, day, me) {
+    any id: Text {
+      before.passes.get((couple_id, id)) == Pass { holder_id: me }
+        and after.passes.get((couple_id, id))?.spent_on is not none
+    }
+  }
+}
