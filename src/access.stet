@@ -56,6 +56,10 @@ pub fn viewer(db: State, user: User, now: Moment) -> Viewer {
       and calendar.date_in(result.couple.terms.zone, now) == result.today
   }
 
+  claim if fails {
+    every id: Text { db.couples.row(id)?.includes(user.id) != true }
+  }
+
   (couple_id, couple) = db.couples.find(it => it.partner, user.id)
     else fail calls.not_found("You aren't in a match yet.")
 
@@ -89,6 +93,9 @@ const month_is_closed = "That month has closed, so its days can't change."
 
 // A partner can only change their own report, and only while its day is open.
 pub fn Viewer.report_to_change(self, day: Date) -> ReportKey {
+  claim succeeds == calendar.is_open(day, @couple.started, @today)
+  claim if succeeds { result == (@couple_id, day, @id) }
+
   @check_has_been_played(day)
   if not @is_open(day) { fail calls.invalid(month_is_closed) }
   @report_key(day, :me)
@@ -196,6 +203,14 @@ pub fn purchase_to_change(db: State, who: Viewer, id: Str, action: Action) -> Pu
   purchase
 }
 
+// The rules would all hold if every move were refused, so this says that a fair one isn't.
+pub proof fn fair_move_is_let_through(db: State, who: Viewer, id: Text, action: Action) {
+  claim if meaning.purchase_in(db, who.couple_id, id) is some(saved)
+      and may(db, who, saved, action) {
+    purchase_to_change(db, who, id, action) == saved
+  }
+}
+
 // ## Passes
 
 const no_pass = "You have no pass to spend. You earn one by excusing your partner's purchase."
@@ -213,6 +228,7 @@ pub fn passes_in_hand(db: State, who: Viewer, side: Side) -> Int {
 
 // Returns the id of the viewer's oldest unspent pass.
 pub fn pass_to_spend(db: State, who: Viewer) -> Text {
+  claim succeeds == (pass_count.unspent(db, who.couple_id, who.id).size > 0)
   claim if succeeds {
     db.passes.row((who.couple_id, result)) == Pass { holder_id: who.id, spent_on: none }
   }

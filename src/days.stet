@@ -46,6 +46,8 @@ pub spec fn Day.is_as_saved(self, db: State, viewer: Viewer) -> Bool {
   @mine.standing == meaning.standing(db, viewer.couple_id, @date, viewer.id)
     and @theirs.standing == meaning.standing(db, viewer.couple_id, @date, viewer.id_of(:partner))
     and @outcome == saved_outcome(db, viewer, @date)
+    and purchases.are_as_saved(@mine.purchases, db, viewer, @date, :me)
+    and purchases.are_as_saved(@theirs.purchases, db, viewer, @date, :partner)
     and @is_open == calendar.is_open(@date, viewer.couple.started, viewer.today)
 }
 

@@ -8,6 +8,7 @@ import ../share/scoring { Outcome, Side }
 import ../share/status { Status }
 import ./access { Action, Viewer }
 import ./days
+import ./meaning
 import ./state { Purchase, Report, State }
 
 const max_per_day = 20
@@ -50,7 +51,44 @@ fn effect_of_excuse(db: State, viewer: Viewer, date: Date, buyer: Side) -> Effec
   :changes(from, to)
 }
 
+// It's one of the viewer's own couple's purchases, and offers just the moves that they may make.
+spec fn ListedPurchase.is_as_saved(
+  self,
+  db: State,
+  viewer: Viewer,
+  date: Date,
+  side: Side,
+) -> Bool {
+  meaning.purchase_in(db, viewer.couple_id, @shown.id) is some(saved)
+    and (saved.day, saved.buyer_id) == (date, viewer.id_of(side))
+    and (@shown.date, @shown.buyer, @shown.details, @shown.status)
+      == (date, side, saved.details, saved.status)
+    and (@shown.plea, @shown.reply) == (saved.plea, saved.reply)
+    and every action: Action {
+      @actions.has(action) == access.may(db, viewer, saved, action)
+    }
+}
+
+// Whether these are one partner's purchases on a day, with none left out.
+pub spec fn are_as_saved(
+  listed: [ListedPurchase],
+  db: State,
+  viewer: Viewer,
+  date: Date,
+  side: Side,
+) -> Bool {
+  (every it in listed { it.is_as_saved(db, viewer, date, side) }) and every id: Text {
+    if meaning.purchase_in(db, viewer.couple_id, id) is some(saved)
+        and saved.day == date
+        and saved.buyer_id == viewer.id_of(side) {
+      any it in listed { it.shown.id == id }
+    }
+  }
+}
+
 pub fn listed_on(db: State, viewer: Viewer, date: Date, side: Side) -> List<ListedPurchase> {
+  claim are_as_saved(result, db, viewer, date, side)
+
   access.purchases_on(db, viewer, date, side).map(((id, purchase)) => ListedPurchase {
     shown: show(db, viewer, id, purchase),
     actions: Action.all.filter(action => access.refusal(db, viewer, purchase, action) is none),
