@@ -1,22 +1,43 @@
 // Plays random moves against the server and against a plain model of the rules, which shares no
-// code with it. They have to agree on which moves are refused, on the score, and on the passes in
-// hand.
-import calls { Edit, ExportCall }
+// code with it. They have to agree on which moves are refused, on the date, on each month's score,
+// on what's waiting, and on the passes in hand.
+import calls { Edit }
 import random
-import server/scenarios { TestClient }
+import time { Date, YearMonth }
+import server/scenarios { TestClient, move_clock }
 import ../share/details { Details }
+import ../share/scoring { Score }
+import ../share/terms { Terms }
 import ./access { Action }
-import ./calendar { march }
+import ./calendar { date, march }
 import ./couples { ann_and_bo }
-import ./days { skip_days }
+import ./days
 import ./excuses
+import ./home
+import ./invitations { usual_terms }
 import ./main { play }
 import ./months
 import ./passes { in_hand }
 import ./purchases { Bought, buy }
 
-// Ann is player 0 and Bo is player 1. They play the first few days of March.
-const last_day = 4
+// ## The model
+// Ann is player 0 and Bo is player 1.
+
+table Place  | zone: Str            | winter_hours: Int {
+  utc        | "UTC"                | 0
+  berlin     | "Europe/Berlin"      | 1
+  honolulu   | "Pacific/Honolulu"   | -10
+  kiritimati | "Pacific/Kiritimati" | 14
+}
+
+fn Place.date_at(self, now: Moment) -> Date {
+  is_summer = march(28).start_of_day() + 1h <= now < date("2027-10-31").start_of_day() + 1h
+  time.date(now + 1h * (@winter_hours + Int(self is :berlin and is_summer)))
+}
+
+fn Place.terms(self) -> Terms { Terms { ..usual_terms, zone: @zone } }
+
+fn plus(day: Date, count: Int) -> Date { day.plus_days(count) else panic("that's a date") }
 
 type Move = correct | take_back | ask | withdraw | grant | decline | spend_pass
 
@@ -29,35 +50,72 @@ data Entry {
 }
 
 data Model {
-  reported: Set<(Int, Int)> = Set(),  // player and day
+  place: Place,
+  now: Moment,
+  started: Date,
+  reported: Set<(Int, Date)> = Set(),  // player and day
   entries: List<Entry> = [],
   held: List<Int> = [0, 0],
+  carried: List<Int> = [0, 0],  // how many of those are from an earlier month
 }
 
-fn Model.entries_on(self, player: Int, day: Int) -> List<Entry> {
-  @entries.filter(entry => entry.buyer == player and entry.bought.date.day == day)
+fn Model.today(self) -> Date { @place.date_at(@now) }
+
+// A day closes when the 4th of a later month comes.
+fn Model.has_closed(self, day: Date) -> Bool {
+  day.through(@today()).any(later => later.day == 4 and later.month != day.month)
 }
 
-fn Model.counts(self, day: Int) -> Bool { @reported.has((0, day)) and @reported.has((1, day)) }
+fn Model.is_open(self, day: Date) -> Bool { @started <= day <= @today() and not @has_closed(day) }
 
-fn Model.is_clear(self, player: Int, day: Int) -> Bool {
-  @entries_on(player, day).all(entry => entry.is_excused)
+fn Model.entries_on(self, player: Int, day: Date) -> List<Entry> {
+  @entries.filter(entry => entry.buyer == player and entry.bought.date == day)
 }
 
-fn Model.wins(self, player: Int) -> Int {
-  var won = 0
-  for day in 1..=last_day {
-    if @counts(day) and @is_clear(player, day) and not @is_clear(1 - player, day) { won += 1 }
+fn Model.counts(self, day: Date) -> Bool { @reported.has((0, day)) and @reported.has((1, day)) }
+
+fn Model.is_clear(self, player: Int, day: Date) -> Bool {
+  @reported.has((player, day)) and @entries_on(player, day).all(entry => entry.is_excused)
+}
+
+fn Model.wins(self, player: Int, day: Date) -> Bool {
+  @counts(day) and @is_clear(player, day) and not @is_clear(1 - player, day)
+}
+
+// Newest first.
+fn Model.months(self) -> List<YearMonth> {
+  firsts = @started.through(@today()).filter(day => day == @started or day.day == 1)
+  firsts.reversed().map(day => day.year_month())
+}
+
+fn Model.days_of(self, month: YearMonth) -> List<Date> {
+  @started.through(plus(@today(), 31)).filter(day => day.year_month() == month)
+}
+
+fn Model.score(self, player: Int, month: YearMonth) -> Score {
+  played = @days_of(month)
+  Score {
+    mine: played.count(day => @wins(player, day)),
+    theirs: played.count(day => @wins(1 - player, day)),
+    drawn: played.count(day => @counts(day) and @is_clear(0, day) == @is_clear(1, day)),
+    days_left: played.count(day => not @counts(day)),
   }
+}
 
-  won
+// Whether whoever is behind would still lose if they won every day that hasn't counted.
+fn Model.is_out_of_reach(self, month: YearMonth) -> Bool {
+  played = @days_of(month)
+  [0, 1].any(behind => {
+    at_best = played.count(day => @wins(behind, day) or not @counts(day))
+    at_best < played.count(day => @wins(1 - behind, day))
+  })
 }
 
 fn Model.allows(self, player: Int, move: Move, entry: Entry) -> Bool {
   is_own = entry.buyer == player and not entry.is_excused
-  match move {
+  @is_open(entry.bought.date) and match move {
     :correct | :ask => is_own and not entry.is_waiting
-    :take_back => is_own and not entry.was_asked and not @counts(entry.bought.date.day)
+    :take_back => is_own and not entry.was_asked and not @counts(entry.bought.date)
     :withdraw => is_own and entry.is_waiting
     :grant | :decline => entry.buyer != player and entry.is_waiting
     :spend_pass => is_own and @held[player] > 0
@@ -67,7 +125,7 @@ fn Model.allows(self, player: Int, move: Move, entry: Entry) -> Bool {
 fn Model.apply(edit self, player: Int, move: Move, at: Int) {
   if move is :correct { return }
   if move is :take_back {
-    day = @entries.remove(at).bought.date.day
+    day = @entries.remove(at).bought.date
     if @entries_on(player, day).is_empty() { _ = @reported.swap_remove((player, day)) }
     return
   }
@@ -77,8 +135,19 @@ fn Model.apply(edit self, player: Int, move: Move, at: Int) {
   entry.is_waiting = move is :ask
   entry.is_excused = move is :grant | :spend_pass
   if move is :grant { @held[player] += 1 }
-  if move is :spend_pass { @held[player] -= 1 }
+  if move is :spend_pass {
+    @held[player] -= 1
+    @carried[player] = max(0, @carried[player] - 1)
+  }
 }
+
+// The ids of the purchases on which the player could make one of these moves.
+fn Model.ids_for(self, player: Int, moves: [Move]) -> List<Text> {
+  entries = @entries.filter(entry => moves.any(move => @allows(player, move, entry)))
+  entries.map(entry => entry.bought.id).sorted()
+}
+
+// ## Making a move in both
 
 // Returns the reply's status.
 fn send(client: TestClient, move: Move, bought: Bought) -> Int {
@@ -106,19 +175,33 @@ table button_for(move: Move) -> Action {
   :spend_pass        => :spend_pass
 }
 
-fn report(edit model: Model, client: TestClient, player: Int, day: Int, is_clear: Bool) {
+fn report(edit model: Model, client: TestClient, player: Int, day: Date, is_clear: Bool) {
+  if not model.is_open(day) {
+    treat = Details { item: "Treat", price: none }
+    expect client.post_call(Server.days.report_clear(day)).status() == 400
+    expect client.post_call(Server.purchases.add(day, treat)).status() == 400
+    return
+  }
+
   if is_clear {
-    is_refused = client.send(Server.days.report_clear(march(day))) fails _
+    is_refused = client.send(Server.days.report_clear(day)) fails _
     expect is_refused == not model.entries_on(player, day).is_empty()
   } else {
-    model.entries.push(Entry { bought: buy(client, march(day), "Treat"), buyer: player })
+    model.entries.push(Entry { bought: buy(client, day, "Treat"), buyer: player })
   }
 
   model.reported.add((player, day))
 }
 
 // Tries every move that the model refuses, and then makes one of those that it allows.
-fn decide(edit model: Model, client: TestClient, player: Int, at: Int, choice: Int) {
+fn decide(
+  edit model: Model,
+  client: TestClient,
+  player: Int,
+  at: Int,
+  choice: Int,
+  saves_passes: Bool = false,
+) {
   entry = copy model.entries[at]
   offered = entry.bought.listed_for(client).actions
   allowed = Move.all.filter(move => model.allows(player, move, entry))
@@ -127,34 +210,162 @@ fn decide(edit model: Model, client: TestClient, player: Int, at: Int, choice: I
     if not allowed.has(move) { expect send(client, move, entry.bought) == 403 }
   }
 
-  if allowed.is_empty() { return }
-  move = allowed[choice % allowed.size]
+  wanted = allowed.filter(move => move is not :spend_pass or not saves_passes)
+  if wanted.is_empty() { return }
+  move = wanted[choice % wanted.size]
   expect send(client, move, entry.bought) == 200
   model.apply(player, move, at)
 }
 
-test "the server agrees with a plain model of the rules" with scenarios {
+fn move_house(edit model: Model, client: TestClient, place: Place) {
+  reply = client.post_call(Server.couples.change_terms(Edit.of(model.place.terms(), place.terms())))
+  is_same_date = place.date_at(model.now) == model.today()
+  expect reply.status() == if is_same_date { 200 } else { 400 }
+  if is_same_date { model.place = place }
+}
+
+fn compare(model: Model, client: TestClient, player: Int) {
+  summaries = client.send(Server.months.list())
+  expect summaries.map(summary => summary.month) == model.months()
+  for summary in summaries {
+    month = summary.month
+    expect summary.score == model.score(player, month)
+    expect summary.score.has_outgrown_days_left() == model.is_out_of_reach(month)
+    expect summary.is_closed == model.has_closed(month.last_day())
+    expect summary.mine.clear_days == model.days_of(month).count(day => model.is_clear(player, day))
+  }
+
+  overview = client.send(Server.home.overview()) else panic("they have a match")
+  expect (overview.contest.started, overview.contest.today) == (model.started, model.today())
+  expect overview.month.summary == summaries[0]
+  expect overview.last_month == if model.today().day <= 7 { summaries.get(1) } else { none }
+  open_days = model.started.through(model.today()).filter(day => model.is_open(day))
+  expect overview.open_days.map(day => day.date) == open_days.reversed()
+  expect in_hand(client) == (model.held[player], model.held[1 - player])
+
+  agenda = client.send(Server.excuses.agenda())
+  expect agenda.to_answer.map(it => it.shown.id).sorted() == model.ids_for(player, [:grant])
+  expect agenda.unexcused.map(it => it.shown.id).sorted()
+    == model.ids_for(player, [:ask, :withdraw])
+  expect client.send(Server.home.header()).requests_to_answer == agenda.to_answer.size
+}
+
+// ## The games
+
+// Starts a match at 09:00 UTC on that day.
+fn begin(day: Date, place: Place) -> (Model, List<TestClient>) {
+  now = day.start_of_day() + 9h
+  move_clock(day.start_of_day() - march(1).start_of_day())
+  (ann, bo) = ann_and_bo(place.terms())
+  (Model { place, now, started: place.date_at(now) }, [ann, bo])
+}
+
+fn pass_time(edit model: Model, hours: Int) {
+  move_clock(1h * hours)
+  month = model.today().month
+  model.now += 1h * hours
+  if model.today().month != month { model.carried = model.held }
+}
+
+test "the server agrees with a plain model, on four crowded days" with scenarios {
   set_time_limit(2m)
   var rng = random.new(each(0..12))
   play(() => {
-    (ann, bo) = ann_and_bo()
-    players = [ann, bo]
-    skip_days(last_day - 1)
-    var model = Model {}
+    (first, players) = begin(march(1), :utc)
+    var model = first
+    pass_time(edit model, 72)
     for _ in 0..70 {
       player = rng.below(2)
       client = players[player]
       if model.entries.is_empty() or rng.below(5) == 0 {
-        report(edit model, client, player, 1 + rng.below(last_day), is_clear: rng.below(2) == 0)
+        report(edit model, client, player, march(1 + rng.below(4)), is_clear: rng.below(2) == 0)
       } else {
         decide(edit model, client, player, rng.below(model.entries.size), choice: rng.below(12))
       }
 
-      score = client.send(Server.months.one(march(1).year_month())).summary.score
-      expect (score.mine, score.theirs) == (model.wins(player), model.wins(1 - player))
-      expect score.days_left
-        == 31 - march(1).through(march(last_day)).count(it => model.counts(it.day))
-      expect in_hand(client) == (model.held[player], model.held[1 - player])
+      compare(model, client, player)
     }
   })
+}
+
+// What the games below have to come across, or they'd pass without trying it.
+type Milestone =
+  | lead_equals_days_left
+  | lead_outgrows_days_left
+  | late_excuse
+  | lapsed_request
+  | carried_pass
+
+fn note_milestones(edit met: Set<Milestone>, was: Model, now: Model) {
+  for month in now.months() {
+    score = now.score(0, month)
+    if now.has_closed(month.last_day()) or score.days_left == 0 { continue }
+    if now.is_out_of_reach(month) { met.add(:lead_outgrows_days_left) }
+    if score.mine == score.theirs + score.days_left { met.add(:lead_equals_days_left) }
+  }
+
+  first_month = now.started.year_month()
+  if now.today().year_month() == first_month { return }
+  for entry in now.entries {
+    if entry.is_waiting and now.has_closed(entry.bought.date) { met.add(:lapsed_request) }
+    if entry.is_excused
+        and not was.entries.has(entry)
+        and entry.bought.date.year_month() == first_month {
+      met.add(:late_excuse)
+    }
+  }
+
+  // The oldest pass is spent first.
+  if [0, 1].any(player => now.held[player] < was.held[player] and was.carried[player] > 0) {
+    met.add(:carried_pass)
+  }
+}
+
+// Plays until the first month has been closed for days. Bo spends much more often than Ann, so that
+// her lead can outgrow the days left.
+fn play_past_month_end(edit met: Set<Milestone>, first_day: Date, place: Place) {
+  var rng = random.new(first_day.month * 4 + Int(place))
+  (first, players) = begin(first_day, place)
+  var model = first
+  while model.today() < plus(first_day, 14) {
+    (was, player, roll) = (copy model, rng.below(2), rng.below(24))
+    client = players[player]
+    if roll < 3 {
+      pass_time(edit model, 1 + rng.below(30))
+    } else if roll < 4 {
+      move_house(edit model, client, Place.all[rng.below(Place.all.size)])
+    } else if roll < 11 or model.entries.is_empty() {
+      // It's mostly the first day that they owe, and otherwise any, even one that isn't open.
+      owed = model.started.through(model.today())
+        .first_where(day => model.is_open(day) and not model.reported.has((player, day)))
+      near = plus(model.today(), 1 - rng.below(8))
+      is_clear = (rng.below(5) == 0) == (player == 1)
+      report(edit model, client, player, if roll < 9 { owed else near } else { near }, is_clear)
+    } else {
+      // Requests are mostly answered, and half of the couples save their passes for the next month.
+      waiting = model.entries.find_where(entry => model.allows(player, :grant, entry))
+      at = if roll < 18 and waiting is some(request) {
+        request
+      } else {
+        rng.below(model.entries.size)
+      }
+
+      saves_passes = Int(place) % 2 == 0 and model.today().month == first_day.month
+      decide(edit model, client, player, at, choice: rng.below(12), saves_passes)
+    }
+
+    compare(model, client, player)
+    note_milestones(edit met, was, model)
+  }
+}
+
+// These months end just after Berlin's clocks change, on New Year's Eve, and on a leap day.
+test "the server agrees with a plain model, as a month ends and closes" with scenarios {
+  set_time_limit(3m)
+  var met = Set<Milestone>()
+  for first_day in [march(26), date("2027-12-27"), date("2028-02-24")] {
+    for place in Place.all { play(() => play_past_month_end(edit met, first_day, place)) }
+  }
+
+  expect Milestone.all.filter(it => not met.has(it)) == []
 }
