@@ -1,6 +1,6 @@
-import calls { Edit }
+import calls { Edit, Seen }
 import server/access_test { Customer }
-import server/scenarios { anonymous }
+import server/scenarios { anonymous, checkpoint, wait }
 import server/two_worlds
 import ../share/details { Details }
 import ../share/terms { Terms }
@@ -10,7 +10,7 @@ import ./excuses { ask_about, say_yes }
 import ./invitations { invite, usual_terms }
 import ./main { play }
 import ./months
-import ./passes
+import ./passes { earn_pass, spend_on }
 import ./purchases { buy }
 import ./couples { ann_and_bo }
 import ./days
@@ -42,6 +42,7 @@ test "an outsider with an old link can't tell whether it started a match" with s
       () => ann.post_call(Server.invitations.cancel()),
     )
     mal.send(Server.invitations.create(usual_terms))
+    _ = mal.post_call(Server.days.report_clear(march(1)))
   })
 }
 
@@ -59,6 +60,50 @@ test "another couple can't tell that someone has bought anything" with scenarios
 
     _ = mal.send(Server.months.one(march(1).year_month()))
     _ = mal.send(Server.days.one(march(1)))
+  })
+}
+
+test "a former partner can't tell how someone's next match is going" with scenarios {
+  set_time_limit(5m)
+  two_worlds.run(play, worlds => {
+    ((ann, bo), cy) = (ann_and_bo(), joined("Cy"))
+    earn_pass(bo, ann)
+    ann.send(Server.couples.end(Seen.of(ann.send(Server.couples.mine()).id)))
+    cy.send(Server.invitations.accept(invite(ann)))
+    bo.send(Server.invitations.accept(invite(joined("Di"))))
+    _ = worlds.secretly(owner: ann, outsiders: [copy bo], () => {
+      earn_pass(ann, cy)
+      earn_pass(cy, ann)
+      spend_on(ann, buy(ann, march(1), "Shoes", 80))
+      _ = ann.send(Server.account.rename(Edit.of("Ann", "Annie")))
+      ann.post_call(Server.couples.change_terms(Edit.of(usual_terms, Terms {
+        ..usual_terms,
+        stake: "Paris",
+      })))
+    })
+
+    _ = bo.send(Server.months.one(march(1).year_month()))
+    _ = bo.send(Server.days.one(march(1)))
+    bo.send(Server.days.report_clear(march(1)))
+  })
+}
+
+test "a link's code and what a couple type stay out of the log and the mail" with scenarios {
+  play(() => {
+    (ann, bo, since) = (joined("Ann"), joined("Bo"), checkpoint())
+    code = invite(ann, Terms { ..usual_terms, stake: "Secret stake" })
+    _ = ann.post_call(Server.invitations.accept(code))
+    _ = bo.send(Server.invitations.offer(code))
+    bo.send(Server.invitations.accept(code))
+    ring = buy(ann, march(1), "Secret ring")
+    ask_about(ann, ring, "Secret plea")
+    for _ in 0..2 {
+      _ = bo.post_call(Server.excuses.grant(ring.seen_by(bo), "Secret reply"))
+    }
+
+    wait(10s)
+    expect since.places_reached("/_calls/excuses/grant").has(:log)
+    expect since.places_reached(code) == [] and since.places_reached("Secret") == []
   })
 }
 
