@@ -1,3 +1,4 @@
+import calls { Edit }
 import server/scenarios { TestClient, move_clock }
 import ../share/terms { Terms }
 import ./calendar { date, march }
@@ -58,5 +59,22 @@ test "a day can be reported late, until its month closes" {
     expect bo.send(Server.days.report_clear(march(30))) fails e
       and e.message == "That month has closed, so its days can't change."
     expect outcome_on(ann, march(30)) == :not_counted
+  })
+}
+
+test "a month closes at midnight in the match's time zone, and a new zone can't open it again" {
+  play(() => {
+    skip_days(29)
+    in_tokyo = Terms { ..usual_terms, zone: "Asia/Tokyo" }
+    (ann, bo) = ann_and_bo(in_tokyo)
+    move_clock(24h * 4 + 5h + 59m)
+    ann.send(Server.days.report_clear(march(30)))
+    move_clock(1m)
+
+    // It's still the 3rd in UTC.
+    expect bo.send(Server.couples.change_terms(Edit.of(in_tokyo, usual_terms))) fails e
+      and e.message.starts_with("It's a different date there")
+    expect bo.send(Server.days.report_clear(march(30))) fails e
+      and e.message == "That month has closed, so its days can't change."
   })
 }

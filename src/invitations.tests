@@ -1,6 +1,7 @@
 import tasks
-import server/scenarios { TestClient, anonymous, wait }
+import server/scenarios { TestClient, anonymous, move_clock, wait }
 import ./account { joined }
+import ./calendar { march }
 import ./main { play }
 
 with scenarios
@@ -92,5 +93,32 @@ test "two people who accept each other's links at once get one match" {
         tasks.map_index(2, i => people[i].post_call(Server.invitations.accept(codes[1 - i])))
       expect replies.map(reply => reply.status()).sorted() == [200, 400]
     })
+  })
+}
+
+test "two people who open one link at once start one match" {
+  play(() => {
+    (ann, guests) = (joined("Ann"), [joined("Bo"), joined("Cy")])
+    accepting = Server.invitations.accept(invite(ann))
+    simulate(only: [], () => {
+      statuses = tasks.map_index(2, i => guests[i].post_call(accepting).status())
+      expect statuses.sorted() == [200, 404]
+      expect ann.send(Server.couples.mine()).partner_name
+        == if statuses[0] == 200 { "Bo" } else { "Cy" }
+    })
+  })
+}
+
+test "a match begins on the date in its own time zone, even in a link's last minute" {
+  play(() => {
+    (ann, bo) = (joined("Ann"), joined("Bo"))
+    terms = Terms { ..usual_terms, zone: "Pacific/Honolulu" }
+    code = invite(ann, terms)
+    move_clock(168h - 1m)
+    bo.send(Server.invitations.accept(code))
+
+    // It's almost 09:00 on the 8th in UTC, and 23:00 on the 7th there.
+    contest = ann.send(Server.couples.mine())
+    expect (contest.started, contest.terms) == (march(7), terms)
   })
 }

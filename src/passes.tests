@@ -134,3 +134,16 @@ test "a pass lasts through a restart and into the next month, but can't change a
     expect story.spent_on == Excused { item: "Hat", date: date("2027-04-04") }
   })
 }
+
+test "a request that's granted from two screens at once earns one pass" {
+  play(() => {
+    (ann, bo) = ann_and_bo()
+    shoes = buy(ann, march(1), "Shoes")
+    ask_about(ann, shoes)
+    granting = Server.excuses.grant(shoes.seen_by(bo), "")
+    simulate(only: [], () => {
+      expect tasks.map_index(2, _ => bo.post_call(granting).status()).sorted() == [200, 403]
+      expect in_hand(bo) == (1, 0)
+    })
+  })
+}

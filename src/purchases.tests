@@ -1,3 +1,4 @@
+import tasks
 import server/scenarios { TestClient, kill, start }
 import ../share/details { Price }
 import ./account { joined }
@@ -109,5 +110,21 @@ test "a purchase is listed once, even if it's sent again after a restart" {
     start([])
     same_call.send(adding)
     expect ann.send(Server.days.one(march(1))).mine.purchases.size == 1
+  })
+}
+
+test "if a purchase is taken back as the partner reports, its day never counts without it" {
+  play(() => {
+    (ann, bo) = ann_and_bo()
+    racing = [
+      ann.new_call(Server.purchases.take_back(buy(ann, march(1), "Shoes").seen_by(ann))),
+      bo.new_call(Server.days.report_clear(march(1))),
+    ]
+
+    simulate(only: [], () => {
+      statuses = tasks.map_index(2, i => racing[i].send().status())
+      result = (statuses[0], statuses[1], outcome_on(bo, march(1)))
+      expect result == (200, 200, :not_counted) or result == (403, 200, :i_won)
+    })
   })
 }
