@@ -1,11 +1,11 @@
 import calls { Edit, Seen }
 import server/access_test { Customer }
-import server/scenarios { anonymous, checkpoint, wait }
+import server/scenarios { TestClient, anonymous, checkpoint, wait }
 import server/two_worlds
 import ../share/details { Details }
 import ../share/terms { Terms }
 import ./account { joined }
-import ./calendar { march }
+import ./calendar { date, march }
 import ./excuses { ask_about, say_yes }
 import ./invitations { invite, usual_terms }
 import ./main { play }
@@ -46,6 +46,19 @@ test "an outsider with an old link can't tell whether it started a match" with s
   })
 }
 
+// two_worlds only tries the dates that a scene has used, so this uses some that are refused too.
+fn look_around(outsider: TestClient) {
+  for day in [date("2027-02-28"), march(1), date("2027-04-01")] {
+    statuses = [
+      outsider.post_call(Server.months.one(day.year_month())).status(),
+      outsider.post_call(Server.days.one(day)).status(),
+      outsider.post_call(Server.days.report_clear(day)).status(),
+    ]
+
+    expect statuses == if day == march(1) { [200, 200, 200] } else { [404, 400, 400] }
+  }
+}
+
 test "another couple can't tell that someone has bought anything" with scenarios {
   set_time_limit(5m)
   two_worlds.run(play, worlds => {
@@ -58,8 +71,7 @@ test "another couple can't tell that someone has bought anything" with scenarios
       bo.post_call(Server.excuses.grant(shoes.seen_by(bo), "Fine"))
     })
 
-    _ = mal.send(Server.months.one(march(1).year_month()))
-    _ = mal.send(Server.days.one(march(1)))
+    look_around(mal)
   })
 }
 
@@ -82,9 +94,7 @@ test "a former partner can't tell how someone's next match is going" with scenar
       })))
     })
 
-    _ = bo.send(Server.months.one(march(1).year_month()))
-    _ = bo.send(Server.days.one(march(1)))
-    bo.send(Server.days.report_clear(march(1)))
+    look_around(bo)
   })
 }
 
