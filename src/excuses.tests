@@ -55,7 +55,10 @@ test "a declined purchase can be asked about again, but not taken back" {
     bo.send(Server.excuses.decline(shoes.seen_by(bo), "You have nine pairs"))
     expect shoes.listed_for(ann).shown.reply == "You have nine pairs"
 
+    // The old answer would read as an answer to the new request.
     ask_about(ann, shoes, "Not in green")
+    asked_again = shoes.listed_for(bo).shown
+    expect (asked_again.plea, asked_again.reply) == ("Not in green", "")
     ann.send(Server.excuses.withdraw(shoes.seen_by(ann)))
     expect ann.send(Server.purchases.take_back(shoes.seen_by(ann))) fails e
       and e.message == "You've asked about that purchase, so it stays."

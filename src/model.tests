@@ -6,7 +6,7 @@ import random
 import time { Date, YearMonth }
 import server/scenarios { TestClient, move_clock }
 import ../share/details { Details }
-import ../share/scoring { Score }
+import ../share/scoring { Outcome, Score }
 import ../share/terms { Terms }
 import ./access { Action }
 import ./calendar { date, march }
@@ -18,7 +18,7 @@ import ./invitations { usual_terms }
 import ./main { play }
 import ./months
 import ./passes { in_hand }
-import ./purchases { Bought, buy }
+import ./purchases { Bought, Effect, ListedPurchase, buy }
 
 // ## The model
 // Ann is player 0 and Bo is player 1.
@@ -82,6 +82,24 @@ fn Model.wins(self, player: Int, day: Date) -> Bool {
   @counts(day) and @is_clear(player, day) and not @is_clear(1 - player, day)
 }
 
+fn Model.outcome(self, player: Int, day: Date) -> Outcome {
+  if not @counts(day) { return :not_counted }
+  if @wins(player, day) { return :i_won }
+  if @wins(1 - player, day) { return :partner_won }
+  if @is_clear(player, day) { :both_clear } else { :both_spent }
+}
+
+// Excuses the purchase in a copy, to see what that would do.
+fn Model.effect(self, player: Int, at: Int) -> Effect? {
+  Entry { bought, buyer, is_excused, .. } = @entries[at]
+  if is_excused { return none }
+  var excused = copy self
+  excused.entries[at].is_excused = true
+  if not excused.is_clear(buyer, bought.date) { return :not_enough }
+  if not @counts(bought.date) { return :clears_buyer }
+  :changes(@outcome(player, bought.date), excused.outcome(player, bought.date))
+}
+
 // Newest first.
 fn Model.months(self) -> List<YearMonth> {
   firsts = @started.through(@today()).filter(day => day == @started or day.day == 1)
@@ -100,6 +118,11 @@ fn Model.score(self, player: Int, month: YearMonth) -> Score {
     drawn: played.count(day => @counts(day) and @is_clear(0, day) == @is_clear(1, day)),
     days_left: played.count(day => not @counts(day)),
   }
+}
+
+fn Model.longest_run(self, player: Int, month: YearMonth) -> Int {
+  marks = @days_of(month).map(day => if @is_clear(player, day) { "c" } else { "." }).join("")
+  marks.split('.').list().map(run => Int(run.size)).max() else 0
 }
 
 // Whether whoever is behind would still lose if they won every day that hasn't counted.
@@ -203,7 +226,8 @@ fn decide(
   saves_passes: Bool = false,
 ) {
   entry = copy model.entries[at]
-  offered = entry.bought.listed_for(client).actions
+  ListedPurchase { shown, actions: offered } = entry.bought.listed_for(client)
+  expect shown.effect == model.effect(player, at)
   allowed = Move.all.filter(move => model.allows(player, move, entry))
   for move in Move.all {
     expect offered.has(button_for(move)) == allowed.has(move)
@@ -233,6 +257,7 @@ fn compare(model: Model, client: TestClient, player: Int) {
     expect summary.score.has_outgrown_days_left() == model.is_out_of_reach(month)
     expect summary.is_closed == model.has_closed(month.last_day())
     expect summary.mine.clear_days == model.days_of(month).count(day => model.is_clear(player, day))
+    expect summary.mine.longest_run == model.longest_run(player, month)
   }
 
   overview = client.send(Server.home.overview()) else panic("they have a match")
