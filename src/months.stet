@@ -44,9 +44,7 @@ fn dates_in_play(month: YearMonth, started: Date) -> List<Date> {
   claim result == meaning.days_in_play(month, started)
 
   whole = month.first_day().through(month.last_day())
-  prove whole.size == month.last_day().day
   prove every i, date in whole { date == month.first_day().with_day(i + 1) } by {
-    prove date.day_number() == month.first_day().with_day(i + 1).day_number()
     time.epoch_day_round_trip(date)
     time.epoch_day_round_trip(month.first_day().with_day(i + 1))
   }

@@ -242,6 +242,8 @@ pub State is saved_state.Stored {
     proved require kept_used_once
   }
 
+  // These are true of all the rows, so a start tests them too. Each `proved require` shows that no
+  // change can make one false.
   fn invariants(before: State, after: State, edit checks: saved_state.Checks) {
     owned = after.purchases.all_changes(before.purchases, ((couple_id, _), _, now) => {
       now is none or now?.owner == couple_id
