@@ -15,6 +15,7 @@ Who may see and do what:
 - Someone with no match can invite a partner, or accept an invitation whose link they hold.
 - A partner sees all of their own match. Nobody else sees or changes any of it, and nobody is in charge.
 - Nobody is in two matches, plays against themselves, or is put in a match that they didn't choose.
+- A match begins only from an invitation that hasn't expired, and on the terms that it offered.
 
 Days:
 - Only I can report my day, or list and correct my purchases.
@@ -31,6 +32,7 @@ Excuses and passes:
 - Only my partner can grant or decline my request, and only while I'm asking.
 - Granting a request earns exactly one pass, for whoever granted it. Nothing else earns one, so spending a pass earns my partner nothing.
 - A pass is used once, even from two screens.
+- The passes that I hold are the requests that I've granted, less the passes that I've spent.
 - A purchase is excused once, and stays excused.
 
 ## Other rules that a user would notice

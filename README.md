@@ -11,28 +11,46 @@ Create an account with the code that `stet run` prints in place of a mail. Then 
 SPEC.md is the brief, and NOTES.md has the rules and the choices that the brief left open.
 
 ## What's proved
-These hold for every change that the server can save, and are checked on each one too. The exception is ending a match, which deletes all of it.
+The proofs take the word of Stet's store and sign-in, and are about calls that finish. They take the date in a couple's time zone as given: working it out is only tested, and a server whose clock is set back would open a closed month again.
+
+**Every change that the server can save** keeps these, and each change is checked as well. Ending a match is the exception, since it deletes all of it.
 - You can excuse your own purchase only by spending a pass that you hold, and a pass is used once.
 - A pass is earned only by granting your partner's waiting request, and each grant earns exactly one. So spending a pass earns your partner nothing.
 - An excused purchase stays excused. A purchase can't be removed once its day counts or it has been asked about.
 - Only you report your days, list your purchases and ask about them. Nobody outside your match changes your days or purchases.
-- A day that counts stays counted. No day changes before it has come, or after its month has closed. Working out the date in the couple's time zone is only tested.
+- A day that counts stays counted. No day changes before it has come, or after its month has closed. A month stays open through the 3rd of the next, and no longer.
+- An invitation lasts seven days, and ends sooner only by its host's doing or by being accepted.
+- A match begins only when its guest uses up an invitation that hasn't expired, on its terms and on that day. That the guest needs the link's code is proved only of `invitations.accept`, which is the one way to start a match today.
 
-These are proved of the functions that keep the score:
-- Given whether each partner is unreported, clear or has spent, a day counts only once both have reported, and is won by whoever alone stayed clear. Working that out from their purchases, and adding up the days, is only tested.
-- Given a score, its lead has outgrown the days left just when winning them all wouldn't draw level. However those days then turn out, the leader stays the same. An excuse or a late purchase on a day that has counted can still change that, and the page says so.
+src/harms.stet proves that the rules about reports and purchases are enough: in a closed month nobody's day changes, nobody else can cost you a clear day, and you can't clear a day that counts without giving up a pass. It starts from its own list of those rules, and nothing proves that `State.rules` has the same list.
 
-A query can look inside a saved purchase only for someone in that match. That the rest of a match is hidden from outsiders is only tested.
+**What the server sends** for a day, a month, the list of months and the first screen agrees with what's saved:
+- You're clear on a day just when you've reported it and all that you listed is excused. A day counts just when both have reported it, and is won by whoever alone stayed clear.
+- A month's score counts each of its days once, from the match's first. The days left are those that haven't counted.
+- A day lists all of your couple's purchases on it and no others, each with just the moves that NOTES.md allows. The first screen has every day that's still open.
+- The passes in hand, on the first screen and in `couples.mine`, are the requests that a partner has granted less the passes that they've spent. That rests on the passes and the purchases agreeing, which is proved of every change, and checked when a new release starts on saved data.
+
+**A lead** has outgrown the days left just when winning them all wouldn't draw level. However those days then turn out, the leader stays the same. An excuse or a late purchase on a day that has counted can still change that, and the page says so.
+
+**The checks in src/access.stet** let a partner through to their match, to an open day, to a move that NOTES.md allows, and to a pass in hand. That the whole call then succeeds is only tested.
+
+A query can look inside a saved purchase only for someone in that match.
+
+## What's checked as it runs
+Nobody is in two matches or plays against themselves, and names, prices and notes keep to their limits.
 
 ## What's only tested
-- That fair moves are accepted, and that the buttons on a purchase are just those that the server allows. src/model.tests compares random games with a plain model.
-- Invitations, accounts, totals, and everything on the page. src/scenes/ opens it for both partners, and reads the figures back.
-- Two screens at once, lost replies, crashes and restarts.
+- That fair moves are accepted. src/model.tests compares random games with a plain model, across month ends and in four time zones.
+- Which months are listed, the totals, the lists of requests and passes, what an excuse is said to change, and the limit of 20 purchases a day.
+- That the rest of a match is hidden from outsiders and former partners, even in counts and refusals, and stays out of the log. src/access.tests plays scenes with and without a secret, and compares what an outsider is sent.
+- Accounts, and everything on the page. src/scenes/ opens it for both partners, and reads the figures back.
+- Two screens at once, in about a dozen orders each, and lost replies, crashes and restarts.
 
 Nothing can check that a report is honest. The app sends no reminders, so a request waits until the partner next opens it.
 
 ## Where things are
 - src/state.stet has what's saved, src/rules.stet how it may change, and src/access.stet who may see and do what. The other files in src/ export what the page calls.
+- src/meaning.stet says what the saved rows mean, for the claims. src/harms.stet and src/pass_count.stet have the longer proofs. None of the three runs.
 - share/scoring.stet scores a day and a month, for both the server and the page.
 - site/src/ is the page, which starts in app.stet.
 
