@@ -78,3 +78,19 @@ test "a month closes at midnight in the match's time zone, and a new zone can't 
       and e.message == "That month has closed, so its days can't change."
   })
 }
+
+test "a new time zone can't take away a partner's last day to report" {
+  play(() => {
+    skip_days(29)
+    at_home = Terms { ..usual_terms, zone: "America/Los_Angeles" }
+    (ann, bo) = ann_and_bo(at_home)
+
+    // It's 00:30 on April 3 at home, and 21:30 on the same date in Kiritimati.
+    move_clock(24h * 3 + 22h + 30m)
+    far_east = Terms { ..at_home, zone: "Pacific/Kiritimati" }
+    _ = ann.post_call(Server.couples.change_terms(Edit.of(at_home, far_east)))
+
+    move_clock(8h)
+    expect bo.send(Server.days.report_clear(march(31))) succeeds
+  })
+}
