@@ -5,7 +5,7 @@ import time { Date }
 import ./calendar
 import ./meaning
 import ./rules { Actor }
-import ./state { CoupleKey, Pass, ReportKey, State }
+import ./state { Couple, CoupleKey, Pass, ReportKey, State }
 
 // This repeats what `State.rules` asks of a change to one couple's reports and purchases, if their
 // match goes on.
@@ -87,6 +87,27 @@ pub proof fn no_free_escape(before: State, after: State, actor: Actor, couple_id
     any id: Text {
       before.passes.get((couple_id, id)) == Pass { holder_id: me }
         and after.passes.get((couple_id, id))?.spent_on is not none
+    }
+  }
+}
+
+// Once a month has ended, neither partner can shorten or stretch the time that's left to report and
+// excuse its days, whatever they do to the terms.
+pub proof fn late_days_keep_their_deadline(
+  after: State,
+  actor: Actor,
+  couple_id: Text,
+  was: Couple,
+  edited: Couple,
+  day: Date,
+) {
+  require rules.couple_may_change(after, actor, couple_id, was, edited)
+
+  spec today = was.today(actor.time)
+  claim if day.year_month() < today.year_month() and calendar.is_open(day, was.started, today) {
+    every later: Moment {
+      calendar.is_open(day, edited.started, edited.today(later))
+        == calendar.is_open(day, was.started, was.today(later))
     }
   }
 }
