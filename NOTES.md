@@ -23,6 +23,7 @@ Days:
 - A day counts only after both of us have reported it, and then it stays counted.
 - A day is won by whoever alone stayed clear.
 - Nobody reports a day that hasn't come, or one from before the match began.
+- Once a month has ended, neither of us can move the moment when it closes.
 - A month that has closed never changes, unless the whole match is ended.
 - The app says that a lead has outgrown the days left just when it's larger than the number of days in the month that haven't counted yet.
 
@@ -48,5 +49,5 @@ Excuses and passes:
 - Spending a pass on a purchase ends any request that was waiting for it.
 - A pass can be spent on any purchase of an open day, even one that was listed before the pass was earned.
 - For the first seven days of a month, the scoreboard also gives the last month's result.
-- Either partner can change the stake, the currency or the time zone. A new currency relabels prices without converting them. A new time zone is refused if it's a different date there at that moment.
+- Either partner can change the stake, the currency or the time zone. A new currency relabels prices without converting them. A new time zone is refused while last month is still open, or if it's a different date there at that moment.
 - Either partner can end the match, which deletes its days, purchases and passes for both.

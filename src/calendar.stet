@@ -50,3 +50,8 @@ pub fn is_open(day: Date, started: Date, today: Date) -> Bool {
 
   started <= day <= today and not is_closed(day.year_month(), today)
 }
+
+// Whether days that were played last month can still be reported and excused.
+pub fn is_last_month_open(started: Date, today: Date) -> Bool {
+  started.year_month() < today.year_month() and today.day <= grace_days
+}

@@ -84,7 +84,13 @@ export mutation change_terms(
   viewer = access.viewer(db, user, tx.now)
   agreed = change.over(viewer.couple.terms)
 
-  // Otherwise a new zone could close a month early, or open one again.
+  // Otherwise one partner could cut short the other's time for late reports and excuses.
+  if agreed.zone != viewer.couple.terms.zone
+      and calendar.is_last_month_open(viewer.couple.started, viewer.today) {
+    fail calls.invalid("The time zone can't change until last month has closed.", field: "zone")
+  }
+
+  // Otherwise a new zone could skip the rest of today, or open a month again.
   if today_under(agreed, tx.now) != viewer.today {
     fail calls.invalid(
       "It's a different date there right now. Try at another time of day.",

@@ -39,6 +39,25 @@ test "either partner can change the terms, but not so that the date changes" {
   })
 }
 
+test "while last month is open, the stake can change but the time zone can't" {
+  play(() => {
+    days.skip_days(30)
+    (ann, _) = ann_and_bo()
+    days_later = each(0..=4)
+    days.skip_days(days_later)
+    staked = Terms { ..usual_terms, stake: "Tea" }
+    _ = ann.send(Server.couples.change_terms(Edit.of(usual_terms, staked)))
+
+    moving = Server.couples.change_terms(Edit.of(staked, Terms { ..staked, zone: "Europe/Berlin" }))
+    if days_later is 1..=3 {
+      expect ann.send(moving) fails e
+        and e.message == "The time zone can't change until last month has closed."
+    } else {
+      expect ann.send(moving).zone == "Europe/Berlin"
+    }
+  })
+}
+
 test "a new name is shown to the partner" {
   play(() => {
     (ann, bo) = ann_and_bo()

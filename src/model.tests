@@ -243,9 +243,12 @@ fn decide(
 
 fn move_house(edit model: Model, client: TestClient, place: Place) {
   reply = client.post_call(Server.couples.change_terms(Edit.of(model.place.terms(), place.terms())))
-  is_same_date = place.date_at(model.now) == model.today()
-  expect reply.status() == if is_same_date { 200 } else { 400 }
-  if is_same_date { model.place = place }
+  today = model.today()
+  has_late_days =
+    model.started.through(today).any(day => day.month != today.month and model.is_open(day))
+  is_allowed = place == model.place or (place.date_at(model.now) == today and not has_late_days)
+  expect reply.status() == if is_allowed { 200 } else { 400 }
+  if is_allowed { model.place = place }
 }
 
 fn compare(model: Model, client: TestClient, player: Int) {

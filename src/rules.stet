@@ -59,9 +59,12 @@ pub fn couple_may_change(after: State, actor: Actor, id: Str, was: Couple, now: 
   if not was.includes(actor.id) { return false }
   edited = now else return has_no_rows(after, id)
 
-  // A new time zone mustn't move the date, which could open a month that has closed.
+  // A new time zone mustn't move the date, which could open a month that has closed, or the
+  // midnight at which last month closes.
+  today = was.today(actor.time)
   edited == Couple { ..was, terms: edited.terms }
-    and edited.today(actor.time) == was.today(actor.time)
+    and edited.today(actor.time) == today
+    and (edited.terms.zone == was.terms.zone or not calendar.is_last_month_open(was.started, today))
 }
 
 fn has_no_rows(db: State, couple_id: Str) -> Bool {

@@ -175,6 +175,13 @@ test "a new time zone doesn't change the date" {
   expect is_allowed("ann", db => db.couples.put("us", moved)) == (zone == "Europe/Berlin")
 }
 
+test "the time zone stays while last month is open" {
+  (day, zone) = (each(1, 3, 4), each("UTC", "Europe/Berlin"))
+  edited = Couple { ..couple_of("ann", "bo"), terms: Terms { ..plain_terms, stake: "Tea", zone } }
+  expect is_allowed("ann", date("2027-04-0{day}"), db => db.couples.put("us", edited))
+    == (zone == "UTC" or day == 4)
+}
+
 test "only I report my day, and only in my own match" {
   (user, reporter) = (each("ann", "bo", "cy"), each("ann", "cy"))
   expect is_allowed(user, db => db.reports.put(("us", march(5), reporter), report))
