@@ -1,10 +1,12 @@
 // The score, the calendar and the totals, read back from the page.
 import test_tabs { BrowserTab, css }
 import server/scenarios { TestClient, becomes_true }
+import ../../share/terms { Terms }
 import ../account { signed_in }
 import ../calendar { date, march }
 import ../couples { ann_and_bo }
 import ../days { skip_days }
+import ../invitations { usual_terms }
 import ../main { play }
 import ../months { report_days }
 import ../passes { earn_pass, spend_on }
@@ -128,5 +130,15 @@ test "a month that begins on a Sunday starts in the calendar's first column" wit
     skip_days(153)
     tab = ann_and_bo().0.open_tab("/months/2027-08")
     expect tab.texts(css(".weekday"))[0] == "Sun" and tab.count(css(".blank")) == 0
+  })
+}
+
+test "prices in yen add up to the total that's shown" with test_tabs {
+  play(() => {
+    (ann, _) = ann_and_bo(Terms { ..usual_terms, currency: :jpy })
+    for item in ["Gum", "Mints"] { _ = buy(ann, march(1), item, 1.50) }
+    tab = ann.open_tab("/")
+    expect tab.texts(css(".purchase .number")) == ["¥1.50", "¥1.50"]
+    expect tab.texts(css(".versus .me")).last() == "¥3"
   })
 }
