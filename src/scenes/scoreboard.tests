@@ -1,7 +1,9 @@
 // The score, the calendar and the totals, read back from the page.
+import random
 import test_tabs { BrowserTab, css }
 import server/scenarios { TestClient, becomes_true }
-import ../../share/terms { Terms }
+import ../../share/details { Money, Price }
+import ../../share/terms { Currency, Terms }
 import ../account { signed_in }
 import ../calendar { date, march }
 import ../couples { ann_and_bo }
@@ -140,5 +142,29 @@ test "prices in yen add up to the total that's shown" with test_tabs {
     tab = ann.open_tab("/")
     expect tab.texts(css(".purchase .number")) == ["¥1.50", "¥1.50"]
     expect tab.texts(css(".versus .me")).last() == "¥3"
+  })
+}
+
+// The amounts that these elements show, without their currency signs and commas.
+fn amounts(tab: BrowserTab, selector: Str) -> List<Money?> {
+  tab.texts(css(selector)).map(shown => {
+    Money.read(shown.bytes.filter(byte => byte is '0'..='9' | '.').utf8_lossy())
+  })
+}
+
+test "in every currency, each price and total reads back as the amount that it is" with test_tabs {
+  currency = Currency.all[each(0..Currency.all.size)]
+  var rng = random.new(Int(currency))
+  drawn = List.filled_by(3, _ => Price(Money.units(rng.below(1_000_000))))
+  prices: List<Price> = drawn + [0, 0.01, 12, 99_999_999]
+  total = prices.sum(price => Money(price))
+  play(() => {
+    (ann, _) = ann_and_bo(Terms { ..usual_terms, currency })
+    for price in prices { _ = buy(ann, march(1), "Treat", price) }
+    tab = ann.open_tab("/")
+    expect amounts(tab, ".purchase .number") == prices.map(price => some(Money(price)))
+    expect amounts(tab, ".versus .me")[2] == total
+    tab.visit("/months")
+    expect amounts(tab, "tbody td")[3] == total
   })
 }
