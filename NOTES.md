@@ -42,7 +42,7 @@ Excuses and passes:
 - Days follow the match's time zone, wherever each partner is.
 - A month stays open through the 3rd of the next, for late reports and excuses. Then it closes, and its unanswered requests lapse.
 - Today can be reported before it's over. A purchase can be added to any open day, even one that was reported as clear.
-- A partner can list up to 20 purchases a day. A price is optional, and never affects the score.
+- A partner can list up to 20 purchases a day. A price is optional, may have two decimals in any currency, and never affects the score.
 - Taking back a day's only purchase leaves that day unreported, and not clear.
 - A purchase's name and price can be corrected, except while a request for it is waiting or once it's excused.
 - A request can be withdrawn, and one that was withdrawn or declined can be made again.

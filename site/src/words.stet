@@ -18,8 +18,10 @@ pub fn short_date(date: Date) -> Text { locale.date(date, :month_and_day) }
 
 pub fn month_name(month: YearMonth) -> Text { locale.date(month.first_day(), :month_and_year) }
 
+// A fraction is shown even in yen, or the prices wouldn't add up to their total.
 pub fn money(amount: Money, contest: Match) -> Text {
-  locale.money(amount, contest.terms.currency.code)
+  is_whole = amount.units % 100 == 0
+  locale.money(amount, contest.terms.currency.code, decimals: if is_whole { none } else { 2 })
 }
 
 pub fn outcome(result: Outcome, contest: Match) -> Text {
