@@ -1,10 +1,18 @@
 // The screens at a phone's width.
-import test_tabs { css }
+import calls { Edit }
+import test_tabs { BrowserTab, css }
 import server/scenarios
 import ../../share/terms { Terms }
+import ../account { joined }
+import ../calendar { date, march }
 import ../couples { ann_and_bo }
-import ../invitations { usual_terms }
+import ../days { skip_days }
+import ../excuses { ask_about }
+import ../invitations { invite, usual_terms }
 import ../main { play }
+import ../months { report_days }
+import ../passes { earn_pass }
+import ../purchases { buy }
 
 with scenarios
 
@@ -14,5 +22,46 @@ test "a stake that's a link doesn't make the first screen scroll sideways" with 
     tab = ann_and_bo(Terms { ..usual_terms, stake }).0.open_tab("/")
     tab.resize(360, 740)
     expect not tab.overflows_horizontally(css("html"))
+  })
+}
+
+fn wide(length: Int) -> Text { "W".repeat(length) }
+
+// The addresses at which something spills out of the page or out of a card.
+fn too_wide(tab: BrowserTab, addresses: [Text]) -> List<Text> {
+  addresses.filter(address => {
+    tab.visit(address)
+    tab.overflows_horizontally(css("html, .card, .purchase"))
+  })
+}
+
+test "every screen holds the widest name, stake, purchase and note" with test_tabs {
+  set_time_limit(2m)
+  play(() => {
+    skip_days(29)
+    (ann, bo) = (joined("Ann"), joined("Bo"))
+    _ = ann.send(Server.account.rename(Edit.of("Ann", wide(40))))
+    _ = bo.send(Server.account.rename(Edit.of("Bo", wide(40))))
+    code = invite(bo, Terms { ..usual_terms, stake: wide(80) })
+    tab = ann.open_tab("/")
+    tab.resize(each(360, 1280), 740)
+    before_accepting = too_wide(tab, ["/join#{code}"])
+    ann.send(Server.invitations.accept(code))
+
+    // Bo leads last month, has declined a request, is asking about two days, and owes a report.
+    skip_days(3)
+    report_days(ann, march(30), "s.cc")
+    report_days(bo, march(30), "c")
+    earn_pass(bo, ann, march(30), wide(80))
+    declined = buy(ann, march(30), wide(80), 99_999_999)
+    ask_about(ann, declined, wide(200))
+    bo.send(Server.excuses.decline(declined.seen_by(bo), wide(200)))
+    for day in [march(31), date("2027-04-02")] { ask_about(bo, buy(bo, day, wide(80)), wide(200)) }
+
+    screens: List<Text> = [
+      "/", "/excuses", "/months", "/months/2027-03", "/days/2027-03-30", "/days/2027-04-01",
+      "/settings",
+    ]
+    expect before_accepting + too_wide(tab, screens) == []
   })
 }
