@@ -12,6 +12,11 @@
   --on-side: light-dark(#fff, #14211e);
 }
 
+/* A name, a stake or a note may be one long word, and a name can be in a badge. */
+main { overflow-wrap: anywhere }
+main .badge { max-width: 100%; white-space: normal }
+main .number { overflow-wrap: normal }
+
 .me { --side: var(--me) }
 .partner { --side: var(--partner) }
 
@@ -32,3 +37,4 @@ fieldset[name=code] { display: contents }
 .halves > .stack:not(.card) { --gap: 1.25rem }
 
 .shell nav .badge { color: var(--on-side); background: var(--partner) }
+.own-name { max-width: 10rem; overflow: hidden; text-overflow: ellipsis; white-space: nowrap }

@@ -9,7 +9,6 @@
   border-radius: calc(var(--radius) * 1.5);
   color: var(--on-side);
   background: var(--side);
-  overflow-wrap: anywhere;
 }
 
 .wallet.none { color: var(--side); background: none; border: 1px dashed var(--side) }

@@ -50,7 +50,7 @@ pub view Shell(children: view()) in Layout {
         </a>
       </nav>
       <div class="row">
-        <span class="muted wide-only">{@header.name}</span>
+        <span class="own-name muted wide-only">{@header.name}</span>
         <button class="ghost small" on.click={Server.sign_out("/")}>"Sign out"</button>
       </div>
     </header>

@@ -27,5 +27,5 @@ a.cell:hover { filter: brightness(0.94) }
 .cell:is(.i_won, .partner_won) .mark { color: inherit }
 
 .legend { display: flex; flex-wrap: wrap; gap: 0.25rem 0.875rem; margin: 0; padding: 0; font-size: 0.8125em; color: var(--muted-foreground) }
-.legend li { display: flex; gap: 0.3rem; align-items: center; margin: 0; overflow-wrap: anywhere }
+.legend li { display: flex; gap: 0.3rem; align-items: center; margin: 0 }
 .legend i { flex: none; width: 0.75rem; height: 0.75rem; border-radius: 0.2rem; background: var(--side) }

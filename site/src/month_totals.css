@@ -1,5 +1,4 @@
 dl { display: grid; gap: 0; margin: 0 }
-h2 { overflow-wrap: anywhere }
 
 .versus { display: grid; grid-template-columns: 1fr auto 1fr; gap: 0.75rem; align-items: baseline; padding-block: 0.5rem }
 .versus + .versus { border-block-start: 1px solid var(--border) }

@@ -9,7 +9,6 @@
   text-align: center;
   color: var(--side, var(--muted-foreground));
   background: color-mix(in srgb, currentColor 9%, var(--card));
-  overflow-wrap: anywhere;
 }
 
 dt { color: var(--foreground) }

@@ -7,7 +7,6 @@
   border: 1px solid var(--border);
   border-radius: var(--radius);
   background: var(--background);
-  overflow-wrap: anywhere;
 }
 
 .purchase > p { margin: 0 }

@@ -25,6 +25,6 @@ p, h2 { margin: 0 }
 .bar .left { background: none; box-shadow: inset 0 0 0 1px #ffffff45 }
 
 .verdict { display: grid; justify-items: center; gap: 0.25rem; text-align: center }
-.verdict h2 { font: 700 1.5rem / 1.25 var(--font-heading); color: inherit; overflow-wrap: anywhere }
+.verdict h2 { font: 700 1.5rem / 1.25 var(--font-heading); color: inherit }
 .verdict :global(svg) { display: inline; margin-inline-end: 0.5rem; color: #ffd166 }
 .verdict p { color: #cfcec6 }

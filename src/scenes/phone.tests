@@ -1,4 +1,4 @@
-// The screens at a phone's width.
+// Whether the screens fit, above all on a phone.
 import calls { Edit }
 import test_tabs { BrowserTab, css }
 import server/scenarios
