@@ -215,7 +215,7 @@ pub proof fn fair_move_is_let_through(db: State, who: Viewer, id: Text, action: 
 
 const no_pass = "You have no pass to spend. You earn one by excusing your partner's purchase."
 
-// Both partners' passes, with their ids, oldest first.
+// Both partners' passes, with their ids, in the order that the purchases behind them were listed.
 pub fn passes(db: State, who: Viewer) -> List<(Text, Pass)> {
   db.passes.all().under(who.couple_id).map(row => (row.key().1, row.value()))
 }
@@ -226,7 +226,7 @@ pub fn passes_in_hand(db: State, who: Viewer, side: Side) -> Int {
   db.passes.count_by(it => it.in_hand, (who.couple_id, who.id_of(side)))
 }
 
-// Returns the id of the viewer's oldest unspent pass.
+// Returns the id of one of the viewer's unspent passes. They're all worth the same.
 pub fn pass_to_spend(db: State, who: Viewer) -> Text {
   claim succeeds == (pass_count.unspent(db, who.couple_id, who.id).size > 0)
   claim if succeeds {

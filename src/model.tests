@@ -343,7 +343,7 @@ fn note_milestones(edit met: Set<Milestone>, was: Model, now: Model) {
     }
   }
 
-  // The oldest pass is spent first.
+  // Passes are all worth the same, so the model spends a carried one first.
   if [0, 1].any(player => now.held[player] < was.held[player] and was.carried[player] > 0) {
     met.add(:carried_pass)
   }

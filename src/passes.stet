@@ -7,8 +7,8 @@ import ./access { Viewer }
 import ./purchases { ShownPurchase }
 import ./state { Pass, Purchase, State }
 
-// This spends the oldest pass in hand. If a request for the purchase was waiting, it ends here, so
-// the partner can't go on to earn a pass from it.
+// If a request for the purchase was waiting, it ends here, so the partner can't go on to earn a
+// pass from it.
 export mutation spend(user: User, edit db: State, edit tx: Tx, seen: Seen<ShownPurchase>) {
   viewer = access.viewer(db, user, tx.now)
   purchase = purchases.decide_on(db, viewer, seen, :spend_pass)
@@ -24,7 +24,7 @@ export mutation spend(user: User, edit db: State, edit tx: Tx, seen: Seen<ShownP
 pub data Excused { item: Text, date: Date }
 pub data PassStory { id: Text, holder: Side, earned_for: Excused, spent_on: Excused? }
 
-// Every pass that either partner has earned, newest first.
+// Every pass that either partner has earned, beginning with the one for the newest purchase.
 export query history(user: User, db: State, now: Now) -> List<PassStory> {
   viewer = access.viewer(db, user, now)
   access.passes(db, viewer).reversed().map(((id, pass)) => PassStory {
