@@ -16,19 +16,24 @@ The proofs take the word of Stet's store and sign-in, and are about calls that f
 **Every change that the server can save** keeps these, and each change is checked as well. Ending a match is the exception, since it deletes all of it.
 - You can excuse your own purchase only by spending a pass that you hold, and a pass is used once.
 - A pass is earned only by granting your partner's waiting request, and each grant earns exactly one. So spending a pass earns your partner nothing.
-- An excused purchase stays excused. A purchase can't be removed once its day counts or it has been asked about.
+- An excused purchase stays excused. A purchase can't be removed once its day counts or it has been asked about, though its name and price may still be corrected.
 - Only you report your days, list your purchases and ask about them. Nobody outside your match changes your days or purchases.
 - A day that counts stays counted. No day changes before it has come, or after its month has closed. A month stays open through the 3rd of the next, and no longer.
+- A new time zone never changes today's date, and is refused while last month is open.
 - An invitation lasts seven days, and ends sooner only by its host's doing or by being accepted.
 - A match begins only when its guest uses up an invitation that hasn't expired, on its terms and on that day. That the guest needs the link's code is proved only of `invitations.accept`, which is the one way to start a match today.
 
-src/harms.stet proves that the rules about reports and purchases are enough: in a closed month nobody's day changes, nobody else can cost you a clear day, and you can't clear a day that counts without giving up a pass. It starts from its own list of those rules, and nothing proves that `State.rules` has the same list.
+**Those rules are enough** to prevent four harms. src/harms.stet proves that from its own list of the rules, and that `State.rules` has the same ones is only tested.
+- In a closed month, nobody's day changes.
+- Nobody else can cost you a clear day.
+- You can't clear a day that counts without giving up a pass.
+- Once a month has ended, no change to the terms moves the moment when it closes. A new time zone before then does move it.
 
-**What the server sends** for a day, a month, the list of months and the first screen agrees with what's saved:
+**What the server sends** for a match, a day, a month, the list of months and the first screen agrees with what's saved:
 - You're clear on a day just when you've reported it and all that you listed is excused. A day counts just when both have reported it, and is won by whoever alone stayed clear.
 - A month's score counts each of its days once, from the match's first. The days left are those that haven't counted.
 - A day lists all of your couple's purchases on it and no others, each with just the moves that NOTES.md allows. The first screen has every day that's still open.
-- The passes in hand, on the first screen and in `couples.mine`, are the requests that a partner has granted less the passes that they've spent. That rests on the passes and the purchases agreeing, which is proved of every change, and checked when a new release starts on saved data.
+- The passes in hand are the requests that a partner has granted less the passes that they've spent. That rests on the passes and the purchases agreeing, which is proved of every change, and checked when a new release starts on saved data.
 
 **A lead** has outgrown the days left just when winning them all wouldn't draw level. However those days then turn out, the leader stays the same. An excuse or a late purchase on a day that has counted can still change that, and the page says so.
 
@@ -43,7 +48,7 @@ Nobody is in two matches or plays against themselves, and names, prices and note
 - That fair moves are accepted. src/model.tests compares random games with a plain model, across month ends and in four time zones.
 - Which months are listed, the totals, the lists of requests and passes, what an excuse is said to change, and the limit of 20 purchases a day.
 - That the rest of a match is hidden from outsiders and former partners, even in counts and refusals, and stays out of the log. src/access.tests plays scenes with and without a secret, and compares what an outsider is sent.
-- Accounts, and everything on the page. src/scenes/ opens it for both partners, and reads the figures back.
+- Accounts, and everything on the page. src/scenes/ opens it for both partners, reads the figures back in every currency, and checks that the longest names and notes fit a phone.
 - Two screens at once, in about a dozen orders each, and lost replies, crashes and restarts.
 
 Nothing can check that a report is honest. The app sends no reminders, so a request waits until the partner next opens it.
