@@ -3,14 +3,9 @@
 ## Open questions
 The brief is silent on these. Each says what the app does today.
 
-- **Is a lead that has outgrown the days left final?** Not until the month closes, since an excuse can still change a day that has counted. The app announces such a lead, and says how many passes the partner who is behind holds.
 - **What if someone never reports a day that they'd lose?** It never counts, as the brief says, and there's no penalty. Each sees the other's report at once, so someone who reports only the days that they'd win can't lose a month. Both see who hasn't reported. The app could hide a report until both are in, or count a missing one as spent when the month closes.
-- **May a purchase be taken back?** That could be a way to excuse it for free. So it's allowed only for a slip: before the day counts, and before the partner has been asked about it.
 - **May a purchase be rewritten after its day counts?** Yes, and nothing shows it. A declined $900 television can become $1 of gum, with the partner's reply still under it. That changes the money spent, but not the score. The app could mark corrections, or stop them once the partner has answered.
-- **Do passes expire?** No, they carry over from month to month.
-- **Should ending a match take both partners?** Either can do it alone, which deletes every month for both, even closed ones. The app could ask the other, or keep the history.
-- **Should new terms take both partners?** Either can change them alone, and the other isn't told. A month doesn't keep the stake or the currency that it was played for. A new time zone, up to a month's last day, moves every later midnight by up to a day, including the one at which that month closes.
-- **What if the server's clock is set back?** The app follows it, so a month that had closed takes changes again. Remembering the latest date would stop that, but a clock that once ran fast would then close a month early for good.
+- **Should new terms take both partners?** Either can change them alone, and the other isn't told. A month doesn't keep the stake or the currency that it was played for.
 
 ## Rules that must always hold
 
@@ -45,14 +40,18 @@ Excuses and passes:
 - A match starts on the day that the invitation is accepted, so its first month may be short.
 - Days follow the match's time zone, wherever each partner is.
 - A month stays open through the 3rd of the next, for late reports and excuses. Then it closes, and its unanswered requests lapse.
+- The app follows the server's clock, even backward. So if that's set back, a month that had ended or closed takes changes again.
+- A lead that has outgrown the days left isn't final until the month closes, since an excuse can still change a day that has counted. The app says how many passes the partner who is behind holds.
+- Each partner sees the other's report at once.
 - Today can be reported before it's over. A purchase can be added to any open day, even one that was reported as clear.
 - A partner can list up to 20 purchases a day. A price is optional, may have two decimals in any currency, and never affects the score.
-- Taking back a day's only purchase leaves that day unreported, and not clear.
+- A slip can be taken back only before its day counts or it's asked about. Taking back a day's only purchase leaves that day unreported, and not clear.
 - A purchase's name and price can be corrected, except while a request for it is waiting or once it's excused.
 - A request can be withdrawn, and one that was withdrawn or declined can be made again.
 - Spending a pass on a purchase ends any request that was waiting for it.
-- A pass can be spent on any purchase of an open day, even one that was listed before the pass was earned.
+- Passes carry over from month to month. One can be spent on any purchase of an open day, even one that was listed before the pass was earned.
 - A report or a purchase goes to the match that its sender is in when it arrives.
 - For the first seven days of a month, the scoreboard also gives the last month's result.
 - Either partner can change the stake, the currency or the time zone. A new currency relabels prices without converting them. A new time zone is refused while last month is still open, or if it's a different date there at that moment. So a move of 24 hours or more takes two steps.
-- Either partner can end the match, which deletes its days, purchases and passes for both.
+- A new time zone, up to a month's last day, may move its deadline by up to a day.
+- Either partner alone can end the match, since nobody should need permission to leave. That deletes it for both, even its closed months.
