@@ -1,6 +1,7 @@
 import calls { Edit }
 import server/scenarios { TestClient, move_clock }
 import ../share/terms { Terms }
+import ./account { signed_in }
 import ./calendar { date, march }
 import ./couples { ann_and_bo }
 import ./invitations { usual_terms }
@@ -10,6 +11,12 @@ with scenarios
 
 // Moves the server's clock on. A session ends after 30 days.
 pub fn skip_days(count: Int) { move_clock(24h * count) }
+
+// Skips that many days, and signs Ann and Bo in again.
+pub fn back_after(count: Int) -> (TestClient, TestClient) {
+  skip_days(count)
+  (signed_in("Ann"), signed_in("Bo"))
+}
 
 pub fn outcome_on(viewer: TestClient, when: Date) -> Outcome {
   viewer.send(Server.days.one(when)).outcome
