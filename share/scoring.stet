@@ -94,3 +94,49 @@ proof fn wins_come_from_days_left(days: [Outcome], later: [Outcome]) {
 
   if days.size > 0 { wins_come_from_days_left(days[1..], later[1..]) }
 }
+
+// ## A month's result
+
+// How one day stands for both partners.
+pub data Standings { mine: Standing, theirs: Standing }
+
+fn Standings.of_side(self, side: Side) -> Standing {
+  if side is :me { @mine } else { @theirs }
+}
+
+pub type Ending = won(Side) | tie
+
+// How a month with these days ends, if it closes as it is.
+pub fn Ending.of(days: [Standings]) -> Ending {
+  score = Score.of(days.map(day => outcome(day.mine, day.theirs)))
+  leader = score.leader() else return :tie
+  :won(leader)
+}
+
+// The days that this side has won, less those that they've lost.
+spec fn margin(days: [Standings], side: Side) -> Int {
+  mine = days.count(day => day.mine == :clear and day.theirs == :spent)
+  theirs = days.count(day => day.mine == :spent and day.theirs == :clear)
+  if side is :me { mine - theirs } else { theirs - mine }
+}
+
+// Whether `told` differs from `days` only by reports that this side hadn't made.
+spec fn owns_up(days: [Standings], told: [Standings], side: Side) -> Bool {
+  told.size == days.size and every i in 0..days.size {
+    told[i] == days[i]
+      or (side is :me and days[i].mine is :unreported and told[i].theirs == days[i].theirs)
+      or (side is :partner and days[i].theirs is :unreported and told[i].mine == days[i].mine)
+  }
+}
+
+// A winner would still be ahead, whatever they did on the days that they didn't report.
+pub proof fn silence_never_wins(days: [Standings], told: [Standings], side: Side) {
+  require owns_up(days, told, side)
+  claim if Ending.of(days) == :won(side) { margin(told, side) > 0 }
+}
+
+// A leader who reported every day wins, whatever their partner left out.
+pub proof fn full_report_keeps_a_win(days: [Standings], side: Side) {
+  require every day in days { day.of_side(side) is not :unreported }
+  claim if margin(days, side) > 0 { Ending.of(days) == :won(side) }
+}

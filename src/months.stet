@@ -3,7 +3,7 @@ import calls
 import time { Date, YearMonth }
 import server/backend { Now, User }
 import ../share/details { Money }
-import ../share/scoring { Outcome, Score }
+import ../share/scoring { Ending, Outcome, Score, Standings }
 import ./access { Viewer }
 import ./calendar
 import ./days { Day, PartnersDay }
@@ -16,6 +16,7 @@ pub data Totals { clear_days: Int, longest_run: Int, spent: Money }
 pub data Summary {
   month: YearMonth,
   score: Score,
+  ending: Ending,  // Until the month has closed, this can still change.
   last_open_day: Date,
   is_closed: Bool,
   mine: Totals,
@@ -58,6 +59,13 @@ spec fn saved_outcomes(db: State, viewer: Viewer, month: YearMonth) -> [Outcome]
     .map(date => days.saved_outcome(db, viewer, date))
 }
 
+spec fn saved_standings(db: State, viewer: Viewer, month: YearMonth) -> [Standings] {
+  meaning.days_in_play(month, viewer.couple.started).map(date => Standings {
+    mine: meaning.standing(db, viewer.couple_id, date, viewer.id),
+    theirs: meaning.standing(db, viewer.couple_id, date, viewer.id_of(:partner)),
+  })
+}
+
 // The score counts each of the month's days once, as the saved rows have it.
 pub spec fn Summary.is_as_saved(self, db: State, viewer: Viewer) -> Bool {
   outcomes = saved_outcomes(db, viewer, @month)
@@ -65,6 +73,7 @@ pub spec fn Summary.is_as_saved(self, db: State, viewer: Viewer) -> Bool {
     and @score.theirs == outcomes.count(it => it == :partner_won)
     and @score.days_left == outcomes.count(it => it == :not_counted)
     and @score.mine + @score.theirs + @score.drawn + @score.days_left == outcomes.size
+    and @ending == Ending.of(saved_standings(db, viewer, @month))
     and @is_closed == calendar.is_closed(@month, viewer.today)
 }
 
@@ -80,9 +89,12 @@ pub fn describe(db: State, viewer: Viewer, month: YearMonth) -> Month {
   in_play = dates_in_play(month, viewer.couple.started).map(date => days.describe(db, viewer, date))
   outcomes = in_play.map(day => day.outcome)
   prove outcomes == saved_outcomes(db, viewer, month)
+  standings = in_play.map(day => Standings { mine: day.mine.standing, theirs: day.theirs.standing })
+  prove standings == saved_standings(db, viewer, month)
   summary = Summary {
     month,
     score: Score.of(outcomes),
+    ending: Ending.of(standings),
     last_open_day: calendar.last_open_day(month),
     is_closed: calendar.is_closed(month, viewer.today),
     mine: Totals.of(in_play.map(day => day.mine)),

@@ -3,7 +3,7 @@ import fields
 import time { YearMonth }
 import extra/data_table
 import ../../share/details { Money }
-import ../../share/scoring { Side }
+import ../../share/scoring { Ending }
 import ../../src/couples { Match }
 import ../../src/months { Summary }
 import ./layout { Shell }
@@ -20,18 +20,18 @@ view MonthsScreen() at "/months" in Shell {
       <h1>"Months"</h1><p>"A month is won once it has closed, early in the next one."</p>
     </hgroup>
     <dl class="tally">
-      <div class="me"><dt>"Won by you"</dt><dd>"{count_won_by(:me, @played)}"</dd></div>
-      <div><dt>"Tied"</dt><dd>"{count_won_by(none, @played)}"</dd></div>
+      <div class="me"><dt>"Won by you"</dt><dd>"{count_closed(:won(:me), @played)}"</dd></div>
+      <div><dt>"Tied"</dt><dd>"{count_closed(:tie, @played)}"</dd></div>
       <div class="partner">
-        <dt>"Won by {@contest.partner_name}"</dt><dd>"{count_won_by(:partner, @played)}"</dd>
+        <dt>"Won by {@contest.partner_name}"</dt><dd>"{count_closed(:won(:partner), @played)}"</dd>
       </div>
     </dl>
     <div class="card stack"><MonthTable played={@played} contest={@contest}/></div>
   </main>
 }
 
-fn count_won_by(winner: Side?, played: [Summary]) -> Int {
-  played.count(month => month.is_closed and month.score.leader() == winner)
+fn count_closed(ending: Ending, played: [Summary]) -> Int {
+  played.count(month => month.is_closed and month.ending == ending)
 }
 
 data MonthRow { month: YearMonth, result: Text, score: Text, i_spent: Money, they_spent: Money }

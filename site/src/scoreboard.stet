@@ -10,7 +10,7 @@ import ./words
 pub view Scoreboard(summary: Summary, contest: Match) {
   live score = summary.score
   live is_decided =
-    @score.leader() is not none and (summary.is_closed or @score.has_outgrown_days_left())
+    summary.ending is :won(_) and (summary.is_closed or @score.has_outgrown_days_left())
 
   <div class="scoreboard dark">
     <div class="sides">

@@ -6,9 +6,15 @@ import ./words
 
 pub fn headline(summary: Summary, contest: Match) -> Text {
   score = summary.score
-  leader = score.leader() else return if summary.is_closed { "It was a tie" } else { "All square" }
+  if summary.is_closed {
+    return match summary.ending {
+      :won(winner) => "{words.name_of(winner, contest)} won by {score.lead()}"
+      :tie => "It was a tie"
+    }
+  }
+
+  leader = score.leader() else return "All square"
   name = words.name_of(leader, contest)
-  if summary.is_closed { return "{name} won by {score.lead()}" }
   if score.has_outgrown_days_left() {
     return "{if leader is :me { "Your" } else { "{name}'s" }} lead has outgrown the days left"
   }
