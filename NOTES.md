@@ -3,7 +3,6 @@
 ## Open questions
 The brief is silent on these. Each says what the app does today.
 
-- **What if someone never reports a day that they'd lose?** It never counts, as the brief says, and there's no penalty. Each sees the other's report at once, so someone who reports only the days that they'd win can't lose a month. Both see who hasn't reported. The app could hide a report until both are in, or count a missing one as spent when the month closes.
 - **May a purchase be rewritten after its day counts?** Yes, and nothing shows it. A declined $900 television can become $1 of gum, with the partner's reply still under it. That changes the money spent, but not the score. The app could mark corrections, or stop them once the partner has answered.
 - **Should new terms take both partners?** Either can change them alone, and the other isn't told. A month doesn't keep the stake or the currency that it was played for.
 
@@ -25,6 +24,10 @@ Days:
 - Once a month has ended, neither of us can move the moment when it closes.
 - A month that has closed never changes, unless the whole match is ended.
 - The app says that a lead has outgrown the days left just when it's larger than the number of days in the month that haven't counted yet.
+
+Months:
+- My withheld days are those that I haven't reported and on which my partner is clear, excuses included. They never count.
+- Nobody wins a month that their own withheld days could have cost them, and a leader who reported every day always wins.
 
 Excuses and passes:
 - I can excuse my own purchase only by spending one of my own passes.
@@ -52,6 +55,8 @@ Excuses and passes:
 - Passes carry over from month to month. One can be spent on any purchase of an open day, even one that was listed before the pass was earned.
 - A report or a purchase goes to the match that its sender is in when it arrives.
 - For the first seven days of a month, the scoreboard also gives the last month's result.
+- A closed month's leader wins only if the lead is larger than their own withheld days. Otherwise it has "No winner" and no trophy, and its page says who withheld how many days. The Months screen counts those apart from ties. A level score is always a tie.
+- From the 1st to the 3rd, both first screens warn if last month would close with no winner. They name each partner who has withheld days, beginning with the leader.
 - Either partner can change the stake, the currency or the time zone. A new currency relabels prices without converting them. A new time zone is refused while last month is still open, or if it's a different date there at that moment. So a move of 24 hours or more takes two steps.
 - A new time zone, up to a month's last day, may move its deadline by up to a day.
 - Either partner alone can end the match, since nobody should need permission to leave. That deletes it for both, even its closed months.

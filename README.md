@@ -8,6 +8,8 @@ A couple's monthly contest over days without impulse spending. Each partner repo
 
 Create an account with the code that `stet run` prints in place of a mail. Then start a match, and open its link as a second person in another browser. One server holds any number of couples, and has no staff or admin.
 
+A day that someone never reports doesn't count. If their partner was clear on it, they've withheld it, and a month's leader wins only with a lead that's larger than their own withheld days. Otherwise the month has no winner. So silence can spoil a month, but can't win it.
+
 SPEC.md is the brief, and NOTES.md has the rules and the choices that the brief left open.
 
 ## What's proved
@@ -31,11 +33,13 @@ The proofs take the word of Stet's store and sign-in, and are about calls that f
 
 **What the server sends** for a match, a day, a month, the list of months and the first screen agrees with what's saved:
 - You're clear on a day just when you've reported it and all that you listed is excused. A day counts just when both have reported it, and is won by whoever alone stayed clear.
-- A month's score counts each of its days once, from the match's first. The days left are those that haven't counted.
+- A month's score counts each of its days once, from the match's first. The days left are those that haven't counted. Its result and withheld days come from those same days.
 - A day lists all of your couple's purchases on it and no others, each with just the moves that NOTES.md allows. The first screen has every day that's still open.
 - The passes in hand are the requests that a partner has granted less the passes that they've spent. That rests on the passes and the purchases agreeing, which is proved of every change, and checked when a new release starts on saved data.
 
 **A lead** has outgrown the days left just when winning them all wouldn't draw level. However those days then turn out, the leader stays the same. An excuse or a late purchase on a day that has counted can still change that, and the page says so.
+
+**A month's result** is a win just when the lead is larger than the leader's withheld days, and a tie just when the score is level. A winner would still be ahead whatever they did on the days that they didn't report, and a leader who reported every day always wins.
 
 **The checks in src/access.stet** let a partner through to their match, to an open day, to a move that NOTES.md allows, and to a pass in hand. That the whole call then succeeds is only tested.
 

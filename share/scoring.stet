@@ -100,17 +100,36 @@ proof fn wins_come_from_days_left(days: [Outcome], later: [Outcome]) {
 // How one day stands for both partners.
 pub data Standings { mine: Standing, theirs: Standing }
 
-fn Standings.of_side(self, side: Side) -> Standing {
+spec fn Standings.of_side(self, side: Side) -> Standing {
   if side is :me { @mine } else { @theirs }
 }
 
-pub type Ending = won(Side) | tie
+// How many days each partner hasn't reported, of those on which the other is clear.
+pub data Withheld { mine: Size, theirs: Size }
+
+pub fn Withheld.of(days: [Standings]) -> Withheld {
+  Withheld {
+    mine: days.count(day => day.mine == :unreported and day.theirs == :clear),
+    theirs: days.count(day => day.theirs == :unreported and day.mine == :clear),
+  }
+}
+
+pub fn Withheld.of_side(self, side: Side) -> Size {
+  if side is :me { @mine } else { @theirs }
+}
+
+pub type Ending = won(Side) | tie | no_winner
 
 // How a month with these days ends, if it closes as it is.
 pub fn Ending.of(days: [Standings]) -> Ending {
+  claim (result == :tie) == (margin(days, :me) == 0)
+  claim every side: Side {
+    (result == :won(side)) == (margin(days, side) > Withheld.of(days).of_side(side))
+  }
+
   score = Score.of(days.map(day => outcome(day.mine, day.theirs)))
   leader = score.leader() else return :tie
-  :won(leader)
+  if score.lead() > Withheld.of(days).of_side(leader) { :won(leader) } else { :no_winner }
 }
 
 // The days that this side has won, less those that they've lost.
@@ -133,6 +152,15 @@ spec fn owns_up(days: [Standings], told: [Standings], side: Side) -> Bool {
 pub proof fn silence_never_wins(days: [Standings], told: [Standings], side: Side) {
   require owns_up(days, told, side)
   claim if Ending.of(days) == :won(side) { margin(told, side) > 0 }
+
+  only_withheld_days_cost(days, told, side)
+}
+
+proof fn only_withheld_days_cost(days: [Standings], told: [Standings], side: Side) {
+  require owns_up(days, told, side)
+  claim margin(told, side) >= margin(days, side) - Withheld.of(days).of_side(side)
+
+  if days.size > 0 { only_withheld_days_cost(days[1..], told[1..], side) }
 }
 
 // A leader who reported every day wins, whatever their partner left out.

@@ -6,7 +6,7 @@ import random
 import time { Date, YearMonth }
 import server/scenarios { TestClient, move_clock }
 import ../share/details { Details }
-import ../share/scoring { Outcome, Score }
+import ../share/scoring { Ending, Outcome, Score }
 import ../share/terms { Terms }
 import ./access { Action }
 import ./calendar { date, march }
@@ -118,6 +118,18 @@ fn Model.score(self, player: Int, month: YearMonth) -> Score {
     drawn: played.count(day => @counts(day) and @is_clear(0, day) == @is_clear(1, day)),
     days_left: played.count(day => not @counts(day)),
   }
+}
+
+fn Model.withheld(self, player: Int, month: YearMonth) -> Int {
+  @days_of(month).count(day => not @reported.has((player, day)) and @is_clear(1 - player, day))
+}
+
+// A winner has to be ahead even if each day that they withheld goes to the other.
+fn Model.ending(self, player: Int, month: YearMonth) -> Ending {
+  Score { mine, theirs, .. } = @score(player, month)
+  if mine > theirs + @withheld(player, month) { return :won(:me) }
+  if theirs > mine + @withheld(1 - player, month) { return :won(:partner) }
+  if mine == theirs { :tie } else { :no_winner }
 }
 
 fn Model.longest_run(self, player: Int, month: YearMonth) -> Int {
@@ -258,6 +270,9 @@ fn compare(model: Model, client: TestClient, player: Int) {
     month = summary.month
     expect summary.score == model.score(player, month)
     expect summary.score.has_outgrown_days_left() == model.is_out_of_reach(month)
+    expect summary.withheld.mine == model.withheld(player, month)
+    expect summary.withheld.theirs == model.withheld(1 - player, month)
+    expect summary.ending == model.ending(player, month)
     expect summary.is_closed == model.has_closed(month.last_day())
     expect summary.mine.clear_days == model.days_of(month).count(day => model.is_clear(player, day))
     expect summary.mine.longest_run == model.longest_run(player, month)
@@ -323,10 +338,12 @@ type Milestone =
   | late_excuse
   | lapsed_request
   | carried_pass
+  | no_winner
 
 fn note_milestones(edit met: Set<Milestone>, was: Model, now: Model) {
   for month in now.months() {
     score = now.score(0, month)
+    if now.ending(0, month) is :no_winner { met.add(:no_winner) }
     if now.has_closed(month.last_day()) or score.days_left == 0 { continue }
     if now.is_out_of_reach(month) { met.add(:lead_outgrows_days_left) }
     if score.mine == score.theirs + score.days_left { met.add(:lead_equals_days_left) }

@@ -3,7 +3,7 @@ import calls
 import time { Date, YearMonth }
 import server/backend { Now, User }
 import ../share/details { Money }
-import ../share/scoring { Ending, Outcome, Score, Standings }
+import ../share/scoring { Ending, Outcome, Score, Standings, Withheld }
 import ./access { Viewer }
 import ./calendar
 import ./days { Day, PartnersDay }
@@ -16,6 +16,7 @@ pub data Totals { clear_days: Int, longest_run: Int, spent: Money }
 pub data Summary {
   month: YearMonth,
   score: Score,
+  withheld: Withheld,
   ending: Ending,  // Until the month has closed, this can still change.
   last_open_day: Date,
   is_closed: Bool,
@@ -73,6 +74,7 @@ pub spec fn Summary.is_as_saved(self, db: State, viewer: Viewer) -> Bool {
     and @score.theirs == outcomes.count(it => it == :partner_won)
     and @score.days_left == outcomes.count(it => it == :not_counted)
     and @score.mine + @score.theirs + @score.drawn + @score.days_left == outcomes.size
+    and @withheld == Withheld.of(saved_standings(db, viewer, @month))
     and @ending == Ending.of(saved_standings(db, viewer, @month))
     and @is_closed == calendar.is_closed(@month, viewer.today)
 }
@@ -94,6 +96,7 @@ pub fn describe(db: State, viewer: Viewer, month: YearMonth) -> Month {
   summary = Summary {
     month,
     score: Score.of(outcomes),
+    withheld: Withheld.of(standings),
     ending: Ending.of(standings),
     last_open_day: calendar.last_open_day(month),
     is_closed: calendar.is_closed(month, viewer.today),

@@ -78,4 +78,5 @@ view Recap(summary: Summary, contest: Match) {
       }
     </p>
   </div>
+  if verdict.warning(summary, contest) is some(warning) { <p class="alert warning">{warning}</p> }
 }

@@ -1,4 +1,4 @@
-.tally { display: grid; grid-template-columns: repeat(3, minmax(0, 1fr)); gap: 0.75rem }
+.tally { display: grid; grid-template-columns: repeat(4, minmax(0, 1fr)); gap: 0.75rem }
 
 .tally > div {
   display: flex;

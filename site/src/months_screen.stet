@@ -22,6 +22,7 @@ view MonthsScreen() at "/months" in Shell {
     <dl class="tally">
       <div class="me"><dt>"Won by you"</dt><dd>"{count_closed(:won(:me), @played)}"</dd></div>
       <div><dt>"Tied"</dt><dd>"{count_closed(:tie, @played)}"</dd></div>
+      <div><dt>"No winner"</dt><dd>"{count_closed(:no_winner, @played)}"</dd></div>
       <div class="partner">
         <dt>"Won by {@contest.partner_name}"</dt><dd>"{count_closed(:won(:partner), @played)}"</dd>
       </div>

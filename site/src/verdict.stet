@@ -1,4 +1,5 @@
 // What a score means, in words.
+import locale
 import ../../share/scoring { Side }
 import ../../src/couples { Match }
 import ../../src/months { Summary }
@@ -10,13 +11,14 @@ pub fn headline(summary: Summary, contest: Match) -> Text {
     return match summary.ending {
       :won(winner) => "{words.name_of(winner, contest)} won by {score.lead()}"
       :tie => "It was a tie"
+      :no_winner => "No winner"
     }
   }
 
   leader = score.leader() else return "All square"
   name = words.name_of(leader, contest)
   if score.has_outgrown_days_left() {
-    return "{if leader is :me { "Your" } else { "{name}'s" }} lead has outgrown the days left"
+    return "{whose(leader, contest)} lead has outgrown the days left"
   }
 
   "{name} {if leader is :me { "are" } else { "is" }} ahead by {score.lead()}"
@@ -26,6 +28,10 @@ pub fn detail(summary: Summary, contest: Match) -> Text {
   score = summary.score
   uncounted = score.days_left.with_noun("day", "days")
   if summary.is_closed {
+    if summary.ending is :no_winner and score.leader() is some(leader) {
+      return "{uncounted} never counted. {who_withheld(leader, summary, contest)}"
+    }
+
     return if score.days_left == 0 { "Every day counted." } else { "{uncounted} never counted." }
   }
 
@@ -36,6 +42,35 @@ pub fn detail(summary: Summary, contest: Match) -> Text {
 
   drawn = if score.drawn == 0 { "" } else { " {score.drawn} drawn so far." }
   "{uncounted} left to count.{drawn}"
+}
+
+fn who_withheld(leader: Side, summary: Summary, contest: Match) -> Text {
+  (name, behind) = (words.name_of(leader, contest), leader.other())
+  why = "{name} led by {summary.score.lead()}, but withheld {withheld_days(leader, summary)}."
+  if summary.withheld.of_side(behind) == 0 { return why }
+  "{why} {words.name_of(behind, contest)} withheld {withheld_days(behind, summary)}."
+}
+
+fn withheld_days(side: Side, summary: Summary) -> Text {
+  summary.withheld.of_side(side).with_noun("day", "days")
+}
+
+// This is none unless the month is still open, and would close with no winner.
+pub fn warning(summary: Summary, contest: Match) -> Text? {
+  if summary.is_closed or summary.ending is not :no_winner { return none }
+  leader = try summary.score.leader()
+  missing = [leader, leader.other()].filter(side => summary.withheld.of_side(side) > 0)
+    .map(side => {
+      days = withheld_days(side, summary)
+      other_was = if side is :me { "{contest.partner_name} was" } else { "you were" }
+      "{whose(side, contest)} reports are missing for {days} when {other_was} clear."
+    })
+
+  "As it stands, {locale.month_name(summary.month.month)} will have no winner. {missing.join(" ")}"
+}
+
+fn whose(side: Side, contest: Match) -> Text {
+  if side is :me { "Your" } else { "{contest.partner_name}'s" }
 }
 
 // The days left can't change the result, but an excuse can change a day that has counted.

@@ -32,7 +32,7 @@ pub view HowItWorks() {
       <Icon name={icons.trophy}/>
       <p>
         <strong>"Win the month."</strong>
-        "A day goes to whoever alone stayed clear, and the month to whoever wins more days."
+        "A day goes to whoever alone stayed clear, and the month to whoever wins more days. Nobody wins by not reporting."
       </p>
     </li>
     <li>

@@ -1,11 +1,13 @@
 // How a month closes when reports are missing.
-import test_tabs { css }
-import server/scenarios { TestClient }
+import test_tabs { BrowserTab, css }
+import server/scenarios { TestClient, becomes_true }
 import ../calendar { march }
 import ../couples { ann_and_bo }
 import ../days { back_after, skip_days }
+import ../excuses { ask_about, say_yes }
 import ../main { play }
 import ../months { report_days }
+import ../purchases { buy }
 
 with scenarios
 
@@ -21,7 +23,7 @@ fn play_march(anns: Str, bos: Str) -> (TestClient, TestClient) {
 // Checks March's result on the first screen, the Months screen and its own page.
 fn expect_result(partner: TestClient, headline: Str, detail: Str) {
   tab = partner.open_tab("/")
-  expect tab.texts(css(".recap")) == ["March: {headline}."]
+  expect tab.texts(css(".recap")) == ["March: {headline}."] and warnings(tab) == []
   tab.visit("/months")
   expect tab.texts(css("tbody td"))[5..7] == ["March 2027", headline]
   tab.click("March 2027")
@@ -29,12 +31,101 @@ fn expect_result(partner: TestClient, headline: Str, detail: Str) {
   expect tab.count(css(".verdict svg")) == Int(headline.contains(" won by "))
 }
 
+fn tally(partner: TestClient) -> List<Text> {
+  partner.open_tab("/months").texts(css(".tally dt, .tally dd")).chunks(2).map(it => it.join(" "))
+}
+
+fn warnings(tab: BrowserTab) -> List<Text> { tab.texts(css(".alert.warning")) }
+
+const at_risk = "As it stands, March will have no winner."
+
 test "Bo doesn't win March by keeping four days to himself" with test_tabs {
   play(() => {
     (ann, bo) = play_march("s", "c....")
+    expect warnings(ann.open_tab("/"))
+      == ["{at_risk} Bo's reports are missing for 4 days when you were clear."]
+    expect warnings(bo.open_tab("/"))
+      == ["{at_risk} Your reports are missing for 4 days when Ann was clear."]
+    expect tally(ann) == ["Won by you 0", "Tied 0", "No winner 0", "Won by Bo 0"]
+
     skip_days(2)
     expect ann.open_tab("/months/2027-03").name_of(css(".score")) == "You 0, Bo 1"
     expect_result(ann, "No winner", "4 days never counted. Bo led by 1, but withheld 4 days.")
     expect_result(bo, "No winner", "4 days never counted. You led by 1, but withheld 4 days.")
+    expect tally(ann) == ["Won by you 0", "Tied 0", "No winner 1", "Won by Bo 0"]
+    expect tally(bo) == ["Won by you 0", "Tied 0", "No winner 1", "Won by Ann 0"]
+  })
+}
+
+test "the warning stays until the lead is larger than the withheld days" with test_tabs {
+  play(() => {
+    _ = play_march("s", "c....")
+    (ann, bo) = back_after(1)
+    report_days(bo, march(2), "ccc")
+    tab = ann.open_tab("/")
+    expect warnings(tab) == ["{at_risk} Bo's reports are missing for 1 day when you were clear."]
+    report_days(bo, march(5), "c")
+    expect becomes_true(5s, () => warnings(tab) == [])
+    skip_days(1)
+    expect_result(ann, "Bo won by 1", "Every day counted.")
+  })
+}
+
+test "the warning is there from the 1st to the 3rd" with test_tabs {
+  play(() => {
+    skip_days(29)
+    (ann, bo) = ann_and_bo()
+    skip_days(1)
+    report_days(ann, march(30), "sc")
+    report_days(bo, march(30), "c.")
+    for day_of_april in 0..=4 {
+      expect warnings(ann.open_tab("/")).size == Int(day_of_april is 1..=3)
+      skip_days(1)
+    }
+  })
+}
+
+test "a day is withheld only if the other is clear on it, even by an excuse" with test_tabs {
+  play(() => {
+    (ann, bo) = play_march("ssscc..", "ccc....")
+    hat = buy(ann, march(6), "Hat")
+    ask_about(ann, hat)
+    is_granted = each(false, true)
+    if is_granted { say_yes(bo, hat) }
+    skip_days(2)
+    if is_granted {
+      expect_result(ann, "No winner", "4 days never counted. Bo led by 3, but withheld 3 days.")
+    } else {
+      expect_result(ann, "Bo won by 3", "4 days never counted.")
+    }
+  })
+}
+
+test "silence doesn't take a win from a partner who reported every day" with test_tabs {
+  play(() => {
+    (_, bo) = play_march("", "s".pad_end(31, '.'))
+    skip_days(2)
+    expect_result(bo, "Ann won by 1", "30 days never counted.")
+  })
+}
+
+test "a level score is a tie, however many days were withheld" with test_tabs {
+  play(() => {
+    (_, bo) = play_march("", ".".repeat(31))
+    skip_days(2)
+    expect_result(bo, "It was a tie", "31 days never counted.")
+    expect tally(bo) == ["Won by you 0", "Tied 1", "No winner 0", "Won by Ann 0"]
+  })
+}
+
+test "if both have withheld days, both are named, beginning with the leader" with test_tabs {
+  play(() => {
+    (ann, _) = play_march("cc.", "scc..")
+    hers = "Your reports are missing for 1 day when Bo was clear."
+    his = "Bo's reports are missing for 2 days when you were clear."
+    expect warnings(ann.open_tab("/")) == ["{at_risk} {hers} {his}"]
+    skip_days(2)
+    why = "You led by 1, but withheld 1 day. Bo withheld 2 days."
+    expect_result(ann, "No winner", "3 days never counted. {why}")
   })
 }

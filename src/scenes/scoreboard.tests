@@ -117,11 +117,11 @@ test "the list of months has each result, and tallies only the closed ones" with
       "April 2027 | You won by 1 | 1 – 0 | $10.00 | $20.00",
       "March 2027 | Bo won by 2 | 0 – 2 | $20.00 | $0.00",
     ]
-    expect tab.texts(css(".tally dd")) == ["1", "0", "1"]
+    expect tab.texts(css(".tally dd")) == ["1", "0", "0", "1"]
 
     skip_days(3)
     tab.reload()
-    expect tab.texts(css(".tally dd")) == ["1", "1", "1"]
+    expect tab.texts(css(".tally dd")) == ["1", "1", "0", "1"]
     tab.click("March 2027")
     expect verdict(tab) == ["Bo won by 2", "Every day counted."] and tab.count(css(".passes")) == 0
   })
