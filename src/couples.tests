@@ -15,6 +15,11 @@ pub fn ann_and_bo(agreed: Terms = usual_terms) -> (TestClient, TestClient) {
   (ann, bo)
 }
 
+pub fn change_to(partner: TestClient, agreed: Terms) {
+  was = partner.send(Server.couples.mine()).terms
+  _ = partner.send(Server.couples.change_terms(Edit.of(was, agreed)))
+}
+
 test "each partner sees the match from their own side, and a stranger sees none" {
   play(() => {
     (ann, bo) = ann_and_bo()
