@@ -24,3 +24,10 @@ pub table Currency | code: Str | label: Str {
 // The stake is what a month's winner gets, and may be empty. The zone, such as "Europe/Berlin",
 // says when a day ends for both partners.
 pub data Terms { stake: Stake, currency: Currency, zone: Text }
+
+// The terms that a month keeps once it has ended.
+pub data MonthTerms { stake: Stake, currency: Currency }
+
+pub fn MonthTerms.of(terms: Terms) -> MonthTerms {
+  MonthTerms { stake: terms.stake, currency: terms.currency }
+}

@@ -3,6 +3,7 @@ import calls
 import time { Date }
 import server/backend { Now, Tx, User }
 import ../share/scoring { Outcome, Side, Standing }
+import ../share/terms { Currency }
 import ./access { Viewer }
 import ./calendar
 import ./meaning
@@ -17,6 +18,7 @@ pub data Day {
   theirs: PartnersDay,
   outcome: Outcome,
   is_open: Bool,
+  currency: Currency,
 }
 
 pub fn count_unexcused(db: State, viewer: Viewer, date: Date, side: Side) -> Int {
@@ -48,6 +50,7 @@ pub spec fn Day.is_as_saved(self, db: State, viewer: Viewer) -> Bool {
     and @outcome == saved_outcome(db, viewer, @date)
     and purchases.are_as_saved(@mine.purchases, db, viewer, @date, :me)
     and purchases.are_as_saved(@theirs.purchases, db, viewer, @date, :partner)
+    and @currency == viewer.couple.terms_in(@date.year_month()).currency
     and @is_open == calendar.is_open(@date, viewer.couple.started, viewer.today)
 }
 
@@ -56,7 +59,8 @@ pub fn describe(db: State, viewer: Viewer, date: Date) -> Day {
 
   (mine, theirs) = (partners_day(db, viewer, date, :me), partners_day(db, viewer, date, :partner))
   outcome = scoring.outcome(mine.standing, theirs.standing)
-  Day { date, mine, theirs, outcome, is_open: viewer.is_open(date) }
+  currency = viewer.couple.terms_in(date.year_month()).currency
+  Day { date, mine, theirs, outcome, is_open: viewer.is_open(date), currency }
 }
 
 // No day that's waiting for a report or an answer is left out.

@@ -1,7 +1,7 @@
 // What no change may do to a partner, in terms of how their days stand. rules.stet is about rows,
 // and a slip in it could let one of these through, so they're proved of any change that follows it.
 // None of this runs.
-import time { Date }
+import time { Date, YearMonth }
 import ./calendar
 import ./meaning
 import ./rules { Actor }
@@ -109,5 +109,24 @@ pub proof fn late_days_keep_their_deadline(
       calendar.is_open(day, edited.started, edited.today(later))
         == calendar.is_open(day, was.started, was.today(later))
     }
+  }
+}
+
+// Once a month has ended, its stake and currency never change. Any other takes the new ones.
+pub proof fn ended_month_keeps_its_terms(
+  after: State,
+  actor: Actor,
+  couple_id: Text,
+  was: Couple,
+  edited: Couple,
+  month: YearMonth,
+) {
+  require rules.couple_may_change(after, actor, couple_id, was, edited)
+
+  spec this_month = was.today(actor.time).year_month()
+  spec kept = edited.terms_in(month)
+  claim if was.started.year_month() <= month < this_month { kept == was.terms_in(month) }
+  claim if month >= this_month {
+    kept.stake == edited.terms.stake and kept.currency == edited.terms.currency
   }
 }

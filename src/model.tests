@@ -238,7 +238,7 @@ fn decide(
   saves_passes: Bool = false,
 ) {
   entry = copy model.entries[at]
-  ListedPurchase { shown, actions: offered } = entry.bought.listed_for(client)
+  ListedPurchase { shown, currency: _, actions: offered } = entry.bought.listed_for(client)
   expect shown.effect == model.effect(player, at)
   allowed = Move.all.filter(move => model.allows(player, move, entry))
   for move in Move.all {

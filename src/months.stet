@@ -4,6 +4,7 @@ import time { Date, YearMonth }
 import server/backend { Now, User }
 import ../share/details { Money }
 import ../share/scoring { Ending, Outcome, Score, Standings, Withheld }
+import ../share/terms { MonthTerms }
 import ./access { Viewer }
 import ./calendar
 import ./days { Day, PartnersDay }
@@ -15,6 +16,7 @@ pub data Totals { clear_days: Int, longest_run: Int, spent: Money }
 
 pub data Summary {
   month: YearMonth,
+  terms: MonthTerms,
   score: Score,
   withheld: Withheld,
   ending: Ending,  // Until the month has closed, this can still change.
@@ -76,6 +78,7 @@ pub spec fn Summary.is_as_saved(self, db: State, viewer: Viewer) -> Bool {
     and @score.mine + @score.theirs + @score.drawn + @score.days_left == outcomes.size
     and @withheld == Withheld.of(saved_standings(db, viewer, @month))
     and @ending == Ending.of(saved_standings(db, viewer, @month))
+    and @terms == viewer.couple.terms_in(@month)
     and @is_closed == calendar.is_closed(@month, viewer.today)
 }
 
@@ -95,6 +98,7 @@ pub fn describe(db: State, viewer: Viewer, month: YearMonth) -> Month {
   prove standings == saved_standings(db, viewer, month)
   summary = Summary {
     month,
+    terms: viewer.couple.terms_in(month),
     score: Score.of(outcomes),
     withheld: Withheld.of(standings),
     ending: Ending.of(standings),

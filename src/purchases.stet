@@ -6,6 +6,7 @@ import server/private_rows { Private }
 import ../share/details { Details }
 import ../share/scoring { Outcome, Side }
 import ../share/status { Status }
+import ../share/terms { Currency }
 import ./access { Action, Viewer }
 import ./days
 import ./meaning
@@ -33,7 +34,7 @@ pub type Effect =
   | not_enough    // The buyer has another unexcused purchase that day.
 
 // `actions` is what the viewer may do with it, so the page offers only what the server allows.
-pub data ListedPurchase { shown: ShownPurchase, actions: List<Action> }
+pub data ListedPurchase { shown: ShownPurchase, currency: Currency, actions: List<Action> }
 
 fn show(db: State, viewer: Viewer, id: Str, purchase: Purchase) -> ShownPurchase {
   Purchase { buyer_id, day, details: bought, status: stage, plea, reply } = purchase
@@ -64,6 +65,7 @@ spec fn ListedPurchase.is_as_saved(
     and (@shown.date, @shown.buyer, @shown.details, @shown.status)
       == (date, side, saved.details, saved.status)
     and (@shown.plea, @shown.reply) == (saved.plea, saved.reply)
+    and @currency == viewer.couple.terms_in(date.year_month()).currency
     and every action: Action {
       @actions.has(action) == access.may(db, viewer, saved, action)
     }
@@ -89,8 +91,10 @@ pub spec fn are_as_saved(
 pub fn listed_on(db: State, viewer: Viewer, date: Date, side: Side) -> List<ListedPurchase> {
   claim are_as_saved(result, db, viewer, date, side)
 
+  currency = viewer.couple.terms_in(date.year_month()).currency
   access.purchases_on(db, viewer, date, side).map(((id, purchase)) => ListedPurchase {
     shown: show(db, viewer, id, purchase),
+    currency,
     actions: Action.all.filter(action => access.refusal(db, viewer, purchase, action) is none),
   })
 }

@@ -1,14 +1,14 @@
 // What the server saves, and the rules that every change has to follow. rules.stet spells them out.
 import codec
 import sha256
-import time { Date }
+import time { Date, YearMonth }
 import server/members
 import server/private_rows { Private }
 import server/saved_state
 import server/store
 import ../share/details { Details, Note }
 import ../share/status { Status }
-import ../share/terms { Terms }
+import ../share/terms { MonthTerms, Terms }
 import ./calendar
 import ./pass_count
 import ./rules
@@ -52,6 +52,8 @@ pub fn Couple.partner_of(self, user_id: Str) -> Text {
 pub fn Couple.today(self, now: Moment) -> Date {
   calendar.date_in(@terms.zone, now) else panic("only a known zone is saved")
 }
+
+pub fn Couple.terms_in(self, _month: YearMonth) -> MonthTerms { MonthTerms.of(@terms) }
 
 pub data CoupleIndexes { partner: store.Index<Text> }
 

@@ -31,7 +31,7 @@ view HomeScreen() at "/" in Shell {
 view ThisMonth(overview: Overview) {
   live contest = overview.contest
   live summary = overview.month.summary
-  live stake = @contest.terms.stake
+  live stake = @summary.terms.stake
 
   <hgroup>
     <h1>{words.month_name(@summary.month)}</h1>

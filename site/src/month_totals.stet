@@ -14,8 +14,8 @@ pub view MonthTotals(summary: Summary, contest: Match) {
       <Versus label="Longest clear run" mine="{@mine.longest_run}" theirs="{@theirs.longest_run}"/>
       <Versus
         label="Spent, excused or not"
-        mine={words.money(@mine.spent, contest)}
-        theirs={words.money(@theirs.spent, contest)}
+        mine={words.money(@mine.spent, summary.terms.currency)}
+        theirs={words.money(@theirs.spent, summary.terms.currency)}
       />
     </dl>
   </div>

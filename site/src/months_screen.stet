@@ -4,6 +4,7 @@ import time { YearMonth }
 import extra/data_table
 import ../../share/details { Money }
 import ../../share/scoring { Ending }
+import ../../share/terms { Currency }
 import ../../src/couples { Match }
 import ../../src/months { Summary }
 import ./layout { Shell }
@@ -35,7 +36,14 @@ fn count_closed(ending: Ending, played: [Summary]) -> Int {
   played.count(month => month.is_closed and month.ending == ending)
 }
 
-data MonthRow { month: YearMonth, result: Text, score: Text, i_spent: Money, they_spent: Money }
+data MonthRow {
+  month: YearMonth,
+  result: Text,
+  score: Text,
+  i_spent: Money,
+  they_spent: Money,
+  currency: Currency,
+}
 
 MonthRow is fields.Fields
 
@@ -46,6 +54,7 @@ view MonthTable(played: List<Summary>, contest: Match) {
     score: "{summary.score.mine} – {summary.score.theirs}",
     i_spent: summary.mine.spent,
     they_spent: summary.theirs.spent,
+    currency: summary.terms.currency,
   })
 
   live columns = [
@@ -61,8 +70,8 @@ view MonthTable(played: List<Summary>, contest: Match) {
     view cell(row, field) {
       match field {
         "month" => <a class="row-link" href="/months/{row.month}">{words.month_name(row.month)}</a>
-        "i_spent" => "{words.money(row.i_spent, contest)}"
-        "they_spent" => "{words.money(row.they_spent, contest)}"
+        "i_spent" => "{words.money(row.i_spent, row.currency)}"
+        "they_spent" => "{words.money(row.they_spent, row.currency)}"
         else => "{@table.cell_text(row, field)}"
       }
     }

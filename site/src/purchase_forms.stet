@@ -2,6 +2,7 @@
 import editing { Draft }
 import widgets/dialog { Dialog }
 import ../../share/details { Details }
+import ../../share/terms { Currency }
 import ../../src/couples { Match }
 import ../../src/days { Day }
 import ../../src/purchases { ShownPurchase }
@@ -21,7 +22,7 @@ pub view AddDialog(day: Day, contest: Match, on.close) {
       }
     >
       <hgroup><h2>"List a purchase"</h2><p>{words.day_name(day.date)}</p></hgroup>
-      <DetailsFields draft={edit @draft} contest={contest}/>
+      <DetailsFields draft={edit @draft} currency={day.currency}/>
       if day.theirs.standing is not :unreported {
         <p class="muted">
           "{contest.partner_name} has reported this day, so this counts at once and can't be taken back."
@@ -35,7 +36,7 @@ pub view AddDialog(day: Day, contest: Match, on.close) {
   </Dialog>
 }
 
-pub view CorrectDialog(purchase: ShownPurchase, contest: Match, on.close) {
+pub view CorrectDialog(purchase: ShownPurchase, currency: Currency, on.close) {
   var draft = Draft.of(purchase.details)
 
   <Dialog aria-label="Correct a purchase" on.close={on.close()}>
@@ -48,7 +49,7 @@ pub view CorrectDialog(purchase: ShownPurchase, contest: Match, on.close) {
       }
     >
       <h2>"Correct a purchase"</h2>
-      <DetailsFields draft={edit @draft} contest={contest}/>
+      <DetailsFields draft={edit @draft} currency={currency}/>
       <footer>
         <button type="button" on.click={on.close()}>"Cancel"</button>
         <button class="primary">"Save"</button>
@@ -57,10 +58,10 @@ pub view CorrectDialog(purchase: ShownPurchase, contest: Match, on.close) {
   </Dialog>
 }
 
-view DetailsFields(edit draft: Draft<Details>, contest: Match) {
+view DetailsFields(edit draft: Draft<Details>, currency: Currency) {
   <Field label="What was it?" value={edit @draft.item} required autofocus autocomplete="off"/>
   <Field
-    label="Price in {contest.terms.currency.code} (optional)"
+    label="Price in {currency.code} (optional)"
     value={edit @draft.price}
     inputmode="decimal"
     autocomplete="off"

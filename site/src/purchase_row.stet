@@ -31,7 +31,7 @@ view PurchaseRow(listed: ListedPurchase, contest: Match, shows_date: Bool) {
         <StatusBadge listed={listed} contest={contest}/>
       </div>
       if @purchase.details.price is some(price) {
-        <span class="number">{words.money(price, contest)}</span>
+        <span class="number">{words.money(price, listed.currency)}</span>
       }
     </div>
     if shows_date {
@@ -150,6 +150,10 @@ view Buttons(listed: ListedPurchase, contest: Match) {
     />
   }
   if @is_correcting {
-    <CorrectDialog purchase={@purchase} contest={contest} on.close={@is_correcting = false}/>
+    <CorrectDialog
+      purchase={@purchase}
+      currency={listed.currency}
+      on.close={@is_correcting = false}
+    />
   }
 }

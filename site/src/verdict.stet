@@ -59,7 +59,8 @@ fn withheld_days(side: Side, summary: Summary) -> Text {
 pub fn warning(summary: Summary, contest: Match) -> Text? {
   if summary.is_closed or summary.ending is not :no_winner { return none }
   leader = try summary.score.leader()
-  missing = [leader, leader.other()].filter(side => summary.withheld.of_side(side) > 0)
+  missing = [leader, leader.other()]
+    .filter(side => summary.withheld.of_side(side) > 0)
     .map(side => {
       days = withheld_days(side, summary)
       other_was = if side is :me { "{contest.partner_name} was" } else { "you were" }

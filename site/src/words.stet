@@ -3,6 +3,7 @@ import locale
 import time { Date, YearMonth }
 import ../../share/details { Money }
 import ../../share/scoring { Outcome, Side }
+import ../../share/terms { Currency }
 import ../../src/couples { Match }
 import ../../src/purchases { ShownPurchase }
 
@@ -19,9 +20,9 @@ pub fn short_date(date: Date) -> Text { locale.date(date, :month_and_day) }
 pub fn month_name(month: YearMonth) -> Text { locale.date(month.first_day(), :month_and_year) }
 
 // A fraction is shown even in yen, or the prices wouldn't add up to their total.
-pub fn money(amount: Money, contest: Match) -> Text {
+pub fn money(amount: Money, currency: Currency) -> Text {
   is_whole = amount.units % 100 == 0
-  locale.money(amount, contest.terms.currency.code, decimals: if is_whole { none } else { 2 })
+  locale.money(amount, currency.code, decimals: if is_whole { none } else { 2 })
 }
 
 pub fn outcome(result: Outcome, contest: Match) -> Text {
