@@ -4,7 +4,7 @@
 The brief is silent on these. Each says what the app does today.
 
 - **May a purchase be rewritten after its day counts?** Yes, and nothing shows it. A declined $900 television can become $1 of gum, with the partner's reply still under it. That changes the money spent, but not the score. The app could mark corrections, or stop them once the partner has answered.
-- **Should new terms take both partners?** Either can change them alone, and the other isn't told. A month doesn't keep the stake or the currency that it was played for.
+- **Should new terms take both partners?** Either can change them alone, and the other isn't told.
 
 ## Rules that must always hold
 
@@ -28,6 +28,7 @@ Days:
 Months:
 - My withheld days are those that I haven't reported and on which my partner is clear, excuses included. They never count.
 - Nobody wins a month that their own withheld days could have cost them, and a leader who reported every day always wins.
+- Once a month has ended, its stake and currency never change.
 
 Excuses and passes:
 - I can excuse my own purchase only by spending one of my own passes.
@@ -57,6 +58,7 @@ Excuses and passes:
 - For the first seven days of a month, the scoreboard also gives the last month's result.
 - A closed month's leader wins only if the lead is larger than their own withheld days. Otherwise it has "No winner" and no trophy, and its page says who withheld how many days. The Months screen counts those apart from ties. A level score is always a tie.
 - From the 1st to the 3rd, both first screens warn if last month would close with no winner. They name each partner who has withheld days, beginning with the leader.
-- Either partner can change the stake, the currency or the time zone. A new currency relabels prices without converting them. A new time zone is refused while last month is still open, or if it's a different date there at that moment. So a move of 24 hours or more takes two steps.
+- From the end of its last day, a month keeps the stake and currency that it then had. Its page shows the stake, and its prices, totals and forms use that currency. Months that ended before the app kept these have the terms that their match had at that upgrade.
+- Either partner alone can change the stake, the currency or the time zone, and the current month takes them at once. A new currency relabels its prices without converting them. A new time zone is refused while last month is still open, or if it's a different date there at that moment. So a move of 24 hours or more takes two steps.
 - A new time zone, up to a month's last day, may move its deadline by up to a day.
 - Either partner alone can end the match, since nobody should need permission to leave. That deletes it for both, even its closed months.

@@ -13,7 +13,7 @@ A day that someone never reports doesn't count. If their partner was clear on it
 SPEC.md is the brief, and NOTES.md has the rules and the choices that the brief left open.
 
 ## What's proved
-The proofs take the word of Stet's store and sign-in, and are about calls that finish. They take the date in a couple's time zone as given: working it out is only tested, and a server whose clock is set back would open a closed month again.
+The proofs take the word of Stet's store and sign-in, and are about calls that finish. They take the date in a couple's time zone as given: working it out is only tested, and a server whose clock is set back would let a month that had ended or closed change again.
 
 **Every change that the server can save** keeps these, and each change is checked as well. Ending a match is the exception, since it deletes all of it.
 - You can excuse your own purchase only by spending a pass that you hold, and a pass is used once.
@@ -22,6 +22,7 @@ The proofs take the word of Stet's store and sign-in, and are about calls that f
 - Only you report your days, list your purchases and ask about them. Nobody outside your match changes your days or purchases.
 - A day that counts stays counted. No day changes before it has come, or after its month has closed. A month stays open through the 3rd of the next, and no longer.
 - A new time zone never changes today's date, and is refused while last month is open.
+- Once a month has ended, its stake and currency never change. The current month takes new ones at once.
 - An invitation lasts seven days, and ends sooner only by its host's doing or by being accepted.
 - A match begins only when its guest uses up an invitation that hasn't expired, on its terms and on that day. That the guest needs the link's code is proved only of `invitations.accept`, which is the one way to start a match today.
 
@@ -35,6 +36,7 @@ The proofs take the word of Stet's store and sign-in, and are about calls that f
 - You're clear on a day just when you've reported it and all that you listed is excused. A day counts just when both have reported it, and is won by whoever alone stayed clear.
 - A month's score counts each of its days once, from the match's first. The days left are those that haven't counted. Its result and withheld days come from those same days.
 - A day lists all of your couple's purchases on it and no others, each with just the moves that NOTES.md allows. The first screen has every day that's still open.
+- A month is sent with its own stake and currency, and each day and purchase with its month's currency.
 - The passes in hand are the requests that a partner has granted less the passes that they've spent. That rests on the passes and the purchases agreeing, which is proved of every change, and checked when a new release starts on saved data.
 
 **A lead** has outgrown the days left just when winning them all wouldn't draw level. However those days then turn out, the leader stays the same. An excuse or a late purchase on a day that has counted can still change that, and the page says so.

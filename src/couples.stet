@@ -98,8 +98,17 @@ export mutation change_terms(
     )
   }
 
-  db.couples.put(viewer.couple_id, Couple { ..viewer.couple, terms: agreed })
+  if agreed != viewer.couple.terms { db.couples.put(viewer.couple_id, with_terms(viewer, agreed)) }
   agreed
+}
+
+fn with_terms(viewer: access.Viewer, agreed: Terms) -> Couple {
+  was = viewer.couple
+
+  // The clock may have been set back to before the match began.
+  months_ended = max(0, was.number_of(viewer.today.year_month()))
+  earlier_terms = List.filled_by(months_ended, number => was.terms_at(number))
+  Couple { ..was, terms: agreed, earlier_terms }
 }
 
 // `seen_id` keeps an old tab from ending a match that has been started since.

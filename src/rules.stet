@@ -1,7 +1,7 @@
 // How each kind of row may change. `State.rules` asks about every row that a change adds, edits or
 // removes: `was` is none for a new row, and `now` is none for one that's gone. The mutations don't
 // call these, so a slip in one of them isn't repeated here.
-import time { Date }
+import time { Date, YearMonth }
 import server/private_rows { Private, Reader }
 import ../share/status { Status }
 import ./calendar
@@ -47,7 +47,9 @@ pub fn couple_may_begin(
   reader: Reader,
 ) -> Bool {
   invitation = invitation_in(before, reader) else return false
-  is_as_offered = actor.time < invitation.expires and couple.terms == invitation.terms
+  is_as_offered = actor.time < invitation.expires
+    and couple.terms == invitation.terms
+    and couple.earlier_terms.is_empty()
   starts_today = calendar.date_in(couple.terms.zone, actor.time) == couple.started
 
   // A link that was left over would work again once this match had ended.
@@ -62,9 +64,19 @@ pub fn couple_may_change(after: State, actor: Actor, id: Str, was: Couple, now: 
   // A new time zone mustn't move the date, which could open a month that has closed, or the
   // midnight at which last month closes.
   today = was.today(actor.time)
-  edited == Couple { ..was, terms: edited.terms }
+  edited == Couple { ..was, terms: edited.terms, earlier_terms: edited.earlier_terms }
     and edited.today(actor.time) == today
     and (edited.terms.zone == was.terms.zone or not calendar.is_last_month_open(was.started, today))
+    and only_ended_months_keep_terms(was, edited, today.year_month())
+}
+
+fn only_ended_months_keep_terms(was: Couple, edited: Couple, this_month: YearMonth) -> Bool {
+  ended = was.number_of(this_month)
+  for number in 0..ended {
+    if edited.terms_at(number) != was.terms_at(number) { return false }
+  }
+
+  edited.earlier_terms.is_empty() or edited.earlier_terms.size <= ended
 }
 
 fn has_no_rows(db: State, couple_id: Str) -> Bool {

@@ -3,7 +3,7 @@
 import server/private_rows { Private }
 import server/saved_state
 import ../share/details { Details }
-import ../share/terms { Terms }
+import ../share/terms { MonthTerms, Terms }
 import ./calendar { date, march }
 import ./state { Pass }
 
@@ -134,6 +134,12 @@ test "a match begins on the terms that its host offered" {
   expect not is_allowed("di", db => begin_match(edit db, changed))
 }
 
+test "a match doesn't begin with other terms for one of its months" {
+  var rigged = new_couple("cy", "di")
+  rigged.earlier_terms.push(MonthTerms { stake: "The car", currency: :usd })
+  expect not is_allowed("di", db => begin_match(edit db, rigged))
+}
+
 test "a guest's own invitation ends when they accept another" {
   is_removed = each(true, false)
   allowed = is_allowed("gus", db => {
@@ -177,9 +183,22 @@ test "a new time zone doesn't change the date" {
 
 test "the time zone stays while last month is open" {
   (day, zone) = (each(1, 3, 4), each("UTC", "Europe/Berlin"))
-  edited = Couple { ..couple_of("ann", "bo"), terms: Terms { ..plain_terms, stake: "Tea", zone } }
+  var edited = Couple { ..couple_of("ann", "bo"), terms: Terms { ..plain_terms, stake: "Tea", zone } }
+  edited.earlier_terms.push(MonthTerms.of(plain_terms))
   expect is_allowed("ann", date("2027-04-0{day}"), db => db.couples.put("us", edited))
     == (zone == "UTC" or day == 4)
+}
+
+test "a month keeps its stake and currency just when it has ended" {
+  terms = each(Terms { ..plain_terms, stake: "Tea" }, Terms { ..plain_terms, currency: :jpy })
+  today = each(march(31), date("2027-04-01"), date("2027-05-01"))
+  marchs: Terms? = each(none, some(plain_terms), some(terms))
+  var edited = Couple { ..couple_of("ann", "bo"), terms }
+  if marchs is some(kept) { edited.earlier_terms.push(MonthTerms.of(kept)) }
+
+  // By May, April would have to keep its terms too.
+  expect is_allowed("ann", today, db => db.couples.put("us", edited))
+    == if today.month == 3 { marchs is none } else { today.month == 4 and marchs == plain_terms }
 }
 
 test "only I report my day, and only in my own match" {

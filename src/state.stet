@@ -33,8 +33,16 @@ pub InvitationIndexes is store.Indexes<Text, Private<Invitation>> {
 pub fn hash_of(code: Str) -> Text { codec.hex(sha256.sha256(code)) }
 
 // The host made the invitation, and the guest accepted it. From then on they're equals.
-pub data Couple { host_id: Text, guest_id: Text, started: Date, terms: Terms }
-  where host_id != guest_id
+pub data Couple {
+  host_id: Text,
+  guest_id: Text,
+  started: Date,
+  terms: Terms,
+
+  // One for each month that had ended when the terms last changed, beginning with the match's
+  // first. Later months have `terms`.
+  earlier_terms: List<MonthTerms> = [],
+} where host_id != guest_id
 
 pub fn Couple.includes(self, user_id: Str) -> Bool {
   // The rules and access.stet both call this, so only this claim would notice a slip in it.
@@ -53,7 +61,14 @@ pub fn Couple.today(self, now: Moment) -> Date {
   calendar.date_in(@terms.zone, now) else panic("only a known zone is saved")
 }
 
-pub fn Couple.terms_in(self, _month: YearMonth) -> MonthTerms { MonthTerms.of(@terms) }
+// The match's first month is number 0.
+pub fn Couple.number_of(self, month: YearMonth) -> Int { @started.year_month().months_until(month) }
+
+pub fn Couple.terms_at(self, month_number: Int) -> MonthTerms {
+  @earlier_terms.get(month_number) else MonthTerms.of(@terms)
+}
+
+pub fn Couple.terms_in(self, month: YearMonth) -> MonthTerms { @terms_at(@number_of(month)) }
 
 pub data CoupleIndexes { partner: store.Index<Text> }
 

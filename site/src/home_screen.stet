@@ -31,11 +31,10 @@ view HomeScreen() at "/" in Shell {
 view ThisMonth(overview: Overview) {
   live contest = overview.contest
   live summary = overview.month.summary
-  live stake = @summary.terms.stake
 
   <hgroup>
     <h1>{words.month_name(@summary.month)}</h1>
-    <p>"Playing for: {if @stake.is_blank() { "pride" } else { @stake }}"</p>
+    <p>"Playing for: {words.stake(@summary.terms.stake)}"</p>
   </hgroup>
   if overview.last_month is some(last) { <Recap summary={last} contest={@contest}/> }
   <Scoreboard summary={@summary} contest={@contest}/>

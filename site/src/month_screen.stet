@@ -12,11 +12,13 @@ view MonthScreen(which: YearMonth) at "/months/{which}" in Shell {
   live contest = await Server.couples.mine()
   live month = await Server.months.one(which)
   live summary = @month.summary
+  live verb = if which < @contest.today.year_month() { "Played" } else { "Playing" }
 
   <title>{words.month_name(which)}</title>
   <main class="flow">
     <hgroup>
       <h1>{words.month_name(which)}</h1>
+      <p class="stake">"{@verb} for: {words.stake(@summary.terms.stake)}"</p>
       if @summary.is_closed {
         <p>"This month has closed, and its result is final."</p>
       } else {

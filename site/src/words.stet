@@ -19,6 +19,10 @@ pub fn short_date(date: Date) -> Text { locale.date(date, :month_and_day) }
 
 pub fn month_name(month: YearMonth) -> Text { locale.date(month.first_day(), :month_and_year) }
 
+pub fn stake(agreed: Str) -> Text {
+  if agreed.is_blank() { "pride" } else { agreed }
+}
+
 // A fraction is shown even in yen, or the prices wouldn't add up to their total.
 pub fn money(amount: Money, currency: Currency) -> Text {
   is_whole = amount.units % 100 == 0

@@ -1,12 +1,14 @@
 // What a change of terms does to each month.
 import test_tabs { BrowserTab, css }
-import server/scenarios { TestClient, kill, start }
+import server/scenarios { TestClient, kill, move_clock, start }
 import ../../share/terms { Terms }
-import ../calendar { march }
+import ../calendar { date, march }
 import ../couples { ann_and_bo, change_to }
 import ../days { back_after, skip_days }
+import ../excuses { ask_about }
 import ../invitations { usual_terms }
 import ../main { play }
+import ../months
 import ../purchases { buy }
 
 with scenarios
@@ -40,5 +42,77 @@ test "March keeps its stake and its dollars when the terms change in April" with
     start([])
     expect stake_and_total(tab, "2027-03") == ["Played for: Breakfast in bed", "$25.00"]
     expect stake_and_total(tab, "2027-04") == ["Playing for: A car", "¥0"]
+  })
+}
+
+test "March takes new terms until midnight on its last day, in the match's zone" with test_tabs {
+  play(() => {
+    (zone, hours_to_midnight) = each(("UTC", 15), ("Asia/Tokyo", 6))
+    _ = ann_and_bo(Terms { ..usual_terms, zone })
+    (ann, bo) = back_after(30)
+    _ = buy(ann, march(10), "Book", 20)
+    is_in_time = each(true, false)
+    move_clock(1h * hours_to_midnight - 1m * Int(is_in_time))
+    change_to(bo, Terms { ..car_in_yen, zone })
+    skip_days(2)
+    _ = buy(ann, march(31), "Tea", 5)
+    expect stake_and_total(ann.open_tab("/"), "2027-03").join(", ")
+      == if is_in_time { "Played for: A car, ¥25" } else { "Played for: Breakfast in bed, $25.00" }
+  })
+}
+
+test "every screen shows a price in its own month's currency" with test_tabs {
+  play(() => {
+    _ = ann_and_bo()
+    (ann, bo) = back_after(32)
+    change_to(bo, car_in_yen)
+    for day in [march(31), date("2027-04-01")] {
+      _ = buy(ann, day, "Tea {day.day}", 5)
+      ask_about(bo, buy(bo, day, "Kite", 7))
+    }
+
+    tab = ann.open_tab("/")
+    expect tab.texts(css(".purchase .number")) == ["¥7", "$7.00"]
+    tab.visit("/months")
+    expect tab.texts(css("tbody td")).chunks(5).map(row => row[3..].join(" "))
+      == ["¥5 ¥7", "$5.00 $7.00"]
+    tab.visit("/days/2027-03-31")
+    expect tab.texts(css(".purchase .number")) == ["$5.00", "$7.00"]
+    tab.visit("/excuses")
+    expect tab.texts(css(".purchase .number")) == ["¥7", "$7.00", "¥5", "$5.00"]
+    for (item, code) in [("Tea 31", "USD"), ("Tea 1", "JPY")] {
+      tab.click("Correct {item}")
+      expect tab.is_visible("Price in {code} (optional)")
+      tab.click("Cancel")
+    }
+  })
+}
+
+// Newest month first.
+fn stakes(partner: TestClient) -> List<Text> {
+  partner.send(Server.months.list()).map(month => Text(month.terms.stake))
+}
+
+test "each month keeps the last stake that it had, through later changes and quiet months" {
+  play(() => {
+    _ = ann_and_bo()
+    for (days_later, stake) in [(31, "Tea"), (29, "Cake"), (62, "Paris")] {
+      change_to(back_after(days_later).1, Terms { ..usual_terms, stake })
+    }
+
+    expect stakes(back_after(31).0)
+      == ["Paris", "Paris", "Cake", "Cake", "Cake", "Breakfast in bed"]
+  })
+}
+
+test "if the clock is set back into March, it keeps its terms unless they're changed then" {
+  play(() => {
+    _ = ann_and_bo()
+    change_to(back_after(31).1, car_in_yen)
+    (ann, bo) = back_after(-1)
+    change_to(bo, car_in_yen)
+    expect stakes(ann) == ["Breakfast in bed"]
+    change_to(bo, Terms { ..usual_terms, stake: "Tea" })
+    expect stakes(ann) == ["Tea"]
   })
 }
