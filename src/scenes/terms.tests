@@ -1,4 +1,4 @@
-// What a change of terms does to each month.
+// What a change of terms does to each month, and who is told.
 import test_tabs { BrowserTab, css }
 import server/scenarios { TestClient, kill, move_clock, start }
 import ../../share/terms { Terms }
@@ -114,5 +114,29 @@ test "if the clock is set back into March, it keeps its terms unless they're cha
     expect stakes(ann) == ["Breakfast in bed"]
     change_to(bo, Terms { ..usual_terms, stake: "Tea" })
     expect stakes(ann) == ["Tea"]
+  })
+}
+
+// ## Telling the other partner
+
+fn notices(partner: TestClient) -> List<Text> { partner.open_tab("/").texts(css(".notice")) }
+
+const bos_stake = "Bo changed the stake from “Breakfast in bed” to “A car”."
+const bos_currency = "Bo changed the currency from US dollar to Japanese yen."
+
+test "for seven days, Ann is told what Bo changed" with test_tabs {
+  play(() => {
+    _ = ann_and_bo()
+    (ann, bo) = back_after(32)
+    change_to(bo, car_in_yen)
+    expect notices(ann) == [bos_stake, bos_currency] and notices(bo) == []
+    skip_days(6)
+    expect notices(ann) == [bos_stake, bos_currency]
+    move_clock(24h - 1m)
+    expect notices(ann) == [bos_stake, bos_currency]
+    move_clock(1m)
+    expect notices(ann) == []
+    skip_days(1)
+    expect notices(ann) == []
   })
 }
