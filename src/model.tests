@@ -1,14 +1,16 @@
 // Plays random moves against the server and against a plain model of the rules, which shares no
 // code with it. They have to agree on which moves are refused, on the date, on each month's score,
-// on what's waiting, and on the passes in hand.
+// result and terms, on what's waiting, and on the passes in hand.
 import calls { Edit }
 import random
+import test_tabs { css }
 import time { Date, YearMonth }
 import server/scenarios { TestClient, move_clock }
 import ../share/details { Details }
 import ../share/scoring { Ending, Outcome, Score }
-import ../share/terms { Terms }
+import ../share/terms { Currency, Terms }
 import ./access { Action }
+import ./account { signed_in }
 import ./calendar { date, march }
 import ./couples { ann_and_bo }
 import ./days
@@ -49,8 +51,12 @@ data Entry {
   is_excused: Bool = false,
 }
 
+// A player saved these terms, which may be the same as before.
+data Saving { player: Int, at: Moment, day: Date, was: Terms, now: Terms }
+
 data Model {
   place: Place,
+  savings: List<Saving> = [],
   now: Moment,
   started: Date,
   reported: Set<(Int, Date)> = Set(),  // player and day
@@ -130,6 +136,29 @@ fn Model.ending(self, player: Int, month: YearMonth) -> Ending {
   if mine > theirs + @withheld(player, month) { return :won(:me) }
   if theirs > mine + @withheld(1 - player, month) { return :won(:partner) }
   if mine == theirs { :tie } else { :no_winner }
+}
+
+fn Model.terms(self) -> Terms { @savings.last()?.now else @place.terms() }
+
+fn Model.terms_of(self, month: YearMonth) -> Terms {
+  @savings.last_where(it => it.day <= month.last_day())?.now else usual_terms
+}
+
+// The stake, the currency and the time zone.
+fn in_words(terms: Terms) -> List<Text> {
+  [if terms.stake == "" { "pride" } else { "“{terms.stake}”" }, terms.currency.label, terms.zone]
+}
+
+fn Model.notices(self, player: Int) -> List<Text> {
+  var lines = List<Text>()
+  for i, term in ["stake", "currency", "time zone"] {
+    latest = @savings.last_where(it => in_words(it.was)[i] != in_words(it.now)[i]) else continue
+    if latest.player == player or @now - latest.at >= 24h * 7 { continue }
+    (name, from, to) = (["Ann", "Bo"][latest.player], in_words(latest.was), in_words(latest.now))
+    lines.push("{name} changed the {term} from {from[i]} to {to[i]}.")
+  }
+
+  lines
 }
 
 fn Model.longest_run(self, player: Int, month: YearMonth) -> Int {
@@ -238,8 +267,9 @@ fn decide(
   saves_passes: Bool = false,
 ) {
   entry = copy model.entries[at]
-  ListedPurchase { shown, currency: _, actions: offered } = entry.bought.listed_for(client)
+  ListedPurchase { shown, currency, actions: offered } = entry.bought.listed_for(client)
   expect shown.effect == model.effect(player, at)
+  expect currency == model.terms_of(entry.bought.date.year_month()).currency
   allowed = Move.all.filter(move => model.allows(player, move, entry))
   for move in Move.all {
     expect offered.has(button_for(move)) == allowed.has(move)
@@ -253,14 +283,18 @@ fn decide(
   model.apply(player, move, at)
 }
 
-fn move_house(edit model: Model, client: TestClient, place: Place) {
-  reply = client.post_call(Server.couples.change_terms(Edit.of(model.place.terms(), place.terms())))
+// Saves that place's zone, with the stake and currency of `wanted`.
+fn save_terms(edit model: Model, client: TestClient, player: Int, place: Place, wanted: Terms) {
+  (was, now) = (model.terms(), Terms { ..wanted, zone: place.zone })
+  reply = client.post_call(Server.couples.change_terms(Edit.of(was, now)))
   today = model.today()
   has_late_days =
     model.started.through(today).any(day => day.month != today.month and model.is_open(day))
   is_allowed = place == model.place or (place.date_at(model.now) == today and not has_late_days)
   expect reply.status() == if is_allowed { 200 } else { 400 }
-  if is_allowed { model.place = place }
+  if not is_allowed { return }
+  model.place = place
+  model.savings.push(Saving { player, at: model.now, day: today, was, now })
 }
 
 fn compare(model: Model, client: TestClient, player: Int) {
@@ -273,6 +307,8 @@ fn compare(model: Model, client: TestClient, player: Int) {
     expect summary.withheld.mine == model.withheld(player, month)
     expect summary.withheld.theirs == model.withheld(1 - player, month)
     expect summary.ending == model.ending(player, month)
+    expect summary.terms.stake == model.terms_of(month).stake
+    expect summary.terms.currency == model.terms_of(month).currency
     expect summary.is_closed == model.has_closed(month.last_day())
     expect summary.mine.clear_days == model.days_of(month).count(day => model.is_clear(player, day))
     expect summary.mine.longest_run == model.longest_run(player, month)
@@ -378,7 +414,7 @@ fn play_past_month_end(edit met: Set<Milestone>, first_day: Date, place: Place) 
     if roll < 3 {
       pass_time(edit model, 1 + rng.below(30))
     } else if roll < 4 {
-      move_house(edit model, client, Place.all[rng.below(Place.all.size)])
+      save_terms(edit model, client, player, Place.all[rng.below(Place.all.size)], usual_terms)
     } else if roll < 11 or model.entries.is_empty() {
       // It's mostly the first day that they owe, and otherwise any, even one that isn't open.
       owed = model.started.through(model.today())
@@ -413,4 +449,25 @@ test "the server agrees with a plain model, as a month ends and closes" with sce
   }
 
   expect Milestone.all.filter(it => not met.has(it)) == []
+}
+
+test "the first screen agrees with a plain model, as the terms change" with scenarios, test_tabs {
+  set_time_limit(2m)
+  var rng = random.new(each(0..4))
+  play(() => {
+    var model = begin(march(20), :utc).0
+    for _ in 0..30 {
+      (players, player) = ([signed_in("Ann"), signed_in("Bo")], rng.below(2))
+      stake = ["", "Tea", "A car"][rng.below(3)]
+      wanted = Terms { ..usual_terms, stake, currency: Currency.all[rng.below(2)] }
+      save_terms(edit model, players[player], player, Place.all[rng.below(3)], wanted)
+      pass_time(edit model, rng.below(200))
+      for viewer, client in players {
+        tab = client.open_tab("/")
+        expect tab.texts(css(".notice")) == model.notices(viewer)
+        tab.close()
+        compare(model, client, viewer)
+      }
+    }
+  })
 }
