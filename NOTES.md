@@ -4,7 +4,6 @@
 The brief is silent on these. Each says what the app does today.
 
 - **May a purchase be rewritten after its day counts?** Yes, and nothing shows it. A declined $900 television can become $1 of gum, with the partner's reply still under it. That changes the money spent, but not the score. The app could mark corrections, or stop them once the partner has answered.
-- **Should new terms take both partners?** Either can change them alone, and the other isn't told.
 
 ## Rules that must always hold
 
@@ -60,5 +59,6 @@ Excuses and passes:
 - From the 1st to the 3rd, both first screens warn if last month would close with no winner. They name each partner who has withheld days, beginning with the leader.
 - From the end of its last day, a month keeps the stake and currency that it then had. Its page shows the stake, and its prices, totals and forms use that currency. Months that ended before the app kept these have the terms that their match had at that upgrade.
 - Either partner alone can change the stake, the currency or the time zone, and the current month takes them at once. A new currency relabels its prices without converting them. A new time zone is refused while last month is still open, or if it's a different date there at that moment. So a move of 24 hours or more takes two steps.
+- For seven days (168 hours) after a change of stake, currency or time zone, the other partner's first screen says who changed it, from what and to what. Each term has one line, about its latest change.
 - A new time zone, up to a month's last day, may move its deadline by up to a day.
 - Either partner alone can end the match, since nobody should need permission to leave. That deletes it for both, even its closed months.

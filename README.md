@@ -23,6 +23,7 @@ The proofs take the word of Stet's store and sign-in, and are about calls that f
 - A day that counts stays counted. No day changes before it has come, or after its month has closed. A month stays open through the 3rd of the next, and no longer.
 - A new time zone never changes today's date, and is refused while last month is open.
 - Once a month has ended, its stake and currency never change. The current month takes new ones at once.
+- A change of stake, currency or time zone is saved with who made it, when, and what it replaced. Only the next change of that term replaces that record.
 - An invitation lasts seven days, and ends sooner only by its host's doing or by being accepted.
 - A match begins only when its guest uses up an invitation that hasn't expired, on its terms and on that day. That the guest needs the link's code is proved only of `invitations.accept`, which is the one way to start a match today.
 
@@ -53,6 +54,7 @@ Nobody is in two matches or plays against themselves, and names, prices and note
 ## What's only tested
 - That fair moves are accepted. src/model.tests compares random games with a plain model, across month ends and in four time zones.
 - Which months are listed, the totals, the lists of requests and passes, what an excuse is said to change, and the limit of 20 purchases a day.
+- Who is told of new terms, and for how long, and the warning that last month would have no winner.
 - That the rest of a match is hidden from outsiders and former partners, even in counts and refusals, and stays out of the log. src/access.tests plays scenes with and without a secret, and compares what an outsider is sent.
 - Accounts, and everything on the page. src/scenes/ opens it for both partners, reads the figures back in every currency, and checks that the longest names and notes fit a phone.
 - Two screens at once, in about a dozen orders each, and lost replies, crashes and restarts.

@@ -3,12 +3,12 @@ import calls { Edit, Seen }
 import time { Date }
 import tzdata
 import server/backend { Now, Tx, User }
-import ../share/terms { Terms }
+import ../share/terms { Currency, Terms }
 import ./access
 import ./account
 import ./calendar
 import ./pass_count
-import ./state { Couple, State }
+import ./state { Couple, LatestChanges, State, TermChange }
 
 // What every screen needs to know about the match.
 pub data Match {
@@ -98,17 +98,60 @@ export mutation change_terms(
     )
   }
 
-  if agreed != viewer.couple.terms { db.couples.put(viewer.couple_id, with_terms(viewer, agreed)) }
+  if agreed != viewer.couple.terms {
+    db.couples.put(viewer.couple_id, with_terms(viewer, agreed, tx.now))
+  }
+
   agreed
 }
 
-fn with_terms(viewer: access.Viewer, agreed: Terms) -> Couple {
+fn with_terms(viewer: access.Viewer, agreed: Terms, now: Moment) -> Couple {
   was = viewer.couple
 
   // The clock may have been set back to before the match began.
   months_ended = max(0, was.number_of(viewer.today.year_month()))
   earlier_terms = List.filled_by(months_ended, number => was.terms_at(number))
-  Couple { ..was, terms: agreed, earlier_terms }
+
+  Terms { stake, currency, zone } = was.terms
+  var changes = was.changes
+  if agreed.stake != stake {
+    changes.stake = TermChange { by_id: viewer.id, made: now, was: stake }
+  }
+
+  if agreed.currency != currency {
+    changes.currency = TermChange { by_id: viewer.id, made: now, was: currency }
+  }
+
+  if agreed.zone != zone {
+    changes.zone = TermChange { by_id: viewer.id, made: now, was: zone }
+  }
+
+  Couple { ..was, terms: agreed, earlier_terms, changes }
+}
+
+// A term that the viewer's partner has changed lately.
+pub type Notice =
+  | stake(from: Text, to: Text)
+  | currency(from: Currency, to: Currency)
+  | zone(from: Text, to: Text)
+
+const notice_time = 24h * 7
+
+pub fn notices(viewer: access.Viewer, now: Moment) -> List<Notice> {
+  LatestChanges { stake, currency, zone } = viewer.couple.changes
+  agreed = viewer.couple.terms
+  var found = List<Notice>()
+  if stake is some(it) and is_news(it, viewer, now) { found.push(:stake(it.was, agreed.stake)) }
+  if currency is some(it) and is_news(it, viewer, now) {
+    found.push(:currency(it.was, agreed.currency))
+  }
+
+  if zone is some(it) and is_news(it, viewer, now) { found.push(:zone(it.was, agreed.zone)) }
+  found
+}
+
+fn is_news<T>(change: TermChange<T>, viewer: access.Viewer, now: Moment) -> Bool {
+  viewer.side_of(change.by_id) is :partner and now < change.made + notice_time
 }
 
 // `seen_id` keeps an old tab from ending a match that has been started since.

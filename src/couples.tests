@@ -1,7 +1,9 @@
+import tasks
 import server/scenarios { TestClient }
 import ./account { joined }
 import ./calendar { march }
 import ./days
+import ./home
 import ./invitations { invite, usual_terms }
 import ./main { play }
 import ./passes { earn_pass, in_hand }
@@ -60,6 +62,29 @@ test "while last month is open, the stake can change but the time zone can't" {
     } else {
       expect ann.send(moving).zone == "Europe/Berlin"
     }
+  })
+}
+
+test "if both change the stake at once, the one who is refused is told, and March keeps its own" {
+  play(() => {
+    _ = ann_and_bo()
+    (ann, bo) = days.back_after(31)
+    (partners, stakes) = ([ann, bo], ["Tea", "A car"])
+    racing = List.filled_by(2, i => {
+      change = Edit.of(usual_terms, Terms { ..usual_terms, stake: stakes[i] })
+      partners[i].new_call(Server.couples.change_terms(change))
+    })
+
+    simulate(only: [], () => {
+      statuses = tasks.map_index(2, i => racing[i].send().status())
+      expect statuses.sorted() == [200, 400]
+      for i, partner in partners {
+        shown = partner.send(Server.home.overview()) else panic("they have a match")
+        told = Notice.stake("Breakfast in bed", stakes[1 - i])
+        expect shown.notices == if statuses[i] == 200 { [] } else { [told] }
+        expect shown.last_month?.terms.stake == "Breakfast in bed"
+      }
+    })
   })
 }
 

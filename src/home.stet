@@ -2,7 +2,7 @@
 import server/backend { Now, User }
 import ./access
 import ./account
-import ./couples { Match }
+import ./couples { Match, Notice }
 import ./days { Day }
 import ./excuses
 import ./months { Month, Summary }
@@ -18,7 +18,7 @@ export query header(user: User, db: State, now: Now) -> Header {
   Header { name, has_match: true, requests_to_answer: agenda.to_answer.size }
 }
 
-pub data Overview { contest: Match, month: Month, open_days: List<Day>, last_month: Summary? }
+pub data Overview { contest: Match, month: Month, open_days: List<Day>, last_month: Summary?, notices: List<Notice> }
 
 spec fn Overview.is_as_saved(self, db: State, viewer: access.Viewer) -> Bool {
   @month.summary.month == viewer.today.year_month()
@@ -44,5 +44,6 @@ export query overview(user: User, db: State, now: Now) -> Overview? {
     month: months.describe(db, viewer, viewer.today.year_month()),
     open_days: days.still_open(db, viewer),
     last_month: previous.map(month => months.describe(db, viewer, month).summary),
+    notices: couples.notices(viewer, now),
   }
 }

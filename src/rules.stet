@@ -5,7 +5,10 @@ import time { Date, YearMonth }
 import server/private_rows { Private, Reader }
 import ../share/status { Status }
 import ./calendar
-import ./state { Couple, CoupleKey, Invitation, Pass, Purchase, Report, ReportKey, State }
+import ./state {
+  Couple, CoupleKey, Invitation, LatestChanges, Pass, Purchase, Report, ReportKey, State,
+  TermChange,
+}
 
 // Who is making the change, and when.
 pub data Actor { id: Text, time: Moment }
@@ -50,6 +53,7 @@ pub fn couple_may_begin(
   is_as_offered = actor.time < invitation.expires
     and couple.terms == invitation.terms
     and couple.earlier_terms.is_empty()
+    and couple.changes == LatestChanges {}
   starts_today = calendar.date_in(couple.terms.zone, actor.time) == couple.started
 
   // A link that was left over would work again once this match had ended.
@@ -64,10 +68,28 @@ pub fn couple_may_change(after: State, actor: Actor, id: Str, was: Couple, now: 
   // A new time zone mustn't move the date, which could open a month that has closed, or the
   // midnight at which last month closes.
   today = was.today(actor.time)
-  edited == Couple { ..was, terms: edited.terms, earlier_terms: edited.earlier_terms }
+  Couple { terms, earlier_terms, changes, .. } = edited
+  edited == Couple { ..was, terms, earlier_terms, changes }
     and edited.today(actor.time) == today
     and (edited.terms.zone == was.terms.zone or not calendar.is_last_month_open(was.started, today))
     and only_ended_months_keep_terms(was, edited, today.year_month())
+    and is_on_record(actor, was.terms.stake, terms.stake, was.changes.stake, changes.stake)
+    and is_on_record(
+      actor, was.terms.currency, terms.currency, was.changes.currency, changes.currency,
+    )
+    and is_on_record(actor, was.terms.zone, terms.zone, was.changes.zone, changes.zone)
+}
+
+// Nobody changes a term without leaving a record, or makes up or wipes one.
+fn is_on_record<T: Equal + Copy>(
+  actor: Actor,
+  was: T,
+  now: T,
+  old_record: TermChange<T>?,
+  record: TermChange<T>?,
+) -> Bool {
+  if was == now { return record == old_record }
+  record == TermChange { by_id: actor.id, made: actor.time, was }
 }
 
 fn only_ended_months_keep_terms(was: Couple, edited: Couple, this_month: YearMonth) -> Bool {

@@ -150,9 +150,37 @@ test "a guest's own invitation ends when they accept another" {
   expect allowed == is_removed
 }
 
+// Ann and Bo's match, once this user has given it these terms and left a true record of that.
+fn on_terms(terms: Terms, by_id: Str = "ann", day: Date = march(10)) -> Couple {
+  made = day.start_of_day()
+  var changes = LatestChanges {}
+  if terms.stake != "" { changes.stake = TermChange { by_id, made, was: "" } }
+  if terms.currency != :usd { changes.currency = TermChange { by_id, made, was: :usd } }
+  if terms.zone != "UTC" { changes.zone = TermChange { by_id, made, was: "UTC" } }
+  Couple { ..couple_of("ann", "bo"), terms, changes }
+}
+
+test "a term changes only with a true record, and a record only with its term" {
+  terms = each(
+    Terms { ..plain_terms, stake: "The car" },
+    Terms { ..plain_terms, currency: :jpy },
+    Terms { ..plain_terms, zone: "Europe/Berlin" },
+  )
+
+  expect is_allowed("ann", db => db.couples.put("us", on_terms(terms)))
+  untrue = each(
+    on_terms(terms, by_id: "bo"),
+    on_terms(terms, day: march(3)),
+    Couple { ..couple_of("ann", "bo"), terms },
+    Couple { ..on_terms(terms), terms: plain_terms },
+  )
+
+  expect not is_allowed("ann", db => db.couples.put("us", untrue))
+}
+
 test "only a match's partners can change its terms or end it" {
   user = each("ann", "bo", "cy")
-  edited = Couple { ..couple_of("ann", "bo"), terms: Terms { ..plain_terms, stake: "Tea" } }
+  edited = on_terms(Terms { ..plain_terms, stake: "Tea" }, user)
   expect is_allowed(user, db => db.couples.put("us", edited)) == (user != "cy")
   expect is_allowed(user, db => end_match(edit db)) == (user != "cy")
 }
@@ -177,23 +205,23 @@ test "a match's partners and first day never change" {
 
 test "a new time zone doesn't change the date" {
   zone = each("Europe/Berlin", "America/Chicago")
-  moved = Couple { ..couple_of("ann", "bo"), terms: Terms { ..plain_terms, zone } }
+  moved = on_terms(Terms { ..plain_terms, zone })
   expect is_allowed("ann", db => db.couples.put("us", moved)) == (zone == "Europe/Berlin")
 }
 
 test "the time zone stays while last month is open" {
   (day, zone) = (each(1, 3, 4), each("UTC", "Europe/Berlin"))
-  var edited = Couple { ..couple_of("ann", "bo"), terms: Terms { ..plain_terms, stake: "Tea", zone } }
+  today = date("2027-04-0{day}")
+  var edited = on_terms(Terms { ..plain_terms, stake: "Tea", zone }, day: today)
   edited.earlier_terms.push(MonthTerms.of(plain_terms))
-  expect is_allowed("ann", date("2027-04-0{day}"), db => db.couples.put("us", edited))
-    == (zone == "UTC" or day == 4)
+  expect is_allowed("ann", today, db => db.couples.put("us", edited)) == (zone == "UTC" or day == 4)
 }
 
 test "a month keeps its stake and currency just when it has ended" {
   terms = each(Terms { ..plain_terms, stake: "Tea" }, Terms { ..plain_terms, currency: :jpy })
   today = each(march(31), date("2027-04-01"), date("2027-05-01"))
   marchs: Terms? = each(none, some(plain_terms), some(terms))
-  var edited = Couple { ..couple_of("ann", "bo"), terms }
+  var edited = on_terms(terms, day: today)
   if marchs is some(kept) { edited.earlier_terms.push(MonthTerms.of(kept)) }
 
   // By May, April would have to keep its terms too.

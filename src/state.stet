@@ -8,7 +8,7 @@ import server/saved_state
 import server/store
 import ../share/details { Details, Note }
 import ../share/status { Status }
-import ../share/terms { MonthTerms, Terms }
+import ../share/terms { Currency, MonthTerms, Stake, Terms }
 import ./calendar
 import ./pass_count
 import ./rules
@@ -32,6 +32,15 @@ pub InvitationIndexes is store.Indexes<Text, Private<Invitation>> {
 // An index's keys aren't private, so an invitation is found by its code's hash.
 pub fn hash_of(code: Str) -> Text { codec.hex(sha256.sha256(code)) }
 
+// Who changed a term, when, and what it was until then.
+pub data TermChange<T> { by_id: Text, made: Moment, was: T }
+
+pub data LatestChanges {
+  stake: TermChange<Stake>? = none,
+  currency: TermChange<Currency>? = none,
+  zone: TermChange<Text>? = none,
+}
+
 // The host made the invitation, and the guest accepted it. From then on they're equals.
 pub data Couple {
   host_id: Text,
@@ -42,6 +51,7 @@ pub data Couple {
   // One for each month that had ended when the terms last changed, beginning with the match's
   // first. Later months have `terms`.
   earlier_terms: List<MonthTerms> = [],
+  changes: LatestChanges = LatestChanges {},
 } where host_id != guest_id
 
 pub fn Couple.includes(self, user_id: Str) -> Bool {

@@ -36,6 +36,9 @@ view ThisMonth(overview: Overview) {
     <h1>{words.month_name(@summary.month)}</h1>
     <p>"Playing for: {words.stake(@summary.terms.stake)}"</p>
   </hgroup>
+  for i, notice in overview.notices key i {
+    <p class="alert notice">{words.notice(notice, @contest)}</p>
+  }
   if overview.last_month is some(last) { <Recap summary={last} contest={@contest}/> }
   <Scoreboard summary={@summary} contest={@contest}/>
   <div class="halves">

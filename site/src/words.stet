@@ -4,7 +4,7 @@ import time { Date, YearMonth }
 import ../../share/details { Money }
 import ../../share/scoring { Outcome, Side }
 import ../../share/terms { Currency }
-import ../../src/couples { Match }
+import ../../src/couples { Match, Notice }
 import ../../src/purchases { ShownPurchase }
 
 pub fn name_of(side: Side, contest: Match) -> Text {
@@ -21,6 +21,20 @@ pub fn month_name(month: YearMonth) -> Text { locale.date(month.first_day(), :mo
 
 pub fn stake(agreed: Str) -> Text {
   if agreed.is_blank() { "pride" } else { agreed }
+}
+
+pub fn notice(change: Notice, contest: Match) -> Text {
+  what = match change {
+    :stake(from, to) => "stake from {quoted_stake(from)} to {quoted_stake(to)}"
+    :currency(from, to) => "currency from {from.label} to {to.label}"
+    :zone(from, to) => "time zone from {from} to {to}"
+  }
+
+  "{contest.partner_name} changed the {what}."
+}
+
+fn quoted_stake(agreed: Str) -> Text {
+  if agreed.is_blank() { stake(agreed) } else { "“{agreed}”" }
 }
 
 // A fraction is shown even in yen, or the prices wouldn't add up to their total.

@@ -140,3 +140,17 @@ test "for seven days, Ann is told what Bo changed" with test_tabs {
     expect notices(ann) == []
   })
 }
+
+test "each term has one line, about its latest change, and saving it unchanged adds none"
+    with test_tabs {
+  play(() => {
+    _ = ann_and_bo()
+    change_to(back_after(32).1, car_in_yen)
+    (ann, bo) = back_after(1)
+    change_to(ann, car_in_yen)
+    expect notices(ann) == [bos_stake, bos_currency] and notices(bo) == []
+    change_to(ann, Terms { ..car_in_yen, stake: "Breakfast in bed" })
+    expect notices(ann) == [bos_currency]
+    expect notices(bo) == ["Ann changed the stake from “A car” to “Breakfast in bed”."]
+  })
+}
