@@ -5,6 +5,7 @@ import ./calendar { march }
 import ./couples { ann_and_bo }
 import ./days { outcome_on }
 import ./main { play }
+import ./passes { earn_pass, spend_on }
 import ./purchases { Bought, buy }
 
 with scenarios
@@ -62,6 +63,38 @@ test "a declined purchase can be asked about again, but not taken back" {
     ann.send(Server.excuses.withdraw(shoes.seen_by(ann)))
     expect ann.send(Server.purchases.take_back(shoes.seen_by(ann))) fails e
       and e.message == "You've asked about that purchase, so it stays."
+  })
+}
+
+fn correct_to(buyer: TestClient, bought: Bought, typed: Details) {
+  was = bought.listed_for(buyer).shown.details
+  _ = buyer.send(Server.purchases.correct(bought.id, Edit.of(was, typed)))
+}
+
+test "a declined television can't become gum, even after it's asked about again and withdrawn" {
+  play(() => {
+    (ann, bo) = ann_and_bo()
+    television = buy(ann, march(1), "Television", 900)
+    (cheaper, gum) = (Details { item: "Television", price: 850 }, Details { item: "Gum", price: 1 })
+    ask_about(ann, television)
+    ann.send(Server.excuses.withdraw(television.seen_by(ann)))
+    correct_to(ann, television, cheaper)
+
+    ask_about(ann, television)
+    bo.send(Server.excuses.decline(television.seen_by(bo), "We have one"))
+    refusal = "That purchase has been declined, so it can't be corrected."
+    expect correct_to(ann, television, gum) fails e and e.message == refusal
+    for _ in 0..2 {
+      ask_about(ann, television)
+      ann.send(Server.excuses.withdraw(television.seen_by(ann)))
+      expect correct_to(ann, television, gum) fails e and e.message == refusal
+      expect television.listed_for(ann).actions == [:ask]
+    }
+
+    earn_pass(ann, bo)
+    spend_on(ann, television)
+    shown = television.listed_for(bo).shown
+    expect shown.status.is_excused() and shown.details == cheaper
   })
 }
 
