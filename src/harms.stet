@@ -130,3 +130,19 @@ pub proof fn ended_month_keeps_its_terms(
     kept.stake == edited.terms.stake and kept.currency == edited.terms.currency
   }
 }
+
+// Whether each of these states comes from the one before it, by a change that follows the rules.
+spec fn is_history(states: [State], actors: [Actor], couple_id: Text) -> Bool {
+  states.size == actors.size + 1 and every i in 0..actors.size {
+    follows_rules(states[i], states[i + 1], actors[i], couple_id)
+  }
+}
+
+// Once my partner has answered a request, no run of changes alters that purchase's name or price.
+pub proof fn answered_purchase_stands(states: [State], actors: [Actor], couple_id: Text, id: Text) {
+  require is_history(states, actors, couple_id)
+  claim if meaning.purchase_in(states[0], couple_id, id) is some(answered)
+      and answered.status is :declined | :granted {
+    meaning.purchase_in(states[actors.size], couple_id, id)?.details == answered.details
+  }
+}

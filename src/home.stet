@@ -18,7 +18,13 @@ export query header(user: User, db: State, now: Now) -> Header {
   Header { name, has_match: true, requests_to_answer: agenda.to_answer.size }
 }
 
-pub data Overview { contest: Match, month: Month, open_days: List<Day>, last_month: Summary?, notices: List<Notice> }
+pub data Overview {
+  contest: Match,
+  month: Month,
+  open_days: List<Day>,
+  last_month: Summary?,
+  notices: List<Notice>,
+}
 
 spec fn Overview.is_as_saved(self, db: State, viewer: access.Viewer) -> Bool {
   @month.summary.month == viewer.today.year_month()
