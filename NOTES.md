@@ -1,9 +1,7 @@
 # Notes
 
 ## Open questions
-The brief is silent on these. Each says what the app does today.
-
-- **May a purchase be rewritten after its day counts?** Yes, and nothing shows it. A declined $900 television can become $1 of gum, with the partner's reply still under it. That changes the money spent, but not the score. The app could mark corrections, or stop them once the partner has answered.
+There are none.
 
 ## Rules that must always hold
 
@@ -33,6 +31,7 @@ Excuses and passes:
 - I can excuse my own purchase only by spending one of my own passes.
 - I can't make a purchase disappear once its day counts, or once I've asked about it.
 - Only my partner can grant or decline my request, and only while I'm asking.
+- Once my partner has answered a request, that purchase's name and price never change.
 - Granting a request earns exactly one pass, for whoever granted it. Nothing else earns one, so spending a pass earns my partner nothing.
 - A pass is used once, even from two screens.
 - The passes that I hold are the requests that I've granted, less the passes that I've spent.
@@ -49,7 +48,7 @@ Excuses and passes:
 - Today can be reported before it's over. A purchase can be added to any open day, even one that was reported as clear.
 - A partner can list up to 20 purchases a day. A price is optional, may have two decimals in any currency, and never affects the score.
 - A slip can be taken back only before its day counts or it's asked about. Taking back a day's only purchase leaves that day unreported, and not clear.
-- A purchase's name and price can be corrected, except while a request for it is waiting or once it's excused.
+- A purchase's name and price can be corrected, except while a request for it is waiting, or once it's excused or has ever been declined. One that was withdrawn before any answer can still be corrected. So can one whose decline an earlier release forgot when it was asked about again, once that request is withdrawn.
 - A request can be withdrawn, and one that was withdrawn or declined can be made again.
 - Spending a pass on a purchase ends any request that was waiting for it.
 - Passes carry over from month to month. One can be spent on any purchase of an open day, even one that was listed before the pass was earned.

@@ -18,7 +18,7 @@ The proofs take the word of Stet's store and sign-in, and are about calls that f
 **Every change that the server can save** keeps these, and each change is checked as well. Ending a match is the exception, since it deletes all of it.
 - You can excuse your own purchase only by spending a pass that you hold, and a pass is used once.
 - A pass is earned only by granting your partner's waiting request, and each grant earns exactly one. So spending a pass earns your partner nothing.
-- An excused purchase stays excused. A purchase can't be removed once its day counts or it has been asked about, though its name and price may still be corrected.
+- An excused purchase stays excused. A purchase can't be removed once its day counts or it has been asked about. Its name and price can't be corrected while a request is waiting, or once it's declined or excused.
 - Only you report your days, list your purchases and ask about them. Nobody outside your match changes your days or purchases.
 - A day that counts stays counted. No day changes before it has come, or after its month has closed. A month stays open through the 3rd of the next, and no longer.
 - A new time zone never changes today's date, and is refused while last month is open.
@@ -27,11 +27,12 @@ The proofs take the word of Stet's store and sign-in, and are about calls that f
 - An invitation lasts seven days, and ends sooner only by its host's doing or by being accepted.
 - A match begins only when its guest uses up an invitation that hasn't expired, on its terms and on that day. That the guest needs the link's code is proved only of `invitations.accept`, which is the one way to start a match today.
 
-**Those rules are enough** to prevent four harms. src/harms.stet proves that from its own list of the rules, and that `State.rules` has the same ones is only tested.
+**Those rules are enough** to prevent these harms. src/harms.stet proves that from its own list of the rules, and that `State.rules` has the same ones is only tested.
 - In a closed month, nobody's day changes.
 - Nobody else can cost you a clear day.
 - You can't clear a day that counts without giving up a pass.
 - Once a month has ended, no change to the terms moves the moment when it closes. A new time zone before then does move it.
+- Once your partner has answered a request, no run of changes alters that purchase's name or price.
 
 **What the server sends** for a match, a day, a month, the list of months and the first screen agrees with what's saved:
 - You're clear on a day just when you've reported it and all that you listed is excused. A day counts just when both have reported it, and is won by whoever alone stayed clear.

@@ -162,7 +162,8 @@ table buyer_refusal(action: Action, status: Status) -> Str? {
 pub spec fn may(db: State, who: Viewer, purchase: Purchase, action: Action) -> Bool {
   is_own = purchase.buyer_id == who.id
   calendar.is_open(purchase.day, who.couple.started, who.today) and match action {
-    :correct | :ask => is_own and purchase.status is :listed | :withdrawn | :declined
+    :correct => is_own and purchase.status is :listed | :withdrawn and not purchase.declined_earlier
+    :ask => is_own and purchase.status is :listed | :withdrawn | :declined
     :take_back => is_own
       and purchase.status is :listed
       and not meaning.has_reported(db, who.couple_id, purchase.day, who.couple.partner_of(who.id))
@@ -188,6 +189,10 @@ pub fn refusal(db: State, who: Viewer, purchase: Purchase, action: Action) -> St
   }
 
   if buyer_refusal(action, purchase.status) is some(reason) { return reason }
+  if action is :correct and purchase.has_been_declined() {
+    return "That purchase has been declined, so it can't be corrected."
+  }
+
   if action is :take_back and has_reported(db, who, purchase.day, :partner) {
     return "That day has counted, so the purchase stays. You can still have it excused."
   }

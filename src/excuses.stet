@@ -35,7 +35,8 @@ export mutation ask(
 ) {
   viewer = access.viewer(db, user, tx.now)
   purchase = purchases.decide_on(db, viewer, seen, :ask)
-  asked = Purchase { ..purchase, status: :asked, plea, reply: "" }
+  declined_earlier = purchase.has_been_declined()
+  asked = Purchase { ..purchase, status: :asked, plea, reply: "", declined_earlier }
   db.put_purchase(viewer.couple_id, seen.value.id, asked)
 }
 

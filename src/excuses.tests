@@ -1,4 +1,5 @@
 import calls { Edit }
+import tasks
 import server/scenarios { TestClient }
 import ../share/details { Details }
 import ./calendar { march }
@@ -95,6 +96,24 @@ test "a declined television can't become gum, even after it's asked about again 
     spend_on(ann, television)
     shown = television.listed_for(bo).shown
     expect shown.status.is_excused() and shown.details == cheaper
+  })
+}
+
+test "if a request is withdrawn as it's declined, it can be corrected only if the decline failed" {
+  play(() => {
+    (ann, bo) = ann_and_bo()
+    television = buy(ann, march(1), "Television")
+    ask_about(ann, television)
+    racing = [
+      ann.new_call(Server.excuses.withdraw(television.seen_by(ann))),
+      bo.new_call(Server.excuses.decline(television.seen_by(bo), "We have one")),
+    ]
+
+    simulate(only: [], () => {
+      statuses = tasks.map_index(2, i => racing[i].send().status())
+      is_refused = correct_to(ann, television, Details { item: "Gum", price: 1 }) fails _
+      expect statuses == if is_refused { [403, 200] } else { [200, 403] }
+    })
   })
 }
 

@@ -2,6 +2,7 @@
 // and a slip in it could let one of these through, so they're proved of any change that follows it.
 // None of this runs.
 import time { Date, YearMonth }
+import ../share/details { Details }
 import ./calendar
 import ./meaning
 import ./rules { Actor }
@@ -145,4 +146,34 @@ pub proof fn answered_purchase_stands(states: [State], actors: [Actor], couple_i
       and answered.status is :declined | :granted {
     meaning.purchase_in(states[actors.size], couple_id, id)?.details == answered.details
   }
+
+  answered = meaning.purchase_in(states[0], couple_id, id) else return
+  stays_settled(states, actors, (couple_id, id), answered.details, actors.size)
+}
+
+spec fn is_settled(db: State, key: CoupleKey, bought: Details) -> Bool {
+  meaning.purchase_in(db, key.0, key.1) is some(saved)
+    and saved.details == bought
+    and saved.status is not :listed
+    and (saved.has_been_declined() or saved.status.is_excused())
+}
+
+proof fn stays_settled(states: [State], actors: [Actor], key: CoupleKey, bought: Details, at: Int) {
+  require is_history(states, actors, key.0), 0 <= at <= actors.size
+  claim if is_settled(states[0], key, bought) { is_settled(states[at], key, bought) }
+
+  if at == 0 { return }
+  stays_settled(states, actors, key, bought, at - 1)
+  no_change_unsettles(states[at - 1], states[at], actors[at - 1], key, bought)
+}
+
+proof fn no_change_unsettles(
+  before: State,
+  after: State,
+  actor: Actor,
+  key: CoupleKey,
+  bought: Details,
+) {
+  require follows_rules(before, after, actor, key.0)
+  claim if is_settled(before, key, bought) { is_settled(after, key, bought) }
 }

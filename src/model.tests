@@ -47,6 +47,7 @@ data Entry {
   bought: Bought,
   buyer: Int,
   was_asked: Bool = false,
+  was_declined: Bool = false,
   is_waiting: Bool = false,
   is_excused: Bool = false,
 }
@@ -178,7 +179,8 @@ fn Model.is_out_of_reach(self, month: YearMonth) -> Bool {
 fn Model.allows(self, player: Int, move: Move, entry: Entry) -> Bool {
   is_own = entry.buyer == player and not entry.is_excused
   @is_open(entry.bought.date) and match move {
-    :correct | :ask => is_own and not entry.is_waiting
+    :correct => is_own and not entry.is_waiting and not entry.was_declined
+    :ask => is_own and not entry.is_waiting
     :take_back => is_own and not entry.was_asked and not @counts(entry.bought.date)
     :withdraw => is_own and entry.is_waiting
     :grant | :decline => entry.buyer != player and entry.is_waiting
@@ -196,6 +198,7 @@ fn Model.apply(edit self, player: Int, move: Move, at: Int) {
 
   edit entry = @entries[at]
   entry.was_asked = true
+  if move is :decline { entry.was_declined = true }
   entry.is_waiting = move is :ask
   entry.is_excused = move is :grant | :spend_pass
   if move is :grant { @held[player] += 1 }

@@ -37,7 +37,8 @@ pub type Effect =
 pub data ListedPurchase { shown: ShownPurchase, currency: Currency, actions: List<Action> }
 
 fn show(db: State, viewer: Viewer, id: Str, purchase: Purchase) -> ShownPurchase {
-  Purchase { buyer_id, day, details: bought, status: stage, plea, reply } = purchase
+  Purchase { buyer_id, day, details: bought, status: stage, plea, reply, declined_earlier: _ } =
+    purchase
   buyer = viewer.side_of(buyer_id)
   effect = if stage.is_excused() { none } else { some(effect_of_excuse(db, viewer, day, buyer)) }
   ShownPurchase { id, date: day, buyer, details: bought, status: stage, plea, reply, effect }

@@ -164,12 +164,15 @@ fn is_fair_edit(actor: Actor, was: Purchase, now: Purchase) -> Bool {
   is_buyer = was.buyer_id == actor.id
   if now.status == was.status {
     return is_buyer
-      and was.status is :listed | :withdrawn | :declined
+      and was.status is :listed | :withdrawn
+      and not was.declined_earlier
       and now == Purchase { ..was, details: now.details }
   }
 
+  declined_earlier = was.declined_earlier or (was.status is :declined and now.status is :asked)
   is_fair_step(was.status, now.status, is_buyer)
-    and now == Purchase { ..was, status: now.status, plea: now.plea, reply: now.reply }
+    and now
+      == Purchase { ..was, status: now.status, plea: now.plea, reply: now.reply, declined_earlier }
 }
 
 table is_fair_step(was: Status, now: Status, is_buyer: Bool) -> Bool {

@@ -47,6 +47,9 @@ fn sample_state() -> State {
   sample.put_purchase("us", "slip", shoes("ann", 6))
   sample.put_purchase("us", "asked", shoes("ann", 6, :asked))
   sample.put_purchase("us", "declined", shoes("ann", 6, :declined))
+  withdrawn = shoes("ann", 6, :withdrawn)
+  sample.put_purchase("us", "withdrawn", withdrawn)
+  sample.put_purchase("us", "given up", Purchase { ..withdrawn, declined_earlier: true })
   sample.put_purchase("us", "granted", shoes("ann", 6, :granted))
   sample.passes.insert(("us", "granted"), pass_for("bo"))
 
@@ -292,6 +295,24 @@ test "a request isn't reworded while it waits, or as it's answered" {
   (user, stage) = (each("ann", "bo"), each(Status.asked, Status.declined))
   reworded = Purchase { ..shoes("ann", 6, stage), details: hat }
   expect not is_allowed(user, db => db.put_purchase("us", "asked", reworded))
+}
+
+test "a purchase isn't corrected once it has been declined" {
+  (id, was) = each(
+    ("withdrawn", shoes("ann", 6, :withdrawn)),
+    ("declined", shoes("ann", 6, :declined)),
+    ("given up", Purchase { ..shoes("ann", 6, :withdrawn), declined_earlier: true }),
+  )
+
+  gum = Purchase { ..was, details: Details { item: "Gum", price: 1 } }
+  expect is_allowed("ann", db => db.put_purchase("us", id, gum)) == (id == "withdrawn")
+}
+
+test "asking again neither forgets a decline nor makes one up" {
+  (id, declined_earlier) = (each("withdrawn", "declined", "given up"), each(true, false))
+  asked = Purchase { ..shoes("ann", 6, :asked), declined_earlier }
+  expect is_allowed("ann", db => db.put_purchase("us", id, asked))
+    == (declined_earlier == (id != "withdrawn"))
 }
 
 test "only a partner who was asked can grant, and that earns them a pass" {

@@ -102,7 +102,10 @@ pub data Purchase {
   status: Status = :listed,
   plea: Note = "",
   reply: Note = "",
+  declined_earlier: Bool = false,  // This is about the requests before its latest.
 }
+
+pub fn Purchase.has_been_declined(self) -> Bool { @status is :declined or @declined_earlier }
 
 // The couple's id, and then the row's own.
 pub type CoupleKey = (Text, Text)

@@ -55,12 +55,31 @@ test "Bo declines, so Ann spends a pass" with test_tabs {
 
     anns = ann.open_tab(first_day)
     expect anns.is_visible("Declined by Bo")
-    expect buttons(anns) == ["Ask again", "Spend a pass", "Correct"]
+    expect buttons(anns) == ["Ask again", "Spend a pass"]
     anns.click("Spend a pass on Shoes")
     expect anns.is_visible("An excuse would turn a draw into your win. You have 1 pass.")
     anns.click("Spend it")
     expect anns.is_visible("Excused with a pass") and anns.is_visible("You won")
     expect in_hand(ann) == (0, 0)
+  })
+}
+
+test "a form that was open before a decline can't correct the purchase" with test_tabs {
+  play(() => {
+    (ann, bo) = ann_and_bo()
+    television = buy(ann, march(1), "Television", 850)
+    tab = ann.open_tab(first_day)
+    tab.click("Correct Television")
+    tab.type("What was it?", "Gum")
+    tab.type("Price in USD (optional)", "1")
+    ask_about(ann, television)
+    bo.send(Server.excuses.decline(television.seen_by(bo), "We have one"))
+    wait(each(0s, 5s))
+    tab.click("Save")
+    expect tab.has_text(css("dialog"), "That purchase has been declined, so it can't be corrected.")
+    tab.click("Cancel")
+    expect becomes_true(5s, () => buttons(tab) == ["Ask again"])
+    expect tab.texts(css(".purchase strong, .purchase .number")) == ["Television", "$850.00"]
   })
 }
 
