@@ -5,7 +5,7 @@ import server/scenarios
 import ../../share/terms { Terms }
 import ../account { joined }
 import ../calendar { date, march }
-import ../couples { ann_and_bo }
+import ../couples { ann_and_bo, change_to }
 import ../days { skip_days }
 import ../excuses { ask_about }
 import ../invitations { invite, usual_terms }
@@ -63,5 +63,23 @@ test "every screen holds the widest name, stake, purchase and note" with test_ta
       "/settings",
     ]
     expect before_accepting + too_wide(tab, screens) == []
+  })
+}
+
+test "the notices, the warning and a month with no winner hold the widest text" with test_tabs {
+  set_time_limit(2m)
+  play(() => {
+    skip_days(29)
+    (ann, bo) = ann_and_bo(Terms { ..usual_terms, stake: wide(80) })
+    _ = bo.send(Server.account.rename(Edit.of("Bo", wide(40))))
+    skip_days(3)
+    report_days(ann, march(30), "sc")
+    report_days(bo, march(30), "c.")
+    change_to(bo, Terms { ..usual_terms, stake: wide(79), currency: :zar })
+    tab = ann.open_tab("/")
+    tab.resize(360, 740)
+    expect too_wide(tab, ["/"]) == [] and tab.count(css(".notice, .alert.warning")) == 3
+    skip_days(2)
+    expect too_wide(tab, ["/months", "/months/2027-03"]) == []
   })
 }
