@@ -37,7 +37,7 @@ view ThisMonth(overview: Overview) {
     <p>"Playing for: {words.stake(@summary.terms.stake)}"</p>
   </hgroup>
   for i, notice in overview.notices key i {
-    <p class="alert notice">{words.notice(notice, @contest)}</p>
+    <div class="alert notice"><p>{words.notice(notice, @contest)}</p></div>
   }
   if overview.last_month is some(last) { <Recap summary={last} contest={@contest}/> }
   <Scoreboard summary={@summary} contest={@contest}/>
@@ -80,5 +80,7 @@ view Recap(summary: Summary, contest: Match) {
       }
     </p>
   </div>
-  if verdict.warning(summary, contest) is some(warning) { <p class="alert warning">{warning}</p> }
+  if verdict.warning(summary, contest) is some(warning) {
+    <div class="alert warning"><p>{warning}</p></div>
+  }
 }
