@@ -168,3 +168,17 @@ pub proof fn full_report_keeps_a_win(days: [Standings], side: Side) {
   require every day in days { day.of_side(side) is not :unreported }
   claim if margin(days, side) > 0 { Ending.of(days) == :won(side) }
 }
+
+// The day as it would stand if this side had spent, unless they've reported it.
+spec fn at_worst(day: Standings, side: Side) -> Standings {
+  if day.of_side(side) is not :unreported { return day }
+  if side is :me { Standings { ..day, mine: :spent } } else { Standings { ..day, theirs: :spent } }
+}
+
+// No day is held against a partner unless they could have lost it.
+pub proof fn withheld_days_could_all_be_lost(days: [Standings], side: Side) {
+  claim Withheld.of(days).of_side(side)
+    == margin(days, side) - margin(days.map(day => at_worst(day, side)), side)
+
+  if days.size > 0 { withheld_days_could_all_be_lost(days[1..], side) }
+}
