@@ -39,6 +39,8 @@ pub fn describe(db: State, viewer: access.Viewer) -> Match {
     result.has_true_passes(db, viewer)
   } by {
     pass_count.passes_add_up(db, viewer.couple_id, viewer.id, viewer.id_of(:partner))
+
+    // The partner's passes add up in the same way.
     pass_count.passes_add_up(db, viewer.couple_id, viewer.id_of(:partner), viewer.id)
   }
 

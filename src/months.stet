@@ -48,6 +48,8 @@ fn dates_in_play(month: YearMonth, started: Date) -> List<Date> {
   claim result == meaning.days_in_play(month, started)
 
   whole = month.first_day().through(month.last_day())
+
+  // Two dates are the same if they're as many days from the epoch.
   prove every i, date in whole { date == month.first_day().with_day(i + 1) } by {
     time.epoch_day_round_trip(date)
     time.epoch_day_round_trip(month.first_day().with_day(i + 1))
