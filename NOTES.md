@@ -1,7 +1,7 @@
 # Notes
 
 ## Open questions
-There are none.
+- **Does the rule on withheld days reach months that closed before the app had it?** Today it does, since nobody may win a month that way. Their days and scores stay as they were, but an old win can now read "No winner".
 
 ## Rules that must always hold
 
@@ -48,7 +48,8 @@ Excuses and passes:
 - Today can be reported before it's over. A purchase can be added to any open day, even one that was reported as clear.
 - A partner can list up to 20 purchases a day. A price is optional, may have two decimals in any currency, and never affects the score.
 - A slip can be taken back only before its day counts or it's asked about. Taking back a day's only purchase leaves that day unreported, and not clear.
-- A purchase's name and price can be corrected, except while a request for it is waiting, or once it's excused or has ever been declined. One that was withdrawn before any answer can still be corrected. So can one whose decline an earlier release forgot when it was asked about again, once that request is withdrawn.
+- A purchase's name and price can be corrected, except while a request for it is waiting, or once it's excused or has ever been declined. One that was withdrawn before any answer can still be corrected.
+- Earlier releases saved no trace of a decline once the purchase was asked about again, so such a purchase counts as never declined.
 - A request can be withdrawn, and one that was withdrawn or declined can be made again.
 - Spending a pass on a purchase ends any request that was waiting for it.
 - Passes carry over from month to month. One can be spent on any purchase of an open day, even one that was listed before the pass was earned.
@@ -57,6 +58,7 @@ Excuses and passes:
 - A closed month's leader wins only if the lead is larger than their own withheld days. Otherwise it has "No winner" and no trophy, and its page says who withheld how many days. The Months screen counts those apart from ties. A level score is always a tie.
 - From the 1st to the 3rd, both first screens warn if last month would close with no winner. They name each partner who has withheld days, beginning with the leader.
 - From the end of its last day, a month keeps the stake and currency that it then had. Its page shows the stake, and its prices, totals and forms use that currency. Months that ended before the app kept these have the terms that their match had at that upgrade.
+- The Months screen sorts totals by their numbers, whatever their currencies.
 - Either partner alone can change the stake, the currency or the time zone, and the current month takes them at once. A new currency relabels its prices without converting them. A new time zone is refused while last month is still open, or if it's a different date there at that moment. So a move of 24 hours or more takes two steps.
 - For seven days (168 hours) after a change of stake, currency or time zone, the other partner's first screen says who changed it, from what and to what. Each term has one line, about its latest change.
 - A new time zone, up to a month's last day, may move its deadline by up to a day.

@@ -32,7 +32,7 @@ The proofs take the word of Stet's store and sign-in, and are about calls that f
 - Nobody else can cost you a clear day.
 - You can't clear a day that counts without giving up a pass.
 - Once a month has ended, no change to the terms moves the moment when it closes. A new time zone before then does move it.
-- Once your partner has answered a request, no run of changes alters that purchase's name or price.
+- Once your partner has answered a request, no run of changes alters that purchase's name or price. That leaves out a decline that an earlier release had already forgotten, as NOTES.md says.
 
 **What the server sends** for a match, a day, a month, the list of months and the first screen agrees with what's saved:
 - You're clear on a day just when you've reported it and all that you listed is excused. A day counts just when both have reported it, and is won by whoever alone stayed clear.
@@ -43,7 +43,7 @@ The proofs take the word of Stet's store and sign-in, and are about calls that f
 
 **A lead** has outgrown the days left just when winning them all wouldn't draw level. However those days then turn out, the leader stays the same. An excuse or a late purchase on a day that has counted can still change that, and the page says so.
 
-**A month's result** is a win just when the lead is larger than the leader's withheld days, and a tie just when the score is level. A winner would still be ahead whatever they did on the days that they didn't report, and a leader who reported every day always wins.
+**A month's result** is a win just when the lead is larger than the leader's withheld days, and a tie just when the score is level. A winner would still be ahead whatever they did on the days that they didn't report, and a leader who reported every day always wins. A day is withheld only if it could have been lost.
 
 **The checks in src/access.stet** let a partner through to their match, to an open day, to a move that NOTES.md allows, and to a pass in hand. That the whole call then succeeds is only tested.
 
