@@ -1,12 +1,12 @@
 # Notes
 
 ## Open questions
-- **Does the rule on withheld days reach months that closed before the app had it?** Today it does, since nobody may win a month that way. Their days and scores stay as they were, but an old win can now read "No winner".
+None.
 
 ## Rules that must always hold
 
 Who may see and do what:
-- A visitor can only join, sign in or reset a password.
+- A visitor can only join, sign in, reset a password, or turn off the mail of someone whose link they hold.
 - Someone with no match can invite a partner, or accept an invitation whose link they hold.
 - A partner sees all of their own match. Nobody else sees or changes any of it, and nobody is in charge.
 - Nobody is in two matches, plays against themselves, or is put in a match that they didn't choose.
@@ -37,6 +37,13 @@ Excuses and passes:
 - The passes that I hold are the requests that I've granted, less the passes that I've spent.
 - A purchase is excused once, and stays excused.
 
+Mail (reminders, requests and answers, and results):
+- My three switches and my hour are mine alone to see and change. The link that ends each of my mails can turn all three off, and can do nothing else.
+- Mail about a match goes only to someone who is in it and has that kind switched on, and never holds a purchase's name, price or notes.
+- Nobody gets two reminders for one date, or two results for one month, whatever happens to their hour, their switches or the time zone.
+- One purchase causes at most one mail a date about a waiting request.
+- No mail, and no link in one, changes a day, a purchase, a pass or the terms.
+
 ## Other rules that a user would notice
 - An invitation's link works once, for seven days. Canceling it or making a new one ends it.
 - A match starts on the day that the invitation is accepted, so its first month may be short.
@@ -56,6 +63,7 @@ Excuses and passes:
 - A report or a purchase goes to the match that its sender is in when it arrives.
 - For the first seven days of a month, the scoreboard also gives the last month's result.
 - A closed month's leader wins only if the lead is larger than their own withheld days. Otherwise it has "No winner" and no trophy, and its page says who withheld how many days. The Months screen counts those apart from ties. A level score is always a tie.
+- The rule on withheld days also reaches months that closed before the app had it, so an old win can read "No winner".
 - From the 1st to the 3rd, both first screens warn if last month would close with no winner. They name each partner who has withheld days, beginning with the leader.
 - From the end of its last day, a month keeps the stake and currency that it then had. Its page shows the stake, and its prices, totals and forms use that currency. Months that ended before the app kept these have the terms that their match had at that upgrade.
 - The Months screen sorts totals by their numbers, whatever their currencies.
@@ -63,3 +71,17 @@ Excuses and passes:
 - For seven days (168 hours) after a change of stake, currency or time zone, the other partner's first screen says who changed it, from what and to what. Each term has one line, about its latest change.
 - A new time zone, up to a month's last day, may move its deadline by up to a day.
 - Either partner alone can end the match, since nobody should need permission to leave. That deletes it for both, even its closed months.
+- However many notices, recaps and warnings the first screen has, today's report buttons stay in view in a 1280 by 800 window.
+
+Mail, whose dates and hours are in the match's time zone:
+- Settings has a switch for each kind, and my hour, which is 20:00 at first. They outlast a match. New accounts start with all three on, and those from before the app sent mail with all off. If the site has no mail set up, Settings says so.
+- While my reminder is on, each date is checked once, at the first chance at or after my hour. So turning it on, moving my hour back or starting a match later that day checks the date at once, unless it has been checked, even in an earlier match.
+- If the clocks skip my hour, the check comes as they jump, and if they repeat it, the first time. A date whose clocks jump from before my hour to midnight has no reminder.
+- I get a reminder if I have anything to do at that check. It lists the open days that I haven't reported, oldest first, and counts the requests that wait for my answer. If any of those is last month's, it says when that closes. It warns of no winner only if I lead that month, since only the leader's withheld days can cause it.
+- My partner is told of a request once it has waited ten minutes since I last asked. If they've been told of that purchase on that date, or their switch is off then, that asking sends nothing, then or later.
+- I'm told at once of a grant or a decline. A decline that hasn't been sent is dropped once I ask again or spend a pass, since I've seen it. Withdrawing or spending a pass sends nothing.
+- Last month's result, score and stake come at my hour on the 4th, or at the first chance after that through the 7th, such as when I turn that switch on.
+- Each mail links to the screen where I can act or see more, and signing in leaves me there.
+- The link that turns my mail off needs no sign-in, never expires, and changes nothing until its button is pressed. Joining codes and password resets still come.
+- Mail that can't be sent never holds up a move. It's tried again, also after a restart, and says what's true when it's sent. It's dropped if it's no longer needed, its switch is off or its match has ended. A reminder is also dropped after its date, and a result after the 7th.
+- Mail never goes back to an earlier date. If the server's clock is set back, or my next match is in a zone with an earlier date, reminders and results resume after the last that was checked.
