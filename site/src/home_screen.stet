@@ -31,19 +31,24 @@ view HomeScreen() at "/" in Shell {
 view ThisMonth(overview: Overview) {
   live contest = overview.contest
   live summary = overview.month.summary
+  live has_news = not overview.notices.is_empty() or overview.last_month is not none
 
   <hgroup>
     <h1>{words.month_name(@summary.month)}</h1>
     <p>"Playing for: {words.stake(@summary.terms.stake)}"</p>
   </hgroup>
-  for i, notice in overview.notices key i {
-    <div class="alert notice"><p>{words.notice(notice, @contest)}</p></div>
-  }
-  if overview.last_month is some(last) { <Recap summary={last} contest={@contest}/> }
-  <Scoreboard summary={@summary} contest={@contest}/>
-  <div class="halves">
-    <div class="stack"><ToDo overview={overview}/></div>
-    <div class="stack">
+  <div class="board" class.has-news={@has_news}>
+    if @has_news {
+      <div class="stack news">
+        for i, notice in overview.notices key i {
+          <div class="alert notice"><p>{words.notice(notice, @contest)}</p></div>
+        }
+        if overview.last_month is some(last) { <Recap summary={last} contest={@contest}/> }
+      </div>
+    }
+    <div class="so-far"><Scoreboard summary={@summary} contest={@contest}/></div>
+    <div class="stack to-do"><ToDo overview={overview}/></div>
+    <div class="stack figures">
       <MonthCalendar month={overview.month} contest={@contest}/>
       <MonthTotals summary={@summary} contest={@contest}/>
     </div>

@@ -1,8 +1,12 @@
 // The first screen, from day to day.
-import test_tabs { css }
+import calls { Edit }
+import test_tabs { BoundingBox, BrowserTab, css }
 import server/scenarios { becomes_true, move_clock, wait }
+import ../account
 import ../calendar { march }
-import ../couples { ann_and_bo }
+import ../../share/terms { Terms }
+import ../couples { ann_and_bo, change_to }
+import ../invitations { usual_terms }
 import ../days { outcome_on, skip_days }
 import ../excuses { ask_about }
 import ../main { play }
@@ -74,5 +78,46 @@ test "a tab that's left open moves to the new month, and recaps the last" with t
     skip_days(4)
     expect becomes_true(10s, () => tab.count(css(".recap")) == 0)
     expect tab.is_visible("Bo hasn't reported 7 earlier days.")
+  })
+}
+
+// On April 2, Bo leads March but has withheld a day, and has changed the stake and the currency.
+fn crowded_first_screen(name: Str, stake: Str, moves_zone: Bool) -> BrowserTab {
+  skip_days(29)
+  (ann, bo) = ann_and_bo()
+  _ = bo.send(Server.account.rename(Edit.of("Bo", name)))
+  moved = Terms { ..usual_terms, zone: if moves_zone { "Europe/Berlin" } else { "UTC" } }
+  change_to(bo, moved)
+  skip_days(3)
+  report_days(ann, march(30), "sc")
+  report_days(bo, march(30), "c.")
+  change_to(bo, Terms { ..moved, stake, currency: :eur })
+  tab = ann.open_tab("/")
+  tab.resize(1280, 800)
+  tab
+}
+
+fn is_in_view(box: BoundingBox) -> Bool {
+  box.height > 0 and box.y >= 0 and box.y + box.height <= 800
+}
+
+test "two notices, the recap and the warning leave today's buttons in view" with test_tabs {
+  play(() => {
+    tab = crowded_first_screen("Bo", "A car", moves_zone: false)
+    expect tab.texts(css(".alert")) == [
+      "Bo changed the stake from “Breakfast in bed” to “A car”.",
+      "Bo changed the currency from US dollar to Euro.",
+      "March: Bo is ahead by 1. It's open through Apr 3.",
+      "As it stands, March will have no winner. Bo's reports are missing for 1 day when you were clear.",
+    ]
+    expect tab.bounding_boxes(css(".alert, .choice button")).map(is_in_view) == [true; 6]
+  })
+}
+
+test "so do three notices, with the widest name and stake" with test_tabs {
+  play(() => {
+    tab = crowded_first_screen("W".repeat(40), "W".repeat(80), moves_zone: true)
+    expect tab.count(css(".alert")) == 5
+    expect tab.bounding_boxes(css(".choice button")).map(is_in_view) == [true, true]
   })
 }
