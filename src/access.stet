@@ -9,7 +9,7 @@ import ../share/status { Status }
 import ./calendar
 import ./meaning
 import ./pass_count
-import ./state { Couple, Invitation, Pass, Purchase, ReportKey, State }
+import ./state { Couple, Invitation, Pass, Purchase, ReportKey, State, Subscription }
 
 // ## Invitations
 
@@ -241,4 +241,11 @@ pub fn pass_to_spend(db: State, who: Viewer) -> Text {
   unspent = db.passes.all_with_key(it => it.in_hand, (who.couple_id, who.id)).keys()
   (_, id) = unspent.first() else fail calls.forbidden(no_pass)
   id
+}
+
+// ## Mail
+
+pub fn own_subscription(db: State, user: User) -> Subscription? {
+  stored = try db.subscriptions.get(user.id)
+  stored.read(private_rows.read_as(user.id))
 }

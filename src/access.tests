@@ -3,6 +3,7 @@ import server/access_test { Customer }
 import server/scenarios { TestClient, anonymous, checkpoint, wait }
 import server/two_worlds
 import ../share/details { Details }
+import ../share/mail_choices { at_first, MailChoices }
 import ../share/terms { Terms }
 import ./account { joined }
 import ./calendar { date, march }
@@ -14,6 +15,7 @@ import ./passes { earn_pass, spend_on }
 import ./purchases { buy }
 import ./couples { ann_and_bo }
 import ./days
+import ./subscriptions { set_mail }
 
 // This fails if a user can see or change what's another's. It finds each export by itself.
 test "each route keeps users apart" with scenarios {
@@ -98,6 +100,20 @@ test "a former partner can't tell how someone's next match is going" with scenar
   })
 }
 
+test "my partner can't tell which mail I've chosen" with scenarios {
+  set_time_limit(5m)
+  two_worlds.run(play, worlds => {
+    (ann, bo) = ann_and_bo()
+    quiet = MailChoices { ..at_first.all_off(), hour: 7 }
+    _ = worlds.secretly(owner: ann, outsiders: [copy bo], () => {
+      ann.post_call(Server.subscriptions.choose(Edit.of(at_first, quiet)))
+    })
+
+    set_mail(bo, MailChoices { ..at_first, hour: 21 })
+    look_around(bo)
+  })
+}
+
 test "a link's code and what a couple type stay out of the log and the mail" with scenarios {
   play(() => {
     (ann, bo, since) = (joined("Ann"), joined("Bo"), checkpoint())
@@ -142,5 +158,6 @@ fn set_up_users(name: Str) -> Customer {
   for item in ["Hat", "Scarf", "Belt"] { ask_about(host, buy(host, march(1), "{item} for {name}")) }
   new_terms = Terms { ..usual_terms, stake: "Tea for {name}" }
   _ = host.send(Server.couples.change_terms(Edit.of(usual_terms, new_terms)))
+  set_mail(host, MailChoices { ..at_first.all_off(), hour: 21 })
   Customer { people: [host, guest, single], refused: [(signed_out, "/_calls/home/header")] }
 }

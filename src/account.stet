@@ -1,8 +1,9 @@
 // Joining, signing in, and a user's own account.
 import calls { Edit }
 import server/backend { Password, Session, User }
+import ../share/mail_choices
 import ./account_mail
-import ./state { database, State }
+import ./state { database, State, Subscription }
 
 pub type UserName = state.UserName
 
@@ -31,6 +32,8 @@ export mutation join(
   account_mail.check_can_send()
   backend.sign_up_with_code(edit session, email, password, code, database, (draft, user) => {
     draft.state.names.insert(user.id, name)
+    subscription = Subscription { choices: mail_choices.at_first, stop_code: draft.tx.new_id() }
+    draft.state.put_subscription(user.id, subscription)
   })
 }
 

@@ -22,6 +22,10 @@ pub fn change_to(partner: TestClient, agreed: Terms) {
   _ = partner.send(Server.couples.change_terms(Edit.of(was, agreed)))
 }
 
+pub fn end_match(partner: TestClient) {
+  partner.send(Server.couples.end(Seen.of(partner.send(Server.couples.mine()).id)))
+}
+
 test "each partner sees the match from their own side, and a stranger sees none" {
   play(() => {
     (ann, bo) = ann_and_bo()

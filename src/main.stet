@@ -22,6 +22,7 @@ claim never uses private_rows.read_as except [
   access.own_invitation,
   access.invitation_with_code,
   access.viewer,
+  access.own_subscription,
   state.State.rules,
   state.State.invariants,
 ]

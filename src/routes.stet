@@ -13,6 +13,7 @@ import ./passes
 import ./purchases
 import ./reset
 import ./state { database }
+import ./subscriptions
 
 // To keep one user from filling the server, add `calls_per_tenant` (`stet doc OVERLOAD`).
 pub fn config() -> http.Config {
@@ -33,6 +34,7 @@ pub fn add(edit router: backend.Router) {
   passes.add_routes(edit router)
   purchases.add_routes(edit router)
   reset.add_routes(edit router)
+  subscriptions.add_routes(edit router)
   backend.add_sign_out(edit router, database)
   router.background(() => account_mail.send_codes(database))
   router.background(() => account_mail.send_links(database))

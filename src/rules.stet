@@ -7,7 +7,7 @@ import ../share/status { Status }
 import ./calendar
 import ./state {
   Couple, CoupleKey, Invitation, LatestChanges, Pass, Purchase, Report, ReportKey, State,
-  TermChange,
+  Subscription, TermChange,
 }
 
 // Who is making the change, and when.
@@ -213,6 +213,19 @@ pub fn pass_may_be_spent(actor: Actor, was: Pass, now: Pass, purchase: Purchase?
   was == Pass { holder_id: actor.id, spent_on: none }
     and now.holder_id == actor.id
     and purchase?.status.is_excused() == false
+}
+
+// ## Mail
+
+// The code stays the same, so that the link in every old mail still works.
+pub fn subscription_may_change(
+  actor: Actor,
+  user_id: Str,
+  was: Subscription?,
+  now: Subscription?,
+) -> Bool {
+  edited = now else return false
+  user_id == actor.id and (was is none or was?.stop_code == edited.stop_code)
 }
 
 // ## What's true of all the rows

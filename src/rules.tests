@@ -3,6 +3,7 @@
 import server/private_rows { Private }
 import server/saved_state
 import ../share/details { Details }
+import ../share/mail_choices { at_first, MailChoices }
 import ../share/terms { MonthTerms, Terms }
 import ./calendar { date, march }
 import ./state { Pass }
@@ -32,6 +33,11 @@ fn shoes(buyer_id: Str, day: Int, stage: Status = :listed) -> Purchase {
 
 fn pass_for(holder_id: Str) -> Pass { Pass { holder_id } }
 
+const anns_mail = Subscription {
+  choices: MailChoices { ..at_first, results: false },
+  stop_code: "a",
+}
+
 // Ann and Bo began on March 2. Both have reported the 3rd, and only Ann the 4th and 6th. She
 // bought something on the 3rd and 6th. Bo has excused one of those, and holds its pass. Cy and Gus
 // have each made an invitation on the 10th.
@@ -58,6 +64,7 @@ fn sample_state() -> State {
   sample.passes.insert(("us", "in hand"), pass_for("ann"))
   sample.passes.insert(("us", "used"), Pass { ..pass_for("ann"), spent_on: "passed" })
   sample.put_purchase("us", "passed", shoes("ann", 6, :passed("used")))
+  sample.put_subscription("ann", anns_mail)
   sample
 }
 
@@ -375,6 +382,31 @@ test "spending a pass earns my partner nothing" {
     force_spend(edit db, "in hand", "asked")
     db.passes.put(("us", "asked"), pass_for("bo"))
   })
+}
+
+// ## Mail
+
+test "only I choose my mail" {
+  user = each("ann", "bo", "")
+  wanted = each(at_first, MailChoices { ..anns_mail.choices, hour: 8 })
+  expect is_allowed(user, db => db.put_subscription("ann", Subscription {
+    ..anns_mail,
+    choices: wanted,
+  })) == (user == "ann")
+
+  expect is_allowed(user, db => db.put_subscription("bo", Subscription {
+    choices: wanted,
+    stop_code: "b",
+  })) == (user == "bo")
+}
+
+test "the code in my old mail is never replaced or removed" {
+  expect not is_allowed("ann", db => db.put_subscription("ann", Subscription {
+    ..anns_mail,
+    stop_code: "z",
+  }))
+
+  expect not is_allowed("ann", db => db.subscriptions.remove("ann"))
 }
 
 // ## What's true of all the rows

@@ -7,6 +7,7 @@ import server/private_rows { Private }
 import server/saved_state
 import server/store
 import ../share/details { Details, Note }
+import ../share/mail_choices { MailChoices }
 import ../share/status { Status }
 import ../share/terms { Currency, MonthTerms, Stake, Terms }
 import ./calendar
@@ -132,6 +133,9 @@ pub PassIndexes is store.Indexes<CoupleKey, Pass> {
   }
 }
 
+// Whoever has the code can turn the switches off. It's in a link at the end of each mail.
+pub data Subscription { choices: MailChoices, stop_code: Text }
+
 pub type State {
   pub names: store.Table<Text, UserName> = store.Table(),  // by user id
 
@@ -145,12 +149,19 @@ pub type State {
   pub purchases: store.Table<CoupleKey, Private<Purchase>, store.InMemory, PurchaseIndexes> =
     store.Table(),
   pub passes: store.Table<CoupleKey, Pass, store.InMemory, PassIndexes> = store.Table(),
+
+  // By user id, who also owns the row.
+  pub subscriptions: store.Table<Text, Private<Subscription>> = store.Table(),
 }
 
 pub State is store.Tables
 
 pub fn State.put_purchase(edit self, couple_id: Str, id: Str, take purchase: Purchase) {
   @purchases.put((couple_id, id), Private(couple_id, purchase))
+}
+
+pub fn State.put_subscription(edit self, user_id: Str, take subscription: Subscription) {
+  @subscriptions.put(user_id, Private(user_id, subscription))
 }
 
 pub const database = saved_state.Database<State>.new()
@@ -167,7 +178,7 @@ pub State is saved_state.Stored {
   // This runs after every change, and nothing is saved if a rule is broken. `stet prove` shows that
   // no mutation can break one.
   fn rules(before: State, after: State, edit tx: saved_state.Tx) {
-    State { names, invitations, couples, reports, purchases, passes } = after
+    State { names, invitations, couples, reports, purchases, passes, subscriptions } = after
     actor = rules.Actor { id: tx.user_id, time: tx.now }
 
     own_name = names.all_changes(before.names, (user_id, _, _) => user_id == actor.id)
@@ -270,6 +281,14 @@ pub State is saved_state.Stored {
 
     kept_used_once = tx.keeps_rule("a pass is used once, by its holder", used_once)
     proved require kept_used_once
+
+    own_choices = subscriptions.all_changes(before.subscriptions, (user_id, was, now) => {
+      reader = private_rows.read_as(user_id)
+      rules.subscription_may_change(actor, user_id, was?.read(reader), now?.read(reader))
+    })
+
+    kept_own_choices = tx.keeps_rule("only I choose my mail", own_choices)
+    proved require kept_own_choices
   }
 
   // These are true of all the rows, so a start tests them too. Each `proved require` shows that no

@@ -6,13 +6,17 @@ import widgets/dialog
 import widgets/toasts
 import ../../src/couples { Match }
 import ../../src/home
+import ../../src/subscriptions
 import ./account_forms { NameForm, PasswordForm }
 import ./layout { Shell }
+import ./mail_form { MailForm }
 import ./terms_fields { TermsFields }
 
 view SettingsScreen() at "/settings" in Shell {
   live header = await Server.home.header()
   live contest = await Server.couples.mine_if_any()
+  live choices = await Server.subscriptions.mine()
+  live can_send = await Server.subscriptions.can_send()
 
   <title>"Settings"</title>
   <main class="flow">
@@ -24,7 +28,11 @@ view SettingsScreen() at "/settings" in Shell {
           <EndMatch key={contest.id} contest={contest}/>
         </div>
       }
-      <div class="stack"><NameForm name={@header.name}/><PasswordForm/></div>
+      <div class="stack">
+        <MailForm choices={@choices} can_send={@can_send}/>
+        <NameForm name={@header.name}/>
+        <PasswordForm/>
+      </div>
     </div>
   </main>
 }

@@ -1,9 +1,9 @@
 // The settings screen.
-import test_tabs { css }
-import server/scenarios { becomes_true }
+import test_tabs { BrowserTab, css }
+import server/scenarios { becomes_true, start }
 import ../account { joined }
 import ../calendar { march }
-import ../couples { ann_and_bo }
+import ../couples { ann_and_bo, end_match }
 import ../main { play }
 import ../purchases { buy }
 
@@ -55,9 +55,39 @@ test "ending the match asks first, and then sends both back to the start" with t
 test "someone with no match has only their account's settings" with test_tabs {
   play(() => {
     tab = joined("Cy").open_tab("/settings")
-    expect tab.texts(css("main h2")) == ["Your name", "Your password"]
+    expect tab.texts(css("main h2")) == ["Your mail", "Your name", "Your password"]
     expect tab.texts(css("nav a")) == ["Scoreboard", "Settings"]
     tab.visit("/excuses")
     expect tab.is_visible("You aren't in a match yet.")
+  })
+}
+
+// The three switches and the hour, as the screen shows them.
+pub fn mail_shown(tab: BrowserTab) -> (List<Bool>, Text) {
+  switches = ["The daily reminder", "Requests and answers", "The month's result"]
+  (switches.map(it => tab.is_checked(it)), tab.value("Your hour"))
+}
+
+test "mail starts on at 20:00, and my choices are my own and outlast a match" with test_tabs {
+  play(() => {
+    (ann, bo) = ann_and_bo()
+    anns = ann.open_tab("/settings")
+    expect mail_shown(anns) == ([true, true, true], "20") and anns.count(css(".alert")) == 0
+    anns.click("The daily reminder")
+    anns.click("The month's result")
+    anns.type("Your hour", "00:00")
+    anns.click("Save mail choices")
+    expect mail_shown(bo.open_tab("/settings")) == ([true, true, true], "20")
+    end_match(bo)
+    expect mail_shown(ann.open_tab("/settings", browser: "phone")) == ([false, true, false], "0")
+  })
+}
+
+test "the settings say when the site has no mail set up" with test_tabs {
+  play(() => {
+    ann = joined("Ann")
+    start([each("SMTP=", "MAIL_FROM=", "SITE_URL=")])
+    expect ann.open_tab("/settings").texts(css(".alert"))
+      == ["This site has no mail set up, so none will be sent."]
   })
 }

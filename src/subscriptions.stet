@@ -1,0 +1,26 @@
+// Choosing which mail to get.
+import calls { Edit }
+import server/backend { Tx, User }
+import ../share/mail_choices { MailChoices }
+import ./access
+import ./account_mail
+import ./state { State, Subscription }
+
+// An account from before the app sent mail has no subscription until it saves its choices.
+export query mine(user: User, db: State) -> MailChoices {
+  access.own_subscription(db, user)?.choices else mail_choices.at_first.all_off()
+}
+
+export mutation choose(
+  user: User,
+  edit db: State,
+  edit tx: Tx,
+  change: Edit<MailChoices>,
+) -> MailChoices {
+  choices = change.over(mine(user, db))
+  stop_code = access.own_subscription(db, user)?.stop_code else tx.new_id()
+  db.put_subscription(user.id, Subscription { choices, stop_code })
+  choices
+}
+
+export query can_send(_user: User) -> Bool { account_mail.can_send() }
