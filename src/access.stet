@@ -249,3 +249,13 @@ pub fn own_subscription(db: State, user: User) -> Subscription? {
   stored = try db.subscriptions.get(user.id)
   stored.read(private_rows.read_as(user.id))
 }
+
+// What a mail to this user is written from, if they're in a match. Nobody has signed in for that,
+// so main.stet lists who may call this.
+pub fn addressee(db: State, user_id: Str, now: Moment) -> (Viewer, Subscription)? {
+  (couple_id, couple) = try db.couples.find(it => it.partner, user_id)
+  stored = try db.subscriptions.get(user_id)
+  subscription = try stored.read(private_rows.read_as(user_id))
+  reader = private_rows.read_as(couple_id)
+  (Viewer { id: user_id, couple_id, couple, today: couple.today(now), reader }, subscription)
+}

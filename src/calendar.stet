@@ -1,12 +1,25 @@
 // Which day it is for a couple, and which days they can still change.
-import time { Date, YearMonth }
+import time { Date, Hour, TimeOfDay, YearMonth }
 import tzdata
+import zone { LocalTime }
 
 // How many days into the next month a month stays open, for late reports and excuses.
 const grace_days = 3
 
 // This is none for a zone that the server doesn't know.
 pub fn date_in(zone: Str, now: Moment) -> Date? { tzdata.load(zone)?.to_local(now).date }
+
+// When the clocks there first show this hour on this date, or jump past it.
+pub fn start_of_hour(zone: Str, date: Date, hour: Hour) -> Moment {
+  clocks = tzdata.load(zone) else panic("only a known zone is saved")
+  match clocks.to_moment(LocalTime {
+    date,
+    time: TimeOfDay { hour, minute: 0, second: 0, ms: 0 },
+  }) {
+    :unique(first) | :ambiguous(first, _) => first
+    :skipped(before_jump, _) => clocks.next_change(before_jump) else panic("the clocks jump")
+  }
+}
 
 // Whether `today` is the 1st, 2nd or 3rd of the month after this one.
 spec fn is_just_after(month: YearMonth, today: Date) -> Bool {

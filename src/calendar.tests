@@ -26,3 +26,15 @@ test "a month closes just after the last day that it's said to be open" {
   expect last.day == 3 and not is_closed(month, last)
   expect is_closed(month, last.with_day(4))
 }
+
+test "an hour starts when the clocks first show it, or jump past it" {
+  fall = date("2027-11-07")
+  expect start_of_hour("America/New_York", march(14), 2) == march(14).start_of_day() + 7h
+  expect start_of_hour("America/New_York", fall, 1) == fall.start_of_day() + 5h
+  expect start_of_hour("Asia/Kathmandu", march(2), 0) == march(1).start_of_day() + 18h + 15m
+
+  // These clocks jump from 01:00 to 03:00, and from 23:00 to midnight.
+  expect start_of_hour("Antarctica/Troll", march(28), each(1, 2, 3))
+    == march(28).start_of_day() + 1h
+  expect date_in("America/Nuuk", start_of_hour("America/Nuuk", march(27), 23)) == march(28)
+}

@@ -7,6 +7,7 @@ import ../share/terms { Currency, Terms }
 import ./access
 import ./account
 import ./calendar
+import ./daily_mail
 import ./pass_count
 import ./state { Couple, LatestChanges, State, TermChange }
 
@@ -102,6 +103,11 @@ export mutation change_terms(
 
   if agreed != viewer.couple.terms {
     db.couples.put(viewer.couple_id, with_terms(viewer, agreed, tx.now))
+  }
+
+  if agreed.zone != viewer.couple.terms.zone {
+    daily_mail.check_again(edit db, viewer.id, tx.now)
+    daily_mail.check_again(edit db, viewer.id_of(:partner), tx.now)
   }
 
   agreed

@@ -7,6 +7,7 @@ import ../share/terms { Terms }
 import ./access
 import ./account
 import ./couples
+import ./daily_mail
 import ./state { Couple, Invitation, State }
 
 const lifetime = 24h * 7
@@ -74,6 +75,8 @@ export mutation accept(user: User, edit db: State, edit tx: Tx, code: Text) {
   // The guest may have made a link too, before they got this one.
   db.invitations.remove(host_id)
   db.invitations.remove(user.id)
+  daily_mail.check_again(edit db, host_id, tx.now)
+  daily_mail.check_again(edit db, user.id, tx.now)
 }
 
 fn check_has_no_match(db: State, user: User) {

@@ -13,7 +13,9 @@ import server/http
 import server/private_rows
 import server/saved_state
 import ./access
+import ./daily_mail
 import ./harms
+import ./outbox
 import ./routes
 import ./state { database }
 
@@ -23,9 +25,13 @@ claim never uses private_rows.read_as except [
   access.invitation_with_code,
   access.viewer,
   access.own_subscription,
+  access.addressee,
   state.State.rules,
   state.State.invariants,
 ]
+
+// Only the mail's background work can look at a match for someone who hasn't signed in.
+claim never uses access.addressee except [daily_mail.check_when_due, outbox.send_letters]
 
 fn main() {
   system.private_file_modes()  // so that this machine's other users can't read what it saves

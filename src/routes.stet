@@ -4,11 +4,13 @@ import server/http
 import ./account
 import ./account_mail
 import ./couples
+import ./daily_mail
 import ./days
 import ./excuses
 import ./home
 import ./invitations
 import ./months
+import ./outbox
 import ./passes
 import ./purchases
 import ./reset
@@ -38,6 +40,8 @@ pub fn add(edit router: backend.Router) {
   backend.add_sign_out(edit router, database)
   router.background(() => account_mail.send_codes(database))
   router.background(() => account_mail.send_links(database))
+  router.background(() => daily_mail.check_when_due())
+  router.background(() => outbox.send_letters())
 }
 
 // Says who sent each request.

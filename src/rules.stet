@@ -6,8 +6,8 @@ import server/private_rows { Private, Reader }
 import ../share/status { Status }
 import ./calendar
 import ./state {
-  Couple, CoupleKey, Invitation, LatestChanges, Pass, Purchase, Report, ReportKey, State,
-  Subscription, TermChange,
+  Couple, CoupleKey, DailyCheck, Invitation, LatestChanges, Pass, Purchase, Report, ReportKey,
+  State, Subscription, TermChange,
 }
 
 // Who is making the change, and when.
@@ -226,6 +226,16 @@ pub fn subscription_may_change(
 ) -> Bool {
   edited = now else return false
   user_id == actor.id and (was is none or was?.stop_code == edited.stop_code)
+}
+
+pub fn daily_check_may_change(was: DailyCheck?, now: DailyCheck?) -> Bool {
+  edited = now else return false
+  never_goes_back(was?.reminder, edited.reminder)
+}
+
+fn never_goes_back<T: Ordered + Copy>(was: T?, now: T?) -> Bool {
+  earlier = was else return true
+  now is some(later) and later >= earlier
 }
 
 // ## What's true of all the rows

@@ -38,6 +38,8 @@ const anns_mail = Subscription {
   stop_code: "a",
 }
 
+const anns_checks = DailyCheck { reminder: march(9) }
+
 // Ann and Bo began on March 2. Both have reported the 3rd, and only Ann the 4th and 6th. She
 // bought something on the 3rd and 6th. Bo has excused one of those, and holds its pass. Cy and Gus
 // have each made an invitation on the 10th.
@@ -65,6 +67,7 @@ fn sample_state() -> State {
   sample.passes.insert(("us", "used"), Pass { ..pass_for("ann"), spent_on: "passed" })
   sample.put_purchase("us", "passed", shoes("ann", 6, :passed("used")))
   sample.put_subscription("ann", anns_mail)
+  sample.daily_checks.put("ann", anns_checks)
   sample
 }
 
@@ -407,6 +410,13 @@ test "the code in my old mail is never replaced or removed" {
   }))
 
   expect not is_allowed("ann", db => db.subscriptions.remove("ann"))
+}
+
+test "a date that was checked stays checked" {
+  reminder = each(none, some(march(8)), some(march(9)), some(march(10)))
+  expect is_allowed("", db => db.daily_checks.put("ann", DailyCheck { ..anns_checks, reminder }))
+    == (reminder == march(9) or reminder == march(10))
+  expect not is_allowed("ann", db => db.daily_checks.remove("ann"))
 }
 
 // ## What's true of all the rows

@@ -136,6 +136,20 @@ pub PassIndexes is store.Indexes<CoupleKey, Pass> {
 // Whoever has the code can turn the switches off. It's in a link at the end of each mail.
 pub data Subscription { choices: MailChoices, stop_code: Text }
 
+// When to look next for mail that's due at someone's hour, and the last date that was checked.
+pub data DailyCheck { due: Moment? = none, reminder: Date? = none }
+
+// Whether this is later than the last one that was dealt with, if there was any.
+pub fn is_after<T: Ordered + Copy>(this: T, last: T?) -> Bool {
+  if last is some(done) { this > done } else { true }
+}
+
+pub data DailyCheckIndexes { due: store.Due }
+
+pub DailyCheckIndexes is store.Indexes<Text, DailyCheck> {
+  fn add_keys(edit self, _user_id: Text, check: DailyCheck) { @due.add(check.due) }
+}
+
 pub type State {
   pub names: store.Table<Text, UserName> = store.Table(),  // by user id
 
@@ -152,6 +166,10 @@ pub type State {
 
   // By user id, who also owns the row.
   pub subscriptions: store.Table<Text, Private<Subscription>> = store.Table(),
+
+  // By user id. A row outlasts a match, so the next match can't repeat a date's reminder.
+  pub daily_checks: store.Table<Text, DailyCheck, store.InMemory, DailyCheckIndexes> =
+    store.Table(),
 }
 
 pub State is store.Tables
@@ -178,7 +196,8 @@ pub State is saved_state.Stored {
   // This runs after every change, and nothing is saved if a rule is broken. `stet prove` shows that
   // no mutation can break one.
   fn rules(before: State, after: State, edit tx: saved_state.Tx) {
-    State { names, invitations, couples, reports, purchases, passes, subscriptions } = after
+    State { names, invitations, couples, reports, purchases, passes, subscriptions, daily_checks } =
+      after
     actor = rules.Actor { id: tx.user_id, time: tx.now }
 
     own_name = names.all_changes(before.names, (user_id, _, _) => user_id == actor.id)
@@ -289,6 +308,13 @@ pub State is saved_state.Stored {
 
     kept_own_choices = tx.keeps_rule("only I choose my mail", own_choices)
     proved require kept_own_choices
+
+    checked_once = daily_checks.all_changes(before.daily_checks, (_, was, now) => {
+      rules.daily_check_may_change(was, now)
+    })
+
+    kept_checked_once = tx.keeps_rule("a date that was checked stays checked", checked_once)
+    proved require kept_checked_once
   }
 
   // These are true of all the rows, so a start tests them too. Each `proved require` shows that no

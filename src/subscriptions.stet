@@ -4,6 +4,7 @@ import server/backend { Tx, User }
 import ../share/mail_choices { MailChoices }
 import ./access
 import ./account_mail
+import ./daily_mail
 import ./state { State, Subscription }
 
 // An account from before the app sent mail has no subscription until it saves its choices.
@@ -20,6 +21,7 @@ export mutation choose(
   choices = change.over(mine(user, db))
   stop_code = access.own_subscription(db, user)?.stop_code else tx.new_id()
   db.put_subscription(user.id, Subscription { choices, stop_code })
+  daily_mail.check_again(edit db, user.id, tx.now)
   choices
 }
 

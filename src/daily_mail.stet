@@ -1,0 +1,46 @@
+// The check at each person's hour, which decides on their reminder.
+import server/backend { Tx }
+import server/jobs
+import ./access
+import ./calendar
+import ./letters { Letter }
+import ./outbox
+import ./state { DailyCheck, database, State }
+
+// Runs until the server stops.
+pub fn check_when_due() {
+  jobs.when_due(database, db => db.daily_checks.times(it => it.due), check)
+}
+
+// Call this when someone's choices, match or time zone change. An early check only plans the next.
+pub fn check_again(edit db: State, user_id: Str, now: Moment) {
+  so_far = db.daily_checks.get(user_id) else DailyCheck {}
+  db.daily_checks.put(user_id, DailyCheck { ..so_far, due: now })
+}
+
+fn check(edit db: State, edit tx: Tx, user_id: Str) {
+  for letter in take_due_letters(edit db, user_id, tx.now) { outbox.post(db, edit tx, letter) }
+}
+
+// Returns the letters whose time has come, marks them as checked, and plans the next check.
+fn take_due_letters(edit db: State, user_id: Str, now: Moment) -> List<Letter> {
+  was = db.daily_checks.get(user_id) else panic("a row that's due is there")
+  var next = DailyCheck { ..was, due: none }, due = List<Letter>()
+  if access.addressee(db, user_id, now) is some((viewer, subscription)) {
+    (choices, today, zone) = (subscription.choices, viewer.today, viewer.couple.terms.zone)
+    todays_time = calendar.start_of_hour(zone, today, choices.hour)
+    if choices.reminders and now >= todays_time and state.is_after(today, was.reminder) {
+      next.reminder = today
+      due.push(Letter { to_id: user_id, couple_id: viewer.couple_id, topic: :reminder(today) })
+    }
+
+    next.due = if now < todays_time {
+      todays_time
+    } else {
+      today.plus_days(1).map(tomorrow => calendar.start_of_hour(zone, tomorrow, choices.hour))
+    }
+  }
+
+  db.daily_checks.put(user_id, next)
+  due
+}

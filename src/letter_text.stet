@@ -1,0 +1,50 @@
+// How each mail is worded. Nothing here sees what's saved.
+import time { Date, YearMonth }
+import zone
+import ./letters { News, ToDo }
+
+pub data Wording { subject: Text, text: Text }
+
+pub fn word(news: News, site_url: Href) -> Wording {
+  match news {
+    :reminder(to_do) => reminder(to_do, "{site_url}/")
+  }
+}
+
+fn reminder(to_do: ToDo, link: Href) -> Wording {
+  var tasks = List<Text>(), paragraphs = List<Text>()
+  if not to_do.unreported.is_empty() {
+    tasks.push("{to_do.unreported.size.with_noun("day", "days")} to report")
+    listed = to_do.unreported.map(date => "- {day_name(date)}")
+    paragraphs.push("You haven't reported:\n{listed.join("\n")}")
+  }
+
+  if to_do.requests > 0 {
+    tasks.push("{to_do.requests.with_noun("request", "requests")} to answer")
+    paragraphs.push(
+      "{to_do.requests.with_noun("request is", "requests are")} waiting for your answer."
+    )
+  }
+
+  if to_do.closing is some(closing) {
+    month = month_name(closing.month)
+    paragraphs.push(
+      "{month} is open through {short_date(closing.last_open_day)}, and then it closes."
+    )
+    if closing.is_spoiled_by_me {
+      paragraphs.push(
+        "As it stands, {month} will have no winner, because your reports are missing for days when your partner was clear."
+      )
+    }
+  }
+
+  paragraphs.push("Catch up:\n{link}")
+  Wording { subject: "You have {tasks.join(" and ")}", text: paragraphs.join("\n\n") }
+}
+
+// As in "Monday, Mar 1".
+fn day_name(date: Date) -> Text { zone.format("%A, %b %-d", date.start_of_day()) }
+
+fn short_date(date: Date) -> Text { zone.format("%b %-d", date.start_of_day()) }
+
+fn month_name(month: YearMonth) -> Text { time.month_names[month.month - 1] }
