@@ -250,6 +250,13 @@ pub fn own_subscription(db: State, user: User) -> Subscription? {
   stored.read(private_rows.read_as(user.id))
 }
 
+// Its owner's id and their subscription, for anyone who has its code.
+pub fn subscription_with_code(db: State, code: Str) -> (Text, Subscription)? {
+  (user_id, stored) = try db.subscriptions.find(it => it.code_hash, state.hash_of(code))
+  subscription = try stored.read(private_rows.read_as(user_id))
+  if subscription.stop_code == code { (user_id, subscription) } else { none }
+}
+
 // What a mail to this user is written from, if they're in a match. Nobody has signed in for that,
 // so main.stet lists who may call this.
 pub fn addressee(db: State, user_id: Str, now: Moment) -> (Viewer, Subscription)? {

@@ -15,7 +15,7 @@ import ./passes { earn_pass, spend_on }
 import ./purchases { buy }
 import ./couples { ann_and_bo }
 import ./days
-import ./subscriptions { set_mail }
+import ./subscriptions { set_mail, stop_code_of }
 
 // This fails if a user can see or change what's another's. It finds each export by itself.
 test "each route keeps users apart" with scenarios {
@@ -27,6 +27,7 @@ test "each route keeps users apart" with scenarios {
     // A link works for whoever holds it.
     :shared_input("/_calls/invitations/offer", "code"),
     :shared_input("/_calls/invitations/accept", "code"),
+    :shared_input("/_calls/subscriptions/turn_off", "code"),
   ])
 }
 
@@ -109,7 +110,7 @@ test "my partner can't tell which mail I've chosen" with scenarios {
       ann.post_call(Server.subscriptions.choose(Edit.of(at_first, quiet)))
     })
 
-    set_mail(bo, MailChoices { ..at_first, hour: 21 })
+    bo.send(Server.subscriptions.turn_off(stop_code_of(bo, "Bo")))
     look_around(bo)
   })
 }
@@ -130,6 +131,16 @@ test "a link's code and what a couple type stay out of the log and the mail" wit
     wait(10s)
     expect since.places_reached("/_calls/excuses/grant").has(:log)
     expect since.places_reached(code) == [] and since.places_reached("Secret") == []
+  })
+}
+
+test "the code that turns mail off goes only to its owner's inbox" with scenarios {
+  play(() => {
+    ((_, bo), since) = (ann_and_bo(), checkpoint())
+    code = stop_code_of(bo, "Bo")
+    anonymous().send(Server.subscriptions.turn_off(code))
+    wait(10s)
+    expect since.places_reached(code) == [:mail("Bo@example.com")]
   })
 }
 
@@ -159,5 +170,6 @@ fn set_up_users(name: Str) -> Customer {
   new_terms = Terms { ..usual_terms, stake: "Tea for {name}" }
   _ = host.send(Server.couples.change_terms(Edit.of(usual_terms, new_terms)))
   set_mail(host, MailChoices { ..at_first.all_off(), hour: 21 })
+  guest.send(Server.subscriptions.turn_off(stop_code_of(guest, "guest-{name}")))
   Customer { people: [host, guest, single], refused: [(signed_out, "/_calls/home/header")] }
 }

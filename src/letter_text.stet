@@ -1,14 +1,18 @@
 // How each mail is worded. Nothing here sees what's saved.
 import time { Date, YearMonth }
 import zone
-import ./letters { News, ToDo }
+import ./letters { Contents, ToDo }
 
 pub data Wording { subject: Text, text: Text }
 
-pub fn word(news: News, site_url: Href) -> Wording {
-  match news {
+pub fn word(contents: Contents, site_url: Href) -> Wording {
+  Wording { subject, text } = match contents.news {
     :reminder(to_do) => reminder(to_do, "{site_url}/")
   }
+
+  // A browser doesn't send what follows the # to any server, so the code stays out of access logs.
+  stop_link: Href = "{site_url}/stop-mail#{contents.stop_code}"
+  Wording { subject, text: "{text}\n\nTo turn off all mail like this:\n{stop_link}\n" }
 }
 
 fn reminder(to_do: ToDo, link: Href) -> Wording {

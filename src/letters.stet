@@ -2,6 +2,7 @@
 // is still true, or else is dropped.
 import json { Json }
 import time { Date, YearMonth }
+import ../share/mail_choices { MailChoices }
 import ./access { Viewer }
 import ./days
 import ./excuses
@@ -23,15 +24,21 @@ pub data Closing { month: YearMonth, last_open_day: Date, is_spoiled_by_me: Bool
 
 pub data ToDo { unreported: List<Date>, requests: Int, closing: Closing? }
 
-// A mail is worded from this alone, and it has no place for a purchase's name, price or notes.
 pub type News = reminder(ToDo)
 
+// A mail is worded from this alone, and it has no place for a purchase's name, price or notes.
+pub data Contents { news: News, stop_code: Text }
+
 // This is none if the letter shouldn't be sent.
-pub fn news_for(db: State, letter: Letter, now: Moment) -> News? {
+pub fn contents(db: State, letter: Letter, now: Moment) -> Contents? {
   (viewer, subscription) = try access.addressee(db, letter.to_id, now)
   if viewer.couple_id != letter.couple_id { return none }
-  choices = subscription.choices
-  match letter.topic {
+  news = try news_for(db, viewer, subscription.choices, letter.topic)
+  Contents { news, stop_code: subscription.stop_code }
+}
+
+fn news_for(db: State, viewer: Viewer, choices: MailChoices, topic: Topic) -> News? {
+  match topic {
     :reminder(date) if choices.reminders and date == viewer.today =>
       :reminder(try to_do(db, viewer))
     else => none

@@ -25,6 +25,7 @@ claim never uses private_rows.read_as except [
   access.invitation_with_code,
   access.viewer,
   access.own_subscription,
+  access.subscription_with_code,
   access.addressee,
   state.State.rules,
   state.State.invariants,

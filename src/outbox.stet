@@ -19,7 +19,7 @@ Outbox is jobs.Queue {
 
 // Queues the letter, unless there's nothing to say or it isn't wanted.
 pub fn post(db: State, edit tx: Tx, letter: Letter) {
-  if letters.news_for(db, letter, tx.now) is not none {
+  if letters.contents(db, letter, tx.now) is not none {
     Outbox {}.add(edit tx, letter.to_id, letter)
   }
 }
@@ -34,9 +34,9 @@ pub fn send_letters() {
 
 fn send(job: jobs.Job<Letter>, settings: (Mailer, Href)?) {
   letter = job.value
-  news = letters.news_for(database.state(), letter, Clock.now()) else return
+  contents = letters.contents(database.state(), letter, Clock.now()) else return
   (mailer, site_url) = settings else fail jobs.again_in(10m)
-  wording = letter_text.word(news, site_url)
+  wording = letter_text.word(contents, site_url)
   message = smtp.Mail {
     sender: smtp.Mailbox { name: "No Spend Match", address: mailer.sender },
     to: [smtp.Mailbox { name: "", address: address_of(letter.to_id) }],
@@ -49,7 +49,7 @@ fn send(job: jobs.Job<Letter>, settings: (Mailer, Href)?) {
 
   // A relay can be slow, so this looks again just before the mail is handed over.
   jobs.require_sent(mail.try_send_smtp_if(mailer.relay, key, message, () => {
-    letters.news_for(database.state(), letter, Clock.now()) == news
+    letters.contents(database.state(), letter, Clock.now()) == contents
   }))
 }
 

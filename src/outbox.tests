@@ -14,6 +14,17 @@ pub fn skip_to(when: Str) { move_clock(time_until(when)) }
 
 pub data Received { to: Text, subject: Text, text: Text }
 
+fn path_in(line: Str) -> Text {
+  line.strip_prefix("https://app.example") else panic("{line} isn't a link")
+}
+
+// Where the mail's first link leads.
+pub fn Received.link(self) -> Text {
+  path_in(@text.lines().first_where(line => line.starts_with("https:")) else "")
+}
+
+pub fn Received.stop_link(self) -> Text { path_in(@text.lines().last() else "") }
+
 // The mail that the relay has taken for Ann, Bo and Cy.
 pub type Inboxes { since: Checkpoint, read_so_far: Map<Text, Int> = Map() }
 

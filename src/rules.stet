@@ -225,7 +225,9 @@ pub fn subscription_may_change(
   now: Subscription?,
 ) -> Bool {
   edited = now else return false
-  user_id == actor.id and (was is none or was?.stop_code == edited.stop_code)
+  earlier = was else return user_id == actor.id
+  edited.stop_code == earlier.stop_code
+    and (user_id == actor.id or edited.choices == earlier.choices.all_off())
 }
 
 pub fn daily_check_may_change(was: DailyCheck?, now: DailyCheck?) -> Bool {

@@ -403,6 +403,17 @@ test "only I choose my mail" {
   })) == (user == "bo")
 }
 
+test "anyone else can only turn all of my mail off" {
+  (reminders, requests, results, hour) =
+    (each(false, true), each(false, true), each(false, true), each(8, 20))
+  choices = MailChoices { reminders, requests, results, hour }
+  if choices == anns_mail.choices { return }
+  expect is_allowed(each("bo", ""), db => db.put_subscription("ann", Subscription {
+    ..anns_mail,
+    choices,
+  })) == (not (reminders or requests or results) and hour == 20)
+}
+
 test "the code in my old mail is never replaced or removed" {
   expect not is_allowed("ann", db => db.put_subscription("ann", Subscription {
     ..anns_mail,

@@ -30,7 +30,7 @@ pub InvitationIndexes is store.Indexes<Text, Private<Invitation>> {
   }
 }
 
-// An index's keys aren't private, so an invitation is found by its code's hash.
+// An index's keys aren't private, so an invitation or a subscription is found by its code's hash.
 pub fn hash_of(code: Str) -> Text { codec.hex(sha256.sha256(code)) }
 
 // Who changed a term, when, and what it was until then.
@@ -136,6 +136,15 @@ pub PassIndexes is store.Indexes<CoupleKey, Pass> {
 // Whoever has the code can turn the switches off. It's in a link at the end of each mail.
 pub data Subscription { choices: MailChoices, stop_code: Text }
 
+pub data SubscriptionIndexes { code_hash: store.Index<Text> }
+
+pub SubscriptionIndexes is store.Indexes<Text, Private<Subscription>> {
+  fn add_keys(edit self, _user_id: Text, stored: Private<Subscription>) {
+    hash = hash_of(stored.read_for_index(@code_hash).stop_code)
+    @code_hash.add_unique(hash)
+  }
+}
+
 // When to look next for mail that's due at someone's hour, and the last date that was checked.
 pub data DailyCheck { due: Moment? = none, reminder: Date? = none }
 
@@ -165,7 +174,8 @@ pub type State {
   pub passes: store.Table<CoupleKey, Pass, store.InMemory, PassIndexes> = store.Table(),
 
   // By user id, who also owns the row.
-  pub subscriptions: store.Table<Text, Private<Subscription>> = store.Table(),
+  pub subscriptions: store.Table<Text, Private<Subscription>, store.InMemory, SubscriptionIndexes> =
+    store.Table(),
 
   // By user id. A row outlasts a match, so the next match can't repeat a date's reminder.
   pub daily_checks: store.Table<Text, DailyCheck, store.InMemory, DailyCheckIndexes> =
@@ -306,7 +316,8 @@ pub State is saved_state.Stored {
       rules.subscription_may_change(actor, user_id, was?.read(reader), now?.read(reader))
     })
 
-    kept_own_choices = tx.keeps_rule("only I choose my mail", own_choices)
+    kept_own_choices =
+      tx.keeps_rule("only I choose my mail, though a link can turn it off", own_choices)
     proved require kept_own_choices
 
     checked_once = daily_checks.all_changes(before.daily_checks, (_, was, now) => {

@@ -25,4 +25,12 @@ export mutation choose(
   choices
 }
 
+// The link at the end of each mail has the code. It makes no difference who is signed in.
+export mutation turn_off(edit db: State, code: Text) by anyone {
+  (user_id, was) = access.subscription_with_code(db, code)
+    else fail calls.not_found("This link doesn't work. Check that you have all of it.")
+
+  db.put_subscription(user_id, Subscription { ..was, choices: was.choices.all_off() })
+}
+
 export query can_send(_user: User) -> Bool { account_mail.can_send() }

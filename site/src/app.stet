@@ -11,6 +11,7 @@ import ./month_screen
 import ./months_screen
 import ./reset_screens
 import ./settings_screen
+import ./stop_mail_screen
 import ./welcome { Welcome }
 
 // The page's settings, which an ordinary app leaves as they are.

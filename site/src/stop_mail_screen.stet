@@ -1,0 +1,30 @@
+// The page that the end of each mail links to. It's the same whoever is signed in.
+import router
+import ../../src/subscriptions
+import ./layout { Layout }
+
+// The link is /stop-mail#CODE. Opening a second one in the same tab changes only the code.
+view StopMailScreen() at "/stop-mail" in Layout {
+  var used_code: Text? = none
+
+  fn turn_off() {
+    code = router.fragment()
+    await Server.subscriptions.turn_off(code)
+    @used_code = code
+  }
+
+  <title>"Turn off your mail"</title>
+  <main class="flow narrow">
+    <h1>"Turn off your mail"</h1>
+    if @used_code == router.fragment() {
+      <p role="status">"Your mail is off. You can turn it on again in Settings."</p>
+    } else {
+      <form class="card" on.submit={await turn_off()}>
+        <p>
+          "This stops the reminders, requests and results that No Spend Match sends to the address where you got this link. Joining codes and password resets still come."
+        </p>
+        <button class="primary">"Turn off all three"</button>
+      </form>
+    }
+  </main>
+}

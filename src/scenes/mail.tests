@@ -1,0 +1,84 @@
+// Following the links in a mail.
+import test_tabs { css, open_tab }
+import server/scenarios { anonymous }
+import ../../share/mail_choices { at_first }
+import ../account { joined, sign_in_by_form }
+import ../couples { ann_and_bo, end_match }
+import ../invitations { invite }
+import ../main { play }
+import ../outbox { Inboxes, Received }
+import ../reset
+import ../subscriptions { mail_of }
+
+with scenarios
+
+// Ann's and Bo's reminders for March 1.
+fn first_reminders() -> (Received, Received) {
+  var mail = Inboxes()
+  [anns, bos] = mail.by("03-01 20:01") else panic("each has a day to report")
+  (anns, bos)
+}
+
+test "a reminder leads to today's buttons, after signing in" with test_tabs {
+  play(() => {
+    _ = ann_and_bo()
+    tab = open_tab(first_reminders().1.link())
+    sign_in_by_form(tab, "Bo", "a-password")
+    expect tab.is_visible("Today, Mar 1") and tab.is_visible("I stayed clear")
+  })
+}
+
+test "the link at a mail's end turns off only its owner's mail, once they press" with test_tabs {
+  play(() => {
+    (ann, bo) = ann_and_bo()
+    (link, is_ann_there) = (first_reminders().1.stop_link(), each(false, true))
+    tab = if is_ann_there { ann.open_tab(link) } else { open_tab(link) }
+    expect mail_of(bo) == at_first
+    tab.click("Turn off all three")
+    expect tab.is_visible("Your mail is off. You can turn it on again in Settings.")
+    expect (mail_of(ann), mail_of(bo)) == (at_first, at_first.all_off())
+    expect not ["\"Ann\"", "\"Bo\"", "Breakfast"].any(it => tab.received_text().contains(it))
+    tab.visit("/")
+    expect tab.texts(css(".own-name")) == if is_ann_there { ["Ann"] } else { [] }
+  })
+}
+
+test "mail stays off in the next match, but a password reset still comes" with test_tabs {
+  play(() => {
+    ((ann, bo), cy) = (ann_and_bo(), joined("Cy"))
+    open_tab(first_reminders().1.stop_link()).click("Turn off all three")
+    var mail = Inboxes()
+    expect mail.by("03-02 21:00").map(it => it.to) == ["Ann"]
+    end_match(ann)
+    cy.send(Server.invitations.accept(invite(bo)))
+    expect mail.by("03-03 21:00").map(it => it.to) == ["Cy", "Cy"]
+
+    anonymous().send(Server.reset.send_link("Bo@example.com"))
+    expect mail.subjects_by("03-03 21:01") == ["Bo: Reset your password"]
+  })
+}
+
+test "an altered link turns off nobody's mail" with test_tabs {
+  play(() => {
+    (ann, bo) = ann_and_bo()
+    link = first_reminders().1.stop_link()
+    (shorter, digit) = (link[..link.size - 1], if link.ends_with("0") { "1" } else { "0" })
+    tab = ann.open_tab(each("{shorter}{digit}", "{shorter}", "{link}0", "/stop-mail"))
+    tab.click("Turn off all three")
+    expect tab.is_visible("This link doesn't work. Check that you have all of it.")
+    expect (mail_of(ann), mail_of(bo)) == (at_first, at_first)
+  })
+}
+
+test "a second link in the same tab has its own button" with test_tabs {
+  play(() => {
+    (ann, _) = ann_and_bo()
+    (anns, bos) = first_reminders()
+    tab = open_tab(bos.stop_link())
+    tab.click("Turn off all three")
+    tab.visit(anns.stop_link())
+    expect mail_of(ann) == at_first
+    tab.click("Turn off all three")
+    expect mail_of(ann) == at_first.all_off()
+  })
+}
