@@ -170,4 +170,5 @@ export mutation end(user: User, edit db: State, edit tx: Tx, seen_id: Seen<Text>
   _ = db.reports.remove_range(:under(id))
   _ = db.purchases.remove_range(:under(id))
   _ = db.passes.remove_range(:under(id))
+  _ = db.request_mail.remove_range(:under(id))
 }

@@ -5,6 +5,7 @@ import ../share/details { Note }
 import ./access { Viewer }
 import ./days
 import ./purchases { ListedPurchase, ShownPurchase }
+import ./request_mail
 import ./state { Pass, Purchase, State }
 
 // The purchases that the viewer can still do something about, newest day first.
@@ -38,6 +39,7 @@ export mutation ask(
   declined_earlier = purchase.has_been_declined()
   asked = Purchase { ..purchase, status: :asked, plea, reply: "", declined_earlier }
   db.put_purchase(viewer.couple_id, seen.value.id, asked)
+  request_mail.start_waiting(edit db, viewer, seen.value.id, tx.now)
 }
 
 export mutation withdraw(user: User, edit db: State, edit tx: Tx, seen: Seen<ShownPurchase>) {
@@ -60,6 +62,8 @@ export mutation decline(
     status: :declined,
     reply,
   })
+
+  request_mail.tell_of_answer(db, edit tx, viewer, seen.value.id)
 }
 
 export mutation grant(
@@ -73,4 +77,5 @@ export mutation grant(
   purchase = purchases.decide_on(db, viewer, seen, :answer)
   db.put_purchase(viewer.couple_id, seen.value.id, Purchase { ..purchase, status: :granted, reply })
   db.passes.insert((viewer.couple_id, seen.value.id), Pass { holder_id: viewer.id })
+  request_mail.tell_of_answer(db, edit tx, viewer, seen.value.id)
 }

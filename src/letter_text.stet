@@ -6,8 +6,11 @@ import ./letters { Contents, ToDo }
 pub data Wording { subject: Text, text: Text }
 
 pub fn word(contents: Contents, site_url: Href) -> Wording {
+  partner = one_line(contents.partner_name)
   Wording { subject, text } = match contents.news {
     :reminder(to_do) => reminder(to_do, "{site_url}/")
+    :request(day) => request(partner, day, "{site_url}/excuses")
+    :answer(day, is_granted) => answer(partner, day, is_granted, "{site_url}/days/{day}")
   }
 
   // A browser doesn't send what follows the # to any server, so the code stays out of access logs.
@@ -44,6 +47,31 @@ fn reminder(to_do: ToDo, link: Href) -> Wording {
 
   paragraphs.push("Catch up:\n{link}")
   Wording { subject: "You have {tasks.join(" and ")}", text: paragraphs.join("\n\n") }
+}
+
+fn request(partner: Str, day: Date, link: Href) -> Wording {
+  Wording {
+    subject: "{partner} asks you to excuse a purchase",
+    text: "{partner} asks you to excuse a purchase from {day_name(day)}.\n\nAnswer it:\n{link}",
+  }
+}
+
+fn answer(partner: Str, day: Date, is_granted: Bool, link: Href) -> Wording {
+  subject: Text = "{partner} {if is_granted { "granted" } else { "declined" }} your request"
+  Wording {
+    subject,
+    text: "{subject} to excuse a purchase from {day_name(day)}.\n\nSee the day:\n{link}",
+  }
+}
+
+// What people type may hold a line break or another control character, which a subject can't.
+fn one_line(typed: Str) -> Text {
+  var line = ""
+  for c in typed.chars {
+    line.push_char(if c < ' ' or c == '\u{7f}' { ' ' } else { c })
+  }
+
+  line
 }
 
 // As in "Monday, Mar 1".

@@ -4,12 +4,17 @@ import json { Json }
 import time { Date, YearMonth }
 import ../share/mail_choices { MailChoices }
 import ./access { Viewer }
+import ./account
 import ./days
 import ./excuses
 import ./months
 import ./state { State }
 
-pub type Topic = reminder(date: Date)
+// `times_asked` says which of a purchase's requests is meant, so that a later one replaces it.
+pub type Topic =
+  | reminder(date: Date)
+  | request(purchase_id: Text, times_asked: Int)
+  | answer(purchase_id: Text, times_asked: Int)
 
 Topic is Json { is_saved = true }
 
@@ -24,25 +29,48 @@ pub data Closing { month: YearMonth, last_open_day: Date, is_spoiled_by_me: Bool
 
 pub data ToDo { unreported: List<Date>, requests: Int, closing: Closing? }
 
-pub type News = reminder(ToDo)
+pub type News = reminder(ToDo) | request(day: Date) | answer(day: Date, is_granted: Bool)
 
 // A mail is worded from this alone, and it has no place for a purchase's name, price or notes.
-pub data Contents { news: News, stop_code: Text }
+pub data Contents { news: News, today: Date, partner_name: Text, stop_code: Text }
 
 // This is none if the letter shouldn't be sent.
 pub fn contents(db: State, letter: Letter, now: Moment) -> Contents? {
   (viewer, subscription) = try access.addressee(db, letter.to_id, now)
   if viewer.couple_id != letter.couple_id { return none }
   news = try news_for(db, viewer, subscription.choices, letter.topic)
-  Contents { news, stop_code: subscription.stop_code }
+  partner_name = account.name_of(db, viewer.id_of(:partner))
+  Contents { news, today: viewer.today, partner_name, stop_code: subscription.stop_code }
 }
 
 fn news_for(db: State, viewer: Viewer, choices: MailChoices, topic: Topic) -> News? {
   match topic {
     :reminder(date) if choices.reminders and date == viewer.today =>
       :reminder(try to_do(db, viewer))
+    :request(id, times) if choices.requests and times == times_asked(db, viewer, id) =>
+      request(db, viewer, id)
+    :answer(id, times) if choices.requests and times == times_asked(db, viewer, id) =>
+      answer(db, viewer, id)
     else => none
   }
+}
+
+// This leaves out requests from before the app sent mail.
+pub fn times_asked(db: State, viewer: Viewer, purchase_id: Str) -> Int {
+  db.request_mail.get((viewer.couple_id, purchase_id))?.times_asked else 0
+}
+
+fn request(db: State, viewer: Viewer, purchase_id: Str) -> News? {
+  purchase = try access.read_purchase(db, viewer, purchase_id)
+  told_on = db.request_mail.get((viewer.couple_id, purchase_id))?.told_on
+  is_waiting = access.refusal(db, viewer, purchase, :answer) is none
+  if is_waiting and state.is_after(viewer.today, told_on) { :request(purchase.day) } else { none }
+}
+
+fn answer(db: State, viewer: Viewer, purchase_id: Str) -> News? {
+  purchase = try access.read_purchase(db, viewer, purchase_id)
+  if purchase.status is not :granted | :declined { return none }
+  :answer(purchase.day, purchase.status is :granted)
 }
 
 fn to_do(db: State, viewer: Viewer) -> ToDo? {

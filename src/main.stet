@@ -31,8 +31,13 @@ claim never uses private_rows.read_as except [
   state.State.invariants,
 ]
 
-// Only the mail's background work can look at a match for someone who hasn't signed in.
-claim never uses access.addressee except [daily_mail.check_when_due, outbox.send_letters]
+// Only mail can look at a match for someone who hasn't signed in, and no caller is sent what it
+// reads.
+claim never uses access.addressee except [
+  daily_mail.check_when_due,
+  outbox.post,
+  outbox.send_letters,
+]
 
 fn main() {
   system.private_file_modes()  // so that this machine's other users can't read what it saves

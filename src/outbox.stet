@@ -1,6 +1,7 @@
 // Sends letters in the background, so that mail never holds up a move.
 import error
 import smtp
+import time { Date }
 import server/backend { Tx }
 import server/jobs
 import server/mail
@@ -27,14 +28,16 @@ pub fn post(db: State, edit tx: Tx, letter: Letter) {
 // Runs until the server stops. With no mail set up, it still drops the letters that go stale.
 pub fn send_letters() {
   settings = some(account_mail.read_settings()) catch _ { none }
-  Outbox {}.run_calls(database, :one_peer, job => send(job, settings), options: jobs.Options {
-    give_up: :not_ever,
-  })
+
+  // Someone's letters go one at a time, so each sees what the last one saved.
+  options = jobs.Options { give_up: :not_ever, max_concurrent_per_owner: 1 }
+  Outbox {}.run(database, :one_peer, job => send(job, settings), note_sent, options: options)
 }
 
-fn send(job: jobs.Job<Letter>, settings: (Mailer, Href)?) {
+// Returns the match's date if the letter was sent, or none if it was dropped.
+fn send(job: jobs.Job<Letter>, settings: (Mailer, Href)?) -> Date? {
   letter = job.value
-  contents = letters.contents(database.state(), letter, Clock.now()) else return
+  contents = letters.contents(database.state(), letter, Clock.now()) else return none
   (mailer, site_url) = settings else fail jobs.again_in(10m)
   wording = letter_text.word(contents, site_url)
   message = smtp.Mail {
@@ -51,6 +54,15 @@ fn send(job: jobs.Job<Letter>, settings: (Mailer, Href)?) {
   jobs.require_sent(mail.try_send_smtp_if(mailer.relay, key, message, () => {
     letters.contents(database.state(), letter, Clock.now()) == contents
   }))
+
+  contents.today
+}
+
+fn note_sent(edit db: State, edit _tx: Tx, letter: Letter, sent_on: Date?) {
+  (:request(purchase_id, _), some(date)) = (letter.topic, sent_on) else return
+  _ = db.request_mail.update((letter.couple_id, purchase_id), request => {
+    if state.is_after(date, request.told_on) { request.told_on = date }
+  })
 }
 
 fn address_of(user_id: Str) -> smtp.Address {

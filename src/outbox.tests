@@ -25,6 +25,9 @@ pub fn Received.link(self) -> Text {
 
 pub fn Received.stop_link(self) -> Text { path_in(@text.lines().last() else "") }
 
+// All but the link that turns mail off, and the words before that.
+pub fn Received.body(self) -> Text { @text.cut_text("\n\nTo turn off all mail like this:\n").0 }
+
 // The mail that the relay has taken for Ann, Bo and Cy.
 pub type Inboxes { since: Checkpoint, read_so_far: Map<Text, Int> = Map() }
 

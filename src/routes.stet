@@ -13,6 +13,7 @@ import ./months
 import ./outbox
 import ./passes
 import ./purchases
+import ./request_mail
 import ./reset
 import ./state { database }
 import ./subscriptions
@@ -41,6 +42,7 @@ pub fn add(edit router: backend.Router) {
   router.background(() => account_mail.send_codes(database))
   router.background(() => account_mail.send_links(database))
   router.background(() => daily_mail.check_when_due())
+  router.background(() => request_mail.tell_when_due())
   router.background(() => outbox.send_letters())
 }
 

@@ -7,7 +7,7 @@ import ../share/status { Status }
 import ./calendar
 import ./state {
   Couple, CoupleKey, DailyCheck, Invitation, LatestChanges, Pass, Purchase, Report, ReportKey,
-  State, Subscription, TermChange,
+  RequestMail, State, Subscription, TermChange,
 }
 
 // Who is making the change, and when.
@@ -105,6 +105,7 @@ fn has_no_rows(db: State, couple_id: Str) -> Bool {
   db.reports.count_under(couple_id) == 0
     and db.purchases.count_under(couple_id) == 0
     and db.passes.count_under(couple_id) == 0
+    and db.request_mail.count_under(couple_id) == 0
 }
 
 // A row that's removed with its whole match needn't follow the rules below.
@@ -233,6 +234,11 @@ pub fn subscription_may_change(
 pub fn daily_check_may_change(was: DailyCheck?, now: DailyCheck?) -> Bool {
   edited = now else return false
   never_goes_back(was?.reminder, edited.reminder)
+}
+
+pub fn request_mail_may_change(was: RequestMail?, now: RequestMail?) -> Bool {
+  edited = now else return false
+  never_goes_back(was?.told_on, edited.told_on)
 }
 
 fn never_goes_back<T: Ordered + Copy>(was: T?, now: T?) -> Bool {

@@ -40,6 +40,8 @@ const anns_mail = Subscription {
 
 const anns_checks = DailyCheck { reminder: march(9) }
 
+const told_bo = RequestMail { to_id: "bo", times_asked: 1, due: none, told_on: march(9) }
+
 // Ann and Bo began on March 2. Both have reported the 3rd, and only Ann the 4th and 6th. She
 // bought something on the 3rd and 6th. Bo has excused one of those, and holds its pass. Cy and Gus
 // have each made an invitation on the 10th.
@@ -68,6 +70,7 @@ fn sample_state() -> State {
   sample.put_purchase("us", "passed", shoes("ann", 6, :passed("used")))
   sample.put_subscription("ann", anns_mail)
   sample.daily_checks.put("ann", anns_checks)
+  sample.request_mail.put(("us", "asked"), told_bo)
   sample
 }
 
@@ -203,10 +206,11 @@ fn end_match(edit db: State, but_keep: Str = "") {
   if but_keep != "reports" { _ = db.reports.remove_range(:under("us")) }
   if but_keep != "purchases" { _ = db.purchases.remove_range(:under("us")) }
   if but_keep != "passes" { _ = db.passes.remove_range(:under("us")) }
+  if but_keep != "mail" { _ = db.request_mail.remove_range(:under("us")) }
 }
 
 test "a match is deleted whole, or not at all" {
-  kept = each("couple", "reports", "purchases", "passes")
+  kept = each("couple", "reports", "purchases", "passes", "mail")
   expect not is_allowed("ann", db => end_match(edit db, but_keep: kept))
 }
 
@@ -428,6 +432,16 @@ test "a date that was checked stays checked" {
   expect is_allowed("", db => db.daily_checks.put("ann", DailyCheck { ..anns_checks, reminder }))
     == (reminder == march(9) or reminder == march(10))
   expect not is_allowed("ann", db => db.daily_checks.remove("ann"))
+}
+
+test "a request that was mailed stays mailed" {
+  told_on = each(none, some(march(8)), some(march(9)), some(march(10)))
+  expect is_allowed("", db => db.request_mail.put(("us", "asked"), RequestMail {
+    ..told_bo,
+    told_on,
+  })) == (told_on == march(9) or told_on == march(10))
+
+  expect not is_allowed("ann", db => db.request_mail.remove(("us", "asked")))
 }
 
 // ## What's true of all the rows

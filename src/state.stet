@@ -159,6 +159,16 @@ pub DailyCheckIndexes is store.Indexes<Text, DailyCheck> {
   fn add_keys(edit self, _user_id: Text, check: DailyCheck) { @due.add(check.due) }
 }
 
+// The mail about one purchase's requests. `due` is when the latest will have waited long enough,
+// and `told_on` is the last date on which the partner was mailed about any.
+pub data RequestMail { to_id: Text, times_asked: Int, due: Moment?, told_on: Date? }
+
+pub data RequestMailIndexes { due: store.Due }
+
+pub RequestMailIndexes is store.Indexes<CoupleKey, RequestMail> {
+  fn add_keys(edit self, _key: CoupleKey, request: RequestMail) { @due.add(request.due) }
+}
+
 pub type State {
   pub names: store.Table<Text, UserName> = store.Table(),  // by user id
 
@@ -179,6 +189,10 @@ pub type State {
 
   // By user id. A row outlasts a match, so the next match can't repeat a date's reminder.
   pub daily_checks: store.Table<Text, DailyCheck, store.InMemory, DailyCheckIndexes> =
+    store.Table(),
+
+  // By the purchase's key.
+  pub request_mail: store.Table<CoupleKey, RequestMail, store.InMemory, RequestMailIndexes> =
     store.Table(),
 }
 
@@ -206,8 +220,18 @@ pub State is saved_state.Stored {
   // This runs after every change, and nothing is saved if a rule is broken. `stet prove` shows that
   // no mutation can break one.
   fn rules(before: State, after: State, edit tx: saved_state.Tx) {
-    State { names, invitations, couples, reports, purchases, passes, subscriptions, daily_checks } =
-      after
+    State {
+      names,
+      invitations,
+      couples,
+      reports,
+      purchases,
+      passes,
+      subscriptions,
+      daily_checks,
+      request_mail,
+    } = after
+
     actor = rules.Actor { id: tx.user_id, time: tx.now }
 
     own_name = names.all_changes(before.names, (user_id, _, _) => user_id == actor.id)
@@ -326,6 +350,13 @@ pub State is saved_state.Stored {
 
     kept_checked_once = tx.keeps_rule("a date that was checked stays checked", checked_once)
     proved require kept_checked_once
+
+    told_once = request_mail.all_changes(before.request_mail, ((couple_id, _), was, now) => {
+      rules.goes_with_match(after, couple_id, now) or rules.request_mail_may_change(was, now)
+    })
+
+    kept_told_once = tx.keeps_rule("a request that was mailed stays mailed", told_once)
+    proved require kept_told_once
   }
 
   // These are true of all the rows, so a start tests them too. Each `proved require` shows that no

@@ -3,10 +3,13 @@ import test_tabs { css, open_tab }
 import server/scenarios { anonymous }
 import ../../share/mail_choices { at_first }
 import ../account { joined, sign_in_by_form }
+import ../calendar { march }
 import ../couples { ann_and_bo, end_match }
+import ../excuses { ask_about }
 import ../invitations { invite }
 import ../main { play }
-import ../outbox { Inboxes, Received }
+import ../outbox { Inboxes, Received, wait_until }
+import ../purchases { buy }
 import ../reset
 import ../subscriptions { mail_of }
 
@@ -25,6 +28,51 @@ test "a reminder leads to today's buttons, after signing in" with test_tabs {
     tab = open_tab(first_reminders().1.link())
     sign_in_by_form(tab, "Bo", "a-password")
     expect tab.is_visible("Today, Mar 1") and tab.is_visible("I stayed clear")
+  })
+}
+
+test "a request's mail leads to its answer, which is mailed back" with test_tabs {
+  play(() => {
+    (ann, _) = ann_and_bo()
+    var mail = Inboxes()
+    television = buy(ann, march(1), "Television", 900)
+    wait_until("03-01 10:00")
+    ask_about(ann, television, "It was on sale")
+    expect mail.by("03-01 10:09") == []
+    [request] = mail.by("03-01 10:11") else panic("one mail comes")
+    expect (request.to, request.subject) == ("Bo", "Ann asks you to excuse a purchase")
+    expect request.body() == """
+      Ann asks you to excuse a purchase from Monday, Mar 1.
+
+      Answer it:
+      https://app.example/excuses
+      """
+
+    bos = open_tab(request.link())
+    sign_in_by_form(bos, "Bo", "a-password")
+    bos.click("Decline Television")
+    bos.type("Add a reply (optional)", "We have one")
+    bos.click("Decline the request")
+    [answer] = mail.by("03-01 10:12") else panic("one mail comes")
+    expect (answer.to, answer.subject) == ("Ann", "Bo declined your request")
+    expect answer.body() == """
+      Bo declined your request to excuse a purchase from Monday, Mar 1.
+
+      See the day:
+      https://app.example/days/2027-03-01
+      """
+
+    anns = open_tab(answer.link(), browser: "phone")
+    sign_in_by_form(anns, "Ann", "a-password")
+    expect anns.has_text(css(".purchase"), "We have one")
+    anns.close()
+    bos.close()
+
+    wait_until("03-01 11:00")
+    ask_about(ann, television)
+    expect mail.by("03-01 19:59") == []
+    expect mail.subjects_by("03-02 19:59")
+      == ["Bo: You have 1 day to report and 1 request to answer"]
   })
 }
 

@@ -1,0 +1,44 @@
+// When each partner is told of a request, or of its answer.
+import server/backend { Tx }
+import server/jobs
+import ./access { Viewer }
+import ./letters { Letter }
+import ./outbox
+import ./state { CoupleKey, database, RequestMail, State }
+
+// Many requests are answered or withdrawn in this time, and then need no mail.
+const patience = 10m
+
+// Call this when the viewer has asked about the purchase.
+pub fn start_waiting(edit db: State, viewer: Viewer, purchase_id: Str, now: Moment) {
+  key: CoupleKey = (viewer.couple_id, purchase_id)
+  db.request_mail.put(key, RequestMail {
+    to_id: viewer.id_of(:partner),
+    times_asked: letters.times_asked(db, viewer, purchase_id) + 1,
+    due: now + patience,
+    told_on: db.request_mail.get(key)?.told_on,
+  })
+}
+
+// Runs until the server stops.
+pub fn tell_when_due() {
+  jobs.when_due(database, db => db.request_mail.times(it => it.due), tell_of_request)
+}
+
+fn tell_of_request(edit db: State, edit tx: Tx, key: CoupleKey) {
+  waited = db.request_mail.get(key) else panic("a row that's due is there")
+  db.request_mail.put(key, RequestMail { ..waited, due: none })
+  (couple_id, purchase_id) = key
+  topic = letters.Topic.request(purchase_id, waited.times_asked)
+  outbox.post(db, edit tx, Letter { to_id: waited.to_id, couple_id, topic })
+}
+
+// Call this once the viewer's answer is in `db`.
+pub fn tell_of_answer(db: State, edit tx: Tx, viewer: Viewer, purchase_id: Str) {
+  topic = letters.Topic.answer(purchase_id, letters.times_asked(db, viewer, purchase_id))
+  outbox.post(db, edit tx, Letter {
+    to_id: viewer.id_of(:partner),
+    couple_id: viewer.couple_id,
+    topic,
+  })
+}
