@@ -1,4 +1,4 @@
-// The check at each person's hour, which decides on their reminder.
+// The check at each person's hour, which decides on their reminder and on last month's result.
 import server/backend { Tx }
 import server/jobs
 import ./access
@@ -32,6 +32,15 @@ fn take_due_letters(edit db: State, user_id: Str, now: Moment) -> List<Letter> {
     if choices.reminders and now >= todays_time and state.is_after(today, was.reminder) {
       next.reminder = today
       due.push(Letter { to_id: user_id, couple_id: viewer.couple_id, topic: :reminder(today) })
+    }
+
+    if choices.results
+        and letters.month_to_announce(viewer) is some(month)
+        and now
+          >= calendar.start_of_hour(zone, today.with_day(letters.first_result_day), choices.hour)
+        and state.is_after(month, was.month_result) {
+      next.month_result = month
+      due.push(Letter { to_id: user_id, couple_id: viewer.couple_id, topic: :month_result(month) })
     }
 
     next.due = if now < todays_time {

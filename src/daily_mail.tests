@@ -72,7 +72,8 @@ test "an hour that the clocks skip or repeat has one reminder" {
     expect mail.subjects_by("03-14 07:01") == ["Ann: You have 14 days to report"]
 
     skip_to("11-07 04:00")
-    expect mail.by("11-07 04:59") == []
+    expect mail.subjects_by("11-07 04:59")
+      == ["Ann: The result for October 2027", "Bo: The result for October 2027"]
     expect mail.subjects_by("11-07 05:01") == ["Bo: You have 7 days to report"]
     expect mail.by("11-07 06:59") == []
     expect mail.by("11-08 04:59").map(it => it.to) == ["Ann"]

@@ -1,7 +1,8 @@
 // How each mail is worded. Nothing here sees what's saved.
 import time { Date, YearMonth }
 import zone
-import ./letters { Contents, ToDo }
+import ../share/phrases
+import ./letters { Contents, MonthResult, ToDo }
 
 pub data Wording { subject: Text, text: Text }
 
@@ -11,6 +12,7 @@ pub fn word(contents: Contents, site_url: Href) -> Wording {
     :reminder(to_do) => reminder(to_do, "{site_url}/")
     :request(day) => request(partner, day, "{site_url}/excuses")
     :answer(day, is_granted) => answer(partner, day, is_granted, "{site_url}/days/{day}")
+    :month_result(final) => month_result(partner, final, "{site_url}/months/{final.month}")
   }
 
   // A browser doesn't send what follows the # to any server, so the code stays out of access logs.
@@ -62,6 +64,21 @@ fn answer(partner: Str, day: Date, is_granted: Bool, link: Href) -> Wording {
     subject,
     text: "{subject} to excuse a purchase from {day_name(day)}.\n\nSee the day:\n{link}",
   }
+}
+
+fn month_result(partner: Str, final: MonthResult, link: Href) -> Wording {
+  MonthResult { month, ending, score, stake } = final
+  name: Text = "{month_name(month)} {month.year}"
+  text: Text = """
+    {name}: {phrases.result(ending, score, partner)}.
+    Score: You {score.mine}, {partner} {score.theirs}
+    Played for: {one_line(phrases.stake(stake))}
+
+    See the month:
+    {link}
+    """
+
+  Wording { subject: "The result for {name}", text }
 }
 
 // What people type may hold a line break or another control character, which a subject can't.

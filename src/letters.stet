@@ -3,6 +3,7 @@
 import json { Json }
 import time { Date, YearMonth }
 import ../share/mail_choices { MailChoices }
+import ../share/scoring { Ending, Score }
 import ./access { Viewer }
 import ./account
 import ./days
@@ -15,6 +16,7 @@ pub type Topic =
   | reminder(date: Date)
   | request(purchase_id: Text, times_asked: Int)
   | answer(purchase_id: Text, times_asked: Int)
+  | month_result(month: YearMonth)
 
 Topic is Json { is_saved = true }
 
@@ -29,7 +31,13 @@ pub data Closing { month: YearMonth, last_open_day: Date, is_spoiled_by_me: Bool
 
 pub data ToDo { unreported: List<Date>, requests: Int, closing: Closing? }
 
-pub type News = reminder(ToDo) | request(day: Date) | answer(day: Date, is_granted: Bool)
+pub data MonthResult { month: YearMonth, ending: Ending, score: Score, stake: Text }
+
+pub type News =
+  | reminder(ToDo)
+  | request(day: Date)
+  | answer(day: Date, is_granted: Bool)
+  | month_result(MonthResult)
 
 // A mail is worded from this alone, and it has no place for a purchase's name, price or notes.
 pub data Contents { news: News, today: Date, partner_name: Text, stop_code: Text }
@@ -51,6 +59,8 @@ fn news_for(db: State, viewer: Viewer, choices: MailChoices, topic: Topic) -> Ne
       request(db, viewer, id)
     :answer(id, times) if choices.requests and times == times_asked(db, viewer, id) =>
       answer(db, viewer, id)
+    :month_result(month) if choices.results and month == month_to_announce(viewer) =>
+      :month_result(result_of(db, viewer, month))
     else => none
   }
 }
@@ -95,4 +105,18 @@ fn closing_of(db: State, viewer: Viewer, month: YearMonth) -> Closing {
   // Only the leader's withheld days can leave a month with no winner.
   is_spoiled_by_me = summary.ending is :no_winner and summary.score.leader() == some(:me)
   Closing { month, last_open_day: summary.last_open_day, is_spoiled_by_me }
+}
+
+// Last month's result can be sent from the first of these days through the last.
+pub const first_result_day = 4
+const last_result_day = 7
+
+pub fn month_to_announce(viewer: Viewer) -> YearMonth? {
+  is_time = first_result_day <= viewer.today.day <= last_result_day
+  if is_time { months.played(viewer).get(1) } else { none }
+}
+
+fn result_of(db: State, viewer: Viewer, month: YearMonth) -> MonthResult {
+  summary = months.describe(db, viewer, month).summary
+  MonthResult { month, ending: summary.ending, score: summary.score, stake: summary.terms.stake }
 }

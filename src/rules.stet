@@ -234,6 +234,7 @@ pub fn subscription_may_change(
 pub fn daily_check_may_change(was: DailyCheck?, now: DailyCheck?) -> Bool {
   edited = now else return false
   never_goes_back(was?.reminder, edited.reminder)
+    and never_goes_back(was?.month_result, edited.month_result)
 }
 
 pub fn request_mail_may_change(was: RequestMail?, now: RequestMail?) -> Bool {

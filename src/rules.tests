@@ -38,7 +38,10 @@ const anns_mail = Subscription {
   stop_code: "a",
 }
 
-const anns_checks = DailyCheck { reminder: march(9) }
+const anns_checks = DailyCheck {
+  reminder: march(9),
+  month_result: YearMonth { year: 2027, month: 2 },
+}
 
 const told_bo = RequestMail { to_id: "bo", times_asked: 1, due: none, told_on: march(9) }
 
@@ -432,6 +435,15 @@ test "a date that was checked stays checked" {
   expect is_allowed("", db => db.daily_checks.put("ann", DailyCheck { ..anns_checks, reminder }))
     == (reminder == march(9) or reminder == march(10))
   expect not is_allowed("ann", db => db.daily_checks.remove("ann"))
+}
+
+test "a month that was checked stays checked" {
+  month = each(0, 1, 2, 3)
+  month_result = Date.of(2027, month, 1)?.year_month()
+  expect is_allowed("", db => db.daily_checks.put("ann", DailyCheck {
+    ..anns_checks,
+    month_result,
+  })) == (month >= 2)
 }
 
 test "a request that was mailed stays mailed" {

@@ -145,8 +145,9 @@ pub SubscriptionIndexes is store.Indexes<Text, Private<Subscription>> {
   }
 }
 
-// When to look next for mail that's due at someone's hour, and the last date that was checked.
-pub data DailyCheck { due: Moment? = none, reminder: Date? = none }
+// When to look next for mail that's due at someone's hour, and the last date and month that were
+// checked.
+pub data DailyCheck { due: Moment? = none, reminder: Date? = none, month_result: YearMonth? = none }
 
 // Whether this is later than the last one that was dealt with, if there was any.
 pub fn is_after<T: Ordered + Copy>(this: T, last: T?) -> Bool {
@@ -187,7 +188,7 @@ pub type State {
   pub subscriptions: store.Table<Text, Private<Subscription>, store.InMemory, SubscriptionIndexes> =
     store.Table(),
 
-  // By user id. A row outlasts a match, so the next match can't repeat a date's reminder.
+  // By user id. A row outlasts a match, so the next match can't repeat a reminder.
   pub daily_checks: store.Table<Text, DailyCheck, store.InMemory, DailyCheckIndexes> =
     store.Table(),
 
@@ -348,7 +349,8 @@ pub State is saved_state.Stored {
       rules.daily_check_may_change(was, now)
     })
 
-    kept_checked_once = tx.keeps_rule("a date that was checked stays checked", checked_once)
+    kept_checked_once =
+      tx.keeps_rule("a date or a month that was checked stays checked", checked_once)
     proved require kept_checked_once
 
     told_once = request_mail.all_changes(before.request_mail, ((couple_id, _), was, now) => {

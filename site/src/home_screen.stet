@@ -1,5 +1,6 @@
 // The first screen: this month's score, and whatever is waiting to be done.
 import locale
+import ../../share/phrases
 import ../../src/couples { Match }
 import ../../src/home { Overview }
 import ../../src/invitations
@@ -35,7 +36,7 @@ view ThisMonth(overview: Overview) {
 
   <hgroup>
     <h1>{words.month_name(@summary.month)}</h1>
-    <p>"Playing for: {words.stake(@summary.terms.stake)}"</p>
+    <p>"Playing for: {phrases.stake(@summary.terms.stake)}"</p>
   </hgroup>
   <div class="board" class.has-news={@has_news}>
     if @has_news {

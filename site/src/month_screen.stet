@@ -1,5 +1,6 @@
 // Any month of the match.
 import time { YearMonth }
+import ../../share/phrases
 import ../../src/couples
 import ../../src/months
 import ./layout { Shell }
@@ -18,7 +19,7 @@ view MonthScreen(which: YearMonth) at "/months/{which}" in Shell {
   <main class="flow">
     <hgroup>
       <h1>{words.month_name(which)}</h1>
-      <p class="stake">"{@verb} for: {words.stake(@summary.terms.stake)}"</p>
+      <p class="stake">"{@verb} for: {phrases.stake(@summary.terms.stake)}"</p>
       if @summary.is_closed {
         <p>"This month has closed, and its result is final."</p>
       } else {

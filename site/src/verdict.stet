@@ -1,5 +1,6 @@
 // What a score means, in words.
 import locale
+import ../../share/phrases
 import ../../share/scoring { Side }
 import ../../src/couples { Match }
 import ../../src/months { Summary }
@@ -8,11 +9,7 @@ import ./words
 pub fn headline(summary: Summary, contest: Match) -> Text {
   score = summary.score
   if summary.is_closed {
-    return match summary.ending {
-      :won(winner) => "{words.name_of(winner, contest)} won by {score.lead()}"
-      :tie => "It was a tie"
-      :no_winner => "No winner"
-    }
+    return phrases.result(summary.ending, score, contest.partner_name)
   }
 
   leader = score.leader() else return "All square"

@@ -2,6 +2,7 @@
 import locale
 import time { Date, YearMonth }
 import ../../share/details { Money }
+import ../../share/phrases
 import ../../share/scoring { Outcome, Side }
 import ../../share/terms { Currency }
 import ../../src/couples { Match, Notice }
@@ -19,10 +20,6 @@ pub fn short_date(date: Date) -> Text { locale.date(date, :month_and_day) }
 
 pub fn month_name(month: YearMonth) -> Text { locale.date(month.first_day(), :month_and_year) }
 
-pub fn stake(agreed: Str) -> Text {
-  if agreed.is_blank() { "pride" } else { agreed }
-}
-
 pub fn notice(change: Notice, contest: Match) -> Text {
   what = match change {
     :stake(from, to) => "stake from {quoted_stake(from)} to {quoted_stake(to)}"
@@ -34,7 +31,7 @@ pub fn notice(change: Notice, contest: Match) -> Text {
 }
 
 fn quoted_stake(agreed: Str) -> Text {
-  if agreed.is_blank() { stake(agreed) } else { "“{agreed}”" }
+  if agreed.is_blank() { phrases.stake(agreed) } else { "“{agreed}”" }
 }
 
 // A fraction is shown even in yen, or the prices wouldn't add up to their total.

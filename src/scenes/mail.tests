@@ -2,13 +2,15 @@
 import test_tabs { css, open_tab }
 import server/scenarios { anonymous }
 import ../../share/mail_choices { at_first }
+import ../../share/terms { Terms }
 import ../account { joined, sign_in_by_form }
 import ../calendar { march }
 import ../couples { ann_and_bo, end_match }
 import ../excuses { ask_about }
-import ../invitations { invite }
+import ../invitations { invite, usual_terms }
 import ../main { play }
-import ../outbox { Inboxes, Received, wait_until }
+import ../months { report_days }
+import ../outbox { Inboxes, Received, skip_to, wait_until }
 import ../purchases { buy }
 import ../reset
 import ../subscriptions { mail_of }
@@ -73,6 +75,34 @@ test "a request's mail leads to its answer, which is mailed back" with test_tabs
     expect mail.by("03-01 19:59") == []
     expect mail.subjects_by("03-02 19:59")
       == ["Bo: You have 1 day to report and 1 request to answer"]
+  })
+}
+
+test "a result leads to its month's page, which agrees with it" with test_tabs {
+  play(() => {
+    skip_to("03-30 09:00")
+    (ann, bo) = ann_and_bo(Terms { ..usual_terms, stake: "" })
+    (anns, bos, headline, score) = each(
+      ("cc", "ss", "You won by 2", "You 2, Bo 0"),
+      ("sc", "cc", "Bo won by 1", "You 0, Bo 1"),
+      ("sc", "cs", "It was a tie", "You 1, Bo 1"),
+      ("c.", "sc", "No winner", "You 1, Bo 0"),
+    )
+    skip_to("03-31 09:00")
+    report_days(ann, march(30), anns)
+    report_days(bo, march(30), bos)
+    skip_to("04-04 19:00")
+    var mail = Inboxes()
+    final = mail.by("04-04 20:01").first_where(it => it.subject == "The result for March 2027")
+      else panic("Ann's comes")
+    expect final.text.lines()[..3]
+      == ["March 2027: {headline}.", "Score: {score}", "Played for: pride"]
+
+    tab = open_tab(final.link())
+    sign_in_by_form(tab, "Ann", "a-password")
+    expect tab.texts(css("h1, .stake, .verdict h2"))
+      == ["March 2027", "Played for: pride", headline]
+    expect tab.name_of(css(".score")) == score
   })
 }
 
