@@ -1,5 +1,20 @@
+import tasks
 import time
-import server/scenarios { Checkpoint, checkpoint, move_clock, wait }
+import server/scenarios {
+  Behavior, Checkpoint, checkpoint, kill, listen_at, move_clock, set_peer, set_peer_behavior, start,
+  wait, write,
+}
+import ../share/mail_choices { at_first, MailChoices }
+import ./calendar { march }
+import ./couples { ann_and_bo, end_match }
+import ./days
+import ./excuses { ask_about, say_yes }
+import ./invitations { invite }
+import ./main { play }
+import ./purchases { buy }
+import ./subscriptions { set_mail }
+
+with scenarios
 
 // A time in 2027 and in UTC, as in "03-01 20:00".
 fn time_until(when: Str) -> Duration {
@@ -66,5 +81,203 @@ pub fn Inboxes.days_by(edit self, when: Str) -> List<Text> {
   @by(when).map(it => {
     days = it.text.lines().filter_map(line => line.strip_prefix("- ")?.cut_text(", ").1)
     "{it.to}: {days.join(", ")}"
+  })
+}
+
+test "a relay that's down or hangs holds up no move" {
+  play(() => {
+    (ann, bo) = ann_and_bo()
+    set_peer("smtp", each(:down, :stall))
+    wait_until("03-01 20:30")
+    began = checkpoint().at
+    bo.send(Server.days.report_clear(march(1)))
+    shoes = buy(ann, march(1), "Shoes")
+    ask_about(ann, shoes)
+    say_yes(bo, shoes)
+    expect checkpoint().at - began < 1000
+  })
+}
+
+test "mail that can't be sent comes later if it's still needed" {
+  play(() => {
+    (ann, bo) = ann_and_bo()
+    var mail = Inboxes()
+    wait_until("03-01 19:00")
+    set_peer("smtp", :down)
+    wait_until("03-01 20:30")
+    meanwhile = each("report", "restart", "switch off", "end", "new match")
+    match meanwhile {
+      "report" | "restart" => bo.send(Server.days.report_clear(march(1)))
+      "switch off" => set_mail(bo, MailChoices { ..at_first, reminders: false })
+      else => end_match(bo)
+    }
+
+    if meanwhile == "new match" { bo.send(Server.invitations.accept(invite(ann))) }
+    if meanwhile == "restart" {
+      kill()
+      start([])
+    }
+
+    expect mail.by("03-01 21:00") == []
+    set_peer("smtp", :ok)
+    expect mail.days_by("03-01 21:30")
+      == if meanwhile is "end" | "new match" { [] } else { ["Ann: Mar 1"] }
+    expect mail.by("03-02 19:59") == []
+  })
+}
+
+test "a reminder that's held up says what's true when it's sent, and only on its date" {
+  play(() => {
+    (ann, _) = ann_and_bo()
+    var mail = Inboxes()
+    set_peer("smtp", :down)
+    wait_until("03-02 20:30")
+    ann.send(Server.days.report_clear(march(1)))
+    is_mended_in_time = each(true, false)
+    wait_until(if is_mended_in_time { "03-02 23:00" } else { "03-03 00:00" })
+    set_peer("smtp", :ok)
+    wait(30m)
+    expect mail.days_by("03-03 19:59")
+      == if is_mended_in_time { ["Ann: Mar 2", "Bo: Mar 1, Mar 2"] } else { [] }
+  })
+}
+
+test "a result is tried through the 7th, and no longer" {
+  play(() => {
+    (ann, bo) = ann_and_bo()
+    set_mail(ann, MailChoices { ..at_first, reminders: false, hour: 0 })
+    set_mail(bo, at_first.all_off())
+    var mail = Inboxes()
+    set_peer("smtp", :down)
+    skip_to("04-03 23:00")
+    is_mended_in_time = each(true, false)
+    wait_until(if is_mended_in_time { "04-07 23:00" } else { "04-08 00:00" })
+    set_peer("smtp", :ok)
+    wait(30m)
+    expect mail.subjects_by("04-09 00:00")
+      == if is_mended_in_time { ["Ann: The result for March 2027"] } else { [] }
+  })
+}
+
+test "of all that befalls a request while mail is down, only the last is told" {
+  play(() => {
+    (ann, bo) = ann_and_bo()
+    var mail = Inboxes()
+    set_peer("smtp", :down)
+    shoes = buy(ann, march(1), "Shoes")
+    for _ in 0..2 {
+      ask_about(ann, shoes)
+      wait(15m)
+      bo.send(Server.excuses.decline(shoes.seen_by(bo), ""))
+    }
+
+    last = each("declined", "asked", "granted")
+    if last != "declined" { ask_about(ann, shoes) }
+    wait(15m)
+    if last == "granted" { say_yes(bo, shoes) }
+    set_peer("smtp", :ok)
+    expect mail.subjects_by("03-01 19:00") == [
+      if last == "asked" {
+        "Bo: Ann asks you to excuse a purchase"
+      } else {
+        "Ann: Bo {last} your request"
+      },
+    ]
+  })
+}
+
+test "a request that's made again while a slow relay has its mail is mailed once" {
+  play(() => {
+    (ann, _) = ann_and_bo()
+    var mail = Inboxes()
+    shoes = buy(ann, march(1), "Shoes")
+    ask_about(ann, shoes)
+    set_peer("smtp", :slow(9m))
+    wait(10m + 5s)
+    ann.send(Server.excuses.withdraw(shoes.seen_by(ann)))
+    ask_about(ann, shoes)
+    wait(10m)
+    expect mail.by("03-01 10:00").size == 1
+  })
+}
+
+test "a mail that stops being wanted while the relay dawdles is never completed" {
+  play(() => {
+    (ann, bo) = ann_and_bo()
+    ann.send(Server.days.report_clear(march(1)))
+    listen_at("relay", 2525)
+    start(["SMTP=127.0.0.1:2525"])
+    set_mail(bo, MailChoices { ..at_first, hour: 0 })
+    wait(1s)
+    for reply in ["220 ready", "250 hello", "250 sender", "250 recipient"] {
+      _ = write("relay", "{reply}\r\n", 1s)
+    }
+
+    is_wanted = each(true, false)
+    if not is_wanted { set_mail(bo, at_first.all_off()) }
+    sent = write("relay", "354 go on\r\n", 1s).map(it => it.body).join("")
+    expect sent.ends_with("\r\n.\r\n") == is_wanted
+  })
+}
+
+test "mail waits while none is set up, and comes once it is" {
+  play(() => {
+    _ = ann_and_bo()
+    var mail = Inboxes()
+    start(["SITE_URL="])
+    expect mail.by("03-02 21:00") == []
+    start(["SITE_URL=https://app.example"])
+    expect mail.days_by("03-02 21:30") == ["Ann: Mar 1, Mar 2", "Bo: Mar 1, Mar 2"]
+  })
+}
+
+test "moves at the same time as the check lead to one reminder each" {
+  play(() => {
+    (ann, bo) = ann_and_bo()
+    var mail = Inboxes()
+    skip_to("03-01 19:59")
+    wait(59s + 950ms)
+    simulate(only: [], () => {
+      _ = tasks.all(
+        () => for hour in [8, 21, 19] { set_mail(ann, MailChoices { ..at_first, hour }) },
+        () => for choices in [at_first.all_off(), at_first] { set_mail(bo, choices) },
+      )
+    })
+
+    expect mail.days_by("03-02 12:00") == ["Ann: Mar 1", "Bo: Mar 1"]
+  })
+}
+
+// A crash or a lost reply may repeat the mail, but with the id by which a mailbox hides a repeat.
+test "whatever fails, the reminder comes, and any repeat is the same mail" {
+  set_time_limit(2m)
+  play(() => {
+    (ann, _) = ann_and_bo()
+    ann.send(Server.days.report_clear(march(1)))
+    since = checkpoint()
+    skip_to("03-01 19:59")
+    wait(59s)
+    simulate(() => wait(5s))
+    wait(1h, jumps: 10)
+    ids = since.outgoing_calls("MAIL Bo@example.com").map(it => it.header("message-id"))
+    expect Set.of(ids).size == 1 and since.outgoing_calls("MAIL Ann@example.com") == []
+  })
+}
+
+test "a mail that the relay refuses is tried again, for days, and holds up no other" {
+  play(() => {
+    (ann, bo) = ann_and_bo()
+    set_peer_behavior("smtp", Behavior { response: :status(550), path: "Ann@example.com" })
+    for _ in 0..10 {
+      treat = buy(ann, march(1), "Treat")
+      ask_about(ann, treat)
+      say_yes(bo, treat)
+    }
+
+    wait_until("03-05 19:59")
+    var mail = Inboxes()
+    expect mail.by("03-05 20:01").count(it => it.to == "Bo") == 1
+    set_peer("smtp", :ok)
+    expect mail.subjects_by("03-05 20:30").count(it => it == "Ann: Bo granted your request") == 10
   })
 }
