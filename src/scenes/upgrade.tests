@@ -1,0 +1,59 @@
+// Opens the data that the last release without mail saved in a scene, just after 09:00 on March 1.
+// There Ann has excused Bo's book, he's asking about a donut, and she hasn't reported the day.
+import test_tabs { css }
+import server/scenarios
+import ../../share/mail_choices { MailChoices }
+import ../account { signed_in }
+import ../calendar { march }
+import ../excuses { ask_about, say_yes }
+import ../main { play_on }
+import ../outbox { Inboxes, wait_until }
+import ../passes { in_hand }
+import ../purchases { Bought, buy }
+import ../subscriptions { mail_of, set_mail }
+import ./settings { mail_shown }
+
+with scenarios
+
+const first_file: [u8] = embed "before_mail/state.0"
+const second_file: [u8] = embed "before_mail/state.1"
+
+fn play_on_old_data(scene: fn()) {
+  play_on([("data/state.0", first_file), ("data/state.1", second_file)], scene)
+}
+
+test "a match from before mail opens as it was, and gets none" with test_tabs {
+  play_on_old_data(() => {
+    var mail = Inboxes()
+    (ann, bo) = (signed_in("Ann"), signed_in("Bo"))
+    tab = ann.open_tab("/")
+    expect tab.is_visible("Playing for: Breakfast in bed") and in_hand(ann) == (1, 0)
+    expect tab.texts(css(".purchase strong")) == ["Book", "Donut"]
+    tab.visit("/settings")
+    expect mail_shown(tab) == ([false, false, false], "20")
+    tab.close()
+
+    shoes = buy(ann, march(1), "Shoes")
+    ask_about(ann, shoes)
+    wait_until("03-01 10:00")
+    say_yes(bo, shoes)
+    expect mail.by("04-08 00:00") == []
+  })
+}
+
+test "a partner from before mail gets just the kind that they turn on" {
+  play_on_old_data(() => {
+    var mail = Inboxes()
+    (ann, bo) = (signed_in("Ann"), signed_in("Bo"))
+    wait_until("03-01 12:00")
+    set_mail(ann, MailChoices { ..mail_of(ann), reminders: true })
+    expect mail.by("03-01 19:59") == []
+    expect mail.subjects_by("03-01 20:01")
+      == ["Ann: You have 1 day to report and 1 request to answer"]
+
+    set_mail(bo, MailChoices { ..mail_of(bo), requests: true })
+    donut = ann.send(Server.excuses.agenda()).to_answer[0].shown.id
+    say_yes(ann, Bought { date: march(1), id: donut })
+    expect mail.subjects_by("03-02 19:59") == ["Bo: Ann granted your request"]
+  })
+}
