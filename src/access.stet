@@ -246,12 +246,18 @@ pub fn pass_to_spend(db: State, who: Viewer) -> Text {
 // ## Mail
 
 pub fn own_subscription(db: State, user: User) -> Subscription? {
+  claim result == meaning.subscription_in(db, user.id)
+
   stored = try db.subscriptions.get(user.id)
   stored.read(private_rows.read_as(user.id))
 }
 
 // Its owner's id and their subscription, for anyone who has its code.
 pub fn subscription_with_code(db: State, code: Str) -> (Text, Subscription)? {
+  claim if result is some((owner_id, found)) {
+    meaning.subscription_in(db, owner_id) == found and found.stop_code == code
+  }
+
   (user_id, stored) = try db.subscriptions.find(it => it.code_hash, state.hash_of(code))
   subscription = try stored.read(private_rows.read_as(user_id))
   if subscription.stop_code == code { (user_id, subscription) } else { none }
@@ -260,6 +266,13 @@ pub fn subscription_with_code(db: State, code: Str) -> (Text, Subscription)? {
 // What a mail to this user is written from, if they're in a match. Nobody has signed in for that,
 // so main.stet lists who may call this.
 pub fn addressee(db: State, user_id: Str, now: Moment) -> (Viewer, Subscription)? {
+  claim if result is some((who, theirs)) {
+    who.id == user_id
+      and db.couples.row(who.couple_id) == who.couple
+      and calendar.date_in(who.couple.terms.zone, now) == who.today
+      and meaning.subscription_in(db, user_id) == theirs
+  }
+
   (couple_id, couple) = try db.couples.find(it => it.partner, user_id)
   stored = try db.subscriptions.get(user_id)
   subscription = try stored.read(private_rows.read_as(user_id))

@@ -1,6 +1,7 @@
 // Joining, signing in, and a user's own account.
 import calls { Edit }
 import server/backend { Password, Session, User }
+import server/private_rows { Private }
 import ../share/mail_choices
 import ./account_mail
 import ./state { database, State, Subscription }
@@ -33,7 +34,7 @@ export mutation join(
   backend.sign_up_with_code(edit session, email, password, code, database, (draft, user) => {
     draft.state.names.insert(user.id, name)
     subscription = Subscription { choices: mail_choices.at_first, stop_code: draft.tx.new_id() }
-    draft.state.put_subscription(user.id, subscription)
+    draft.state.subscriptions.insert(user.id, Private(user.id, subscription))
   })
 }
 

@@ -4,6 +4,8 @@
 import time { Date, YearMonth }
 import ../share/details { Details }
 import ./calendar
+import ./daily_mail
+import ./letters { Letter }
 import ./meaning
 import ./rules { Actor }
 import ./state { Couple, CoupleKey, Pass, ReportKey, State }
@@ -176,4 +178,21 @@ proof fn no_change_unsettles(
 ) {
   require follows_rules(before, after, actor, key.0)
   claim if is_settled(before, key, bought) { is_settled(after, key, bought) }
+}
+
+// This repeats what `State.rules` asks of a change to one person's daily check.
+spec fn check_follows_rules(before: State, after: State, user_id: Text) -> Bool {
+  (was, now) = (before.daily_checks.get(user_id), after.daily_checks.get(user_id))
+  was == now or rules.daily_check_may_change(was, now)
+}
+
+// A reminder or a result is only queued if it hasn't been checked, by the change that checks it. No
+// run of changes then unchecks it, whatever they do to the hour, the switches, the zone or the
+// match.
+pub proof fn letter_stays_checked(states: [State], letter: Letter, at: Int) {
+  require 0 <= at < states.size
+  require every i in 1..states.size { check_follows_rules(states[i - 1], states[i], letter.to_id) }
+  claim if daily_mail.is_checked(states[0], letter) { daily_mail.is_checked(states[at], letter) }
+
+  if at > 0 { letter_stays_checked(states, letter, at - 1) }
 }

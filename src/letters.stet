@@ -6,8 +6,10 @@ import ../share/mail_choices { MailChoices }
 import ../share/scoring { Ending, Score }
 import ./access { Viewer }
 import ./account
+import ./calendar
 import ./days
 import ./excuses
+import ./meaning
 import ./months
 import ./state { State }
 
@@ -44,6 +46,21 @@ pub data Contents { news: News, today: Date, partner_name: Text, stop_code: Text
 
 // This is none if the letter shouldn't be sent.
 pub fn contents(db: State, letter: Letter, now: Moment) -> Contents? {
+  // It goes only to someone who is in that match, and has that kind of mail on.
+  claim if result is some(said) {
+    db.couples.row(letter.couple_id)?.includes(letter.to_id) == true
+      and meaning.subscription_in(db, letter.to_id) is some(theirs)
+      and is_switched_on(theirs.choices, said.news)
+      and said.stop_code == theirs.stop_code
+  }
+
+  claim if result is some(said) {
+    access.addressee(db, letter.to_id, now) is some((reader, _))
+      and said.today == reader.today
+      and db.names.row(reader.id_of(:partner)) == said.partner_name
+      and is_true(said.news, db, reader, letter.topic)
+  }
+
   (viewer, subscription) = try access.addressee(db, letter.to_id, now)
   if viewer.couple_id != letter.couple_id { return none }
   news = try news_for(db, viewer, subscription.choices, letter.topic)
@@ -52,6 +69,10 @@ pub fn contents(db: State, letter: Letter, now: Moment) -> Contents? {
 }
 
 fn news_for(db: State, viewer: Viewer, choices: MailChoices, topic: Topic) -> News? {
+  claim if result is some(news) {
+    is_switched_on(choices, news) and is_true(news, db, viewer, topic)
+  }
+
   match topic {
     :reminder(date) if choices.reminders and date == viewer.today =>
       :reminder(try to_do(db, viewer))
@@ -84,10 +105,12 @@ fn answer(db: State, viewer: Viewer, purchase_id: Str) -> News? {
 }
 
 fn to_do(db: State, viewer: Viewer) -> ToDo? {
-  unreported = days.still_open(db, viewer)
-    .filter(day => day.mine.standing is :unreported)
-    .map(day => day.date)
-    .reversed()
+  claim if result is some(owed) { are_unreported(owed.unreported, db, viewer) }
+
+  // Nobody who has a day to report goes without.
+  claim if result is none { are_unreported([], db, viewer) }
+
+  unreported = unreported_days(db, viewer)
   asked_about = excuses.agenda_for(db, viewer).to_answer.map(it => it.shown.date)
   month = (try (unreported + asked_about).min()).year_month()
   closing = if month < viewer.today.year_month() {
@@ -97,6 +120,15 @@ fn to_do(db: State, viewer: Viewer) -> ToDo? {
   }
 
   ToDo { unreported, requests: asked_about.size, closing }
+}
+
+// Oldest first.
+fn unreported_days(db: State, viewer: Viewer) -> List<Date> {
+  claim are_unreported(result, db, viewer)
+
+  open_dates = days.still_open(db, viewer).map(day => day.date)
+  prove every date: Date { open_dates.has(date) == viewer.is_open(date) }
+  open_dates.reversed().filter(date => not access.has_reported(db, viewer, date, :me))
 }
 
 fn closing_of(db: State, viewer: Viewer, month: YearMonth) -> Closing {
@@ -119,4 +151,55 @@ pub fn month_to_announce(viewer: Viewer) -> YearMonth? {
 fn result_of(db: State, viewer: Viewer, month: YearMonth) -> MonthResult {
   summary = months.describe(db, viewer, month).summary
   MonthResult { month, ending: summary.ending, score: summary.score, stake: summary.terms.stake }
+}
+
+// ## What the claims above mean
+
+spec fn is_switched_on(choices: MailChoices, news: News) -> Bool {
+  match news {
+    :reminder(_) => choices.reminders
+    :request(_) | :answer(_, _) => choices.requests
+    :month_result(_) => choices.results
+  }
+}
+
+// Whether this is the news that the letter was queued for, and is true today.
+spec fn is_true(news: News, db: State, viewer: Viewer, topic: Topic) -> Bool {
+  match (topic, news) {
+    (:reminder(date), :reminder(owed)) =>
+      date == viewer.today and are_unreported(owed.unreported, db, viewer)
+    (:request(id, _), :request(day)) => is_waiting_untold(db, viewer, id, day)
+    (:answer(id, _), :answer(day, is_granted)) => is_answered(db, viewer, id, day, is_granted)
+    (:month_result(month), :month_result(final)) =>
+      4 <= viewer.today.day <= 7 and is_as_on_page(final, db, viewer, month)
+    else => false
+  }
+}
+
+spec fn are_unreported(listed: [Date], db: State, viewer: Viewer) -> Bool {
+  every day: Date {
+    listed.has(day)
+      == (calendar.is_open(day, viewer.couple.started, viewer.today)
+        and not meaning.has_reported(db, viewer.couple_id, day, viewer.id))
+  }
+}
+
+spec fn is_waiting_untold(db: State, viewer: Viewer, id: Text, day: Date) -> Bool {
+  meaning.purchase_in(db, viewer.couple_id, id) is some(saved)
+    and saved.day == day
+    and access.may(db, viewer, saved, :answer)
+    and if db.request_mail.row((viewer.couple_id, id))?.told_on is some(told) {
+      told < viewer.today
+    }
+}
+
+spec fn is_answered(db: State, viewer: Viewer, id: Text, day: Date, is_granted: Bool) -> Bool {
+  meaning.purchase_in(db, viewer.couple_id, id) is some(saved)
+    and saved.day == day
+    and if is_granted { saved.status is :granted } else { saved.status is :declined }
+}
+
+spec fn is_as_on_page(final: MonthResult, db: State, viewer: Viewer, month: YearMonth) -> Bool {
+  page = months.describe(db, viewer, month).summary
+  final == MonthResult { month, ending: page.ending, score: page.score, stake: page.terms.stake }
 }

@@ -10,12 +10,15 @@ import server/compression
 import server/config
 import server/earlier_pages
 import server/http
+import server/mail
 import server/private_rows
 import server/saved_state
 import ./access
+import ./account_mail
 import ./daily_mail
 import ./harms
 import ./outbox
+import ./request_mail
 import ./routes
 import ./state { database }
 
@@ -37,6 +40,19 @@ claim never uses access.addressee except [
   daily_mail.check_when_due,
   outbox.post,
   outbox.send_letters,
+]
+
+// The claims on these are then about all the mail that a match causes.
+claim never uses outbox.post except [
+  daily_mail.check,
+  request_mail.tell_of_request,
+  request_mail.tell_of_answer,
+]
+
+claim never uses mail.try_send_smtp_if except [
+  outbox.send,
+  account_mail.send_codes,
+  account_mail.send_links,
 ]
 
 fn main() {

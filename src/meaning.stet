@@ -3,7 +3,7 @@
 import time { Date, YearMonth }
 import server/private_rows
 import ../share/scoring { Outcome, Standing }
-import ./state { Purchase, State }
+import ./state { Purchase, State, Subscription }
 
 pub spec fn purchase_in(db: State, couple_id: Str, id: Str) -> Purchase? {
   stored = try db.purchases.get((couple_id, id))
@@ -52,4 +52,19 @@ pub spec fn whole_month(month: YearMonth) -> [Date] {
 
 pub spec fn days_in_play(month: YearMonth, started: Date) -> [Date] {
   whole_month(month).filter(day => day >= started)
+}
+
+// ## Mail
+
+pub spec fn subscription_in(db: State, user_id: Str) -> Subscription? {
+  stored = try db.subscriptions.get(user_id)
+  stored.read(private_rows.read_as(user_id))
+}
+
+// Whether no day, purchase, pass or term has changed.
+pub spec fn has_same_matches(before: State, after: State) -> Bool {
+  identical(before.couples, after.couples)
+    and identical(before.reports, after.reports)
+    and identical(before.purchases, after.purchases)
+    and identical(before.passes, after.passes)
 }

@@ -9,6 +9,7 @@ import ./account_mail
 import ./letter_text
 import ./letters { Letter }
 import ./mail_settings { Mailer }
+import ./meaning
 import ./state { database, State }
 
 data Outbox {}
@@ -36,6 +37,28 @@ pub fn send_letters() {
 
 // Returns the match's date if the letter was sent, or none if it was dropped.
 fn send(job: jobs.Job<Letter>, settings: (Mailer, Href)?) -> Date? {
+  // A try sends one mail at most, to the letter's owner alone, and worded from its contents alone.
+  claim mail.try_send_smtp_if.calls.size <= 1
+  claim before mail.try_send_smtp_if(_, _, sent) {
+    any letters.contents(_, asked, _) returned found {
+      any letter_text.word(said, _) returned worded {
+        asked == job.value
+          and found == said
+          and sent.subject == worded.subject
+          and sent.text == worded.text
+      }
+    }
+  }
+
+  claim before mail.try_send_smtp_if(_, _, sent) {
+    any address_of(owner_id) returned address {
+      owner_id == job.value.to_id
+        and sent.to.map(it => it.address) == [address]
+        and sent.cc.is_empty()
+        and sent.bcc.is_empty()
+    }
+  }
+
   letter = job.value
   contents = letters.contents(database.state(), letter, Clock.now()) else return none
   (mailer, site_url) = settings else fail jobs.again_in(10m)
@@ -59,6 +82,8 @@ fn send(job: jobs.Job<Letter>, settings: (Mailer, Href)?) -> Date? {
 }
 
 fn note_sent(edit db: State, edit _tx: Tx, letter: Letter, sent_on: Date?) {
+  claim meaning.has_same_matches(old db, db)
+
   (:request(purchase_id, _), some(date)) = (letter.topic, sent_on) else return
   _ = db.request_mail.update((letter.couple_id, purchase_id), request => {
     if state.is_after(date, request.told_on) { request.told_on = date }

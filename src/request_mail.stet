@@ -3,6 +3,7 @@ import server/backend { Tx }
 import server/jobs
 import ./access { Viewer }
 import ./letters { Letter }
+import ./meaning
 import ./outbox
 import ./state { CoupleKey, database, RequestMail, State }
 
@@ -26,6 +27,9 @@ pub fn tell_when_due() {
 }
 
 fn tell_of_request(edit db: State, edit tx: Tx, key: CoupleKey) {
+  claim meaning.has_same_matches(old db, db)
+  claim before outbox.post(_, _, letter) { letter.topic is :request(_, _) }
+
   waited = db.request_mail.get(key) else panic("a row that's due is there")
   db.request_mail.put(key, RequestMail { ..waited, due: none })
   (couple_id, purchase_id) = key
@@ -35,6 +39,8 @@ fn tell_of_request(edit db: State, edit tx: Tx, key: CoupleKey) {
 
 // Call this once the viewer's answer is in `db`.
 pub fn tell_of_answer(db: State, edit tx: Tx, viewer: Viewer, purchase_id: Str) {
+  claim before outbox.post(_, _, letter) { letter.topic is :answer(_, _) }
+
   topic = letters.Topic.answer(purchase_id, letters.times_asked(db, viewer, purchase_id))
   outbox.post(db, edit tx, Letter {
     to_id: viewer.id_of(:partner),

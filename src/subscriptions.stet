@@ -5,6 +5,7 @@ import ../share/mail_choices { MailChoices }
 import ./access
 import ./account_mail
 import ./daily_mail
+import ./meaning
 import ./state { State, Subscription }
 
 // An account from before the app sent mail has no subscription until it saves its choices.
@@ -27,6 +28,22 @@ export mutation choose(
 
 // The link at the end of each mail has the code. It makes no difference who is signed in.
 export mutation turn_off(edit db: State, code: Text) by anyone {
+  // The rules can't see a call's arguments, so this is what says that it takes the owner's link.
+  claim identical(db, State { ..old db, subscriptions: db.subscriptions })
+  claim every id: Text {
+    if meaning.subscription_in(db, id) != meaning.subscription_in(old db, id) {
+      meaning.subscription_in(old db, id)?.stop_code == code
+    }
+  }
+
+  claim if succeeds {
+    any id: Text {
+      meaning.subscription_in(old db, id) is some(held)
+        and held.stop_code == code
+        and meaning.subscription_in(db, id)?.choices == held.choices.all_off()
+    }
+  }
+
   (user_id, was) = access.subscription_with_code(db, code)
     else fail calls.not_found("This link doesn't work. Check that you have all of it.")
 
