@@ -5,18 +5,18 @@ import ./layout { Layout }
 
 // The link is /stop-mail#CODE. Opening a second one in the same tab changes only the code.
 view StopMailScreen() at "/stop-mail" in Layout {
-  var used_code: Text? = none
+  var is_off = false
 
   fn turn_off() {
-    code = router.fragment()
-    await Server.subscriptions.turn_off(code)
-    @used_code = code
+    await Server.subscriptions.turn_off(router.fragment())
+    @is_off = true
+    router.replace("/stop-mail")
   }
 
   <title>"Turn off your mail"</title>
   <main class="flow narrow">
     <h1>"Turn off your mail"</h1>
-    if @used_code == router.fragment() {
+    if @is_off and router.fragment().is_empty() {
       <p role="status">"Your mail is off. You can turn it on again in Settings."</p>
     } else {
       <form class="card" on.submit={await turn_off()}>

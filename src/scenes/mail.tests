@@ -13,7 +13,7 @@ import ../months { report_days }
 import ../outbox { Inboxes, Received, skip_to, wait_until }
 import ../purchases { buy }
 import ../reset
-import ../subscriptions { mail_of }
+import ../subscriptions { mail_of, set_mail }
 
 with scenarios
 
@@ -158,5 +158,32 @@ test "a second link in the same tab has its own button" with test_tabs {
     expect mail_of(ann) == at_first
     tab.click("Turn off all three")
     expect mail_of(ann) == at_first.all_off()
+  })
+}
+
+test "an old link works again after mail is turned back on, even in the same tab" with test_tabs {
+  play(() => {
+    (_, bo) = ann_and_bo()
+    link = first_reminders().1.stop_link()
+    tab = open_tab(link)
+    tab.click("Turn off all three")
+    set_mail(bo, at_first)
+    tab.visit(link)
+    tab.click("Turn off all three")
+    expect mail_of(bo) == at_first.all_off()
+  })
+}
+
+test "both links work in a browser whose session has run out" with test_tabs {
+  play(() => {
+    (_, bo) = ann_and_bo()
+    reminder = first_reminders().1
+    skip_to("04-10 09:00")
+    tab = bo.open_tab(reminder.stop_link())
+    tab.click("Turn off all three")
+    expect tab.is_visible("Your mail is off. You can turn it on again in Settings.")
+    later = bo.open_tab("/excuses")
+    sign_in_by_form(later, "Bo", "a-password")
+    expect later.is_visible("There's nothing to answer.")
   })
 }
