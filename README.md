@@ -10,6 +10,10 @@ Create an account with the code that `stet run` prints in place of a mail. Then 
 
 A day that someone never reports doesn't count. If their partner was clear on it, they've withheld it, and a month's leader wins only with a lead that's larger than their own withheld days. Otherwise the month has no winner. So silence can spoil a month, but can't win it.
 
+The app mails each partner a daily reminder, the requests and answers that concern them, and each month's result. Settings has a switch for each kind, and each mail ends with a link that turns all three off. Mail that can't be sent is tried again, with up to ten minutes between tries, for as long as it's needed. That has two limits:
+- A crash or a lost reply during sending may repeat a mail.
+- A mail that's already being handed over to the relay can't be recalled.
+
 SPEC.md is the brief, and NOTES.md has the rules and the choices that the brief left open.
 
 ## What's proved
@@ -26,6 +30,7 @@ The proofs take the word of Stet's store and sign-in, and are about calls that f
 - A change of stake, currency or time zone is saved with who made it, when, and what it replaced. Only the next change of that term replaces that record.
 - An invitation lasts seven days, and ends sooner only by its host's doing or by being accepted.
 - A match begins only when its guest uses up an invitation that hasn't expired, on its terms and on that day. That the guest needs the link's code is proved only of `invitations.accept`, which is the one way to start a match today.
+- Only you change your mail choices, except that all three switches can be turned off. That this takes your link's code is proved only of `subscriptions.turn_off`, which is the one way to do it today.
 
 **Those rules are enough** to prevent these harms. src/harms.stet proves that from its own list of the rules, and that `State.rules` has the same ones is only tested.
 - In a closed month, nobody's day changes.
@@ -33,6 +38,7 @@ The proofs take the word of Stet's store and sign-in, and are about calls that f
 - You can't clear a day that counts without giving up a pass.
 - Once a month has ended, no change to the terms moves the moment when it closes. A new time zone before then does move it.
 - Once your partner has answered a request, no run of changes alters that purchase's name or price. That leaves out a decline that an earlier release had already forgotten, as NOTES.md says.
+- Once a date's reminder or a month's result has been checked, no run of changes makes it unchecked.
 
 **What the server sends** for a match, a day, a month, the list of months and the first screen agrees with what's saved:
 - You're clear on a day just when you've reported it and all that you listed is excused. A day counts just when both have reported it, and is won by whoever alone stayed clear.
@@ -47,6 +53,13 @@ The proofs take the word of Stet's store and sign-in, and are about calls that f
 
 **The checks in src/access.stet** let a partner through to their match, to an open day, to a move that NOTES.md allows, and to a pass in hand. That the whole call then succeeds is only tested.
 
+**Mail** about a match:
+- It's written only for someone who is in that match and has that kind on, and has no other recipient. Looking up their address is only tested.
+- It's worded from dates, counts, a month's result and stake, the partner's name and the reader's own link. So it has no purchase's name, price or notes. The wording itself is only tested.
+- As it's written, a reminder is for that day's date, and lists just the open days that you haven't reported. A request is still waiting for your answer, an answer is the purchase's current one, and a result is what its month's page is sent.
+- A reminder or a result is queued only if its date or month hadn't been checked, by the change that checks it. That what's queued is then sent once is only tested.
+- Checking for mail, noting that it was sent, and turning it off by a link change no day, purchase, pass or term.
+
 A query can look inside a saved purchase only for someone in that match.
 
 ## What's checked as it runs
@@ -57,13 +70,16 @@ Nobody is in two matches or plays against themselves, and names, prices and note
 - Which months are listed, the totals, the lists of requests and passes, what an excuse is said to change, and the limit of 20 purchases a day.
 - Who is told of new terms, and for how long, and the warning that last month would have no winner.
 - That the rest of a match is hidden from outsiders and former partners, even in counts and refusals, and stays out of the log. src/access.tests plays scenes with and without a secret, and compares what an outsider is sent.
+- That mail comes at all, and when, the rest of what a reminder says, and that a purchase causes one request mail a date. src/mail_model.tests compares random games with a plain model, and src/outbox.tests tries outages, slow relays, refusals and crashes.
+- That your mail choices are hidden from your partner, and that data from before the app sent mail still opens. src/scenes/before_mail/ is a small store that the last such release saved.
 - Accounts, and everything on the page. src/scenes/ opens it for both partners, reads the figures back in every currency, and checks that the longest names and notes fit a phone.
 - Two screens at once, in about a dozen orders each, and lost replies, crashes and restarts.
 
-Nothing can check that a report is honest. The app sends no reminders, so a request waits until the partner next opens it.
+Nothing can check that a report is honest.
 
 ## Where things are
-- src/state.stet has what's saved, src/rules.stet how it may change, and src/access.stet who may see and do what. The other files in src/ export what the page calls.
+- src/state.stet has what's saved, src/rules.stet how it may change, and src/access.stet who may see and do what. Most other files in src/ export what the page calls.
+- src/daily_mail.stet and src/request_mail.stet say when a mail is due, src/letters.stet what it says, and src/letter_text.stet in which words. src/outbox.stet sends it.
 - src/meaning.stet says what the saved rows mean, for the claims. src/harms.stet and src/pass_count.stet have the longer proofs. None of the three runs.
 - share/scoring.stet scores a day and a month, for both the server and the page.
 - site/src/ is the page, which starts in app.stet.
@@ -77,4 +93,4 @@ For a hosting service, run `stet release --verify --target x86_64-linux-gnu` and
 - HOST=0.0.0.0 serves other machines, and PORT is 8080 by default. HOSTS lists the names that people call it by, separated by commas, such as notes.example.com or a router's nas.lan or nas.fritz.box. The server refuses any other, apart from an address or a local name such as localhost.
 - STET_BEHIND_PROXY=https says that a proxy in front of it handles TLS. With no proxy, as on a local network, set it to `none`. Passwords and cookies then travel unencrypted.
 - DATA is the folder that it saves in, which has to be on a disk that lasts. After the first start, set DATA_THERE=1, so that it won't start empty if that disk is missing. Back it up with `out/backup --from FOLDER --to NEW_FOLDER`, and never with cp.
-- SMTP is the mail relay's HOST:PORT, and SMTP_LOGIN is user:password@HOST if it needs a login. MAIL_FROM is the sender's address, and SITE_URL is where a mail's links lead. The built server starts without these, but nobody can join until it can send mail. To try it on your own machine, set SMTP=log, which prints each mail.
+- SMTP is the mail relay's HOST:PORT, and SMTP_LOGIN is user:password@HOST if it needs a login. MAIL_FROM is the sender's address, and SITE_URL is where a mail's links lead. The built server starts without these, but nobody can join until it can send mail, and Settings says that none is set up. To try it on your own machine, set SMTP=log, which prints each mail.
