@@ -362,7 +362,8 @@ pub State is saved_state.Stored {
   }
 
   // These are true of all the rows, so a start tests them too. Each `proved require` shows that no
-  // change can make one false.
+  // change can make one false. Keep the `prove` steps: a cached proof passes without them, but
+  // `stet prove --fresh` doesn't.
   fn invariants(before: State, after: State, edit checks: saved_state.Checks) {
     owned = after.purchases.all_changes(before.purchases, ((couple_id, _), _, now) => {
       now is none or now?.owner == couple_id
@@ -377,6 +378,7 @@ pub State is saved_state.Stored {
     })
 
     checks.guard_rule("a pass has the grant that earned it", have_grants)
+    prove if checks.have_passed() { have_grants }
     proved require if pass_count.passes_have_grants(before) and checks.have_passed() {
       pass_count.passes_have_grants(after)
     }
@@ -387,6 +389,7 @@ pub State is saved_state.Stored {
     })
 
     checks.guard_rule("a spent pass has the purchase that it excused", have_excuses)
+    prove if checks.have_passed() { have_excuses }
     proved require if pass_count.spent_passes_have_excuses(before) and checks.have_passed() {
       pass_count.spent_passes_have_excuses(after)
     }
@@ -397,6 +400,7 @@ pub State is saved_state.Stored {
     })
 
     checks.guard_rule("an excused purchase has the pass that it earned or cost", excuses_backed)
+    prove if checks.have_passed() { excuses_backed }
     proved require if pass_count.excuses_are_backed(before) and checks.have_passed() {
       pass_count.excuses_are_backed(after)
     }
