@@ -83,5 +83,5 @@ Mail, whose dates and hours are in the match's time zone:
 - Last month's result, score and stake come at my hour on the 4th, or at the first chance after that through the 7th, such as when I turn that switch on.
 - Each mail links to the screen where I can act or see more, and signing in leaves me there.
 - The link that turns my mail off needs no sign-in, never expires, and changes nothing until its button is pressed. Joining codes and password resets still come.
-- Mail that can't be sent never holds up a move. It's tried again, also after a restart, and says what's true when it's sent. It's dropped if it's no longer needed, its switch is off or its match has ended. A reminder is also dropped after its date, and a result after the 7th.
+- Mail that can't be sent never holds up a move. It's tried again, also after a restart, and says what's true when it's sent. It's dropped if it's no longer needed, its switch is off or its match has ended. A reminder is also dropped after its date, and a result after the 7th. Mail that was dropped doesn't come when its switch is turned on again.
 - Mail never goes back to an earlier date. If the server's clock is set back, or my next match is in a zone with an earlier date, reminders and results resume after the last that was checked.

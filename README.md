@@ -73,7 +73,7 @@ Nobody is in two matches or plays against themselves, and names, prices and note
 - That mail comes at all, and when, the rest of what a reminder says, and that a purchase causes one request mail a date. src/mail_model.tests compares random games with a plain model, and src/outbox.tests tries outages, slow relays, refusals and crashes.
 - That your mail choices are hidden from your partner, and that data from before the app sent mail still opens. src/scenes/before_mail/ is a small store that the last such release saved.
 - Accounts, and everything on the page. src/scenes/ opens it for both partners, reads the figures back in every currency, and checks that the longest names and notes fit a phone.
-- Two screens at once, in about a dozen orders each, and lost replies, crashes and restarts.
+- Two screens at once, in a dozen orders or fewer, and lost replies, crashes and restarts.
 
 Nothing can check that a report is honest.
 

@@ -231,20 +231,44 @@ test "mail waits while none is set up, and comes once it is" {
   })
 }
 
-test "moves at the same time as the check lead to one reminder each" {
+test "moves at the same time as the check repeat no reminder" {
   play(() => {
     (ann, bo) = ann_and_bo()
     var mail = Inboxes()
     skip_to("03-01 19:59")
     wait(59s + 950ms)
+    var was_off_in_time = false
     simulate(only: [], () => {
-      _ = tasks.all(
+      (_, off_at) = tasks.all(
         () => for hour in [8, 21, 19] { set_mail(ann, MailChoices { ..at_first, hour }) },
-        () => for choices in [at_first.all_off(), at_first] { set_mail(bo, choices) },
+        () => {
+          set_mail(bo, at_first.all_off())
+          saved_at = checkpoint().at
+          set_mail(bo, at_first)
+          saved_at
+        },
       )
+
+      was_off_in_time = off_at < (march(1).start_of_day() + 20h).ms()
     })
 
-    expect mail.days_by("03-02 12:00") == ["Ann: Mar 1", "Bo: Mar 1"]
+    // If Bo's check came before he switched off, his may be dropped, as in the next test.
+    came = mail.days_by("03-02 12:00")
+    expect came == ["Ann: Mar 1", "Bo: Mar 1"] or (came == ["Ann: Mar 1"] and not was_off_in_time)
+  })
+}
+
+test "a reminder that was dropped while its switch was off doesn't come when it's on again" {
+  play(() => {
+    (_, bo) = ann_and_bo()
+    var mail = Inboxes()
+    set_peer("smtp", :down)
+    wait_until("03-01 20:30")
+    set_mail(bo, at_first.all_off())
+    set_peer("smtp", :ok)
+    expect mail.days_by("03-01 21:00") == ["Ann: Mar 1"]
+    set_mail(bo, at_first)
+    expect mail.by("03-02 19:59") == []
   })
 }
 
