@@ -1,7 +1,7 @@
 # Notes
 
 ## Open questions
-None.
+- Should a purchase ever move off a day that has counted? The ticket on correcting a day makes no exception, but three of the rules below do: a day that counts stays counted, its purchases can't be made to disappear, and only a pass excuses my own. Moving my only purchase would undo my partner's win. Moving one of two would let a single pass clear the day, or let me take that purchase back from its new day. So such a move is refused, and an honest slip there needs an excuse. Allowing it with the partner's consent would be one way out.
 
 ## Rules that must always hold
 
@@ -14,6 +14,9 @@ Who may see and do what:
 
 Days:
 - Only I can report my day, or list and correct my purchases.
+- Only I can move my purchases, and only between open days.
+- A purchase is always on exactly one day, even when it's moved from two screens at once.
+- A correction that's refused changes nothing, not even the name or the price.
 - I'm clear on a day if I've reported it and every purchase that I listed is excused.
 - A day counts only after both of us have reported it, and then it stays counted.
 - A day is won by whoever alone stayed clear.
@@ -29,9 +32,9 @@ Months:
 
 Excuses and passes:
 - I can excuse my own purchase only by spending one of my own passes.
-- I can't make a purchase disappear once its day counts, or once I've asked about it.
+- I can't make a purchase disappear once its day counts, or once I've asked about it. So none moves off a day that counts.
 - Only my partner can grant or decline my request, and only while I'm asking.
-- Once my partner has answered a request, that purchase's name and price never change.
+- Once my partner has answered a request, that purchase's name, price and day never change.
 - Granting a request earns exactly one pass, for whoever granted it. Nothing else earns one, so spending a pass earns my partner nothing.
 - A pass is used once, even from two screens.
 - The passes that I hold are the requests that I've granted, less the passes that I've spent.
@@ -56,6 +59,11 @@ Mail (reminders, requests and answers, and results):
 - A partner can list up to 20 purchases a day. A price is optional, may have two decimals in any currency, and never affects the score.
 - A slip can be taken back only before its day counts or it's asked about. Taking back a day's only purchase leaves that day unreported, and not clear.
 - A purchase's name and price can be corrected, except while a request for it is waiting, or once it's excused or has ever been declined. One that was withdrawn before any answer can still be corrected.
+- The same form moves a purchase to any open day, unless its own day has counted. One that was withdrawn can move too, and still can't be taken back.
+- A moved purchase reports its new day, even one that was reported as clear, and the limit of 20 applies. The form warns if that day would count at once. If I have no purchase left on the old day, that's unreported again.
+- A moved price keeps its number and takes its new month's currency, which the form shows beforehand. The page then says where the purchase went. A move sends no mail.
+- A move is refused if another screen has moved the purchase since the form was opened, even there and back. A correction that leaves the day alone is still saved, on whichever day the purchase now is.
+- The form stays open with what I typed, even if its purchase leaves the screen behind it.
 - Earlier releases saved no trace of a decline once the purchase was asked about again, so such a purchase counts as never declined.
 - A request can be withdrawn, and one that was withdrawn or declined can be made again.
 - Spending a pass on a purchase ends any request that was waiting for it.
@@ -83,5 +91,5 @@ Mail, whose dates and hours are in the match's time zone:
 - Last month's result, score and stake come at my hour on the 4th, or at the first chance after that through the 7th, such as when I turn that switch on.
 - Each mail links to the screen where I can act or see more, and signing in leaves me there.
 - The link that turns my mail off needs no sign-in, never expires, and changes nothing until its button is pressed. Joining codes and password resets still come.
-- Mail that can't be sent never holds up a move. It's tried again, also after a restart, and says what's true when it's sent. It's dropped if it's no longer needed, its switch is off or its match has ended. A reminder is also dropped after its date, and a result after the 7th. Mail that was dropped doesn't come when its switch is turned on again.
+- Mail that can't be sent never holds up a move. It's tried again, also after a restart, and says what's true when it's sent. It's dropped if it's no longer needed, its switch is off or its match has ended. A reminder is also dropped after its date, a result after the 7th, and a grant or a decline once its purchase's month has closed. Mail that was dropped doesn't come when its switch is turned on again.
 - Mail never goes back to an earlier date. If the server's clock is set back, or my next match is in a zone with an earlier date, reminders and results resume after the last that was checked.
