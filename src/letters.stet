@@ -101,6 +101,7 @@ fn request(db: State, viewer: Viewer, purchase_id: Str) -> News? {
 fn answer(db: State, viewer: Viewer, purchase_id: Str) -> News? {
   purchase = try access.read_purchase(db, viewer, purchase_id)
   if purchase.status is not :granted | :declined { return none }
+  if calendar.is_closed(purchase.day.year_month(), viewer.today) { return none }
   :answer(purchase.day, purchase.status is :granted)
 }
 
@@ -196,6 +197,7 @@ spec fn is_waiting_untold(db: State, viewer: Viewer, id: Text, day: Date) -> Boo
 spec fn is_answered(db: State, viewer: Viewer, id: Text, day: Date, is_granted: Bool) -> Bool {
   meaning.purchase_in(db, viewer.couple_id, id) is some(saved)
     and saved.day == day
+    and not calendar.is_closed(day.year_month(), viewer.today)
     and if is_granted { saved.status is :granted } else { saved.status is :declined }
 }
 

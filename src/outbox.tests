@@ -5,12 +5,14 @@ import server/scenarios {
   wait, write,
 }
 import ../share/mail_choices { at_first, MailChoices }
-import ./calendar { march }
+import ./account { signed_in }
+import ./calendar { date, march }
 import ./couples { ann_and_bo, end_match }
 import ./days
 import ./excuses { ask_about, say_yes }
 import ./invitations { invite }
 import ./main { play }
+import ./passes { in_hand }
 import ./purchases { buy }
 import ./subscriptions { set_mail }
 
@@ -156,6 +158,52 @@ test "a result is tried through the 7th, and no longer" {
     wait(30m)
     expect mail.subjects_by("04-09 00:00")
       == if is_mended_in_time { ["Ann: The result for March 2027"] } else { [] }
+  })
+}
+
+test "a grant that's held up is dropped once its purchase's month has closed" {
+  play(() => {
+    _ = ann_and_bo()
+    skip_to("04-02 09:00")
+    (ann, bo) = (signed_in("Ann"), signed_in("Bo"))
+    both = [buy(ann, march(31), "Shoes"), buy(ann, date("2027-04-01"), "Hat")]
+    for bought in both { ask_about(ann, bought) }
+    wait_until("04-03 12:00")
+    var mail = Inboxes()
+    set_peer("smtp", :down)
+    wait_until("04-03 13:00")
+    for bought in both { say_yes(bo, bought) }
+    wait_until("04-04 12:00")
+    set_peer("smtp", :ok)
+    expect mail.by("04-04 12:30").map(it => (it.to, it.subject, it.link()))
+      == [("Ann", "Bo granted your request", "/days/2027-04-01")]
+    expect not mail.subjects_by("04-09 00:00").has("Ann: Bo granted your request")
+    expect both.all(it => it.listed_for(ann).shown.status is :granted) and in_hand(bo) == (2, 0)
+  })
+}
+
+test "an answer is tried through its month's last open day, and no longer" {
+  play(() => {
+    skip_to("03-31 09:00")
+    (ann, bo) = ann_and_bo()
+    shoes = buy(ann, march(31), "Shoes")
+    ask_about(ann, shoes)
+    wait_until("04-03 22:00")
+    var mail = Inboxes()
+    set_peer("smtp", :down)
+    answer = each("granted", "declined")
+    if answer == "granted" {
+      say_yes(bo, shoes)
+    } else {
+      bo.send(Server.excuses.decline(shoes.seen_by(bo), ""))
+    }
+
+    is_mended_in_time = each(true, false)
+    wait_until(if is_mended_in_time { "04-03 23:45" } else { "04-04 00:00" })
+    set_peer("smtp", :ok)
+    wait(30m)
+    expect mail.subjects_by("04-04 19:00")
+      == if is_mended_in_time { ["Ann: Bo {answer} your request"] } else { [] }
   })
 }
 
