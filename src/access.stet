@@ -134,7 +134,7 @@ pub fn purchases_on(db: State, who: Viewer, day: Date, side: Side) -> List<(Text
   keys.map(((_, id)) => (id, read_purchase(db, who, id) else panic("a couple owns its purchases")))
 }
 
-pub type Action = correct | take_back | ask | withdraw | answer | spend_pass
+pub type Action = correct | change_day | take_back | ask | withdraw | answer | spend_pass
 
 // What stops someone from answering about their partner's purchase.
 table answer_refusal(status: Status) -> Str? {
@@ -161,12 +161,14 @@ table buyer_refusal(action: Action, status: Status) -> Str? {
 // Just when the viewer may do this to the purchase, as NOTES.md has it.
 pub spec fn may(db: State, who: Viewer, purchase: Purchase, action: Action) -> Bool {
   is_own = purchase.buyer_id == who.id
+  is_correctable =
+    is_own and purchase.status is :listed | :withdrawn and not purchase.declined_earlier
+  has_counted = meaning.has_reported(db, who.couple_id, purchase.day, who.couple.partner_of(who.id))
   calendar.is_open(purchase.day, who.couple.started, who.today) and match action {
-    :correct => is_own and purchase.status is :listed | :withdrawn and not purchase.declined_earlier
+    :correct => is_correctable
+    :change_day => is_correctable and not has_counted
     :ask => is_own and purchase.status is :listed | :withdrawn | :declined
-    :take_back => is_own
-      and purchase.status is :listed
-      and not meaning.has_reported(db, who.couple_id, purchase.day, who.couple.partner_of(who.id))
+    :take_back => is_own and purchase.status is :listed and not has_counted
     :withdraw => is_own and purchase.status is :asked
     :answer => not is_own and purchase.status is :asked
     :spend_pass => is_own
@@ -189,11 +191,11 @@ pub fn refusal(db: State, who: Viewer, purchase: Purchase, action: Action) -> St
   }
 
   if buyer_refusal(action, purchase.status) is some(reason) { return reason }
-  if action is :correct and purchase.has_been_declined() {
+  if action is :correct | :change_day and purchase.has_been_declined() {
     return "That purchase has been declined, so it can't be corrected."
   }
 
-  if action is :take_back and has_reported(db, who, purchase.day, :partner) {
+  if action is :take_back | :change_day and has_reported(db, who, purchase.day, :partner) {
     return "That day has counted, so the purchase stays. You can still have it excused."
   }
 

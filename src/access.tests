@@ -14,7 +14,7 @@ import ./months
 import ./passes { earn_pass, spend_on }
 import ./purchases { buy }
 import ./couples { ann_and_bo }
-import ./days
+import ./days { skip_days }
 import ./subscriptions { set_mail, stop_code_of }
 
 // This fails if a user can see or change what's another's. It finds each export by itself.
@@ -152,24 +152,30 @@ fn set_up_users(name: Str) -> Customer {
   expect signed_out.post("/_calls/sign_out", "").status() == 204
   _ = invite(single)
   guest.send(Server.invitations.accept(invite(host)))
-  shoes = buy(host, march(1), "Shoes for {name}")
+  today = host.send(Server.couples.mine()).today
+  shoes = buy(host, today, "Shoes for {name}")
   (typed, priced) =
     (shoes.seen_by(host).value.details, Details { item: "Shoes for {name}", price: 80 })
   _ = host.send(Server.purchases.correct(shoes.id, Edit.of(typed, priced)))
-  host.send(Server.purchases.take_back(buy(host, march(1), "Slip by {name}").seen_by(host)))
-  guest.send(Server.days.report_clear(march(1)))
+  host.send(Server.purchases.take_back(buy(host, today, "Slip by {name}").seen_by(host)))
+  guest.send(Server.days.report_clear(today))
   ask_about(host, shoes)
   host.send(Server.excuses.withdraw(shoes.seen_by(host)))
   ask_about(host, shoes)
   guest.send(Server.excuses.decline(shoes.seen_by(guest), "No, {name}"))
   ask_about(host, shoes)
   say_yes(guest, shoes)
-  guest.send(Server.passes.spend(buy(guest, march(1), "Donut for {name}").seen_by(guest)))
-  _ = host.send(Server.months.one(march(1).year_month()))
-  for item in ["Hat", "Scarf", "Belt"] { ask_about(host, buy(host, march(1), "{item} for {name}")) }
+  guest.send(Server.passes.spend(buy(guest, today, "Donut for {name}").seen_by(guest)))
+  _ = host.send(Server.months.one(today.year_month()))
+  for item in ["Hat", "Scarf", "Belt"] { ask_about(host, buy(host, today, "{item} for {name}")) }
   new_terms = Terms { ..usual_terms, stake: "Tea for {name}" }
   _ = host.send(Server.couples.change_terms(Edit.of(usual_terms, new_terms)))
   set_mail(host, MailChoices { ..at_first.all_off(), hour: 21 })
   guest.send(Server.subscriptions.turn_off(stop_code_of(guest, "guest-{name}")))
+
+  // The guest hasn't reported either day, so the socks can still move.
+  skip_days(2)
+  [later, earlier] = [2, 1].filter_map(count => today.plus_days(count)) else panic("they're dates")
+  _ = buy(host, later, "Socks for {name}").move_to(host, earlier)
   Customer { people: [host, guest, single], refused: [(signed_out, "/_calls/home/header")] }
 }

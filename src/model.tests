@@ -270,7 +270,8 @@ fn decide(
   saves_passes: Bool = false,
 ) {
   entry = copy model.entries[at]
-  ListedPurchase { shown, currency, actions: offered } = entry.bought.listed_for(client)
+  ListedPurchase { shown, currency, actions: offered, times_moved: _ } =
+    entry.bought.listed_for(client)
   expect shown.effect == model.effect(player, at)
   expect currency == model.terms_of(entry.bought.date.year_month()).currency
   allowed = Move.all.filter(move => model.allows(player, move, entry))

@@ -34,11 +34,25 @@ pub type Effect =
   | not_enough    // The buyer has another unexcused purchase that day.
 
 // `actions` is what the viewer may do with it, so the page offers only what the server allows.
-pub data ListedPurchase { shown: ShownPurchase, currency: Currency, actions: List<Action> }
+pub data ListedPurchase {
+  shown: ShownPurchase,
+  currency: Currency,
+  actions: List<Action>,
+  times_moved: Int,
+}
 
 fn show(db: State, viewer: Viewer, id: Str, purchase: Purchase) -> ShownPurchase {
-  Purchase { buyer_id, day, details: bought, status: stage, plea, reply, declined_earlier: _ } =
-    purchase
+  Purchase {
+    buyer_id,
+    day,
+    details: bought,
+    status: stage,
+    plea,
+    reply,
+    declined_earlier: _,
+    times_moved: _,
+  } = purchase
+
   buyer = viewer.side_of(buyer_id)
   effect = if stage.is_excused() { none } else { some(effect_of_excuse(db, viewer, day, buyer)) }
   ShownPurchase { id, date: day, buyer, details: bought, status: stage, plea, reply, effect }
@@ -65,7 +79,7 @@ spec fn ListedPurchase.is_as_saved(
     and (saved.day, saved.buyer_id) == (date, viewer.id_of(side))
     and (@shown.date, @shown.buyer, @shown.details, @shown.status)
       == (date, side, saved.details, saved.status)
-    and (@shown.plea, @shown.reply) == (saved.plea, saved.reply)
+    and (@shown.plea, @shown.reply, @times_moved) == (saved.plea, saved.reply, saved.times_moved)
     and @currency == viewer.couple.terms_in(date.year_month()).currency
     and every action: Action {
       @actions.has(action) == access.may(db, viewer, saved, action)
@@ -97,6 +111,7 @@ pub fn listed_on(db: State, viewer: Viewer, date: Date, side: Side) -> List<List
     shown: show(db, viewer, id, purchase),
     currency,
     actions: Action.all.filter(action => access.refusal(db, viewer, purchase, action) is none),
+    times_moved: purchase.times_moved,
   })
 }
 
@@ -113,15 +128,26 @@ pub fn decide_on(db: State, viewer: Viewer, seen: Seen<ShownPurchase>, action: A
   purchase
 }
 
-// Listing a purchase reports its day too.
-export mutation add(user: User, edit db: State, edit tx: Tx, date: Date, bought: Details) {
-  viewer = access.viewer(db, user, tx.now)
+// Call this before a purchase is put on the day. It refuses a day that's full or isn't open.
+fn report_for_purchase(edit db: State, viewer: Viewer, date: Date, now: Moment) {
   key = viewer.report_to_change(date)
   if db.purchases.count_by(it => it.report, key) >= max_per_day {
     fail calls.invalid("You can list up to {max_per_day} purchases a day.")
   }
 
-  if not db.reports.has(key) { db.reports.insert(key, Report { made: tx.now }) }
+  if not db.reports.has(key) { db.reports.insert(key, Report { made: now }) }
+}
+
+// They never said that they stayed clear, so an emptied day has to be reported again.
+fn unreport_if_emptied(edit db: State, viewer: Viewer, date: Date) {
+  key = viewer.report_to_change(date)
+  if db.purchases.count_by(it => it.report, key) == 0 { db.reports.remove(key) }
+}
+
+// Listing a purchase reports its day too.
+export mutation add(user: User, edit db: State, edit tx: Tx, date: Date, bought: Details) {
+  viewer = access.viewer(db, user, tx.now)
+  report_for_purchase(edit db, viewer, date, tx.now)
   purchase = Purchase { buyer_id: viewer.id, day: date, details: bought }
   db.purchases.insert((viewer.couple_id, tx.new_id()), Private(viewer.couple_id, purchase))
 }
@@ -140,12 +166,35 @@ export mutation correct(
   corrected
 }
 
+// Corrects a purchase's day, along with its name and price. `times_moved` is from when the form was
+// opened.
+export mutation move(
+  user: User,
+  edit db: State,
+  edit tx: Tx,
+  id: Text,
+  times_moved: Int,
+  date: Date,
+  change: Edit<Details>,
+) -> Details {
+  viewer = access.viewer(db, user, tx.now)
+  purchase = access.purchase_to_change(db, viewer, id, :change_day)
+  if purchase.times_moved != times_moved {
+    fail calls.invalid("That purchase has been moved on another screen since you opened this form.")
+  }
+
+  if date == purchase.day { fail calls.invalid("That purchase is already on that day.") }
+  corrected = change.over(purchase.details)
+  report_for_purchase(edit db, viewer, date, tx.now)
+  moved = Purchase { ..purchase, day: date, details: corrected, times_moved: times_moved + 1 }
+  db.put_purchase(viewer.couple_id, id, moved)
+  unreport_if_emptied(edit db, viewer, purchase.day)
+  corrected
+}
+
 export mutation take_back(user: User, edit db: State, edit tx: Tx, seen: Seen<ShownPurchase>) {
   viewer = access.viewer(db, user, tx.now)
   purchase = decide_on(db, viewer, seen, :take_back)
   db.purchases.remove((viewer.couple_id, seen.value.id))
-
-  // They never said that they stayed clear, so an emptied day has to be reported again.
-  key = viewer.report_to_change(purchase.day)
-  if db.purchases.count_by(it => it.report, key) == 0 { db.reports.remove(key) }
+  unreport_if_emptied(edit db, viewer, purchase.day)
 }

@@ -1,10 +1,11 @@
 import tasks
-import server/scenarios { TestClient, kill, start }
+import server/scenarios { TestClient, kill, start, stored_rows }
 import ../share/details { Price }
 import ./account { joined }
-import ./calendar { march }
+import ./calendar { date, march }
 import ./couples { ann_and_bo }
-import ./days { outcome_on }
+import ./days { back_after, outcome_on, skip_days }
+import ./excuses { ask_about, say_yes }
 import ./invitations { invite }
 import ./main { play }
 
@@ -27,6 +28,33 @@ pub fn Bought.listed_for(self, viewer: TestClient) -> ListedPurchase {
 
 pub fn Bought.seen_by(self, viewer: TestClient) -> Seen<ShownPurchase> {
   Seen.of(@listed_for(viewer).shown)
+}
+
+// The call that a form would make if it were opened now, and given this day and perhaps a name.
+pub fn Bought.move_call(
+  self,
+  opener: TestClient,
+  to: Date,
+  item: Str? = none,
+) -> calls.ExportCall<Details> {
+  listed = @listed_for(opener)
+  was = listed.shown.details
+  typed = Details { ..was, item: item else was.item }
+  Server.purchases.move(@id, listed.times_moved, to, Edit.of(was, typed))
+}
+
+pub fn Bought.move_to(self, buyer: TestClient, to: Date) -> Bought {
+  _ = buyer.send(@move_call(buyer, to))
+  Bought { date: to, id: @id }
+}
+
+// How this partner's days in March stand, from the 1st. One that has purchases gives their names.
+pub fn first_days(partner: TestClient, count: Int) -> List<Text> {
+  march(1).through(march(count)).map(day => {
+    mine = partner.send(Server.days.one(day)).mine
+    items = mine.purchases.map(it => Text(it.shown.details.item))
+    if mine.standing is :spent { items.join(", ") } else { mine.standing.name }
+  })
 }
 
 test "a day is won by whoever alone stayed clear" {
@@ -125,6 +153,155 @@ test "if a purchase is taken back as the partner reports, its day never counts w
       statuses = tasks.map_index(2, i => racing[i].send().status())
       result = (statuses[0], statuses[1], outcome_on(bo, march(1)))
       expect result == (200, 200, :not_counted) or result == (403, 200, :i_won)
+    })
+  })
+}
+
+// ## Moving a purchase
+
+test "a purchase reports its new day, and its old one is unreported once it has none left" {
+  play(() => {
+    (ann, _) = ann_and_bo()
+    skip_days(2)
+    for day in [1, 3] { ann.send(Server.days.report_clear(march(day))) }
+    (book, gum) = (buy(ann, march(3), "Book"), buy(ann, march(3), "Gum"))
+    _ = book.move_to(ann, march(1))
+    expect first_days(ann, 3) == ["Book", "unreported", "Gum"]
+    _ = gum.move_to(ann, march(2))
+    expect first_days(ann, 3) == ["Book", "Gum", "unreported"]
+  })
+}
+
+test "only I move my purchase, and only to another open day" {
+  play(() => {
+    ((ann, bo), mal, single) = (ann_and_bo(), joined("Mal"), joined("Cy"))
+    mal.send(Server.invitations.accept(invite(joined("Nia"))))
+    skip_days(4)
+    hat = buy(ann, march(4), "Hat")
+    for (caller, to, reason) in [
+      (copy ann, march(6), "That day hasn't come yet."),
+      (copy ann, date("2027-02-28"), "Your match hadn't begun on that day."),
+      (copy ann, march(4), "That purchase is already on that day."),
+      (bo, march(3), "That isn't your purchase."),
+      (mal, march(3), "That purchase is no longer listed."),
+      (single, march(3), "You aren't in a match yet."),
+    ] {
+      expect caller.send(hat.move_call(ann, to, "Cap")) fails e and e.message == reason
+    }
+
+    expect first_days(ann, 5) == ["unreported", "unreported", "unreported", "Hat", "unreported"]
+  })
+}
+
+test "a purchase moves in and out of last month only until that closes" {
+  play(() => {
+    _ = ann_and_bo()
+    (from, to) = each((march(31), date("2027-04-01")), (date("2027-04-01"), march(31)))
+    (ann, _) = back_after(33)
+    lamp = buy(ann, from, "Lamp").move_to(ann, to)
+    skip_days(1)
+    expect lamp.move_to(ann, from) fails e
+      and e.message == "That month has closed, so its days can't change."
+    expect lamp.listed_for(ann).shown.date == to
+  })
+}
+
+test "a purchase stays on a day that counts, whatever else is there" {
+  play(() => {
+    (ann, bo) = ann_and_bo()
+    skip_days(1)
+    shoes = buy(ann, march(1), "Shoes")
+    before_it_counted = shoes.move_call(ann, march(2), "Boots")
+    other = each("none", "excused", "unexcused")
+    if other != "none" {
+      hat = buy(ann, march(1), "Hat")
+      ask_about(ann, hat)
+      if other == "excused" { say_yes(bo, hat) }
+    }
+
+    bo.send(Server.days.report_clear(march(1)))
+    expect ann.send(before_it_counted) fails e and e.message.starts_with("That day has counted")
+    expect first_days(ann, 2)
+      == [if other == "none" { "Shoes" } else { "Shoes, Hat" }, "unreported"]
+    expect outcome_on(bo, march(1)) == :i_won
+  })
+}
+
+test "a withdrawn purchase can move, and still can't be taken back" {
+  play(() => {
+    (ann, _) = ann_and_bo()
+    skip_days(1)
+    shoes = buy(ann, march(2), "Shoes")
+    ask_about(ann, shoes)
+    ann.send(Server.excuses.withdraw(shoes.seen_by(ann)))
+    moved = shoes.move_to(ann, march(1))
+    expect ann.send(Server.purchases.take_back(moved.seen_by(ann))) fails e
+      and e.message == "You've asked about that purchase, so it stays."
+  })
+}
+
+test "a move is refused after another screen's move or new name, and changes nothing" {
+  play(() => {
+    (ann, _) = ann_and_bo()
+    skip_days(2)
+    pizza = buy(ann, march(3), "Pizza")
+    late = pizza.move_call(ann, march(2), "Pasta")
+    was = pizza.seen_by(ann).value.details
+    match each("moved", "moved and back", "renamed") {
+      "moved" => _ = pizza.move_to(ann, march(1))
+      "moved and back" => _ = pizza.move_to(ann, march(1)).move_to(ann, march(3))
+      else => _ =
+        ann.send(Server.purchases.correct(pizza.id, Edit.of(was, Details { ..was, item: "Pie" })))
+    }
+
+    saved = (stored_rows("purchases"), stored_rows("reports"))
+    expect ann.send(late) fails _
+    expect (stored_rows("purchases"), stored_rows("reports")) == saved
+  })
+}
+
+test "a purchase that's moved from two screens at once ends up on one day" {
+  play(() => {
+    (ann, _) = ann_and_bo()
+    skip_days(2)
+    pizza = buy(ann, march(3), "Pizza")
+    racing = [1, 2].map(day => ann.new_call(pizza.move_call(ann, march(day), "Pizza {day}")))
+    simulate(only: [], () => {
+      statuses = tasks.map_index(2, i => racing[i].send().status())
+      result = (statuses[0], statuses[1], first_days(ann, 3).join("; "))
+      expect result == (200, 400, "Pizza 1; unreported; unreported")
+        or result == (400, 200, "unreported; Pizza 2; unreported")
+    })
+  })
+}
+
+test "if a purchase is moved as the partner reports, its day never counts without it" {
+  play(() => {
+    (ann, bo) = ann_and_bo()
+    skip_days(1)
+    racing = [
+      ann.new_call(buy(ann, march(2), "Shoes").move_call(ann, march(1))),
+      bo.new_call(Server.days.report_clear(march(2))),
+    ]
+
+    simulate(only: [], () => {
+      statuses = tasks.map_index(2, i => racing[i].send().status())
+      result = (statuses[0], statuses[1], outcome_on(bo, march(2)))
+      expect result == (200, 200, :not_counted) or result == (403, 200, :i_won)
+    })
+  })
+}
+
+test "of two purchases that are moved to a day's last place at once, one gets it" {
+  play(() => {
+    (ann, _) = ann_and_bo()
+    skip_days(1)
+    for number in 1..20 { _ = buy(ann, march(1), "Sticker {number}") }
+    racing =
+      ["Gum", "Mints"].map(item => ann.new_call(buy(ann, march(2), item).move_call(ann, march(1))))
+    simulate(only: [], () => {
+      expect tasks.map_index(2, i => racing[i].send().status()).sorted() == [200, 400]
+      expect [1, 2].map(day => ann.send(Server.days.one(march(day))).mine.purchases.size) == [20, 1]
     })
   })
 }

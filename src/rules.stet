@@ -157,19 +157,40 @@ pub fn purchase_may_change(
   is_playing(before, actor, couple_id, purchase.day) and match (was, now) {
     (none, _) => is_own_and_unasked and after.reports.has((couple_id, purchase.day, actor.id))
     (_, none) => is_own_and_unasked and not has_counted(before, couple_id, purchase.day)
-    (_, some(edited)) => is_fair_edit(actor, purchase, edited)
+    (_, some(edited)) if edited.day == purchase.day => is_fair_edit(actor, purchase, edited)
+    (_, some(moved)) => is_fair_change_of_day(before, after, actor, couple_id, purchase, moved)
   }
 }
 
+fn is_correctable(actor: Actor, purchase: Purchase) -> Bool {
+  purchase.buyer_id == actor.id
+    and purchase.status is :listed | :withdrawn
+    and not purchase.declined_earlier
+}
+
+// Leaving a day that counts would get the buyer out of a purchase without a pass.
+fn is_fair_change_of_day(
+  before: State,
+  after: State,
+  actor: Actor,
+  couple_id: Str,
+  was: Purchase,
+  now: Purchase,
+) -> Bool {
+  is_correctable(actor, was)
+    and not has_counted(before, couple_id, was.day)
+    and is_playing(before, actor, couple_id, now.day)
+    and after.reports.has((couple_id, now.day, actor.id))
+    and now
+      == Purchase { ..was, day: now.day, details: now.details, times_moved: was.times_moved + 1 }
+}
+
 fn is_fair_edit(actor: Actor, was: Purchase, now: Purchase) -> Bool {
-  is_buyer = was.buyer_id == actor.id
   if now.status == was.status {
-    return is_buyer
-      and was.status is :listed | :withdrawn
-      and not was.declined_earlier
-      and now == Purchase { ..was, details: now.details }
+    return is_correctable(actor, was) and now == Purchase { ..was, details: now.details }
   }
 
+  is_buyer = was.buyer_id == actor.id
   declined_earlier = was.declined_earlier or (was.status is :declined and now.status is :asked)
   is_fair_step(was.status, now.status, is_buyer)
     and now

@@ -78,8 +78,12 @@ fn sample_state() -> State {
 }
 
 // Whether the rules let this user make this edit.
-fn is_allowed(user_id: Str, today: Date = march(10), make_edit: fn(edit State)) -> Bool {
-  before = sample_state()
+fn is_allowed(
+  user_id: Str,
+  today: Date = march(10),
+  make_edit: fn(edit State),
+  before: State = sample_state(),
+) -> Bool {
   var after = copy before, tx = saved_state.fake_tx(user_id, today.start_of_day())
   make_edit(edit after)
   saved_state.run_rules(before, after, edit tx)
@@ -283,7 +287,54 @@ test "only I list or correct my purchases, and only while their month is open" {
     == (user == "ann" and today == march(10))
 }
 
-test "a purchase never moves to another day, buyer or couple" {
+// Moves one of Ann's purchases to a day in March, and counts the move.
+fn force_move(edit db: State, id: Str, day: Int, times_moved: Int = 1) {
+  was = db.purchases.get(("us", id))?.read(private_rows.read_as("us")) else panic("it's listed")
+  db.put_purchase("us", id, Purchase { ..was, day: march(day), times_moved })
+}
+
+test "only I move my purchase, and only if I could correct it" {
+  user = each("ann", "bo", "cy")
+  id = each("slip", "withdrawn", "asked", "declined", "given up", "granted", "passed")
+  expect is_allowed(user, db => force_move(edit db, id, 3))
+    == (user == "ann" and id is "slip" | "withdrawn")
+}
+
+test "a purchase moves only to an open day, which it reports" {
+  (day, is_reported) = (each(1, 2, 10, 11), each(true, false))
+  allowed = is_allowed("ann", db => {
+    force_move(edit db, "slip", day)
+    if is_reported { db.reports.put(("us", march(day), "ann"), report) }
+  })
+
+  expect allowed == (day is 2 | 10 and is_reported)
+}
+
+test "a purchase moves neither out of a month that has closed nor into one" {
+  (today, april_1) = (date(each("2027-04-03", "2027-04-04")), date("2027-04-01"))
+  (from, to) = each((march(4), april_1), (april_1, march(4)))
+  var before = sample_state()
+  before.reports.put(("us", april_1, "ann"), report)
+  before.put_purchase("us", "late", Purchase { ..shoes("ann", 4), day: from })
+  moved = Purchase { ..shoes("ann", 4), day: to, times_moved: 1 }
+  expect is_allowed("ann", today, db => db.put_purchase("us", "late", moved), before: before)
+    == (today.day == 3)
+}
+
+test "each move is counted once, and nothing else is" {
+  (day, times) = (each(4, 6), each(0, 1, 2))
+  expect is_allowed("ann", db => force_move(edit db, "slip", day, times))
+    == (times == Int(day == 4))
+}
+
+test "a move changes neither a purchase's buyer nor how it stands" {
+  other = each(shoes("bo", 4), shoes("ann", 4, :listed), shoes("ann", 4, :asked))
+  moved = Purchase { ..other, times_moved: 1 }
+  expect not is_allowed("ann", db => db.put_purchase("us", "withdrawn", moved))
+}
+
+test "a purchase on a day that counts never moves to another day, buyer or couple" {
+  expect not is_allowed("ann", db => force_move(edit db, "counted", 4))
   expect not is_allowed("ann", db => db.put_purchase("us", "counted", shoes("ann", 4)))
   expect not is_allowed("ann", db => db.put_purchase("us", "counted", shoes("bo", 3)))
   expect not is_allowed(

@@ -104,6 +104,7 @@ pub data Purchase {
   plea: Note = "",
   reply: Note = "",
   declined_earlier: Bool = false,  // This is about the requests before its latest.
+  times_moved: Int = 0,  // Its day alone wouldn't show that it had been moved there and back.
 }
 
 pub fn Purchase.has_been_declined(self) -> Bool { @status is :declined or @declined_earlier }
@@ -285,7 +286,7 @@ pub State is saved_state.Stored {
     })
 
     kept_own_purchases = tx.keeps_rule(
-      "only I list my purchases or ask about them, and only my partner answers",
+      "only I list or move my purchases or ask about them, and only my partner answers",
       own_purchases,
     )
     proved require kept_own_purchases
