@@ -24,6 +24,7 @@ data Entry {
   buyer: Int,
   is_waiting: Bool = false,
   is_excused: Bool = false,
+  was_answered: Bool = false,
   asked_at: Moment? = none,
 }
 
@@ -105,6 +106,7 @@ fn decide(edit model: Model, players: [TestClient], at: Int, choice: Int) {
 
   is_granted = choice == 2
   model.entries[at].is_excused = is_granted
+  model.entries[at].was_answered = true
   if is_granted {
     say_yes(partner, entry.bought, "Secret reply")
   } else {
@@ -119,8 +121,21 @@ fn decide(edit model: Model, players: [TestClient], at: Int, choice: Int) {
   }
 }
 
+// This sends no mail, but changes what a reminder lists.
+fn change_day(edit model: Model, players: [TestClient], at: Int, to: Date) {
+  Entry { bought, buyer, is_waiting, was_answered, .. } = copy model.entries[at]
+  from = bought.date
+  is_fixed = is_waiting or was_answered or model.reported.has((1 - buyer, from))
+  if is_fixed or to == from or not model.open_days().has(from) { return }
+  model.entries[at].bought = bought.move_to(players[buyer], to)
+  model.reported.add((buyer, to))
+  if not model.entries.any(it => it.buyer == buyer and it.bought.date == from) {
+    _ = model.reported.swap_remove((buyer, from))
+  }
+}
+
 fn make_move(edit model: Model, players: [TestClient], edit rng: random.Rng) {
-  (me, roll, open_days) = (rng.below(2), rng.below(20), model.open_days())
+  (me, roll, open_days) = (rng.below(2), rng.below(24), model.open_days())
   day = open_days[rng.below(open_days.size)]
   if roll < 3 {
     (reminders, requests, results) = (rng.below(4) > 0, rng.below(4) > 0, rng.below(2) > 0)
@@ -143,7 +158,11 @@ fn make_move(edit model: Model, players: [TestClient], edit rng: random.Rng) {
     model.reported.add((me, day))
   } else {
     at = model.entries.size - 1 - rng.below(min(3, model.entries.size))
-    decide(edit model, players, at, choice: rng.below(6))
+    if roll < 20 {
+      decide(edit model, players, at, choice: rng.below(6))
+    } else {
+      change_day(edit model, players, at, day)
+    }
   }
 }
 

@@ -208,6 +208,11 @@ fn Model.apply(edit self, player: Int, move: Move, at: Int) {
   }
 }
 
+// A purchase can leave its day if it could be corrected, unless that day counts.
+fn Model.may_leave_day(self, player: Int, entry: Entry) -> Bool {
+  @allows(player, :correct, entry) and not @counts(entry.bought.date)
+}
+
 // The ids of the purchases on which the player could make one of these moves.
 fn Model.ids_for(self, player: Int, moves: [Move]) -> List<Text> {
   entries = @entries.filter(entry => moves.any(move => @allows(player, move, entry)))
@@ -274,6 +279,7 @@ fn decide(
     entry.bought.listed_for(client)
   expect shown.effect == model.effect(player, at)
   expect currency == model.terms_of(entry.bought.date.year_month()).currency
+  expect offered.has(:change_day) == model.may_leave_day(player, entry)
   allowed = Move.all.filter(move => model.allows(player, move, entry))
   for move in Move.all {
     expect offered.has(button_for(move)) == allowed.has(move)
@@ -285,6 +291,22 @@ fn decide(
   move = wanted[choice % wanted.size]
   expect send(client, move, entry.bought) == 200
   model.apply(player, move, at)
+}
+
+fn change_day(edit model: Model, client: TestClient, player: Int, at: Int, day: Date) {
+  entry = copy model.entries[at]
+  from = entry.bought.date
+  status = client.post_call(entry.bought.move_call(client, day)).status()
+  if not model.may_leave_day(player, entry) {
+    expect status == 403
+  } else if day == from or not model.is_open(day) or model.entries_on(player, day).size == 20 {
+    expect status == 400
+  } else {
+    expect status == 200
+    model.entries[at].bought.date = day
+    model.reported.add((player, day))
+    if model.entries_on(player, from).is_empty() { _ = model.reported.swap_remove((player, from)) }
+  }
 }
 
 // Saves that place's zone, with the stake and currency of `wanted`.
@@ -324,6 +346,12 @@ fn compare(model: Model, client: TestClient, player: Int) {
   expect overview.last_month == if model.today().day <= 7 { summaries.get(1) } else { none }
   open_days = model.started.through(model.today()).filter(day => model.is_open(day))
   expect overview.open_days.map(day => day.date) == open_days.reversed()
+  for day in overview.open_days {
+    expect (day.mine.standing is not :unreported) == model.reported.has((player, day.date))
+    expect day.mine.purchases.map(it => it.shown.id)
+      == model.entries_on(player, day.date).map(entry => entry.bought.id)
+  }
+
   expect in_hand(client) == (model.held[player], model.held[1 - player])
 
   agenda = client.send(Server.excuses.agenda())
@@ -368,6 +396,44 @@ test "the server agrees with a plain model, on four crowded days" with scenarios
 
       compare(model, client, player)
     }
+  })
+}
+
+// Few days are reported here, so that most purchases are free to move.
+test "the server agrees with a plain model, as purchases move over a month's end" with scenarios {
+  set_time_limit(2m)
+  place = each(Place.all)
+  var rng = random.new(Int(place))
+  play(() => {
+    (first, players) = begin(march(25), place)
+    var model = first, months_crossed = Set<(Int, Int)>()
+    pass_time(edit model, 24 * 7)
+    while model.today() < date("2027-04-06") {
+      (player, roll, day) = (rng.below(2), rng.below(20), plus(model.today(), 1 - rng.below(9)))
+      client = players[player]
+      if roll < 2 {
+        pass_time(edit model, 1 + rng.below(12))
+      } else if roll < 3 {
+        wanted = Terms { ..usual_terms, currency: Currency.all[rng.below(3)] }
+        save_terms(edit model, client, player, place, wanted)
+      } else if roll < 5 or model.entries.is_empty() {
+        report(edit model, client, player, day, is_clear: rng.below(4) == 0)
+      } else {
+        at = model.entries.size - 1 - rng.below(min(3, model.entries.size))
+        was = copy model.entries[at]
+        if roll < 7 {
+          decide(edit model, client, player, at, choice: rng.below(12))
+        } else {
+          mover = if roll < 8 { player } else { was.buyer }
+          change_day(edit model, players[mover], mover, at, day)
+          months_crossed.add((was.bought.date.month, model.entries[at].bought.date.month))
+        }
+      }
+
+      compare(model, client, player)
+    }
+
+    expect months_crossed.has((3, 4)) or months_crossed.has((4, 3))
   })
 }
 
