@@ -12,8 +12,8 @@
   --on-side: light-dark(#fff, #14211e);
 }
 
-/* A name, a stake or a note may be one long word, and a name can be in a badge. */
-main { overflow-wrap: anywhere }
+/* A name, a stake or a note may be one long word, and a name can be in a badge or a toast. */
+main, .toasts { overflow-wrap: anywhere }
 main .badge { max-width: 100%; white-space: normal }
 main .number { overflow-wrap: normal }
 

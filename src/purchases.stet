@@ -1,7 +1,7 @@
 // Listing what was bought on impulse, and mending a slip.
 import calls { Edit, Seen }
 import time { Date }
-import server/backend { Tx, User }
+import server/backend { Now, Tx, User }
 import server/private_rows { Private }
 import ../share/details { Details }
 import ../share/scoring { Outcome, Side }
@@ -150,6 +150,26 @@ export mutation add(user: User, edit db: State, edit tx: Tx, date: Date, bought:
   report_for_purchase(edit db, viewer, date, tx.now)
   purchase = Purchase { buyer_id: viewer.id, day: date, details: bought }
   db.purchases.insert((viewer.couple_id, tx.new_id()), Private(viewer.couple_id, purchase))
+}
+
+// A day that a purchase could be moved to. `would_count` says that the partner has reported it.
+pub data OpenDay { key date: Date, currency: Currency, would_count: Bool }
+
+// What the form that corrects a purchase shows. The days are oldest first.
+pub data Correction { listed: ListedPurchase, open_days: List<OpenDay> }
+
+export query correction(user: User, db: State, now: Now, id: Text) -> Correction {
+  viewer = access.viewer(db, user, now)
+  purchase = access.read_purchase(db, viewer, id) else fail calls.not_found()
+  listed = listed_on(db, viewer, purchase.day, :me).first_where(it => it.shown.id == id)
+    else fail calls.not_found()
+  open_days = days.still_open(db, viewer).reversed().map(day => OpenDay {
+    date: day.date,
+    currency: day.currency,
+    would_count: day.theirs.standing is not :unreported,
+  })
+
+  Correction { listed, open_days }
 }
 
 export mutation correct(

@@ -4,6 +4,7 @@ import router
 import widgets/dialog
 import widgets/toasts
 import ../../src/home
+import ./purchase_forms { CorrectDialog }
 import ./sign_in { SignInAgain }
 
 // Goes around every screen, including the sign-in form.
@@ -14,7 +15,7 @@ pub view Layout(children: view()) {
   // An invisible screen keeps its typing and its scroll position.
   <div class.signed-out={Server.session_ended}>children()</div>
   <dialog.ConfirmDialog/>
-  <toasts.ToastList/>
+  <toasts.ToastList class="toasts"/>
 
   // The last title wins, and the screen's may be private.
   if Server.session_ended { <title>"Sign in again"</title> }
@@ -56,6 +57,7 @@ pub view Shell(children: view()) in Layout {
     </header>
     children()
   </div>
+  <CorrectDialog/>
 }
 
 fn if_current(section: Str) -> Literal? {

@@ -9,7 +9,7 @@ import ../../src/excuses
 import ../../src/passes
 import ../../src/purchases { ListedPurchase, ShownPurchase }
 import ./note_dialog { NoteDialog, Step }
-import ./purchase_forms { CorrectDialog }
+import ./purchase_forms
 import ./words
 
 // `shows_dates` is for a list that mixes days.
@@ -73,7 +73,6 @@ view Buttons(listed: ListedPurchase, contest: Match) {
   live item = @purchase.details.item
   live decision = calls.deciding_on(@purchase)
   var step: Step? = none
-  var is_correcting = false
 
   fn send(chosen: Step, note: Note) {
     match chosen {
@@ -126,7 +125,11 @@ view Buttons(listed: ListedPurchase, contest: Match) {
       </button>
     }
     if listed.actions.has(:correct) {
-      <button class="ghost small" aria-label="Correct {@item}" on.click={@is_correcting = true}>
+      <button
+        class="ghost small"
+        aria-label="Correct {@item}"
+        on.click={purchase_forms.start_correcting(listed)}
+      >
         "Correct"
       </button>
     }
@@ -147,13 +150,6 @@ view Buttons(listed: ListedPurchase, contest: Match) {
       contest={contest}
       on.send={await send(chosen, value)}
       on.close={@step = none}
-    />
-  }
-  if @is_correcting {
-    <CorrectDialog
-      purchase={@purchase}
-      currency={listed.currency}
-      on.close={@is_correcting = false}
     />
   }
 }

@@ -83,3 +83,21 @@ test "the notices, the warning and a month with no winner hold the widest text" 
     expect too_wide(tab, ["/months", "/months/2027-03"]) == []
   })
 }
+
+test "the form that moves a purchase, and the word of where it went, fit a phone" with test_tabs {
+  set_time_limit(2m)
+  play(() => {
+    (ann, bo) = ann_and_bo()
+    bo.send(Server.days.report_clear(march(1)))
+    skip_days(1)
+    _ = buy(ann, march(2), wide(80))
+    tab = ann.open_tab("/")
+    tab.resize(360, 740)
+    tab.click("Correct {wide(80)}")
+    tab.type("Day", "Monday, Mar 1")
+    expect not tab.overflows_horizontally(css("html, dialog"))
+    tab.click("Save")
+    expect tab.is_visible("“{wide(80)}” is now on Mar 1.")
+    expect not tab.overflows_horizontally(css("html, [data-kind]"))
+  })
+}

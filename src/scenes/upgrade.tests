@@ -5,11 +5,12 @@ import server/scenarios
 import ../../share/mail_choices { MailChoices }
 import ../account { signed_in }
 import ../calendar { march }
+import ../days { skip_days }
 import ../excuses { ask_about, say_yes }
 import ../main { play_on }
 import ../outbox { Inboxes, wait_until }
 import ../passes { in_hand }
-import ../purchases { Bought, buy }
+import ../purchases { Bought, buy, first_days }
 import ../subscriptions { mail_of, set_mail }
 import ./settings { mail_shown }
 
@@ -55,5 +56,16 @@ test "a partner from before mail gets just the kind that they turn on" {
     donut = ann.send(Server.excuses.agenda()).to_answer[0].shown.id
     say_yes(ann, Bought { date: march(1), id: donut })
     expect mail.subjects_by("03-02 19:59") == ["Bo: Ann granted your request"]
+  })
+}
+
+test "a purchase from before days could be corrected can be moved" {
+  play_on_old_data(() => {
+    skip_days(1)
+    bo = signed_in("Bo")
+    donut = Bought { date: march(1), id: bo.send(Server.excuses.agenda()).unexcused[0].shown.id }
+    bo.send(Server.excuses.withdraw(donut.seen_by(bo)))
+    _ = donut.move_to(bo, march(2))
+    expect first_days(bo, 2) == ["clear", "Donut"]
   })
 }
