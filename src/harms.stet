@@ -2,13 +2,12 @@
 // and a slip in it could let one of these through, so they're proved of any change that follows it.
 // None of this runs.
 import time { Date, YearMonth }
-import ../share/details { Details }
 import ./calendar
 import ./daily_mail
 import ./letters { Letter }
 import ./meaning
 import ./rules { Actor }
-import ./state { Couple, CoupleKey, Pass, ReportKey, State }
+import ./state { Couple, CoupleKey, Pass, Purchase, ReportKey, State }
 
 // This repeats what `State.rules` asks of a change to one couple's reports and purchases, if their
 // match goes on.
@@ -94,6 +93,28 @@ pub proof fn no_free_escape(before: State, after: State, actor: Actor, couple_id
   }
 }
 
+// Nobody else moves my purchase, and none leaves or enters a month that has closed. Every move is
+// counted, so a form that was opened before it can tell.
+pub proof fn only_i_move_my_purchase(
+  before: State,
+  after: State,
+  actor: Actor,
+  couple_id: Text,
+  id: Text,
+) {
+  require follows_rules(before, after, actor, couple_id)
+  claim if meaning.purchase_in(before, couple_id, id) is some(was)
+      and meaning.purchase_in(after, couple_id, id) is some(now) {
+    now.times_moved == was.times_moved + Int(now.day != was.day)
+      and if now.day != was.day {
+        was.buyer_id == actor.id
+          and before.couples.get(couple_id) is some(couple)
+          and calendar.is_open(was.day, couple.started, couple.today(actor.time))
+          and calendar.is_open(now.day, couple.started, couple.today(actor.time))
+      }
+  }
+}
+
 // Once a month has ended, neither partner can shorten or stretch the time that's left to report and
 // excuse its days, whatever they do to the terms.
 pub proof fn late_days_keep_their_deadline(
@@ -141,26 +162,81 @@ spec fn is_history(states: [State], actors: [Actor], couple_id: Text) -> Bool {
   }
 }
 
-// Once my partner has answered a request, no run of changes alters that purchase's name or price.
+// Once a day counts, no run of changes takes a purchase off it, whether by moving it, by taking it
+// back, or by one and then the other.
+pub proof fn counted_purchase_stays(
+  states: [State],
+  actors: [Actor],
+  key: CoupleKey,
+  couple: Couple,
+  day: Date,
+  at: Int,
+) {
+  require is_history(states, actors, key.0), 0 <= at <= actors.size
+  require every db in states { has_partners_of(db, key.0, couple) }
+  claim if is_on_counted_day(states[0], key, couple, day) {
+    is_on_counted_day(states[at], key, couple, day)
+  }
+
+  if at == 0 { return }
+  counted_purchase_stays(states, actors, key, couple, day, at - 1)
+  no_change_frees(states[at - 1], states[at], actors[at - 1], key, couple, day)
+}
+
+spec fn has_partners_of(db: State, couple_id: Text, couple: Couple) -> Bool {
+  db.couples.get(couple_id) is some(it)
+    and it.host_id == couple.host_id
+    and it.guest_id == couple.guest_id
+}
+
+spec fn is_on_counted_day(db: State, key: CoupleKey, couple: Couple, day: Date) -> Bool {
+  meaning.purchase_in(db, key.0, key.1)?.day == day
+    and meaning.counts(db, key.0, day, couple.host_id, couple.guest_id)
+}
+
+proof fn no_change_frees(
+  before: State,
+  after: State,
+  actor: Actor,
+  key: CoupleKey,
+  couple: Couple,
+  day: Date,
+) {
+  require follows_rules(before, after, actor, key.0), has_partners_of(before, key.0, couple)
+  claim if is_on_counted_day(before, key, couple, day) {
+    is_on_counted_day(after, key, couple, day)
+  }
+}
+
+// Once my partner has answered a request, no run of changes alters that purchase's name, price or
+// day.
 pub proof fn answered_purchase_stands(states: [State], actors: [Actor], couple_id: Text, id: Text) {
   require is_history(states, actors, couple_id)
   claim if meaning.purchase_in(states[0], couple_id, id) is some(answered)
       and answered.status is :declined | :granted {
     meaning.purchase_in(states[actors.size], couple_id, id)?.details == answered.details
+      and meaning.purchase_in(states[actors.size], couple_id, id)?.day == answered.day
   }
 
   answered = meaning.purchase_in(states[0], couple_id, id) else return
-  stays_settled(states, actors, (couple_id, id), answered.details, actors.size)
+  stays_settled(states, actors, (couple_id, id), answered, actors.size)
 }
 
-spec fn is_settled(db: State, key: CoupleKey, bought: Details) -> Bool {
+spec fn is_settled(db: State, key: CoupleKey, bought: Purchase) -> Bool {
   meaning.purchase_in(db, key.0, key.1) is some(saved)
-    and saved.details == bought
+    and saved.details == bought.details
+    and saved.day == bought.day
     and saved.status is not :listed
     and (saved.has_been_declined() or saved.status.is_excused())
 }
 
-proof fn stays_settled(states: [State], actors: [Actor], key: CoupleKey, bought: Details, at: Int) {
+proof fn stays_settled(
+  states: [State],
+  actors: [Actor],
+  key: CoupleKey,
+  bought: Purchase,
+  at: Int,
+) {
   require is_history(states, actors, key.0), 0 <= at <= actors.size
   claim if is_settled(states[0], key, bought) { is_settled(states[at], key, bought) }
 
@@ -174,7 +250,7 @@ proof fn no_change_unsettles(
   after: State,
   actor: Actor,
   key: CoupleKey,
-  bought: Details,
+  bought: Purchase,
 ) {
   require follows_rules(before, after, actor, key.0)
   claim if is_settled(before, key, bought) { is_settled(after, key, bought) }

@@ -3,11 +3,18 @@
 import time { Date, YearMonth }
 import server/private_rows
 import ../share/scoring { Outcome, Standing }
-import ./state { Purchase, State, Subscription }
+import ./state { CoupleKey, Purchase, State, Subscription }
 
 pub spec fn purchase_in(db: State, couple_id: Str, id: Str) -> Purchase? {
   stored = try db.purchases.get((couple_id, id))
   stored.read(private_rows.read_as(couple_id))
+}
+
+// `State.invariants` keeps this true.
+pub spec fn are_all_owned(db: State) -> Bool {
+  every key: CoupleKey {
+    if db.purchases.row(key) is some(stored) { stored.owner == key.0 }
+  }
 }
 
 // ## Days

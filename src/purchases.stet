@@ -10,7 +10,7 @@ import ../share/terms { Currency }
 import ./access { Action, Viewer }
 import ./days
 import ./meaning
-import ./state { Purchase, Report, State }
+import ./state { CoupleKey, Purchase, Report, State }
 
 const max_per_day = 20
 
@@ -140,7 +140,27 @@ fn report_for_purchase(edit db: State, viewer: Viewer, date: Date, now: Moment) 
 
 // They never said that they stayed clear, so an emptied day has to be reported again.
 fn unreport_if_emptied(edit db: State, viewer: Viewer, date: Date) {
+  claim identical(db.purchases, (old db).purchases)
+  claim if succeeds
+      and meaning.are_all_owned(old db)
+      and meaning.has_reported(db, viewer.couple_id, date, viewer.id) {
+    any id: Text {
+      meaning.purchase_in(db, viewer.couple_id, id) is some(it)
+        and it.day == date
+        and it.buyer_id == viewer.id
+    }
+  }
+
   key = viewer.report_to_change(date)
+
+  // The first of the day's rows is such a purchase.
+  spec left = db.purchases.rows_with(it => it.report, key).keys()
+  prove if meaning.are_all_owned(db) and left.size > 0 {
+    meaning.purchase_in(db, viewer.couple_id, left[0].1) is some(it)
+      and it.day == date
+      and it.buyer_id == viewer.id
+  }
+
   if db.purchases.count_by(it => it.report, key) == 0 { db.reports.remove(key) }
 }
 
@@ -158,7 +178,23 @@ pub data OpenDay { key date: Date, currency: Currency, would_count: Bool }
 // What the form that corrects a purchase shows. The days are oldest first.
 pub data Correction { listed: ListedPurchase, open_days: List<OpenDay> }
 
+// It offers just the open days, each with the currency that a price would take there.
+spec fn Correction.is_as_saved(self, db: State, viewer: Viewer, id: Text) -> Bool {
+  @listed.shown.id == id
+    and @listed.is_as_saved(db, viewer, @listed.shown.date, :me)
+    and (every day in @open_days {
+      day.currency == viewer.couple.terms_in(day.date.year_month()).currency
+        and day.would_count
+          == meaning.has_reported(db, viewer.couple_id, day.date, viewer.id_of(:partner))
+    })
+    and every date: Date {
+      viewer.is_open(date) == any day in @open_days { day.date == date }
+    }
+}
+
 export query correction(user: User, db: State, now: Now, id: Text) -> Correction {
+  claim if succeeds { result.is_as_saved(db, access.viewer(db, user, now), id) }
+
   viewer = access.viewer(db, user, now)
   purchase = access.read_purchase(db, viewer, id) else fail calls.not_found()
   listed = listed_on(db, viewer, purchase.day, :me).first_where(it => it.shown.id == id)
@@ -197,8 +233,38 @@ export mutation move(
   date: Date,
   change: Edit<Details>,
 ) -> Details {
+  claim if succeeds {
+    couple_id = access.viewer(old db, user, old tx.now).couple_id
+    meaning.purchase_in(old db, couple_id, id) is some(was)
+      and was.times_moved == times_moved
+      and meaning.purchase_in(db, couple_id, id)
+        == Purchase { ..was, day: date, details: result, times_moved: times_moved + 1 }
+  }
+
+  // No purchase is added or lost, and no other changes.
+  claim if succeeds {
+    couple_id = access.viewer(old db, user, old tx.now).couple_id
+    every key: CoupleKey {
+      key == (couple_id, id) or identical(db.purchases.row(key), (old db).purchases.row(key))
+    }
+  }
+
+  // The old day stays reported only if I have another purchase on it.
+  claim if succeeds and meaning.are_all_owned(old db) {
+    couple_id = access.viewer(old db, user, old tx.now).couple_id
+    meaning.purchase_in(old db, couple_id, id) is some(was)
+      and if meaning.has_reported(db, couple_id, was.day, user.id) {
+        any other: Text {
+          meaning.purchase_in(db, couple_id, other) is some(it)
+            and it.day == was.day
+            and it.buyer_id == user.id
+        }
+      }
+  }
+
   viewer = access.viewer(db, user, tx.now)
   purchase = access.purchase_to_change(db, viewer, id, :change_day)
+  prove meaning.purchase_in(db, viewer.couple_id, id) == purchase
   if purchase.times_moved != times_moved {
     fail calls.invalid("That purchase has been moved on another screen since you opened this form.")
   }
