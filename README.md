@@ -10,6 +10,8 @@ Create an account with the code that `stet run` prints in place of a mail. Then 
 
 A day that someone never reports doesn't count. If their partner was clear on it, they've withheld it, and a month's leader wins only with a lead that's larger than their own withheld days. Otherwise the month has no winner. So silence can spoil a month, but can't win it.
 
+“Correct” mends a purchase's name, price or day. It can move to any open day, but not off one that has counted, since that would get its buyer out of it without a pass.
+
 The app mails each partner a daily reminder, the requests and answers that concern them, and each month's result. Settings has a switch for each kind, and each mail ends with a link that turns all three off. Mail that can't be sent is tried again, with up to ten minutes between tries, for as long as it's needed. That has two limits:
 - A crash or a lost reply during sending may repeat a mail.
 - A mail that's already being handed over to the relay can't be recalled.
@@ -22,8 +24,9 @@ The proofs take the word of Stet's store and sign-in, and are about calls that f
 **Every change that the server can save** keeps these, and each change is checked as well. Ending a match is the exception, since it deletes all of it.
 - You can excuse your own purchase only by spending a pass that you hold, and a pass is used once.
 - A pass is earned only by granting your partner's waiting request, and each grant earns exactly one. So spending a pass earns your partner nothing.
-- An excused purchase stays excused. A purchase can't be removed once its day counts or it has been asked about. Its name and price can't be corrected while a request is waiting, or once it's declined or excused.
+- An excused purchase stays excused. A purchase can't be removed once its day counts or it has been asked about. Its name, price and day can't be corrected while a request is waiting, or once it's declined or excused.
 - Only you report your days, list your purchases and ask about them. Nobody outside your match changes your days or purchases.
+- Only you move your purchases, only between open days, and never off a day that counts. A purchase's new day is reported.
 - A day that counts stays counted. No day changes before it has come, or after its month has closed. A month stays open through the 3rd of the next, and no longer.
 - A new time zone never changes today's date, and is refused while last month is open.
 - Once a month has ended, its stake and currency never change. The current month takes new ones at once.
@@ -36,16 +39,21 @@ The proofs take the word of Stet's store and sign-in, and are about calls that f
 - In a closed month, nobody's day changes.
 - Nobody else can cost you a clear day.
 - You can't clear a day that counts without giving up a pass.
+- Once a day counts, no run of changes takes a purchase off it, by moving it or by taking it back.
+- Nobody else moves your purchase, and none moves into or out of a closed month.
 - Once a month has ended, no change to the terms moves the moment when it closes. A new time zone before then does move it.
-- Once your partner has answered a request, no run of changes alters that purchase's name or price. That leaves out a decline that an earlier release had already forgotten, as NOTES.md says.
+- Once your partner has answered a request, no run of changes alters that purchase's name, price or day. That leaves out a decline that an earlier release had already forgotten, as NOTES.md says.
 - Once a date's reminder or a month's result has been checked, no run of changes makes it unchecked.
 
 **What the server sends** for a match, a day, a month, the list of months and the first screen agrees with what's saved:
 - You're clear on a day just when you've reported it and all that you listed is excused. A day counts just when both have reported it, and is won by whoever alone stayed clear.
 - A month's score counts each of its days once, from the match's first. The days left are those that haven't counted. Its result and withheld days come from those same days.
 - A day lists all of your couple's purchases on it and no others, each with just the moves that NOTES.md allows. The first screen has every day that's still open.
+- The form that corrects a purchase is sent just the open days, each with its month's currency.
 - A month is sent with its own stake and currency, and each day and purchase with its month's currency.
 - The passes in hand are the requests that a partner has granted less the passes that they've spent. That rests on the passes and the purchases agreeing, which is proved of every change, and checked when a new release starts on saved data.
+
+**A move that's saved** puts the purchase on the chosen day, and adds, removes or changes no other. Its old day stays reported only if you have another purchase there. Each move is counted, and one is saved only if it brings the purchase's current count. That the form sends the count from when it was opened is only tested.
 
 **A lead** has outgrown the days left just when winning them all wouldn't draw level. However those days then turn out, the leader stays the same. An excuse or a late purchase on a day that has counted can still change that, and the page says so.
 
@@ -56,7 +64,7 @@ The proofs take the word of Stet's store and sign-in, and are about calls that f
 **Mail** about a match:
 - It's written only for someone who is in that match and has that kind on, and has no other recipient. Looking up their address is only tested.
 - It's worded from dates, counts, a month's result and stake, the partner's name and the reader's own link. So it has no purchase's name, price or notes. The wording itself is only tested.
-- As it's written, a reminder is for that day's date, and lists just the open days that you haven't reported. A request is still waiting for your answer, an answer is the purchase's current one, and a result is what its month's page is sent.
+- As it's written, a reminder is for that day's date, and lists just the open days that you haven't reported. A request is still waiting for your answer, an answer is the purchase's current one and its month hasn't closed, and a result is what its month's page is sent.
 - A reminder or a result is queued only if its date or month hadn't been checked, by the change that checks it. That what's queued is then sent once is only tested.
 - Checking for mail, noting that it was sent, and turning it off by a link change no day, purchase, pass or term.
 
@@ -68,6 +76,7 @@ Nobody is in two matches or plays against themselves, and names, prices and note
 ## What's only tested
 - That fair moves are accepted. src/model.tests compares random games with a plain model, across month ends and in four time zones.
 - Which months are listed, the totals, the lists of requests and passes, what an excuse is said to change, and the limit of 20 purchases a day.
+- That a move saves the name and price that were typed, that a refused one changes nothing, and that a move sends no mail.
 - Who is told of new terms, and for how long, and the warning that last month would have no winner.
 - That the rest of a match is hidden from outsiders and former partners, even in counts and refusals, and stays out of the log. src/access.tests plays scenes with and without a secret, and compares what an outsider is sent.
 - That mail comes at all, and when, the rest of what a reminder says, and that a purchase causes one request mail a date. src/mail_model.tests compares random games with a plain model, and src/outbox.tests tries outages, slow relays, refusals and crashes.
@@ -84,7 +93,7 @@ Nothing can check that a report is honest.
 - share/scoring.stet scores a day and a month, for both the server and the page.
 - site/src/ is the page, which starts in app.stet.
 
-The page uses Stet's look, icons, avatar, dialogs, toasts, combobox and data tables. The calendar and the three head-to-head figures don't use extra/data_table, since neither is a list of records to sort or page.
+The page uses Stet's look, icons, avatar, dialogs, toasts, combobox and data tables. The calendar and the three head-to-head figures don't use extra/data_table, since neither is a list of records to sort or page. A purchase's day is a plain select and not a combobox, since there are at most 34 to pick from, in order.
 
 ## Putting it online
 Stet's pages are experimental. After a saved type changes, run `stet accept` and commit what it writes.
