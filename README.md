@@ -19,69 +19,79 @@ The app mails each partner a daily reminder, the requests and answers that conce
 SPEC.md is the brief, and NOTES.md has the rules and the choices that the brief left open.
 
 ## What's proved
-The proofs take the word of Stet's store and sign-in, and are about calls that finish. They take the date in a couple's time zone as given: working it out is only tested, and a server whose clock is set back would let a month that had ended or closed change again.
+A month *ends* with its last day. It stays *open* for late reports and excuses through the 3rd of the next, and then it *closes*.
 
-**Every change that the server can save** keeps these, and each change is checked as well. Ending a match is the exception, since it deletes all of it.
+The proofs share these gaps:
+- They trust Stet's store and sign-in, and cover only calls that finish. None covers the page.
+- They take the date in a couple's time zone as given. Working it out is only tested, and setting the server's clock back lets a month that had ended or closed change again.
+- They mostly say what can't happen. That a fair report, purchase, answer or use of a pass is accepted, and saved as you asked, is only tested.
+- They hold while a match lasts. Either partner can end it, which deletes all of it.
+
+**Every change that the server can save** keeps these rules, which are also checked on each save:
 - You can excuse your own purchase only by spending a pass that you hold, and a pass is used once.
 - A pass is earned only by granting your partner's waiting request, and each grant earns exactly one. So spending a pass earns your partner nothing.
-- An excused purchase stays excused. A purchase can't be removed once its day counts or it has been asked about. Its name, price and day can't be corrected while a request is waiting, or once it's declined or excused.
+- An excused purchase stays excused.
+- A purchase can't be removed once its day counts or you've asked about it.
+- A purchase's name, price and day can't change while a request is waiting, or once it's declined or excused. They can again if you withdraw before any answer.
 - Only you report your days, list your purchases and ask about them. Nobody outside your match changes your days or purchases.
-- Only you move your purchases, only between open days, and never off a day that counts. A purchase's new day is reported.
-- A day that counts stays counted. No day changes before it has come, or after its month has closed. A month stays open through the 3rd of the next, and no longer.
+- Only you move your purchases, only between open days, and never off a day that counts. A move reports the new day.
+- A day that counts stays counted. No day changes before it has come, or after its month has closed.
 - A new time zone never changes today's date, and is refused while last month is open.
 - Once a month has ended, its stake and currency never change. The current month takes new ones at once.
-- A change of stake, currency or time zone is saved with who made it, when, and what it replaced. Only the next change of that term replaces that record.
-- An invitation lasts seven days, and ends sooner only by its host's doing or by being accepted.
-- A match begins only when its guest uses up an invitation that hasn't expired, on its terms and on that day. That the guest needs the link's code is proved only of `invitations.accept`, which is the one way to start a match today.
-- Only you change your mail choices, except that all three switches can be turned off. That this takes your link's code is proved only of `subscriptions.turn_off`, which is the one way to do it today.
+- The latest change of the stake, the currency and the time zone is each on record, with who made it, when, and what it replaced. Earlier changes aren't kept.
+- An invitation lasts seven days, unless it's accepted or its sender cancels or replaces it.
+- A match begins only when someone accepts an invitation that hasn't expired, on its terms and on that day.
+- Only you change your mail choices, except that all three switches can be turned off.
 
-**Those rules are enough** to prevent these harms. src/harms.stet proves that from its own list of the rules, and that `State.rules` has the same ones is only tested.
+Accepting an invitation takes its link, and so does turning off someone else's mail. That's proved of the one call that does each today, `invitations.accept` and `subscriptions.turn_off`, and wouldn't cover a new one.
+
+**Those rules are enough** to prevent the harms below. The proof, in src/harms.stet, starts from its own list of the rules. That list is kept in step with the server's by hand, and nothing compares the two.
 - In a closed month, nobody's day changes.
 - Nobody else can cost you a clear day.
-- You can't clear a day that counts without giving up a pass.
-- Once a day counts, no run of changes takes a purchase off it, by moving it or by taking it back.
+- Once a day counts, you can't clear it by yourself without giving up a pass.
+- Once a day counts, its purchases stay on it, whatever either of you does next.
 - Nobody else moves your purchase, and none moves into or out of a closed month.
-- Once a month has ended, no change to the terms moves the moment when it closes. A new time zone before then does move it.
-- Once your partner has answered a request, no run of changes alters that purchase's name, price or day. That leaves out a decline that an earlier release had already forgotten, as NOTES.md says.
-- Once a date's reminder or a month's result has been checked, no run of changes makes it unchecked.
+- Once a month has ended, neither of you can move the moment when it closes. A new time zone before then does move it.
+- Once your partner has answered a request, that purchase's name, price and day never change. That leaves out a decline that an earlier release had already forgotten, as NOTES.md says.
 
-**What the server sends** for a match, a day, a month, the list of months and the first screen agrees with what's saved:
+**The days, scores and passes that the server sends** agree with what's saved:
 - You're clear on a day just when you've reported it and all that you listed is excused. A day counts just when both have reported it, and is won by whoever alone stayed clear.
-- A month's score counts each of its days once, from the match's first. The days left are those that haven't counted. Its result and withheld days come from those same days.
-- A day lists all of your couple's purchases on it and no others, each with just the moves that NOTES.md allows. The first screen has every day that's still open.
+- A month's score counts each of its days once, from the day that the match began. The days left are those that haven't counted. Its result and withheld days come from those same days.
+- A day lists all of your couple's purchases on it and no others, each with just the actions that NOTES.md allows you. The first screen has every day that's still open.
 - The form that corrects a purchase is sent just the open days, each with its month's currency.
 - A month is sent with its own stake and currency, and each day and purchase with its month's currency.
-- The passes in hand are the requests that a partner has granted less the passes that they've spent. That rests on the passes and the purchases agreeing, which is proved of every change, and checked when a new release starts on saved data.
+- Your passes in hand are the requests that you've granted, less the passes that you've spent. For data that an earlier release saved, that rests on a check when the new one starts.
 
-**A move that's saved** puts the purchase on the chosen day, and adds, removes or changes no other. Its old day stays reported only if you have another purchase there. Each move is counted, and one is saved only if it brings the purchase's current count. That the form sends the count from when it was opened is only tested.
+**Moving a purchase** puts it on the chosen day, and adds, removes or changes no other. Its old day stays reported only if you have another purchase there. A move is refused if another screen has moved the purchase since you opened the form. The proof takes the page's word for what the form had seen, and that part is only tested.
 
-**A lead** has outgrown the days left just when winning them all wouldn't draw level. However those days then turn out, the leader stays the same. An excuse or a late purchase on a day that has counted can still change that, and the page says so.
+**A lead** has outgrown the days left just when winning them all wouldn't draw level. However those days then turn out, the leader stays the same. An excuse or a late purchase on a day that has counted can still change that.
 
 **A month's result** is a win just when the lead is larger than the leader's withheld days, and a tie just when the score is level. A winner would still be ahead whatever they did on the days that they didn't report, and a leader who reported every day always wins. A day is withheld only if it could have been lost.
 
-**The checks in src/access.stet** let a partner through to their match, to an open day, to a move that NOTES.md allows, and to a pass in hand. That the whole call then succeeds is only tested.
+**The permission checks** never keep you from your own match, an open day, a pass that you hold, or an action that NOTES.md allows you.
+
+**A purchase's name, price and notes** can be read from the store only for someone in that match. That outsiders can't learn its day, or that it exists, is only tested.
 
 **Mail** about a match:
-- It's written only for someone who is in that match and has that kind on, and has no other recipient. Looking up their address is only tested.
+- It's written only for someone who is in that match and has that kind on, and has no other recipient. Looking up their address, and which partner is told of an answer, are only tested.
 - It's worded from dates, counts, a month's result and stake, the partner's name and the reader's own link. So it has no purchase's name, price or notes. The wording itself is only tested.
-- As it's written, a reminder is for that day's date, and lists just the open days that you haven't reported. A request is still waiting for your answer, an answer is the purchase's current one and its month hasn't closed, and a result is what its month's page is sent.
-- A reminder or a result is queued only if its date or month hadn't been checked, by the change that checks it. That what's queued is then sent once is only tested.
+- When it's written, a reminder is for that date, and lists just the open days that you haven't reported. A request is still waiting for your answer. An answer is the purchase's current one, and its month hasn't closed. A result agrees with its month's page.
+- Only the first check of a date can queue your reminder, and only the first check of a month its result. No change of hour, switch, zone or match undoes a check. That the mail then goes out just once is only tested.
 - Checking for mail, noting that it was sent, and turning it off by a link change no day, purchase, pass or term.
-
-A query can look inside a saved purchase only for someone in that match.
 
 ## What's checked as it runs
 Nobody is in two matches or plays against themselves, and names, prices and notes keep to their limits.
 
 ## What's only tested
-- That fair moves are accepted. src/model.tests compares random games with a plain model, across month ends and in four time zones.
-- Which months are listed, the totals, the lists of requests and passes, what an excuse is said to change, and the limit of 20 purchases a day.
+- That fair play is accepted, and saved as it was asked. src/model.tests compares random games with a plain model, across month ends and in four time zones.
+- Which months are listed, recapped and mailed, the totals, the lists of requests and passes, what an excuse is said to change, and the limit of 20 purchases a day.
 - That a move saves the name and price that were typed, that a refused one changes nothing, and that a move sends no mail.
 - Who is told of new terms, and for how long, and the warning that last month would have no winner.
 - That the rest of a match is hidden from outsiders and former partners, even in counts and refusals, and stays out of the log. src/access.tests plays scenes with and without a secret, and compares what an outsider is sent.
 - That mail comes at all, and when, the rest of what a reminder says, and that a purchase causes one request mail a date. src/mail_model.tests compares random games with a plain model, and src/outbox.tests tries outages, slow relays, refusals and crashes.
 - That your mail choices are hidden from your partner, and that data from before the app sent mail still opens. src/scenes/before_mail/ is a small store that the last such release saved.
 - Accounts, and everything on the page. src/scenes/ opens it for both partners, reads the figures back in every currency, and checks that the longest names and notes fit a phone.
+- That a decision from an out-of-date screen is refused.
 - Two screens at once, in a dozen orders or fewer, and lost replies, crashes and restarts.
 
 Nothing can check that a report is honest.
