@@ -15,9 +15,16 @@ import server/private_rows
 import server/saved_state
 import ./access
 import ./account_mail
+import ./couples
 import ./daily_mail
+import ./days
+import ./excuses
 import ./harms
+import ./home
+import ./months
 import ./outbox
+import ./passes
+import ./purchases
 import ./request_mail
 import ./routes
 import ./state { database }
@@ -32,6 +39,21 @@ claim never uses private_rows.read_as except [
   access.addressee,
   state.State.rules,
   state.State.invariants,
+]
+
+// Only queries can take whichever match the user is in now. A mutation may have been sent from an
+// earlier one.
+claim never uses access.viewer except [
+  couples.mine,
+  couples.mine_if_any,
+  days.one,
+  excuses.agenda,
+  home.header,
+  home.overview,
+  months.list,
+  months.one,
+  passes.history,
+  purchases.correction,
 ]
 
 // Only mail can look at a match for someone who hasn't signed in, and no caller is sent what it

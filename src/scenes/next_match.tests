@@ -4,10 +4,13 @@ import server/scenarios { TestClient, becomes_true, wait }
 import ../account { joined }
 import ../calendar { march }
 import ../couples { ann_and_bo, end_match }
-import ../days
+import ../days { skip_days }
+import ../excuses { ask_about }
+import ../home
 import ../invitations { invite }
 import ../main { play }
-import ../purchases { first_days }
+import ../passes { earn_pass }
+import ../purchases { buy, first_days }
 
 with scenarios
 
@@ -54,5 +57,106 @@ test "a report that's slow to arrive doesn't land in the same couple's next matc
     start_match(bo, ann)
     wait(1m)
     expect first_days(ann, 1) == ["unreported"] and says_it_ended(tab)
+  })
+}
+
+// ## Every control that changes a match
+
+table Control | address: Str       | opener: Str?              | button: Str {
+  clear       | "/"                | none                      | "I stayed clear"
+  list        | "/"                | "I bought something"      | "List it"
+  clear_late  | "/"                | none                      | "Stayed clear on Tuesday, Mar 2"
+  list_late   | "/"                | "Spent on Tuesday, Mar 2" | "List it"
+  clear_day   | "/days/2027-03-03" | none                      | "I stayed clear"
+  list_day    | "/days/2027-03-03" | "I bought something"      | "List it"
+  correct     | "/excuses"         | "Correct Hat"             | "Save"
+  move        | "/excuses"         | "Correct Hat"             | "Save"
+  take_back   | "/excuses"         | none                      | "Take back Hat"
+  ask         | "/excuses"         | "Ask to excuse Hat"       | "Send request"
+  withdraw    | "/excuses"         | none                      | "Withdraw the request for Shoes"
+  grant       | "/excuses"         | "Excuse Donut"            | "Excuse it and earn a pass"
+  decline     | "/excuses"         | "Decline Donut"           | "Decline the request"
+  spend       | "/excuses"         | "Spend a pass on Hat"     | "Spend it"
+  terms       | "/settings"        | none                      | "Save terms"
+  end         | "/settings"        | "End the match"           | "End it and delete everything"
+}
+
+// Returns Ann's tab on March 3, with only the control's button left to press.
+fn ready_to_press(ann: TestClient, bo: TestClient, control: Control) -> BrowserTab {
+  skip_days(2)
+  earn_pass(ann, bo, march(2))
+  ask_about(bo, buy(bo, march(2), "Donut"))
+  ask_about(ann, buy(ann, march(1), "Shoes"))
+  _ = buy(ann, march(1), "Hat")
+  tab = ann.open_tab(control.address)
+  if control.opener is some(opener) { tab.click(opener) }
+  match control {
+    :list | :list_late | :list_day | :correct => tab.type("What was it?", "Ring")
+    :move => tab.type("Day", "Wednesday, Mar 3")
+    :terms => tab.type("Stake", "Paris")
+    else => {}
+  }
+
+  tab
+}
+
+type Sequel = no_match | with_bo | with_cy
+
+// Ends Ann and Bo's match, and returns Ann's first screen once the sequel has begun.
+fn move_on(ann: TestClient, bo: TestClient, sequel: Sequel) -> home.Overview? {
+  end_match(bo)
+  match sequel {
+    :no_match => {}
+    :with_bo => start_match(ann, bo)
+    :with_cy => start_match(ann, joined("Cy"))
+  }
+
+  ann.send(Server.home.overview())
+}
+
+test "whatever is on its way when a match ends is refused, and changes no other" with test_tabs {
+  set_time_limit(3m)
+  play(() => {
+    ((ann, bo), control) = (ann_and_bo(), each(Control.all))
+    tab = ready_to_press(ann, bo, control)
+    tab.set_network(:late_request(30s))
+    tab.click(control.button)
+    untouched = move_on(ann, bo, each(Sequel.all))
+    wait(1m)
+    expect ann.send(Server.home.overview()) == untouched and says_it_ended(tab)
+  })
+}
+
+test "a form that outlasts its match is refused, even once its page has the next" with test_tabs {
+  set_time_limit(3m)
+  play(() => {
+    ((ann, bo), control) = (ann_and_bo(), each(Control.all.filter(it => it.opener is not none)))
+    tab = ready_to_press(ann, bo, control)
+    tab.set_network(:offline)
+    untouched = move_on(ann, bo, :with_bo)
+    tab.set_network(:ok)
+    wait(1m)
+
+    // These forms go with their rows, so there's nothing left to send.
+    if control is :list_late | :ask | :grant | :decline {
+      expect tab.count(css("dialog")) == 0
+      return
+    }
+
+    tab.click(control.button)
+    expect ann.send(Server.home.overview()) == untouched and says_it_ended(tab)
+  })
+}
+
+test "terms that were typed for one match aren't left in the next one's form" with test_tabs {
+  play(() => {
+    (ann, bo) = ann_and_bo()
+    tab = ready_to_press(ann, bo, :terms)
+    tab.set_network(:offline)
+    untouched = move_on(ann, bo, :with_bo)
+    tab.set_network(:ok)
+    wait(1m)
+    tab.click("Save terms")
+    expect ann.send(Server.home.overview()) == untouched
   })
 }
