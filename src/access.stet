@@ -67,6 +67,21 @@ pub fn viewer(db: State, user: User, now: Moment) -> Viewer {
   Viewer { id: user.id, couple_id, couple, today: couple.today(now), reader }
 }
 
+// The viewer for a mutation. `match_id` is the match whose screen or form it was sent from, which
+// may have ended since. A stranger's id gets the same refusal.
+pub fn sender(db: State, user: User, now: Moment, match_id: Str) -> Viewer {
+  claim succeeds == (db.couples.row(match_id)?.includes(user.id) == true)
+  claim if succeeds {
+    result.couple_id == match_id and result == viewer(db, user, now)
+  }
+
+  if db.couples.get(match_id)?.includes(user.id) != true {
+    fail calls.not_found("That match has ended, so nothing was changed.")
+  }
+
+  viewer(db, user, now)
+}
+
 pub fn Viewer.id_of(self, side: Side) -> Text {
   claim @couple.includes(result) and (result == @id) == (side is :me)
 

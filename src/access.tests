@@ -13,8 +13,8 @@ import ./main { play }
 import ./months
 import ./passes { earn_pass, spend_on }
 import ./purchases { buy }
-import ./couples { ann_and_bo }
-import ./days { skip_days }
+import ./couples { ann_and_bo, match_of }
+import ./days { skip_days, stay_clear }
 import ./subscriptions { set_mail, stop_code_of }
 
 // This fails if a user can see or change what's another's. It finds each export by itself.
@@ -24,6 +24,8 @@ test "each route keeps users apart" with scenarios {
     :shared("/_calls/account/join"),
     :shared("/_calls/reset/*"),
     :shared("/_calls/couples/zones"),
+    // Every couple has the same dates.
+    :shared_input("/_calls/days/report_clear", "date"),
     // A link works for whoever holds it.
     :shared_input("/_calls/invitations/offer", "code"),
     :shared_input("/_calls/invitations/accept", "code"),
@@ -45,7 +47,7 @@ test "an outsider with an old link can't tell whether it started a match" with s
       () => ann.post_call(Server.invitations.cancel()),
     )
     mal.send(Server.invitations.create(usual_terms))
-    _ = mal.post_call(Server.days.report_clear(march(1)))
+    _ = mal.post_call(Server.days.report_clear("no-such-match", march(1)))
   })
 }
 
@@ -55,7 +57,7 @@ fn look_around(outsider: TestClient) {
     statuses = [
       outsider.post_call(Server.months.one(day.year_month())).status(),
       outsider.post_call(Server.days.one(day)).status(),
-      outsider.post_call(Server.days.report_clear(day)).status(),
+      outsider.post_call(Server.days.report_clear(match_of(outsider), day)).status(),
     ]
 
     expect statuses == if day == march(1) { [200, 200, 200] } else { [404, 400, 400] }
@@ -67,7 +69,7 @@ test "another couple can't tell that someone has bought anything" with scenarios
   two_worlds.run(play, worlds => {
     ((ann, bo), mal) = (ann_and_bo(), joined("mal"))
     mal.send(Server.invitations.accept(invite(joined("nia"))))
-    mal.send(Server.days.report_clear(march(1)))
+    stay_clear(mal, march(1))
     _ = worlds.secretly(owner: ann, outsiders: [copy mal, anonymous()], () => {
       shoes = buy(ann, march(1), "Shoes", 80)
       ask_about(ann, shoes, "Half price")
@@ -83,7 +85,7 @@ test "a former partner can't tell how someone's next match is going" with scenar
   two_worlds.run(play, worlds => {
     ((ann, bo), cy) = (ann_and_bo(), joined("Cy"))
     earn_pass(bo, ann)
-    ann.send(Server.couples.end(Seen.of(ann.send(Server.couples.mine()).id)))
+    ann.send(Server.couples.end(match_of(ann)))
     cy.send(Server.invitations.accept(invite(ann)))
     bo.send(Server.invitations.accept(invite(joined("Di"))))
     _ = worlds.secretly(owner: ann, outsiders: [copy bo], () => {
@@ -91,10 +93,12 @@ test "a former partner can't tell how someone's next match is going" with scenar
       earn_pass(cy, ann)
       spend_on(ann, buy(ann, march(1), "Shoes", 80))
       _ = ann.send(Server.account.rename(Edit.of("Ann", "Annie")))
-      ann.post_call(Server.couples.change_terms(Edit.of(usual_terms, Terms {
-        ..usual_terms,
-        stake: "Paris",
-      })))
+      ann.post_call(
+        Server.couples.change_terms(
+          match_of(ann),
+          Edit.of(usual_terms, Terms { ..usual_terms, stake: "Paris" }),
+        )
+      )
     })
 
     look_around(bo)
@@ -156,9 +160,9 @@ fn set_up_users(name: Str) -> Customer {
   shoes = buy(host, today, "Shoes for {name}")
   (typed, priced) =
     (shoes.seen_by(host).value.details, Details { item: "Shoes for {name}", price: 80 })
-  _ = host.send(Server.purchases.correct(shoes.id, Edit.of(typed, priced)))
+  _ = host.send(Server.purchases.correct(match_of(host), shoes.id, Edit.of(typed, priced)))
   host.send(Server.purchases.take_back(buy(host, today, "Slip by {name}").seen_by(host)))
-  guest.send(Server.days.report_clear(today))
+  stay_clear(guest, today)
   ask_about(host, shoes)
   host.send(Server.excuses.withdraw(shoes.seen_by(host)))
   ask_about(host, shoes)
@@ -169,7 +173,7 @@ fn set_up_users(name: Str) -> Customer {
   _ = host.send(Server.months.one(today.year_month()))
   for item in ["Hat", "Scarf", "Belt"] { ask_about(host, buy(host, today, "{item} for {name}")) }
   new_terms = Terms { ..usual_terms, stake: "Tea for {name}" }
-  _ = host.send(Server.couples.change_terms(Edit.of(usual_terms, new_terms)))
+  _ = host.send(Server.couples.change_terms(match_of(host), Edit.of(usual_terms, new_terms)))
   set_mail(host, MailChoices { ..at_first.all_off(), hour: 21 })
   guest.send(Server.subscriptions.turn_off(stop_code_of(guest, "guest-{name}")))
 
@@ -177,5 +181,6 @@ fn set_up_users(name: Str) -> Customer {
   skip_days(2)
   [later, earlier] = [2, 1].filter_map(count => today.plus_days(count)) else panic("they're dates")
   _ = buy(host, later, "Socks for {name}").move_to(host, earlier)
+  ask_about(host, buy(host, later, "Gloves for {name}"))
   Customer { people: [host, guest, single], refused: [(signed_out, "/_calls/home/header")] }
 }

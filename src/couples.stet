@@ -1,5 +1,5 @@
 // A couple's match as a whole.
-import calls { Edit, Seen }
+import calls { Edit }
 import time { Date }
 import tzdata
 import server/backend { Now, Tx, User }
@@ -82,9 +82,10 @@ export mutation change_terms(
   user: User,
   edit db: State,
   edit tx: Tx,
+  match_id: Text,
   change: Edit<Terms>,
 ) -> Terms {
-  viewer = access.viewer(db, user, tx.now)
+  viewer = access.sender(db, user, tx.now, match_id)
   agreed = change.over(viewer.couple.terms)
 
   // Otherwise one partner could cut short the other's time for late reports and excuses.
@@ -162,10 +163,8 @@ fn is_news<T>(change: TermChange<T>, viewer: access.Viewer, now: Moment) -> Bool
   viewer.side_of(change.by_id) is :partner and now < change.made + notice_time
 }
 
-// `seen_id` keeps an old tab from ending a match that has been started since.
-export mutation end(user: User, edit db: State, edit tx: Tx, seen_id: Seen<Text>) {
-  id = copy access.viewer(db, user, tx.now).couple_id
-  seen_id.check_unchanged(id, message: "That match has already ended.")
+export mutation end(user: User, edit db: State, edit tx: Tx, match_id: Text) {
+  id = copy access.sender(db, user, tx.now, match_id).couple_id
   db.couples.remove(id)
   _ = db.reports.remove_range(:under(id))
   _ = db.purchases.remove_range(:under(id))

@@ -17,14 +17,14 @@ pub fn ann_and_bo(agreed: Terms = usual_terms) -> (TestClient, TestClient) {
   (ann, bo)
 }
 
+pub fn match_of(partner: TestClient) -> Text { partner.send(Server.couples.mine()).id }
+
 pub fn change_to(partner: TestClient, agreed: Terms) {
   was = partner.send(Server.couples.mine()).terms
-  _ = partner.send(Server.couples.change_terms(Edit.of(was, agreed)))
+  _ = partner.send(Server.couples.change_terms(match_of(partner), Edit.of(was, agreed)))
 }
 
-pub fn end_match(partner: TestClient) {
-  partner.send(Server.couples.end(Seen.of(partner.send(Server.couples.mine()).id)))
-}
+pub fn end_match(partner: TestClient) { partner.send(Server.couples.end(match_of(partner))) }
 
 test "each partner sees the match from their own side, and a stranger sees none" {
   play(() => {
@@ -41,11 +41,11 @@ test "either partner can change the terms, but not so that the date changes" {
   play(() => {
     (ann, bo) = ann_and_bo()
     moved = Terms { stake: "Dishes for a week", currency: :eur, zone: "Europe/Berlin" }
-    _ = bo.send(Server.couples.change_terms(Edit.of(usual_terms, moved)))
+    _ = bo.send(Server.couples.change_terms(match_of(bo), Edit.of(usual_terms, moved)))
     expect ann.send(Server.couples.mine()).terms == moved
 
     yesterday = Terms { ..moved, zone: "Pacific/Honolulu" }
-    expect ann.send(Server.couples.change_terms(Edit.of(moved, yesterday))) fails e
+    expect ann.send(Server.couples.change_terms(match_of(ann), Edit.of(moved, yesterday))) fails e
       and e.message.starts_with("It's a different date there")
   })
 }
@@ -57,9 +57,12 @@ test "while last month is open, the stake can change but the time zone can't" {
     days_later = each(0..=4)
     days.skip_days(days_later)
     staked = Terms { ..usual_terms, stake: "Tea" }
-    _ = ann.send(Server.couples.change_terms(Edit.of(usual_terms, staked)))
+    _ = ann.send(Server.couples.change_terms(match_of(ann), Edit.of(usual_terms, staked)))
 
-    moving = Server.couples.change_terms(Edit.of(staked, Terms { ..staked, zone: "Europe/Berlin" }))
+    moving = Server.couples.change_terms(
+      match_of(ann),
+      Edit.of(staked, Terms { ..staked, zone: "Europe/Berlin" }),
+    )
     if days_later is 1..=3 {
       expect ann.send(moving) fails e
         and e.message == "The time zone can't change until last month has closed."
@@ -76,7 +79,7 @@ test "if both change the stake at once, the one who is refused is told, and Marc
     (partners, stakes) = ([ann, bo], ["Tea", "A car"])
     racing = List.filled_by(2, i => {
       change = Edit.of(usual_terms, Terms { ..usual_terms, stake: stakes[i] })
-      partners[i].new_call(Server.couples.change_terms(change))
+      partners[i].new_call(Server.couples.change_terms(match_of(partners[i]), change))
     })
 
     simulate(only: [], () => {
@@ -106,7 +109,7 @@ test "ending a match frees both partners, and leaves other matches alone" {
     di.send(Server.invitations.accept(invite(cy)))
     earn_pass(ann, bo)
     earn_pass(cy, di)
-    ending = Server.couples.end(Seen.of(ann.send(Server.couples.mine()).id))
+    ending = Server.couples.end(match_of(ann))
     expect cy.send(ending) fails _
     bo.send(ending)
     expect ann.send(Server.couples.mine()) fails e and e.kind is :not_found
@@ -115,6 +118,22 @@ test "ending a match frees both partners, and leaves other matches alone" {
     ann.send(Server.invitations.accept(invite(bo)))
     expect in_hand(ann) == (0, 0)
       and ann.send(Server.days.one(march(1))).theirs.standing is :unreported
-    expect ann.send(ending) fails e and e.message == "That match has already ended."
+    expect ann.send(ending) fails e and e.message == "That match has ended, so nothing was changed."
+  })
+}
+
+test "a report that races the end of its match stays out of the next" {
+  play(() => {
+    (ann, bo) = ann_and_bo()
+    reporting = ann.new_call(Server.days.report_clear(match_of(ann), march(1)))
+    simulate(only: [], () => {
+      _ = tasks.map_index(2, i => {
+        if i == 0 { return reporting.send().status() }
+        end_match(bo)
+        ann.post_call(Server.invitations.accept(invite(bo))).status()
+      })
+
+      expect ann.send(Server.days.one(march(1))).mine.standing is :unreported
+    })
   })
 }

@@ -4,7 +4,7 @@ import ../share/terms { Terms }
 import ./account { joined }
 import ./calendar { march }
 import ./couples { ann_and_bo, change_to, end_match }
-import ./days
+import ./days { stay_clear }
 import ./invitations { invite, usual_terms }
 import ./main { play }
 import ./outbox { Inboxes, skip_to, wait_until }
@@ -23,7 +23,7 @@ test "a reminder comes once a date, to whoever has a day to report" {
     (ann, bo) = ann_and_bo()
     var mail = Inboxes()
     wait_until("03-01 12:00")
-    ann.send(Server.days.report_clear(march(1)))
+    stay_clear(ann, march(1))
     expect mail.by("03-01 19:59") == []
     expect mail.days_by("03-01 20:01") == ["Bo: Mar 1"]
     expect mail.by("03-02 19:59") == []

@@ -93,8 +93,8 @@ export query one(user: User, db: State, now: Now, date: Date) -> Day {
 
 // The page sends the date that it shows, so a tab that's left open past midnight can't report the
 // wrong day.
-export mutation report_clear(user: User, edit db: State, edit tx: Tx, date: Date) {
-  viewer = access.viewer(db, user, tx.now)
+export mutation report_clear(user: User, edit db: State, edit tx: Tx, match_id: Text, date: Date) {
+  viewer = access.sender(db, user, tx.now, match_id)
   key = viewer.report_to_change(date)
   if db.purchases.count_by(it => it.report, key) > 0 {
     fail calls.invalid("You've already listed a purchase for that day.")

@@ -3,7 +3,7 @@ import server/scenarios { TestClient, move_clock }
 import ../share/terms { Terms }
 import ./account { signed_in }
 import ./calendar { date, march }
-import ./couples { ann_and_bo }
+import ./couples { ann_and_bo, match_of }
 import ./invitations { usual_terms }
 import ./main { play }
 
@@ -18,6 +18,10 @@ pub fn back_after(count: Int) -> (TestClient, TestClient) {
   (signed_in("Ann"), signed_in("Bo"))
 }
 
+pub fn stay_clear(partner: TestClient, when: Date) {
+  partner.send(Server.days.report_clear(match_of(partner), when))
+}
+
 pub fn outcome_on(viewer: TestClient, when: Date) -> Outcome {
   viewer.send(Server.days.one(when)).outcome
 }
@@ -25,13 +29,13 @@ pub fn outcome_on(viewer: TestClient, when: Date) -> Outcome {
 test "a day counts only after both partners have reported it" {
   play(() => {
     (ann, bo) = ann_and_bo()
-    ann.send(Server.days.report_clear(march(1)))
-    ann.send(Server.days.report_clear(march(1)))
+    stay_clear(ann, march(1))
+    stay_clear(ann, march(1))
     bos = bo.send(Server.days.one(march(1)))
     expect (bos.mine.standing, bos.theirs.standing, bos.outcome)
       == (:unreported, :clear, :not_counted)
 
-    bo.send(Server.days.report_clear(march(1)))
+    stay_clear(bo, march(1))
     expect outcome_on(ann, march(1)) == :both_clear
   })
 }
@@ -39,9 +43,9 @@ test "a day counts only after both partners have reported it" {
 test "nobody reports a day that hasn't come, or one from before the match" {
   play(() => {
     (ann, _) = ann_and_bo()
-    expect ann.send(Server.days.report_clear(each(march(2), date("9999-12-31")))) fails e
+    expect stay_clear(ann, each(march(2), date("9999-12-31"))) fails e
       and e.message == "That day hasn't come yet."
-    expect ann.send(Server.days.report_clear(date("2027-02-28"))) fails e
+    expect stay_clear(ann, date("2027-02-28")) fails e
       and e.message == "Your match hadn't begun on that day."
   })
 }
@@ -50,9 +54,9 @@ test "a day begins at midnight in the match's time zone" {
   play(() => {
     (ann, _) = ann_and_bo(Terms { ..usual_terms, zone: "Asia/Tokyo" })
     move_clock(5h + 50m)
-    expect ann.send(Server.days.report_clear(march(2))) fails _
+    expect stay_clear(ann, march(2)) fails _
     move_clock(10m)
-    ann.send(Server.days.report_clear(march(2)))
+    stay_clear(ann, march(2))
   })
 }
 
@@ -61,9 +65,9 @@ test "a day can be reported late, until its month closes" {
     skip_days(29)
     (ann, bo) = ann_and_bo()
     skip_days(4)
-    ann.send(Server.days.report_clear(march(30)))
+    stay_clear(ann, march(30))
     skip_days(1)
-    expect bo.send(Server.days.report_clear(march(30))) fails e
+    expect stay_clear(bo, march(30)) fails e
       and e.message == "That month has closed, so its days can't change."
     expect outcome_on(ann, march(30)) == :not_counted
   })
@@ -75,13 +79,14 @@ test "a month closes at midnight in the match's time zone, and a new zone can't 
     in_tokyo = Terms { ..usual_terms, zone: "Asia/Tokyo" }
     (ann, bo) = ann_and_bo(in_tokyo)
     move_clock(24h * 4 + 5h + 59m)
-    ann.send(Server.days.report_clear(march(30)))
+    stay_clear(ann, march(30))
     move_clock(1m)
 
     // It's still the 3rd in UTC.
-    expect bo.send(Server.couples.change_terms(Edit.of(in_tokyo, usual_terms))) fails e
-      and e.message.starts_with("It's a different date there")
-    expect bo.send(Server.days.report_clear(march(30))) fails e
+    expect bo.send(
+      Server.couples.change_terms(match_of(bo), Edit.of(in_tokyo, usual_terms))
+    ) fails e and e.message.starts_with("It's a different date there")
+    expect stay_clear(bo, march(30)) fails e
       and e.message == "That month has closed, so its days can't change."
   })
 }
@@ -95,9 +100,9 @@ test "a new time zone can't take away a partner's last day to report" {
     // It's 00:30 on April 3 at home, and 21:30 on the same date in Kiritimati.
     move_clock(24h * 3 + 22h + 30m)
     far_east = Terms { ..at_home, zone: "Pacific/Kiritimati" }
-    _ = ann.post_call(Server.couples.change_terms(Edit.of(at_home, far_east)))
+    _ = ann.post_call(Server.couples.change_terms(match_of(ann), Edit.of(at_home, far_east)))
 
     move_clock(8h)
-    expect bo.send(Server.days.report_clear(march(31))) succeeds
+    expect stay_clear(bo, march(31)) succeeds
   })
 }

@@ -34,7 +34,7 @@ export mutation ask(
   seen: Seen<ShownPurchase>,
   plea: Note,
 ) {
-  viewer = access.viewer(db, user, tx.now)
+  viewer = access.sender(db, user, tx.now, seen.value.match_id)
   purchase = purchases.decide_on(db, viewer, seen, :ask)
   declined_earlier = purchase.has_been_declined()
   asked = Purchase { ..purchase, status: :asked, plea, reply: "", declined_earlier }
@@ -43,7 +43,7 @@ export mutation ask(
 }
 
 export mutation withdraw(user: User, edit db: State, edit tx: Tx, seen: Seen<ShownPurchase>) {
-  viewer = access.viewer(db, user, tx.now)
+  viewer = access.sender(db, user, tx.now, seen.value.match_id)
   purchase = purchases.decide_on(db, viewer, seen, :withdraw)
   db.put_purchase(viewer.couple_id, seen.value.id, Purchase { ..purchase, status: :withdrawn })
 }
@@ -55,7 +55,7 @@ export mutation decline(
   seen: Seen<ShownPurchase>,
   reply: Note,
 ) {
-  viewer = access.viewer(db, user, tx.now)
+  viewer = access.sender(db, user, tx.now, seen.value.match_id)
   purchase = purchases.decide_on(db, viewer, seen, :answer)
   db.put_purchase(viewer.couple_id, seen.value.id, Purchase {
     ..purchase,
@@ -73,7 +73,7 @@ export mutation grant(
   seen: Seen<ShownPurchase>,
   reply: Note,
 ) {
-  viewer = access.viewer(db, user, tx.now)
+  viewer = access.sender(db, user, tx.now, seen.value.match_id)
   purchase = purchases.decide_on(db, viewer, seen, :answer)
   db.put_purchase(viewer.couple_id, seen.value.id, Purchase { ..purchase, status: :granted, reply })
   db.passes.insert((viewer.couple_id, seen.value.id), Pass { holder_id: viewer.id })

@@ -3,8 +3,8 @@ import tasks
 import server/scenarios { TestClient }
 import ../share/details { Details }
 import ./calendar { march }
-import ./couples { ann_and_bo }
-import ./days { outcome_on }
+import ./couples { ann_and_bo, match_of }
+import ./days { outcome_on, stay_clear }
 import ./main { play }
 import ./passes { earn_pass, spend_on }
 import ./purchases { Bought, buy }
@@ -23,7 +23,7 @@ test "a granted request makes the buyer clear, once it's their last unexcused pu
   play(() => {
     (ann, bo) = ann_and_bo()
     (shoes, hat) = (buy(ann, march(1), "Shoes"), buy(ann, march(1), "Hat"))
-    bo.send(Server.days.report_clear(march(1)))
+    stay_clear(bo, march(1))
     for bought in [copy shoes, copy hat] { ask_about(ann, bought) }
     expect shoes.listed_for(bo).shown.effect == some(:not_enough)
 
@@ -69,7 +69,7 @@ test "a declined purchase can be asked about again, but not taken back" {
 
 fn correct_to(buyer: TestClient, bought: Bought, typed: Details) {
   was = bought.listed_for(buyer).shown.details
-  _ = buyer.send(Server.purchases.correct(bought.id, Edit.of(was, typed)))
+  _ = buyer.send(Server.purchases.correct(match_of(buyer), bought.id, Edit.of(was, typed)))
 }
 
 test "a declined television can't become gum, even after it's asked about again and withdrawn" {
@@ -128,7 +128,7 @@ test "a request isn't granted from a screen that shows an older price" {
     expect bo.send(granting) fails e and e.message == "Your partner has withdrawn that request."
 
     cheap = as_bo_saw_it.value.details
-    _ = ann.send(Server.purchases.correct(shoes.id, Edit.of(cheap, Details {
+    _ = ann.send(Server.purchases.correct(match_of(ann), shoes.id, Edit.of(cheap, Details {
       ..cheap,
       price: 800,
     })))
@@ -145,7 +145,7 @@ test "a request isn't granted from a screen that's wrong about what it would cos
     ask_about(ann, shoes)
     before_it_counted = shoes.seen_by(bo)
     expect before_it_counted.value.effect == some(:clears_buyer)
-    bo.send(Server.days.report_clear(march(1)))
+    stay_clear(bo, march(1))
     expect bo.send(Server.excuses.grant(before_it_counted, "")) fails e
       and e.code == "changed_elsewhere"
   })

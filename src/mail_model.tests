@@ -7,7 +7,7 @@ import ../share/mail_choices { MailChoices }
 import ../share/terms { Terms }
 import ./calendar { date, march }
 import ./couples { ann_and_bo, change_to }
-import ./days
+import ./days { stay_clear }
 import ./excuses { ask_about, say_yes }
 import ./invitations { usual_terms }
 import ./main { play }
@@ -154,7 +154,7 @@ fn make_move(edit model: Model, players: [TestClient], edit rng: random.Rng) {
     model.entries.push(Entry { bought: buy(players[me], day, "Secret ring", 123.45), buyer: me })
     model.reported.add((me, day))
   } else if roll < 10 {
-    if not model.reported.has((me, day)) { players[me].send(Server.days.report_clear(day)) }
+    if not model.reported.has((me, day)) { stay_clear(players[me], day) }
     model.reported.add((me, day))
   } else {
     at = model.entries.size - 1 - rng.below(min(3, model.entries.size))

@@ -42,8 +42,9 @@ claim never uses private_rows.read_as except [
 ]
 
 // Only queries can take whichever match the user is in now. A mutation may have been sent from an
-// earlier one.
+// earlier one, so it has to name its match to `access.sender`.
 claim never uses access.viewer except [
+  access.sender,
   couples.mine,
   couples.mine_if_any,
   days.one,

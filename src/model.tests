@@ -12,8 +12,8 @@ import ../share/terms { Currency, Terms }
 import ./access { Action }
 import ./account { signed_in }
 import ./calendar { date, march }
-import ./couples { ann_and_bo }
-import ./days
+import ./couples { ann_and_bo, match_of }
+import ./days { stay_clear }
 import ./excuses
 import ./home
 import ./invitations { usual_terms }
@@ -226,7 +226,7 @@ fn send(client: TestClient, move: Move, bought: Bought) -> Int {
   seen = bought.seen_by(client)
   renamed = Edit.of(seen.value.details, Details { item: "Renamed", price: none })
   reply = match move {
-    :correct => client.post_call(Server.purchases.correct(bought.id, renamed))
+    :correct => client.post_call(Server.purchases.correct(match_of(client), bought.id, renamed))
     :take_back => client.post_call(Server.purchases.take_back(seen))
     :ask => client.post_call(Server.excuses.ask(seen, ""))
     :withdraw => client.post_call(Server.excuses.withdraw(seen))
@@ -250,13 +250,13 @@ table button_for(move: Move) -> Action {
 fn report(edit model: Model, client: TestClient, player: Int, day: Date, is_clear: Bool) {
   if not model.is_open(day) {
     treat = Details { item: "Treat", price: none }
-    expect client.post_call(Server.days.report_clear(day)).status() == 400
-    expect client.post_call(Server.purchases.add(day, treat)).status() == 400
+    expect client.post_call(Server.days.report_clear(match_of(client), day)).status() == 400
+    expect client.post_call(Server.purchases.add(match_of(client), day, treat)).status() == 400
     return
   }
 
   if is_clear {
-    is_refused = client.send(Server.days.report_clear(day)) fails _
+    is_refused = stay_clear(client, day) fails _
     expect is_refused == not model.entries_on(player, day).is_empty()
   } else {
     model.entries.push(Entry { bought: buy(client, day, "Treat"), buyer: player })
@@ -312,7 +312,7 @@ fn change_day(edit model: Model, client: TestClient, player: Int, at: Int, day: 
 // Saves that place's zone, with the stake and currency of `wanted`.
 fn save_terms(edit model: Model, client: TestClient, player: Int, place: Place, wanted: Terms) {
   (was, now) = (model.terms(), Terms { ..wanted, zone: place.zone })
-  reply = client.post_call(Server.couples.change_terms(Edit.of(was, now)))
+  reply = client.post_call(Server.couples.change_terms(match_of(client), Edit.of(was, now)))
   today = model.today()
   has_late_days =
     model.started.through(today).any(day => day.month != today.month and model.is_open(day))

@@ -1,7 +1,7 @@
 import server/scenarios { TestClient }
 import ./calendar { date, march }
 import ./couples { ann_and_bo }
-import ./days { skip_days }
+import ./days { skip_days, stay_clear }
 import ./main { play }
 import ./passes { earn_pass }
 import ./purchases { buy }
@@ -14,7 +14,7 @@ const this_march = YearMonth { year: 2027, month: 3 }
 pub fn report_days(partner: TestClient, first: Date, letters: Str) {
   for offset, letter in letters.bytes {
     when = first.plus_days(offset) else panic("that's a date")
-    if letter == 'c' { partner.send(Server.days.report_clear(when)) }
+    if letter == 'c' { stay_clear(partner, when) }
     if letter == 's' { _ = buy(partner, when, "Treat {when.day}", 10) }
   }
 }

@@ -8,7 +8,7 @@ import ../share/mail_choices { at_first, MailChoices }
 import ./account { signed_in }
 import ./calendar { date, march }
 import ./couples { ann_and_bo, end_match }
-import ./days
+import ./days { stay_clear }
 import ./excuses { ask_about, say_yes }
 import ./invitations { invite }
 import ./main { play }
@@ -92,7 +92,7 @@ test "a relay that's down or hangs holds up no move" {
     set_peer("smtp", each(:down, :stall))
     wait_until("03-01 20:30")
     began = checkpoint().at
-    bo.send(Server.days.report_clear(march(1)))
+    stay_clear(bo, march(1))
     shoes = buy(ann, march(1), "Shoes")
     ask_about(ann, shoes)
     say_yes(bo, shoes)
@@ -109,7 +109,7 @@ test "mail that can't be sent comes later if it's still needed" {
     wait_until("03-01 20:30")
     meanwhile = each("report", "restart", "switch off", "end", "new match")
     match meanwhile {
-      "report" | "restart" => bo.send(Server.days.report_clear(march(1)))
+      "report" | "restart" => stay_clear(bo, march(1))
       "switch off" => set_mail(bo, MailChoices { ..at_first, reminders: false })
       else => end_match(bo)
     }
@@ -134,7 +134,7 @@ test "a reminder that's held up says what's true when it's sent, and only on its
     var mail = Inboxes()
     set_peer("smtp", :down)
     wait_until("03-02 20:30")
-    ann.send(Server.days.report_clear(march(1)))
+    stay_clear(ann, march(1))
     is_mended_in_time = each(true, false)
     wait_until(if is_mended_in_time { "03-02 23:00" } else { "03-03 00:00" })
     set_peer("smtp", :ok)
@@ -252,7 +252,7 @@ test "a request that's made again while a slow relay has its mail is mailed once
 test "a mail that stops being wanted while the relay dawdles is never completed" {
   play(() => {
     (ann, bo) = ann_and_bo()
-    ann.send(Server.days.report_clear(march(1)))
+    stay_clear(ann, march(1))
     listen_at("relay", 2525)
     start(["SMTP=127.0.0.1:2525"])
     set_mail(bo, MailChoices { ..at_first, hour: 0 })
@@ -325,7 +325,7 @@ test "whatever fails, the reminder comes, and any repeat is the same mail" {
   set_time_limit(2m)
   play(() => {
     (ann, _) = ann_and_bo()
-    ann.send(Server.days.report_clear(march(1)))
+    stay_clear(ann, march(1))
     since = checkpoint()
     skip_to("03-01 19:59")
     wait(59s)

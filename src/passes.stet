@@ -10,7 +10,7 @@ import ./state { Pass, Purchase, State }
 // If a request for the purchase was waiting, it ends here, so the partner can't go on to earn a
 // pass from it.
 export mutation spend(user: User, edit db: State, edit tx: Tx, seen: Seen<ShownPurchase>) {
-  viewer = access.viewer(db, user, tx.now)
+  viewer = access.sender(db, user, tx.now, seen.value.match_id)
   purchase = purchases.decide_on(db, viewer, seen, :spend_pass)
   pass_id = access.pass_to_spend(db, viewer)
   db.put_purchase(viewer.couple_id, seen.value.id, Purchase {

@@ -17,6 +17,7 @@ const max_per_day = 20
 // A purchase as someone saw it when they made a decision about it. The page passes this back, and
 // the mutation refuses if any of it has changed since.
 pub data ShownPurchase {
+  match_id: Text,
   id: Text,
   date: Date,
   buyer: Side,
@@ -55,7 +56,17 @@ fn show(db: State, viewer: Viewer, id: Str, purchase: Purchase) -> ShownPurchase
 
   buyer = viewer.side_of(buyer_id)
   effect = if stage.is_excused() { none } else { some(effect_of_excuse(db, viewer, day, buyer)) }
-  ShownPurchase { id, date: day, buyer, details: bought, status: stage, plea, reply, effect }
+  ShownPurchase {
+    match_id: viewer.couple_id,
+    id,
+    date: day,
+    buyer,
+    details: bought,
+    status: stage,
+    plea,
+    reply,
+    effect,
+  }
 }
 
 fn effect_of_excuse(db: State, viewer: Viewer, date: Date, buyer: Side) -> Effect {
@@ -76,6 +87,7 @@ spec fn ListedPurchase.is_as_saved(
   side: Side,
 ) -> Bool {
   meaning.purchase_in(db, viewer.couple_id, @shown.id) is some(saved)
+    and @shown.match_id == viewer.couple_id
     and (saved.day, saved.buyer_id) == (date, viewer.id_of(side))
     and (@shown.date, @shown.buyer, @shown.details, @shown.status)
       == (date, side, saved.details, saved.status)
@@ -165,8 +177,15 @@ fn unreport_if_emptied(edit db: State, viewer: Viewer, date: Date) {
 }
 
 // Listing a purchase reports its day too.
-export mutation add(user: User, edit db: State, edit tx: Tx, date: Date, bought: Details) {
-  viewer = access.viewer(db, user, tx.now)
+export mutation add(
+  user: User,
+  edit db: State,
+  edit tx: Tx,
+  match_id: Text,
+  date: Date,
+  bought: Details,
+) {
+  viewer = access.sender(db, user, tx.now, match_id)
   report_for_purchase(edit db, viewer, date, tx.now)
   purchase = Purchase { buyer_id: viewer.id, day: date, details: bought }
   db.purchases.insert((viewer.couple_id, tx.new_id()), Private(viewer.couple_id, purchase))
@@ -212,10 +231,11 @@ export mutation correct(
   user: User,
   edit db: State,
   edit tx: Tx,
+  match_id: Text,
   id: Text,
   change: Edit<Details>,
 ) -> Details {
-  viewer = access.viewer(db, user, tx.now)
+  viewer = access.sender(db, user, tx.now, match_id)
   purchase = access.purchase_to_change(db, viewer, id, :correct)
   corrected = change.over(purchase.details)
   db.put_purchase(viewer.couple_id, id, Purchase { ..purchase, details: corrected })
@@ -228,41 +248,39 @@ export mutation move(
   user: User,
   edit db: State,
   edit tx: Tx,
+  match_id: Text,
   id: Text,
   times_moved: Int,
   date: Date,
   change: Edit<Details>,
 ) -> Details {
   claim if succeeds {
-    couple_id = access.viewer(old db, user, old tx.now).couple_id
-    meaning.purchase_in(old db, couple_id, id) is some(was)
+    meaning.purchase_in(old db, match_id, id) is some(was)
       and was.times_moved == times_moved
-      and meaning.purchase_in(db, couple_id, id)
+      and meaning.purchase_in(db, match_id, id)
         == Purchase { ..was, day: date, details: result, times_moved: times_moved + 1 }
   }
 
   // No purchase is added or lost, and no other changes.
   claim if succeeds {
-    couple_id = access.viewer(old db, user, old tx.now).couple_id
     every key: CoupleKey {
-      key == (couple_id, id) or identical(db.purchases.row(key), (old db).purchases.row(key))
+      key == (match_id, id) or identical(db.purchases.row(key), (old db).purchases.row(key))
     }
   }
 
   // The old day stays reported only if I have another purchase on it.
   claim if succeeds and meaning.are_all_owned(old db) {
-    couple_id = access.viewer(old db, user, old tx.now).couple_id
-    meaning.purchase_in(old db, couple_id, id) is some(was)
-      and if meaning.has_reported(db, couple_id, was.day, user.id) {
+    meaning.purchase_in(old db, match_id, id) is some(was)
+      and if meaning.has_reported(db, match_id, was.day, user.id) {
         any other: Text {
-          meaning.purchase_in(db, couple_id, other) is some(it)
+          meaning.purchase_in(db, match_id, other) is some(it)
             and it.day == was.day
             and it.buyer_id == user.id
         }
       }
   }
 
-  viewer = access.viewer(db, user, tx.now)
+  viewer = access.sender(db, user, tx.now, match_id)
   purchase = access.purchase_to_change(db, viewer, id, :change_day)
   prove meaning.purchase_in(db, viewer.couple_id, id) == purchase
   if purchase.times_moved != times_moved {
@@ -279,7 +297,7 @@ export mutation move(
 }
 
 export mutation take_back(user: User, edit db: State, edit tx: Tx, seen: Seen<ShownPurchase>) {
-  viewer = access.viewer(db, user, tx.now)
+  viewer = access.sender(db, user, tx.now, seen.value.match_id)
   purchase = decide_on(db, viewer, seen, :take_back)
   db.purchases.remove((viewer.couple_id, seen.value.id))
   unreport_if_emptied(edit db, viewer, purchase.day)

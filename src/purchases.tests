@@ -3,8 +3,8 @@ import server/scenarios { TestClient, kill, start, stored_rows }
 import ../share/details { Price }
 import ./account { joined }
 import ./calendar { date, march }
-import ./couples { ann_and_bo }
-import ./days { back_after, outcome_on, skip_days }
+import ./couples { ann_and_bo, match_of }
+import ./days { back_after, outcome_on, skip_days, stay_clear }
 import ./excuses { ask_about, say_yes }
 import ./invitations { invite }
 import ./main { play }
@@ -15,7 +15,7 @@ with scenarios
 pub data Bought { date: Date, id: Text }
 
 pub fn buy(buyer: TestClient, date: Date, item: Str, price: Price? = none) -> Bought {
-  buyer.send(Server.purchases.add(date, Details { item, price }))
+  buyer.send(Server.purchases.add(match_of(buyer), date, Details { item, price }))
   newest = buyer.send(Server.days.one(date)).mine.purchases.last() else panic("it was just added")
   Bought { date, id: newest.shown.id }
 }
@@ -40,7 +40,7 @@ pub fn Bought.move_call(
   listed = @listed_for(opener)
   was = listed.shown.details
   typed = Details { ..was, item: item else was.item }
-  Server.purchases.move(@id, listed.times_moved, to, Edit.of(was, typed))
+  Server.purchases.move(listed.shown.match_id, @id, listed.times_moved, to, Edit.of(was, typed))
 }
 
 pub fn Bought.move_to(self, buyer: TestClient, to: Date) -> Bought {
@@ -62,7 +62,7 @@ test "a day is won by whoever alone stayed clear" {
     (ann, bo) = ann_and_bo()
     _ = buy(ann, march(1), "Shoes")
     expect outcome_on(bo, march(1)) == :not_counted
-    bo.send(Server.days.report_clear(march(1)))
+    stay_clear(bo, march(1))
     expect (outcome_on(ann, march(1)), outcome_on(bo, march(1))) == (:partner_won, :i_won)
 
     // Bo owns up to something that he'd forgotten.
@@ -75,7 +75,7 @@ test "reporting a day as clear doesn't wipe out its purchases" {
   play(() => {
     (ann, _) = ann_and_bo()
     _ = buy(ann, march(1), "Shoes")
-    expect ann.send(Server.days.report_clear(march(1))) fails e
+    expect stay_clear(ann, march(1)) fails e
       and e.message == "You've already listed a purchase for that day."
   })
 }
@@ -96,13 +96,17 @@ test "once its day counts, a purchase can be corrected but not taken back" {
     (ann, bo) = ann_and_bo()
     shoes = buy(ann, march(1), "Shose")
     before_it_counted = shoes.seen_by(ann)
-    bo.send(Server.days.report_clear(march(1)))
+    stay_clear(bo, march(1))
     expect ann.send(Server.purchases.take_back(before_it_counted)) fails e
       and e.message.starts_with("That day has counted")
 
     mended = Details { item: "Shoes", price: 80 }
     _ = ann.send(
-      Server.purchases.correct(shoes.id, Edit.of(before_it_counted.value.details, mended))
+      Server.purchases.correct(
+        match_of(ann),
+        shoes.id,
+        Edit.of(before_it_counted.value.details, mended),
+      )
     )
     expect shoes.listed_for(bo).shown.details == mended
   })
@@ -113,7 +117,12 @@ test "another couple can't reach a purchase, even with its id" {
     ((ann, _), mal) = (ann_and_bo(), joined("Mal"))
     mal.send(Server.invitations.accept(invite(joined("Nia"))))
     shoes = buy(ann, march(1), "Shoes")
-    expect mal.send(Server.purchases.take_back(shoes.seen_by(ann))) fails e and e.kind is :not_found
+    forged = ShownPurchase {
+      ..shoes.listed_for(ann).shown,
+      match_id: match_of(each(copy ann, copy mal)),
+    }
+
+    expect mal.send(Server.purchases.take_back(Seen.of(forged))) fails e and e.kind is :not_found
     expect mal.send(Server.days.one(march(1))).theirs.purchases.is_empty()
   })
 }
@@ -132,7 +141,7 @@ test "a purchase is listed once, even if it's sent again after a restart" {
   play(() => {
     (ann, _) = ann_and_bo()
     same_call = ann.with_header("idempotency-key", "shoes")
-    adding = Server.purchases.add(march(1), Details { item: "Shoes", price: 80 })
+    adding = Server.purchases.add(match_of(ann), march(1), Details { item: "Shoes", price: 80 })
     same_call.send(adding)
     kill()
     start([])
@@ -146,7 +155,7 @@ test "if a purchase is taken back as the partner reports, its day never counts w
     (ann, bo) = ann_and_bo()
     racing = [
       ann.new_call(Server.purchases.take_back(buy(ann, march(1), "Shoes").seen_by(ann))),
-      bo.new_call(Server.days.report_clear(march(1))),
+      bo.new_call(Server.days.report_clear(match_of(bo), march(1))),
     ]
 
     simulate(only: [], () => {
@@ -163,7 +172,7 @@ test "a purchase reports its new day, and its old one is unreported once it has 
   play(() => {
     (ann, _) = ann_and_bo()
     skip_days(2)
-    for day in [1, 3] { ann.send(Server.days.report_clear(march(day))) }
+    for day in [1, 3] { stay_clear(ann, march(day)) }
     (book, gum) = (buy(ann, march(3), "Book"), buy(ann, march(3), "Gum"))
     _ = book.move_to(ann, march(1))
     expect first_days(ann, 3) == ["Book", "unreported", "Gum"]
@@ -183,12 +192,15 @@ test "only I move my purchase, and only to another open day" {
       (copy ann, date("2027-02-28"), "Your match hadn't begun on that day."),
       (copy ann, march(4), "That purchase is already on that day."),
       (bo, march(3), "That isn't your purchase."),
-      (mal, march(3), "That purchase is no longer listed."),
-      (single, march(3), "You aren't in a match yet."),
+      (copy mal, march(3), "That match has ended, so nothing was changed."),
+      (single, march(3), "That match has ended, so nothing was changed."),
     ] {
       expect caller.send(hat.move_call(ann, to, "Cap")) fails e and e.message == reason
     }
 
+    was = hat.listed_for(ann).shown.details
+    in_own_match = Server.purchases.move(match_of(mal), hat.id, 0, march(3), Edit.of(was, was))
+    expect mal.send(in_own_match) fails e and e.message == "That purchase is no longer listed."
     expect first_days(ann, 5) == ["unreported", "unreported", "unreported", "Hat", "unreported"]
   })
 }
@@ -219,7 +231,7 @@ test "a purchase stays on a day that counts, whatever else is there" {
       if other == "excused" { say_yes(bo, hat) }
     }
 
-    bo.send(Server.days.report_clear(march(1)))
+    stay_clear(bo, march(1))
     expect ann.send(before_it_counted) fails e and e.message.starts_with("That day has counted")
     expect first_days(ann, 2)
       == [if other == "none" { "Shoes" } else { "Shoes, Hat" }, "unreported"]
@@ -250,8 +262,10 @@ test "a move is refused after another screen's move or new name, and changes not
     match each("moved", "moved and back", "renamed") {
       "moved" => _ = pizza.move_to(ann, march(1))
       "moved and back" => _ = pizza.move_to(ann, march(1)).move_to(ann, march(3))
-      else => _ =
-        ann.send(Server.purchases.correct(pizza.id, Edit.of(was, Details { ..was, item: "Pie" })))
+      else => _ = ann.send(Server.purchases.correct(match_of(ann), pizza.id, Edit.of(was, Details {
+        ..was,
+        item: "Pie",
+      })))
     }
 
     saved = (stored_rows("purchases"), stored_rows("reports"))
@@ -281,7 +295,7 @@ test "if a purchase is moved as the partner reports, its day never counts withou
     skip_days(1)
     racing = [
       ann.new_call(buy(ann, march(2), "Shoes").move_call(ann, march(1))),
-      bo.new_call(Server.days.report_clear(march(2))),
+      bo.new_call(Server.days.report_clear(match_of(bo), march(2))),
     ]
 
     simulate(only: [], () => {

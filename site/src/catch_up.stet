@@ -39,7 +39,7 @@ view MissedDay(day: Day, contest: Match) {
       <button
         class="small"
         aria-label="Stayed clear on {@name}"
-        on.click={await Server.days.report_clear(day.date)}
+        on.click={await Server.days.report_clear(contest.id, day.date)}
       >
         "Stayed clear"
       </button>

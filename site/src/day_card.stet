@@ -69,7 +69,7 @@ view ReportButtons(day: Day, contest: Match) {
 
   <div class="row" class.choice={day.mine.standing is :unreported}>
     if day.mine.standing is :unreported {
-      <button class="primary" on.click={await Server.days.report_clear(day.date)}>
+      <button class="primary" on.click={await Server.days.report_clear(contest.id, day.date)}>
         <Icon name={icons.check}/>
         "I stayed clear"
       </button>

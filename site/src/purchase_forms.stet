@@ -15,18 +15,21 @@ import ./words
 pub view AddDialog(day: Day, contest: Match, on.close) {
   var draft = Draft<Details>.blank()
 
+  // The screen behind may turn to a new match, but what's typed here is for this one.
+  var match_id = contest.id
+
   <Dialog aria-label="List a purchase" on.close={on.close()}>
     <form
       edits={edit @draft}
-      key={day.date}
+      key={(@match_id, day.date)}
       on.submit={
-        await Server.purchases.add(day.date, form)
+        await Server.purchases.add(@match_id, day.date, form)
         on.close()
       }
     >
       <hgroup><h2>"List a purchase"</h2><p>{words.day_name(day.date)}</p></hgroup>
       <DetailsFields draft={edit @draft} currency={day.currency}/>
-      if day.theirs.standing is not :unreported {
+      if contest.id == @match_id and day.theirs.standing is not :unreported {
         <p class="muted">
           "{contest.partner_name} has reported this day, so this counts at once and can't be taken back."
         </p>
@@ -90,10 +93,10 @@ view CorrectForm(opened: ListedPurchase, on.close) {
       key={@id}
       on.submit={
         if @new_day?.date is some(date) {
-          await Server.purchases.move(@id, opened.times_moved, date, form)
+          await Server.purchases.move(opened.shown.match_id, @id, opened.times_moved, date, form)
           toasts.show("“{@draft.item.text()}” is now on {words.short_date(date)}.", kind: :success)
         } else {
-          await Server.purchases.correct(@id, form)
+          await Server.purchases.correct(opened.shown.match_id, @id, form)
         }
 
         on.close()

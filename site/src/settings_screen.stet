@@ -1,5 +1,4 @@
 // The match's terms, the user's own account, and the way out.
-import calls { Seen }
 import editing { Draft }
 import router
 import widgets/dialog
@@ -45,7 +44,7 @@ view TermsForm(contest: Match) {
     edits={edit @draft}
     key={contest.id}
     on.submit={
-      await Server.couples.change_terms(form)
+      await Server.couples.change_terms(contest.id, form)
       toasts.show("The terms are saved, for you both.", kind: :success)
     }
   >
@@ -56,8 +55,6 @@ view TermsForm(contest: Match) {
 }
 
 view EndMatch(contest: Match) {
-  live decision = calls.deciding_on(contest.id)
-
   fn end_match() {
     is_sure = await dialog.confirm(
       "End your match with {contest.partner_name}?",
@@ -67,7 +64,7 @@ view EndMatch(contest: Match) {
     )
 
     if is_sure {
-      await Server.couples.end(@decision.seen)
+      await Server.couples.end(contest.id)
       router.push("/")
     }
   }

@@ -3,7 +3,7 @@ import test_tabs { BrowserTab, css }
 import server/scenarios { becomes_true, wait }
 import ../calendar { march }
 import ../couples { ann_and_bo }
-import ../days { skip_days }
+import ../days { skip_days, stay_clear }
 import ../excuses { ask_about }
 import ../main { play }
 import ../passes { earn_pass, in_hand, spend_on }
@@ -18,7 +18,7 @@ fn buttons(tab: BrowserTab) -> List<Text> { tab.texts(css(".purchase button")) }
 test "Ann asks, and Bo gives up his win for a pass" with test_tabs {
   play(() => {
     (ann, bo) = ann_and_bo()
-    bo.send(Server.days.report_clear(march(1)))
+    stay_clear(bo, march(1))
     _ = buy(ann, march(1), "Shoes")
     (anns, bos) = (ann.open_tab(first_day), bo.open_tab(first_day))
     expect buttons(anns) == ["Ask to excuse", "Correct"] and buttons(bos).is_empty()

@@ -6,8 +6,8 @@ import ../../share/details { Details }
 import ../../share/terms { Terms }
 import ../account
 import ../calendar { date, march }
-import ../couples { ann_and_bo, change_to }
-import ../days { back_after, skip_days }
+import ../couples { ann_and_bo, change_to, match_of }
+import ../days { back_after, skip_days, stay_clear }
 import ../excuses { ask_about }
 import ../invitations { usual_terms }
 import ../main { play }
@@ -51,7 +51,7 @@ test "last night's pizza is moved to last night, for both partners and the remin
 test "one save moves a purchase to a day that was clear, and changes its price" with test_tabs {
   play(() => {
     (ann, bo) = ann_and_bo()
-    for partner in [copy ann, copy bo] { partner.send(Server.days.report_clear(march(1))) }
+    for partner in [copy ann, copy bo] { stay_clear(partner, march(1)) }
     skip_days(1)
     _ = (buy(ann, march(2), "Book", 12), buy(ann, march(2), "Gum", 1))
     (anns, bos) = (ann.open_tab("/"), bo.open_tab("/"))
@@ -194,7 +194,7 @@ test "a move is refused if the purchase has been asked about or taken back, or i
       each("You're waiting for your partner's answer", "no longer listed", "That day has counted")
     match reason {
       "no longer listed" => ann.send(Server.purchases.take_back(pizza.seen_by(ann)))
-      "That day has counted" => bo.send(Server.days.report_clear(march(3)))
+      "That day has counted" => stay_clear(bo, march(3))
       else => ask_about(ann, pizza)
     }
 
@@ -235,7 +235,11 @@ test "another screen's new price comes into the form, and moves with it" with te
     tab = ann.open_tab("/")
     tab.click("Correct Pizza")
     was = pizza.seen_by(ann).value.details
-    _ = ann.send(Server.purchases.correct(pizza.id, Edit.of(was, Details { ..was, price: 20 })))
+    _ = ann.send(Server.purchases.correct(match_of(ann), pizza.id, Edit.of(was, Details {
+      ..was,
+      price: 20,
+    })))
+
     expect becomes_true(5s, () => tab.value("Price in USD (optional)") == "20.00")
     tab.type("Day", "Monday, Mar 1")
     tab.click("Save")
@@ -249,7 +253,7 @@ test "once its day counts, the form says that the purchase stays, and still rena
     (ann, bo) = ann_and_bo()
     skip_days(1)
     _ = buy(ann, march(2), "Shose")
-    bo.send(Server.days.report_clear(march(2)))
+    stay_clear(bo, march(2))
     tab = ann.open_tab("/")
     tab.click("Correct Shose")
     expect tab.is_disabled("Day") and says(tab, "Mar 2 has counted, so the purchase stays there.")

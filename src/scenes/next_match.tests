@@ -137,8 +137,8 @@ test "a form that outlasts its match is refused, even once its page has the next
     tab.set_network(:ok)
     wait(1m)
 
-    // These forms go with their rows, so there's nothing left to send.
-    if control is :list_late | :ask | :grant | :decline {
+    // These forms go with the old match's screen, so there's nothing left to send.
+    if control is :list_late | :ask | :grant | :decline | :spend | :end {
       expect tab.count(css("dialog")) == 0
       return
     }

@@ -6,7 +6,7 @@ import ../../share/terms { Terms }
 import ../account { joined }
 import ../calendar { date, march }
 import ../couples { ann_and_bo, change_to }
-import ../days { skip_days }
+import ../days { skip_days, stay_clear }
 import ../excuses { ask_about }
 import ../invitations { invite, usual_terms }
 import ../main { play }
@@ -88,7 +88,7 @@ test "the form that moves a purchase, and the word of where it went, fit a phone
   set_time_limit(2m)
   play(() => {
     (ann, bo) = ann_and_bo()
-    bo.send(Server.days.report_clear(march(1)))
+    stay_clear(bo, march(1))
     skip_days(1)
     _ = buy(ann, march(2), wide(80))
     tab = ann.open_tab("/")
