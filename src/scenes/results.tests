@@ -7,6 +7,7 @@ import ../days { back_after, skip_days }
 import ../excuses { ask_about, say_yes }
 import ../main { play }
 import ../months { report_days }
+import ../outbox { Inboxes }
 import ../purchases { buy }
 
 with scenarios
@@ -37,15 +38,15 @@ fn tally(partner: TestClient) -> List<Text> {
 
 fn warnings(tab: BrowserTab) -> List<Text> { tab.texts(css(".alert.warning")) }
 
-const at_risk = "As it stands, March will have no winner."
+const no_winner = "As it stands, March will have no winner."
 
 test "Bo doesn't win March by keeping four days to himself" with test_tabs {
   play(() => {
     (ann, bo) = play_march("s", "c....")
     expect warnings(ann.open_tab("/"))
-      == ["{at_risk} Bo's reports are missing for 4 days when you were clear."]
+      == ["{no_winner} Bo's reports are missing for 4 days when you were clear."]
     expect warnings(bo.open_tab("/"))
-      == ["{at_risk} Your reports are missing for 4 days when Ann was clear."]
+      == ["{no_winner} Your reports are missing for 4 days when Ann was clear."]
     expect tally(ann) == ["Won by you 0", "Tied 0", "No winner 0", "Won by Bo 0"]
 
     skip_days(2)
@@ -63,7 +64,7 @@ test "the warning stays until the lead is larger than the withheld days" with te
     (ann, bo) = back_after(1)
     report_days(bo, march(2), "ccc")
     tab = ann.open_tab("/")
-    expect warnings(tab) == ["{at_risk} Bo's reports are missing for 1 day when you were clear."]
+    expect warnings(tab) == ["{no_winner} Bo's reports are missing for 1 day when you were clear."]
     report_days(bo, march(5), "c")
     expect becomes_true(5s, () => warnings(tab) == [])
     skip_days(1)
@@ -123,9 +124,56 @@ test "if both have withheld days, both are named, beginning with the leader" wit
     (ann, _) = play_march("cc.", "scc..")
     hers = "Your reports are missing for 1 day when Bo was clear."
     his = "Bo's reports are missing for 2 days when you were clear."
-    expect warnings(ann.open_tab("/")) == ["{at_risk} {hers} {his}"]
+    expect warnings(ann.open_tab("/")) == ["{no_winner} {hers} {his}"]
     skip_days(2)
     why = "You led by 1, but withheld 1 day. Bo withheld 2 days."
     expect_result(ann, "No winner", "3 days never counted. {why}")
+  })
+}
+
+// ## A win that's at risk
+
+const at_risk = "Your win in March is at risk: you haven't reported"
+
+// The warnings in each partner's reminder, on the evening of April 3.
+fn mailed_warnings() -> List<Text> {
+  var mail = Inboxes()
+  mail.by("04-03 20:01").flat_map(it => {
+    lines = it.text.lines().filter(line => line.contains("at risk") or line.contains("no winner"))
+    lines.map(line => "{it.to}: {line}")
+  })
+}
+
+test "Ann is warned that her win hangs on a day that neither has reported" with test_tabs {
+  play(() => {
+    (hers, his) = each((".", "."), (".", "s"), (".", "c"), ("c", "."))
+    _ = play_march("ccccccccc{hers}", "scccccccc{his}")
+    (ann, bo) = back_after(1)
+    (anns, bos) = (warnings(ann.open_tab("/")), warnings(bo.open_tab("/")))
+    if hers == "c" {
+      expect anns == [] and bos == [] and mailed_warnings() == []
+    } else if his == "c" {
+      expect anns == ["{no_winner} Your reports are missing for 1 day when Bo was clear."]
+      expect bos == ["{no_winner} Ann's reports are missing for 1 day when you were clear."]
+      expect mailed_warnings() == [
+        "Ann: As it stands, March will have no winner, because your reports are missing for days when your partner was clear.",
+      ]
+    } else {
+      expect anns == ["{at_risk} 1 day."] and bos == []
+      expect mailed_warnings() == ["Ann: {at_risk} 1 day."]
+    }
+  })
+}
+
+test "a lead of 2 is at risk from two days but not one, and still wins" with test_tabs {
+  play(() => {
+    missing = each(".", "..")
+    _ = play_march("ccccccccc{missing}", "ssccccccc{missing}")
+    (ann, _) = back_after(1)
+    expected: List<Text> = if missing == "." { [] } else { ["{at_risk} 2 days."] }
+    expect warnings(ann.open_tab("/")) == expected
+    expect mailed_warnings() == expected.map(it => "Ann: {it}")
+    skip_days(1)
+    expect_result(ann, "You won by 2", "{missing.size.with_noun("day", "days")} never counted.")
   })
 }
