@@ -182,3 +182,42 @@ pub proof fn withheld_days_could_all_be_lost(days: [Standings], side: Side) {
 
   if days.size > 0 { withheld_days_could_all_be_lost(days[1..], side) }
 }
+
+// ## Warning the leader
+
+// What the days that I haven't reported do to my lead.
+pub type Risk =
+  | spoiled  // The month would close with no winner.
+
+pub fn Risk.of(days: [Standings]) -> Risk? {
+  claim (result == some(:spoiled)) == (margin(days, :me) > 0 and Ending.of(days) == :no_winner)
+
+  score = Score.of(days.map(day => outcome(day.mine, day.theirs)))
+  if score.leader() != some(:me) { return none }
+  if Ending.of(days) is :no_winner { :spoiled } else { none }
+}
+
+// Whether `later` differs from `days` only by what my partner does with days that I haven't
+// reported.
+spec fn keeps_my_silence(days: [Standings], later: [Standings]) -> Bool {
+  later.size == days.size and every i in 0..days.size {
+    later[i] == days[i] or (days[i].mine is :unreported and later[i].mine is :unreported)
+  }
+}
+
+// If I lead and haven't been warned, I win, whatever my partner does with the days that I haven't
+// reported.
+pub proof fn unwarned_leader_wins(days: [Standings], later: [Standings]) {
+  require keeps_my_silence(days, later)
+  claim if margin(days, :me) > 0 and Risk.of(days) is none { Ending.of(later) == :won(:me) }
+
+  silent_days_never_count(days, later)
+}
+
+proof fn silent_days_never_count(days: [Standings], later: [Standings]) {
+  require keeps_my_silence(days, later)
+  claim margin(later, :me) == margin(days, :me)
+  claim Withheld.of(later).mine <= days.count(day => day.mine == :unreported)
+
+  if days.size > 0 { silent_days_never_count(days[1..], later[1..]) }
+}

@@ -40,7 +40,7 @@ fn reminder(to_do: ToDo, link: Href) -> Wording {
     paragraphs.push(
       "{month} is open through {short_date(closing.last_open_day)}, and then it closes."
     )
-    if closing.is_spoiled_by_me {
+    if closing.risk is some(:spoiled) {
       paragraphs.push(
         "As it stands, {month} will have no winner, because your reports are missing for days when your partner was clear."
       )

@@ -3,7 +3,7 @@
 import json { Json }
 import time { Date, YearMonth }
 import ../share/mail_choices { MailChoices }
-import ../share/scoring { Ending, Score }
+import ../share/scoring { Ending, Risk, Score }
 import ./access { Viewer }
 import ./account
 import ./calendar
@@ -27,9 +27,8 @@ pub data Letter { to_id: Text, couple_id: Text, topic: Topic }
 
 pub Letter is Json { is_saved = true }
 
-// Last month, while it's open. `is_spoiled_by_me` says that my own withheld days would leave it
-// with no winner.
-pub data Closing { month: YearMonth, last_open_day: Date, is_spoiled_by_me: Bool }
+// Last month, while it's open.
+pub data Closing { month: YearMonth, last_open_day: Date, risk: Risk? }
 
 pub data ToDo { unreported: List<Date>, requests: Int, closing: Closing? }
 
@@ -134,10 +133,7 @@ fn unreported_days(db: State, viewer: Viewer) -> List<Date> {
 
 fn closing_of(db: State, viewer: Viewer, month: YearMonth) -> Closing {
   summary = months.describe(db, viewer, month).summary
-
-  // Only the leader's withheld days can leave a month with no winner.
-  is_spoiled_by_me = summary.ending is :no_winner and summary.score.leader() == some(:me)
-  Closing { month, last_open_day: summary.last_open_day, is_spoiled_by_me }
+  Closing { month, last_open_day: summary.last_open_day, risk: summary.risk }
 }
 
 // Last month's result can be sent from the first of these days through the last.

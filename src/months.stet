@@ -3,7 +3,7 @@ import calls
 import time { Date, YearMonth }
 import server/backend { Now, User }
 import ../share/details { Money }
-import ../share/scoring { Ending, Outcome, Score, Standings, Withheld }
+import ../share/scoring { Ending, Outcome, Risk, Score, Standings, Withheld }
 import ../share/terms { MonthTerms }
 import ./access { Viewer }
 import ./calendar
@@ -20,6 +20,7 @@ pub data Summary {
   score: Score,
   withheld: Withheld,
   ending: Ending,  // Until the month has closed, this can still change.
+  risk: Risk?,
   last_open_day: Date,
   is_closed: Bool,
   mine: Totals,
@@ -80,6 +81,7 @@ pub spec fn Summary.is_as_saved(self, db: State, viewer: Viewer) -> Bool {
     and @score.mine + @score.theirs + @score.drawn + @score.days_left == outcomes.size
     and @withheld == Withheld.of(saved_standings(db, viewer, @month))
     and @ending == Ending.of(saved_standings(db, viewer, @month))
+    and @risk == Risk.of(saved_standings(db, viewer, @month))
     and @terms == viewer.couple.terms_in(@month)
     and @is_closed == calendar.is_closed(@month, viewer.today)
 }
@@ -104,6 +106,7 @@ pub fn describe(db: State, viewer: Viewer, month: YearMonth) -> Month {
     score: Score.of(outcomes),
     withheld: Withheld.of(standings),
     ending: Ending.of(standings),
+    risk: Risk.of(standings),
     last_open_day: calendar.last_open_day(month),
     is_closed: calendar.is_closed(month, viewer.today),
     mine: Totals.of(in_play.map(day => day.mine)),
