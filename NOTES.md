@@ -74,6 +74,7 @@ Mail (reminders, requests and answers, and results):
 - A closed month's leader wins only if the lead is larger than their own withheld days. Otherwise it has "No winner" and no trophy, and its page says who withheld how many days. The Months screen counts those apart from ties. A level score is always a tie.
 - The rule on withheld days also reaches months that closed before the app had it, so an old win can read "No winner".
 - From the 1st to the 3rd, both first screens warn if last month would close with no winner. They name each partner who has withheld days, beginning with the leader.
+- Otherwise on those days, last month's leader is told that their win is at risk if their lead is no larger than the number of its days that they haven't reported, whatever their partner has. The other partner isn't.
 - From the end of its last day, a month keeps the stake and currency that it then had. Its page shows the stake, and its prices, totals and forms use that currency. Months that ended before the app kept these have the terms that their match had at that upgrade.
 - The Months screen sorts totals by their numbers, whatever their currencies.
 - Either partner alone can change the stake, the currency or the time zone, and the current month takes them at once. A new currency relabels its prices without converting them. A new time zone is refused while last month is still open, or if it's a different date there at that moment. So a move of 24 hours or more takes two steps.
@@ -86,7 +87,7 @@ Mail, whose dates and hours are in the match's time zone:
 - Settings has a switch for each kind, and my hour, which is 20:00 at first. They outlast a match. New accounts start with all three on, and those from before the app sent mail with all off. If the site has no mail set up, Settings says so.
 - While my reminder is on, each date is checked once, at the first chance at or after my hour. So turning it on, moving my hour back or starting a match later that day checks the date at once, unless it has been checked, even in an earlier match.
 - If the clocks skip my hour, the check comes as they jump, and if they repeat it, the first time. A date whose clocks jump from before my hour to midnight has no reminder.
-- I get a reminder if I have anything to do at that check. It lists the open days that I haven't reported, oldest first, and counts the requests that wait for my answer. If any of those is last month's, it says when that closes. It warns of no winner only if I lead that month, since only the leader's withheld days can cause it.
+- I get a reminder if I have anything to do at that check. It lists the open days that I haven't reported, oldest first, and counts the requests that wait for my answer. If any of those is last month's, it says when that closes. If I lead that month, it warns of no winner, or that my win is at risk, just when my first screen does.
 - My partner is told of a request once it has waited ten minutes since I last asked. If they've been told of that purchase on that date, or their switch is off then, that asking sends nothing, then or later.
 - I'm told at once of a grant or a decline. A decline that hasn't been sent is dropped once I ask again or spend a pass, since I've seen it. Withdrawing or spending a pass sends nothing.
 - Last month's result, score and stake come at my hour on the 4th, or at the first chance after that through the 7th, such as when I turn that switch on.

@@ -8,7 +8,7 @@ A couple's monthly contest over days without impulse spending. Each partner repo
 
 Create an account with the code that `stet run` prints in place of a mail. Then start a match, and open its link as a second person in another browser. One server holds any number of couples, and has no staff or admin.
 
-A day that someone never reports doesn't count. If their partner was clear on it, they've withheld it, and a month's leader wins only with a lead that's larger than their own withheld days. Otherwise the month has no winner. So silence can spoil a month, but can't win it.
+A day that someone never reports doesn't count. If their partner was clear on it, they've withheld it, and a month's leader wins only with a lead that's larger than their own withheld days. Otherwise the month has no winner. So silence can spoil a month, but can't win it. While last month is open, its leader is warned if the days that they haven't reported could cost them the win.
 
 “Correct” mends a purchase's name, price or day. It can move to any open day, but not off one that has counted, since that would get its buyer out of it without a pass.
 
@@ -70,6 +70,8 @@ Accepting an invitation takes its link, and so does turning off someone else's m
 
 **A month's result** is a win just when the lead is larger than the leader's withheld days, and a tie just when the score is level. A winner would still be ahead whatever they did on the days that they didn't report, and a leader who reported every day always wins. A day is withheld only if it could have been lost.
 
+**A leader is due a warning** just when their lead is no larger than the number of days that they haven't reported. One who isn't due any wins, whatever their partner does with those days. A late report, purchase or excuse on another day can still change the lead.
+
 **The permission checks** never keep you from your own match, an open day, a pass that you hold, or an action that NOTES.md allows you.
 
 **A purchase's name, price and notes** can be read from the store only for someone in that match. That outsiders can't learn its day, or that it exists, is only tested.
@@ -88,7 +90,7 @@ Nobody is in two matches or plays against themselves, and names, prices and note
 - That fair play is accepted, and saved as it was asked. src/model.tests compares random games with a plain model, across month ends and in four time zones.
 - Which months are listed, recapped and mailed, the totals, the lists of requests and passes, what an excuse is said to change, and the limit of 20 purchases a day.
 - That a move saves the name and price that were typed, that a refused one changes nothing, and that a move sends no mail.
-- Who is told of new terms, and for how long, and the warning that last month would have no winner.
+- Who is told of new terms, and for how long, and that a warning about last month reaches the first screen and the reminder.
 - That the rest of a match is hidden from outsiders and former partners, even in counts and refusals, and stays out of the log. src/access.tests plays scenes with and without a secret, and compares what an outsider is sent.
 - That mail comes at all, and when, the rest of what a reminder says, and that a purchase causes one request mail a date. src/mail_model.tests compares random games with a plain model, and src/outbox.tests tries outages, slow relays, refusals and crashes.
 - That your mail choices are hidden from your partner, and that data from before the app sent mail still opens. src/scenes/before_mail/ is a small store that the last such release saved.

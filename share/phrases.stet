@@ -1,4 +1,4 @@
-// The words that a month's page and its mail have in common.
+// The words that the page and the mail have in common.
 import ./scoring { Ending, Score }
 
 pub fn result(ending: Ending, score: Score, partner_name: Str) -> Text {
@@ -8,6 +8,10 @@ pub fn result(ending: Ending, score: Score, partner_name: Str) -> Text {
     :tie => "It was a tie"
     :no_winner => "No winner"
   }
+}
+
+pub fn win_at_risk(month_name: Str, unreported: Int) -> Text {
+  "Your win in {month_name} is at risk: you haven't reported {unreported.with_noun("day", "days")}."
 }
 
 pub fn stake(agreed: Str) -> Text {

@@ -40,10 +40,12 @@ fn reminder(to_do: ToDo, link: Href) -> Wording {
     paragraphs.push(
       "{month} is open through {short_date(closing.last_open_day)}, and then it closes."
     )
-    if closing.risk is some(:spoiled) {
-      paragraphs.push(
-        "As it stands, {month} will have no winner, because your reports are missing for days when your partner was clear."
-      )
+    if closing.risk is some(risk) {
+      paragraphs.push(match risk {
+        :spoiled =>
+          "As it stands, {month} will have no winner, because your reports are missing for days when your partner was clear."
+        :at_risk(unreported) => phrases.win_at_risk(month, unreported)
+      })
     }
   }
 

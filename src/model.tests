@@ -7,7 +7,7 @@ import test_tabs { css }
 import time { Date, YearMonth }
 import server/scenarios { TestClient, move_clock }
 import ../share/details { Details }
-import ../share/scoring { Ending, Outcome, Score }
+import ../share/scoring { Ending, Outcome, Risk, Score }
 import ../share/terms { Currency, Terms }
 import ./access { Action }
 import ./account { signed_in }
@@ -137,6 +137,14 @@ fn Model.ending(self, player: Int, month: YearMonth) -> Ending {
   if mine > theirs + @withheld(player, month) { return :won(:me) }
   if theirs > mine + @withheld(1 - player, month) { return :won(:partner) }
   if mine == theirs { :tie } else { :no_winner }
+}
+
+// A leader is warned if their lead is no larger than the days that they haven't reported.
+fn Model.risk(self, player: Int, month: YearMonth) -> Risk? {
+  Score { mine, theirs, .. } = @score(player, month)
+  unreported = @days_of(month).count(day => not @reported.has((player, day)))
+  if mine <= theirs or mine - theirs > unreported { return none }
+  if @ending(player, month) is :no_winner { :spoiled } else { :at_risk(unreported) }
 }
 
 fn Model.terms(self) -> Terms { @savings.last()?.now else @place.terms() }
@@ -333,6 +341,7 @@ fn compare(model: Model, client: TestClient, player: Int) {
     expect summary.withheld.mine == model.withheld(player, month)
     expect summary.withheld.theirs == model.withheld(1 - player, month)
     expect summary.ending == model.ending(player, month)
+    expect summary.risk == model.risk(player, month)
     expect summary.terms.stake == model.terms_of(month).stake
     expect summary.terms.currency == model.terms_of(month).currency
     expect summary.is_closed == model.has_closed(month.last_day())
@@ -445,11 +454,16 @@ type Milestone =
   | lapsed_request
   | carried_pass
   | no_winner
+  | win_at_risk
 
 fn note_milestones(edit met: Set<Milestone>, was: Model, now: Model) {
   for month in now.months() {
     score = now.score(0, month)
     if now.ending(0, month) is :no_winner { met.add(:no_winner) }
+    if month.last_day() < now.today() and now.risk(0, month) is some(:at_risk(_)) {
+      met.add(:win_at_risk)
+    }
+
     if now.has_closed(month.last_day()) or score.days_left == 0 { continue }
     if now.is_out_of_reach(month) { met.add(:lead_outgrows_days_left) }
     if score.mine == score.theirs + score.days_left { met.add(:lead_equals_days_left) }

@@ -52,9 +52,13 @@ fn withheld_days(side: Side, summary: Summary) -> Text {
   summary.withheld.of_side(side).with_noun("day", "days")
 }
 
-// This is none unless the month is still open, and would close with no winner.
+// This is none unless the month is still open, and would close with no winner or the viewer's win is
+// at risk.
 pub fn warning(summary: Summary, contest: Match) -> Text? {
-  if summary.is_closed or summary.ending is not :no_winner { return none }
+  if summary.is_closed { return none }
+  month = locale.month_name(summary.month.month)
+  if summary.risk is some(:at_risk(unreported)) { return phrases.win_at_risk(month, unreported) }
+  if summary.ending is not :no_winner { return none }
   leader = try summary.score.leader()
   missing = [leader, leader.other()]
     .filter(side => summary.withheld.of_side(side) > 0)
@@ -64,7 +68,7 @@ pub fn warning(summary: Summary, contest: Match) -> Text? {
       "{whose(side, contest)} reports are missing for {days} when {other_was} clear."
     })
 
-  "As it stands, {locale.month_name(summary.month.month)} will have no winner. {missing.join(" ")}"
+  "As it stands, {month} will have no winner. {missing.join(" ")}"
 }
 
 fn whose(side: Side, contest: Match) -> Text {
