@@ -170,6 +170,21 @@ fn Model.notices(self, player: Int) -> List<Text> {
   lines
 }
 
+// What the player is told of this month's stake, if it isn't the one that the month began with.
+fn Model.stake_lines(self, player: Int, month: YearMonth) -> List<Text> {
+  first = in_words(@savings.last_where(it => it.day < month.first_day())?.now else usual_terms)[0]
+  if first == in_words(@terms_of(month))[0] { return [] }
+  last = @savings.last_where(it => it.day <= month.last_day() and it.was.stake != it.now.stake)
+    else panic("someone changed it")
+  (who, name) = (
+    if last.player == player { "You" } else { ["Ann", "Bo"][last.player] },
+    time.month_names[month.month - 1],
+  )
+  [
+    "{name} began with {first}. {who} last changed the stake on {name.first_bytes(3)} {last.day.day}.",
+  ]
+}
+
 fn Model.longest_run(self, player: Int, month: YearMonth) -> Int {
   marks = @days_of(month).map(day => if @is_clear(player, day) { "c" } else { "." }).join("")
   marks.split('.').list().map(run => Int(run.size)).max() else 0
@@ -535,12 +550,12 @@ test "the server agrees with a plain model, as a month ends and closes" with sce
   expect Milestone.all.filter(it => not met.has(it)) == []
 }
 
-test "the first screen agrees with a plain model, as the terms change" with scenarios, test_tabs {
-  set_time_limit(2m)
+test "the screens agree with a plain model, as the terms change" with scenarios, test_tabs {
+  set_time_limit(3m)
   var rng = random.new(each(0..4))
   play(() => {
     var model = begin(march(20), :utc).0
-    for _ in 0..30 {
+    for step in 0..30 {
       (players, player) = ([signed_in("Ann"), signed_in("Bo")], rng.below(2))
       stake = ["", "Tea", "A car"][rng.below(3)]
       wanted = Terms { ..usual_terms, stake, currency: Currency.all[rng.below(2)] }
@@ -549,6 +564,13 @@ test "the first screen agrees with a plain model, as the terms change" with scen
       for viewer, client in players {
         tab = client.open_tab("/")
         expect tab.texts(css(".notice")) == model.notices(viewer)
+        played = model.months()
+        recapped = if model.today().day <= 7 { played.get(1) } else { none }
+        expect tab.texts(css(".stake-change"))
+          == (recapped.map(month => model.stake_lines(viewer, month)) else [])
+        month = played[(step + viewer) % played.size]
+        tab.visit("/months/{month}")
+        expect tab.texts(css(".stake-change")) == model.stake_lines(viewer, month)
         tab.close()
         compare(model, client, viewer)
       }
