@@ -30,6 +30,7 @@ Months:
 - My withheld days are those that I haven't reported and on which my partner is clear, excuses included. They never count.
 - Nobody wins a month that their own withheld days could have cost them, and a leader who reported every day always wins.
 - Once a month has ended, its stake and currency never change.
+- Neither of us can hide that a month's stake isn't the one that it began with.
 
 Excuses and passes:
 - I can excuse my own purchase only by spending one of my own passes.
@@ -76,6 +77,7 @@ Mail (reminders, requests and answers, and results):
 - From the 1st to the 3rd, both first screens warn if last month would close with no winner. They name each partner who has withheld days, beginning with the leader.
 - Otherwise on those days, last month's leader is told that their win is at risk if their lead is no larger than the number of its days that they haven't reported, whatever their partner has. The other partner isn't.
 - From the end of its last day, a month keeps the stake and currency that it then had. Its page shows the stake, and its prices, totals and forms use that currency. Months that ended before the app kept these have the terms that their match had at that upgrade.
+- If a month's stake differs from the one that it began with, even by a space, its page, its recap and its result mail say what that was, who last changed it in that month, and on which of the match's dates. A match's first month begins with the invitation's stake. The month of the upgrade that added this begins with its stake then, and earlier months have no such line.
 - The Months screen sorts totals by their numbers, whatever their currencies.
 - Either partner alone can change the stake, the currency or the time zone, and the current month takes them at once. A new currency relabels its prices without converting them. A new time zone is refused while last month is still open, or if it's a different date there at that moment. So a move of 24 hours or more takes two steps.
 - For seven days (168 hours) after a change of stake, currency or time zone, the other partner's first screen says who changed it, from what and to what. Each term has one line, about its latest change.

@@ -39,6 +39,7 @@ The proofs share these gaps:
 - A new time zone never changes today's date, and is refused while last month is open.
 - Once a month has ended, its stake and currency never change. The current month takes new ones at once.
 - The latest change of the stake, the currency and the time zone is each on record, with who made it, when, and what it replaced. Earlier changes aren't kept.
+- Each month in which the stake was changed keeps the one that it began with, who last changed it, and the date.
 - An invitation lasts seven days, unless it's accepted or its sender cancels or replaces it.
 - A match begins only when someone accepts an invitation that hasn't expired, on its terms and on that day.
 - Only you change your mail choices, except that all three switches can be turned off.
@@ -54,6 +55,7 @@ Accepting an invitation takes its link, and so does turning off someone else's m
 - Once a day counts, its purchases stay on it, whatever either of you does next.
 - Nobody else moves your purchase, and none moves into or out of a closed month.
 - Once a month has ended, neither of you can move the moment when it closes. A new time zone before then does move it.
+- Whatever either of you does to the terms, a month is marked as having a changed stake just when that isn't the one it began with. A change from before the app kept this isn't marked.
 - Once your partner has answered a request, that purchase's name, price and day never change. That leaves out a decline that an earlier release had already forgotten, as NOTES.md says.
 
 **The days, scores and passes that the server sends** agree with what's saved:
@@ -61,7 +63,7 @@ Accepting an invitation takes its link, and so does turning off someone else's m
 - A month's score counts each of its days once, from the day that the match began. The days left are those that haven't counted. Its result and withheld days come from those same days.
 - A day lists all of your couple's purchases on it and no others, each with just the actions that NOTES.md allows you. The first screen has every day that's still open.
 - The form that corrects a purchase is sent just the open days, each with its month's currency.
-- A month is sent with its own stake and currency, and each day and purchase with its month's currency.
+- A month is sent with its own stake and currency, and each day and purchase with its month's currency. If its stake is marked as changed, it's sent with that record.
 - Your passes in hand are the requests that you've granted, less the passes that you've spent. For data that an earlier release saved, that rests on a check when the new one starts.
 
 **Moving a purchase** puts it on the chosen day, and adds, removes or changes no other. Its old day stays reported only if you have another purchase there. A move is refused if another screen has moved the purchase since you opened the form. The proof takes the page's word for what the form had seen, and that part is only tested.
@@ -78,7 +80,7 @@ Accepting an invitation takes its link, and so does turning off someone else's m
 
 **Mail** about a match:
 - It's written only for someone who is in that match and has that kind on, and has no other recipient. Looking up their address, and which partner is told of an answer, are only tested.
-- It's worded from dates, counts, a month's result and stake, the partner's name and the reader's own link. So it has no purchase's name, price or notes. The wording itself is only tested.
+- It's worded from dates, counts, a month's result and stakes, the partner's name and the reader's own link. So it has no purchase's name, price or notes. The wording itself is only tested.
 - When it's written, a reminder is for that date, and lists just the open days that you haven't reported. A request is still waiting for your answer. An answer is the purchase's current one, and its month hasn't closed. A result agrees with its month's page.
 - Only the first check of a date can queue your reminder, and only the first check of a month its result. No change of hour, switch, zone or match undoes a check. That the mail then goes out just once is only tested.
 - Checking for mail, noting that it was sent, and turning it off by a link change no day, purchase, pass or term.
@@ -90,10 +92,10 @@ Nobody is in two matches or plays against themselves, and names, prices and note
 - That fair play is accepted, and saved as it was asked. src/model.tests compares random games with a plain model, across month ends and in four time zones.
 - Which months are listed, recapped and mailed, the totals, the lists of requests and passes, what an excuse is said to change, and the limit of 20 purchases a day.
 - That a move saves the name and price that were typed, that a refused one changes nothing, and that a move sends no mail.
-- Who is told of new terms, and for how long, and that a warning about last month reaches the first screen and the reminder.
+- Who is told of new terms, and for how long, and that a warning about last month or a line about a changed stake reaches the screens and the mail.
 - That the rest of a match is hidden from outsiders and former partners, even in counts and refusals, and stays out of the log. src/access.tests plays scenes with and without a secret, and compares what an outsider is sent.
 - That mail comes at all, and when, the rest of what a reminder says, and that a purchase causes one request mail a date. src/mail_model.tests compares random games with a plain model, and src/outbox.tests tries outages, slow relays, refusals and crashes.
-- That your mail choices are hidden from your partner, and that data from before the app sent mail still opens. src/scenes/before_mail/ is a small store that the last such release saved.
+- That your mail choices are hidden from your partner, and that data from earlier releases still opens. src/scenes/before_mail/ and before_stake_lines/ are small stores that two of them saved.
 - Accounts, and everything on the page. src/scenes/ opens it for both partners, reads the figures back in every currency, and checks that the longest names and notes fit a phone.
 - That a decision from an out-of-date screen is refused.
 - Two screens at once, in a dozen orders or fewer, and lost replies, crashes and restarts.

@@ -1,5 +1,6 @@
 // The words that the page and the mail have in common.
 import ./scoring { Ending, Score }
+import ./terms { StakeChange }
 
 pub fn result(ending: Ending, score: Score, partner_name: Str) -> Text {
   match ending {
@@ -16,4 +17,14 @@ pub fn win_at_risk(month_name: Str, unreported: Int) -> Text {
 
 pub fn stake(agreed: Str) -> Text {
   if agreed.is_blank() { "pride" } else { agreed }
+}
+
+pub fn quoted_stake(agreed: Str) -> Text {
+  if agreed.is_blank() { stake(agreed) } else { "“{agreed}”" }
+}
+
+// The page and the mail each have their own way to name a month and a day.
+pub fn stake_change(change: StakeChange, month_name: Str, day_name: Str, partner_name: Str) -> Text {
+  who = if change.last_by is :me { "You" } else { partner_name }
+  "{month_name} began with {quoted_stake(change.began_with)}. {who} last changed the stake on {day_name}."
 }

@@ -1,4 +1,6 @@
 // What a couple agree on before they play. A form shows the message that follows each `where`.
+import time { Date }
+import ./scoring { Side }
 
 pub type Stake = Text where it.char_count() <= 80, "Keep the stake to 80 characters."
 
@@ -31,3 +33,6 @@ pub data MonthTerms { stake: Stake, currency: Currency }
 pub fn MonthTerms.of(terms: Terms) -> MonthTerms {
   MonthTerms { stake: terms.stake, currency: terms.currency }
 }
+
+// What's said of a month whose stake isn't the one that it began with.
+pub data StakeChange { began_with: Stake, last_by: Side, day: Date }

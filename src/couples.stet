@@ -9,7 +9,7 @@ import ./account
 import ./calendar
 import ./daily_mail
 import ./pass_count
-import ./state { Couple, LatestChanges, State, TermChange }
+import ./state { Couple, LatestChanges, StakeRecord, State, TermChange }
 
 // What every screen needs to know about the match.
 pub data Match {
@@ -135,7 +135,15 @@ fn with_terms(viewer: access.Viewer, agreed: Terms, now: Moment) -> Couple {
     changes.zone = TermChange { by_id: viewer.id, made: now, was: zone }
   }
 
-  Couple { ..was, terms: agreed, earlier_terms, changes }
+  // If the clock has been set back, this month's stake may not be the one in `was.terms`.
+  months_stake = was.terms_at(months_ended).stake
+  var stake_records = was.stake_records
+  if agreed.stake != months_stake {
+    began_with = was.stake_records.get(months_ended)?.began_with else months_stake
+    stake_records[months_ended] = StakeRecord { began_with, by_id: viewer.id, day: viewer.today }
+  }
+
+  Couple { ..was, terms: agreed, earlier_terms, changes, stake_records }
 }
 
 // A term that the viewer's partner has changed lately.

@@ -7,7 +7,7 @@ import ./daily_mail
 import ./letters { Letter }
 import ./meaning
 import ./rules { Actor }
-import ./state { Couple, CoupleKey, Pass, Purchase, ReportKey, State }
+import ./state { Couple, CoupleKey, Pass, Purchase, ReportKey, StakeRecord, State }
 
 // This repeats what `State.rules` asks of a change to one couple's reports and purchases, if their
 // match goes on.
@@ -152,6 +152,66 @@ pub proof fn ended_month_keeps_its_terms(
   claim if was.started.year_month() <= month < this_month { kept == was.terms_in(month) }
   claim if month >= this_month {
     kept.stake == edited.terms.stake and kept.currency == edited.terms.currency
+  }
+}
+
+// Whether each of these couples comes from the one before it, by a change that follows the rules.
+spec fn is_run_of_terms(couples: [Couple], states: [State], actors: [Actor], id: Text) -> Bool {
+  couples.size == actors.size + 1 and states.size == actors.size and every i in 0..actors.size {
+    rules.couple_may_change(states[i], actors[i], id, couples[i], couples[i + 1])
+  }
+}
+
+// Neither of us can hide that a month's stake isn't the one that it began with, or pretend that it
+// isn't. `couples[0]` is the match as that month begins, and the changes are made in it or later.
+pub proof fn changed_stake_shows(
+  couples: [Couple],
+  states: [State],
+  actors: [Actor],
+  couple_id: Text,
+  month: YearMonth,
+  at: Int,
+) {
+  require is_run_of_terms(couples, states, actors, couple_id), 0 <= at <= actors.size
+  require every i in 0..actors.size { couples[i].today(actors[i].time).year_month() >= month }
+
+  spec (first, now) = (couples[0], couples[at])
+  require first.started.year_month() <= month, not first.stake_records.has(first.number_of(month))
+
+  claim now.started == first.started
+  claim if now.terms_in(month).stake == first.terms_in(month).stake {
+    now.changed_stake_in(month) is none
+  } else {
+    now.changed_stake_in(month)?.began_with == first.terms_in(month).stake
+  }
+
+  if at == 0 { return }
+  changed_stake_shows(couples, states, actors, couple_id, month, at - 1)
+  stake_record_is_true(states[at - 1], actors[at - 1], couple_id, couples[at - 1], now, month)
+}
+
+// A month has no record before it begins. From then on, the record names whoever last changed that
+// month's stake, and the date.
+pub proof fn stake_record_is_true(
+  after: State,
+  actor: Actor,
+  couple_id: Text,
+  was: Couple,
+  edited: Couple,
+  month: YearMonth,
+) {
+  require rules.couple_may_change(after, actor, couple_id, was, edited)
+  require was.started.year_month() <= month
+
+  spec (today, stake) = (was.today(actor.time), was.terms_in(month).stake)
+  spec has_begun = month <= today.year_month() or month == was.started.year_month()
+  spec old_record = was.stake_records.get(was.number_of(month))
+  spec record = edited.stake_records.get(was.number_of(month))
+  claim edited.started == was.started
+  claim if has_begun and edited.terms_in(month).stake != stake {
+    record == StakeRecord { began_with: old_record?.began_with else stake, by_id: actor.id, day: today }
+  } else {
+    record == old_record
   }
 }
 

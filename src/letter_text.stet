@@ -69,12 +69,17 @@ fn answer(partner: Str, day: Date, is_granted: Bool, link: Href) -> Wording {
 }
 
 fn month_result(partner: Str, final: MonthResult, link: Href) -> Wording {
-  MonthResult { month, ending, score, stake } = final
+  MonthResult { month, ending, score, stake, stake_change } = final
   name: Text = "{month_name(month)} {month.year}"
+  var stake_lines: List<Text> = ["Played for: {phrases.stake(stake)}"]
+  if stake_change is some(change) {
+    stake_lines.push(phrases.stake_change(change, month_name(month), short_date(change.day), partner))
+  }
+
   text: Text = """
     {name}: {phrases.result(ending, score, partner)}.
     Score: You {score.mine}, {partner} {score.theirs}
-    Played for: {one_line(phrases.stake(stake))}
+    {stake_lines.map(line => one_line(line)).join("\n")}
 
     See the month:
     {link}

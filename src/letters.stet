@@ -4,6 +4,7 @@ import json { Json }
 import time { Date, YearMonth }
 import ../share/mail_choices { MailChoices }
 import ../share/scoring { Ending, Risk, Score }
+import ../share/terms { StakeChange }
 import ./access { Viewer }
 import ./account
 import ./calendar
@@ -32,7 +33,13 @@ pub data Closing { month: YearMonth, last_open_day: Date, risk: Risk? }
 
 pub data ToDo { unreported: List<Date>, requests: Int, closing: Closing? }
 
-pub data MonthResult { month: YearMonth, ending: Ending, score: Score, stake: Text }
+pub data MonthResult {
+  month: YearMonth,
+  ending: Ending,
+  score: Score,
+  stake: Text,
+  stake_change: StakeChange?,
+}
 
 pub type News =
   | reminder(ToDo)
@@ -147,7 +154,13 @@ pub fn month_to_announce(viewer: Viewer) -> YearMonth? {
 
 fn result_of(db: State, viewer: Viewer, month: YearMonth) -> MonthResult {
   summary = months.describe(db, viewer, month).summary
-  MonthResult { month, ending: summary.ending, score: summary.score, stake: summary.terms.stake }
+  MonthResult {
+    month,
+    ending: summary.ending,
+    score: summary.score,
+    stake: summary.terms.stake,
+    stake_change: summary.stake_change,
+  }
 }
 
 // ## What the claims above mean
@@ -199,5 +212,11 @@ spec fn is_answered(db: State, viewer: Viewer, id: Text, day: Date, is_granted: 
 
 spec fn is_as_on_page(final: MonthResult, db: State, viewer: Viewer, month: YearMonth) -> Bool {
   page = months.describe(db, viewer, month).summary
-  final == MonthResult { month, ending: page.ending, score: page.score, stake: page.terms.stake }
+  final == MonthResult {
+    month,
+    ending: page.ending,
+    score: page.score,
+    stake: page.terms.stake,
+    stake_change: page.stake_change,
+  }
 }

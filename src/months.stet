@@ -4,7 +4,7 @@ import time { Date, YearMonth }
 import server/backend { Now, User }
 import ../share/details { Money }
 import ../share/scoring { Ending, Outcome, Risk, Score, Standings, Withheld }
-import ../share/terms { MonthTerms }
+import ../share/terms { MonthTerms, StakeChange }
 import ./access { Viewer }
 import ./calendar
 import ./days { Day, PartnersDay }
@@ -17,6 +17,7 @@ pub data Totals { clear_days: Int, longest_run: Int, spent: Money }
 pub data Summary {
   month: YearMonth,
   terms: MonthTerms,
+  stake_change: StakeChange?,
   score: Score,
   withheld: Withheld,
   ending: Ending,  // Until the month has closed, this can still change.
@@ -83,6 +84,11 @@ pub spec fn Summary.is_as_saved(self, db: State, viewer: Viewer) -> Bool {
     and @ending == Ending.of(saved_standings(db, viewer, @month))
     and @risk == Risk.of(saved_standings(db, viewer, @month))
     and @terms == viewer.couple.terms_in(@month)
+    and (@stake_change is none) == (viewer.couple.changed_stake_in(@month) is none)
+    and (if @stake_change is some(told) and viewer.couple.changed_stake_in(@month) is some(saved) {
+      (told.began_with, told.day) == (saved.began_with, saved.day)
+        and (told.last_by is :me) == (saved.by_id == viewer.id)
+    })
     and @is_closed == calendar.is_closed(@month, viewer.today)
 }
 
@@ -103,6 +109,11 @@ pub fn describe(db: State, viewer: Viewer, month: YearMonth) -> Month {
   summary = Summary {
     month,
     terms: viewer.couple.terms_in(month),
+    stake_change: viewer.couple.changed_stake_in(month).map(it => StakeChange {
+      began_with: it.began_with,
+      last_by: viewer.side_of(it.by_id),
+      day: it.day,
+    }),
     score: Score.of(outcomes),
     withheld: Withheld.of(standings),
     ending: Ending.of(standings),

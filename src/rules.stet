@@ -7,7 +7,7 @@ import ../share/status { Status }
 import ./calendar
 import ./state {
   Couple, CoupleKey, DailyCheck, Invitation, LatestChanges, Pass, Purchase, Report, ReportKey,
-  RequestMail, State, Subscription, TermChange,
+  RequestMail, StakeRecord, State, Subscription, TermChange,
 }
 
 // Who is making the change, and when.
@@ -54,6 +54,7 @@ pub fn couple_may_begin(
     and couple.terms == invitation.terms
     and couple.earlier_terms.is_empty()
     and couple.changes == LatestChanges {}
+    and couple.stake_records.is_empty()
   starts_today = calendar.date_in(couple.terms.zone, actor.time) == couple.started
 
   // A link that was left over would work again once this match had ended.
@@ -68,11 +69,12 @@ pub fn couple_may_change(after: State, actor: Actor, id: Str, was: Couple, now: 
   // A new time zone mustn't move the date, which could open a month that has closed, or the
   // midnight at which last month closes.
   today = was.today(actor.time)
-  Couple { terms, earlier_terms, changes, .. } = edited
-  edited == Couple { ..was, terms, earlier_terms, changes }
+  Couple { terms, earlier_terms, changes, stake_records, .. } = edited
+  edited == Couple { ..was, terms, earlier_terms, changes, stake_records }
     and edited.today(actor.time) == today
     and (edited.terms.zone == was.terms.zone or not calendar.is_last_month_open(was.started, today))
     and only_ended_months_keep_terms(was, edited, today.year_month())
+    and months_stake_is_on_record(actor, was, edited, today)
     and is_on_record(actor, was.terms.stake, terms.stake, was.changes.stake, changes.stake)
     and is_on_record(
       actor, was.terms.currency, terms.currency, was.changes.currency, changes.currency,
@@ -90,6 +92,18 @@ fn is_on_record<T: Equal + Copy>(
 ) -> Bool {
   if was == now { return record == old_record }
   record == TermChange { by_id: actor.id, made: actor.time, was }
+}
+
+// Only this month's record changes, just when its stake does, and it keeps what the month began
+// with.
+fn months_stake_is_on_record(actor: Actor, was: Couple, edited: Couple, today: Date) -> Bool {
+  number = max(0, was.number_of(today.year_month()))
+  stake = was.terms_at(number).stake
+  if edited.terms_at(number).stake == stake { return edited.stake_records == was.stake_records }
+  began_with = was.stake_records.get(number)?.began_with else stake
+  var expected = was.stake_records
+  expected[number] = StakeRecord { began_with, by_id: actor.id, day: today }
+  edited.stake_records == expected
 }
 
 fn only_ended_months_keep_terms(was: Couple, edited: Couple, this_month: YearMonth) -> Bool {

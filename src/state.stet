@@ -42,6 +42,9 @@ pub data LatestChanges {
   zone: TermChange<Text>? = none,
 }
 
+// The stake that a month began with, and who last changed it in that month, on the match's date.
+pub data StakeRecord { began_with: Stake, by_id: Text, day: Date }
+
 // The host made the invitation, and the guest accepted it. From then on they're equals.
 pub data Couple {
   host_id: Text,
@@ -53,6 +56,9 @@ pub data Couple {
   // first. Later months have `terms`.
   earlier_terms: List<MonthTerms> = [],
   changes: LatestChanges = LatestChanges {},
+
+  // By month number. A month that has none still has the stake that it began with.
+  stake_records: Map<Int, StakeRecord> = Map(),
 } where host_id != guest_id
 
 pub fn Couple.includes(self, user_id: Str) -> Bool {
@@ -80,6 +86,12 @@ pub fn Couple.terms_at(self, month_number: Int) -> MonthTerms {
 }
 
 pub fn Couple.terms_in(self, month: YearMonth) -> MonthTerms { @terms_at(@number_of(month)) }
+
+// This is none if the month's stake is the one that it began with.
+pub fn Couple.changed_stake_in(self, month: YearMonth) -> StakeRecord? {
+  record = try @stake_records.get(@number_of(month))
+  if record.began_with == @terms_in(month).stake { none } else { record }
+}
 
 pub data CoupleIndexes { partner: store.Index<Text> }
 

@@ -85,6 +85,7 @@ view Recap(summary: Summary, contest: Match) {
         " It's open through {words.short_date(summary.last_open_day)}."
       }
     </p>
+    if words.stake_change(summary, contest) is some(line) { <p class="stake-change">{line}</p> }
   </div>
   if verdict.warning(summary, contest) is some(warning) {
     <div class="alert warning"><p>{warning}</p></div>

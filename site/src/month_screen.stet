@@ -20,6 +20,7 @@ view MonthScreen(which: YearMonth) at "/months/{which}" in Shell {
     <hgroup>
       <h1>{words.month_name(which)}</h1>
       <p class="stake">"{@verb} for: {phrases.stake(@summary.terms.stake)}"</p>
+      if words.stake_change(@summary, @contest) is some(line) { <p class="stake-change">{line}</p> }
       if @summary.is_closed {
         <p>"This month has closed, and its result is final."</p>
       } else {

@@ -6,6 +6,7 @@ import ../../share/phrases
 import ../../share/scoring { Outcome, Side }
 import ../../share/terms { Currency }
 import ../../src/couples { Match, Notice }
+import ../../src/months { Summary }
 import ../../src/purchases { ShownPurchase }
 
 pub fn name_of(side: Side, contest: Match) -> Text {
@@ -22,7 +23,7 @@ pub fn month_name(month: YearMonth) -> Text { locale.date(month.first_day(), :mo
 
 pub fn notice(change: Notice, contest: Match) -> Text {
   what = match change {
-    :stake(from, to) => "stake from {quoted_stake(from)} to {quoted_stake(to)}"
+    :stake(from, to) => "stake from {phrases.quoted_stake(from)} to {phrases.quoted_stake(to)}"
     :currency(from, to) => "currency from {from.label} to {to.label}"
     :zone(from, to) => "time zone from {from} to {to}"
   }
@@ -30,8 +31,11 @@ pub fn notice(change: Notice, contest: Match) -> Text {
   "{contest.partner_name} changed the {what}."
 }
 
-fn quoted_stake(agreed: Str) -> Text {
-  if agreed.is_blank() { phrases.stake(agreed) } else { "“{agreed}”" }
+// This is none if the month's stake is the one that it began with.
+pub fn stake_change(summary: Summary, contest: Match) -> Text? {
+  change = try summary.stake_change
+  month = locale.month_name(summary.month.month)
+  phrases.stake_change(change, month, short_date(change.day), contest.partner_name)
 }
 
 // A fraction is shown even in yen, or the prices wouldn't add up to their total.

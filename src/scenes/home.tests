@@ -82,11 +82,16 @@ test "a tab that's left open moves to the new month, and recaps the last" with t
 }
 
 // On April 2, Bo leads March but has withheld a day, and has changed the stake and the currency.
-fn crowded_first_screen(name: Str, stake: Str, moves_zone: Bool) -> BrowserTab {
+fn crowded_first_screen(name: Str, stake: Str, is_longest: Bool) -> BrowserTab {
   skip_days(29)
   (ann, bo) = ann_and_bo()
   _ = bo.send(Server.account.rename(Edit.of("Bo", name)))
-  moved = Terms { ..usual_terms, zone: if moves_zone { "Europe/Berlin" } else { "UTC" } }
+  moved = if is_longest {
+    Terms { ..usual_terms, stake: "M".repeat(80), zone: "Europe/Berlin" }
+  } else {
+    usual_terms
+  }
+
   change_to(bo, moved)
   skip_days(3)
   report_days(ann, march(30), "sc")
@@ -103,7 +108,7 @@ fn is_in_view(box: BoundingBox) -> Bool {
 
 test "two notices, the recap and the warning leave today's buttons in view" with test_tabs {
   play(() => {
-    tab = crowded_first_screen("Bo", "A car", moves_zone: false)
+    tab = crowded_first_screen("Bo", "A car", is_longest: false)
     expect tab.texts(css(".alert")) == [
       "Bo changed the stake from “Breakfast in bed” to “A car”.",
       "Bo changed the currency from US dollar to Euro.",
@@ -114,10 +119,10 @@ test "two notices, the recap and the warning leave today's buttons in view" with
   })
 }
 
-test "so do three notices, with the widest name and stake" with test_tabs {
+test "so do three notices and a changed stake, with the widest name and stake" with test_tabs {
   play(() => {
-    tab = crowded_first_screen("W".repeat(40), "W".repeat(80), moves_zone: true)
-    expect tab.count(css(".alert")) == 5
+    tab = crowded_first_screen("W".repeat(40), "W".repeat(80), is_longest: true)
+    expect tab.count(css(".alert")) == 5 and tab.count(css(".stake-change")) == 1
     expect tab.bounding_boxes(css(".choice button")).map(is_in_view) == [true, true]
   })
 }

@@ -72,13 +72,15 @@ test "the notices, the warning and a month with no winner hold the widest text" 
     skip_days(29)
     (ann, bo) = ann_and_bo(Terms { ..usual_terms, stake: wide(80) })
     _ = bo.send(Server.account.rename(Edit.of("Bo", wide(40))))
+    change_to(bo, Terms { ..usual_terms, stake: wide(78) })
     skip_days(3)
     report_days(ann, march(30), "sc")
     report_days(bo, march(30), "c.")
     change_to(bo, Terms { ..usual_terms, stake: wide(79), currency: :zar })
     tab = ann.open_tab("/")
     tab.resize(360, 740)
-    expect too_wide(tab, ["/"]) == [] and tab.count(css(".notice, .alert.warning")) == 3
+    expect too_wide(tab, ["/"]) == []
+      and tab.count(css(".notice, .stake-change, .alert.warning")) == 4
     skip_days(2)
     expect too_wide(tab, ["/months", "/months/2027-03"]) == []
   })

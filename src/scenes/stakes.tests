@@ -76,6 +76,19 @@ test "the date is the match's at that change, and an empty stake is pride" with 
   })
 }
 
+test "a clock that's set back doesn't let a month's stake change unseen" with test_tabs {
+  play(() => {
+    _ = ann_and_bo()
+    set_stake(back_after(31).1, "A new car")
+    (days_back, day) = each((1, "Mar 31"), (32, "Feb 28"))
+
+    // The form already has April's stake, which saving a new currency then gives to March.
+    change_to(back_after(-days_back).1, Terms { ..usual_terms, stake: "A new car", currency: :eur })
+    expect lines_at(back_after(days_back).0, "/months/2027-03")
+      == ["March began with “Breakfast in bed”. Bo last changed the stake on {day}."]
+  })
+}
+
 // The last release without these lines saved this in a scene. There Bo changed the stake to "Tea"
 // on March 1, and to "Cake" on April 1.
 const first_file: [u8] = embed "before_stake_lines/state.0"
