@@ -41,6 +41,7 @@ Excuses and passes:
 - A pass is used once, even from two screens.
 - The passes that I hold are the requests that I've granted, less the passes that I've spent.
 - A purchase is excused once, and stays excused.
+- A decision made on out-of-date facts is refused.
 
 Mail (reminders, requests and answers, and results):
 - My three switches and my hour are mine alone to see and change. The link that ends each of my mails can turn all three off, and can do nothing else.
@@ -67,6 +68,7 @@ Mail (reminders, requests and answers, and results):
 - A move is refused if another screen has moved the purchase since the form was opened, even there and back. A correction that leaves the day alone is still saved, on whichever day the purchase now is.
 - The form stays open with what I typed, even if its purchase leaves the screen behind it.
 - Earlier releases saved no trace of a decline once the purchase was asked about again, so such a purchase counts as never declined.
+- A decision about a purchase works at the first press if nothing has changed since its form was opened or, where there's no form, since the page last showed it. A later change stops one press, even if the page saw it come and go again.
 - A request can be withdrawn, and one that was withdrawn or declined can be made again.
 - Spending a pass on a purchase ends any request that was waiting for it.
 - Passes carry over from month to month. One can be spent on any purchase of an open day, even one that was listed before the pass was earned.

@@ -97,7 +97,7 @@ Nobody is in two matches or plays against themselves, and names, prices and note
 - That mail comes at all, and when, the rest of what a reminder says, and that a purchase causes one request mail a date. src/mail_model.tests compares random games with a plain model, and src/outbox.tests tries outages, slow relays, refusals and crashes.
 - That your mail choices are hidden from your partner, and that data from earlier releases still opens. src/scenes/before_mail/ and before_stake_lines/ are small stores that two of them saved.
 - Accounts, and everything on the page. src/scenes/ opens it for both partners, reads the figures back in every currency, and checks that the longest names and notes fit a phone.
-- That a decision from an out-of-date screen is refused.
+- That a decision from an out-of-date screen is refused, and one from an up-to-date screen isn't.
 - Two screens at once, in a dozen orders or fewer, and lost replies, crashes and restarts.
 
 Nothing can check that a report is honest.
@@ -109,7 +109,7 @@ Nothing can check that a report is honest.
 - share/scoring.stet scores a day and a month, for both the server and the page.
 - site/src/ is the page, which starts in app.stet.
 
-The page uses Stet's look, icons, avatar, dialogs, toasts, combobox and data tables. The calendar and the three head-to-head figures don't use extra/data_table, since neither is a list of records to sort or page. A purchase's day is a plain select and not a combobox, since there are at most 34 to pick from, in order.
+The page uses Stet's look, icons, avatar, dialogs, toasts, combobox and data tables. The calendar and the three head-to-head figures don't use extra/data_table, since neither is a list of records to sort or page. A purchase's day is a plain select and not a combobox, since there are at most 34 to pick from, in order. Spending a pass asks in an AlertDialog and not by `dialog.confirm`, since it has to notice just the changes that come while it's open.
 
 ## Putting it online
 Stet's pages are experimental. After a saved type changes, run `stet accept` and commit what it writes.

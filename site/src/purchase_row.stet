@@ -1,14 +1,11 @@
 // One purchase, with a button for each thing that the server would let the viewer do to it.
-import calls
+import calls { Seen }
 import icons { Icon }
-import widgets/dialog
-import widgets/toasts
-import ../../share/details { Note }
 import ../../src/couples { Match }
 import ../../src/excuses
 import ../../src/passes
 import ../../src/purchases { ListedPurchase, ShownPurchase }
-import ./note_dialog { NoteDialog, Step }
+import ./decision_dialogs { NoteDialog, SpendDialog, Step }
 import ./purchase_forms
 import ./words
 
@@ -68,30 +65,18 @@ view Conversation(purchase: ShownPurchase, contest: Match) {
   }
 }
 
+// A button that has no dialog decides on the purchase as it's shown at the press.
 view Buttons(listed: ListedPurchase, contest: Match) {
   live purchase = listed.shown
   live item = @purchase.details.item
-  live decision = calls.deciding_on(@purchase)
   var step: Step? = none
+  var is_spending = false
 
-  fn send(chosen: Step, note: Note) {
-    match chosen {
-      :ask => await Server.excuses.ask(@decision.seen, note)
-      :decline => await Server.excuses.decline(@decision.seen, note)
-      :grant => {
-        await Server.excuses.grant(@decision.seen, note)
-        toasts.show("You've earned a pass.", kind: :success)
-      }
-    }
+  action spend_pass(seen: Seen<ShownPurchase>) {
+    overlap if running
 
-    @step = none
-  }
-
-  fn spend_pass() {
-    detail = "{words.effect(@purchase, contest)} You have {words.passes(contest.my_passes)}."
-    if await dialog.confirm("Spend a pass on “{@item}”?", detail, accept: "Spend it") {
-      await Server.passes.spend(@decision.seen)
-    }
+    @is_spending = false
+    await Server.passes.spend(seen)
   }
 
   <div class="row">
@@ -110,7 +95,7 @@ view Buttons(listed: ListedPurchase, contest: Match) {
       </button>
     }
     if listed.actions.has(:spend_pass) {
-      <button class="small" aria-label="Spend a pass on {@item}" on.click={await spend_pass()}>
+      <button class="small" aria-label="Spend a pass on {@item}" aria-busy={spend_pass.running} on.click={@is_spending = true}>
         <Icon name={icons.ticket}/>
         "Spend a pass"
       </button>
@@ -119,7 +104,7 @@ view Buttons(listed: ListedPurchase, contest: Match) {
       <button
         class="ghost small"
         aria-label="Withdraw the request for {@item}"
-        on.click={await Server.excuses.withdraw(@decision.seen)}
+        on.click={await Server.excuses.withdraw(Seen.of(@purchase))}
       >
         "Withdraw"
       </button>
@@ -137,19 +122,16 @@ view Buttons(listed: ListedPurchase, contest: Match) {
       <button
         class="ghost small"
         aria-label="Take back {@item}"
-        on.click={await Server.purchases.take_back(@decision.seen)}
+        on.click={await Server.purchases.take_back(Seen.of(@purchase))}
       >
         "Take back"
       </button>
     }
   </div>
   if @step is some(chosen) {
-    <NoteDialog
-      step={chosen}
-      purchase={@purchase}
-      contest={contest}
-      on.send={await send(chosen, value)}
-      on.close={@step = none}
-    />
+    <NoteDialog step={chosen} purchase={@purchase} contest={contest} on.close={@step = none}/>
+  }
+  if @is_spending {
+    <SpendDialog purchase={@purchase} contest={contest} on.spend={spend_pass(value)} on.close={@is_spending = false}/>
   }
 }

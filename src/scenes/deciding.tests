@@ -109,19 +109,23 @@ test "a decision is refused just if its purchase has changed since it was opened
     status = hat.listed_for(ann).shown.status
     tab = (if decision is :grant | :decline { bo } else { copy ann }).open_tab("/")
 
-    if timing is :never_shown { tab.set_network(:offline) }
     if timing.needs_form and decision.opener is some(opener) { tab.click(opener) }
-    scarf = buy(ann, march(2), "Scarf")
-    wait(2s)
-    if timing is :shown_in_canceled_form { tab.click("Cancel") }
-    if timing is :shown_and_undone_in_form {
-      ann.send(Server.purchases.take_back(scarf.seen_by(ann)))
+    if timing is not :never_shown {
+      scarf = buy(ann, march(2), "Scarf")
+      wait(2s)
+      if timing is :shown_in_canceled_form { tab.click("Cancel") }
+      if timing is :shown_and_undone_in_form {
+        ann.send(Server.purchases.take_back(scarf.seen_by(ann)))
+      }
+
       wait(2s)
     }
 
     if tab.count(css("dialog")) == 0 and decision.opener is some(opener) { tab.click(opener) }
-    tab.set_network(:ok)
+    if timing is :never_shown { tab.set_network(:late_request(1s)) }
     tab.click(decision.button)
+    if timing is :never_shown { _ = buy(ann, march(2), "Scarf") }
+    wait(3s)
     listed = ann.send(Server.days.one(march(2))).mine.purchases
     is_undecided = listed.any(it => it.shown.id == hat.id and it.shown.status == status)
     expect (was_refused(tab), is_undecided) == (timing.is_out_of_date, timing.is_out_of_date)
