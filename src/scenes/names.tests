@@ -2,13 +2,18 @@
 import calls { Edit }
 import test_tabs { css }
 import server/scenarios { TestClient }
-import ../account
-import ../calendar { march }
-import ../couples { ann_and_bo }
-import ../days { back_after }
+import ../../share/terms { Terms }
+import ../account { joined }
+import ../calendar { date, march }
+import ../couples { ann_and_bo, change_to }
+import ../days { back_after, skip_days }
+import ../excuses { ask_about }
+import ../invitations { invite, usual_terms }
 import ../main { play }
 import ../months { report_days }
 import ../outbox { Inboxes }
+import ../passes { earn_pass }
+import ../purchases { buy }
 
 with scenarios
 
@@ -34,4 +39,48 @@ test "Ann isn't told that she won because the winner is named You" with test_tab
     expect ann.open_tab("/").texts(css(".recap")) == ["March: {called} won by 1."]
     expect bo.open_tab("/").texts(css(".recap, .own-name")) == [name, "March: You won by 1."]
   })
+}
+
+// Plays a match in which Bo has this name, and returns each screen and mail that Ann reads.
+fn all_that_ann_reads(name: Str) -> List<Text> {
+  var seen = List<Text>()
+  play(() => {
+    skip_days(30)
+    (ann, bo) = (joined("Ann"), joined("Bo"))
+    rename(bo, "Bo", name)
+    tab = ann.open_tab("/join#{invite(bo)}")
+    seen.push(tab.screen())
+    tab.click("Accept the challenge")
+    tab.close()
+
+    var mail = Inboxes()
+    change_to(bo, Terms { ..usual_terms, stake: "A car" })
+    earn_pass(bo, ann, march(31))
+    _ = buy(ann, march(31), "Hat")
+    report_days(bo, march(31), "c")
+    var letters = mail.by("04-01 09:00")
+    ask_about(bo, buy(bo, date("2027-04-01"), "Kite"), "Please")
+    letters += mail.by("04-04 20:01")
+    for letter in letters.filter(it => it.to == "Ann") {
+      seen.push("{letter.subject}\n{letter.body()}")
+    }
+
+    later = ann.open_tab("/")
+    for address in [
+      "/", "/excuses", "/months", "/months/2027-03", "/days/2027-03-31", "/settings",
+    ] {
+      later.visit(address)
+      seen.push(later.screen())
+    }
+  })
+
+  seen
+}
+
+test "however You is spelled, Ann reads just what she would of Your partner" with test_tabs {
+  set_time_limit(2m)
+  expected = all_that_ann_reads("Your partner")
+  for name in ["You", "YOU", " yOu  ", "\u{a0}you\t"] {
+    expect all_that_ann_reads(name) == expected
+  }
 }
