@@ -16,6 +16,8 @@ The app mails each partner a daily reminder, the requests and answers that conce
 - A crash or a lost reply during sending may repeat a mail.
 - A mail that's already being handed over to the relay can't be recalled.
 
+Someone named "You", ignoring capitals and surrounding spaces, is called "Your partner" on their partner's screens, in their mail and in an invitation. Names that only look like it, such as "Y0u" or one with a Cyrillic o, are left alone, so those can still mislead.
+
 SPEC.md is the brief, and NOTES.md has the rules and the choices that the brief left open.
 
 ## What's proved
@@ -96,6 +98,7 @@ Nobody is in two matches or plays against themselves, and names, prices and note
 - That the rest of a match is hidden from outsiders and former partners, even in counts and refusals, and stays out of the log. src/access.tests plays scenes with and without a secret, and compares what an outsider is sent.
 - That mail comes at all, and when, the rest of what a reminder says, and that a purchase causes one request mail a date. src/mail_model.tests compares random games with a plain model, and src/outbox.tests tries outages, slow relays, refusals and crashes.
 - That your mail choices are hidden from your partner, and that data from earlier releases still opens. src/scenes/before_mail/ and before_stake_lines/ are small stores that two of them saved.
+- That a partner named "You" is called "Your partner".
 - Accounts, and everything on the page. src/scenes/ opens it for both partners, reads the figures back in every currency, and checks that the longest names and notes fit a phone.
 - That a decision from an out-of-date screen is refused, and one from an up-to-date screen isn't.
 - Two screens at once, in a dozen orders or fewer, and lost replies, crashes and restarts.

@@ -1,5 +1,6 @@
 // Joining, signing in, and a user's own account.
 import calls { Edit }
+import unicode
 import server/backend { Password, Session, User }
 import server/private_rows { Private }
 import ../share/mail_choices
@@ -10,6 +11,11 @@ pub type UserName = state.UserName
 
 pub fn name_of(db: State, user_id: Str) -> UserName {
   db.names.get(user_id) else panic("joining saves a name")
+}
+
+// What their partner's screens and mail call someone with this name. There "You" is the reader.
+pub fn as_partner(name: Str) -> Text {
+  if unicode.name_key(name) == "you" { "Your partner" } else { name }
 }
 
 export mutation rename(user: User, edit db: State, change: Edit<UserName>) -> UserName {

@@ -48,7 +48,7 @@ pub fn describe(db: State, viewer: access.Viewer) -> Match {
   Match {
     id: viewer.couple_id,
     my_name: account.name_of(db, viewer.id),
-    partner_name: account.name_of(db, viewer.id_of(:partner)),
+    partner_name: account.as_partner(account.name_of(db, viewer.id_of(:partner))),
     terms: viewer.couple.terms,
     started: viewer.couple.started,
     today: viewer.today,

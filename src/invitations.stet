@@ -44,7 +44,7 @@ export query offer(user: User, db: State, now: Now, code: Text) -> Offer {
   if access.has_match(db, user) { return :already_playing }
   (host_id, invitation) = access.invitation_with_code(db, code, now) else return :ended
   if host_id == user.id { return :own_link }
-  :open(account.name_of(db, host_id), invitation.terms)
+  :open(account.as_partner(account.name_of(db, host_id)), invitation.terms)
 }
 
 spec fn saved_code(db: State, host_id: Str) -> Text? {

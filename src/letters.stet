@@ -63,14 +63,15 @@ pub fn contents(db: State, letter: Letter, now: Moment) -> Contents? {
   claim if result is some(said) {
     access.addressee(db, letter.to_id, now) is some((reader, _))
       and said.today == reader.today
-      and db.names.row(reader.id_of(:partner)) == said.partner_name
+      and db.names.row(reader.id_of(:partner)) is some(name)
+      and said.partner_name == account.as_partner(name)
       and is_true(said.news, db, reader, letter.topic)
   }
 
   (viewer, subscription) = try access.addressee(db, letter.to_id, now)
   if viewer.couple_id != letter.couple_id { return none }
   news = try news_for(db, viewer, subscription.choices, letter.topic)
-  partner_name = account.name_of(db, viewer.id_of(:partner))
+  partner_name = account.as_partner(account.name_of(db, viewer.id_of(:partner)))
   Contents { news, today: viewer.today, partner_name, stop_code: subscription.stop_code }
 }
 

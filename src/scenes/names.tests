@@ -49,7 +49,7 @@ fn all_that_ann_reads(name: Str) -> List<Text> {
     (ann, bo) = (joined("Ann"), joined("Bo"))
     rename(bo, "Bo", name)
     tab = ann.open_tab("/join#{invite(bo)}")
-    seen.push(tab.screen())
+    seen += tab.texts(css("main"))
     tab.click("Accept the challenge")
     tab.close()
 
@@ -72,6 +72,8 @@ fn all_that_ann_reads(name: Str) -> List<Text> {
       later.visit(address)
       seen.push(later.screen())
     }
+
+    later.close()
   })
 
   seen
@@ -83,4 +85,9 @@ test "however You is spelled, Ann reads just what she would of Your partner" wit
   for name in ["You", "YOU", " yOu  ", "\u{a0}you\t"] {
     expect all_that_ann_reads(name) == expected
   }
+}
+
+test "a name that only looks like You is left alone" {
+  name = each("Y0u", "You.", "Y ou", "Y\u{43e}u", "\u{ff39}ou")
+  expect account.as_partner(name) == name
 }
