@@ -1,7 +1,7 @@
 # Notes
 
 ## Open questions
-- Should a purchase ever move off a day that has counted? The ticket on correcting a day makes no exception, but three of the rules below do: a day that counts stays counted, its purchases can't be made to disappear, and only a pass excuses my own. Moving my only purchase would undo my partner's win. Moving one of two would let a single pass clear the day, or let me take that purchase back from its new day. So such a move is refused, and an honest slip there needs an excuse. Allowing it with the partner's consent would be one way out.
+There are none.
 
 ## Rules that must always hold
 
@@ -34,7 +34,7 @@ Months:
 
 Excuses and passes:
 - I can excuse my own purchase only by spending one of my own passes.
-- I can't make a purchase disappear once its day counts, or once I've asked about it. So none moves off a day that counts.
+- I can't make a purchase disappear once its day counts, or once I've asked about it. So none moves off a day that counts, even with my partner's consent.
 - Only my partner can grant or decline my request, and only while I'm asking.
 - Once my partner has answered a request, that purchase's name, price and day never change.
 - Granting a request earns exactly one pass, for whoever granted it. Nothing else earns one, so spending a pass earns my partner nothing.
