@@ -1,6 +1,7 @@
 .board { display: grid; grid-template-columns: minmax(0, 1fr); gap: 1.25rem; align-items: start }
 .to-do, .figures { --gap: 1.25rem }
 .news { --gap: 0.5rem }
+.recap { display: grid; gap: 0.25rem }
 
 /* The news goes beside today's card, so that no amount of it can push the report buttons down. */
 @media (min-width: 54rem) {
