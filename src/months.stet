@@ -124,6 +124,7 @@ pub fn describe(db: State, viewer: Viewer, month: YearMonth) -> Month {
     theirs: Totals.of(in_play.map(day => day.theirs)),
   }
 
+  prove summary.is_as_saved(db, viewer)
   Month { summary, days: in_play }
 }
 
