@@ -65,10 +65,12 @@ view Conversation(purchase: ShownPurchase, contest: Match) {
   }
 }
 
-// A button that has no dialog decides on the purchase as it's shown at the press.
 view Buttons(listed: ListedPurchase, contest: Match) {
   live purchase = listed.shown
   live item = @purchase.details.item
+
+  // allow(unchecked-edit): a button with no dialog decides on what the page shows at the press.
+  live as_shown = Seen.of(@purchase)
   var step: Step? = none
   var is_spending = false
 
@@ -104,7 +106,7 @@ view Buttons(listed: ListedPurchase, contest: Match) {
       <button
         class="ghost small"
         aria-label="Withdraw the request for {@item}"
-        on.click={await Server.excuses.withdraw(Seen.of(@purchase))}
+        on.click={await Server.excuses.withdraw(@as_shown)}
       >
         "Withdraw"
       </button>
@@ -122,7 +124,7 @@ view Buttons(listed: ListedPurchase, contest: Match) {
       <button
         class="ghost small"
         aria-label="Take back {@item}"
-        on.click={await Server.purchases.take_back(Seen.of(@purchase))}
+        on.click={await Server.purchases.take_back(@as_shown)}
       >
         "Take back"
       </button>
