@@ -72,7 +72,7 @@ Mail (reminders, requests and answers, and results):
 - A request can be withdrawn, and one that was withdrawn or declined can be made again.
 - Spending a pass on a purchase ends any request that was waiting for it.
 - Passes carry over from month to month. One can be spent on any purchase of an open day, even one that was listed before the pass was earned.
-- Whatever is sent from a match that has ended is refused, and its sender is told that it has. My name, password and mail choices belong to no match, so those are still saved.
+- Whatever is sent from a match that has ended is refused, and its sender is told that it has. A form that's still open stays with its own match, or closes once the page has lost its day or purchase. My name, password and mail choices belong to no match, so those are still saved.
 - For the first seven days of a month, the scoreboard also gives the last month's result.
 - A closed month's leader wins only if the lead is larger than their own withheld days. Otherwise it has "No winner" and no trophy, and its page says who withheld how many days. The Months screen counts those apart from ties. A level score is always a tie.
 - The rule on withheld days also reaches months that closed before the app had it, so an old win can read "No winner".

@@ -48,7 +48,7 @@ The proofs share these gaps:
 
 Accepting an invitation takes its link, and so does turning off someone else's mail. That's proved of the one call that does each today, `invitations.accept` and `subscriptions.turn_off`, and wouldn't cover a new one.
 
-**What you send to one match never changes another.** Each call that changes a match has to name it, and is refused unless you're in that one. That the page names the match which its screen or form came from is only tested.
+**A call that changes a match** has to name it, and is refused unless you're in that one. None can use the lookup that gives whichever match you're in now. That the name is passed on faithfully, from the screen or form to that check, is only tested.
 
 **Those rules are enough** to prevent the harms below. The proof, in src/harms.stet, starts from its own list of the rules. That list is kept in step with the server's by hand, and nothing compares the two.
 - In a closed month, nobody's day changes.
