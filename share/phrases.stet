@@ -24,7 +24,12 @@ pub fn quoted_stake(agreed: Str) -> Text {
 }
 
 // The page and the mail each have their own way to name a month and a day.
-pub fn stake_change(change: StakeChange, month_name: Str, day_name: Str, partner_name: Str) -> Text {
+pub fn stake_change(
+  change: StakeChange,
+  month_name: Str,
+  day_name: Str,
+  partner_name: Str,
+) -> Text {
   who = if change.last_by is :me { "You" } else { partner_name }
   "{month_name} began with {quoted_stake(change.began_with)}. {who} last changed the stake on {day_name}."
 }

@@ -187,12 +187,13 @@ pub proof fn withheld_days_could_all_be_lost(days: [Standings], side: Side) {
 
 // What the days that I haven't reported do to my lead.
 pub type Risk =
-  | spoiled  // The month would close with no winner.
+  | spoiled                    // The month would close with no winner.
   | at_risk(unreported: Size)  // It would if my partner were clear on all of those days.
 
 pub fn Risk.of(days: [Standings]) -> Risk? {
   claim (result == some(:spoiled)) == (margin(days, :me) > 0 and Ending.of(days) == :no_winner)
-  claim (result is not none) == (0 < margin(days, :me) <= days.count(day => day.mine == :unreported))
+  claim (result is not none)
+    == (0 < margin(days, :me) <= days.count(day => day.mine == :unreported))
   claim if result is some(:at_risk(count)) { count == days.count(day => day.mine == :unreported) }
 
   score = Score.of(days.map(day => outcome(day.mine, day.theirs)))

@@ -176,6 +176,7 @@ pub proof fn changed_stake_shows(
   require every i in 0..actors.size { couples[i].today(actors[i].time).year_month() >= month }
 
   spec (first, now) = (couples[0], couples[at])
+
   require first.started.year_month() <= month, not first.stake_records.has(first.number_of(month))
 
   claim now.started == first.started
@@ -209,7 +210,8 @@ pub proof fn stake_record_is_true(
   spec record = edited.stake_records.get(was.number_of(month))
   claim edited.started == was.started
   claim if has_begun and edited.terms_in(month).stake != stake {
-    record == StakeRecord { began_with: old_record?.began_with else stake, by_id: actor.id, day: today }
+    record
+      == StakeRecord { began_with: old_record?.began_with else stake, by_id: actor.id, day: today }
   } else {
     record == old_record
   }

@@ -42,8 +42,7 @@ fn reminder(to_do: ToDo, link: Href) -> Wording {
     )
     if closing.risk is some(risk) {
       paragraphs.push(match risk {
-        :spoiled =>
-          "As it stands, {month} will have no winner, because your reports are missing for days when your partner was clear."
+        :spoiled => "As it stands, {month} will have no winner, because your reports are missing for days when your partner was clear."
         :at_risk(unreported) => phrases.win_at_risk(month, unreported)
       })
     }
@@ -73,7 +72,9 @@ fn month_result(partner: Str, final: MonthResult, link: Href) -> Wording {
   name: Text = "{month_name(month)} {month.year}"
   var stake_lines: List<Text> = ["Played for: {phrases.stake(stake)}"]
   if stake_change is some(change) {
-    stake_lines.push(phrases.stake_change(change, month_name(month), short_date(change.day), partner))
+    stake_lines.push(
+      phrases.stake_change(change, month_name(month), short_date(change.day), partner)
+    )
   }
 
   text: Text = """

@@ -54,7 +54,12 @@ pub view NoteDialog(step: Step, purchase: ShownPurchase, contest: Match, on.clos
   </Dialog>
 }
 
-pub view SpendDialog(purchase: ShownPurchase, contest: Match, on.spend: Seen<ShownPurchase>, on.close) {
+pub view SpendDialog(
+  purchase: ShownPurchase,
+  contest: Match,
+  on.spend: Seen<ShownPurchase>,
+  on.close,
+) {
   live decision = calls.deciding_on(purchase)
   live title = "Spend a pass on “{purchase.details.item}”?"
 

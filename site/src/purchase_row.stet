@@ -97,7 +97,12 @@ view Buttons(listed: ListedPurchase, contest: Match) {
       </button>
     }
     if listed.actions.has(:spend_pass) {
-      <button class="small" aria-label="Spend a pass on {@item}" aria-busy={spend_pass.running} on.click={@is_spending = true}>
+      <button
+        class="small"
+        aria-label="Spend a pass on {@item}"
+        aria-busy={spend_pass.running}
+        on.click={@is_spending = true}
+      >
         <Icon name={icons.ticket}/>
         "Spend a pass"
       </button>
@@ -134,6 +139,11 @@ view Buttons(listed: ListedPurchase, contest: Match) {
     <NoteDialog step={chosen} purchase={@purchase} contest={contest} on.close={@step = none}/>
   }
   if @is_spending {
-    <SpendDialog purchase={@purchase} contest={contest} on.spend={spend_pass(value)} on.close={@is_spending = false}/>
+    <SpendDialog
+      purchase={@purchase}
+      contest={contest}
+      on.spend={spend_pass(value)}
+      on.close={@is_spending = false}
+    />
   }
 }

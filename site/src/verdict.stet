@@ -52,8 +52,8 @@ fn withheld_days(side: Side, summary: Summary) -> Text {
   summary.withheld.of_side(side).with_noun("day", "days")
 }
 
-// This is none unless the month is still open, and would close with no winner or the viewer's win is
-// at risk.
+// This is none unless the month is still open, and would close with no winner or the viewer's win
+// is at risk.
 pub fn warning(summary: Summary, contest: Match) -> Text? {
   if summary.is_closed { return none }
   month = locale.month_name(summary.month.month)
