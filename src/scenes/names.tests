@@ -41,6 +41,23 @@ test "Ann isn't told that she won because the winner is named You" with test_tab
   })
 }
 
+test "if both are named You, each is the other's partner, and keeps their own name" with test_tabs {
+  play(() => {
+    (ann, bo) = ann_and_bo()
+    rename(ann, "Ann", "You")
+    rename(bo, "Bo", "YOU")
+    for (partner, typed) in [(copy ann, "You"), (bo, "YOU")] {
+      tab = partner.open_tab("/")
+      expect tab.texts(css(".own-name, .player strong")) == [typed, "You", "Your partner"]
+    }
+
+    var mail = Inboxes()
+    ask_about(ann, buy(ann, march(1), "Hat"))
+    expect ann.open_tab("/").texts(css(".purchase .badge")) == ["Waiting for Your partner"]
+    expect mail.subjects_by("03-01 09:15") == ["Bo: Your partner asks you to excuse a purchase"]
+  })
+}
+
 // Plays a match in which Bo has this name, and returns each screen and mail that Ann reads.
 fn all_that_ann_reads(name: Str) -> List<Text> {
   var seen = List<Text>()

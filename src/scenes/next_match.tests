@@ -11,6 +11,7 @@ import ../invitations { invite }
 import ../main { play }
 import ../passes { earn_pass }
 import ../purchases { buy, first_days }
+import ../subscriptions { mail_of }
 
 with scenarios
 
@@ -57,6 +58,29 @@ test "a report that's slow to arrive doesn't land in the same couple's next matc
     start_match(bo, ann)
     wait(1m)
     expect first_days(ann, 1) == ["unreported"] and says_it_ended(tab)
+  })
+}
+
+test "a name and a switch that are slow to arrive are saved, but a stake isn't" with test_tabs {
+  play(() => {
+    (ann, bo) = ann_and_bo()
+    tab = ann.open_tab("/settings")
+    tab.set_network(:late_request(30s))
+    tab.type("What your partner sees", "Annie")
+    tab.click("Save name")
+    tab.click("The daily reminder")
+    tab.click("Save mail choices")
+    tab.type("Stake", "Paris")
+    tab.click("Save terms")
+    end_match(bo)
+    start_match(bo, ann)
+    expect ann.send(Server.couples.mine()).my_name == "Ann" and mail_of(ann).reminders
+
+    expect becomes_true(5m, () => tab.is_visible("That match has ended, so nothing was changed."))
+    wait(1m)
+    contest = ann.send(Server.couples.mine())
+    expect (contest.my_name, contest.terms.stake) == ("Annie", "Breakfast in bed")
+    expect not mail_of(ann).reminders
   })
 }
 

@@ -1,13 +1,15 @@
 // How a month closes when reports are missing.
 import test_tabs { BrowserTab, css }
 import server/scenarios { TestClient, becomes_true }
+import ../../share/terms { Terms }
 import ../calendar { march }
-import ../couples { ann_and_bo }
+import ../couples { ann_and_bo, change_to }
 import ../days { back_after, skip_days }
 import ../excuses { ask_about, say_yes }
+import ../invitations { usual_terms }
 import ../main { play }
 import ../months { report_days }
-import ../outbox { Inboxes }
+import ../outbox { Inboxes, skip_to }
 import ../purchases { buy }
 
 with scenarios
@@ -175,5 +177,58 @@ test "a lead of 2 is at risk from two days but not one, and still wins" with tes
     expect mailed_warnings() == expected.map(it => "Ann: {it}")
     skip_days(1)
     expect_result(ann, "You won by 2", "{missing.size.with_noun("day", "days")} never counted.")
+  })
+}
+
+test "a win that's at risk is spoiled once Ann's excuse makes her silent day withheld"
+    with test_tabs {
+  play(() => {
+    skip_to("03-28 09:00")
+    (ann, bo) = ann_and_bo()
+    skip_to("04-02 09:00")
+    report_days(ann, march(28), "c..c")
+    report_days(bo, march(28), "s..c")
+    expect warnings(ann.open_tab("/")) == ["{at_risk} 2 days."]
+    report_days(ann, march(29), "c")
+    expect warnings(ann.open_tab("/")) == ["{at_risk} 1 day."]
+    hat = buy(bo, march(30), "Hat")
+    expect warnings(ann.open_tab("/")) == ["{at_risk} 1 day."]
+
+    ask_about(bo, hat)
+    say_yes(ann, hat)
+    hers = "Your reports are missing for 1 day when Bo was clear."
+    his = "Bo's reports are missing for 1 day when you were clear."
+    expect warnings(ann.open_tab("/")) == ["{no_winner} {hers} {his}"]
+    skip_days(2)
+    why = "You led by 1, but withheld 1 day. Bo withheld 1 day."
+    expect_result(ann, "No winner", "2 days never counted. {why}")
+  })
+}
+
+test "an excuse that levels the score ends the warning, and the tie is mailed" with test_tabs {
+  play(() => {
+    skip_to("03-30 09:00")
+    (ann, bo) = ann_and_bo()
+    report_days(ann, march(30), "c")
+    hat = buy(bo, march(30), "Hat")
+    skip_to("03-31 23:59")
+    change_to(bo, Terms { ..usual_terms, stake: "A new car" })
+    skip_to("04-02 09:00")
+    expect warnings(ann.open_tab("/")) == ["{at_risk} 1 day."]
+    ask_about(bo, hat)
+    say_yes(ann, hat)
+    expect warnings(ann.open_tab("/")) == [] and warnings(bo.open_tab("/")) == []
+
+    skip_to("04-04 19:59")
+    var mail = Inboxes()
+    final = mail.by("04-04 20:01").first_where(it => it.subject == "The result for March 2027")
+      else panic("the result comes")
+    expect final.to == "Ann"
+      and final.text.lines()[..4] == [
+        "March 2027: It was a tie.",
+        "Score: You 0, Bo 0",
+        "Played for: A new car",
+        "March began with “Breakfast in bed”. Bo last changed the stake on Mar 31.",
+      ]
   })
 }

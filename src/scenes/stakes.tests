@@ -2,9 +2,9 @@
 import test_tabs { css }
 import server/scenarios { TestClient, kill, start }
 import ../../share/terms { Terms }
-import ../couples { ann_and_bo, change_to }
+import ../couples { ann_and_bo, change_to, end_match }
 import ../days { back_after, skip_days }
-import ../invitations { usual_terms }
+import ../invitations { invite, usual_terms }
 import ../main { play, play_on }
 import ../outbox { Inboxes, skip_to }
 
@@ -60,6 +60,31 @@ test "a month whose stake is changed back has no such line" with test_tabs {
     skip_days(1)
     set_stake(ann, "Breakfast in bed")
     expect lines_at(bo, "/months/2027-03") == []
+  })
+}
+
+test "the line follows the stake's last change, and ends with its match" with test_tabs {
+  play(() => {
+    (ann, bo) = ann_and_bo()
+    skip_days(4)
+    set_stake(ann, "Dinner")
+    skip_days(1)
+    set_stake(bo, "Tea")
+    skip_days(1)
+    in_euros = Terms { ..usual_terms, stake: "Tea", currency: :eur }
+    change_to(ann, in_euros)
+    expect lines_at(ann, "/months/2027-03")
+      == ["March began with “Breakfast in bed”. Bo last changed the stake on Mar 6."]
+    change_to(ann, Terms { ..in_euros, stake: "Breakfast in bed " })
+    expect lines_at(ann, "/months/2027-03")
+      == ["March began with “Breakfast in bed”. You last changed the stake on Mar 7."]
+
+    end_match(bo)
+    bo.send(Server.invitations.accept(invite(ann, Terms { ..usual_terms, stake: "Paris" })))
+    expect ann.open_tab("/months/2027-03").texts(css(".stake, .stake-change"))
+      == ["Playing for: Paris"]
+    bos = bo.open_tab("/")
+    expect bos.is_visible("Playing for: Paris") and bos.count(css(".notice")) == 0
   })
 }
 
