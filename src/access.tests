@@ -11,9 +11,10 @@ import ./excuses { ask_about, say_yes }
 import ./invitations { invite, usual_terms }
 import ./main { play }
 import ./months
+import ./outbox { skip_to }
 import ./passes { earn_pass, spend_on }
-import ./purchases { buy }
-import ./couples { ann_and_bo, match_of }
+import ./purchases { buy, first_days }
+import ./couples { ann_and_bo, change_to, match_of }
 import ./days { skip_days, stay_clear }
 import ./subscriptions { set_mail, stop_code_of }
 
@@ -24,13 +25,22 @@ test "each route keeps users apart" with scenarios {
     :shared("/_calls/account/join"),
     :shared("/_calls/reset/*"),
     :shared("/_calls/couples/zones"),
-    // Every couple has the same dates.
-    :shared_input("/_calls/days/report_clear", "date"),
     // A link works for whoever holds it.
     :shared_input("/_calls/invitations/offer", "code"),
     :shared_input("/_calls/invitations/accept", "code"),
     :shared_input("/_calls/subscriptions/turn_off", "code"),
   ])
+}
+
+test "a report that names another couple's match is refused, and changes neither" with scenarios {
+  play(() => {
+    ((ann, bo), cy, di) = (ann_and_bo(), joined("Cy"), joined("Di"))
+    di.send(Server.invitations.accept(invite(cy)))
+    stay_clear(cy, march(1))
+    expect cy.send(Server.days.report_clear(match_of(ann), march(1))) fails e
+      and e.message == "That match has ended, so nothing was changed."
+    expect [ann, bo, cy].flat_map(it => first_days(it, 1)) == ["unreported", "unreported", "clear"]
+  })
 }
 
 // This plays a scene twice, changing only a secret, and fails if any route then sends an outsider
@@ -151,11 +161,21 @@ test "the code that turns mail off goes only to its owner's inbox" with scenario
 // This is called for each of two households, on one server. Each has a couple, and someone who is
 // still waiting for their partner.
 fn set_up_users(name: Str) -> Customer {
+  // The test expects one household's dates to be refused for the other. They live on either side of
+  // the date line, so that one ends up with March 1 to 3, and the other with March 4 and 5.
+  (zone, first_midnight) = if name == access_test.names[0] {
+    ("Pacific/Pago_Pago", "03-01 11:00")
+  } else {
+    ("Pacific/Kiritimati", "03-03 10:00")
+  }
+
+  skip_to(first_midnight)
+  agreed = Terms { ..usual_terms, zone }
   (host, guest) = (joined(name), joined("guest-{name}"))
   (single, signed_out) = (joined("single-{name}"), joined("old-{name}"))
   expect signed_out.post("/_calls/sign_out", "").status() == 204
   _ = invite(single)
-  guest.send(Server.invitations.accept(invite(host)))
+  guest.send(Server.invitations.accept(invite(host, agreed)))
   today = host.send(Server.couples.mine()).today
   shoes = buy(host, today, "Shoes for {name}")
   (typed, priced) =
@@ -172,15 +192,15 @@ fn set_up_users(name: Str) -> Customer {
   guest.send(Server.passes.spend(buy(guest, today, "Donut for {name}").seen_by(guest)))
   _ = host.send(Server.months.one(today.year_month()))
   for item in ["Hat", "Scarf", "Belt"] { ask_about(host, buy(host, today, "{item} for {name}")) }
-  new_terms = Terms { ..usual_terms, stake: "Tea for {name}" }
-  _ = host.send(Server.couples.change_terms(match_of(host), Edit.of(usual_terms, new_terms)))
+  change_to(host, Terms { ..agreed, stake: "Tea for {name}" })
   set_mail(host, MailChoices { ..at_first.all_off(), hour: 21 })
   guest.send(Server.subscriptions.turn_off(stop_code_of(guest, "guest-{name}")))
 
-  // The guest hasn't reported either day, so the socks can still move.
-  skip_days(2)
-  [later, earlier] = [2, 1].filter_map(count => today.plus_days(count)) else panic("they're dates")
-  _ = buy(host, later, "Socks for {name}").move_to(host, earlier)
+  // The guest hasn't reported the second day, so a purchase can still move off it.
+  skip_days(1)
+  later = host.send(Server.couples.mine()).today
+  _ = buy(host, later, "Socks for {name}").move_to(host, today)
   ask_about(host, buy(host, later, "Gloves for {name}"))
+  _ = buy(host, later, "Boots for {name}")
   Customer { people: [host, guest, single], refused: [(signed_out, "/_calls/home/header")] }
 }
