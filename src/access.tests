@@ -1,20 +1,20 @@
-import calls { Edit, Seen }
+import calls { Edit }
 import server/access_test { Customer }
 import server/scenarios { TestClient, anonymous, checkpoint, wait }
 import server/two_worlds
 import ../share/details { Details }
 import ../share/mail_choices { at_first, MailChoices }
 import ../share/terms { Terms }
-import ./account { joined }
+import ./account { joined, rename_to }
 import ./calendar { date, march }
-import ./excuses { ask_about, say_yes }
-import ./invitations { invite, usual_terms }
+import ./excuses { ask_about, say_no, say_yes, withdraw_request }
+import ./invitations { invite, start_match, usual_terms }
 import ./main { play }
 import ./months
 import ./outbox { skip_to }
 import ./passes { earn_pass, spend_on }
-import ./purchases { buy, first_days }
-import ./couples { ann_and_bo, change_to, match_of }
+import ./purchases { buy, correct_to, first_days }
+import ./couples { ann_and_bo, end_match, match_of, set_stake }
 import ./days { skip_days, stay_clear }
 import ./subscriptions { set_mail, stop_code_of }
 
@@ -35,7 +35,7 @@ test "each route keeps users apart" with scenarios {
 test "a report that names another couple's match is refused, and changes neither" with scenarios {
   play(() => {
     ((ann, bo), cy, di) = (ann_and_bo(), joined("Cy"), joined("Di"))
-    di.send(Server.invitations.accept(invite(cy)))
+    start_match(cy, di)
     stay_clear(cy, march(1))
     expect cy.send(Server.days.report_clear(match_of(ann), march(1))) fails e
       and e.message == "That match has ended, so nothing was changed."
@@ -78,7 +78,7 @@ test "another couple can't tell that someone has bought anything" with scenarios
   set_time_limit(5m)
   two_worlds.run(play, worlds => {
     ((ann, bo), mal) = (ann_and_bo(), joined("mal"))
-    mal.send(Server.invitations.accept(invite(joined("nia"))))
+    start_match(joined("nia"), mal)
     stay_clear(mal, march(1))
     _ = worlds.secretly(owner: ann, outsiders: [copy mal, anonymous()], () => {
       shoes = buy(ann, march(1), "Shoes", 80)
@@ -95,14 +95,14 @@ test "a former partner can't tell how someone's next match is going" with scenar
   two_worlds.run(play, worlds => {
     ((ann, bo), cy) = (ann_and_bo(), joined("Cy"))
     earn_pass(bo, ann)
-    ann.send(Server.couples.end(match_of(ann)))
-    cy.send(Server.invitations.accept(invite(ann)))
-    bo.send(Server.invitations.accept(invite(joined("Di"))))
+    end_match(ann)
+    start_match(ann, cy)
+    start_match(joined("Di"), bo)
     _ = worlds.secretly(owner: ann, outsiders: [copy bo], () => {
       earn_pass(ann, cy)
       earn_pass(cy, ann)
       spend_on(ann, buy(ann, march(1), "Shoes", 80))
-      _ = ann.send(Server.account.rename(Edit.of("Ann", "Annie")))
+      rename_to(ann, "Annie")
       ann.post_call(
         Server.couples.change_terms(
           match_of(ann),
@@ -170,29 +170,26 @@ fn set_up_users(name: Str) -> Customer {
   }
 
   skip_to(first_midnight)
-  agreed = Terms { ..usual_terms, zone }
   (host, guest) = (joined(name), joined("guest-{name}"))
   (single, signed_out) = (joined("single-{name}"), joined("old-{name}"))
   expect signed_out.post("/_calls/sign_out", "").status() == 204
   _ = invite(single)
-  guest.send(Server.invitations.accept(invite(host, agreed)))
+  start_match(host, guest, Terms { ..usual_terms, zone })
   today = host.send(Server.couples.mine()).today
   shoes = buy(host, today, "Shoes for {name}")
-  (typed, priced) =
-    (shoes.seen_by(host).value.details, Details { item: "Shoes for {name}", price: 80 })
-  _ = host.send(Server.purchases.correct(match_of(host), shoes.id, Edit.of(typed, priced)))
+  correct_to(host, shoes, Details { item: "Shoes for {name}", price: 80 })
   host.send(Server.purchases.take_back(buy(host, today, "Slip by {name}").seen_by(host)))
   stay_clear(guest, today)
   ask_about(host, shoes)
-  host.send(Server.excuses.withdraw(shoes.seen_by(host)))
+  withdraw_request(host, shoes)
   ask_about(host, shoes)
-  guest.send(Server.excuses.decline(shoes.seen_by(guest), "No, {name}"))
+  say_no(guest, shoes, "No, {name}")
   ask_about(host, shoes)
   say_yes(guest, shoes)
   guest.send(Server.passes.spend(buy(guest, today, "Donut for {name}").seen_by(guest)))
   _ = host.send(Server.months.one(today.year_month()))
   for item in ["Hat", "Scarf", "Belt"] { ask_about(host, buy(host, today, "{item} for {name}")) }
-  change_to(host, Terms { ..agreed, stake: "Tea for {name}" })
+  set_stake(host, "Tea for {name}")
   set_mail(host, MailChoices { ..at_first.all_off(), hour: 21 })
   guest.send(Server.subscriptions.turn_off(stop_code_of(guest, "guest-{name}")))
 

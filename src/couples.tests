@@ -1,10 +1,10 @@
 import tasks
 import server/scenarios { TestClient }
-import ./account { joined }
+import ./account { joined, rename_to }
 import ./calendar { march }
 import ./days
 import ./home
-import ./invitations { invite, usual_terms }
+import ./invitations { invite, start_match, usual_terms }
 import ./main { play }
 import ./passes { earn_pass, in_hand }
 
@@ -13,7 +13,7 @@ with scenarios
 // Starts a match between Ann and Bo. A scene begins on 2027-03-01, just after 09:00 UTC.
 pub fn ann_and_bo(agreed: Terms = usual_terms) -> (TestClient, TestClient) {
   (ann, bo) = (joined("Ann"), joined("Bo"))
-  bo.send(Server.invitations.accept(invite(ann, agreed)))
+  start_match(ann, bo, agreed)
   (ann, bo)
 }
 
@@ -22,6 +22,10 @@ pub fn match_of(partner: TestClient) -> Text { partner.send(Server.couples.mine(
 pub fn change_to(partner: TestClient, agreed: Terms) {
   was = partner.send(Server.couples.mine()).terms
   _ = partner.send(Server.couples.change_terms(match_of(partner), Edit.of(was, agreed)))
+}
+
+pub fn set_stake(partner: TestClient, stake: Str) {
+  change_to(partner, Terms { ..partner.send(Server.couples.mine()).terms, stake })
 }
 
 pub fn end_match(partner: TestClient) { partner.send(Server.couples.end(match_of(partner))) }
@@ -98,7 +102,7 @@ test "if both change the stake at once, the one who is refused is told, and Marc
 test "a new name is shown to the partner" {
   play(() => {
     (ann, bo) = ann_and_bo()
-    _ = ann.send(Server.account.rename(Edit.of("Ann", "Annie")))
+    rename_to(ann, "Annie")
     expect bo.send(Server.couples.mine()).partner_name == "Annie"
   })
 }
@@ -106,7 +110,7 @@ test "a new name is shown to the partner" {
 test "ending a match frees both partners, and leaves other matches alone" {
   play(() => {
     ((ann, bo), cy, di) = (ann_and_bo(), joined("Cy"), joined("Di"))
-    di.send(Server.invitations.accept(invite(cy)))
+    start_match(cy, di)
     earn_pass(ann, bo)
     earn_pass(cy, di)
     ending = Server.couples.end(match_of(ann))
@@ -115,7 +119,7 @@ test "ending a match frees both partners, and leaves other matches alone" {
     expect ann.send(Server.couples.mine()) fails e and e.kind is :not_found
     expect in_hand(cy) == (1, 0)
 
-    ann.send(Server.invitations.accept(invite(bo)))
+    start_match(bo, ann)
     expect in_hand(ann) == (0, 0)
       and ann.send(Server.days.one(march(1))).theirs.standing is :unreported
     expect ann.send(ending) fails e and e.message == "That match has ended, so nothing was changed."

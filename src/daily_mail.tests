@@ -1,11 +1,11 @@
 import server/scenarios { TestClient, kill, start }
-import ../share/mail_choices { at_first, MailChoices }
+import ../share/mail_choices { MailChoices }
 import ../share/terms { Terms }
 import ./account { joined }
 import ./calendar { march }
 import ./couples { ann_and_bo, change_to, end_match }
 import ./days { stay_clear }
-import ./invitations { invite, usual_terms }
+import ./invitations { start_match, usual_terms }
 import ./main { play }
 import ./outbox { Inboxes, skip_to, wait_until }
 import ./subscriptions { mail_of, set_mail }
@@ -99,7 +99,7 @@ test "a match that begins after my hour is checked at once, unless that date has
     var mail = Inboxes()
     expect mail.days_by("03-01 21:00") == ["Ann: Mar 1", "Bo: Mar 1"]
     end_match(ann)
-    cy.send(Server.invitations.accept(invite(ann)))
+    start_match(ann, cy)
     expect mail.days_by("03-01 21:01") == ["Cy: Mar 1"]
     expect mail.days_by("03-02 20:01") == ["Ann: Mar 1, Mar 2", "Cy: Mar 1, Mar 2"]
   })

@@ -1,13 +1,12 @@
-import calls { Edit }
 import tasks
 import server/scenarios { TestClient }
 import ../share/details { Details }
 import ./calendar { march }
-import ./couples { ann_and_bo, match_of }
+import ./couples { ann_and_bo }
 import ./days { outcome_on, stay_clear }
 import ./main { play }
 import ./passes { earn_pass, spend_on }
-import ./purchases { Bought, buy }
+import ./purchases { Bought, buy, correct_to }
 
 with scenarios
 
@@ -17,6 +16,14 @@ pub fn ask_about(buyer: TestClient, bought: Bought, plea: Note = "") {
 
 pub fn say_yes(partner: TestClient, bought: Bought, reply: Note = "") {
   partner.send(Server.excuses.grant(bought.seen_by(partner), reply))
+}
+
+pub fn say_no(partner: TestClient, bought: Bought, reply: Note = "") {
+  partner.send(Server.excuses.decline(bought.seen_by(partner), reply))
+}
+
+pub fn withdraw_request(buyer: TestClient, bought: Bought) {
+  buyer.send(Server.excuses.withdraw(bought.seen_by(buyer)))
 }
 
 test "a granted request makes the buyer clear, once it's their last unexcused purchase" {
@@ -54,22 +61,17 @@ test "a declined purchase can be asked about again, but not taken back" {
     (ann, bo) = ann_and_bo()
     shoes = buy(ann, march(1), "Shoes")
     ask_about(ann, shoes, "Half price")
-    bo.send(Server.excuses.decline(shoes.seen_by(bo), "You have nine pairs"))
+    say_no(bo, shoes, "You have nine pairs")
     expect shoes.listed_for(ann).shown.reply == "You have nine pairs"
 
     // The old answer would read as an answer to the new request.
     ask_about(ann, shoes, "Not in green")
     asked_again = shoes.listed_for(bo).shown
     expect (asked_again.plea, asked_again.reply) == ("Not in green", "")
-    ann.send(Server.excuses.withdraw(shoes.seen_by(ann)))
+    withdraw_request(ann, shoes)
     expect ann.send(Server.purchases.take_back(shoes.seen_by(ann))) fails e
       and e.message == "You've asked about that purchase, so it stays."
   })
-}
-
-fn correct_to(buyer: TestClient, bought: Bought, typed: Details) {
-  was = bought.listed_for(buyer).shown.details
-  _ = buyer.send(Server.purchases.correct(match_of(buyer), bought.id, Edit.of(was, typed)))
 }
 
 test "a declined television can't become gum, even after it's asked about again and withdrawn" {
@@ -78,16 +80,16 @@ test "a declined television can't become gum, even after it's asked about again 
     television = buy(ann, march(1), "Television", 900)
     (cheaper, gum) = (Details { item: "Television", price: 850 }, Details { item: "Gum", price: 1 })
     ask_about(ann, television)
-    ann.send(Server.excuses.withdraw(television.seen_by(ann)))
+    withdraw_request(ann, television)
     correct_to(ann, television, cheaper)
 
     ask_about(ann, television)
-    bo.send(Server.excuses.decline(television.seen_by(bo), "We have one"))
+    say_no(bo, television, "We have one")
     refusal = "That purchase has been declined, so it can't be corrected."
     expect correct_to(ann, television, gum) fails e and e.message == refusal
     for _ in 0..2 {
       ask_about(ann, television)
-      ann.send(Server.excuses.withdraw(television.seen_by(ann)))
+      withdraw_request(ann, television)
       expect correct_to(ann, television, gum) fails e and e.message == refusal
       expect television.listed_for(ann).actions == [:ask]
     }
@@ -124,15 +126,10 @@ test "a request isn't granted from a screen that shows an older price" {
     ask_about(ann, shoes)
     as_bo_saw_it = shoes.seen_by(bo)
     granting = Server.excuses.grant(as_bo_saw_it, "")
-    ann.send(Server.excuses.withdraw(shoes.seen_by(ann)))
+    withdraw_request(ann, shoes)
     expect bo.send(granting) fails e and e.message == "Your partner has withdrawn that request."
 
-    cheap = as_bo_saw_it.value.details
-    _ = ann.send(Server.purchases.correct(match_of(ann), shoes.id, Edit.of(cheap, Details {
-      ..cheap,
-      price: 800,
-    })))
-
+    correct_to(ann, shoes, Details { item: "Shoes", price: 800 })
     ask_about(ann, shoes)
     expect bo.send(granting) fails e and e.code == "changed_elsewhere"
   })

@@ -14,6 +14,10 @@ pub fn invite(host: TestClient, terms: Terms = usual_terms) -> Text {
   host.send(Server.invitations.mine())?.code else panic("it has just been made")
 }
 
+pub fn start_match(host: TestClient, guest: TestClient, terms: Terms = usual_terms) {
+  guest.send(Server.invitations.accept(invite(host, terms)))
+}
+
 test "an invitation takes an account, and a time zone that exists" {
   play(() => {
     ann = joined("ann")

@@ -4,7 +4,7 @@ import ../share/mail_choices { at_first, MailChoices }
 import ../share/terms { Terms }
 import ./account { signed_in }
 import ./calendar { date, march }
-import ./couples { ann_and_bo, change_to }
+import ./couples { ann_and_bo, change_to, set_stake }
 import ./excuses { ask_about }
 import ./invitations { usual_terms }
 import ./main { play }
@@ -34,7 +34,7 @@ test "Bo is warned of what his silence will cost, and then both get the result, 
   play(() => {
     (ann, bo) = play_march("s", "c....")
     var mail = Inboxes()
-    change_to(bo, Terms { ..usual_terms, stake: "A car" })
+    set_stake(bo, "A car")
     [reminder] = mail.by("04-03 09:00") else panic("one mail comes")
     expect reminder.to == "Bo" and reminder.body() == """
       You haven't reported:

@@ -8,7 +8,7 @@ import ../share/terms { Terms }
 import ./calendar { date, march }
 import ./couples { ann_and_bo, change_to }
 import ./days { stay_clear }
-import ./excuses { ask_about, say_yes }
+import ./excuses { ask_about, say_no, say_yes, withdraw_request }
 import ./invitations { usual_terms }
 import ./main { play }
 import ./outbox { Inboxes, skip_to }
@@ -100,9 +100,7 @@ fn decide(edit model: Model, players: [TestClient], at: Int, choice: Int) {
     return
   }
 
-  if choice < 2 {
-    return buyer.send(Server.excuses.withdraw(entry.bought.seen_by(buyer)))
-  }
+  if choice < 2 { return withdraw_request(buyer, entry.bought) }
 
   is_granted = choice == 2
   model.entries[at].is_excused = is_granted
@@ -110,7 +108,7 @@ fn decide(edit model: Model, players: [TestClient], at: Int, choice: Int) {
   if is_granted {
     say_yes(partner, entry.bought, "Secret reply")
   } else {
-    partner.send(Server.excuses.decline(entry.bought.seen_by(partner), "Secret reply"))
+    say_no(partner, entry.bought, "Secret reply")
   }
 
   if model.choices[entry.buyer].requests {

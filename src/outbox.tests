@@ -9,8 +9,8 @@ import ./account { signed_in }
 import ./calendar { date, march }
 import ./couples { ann_and_bo, end_match }
 import ./days { stay_clear }
-import ./excuses { ask_about, say_yes }
-import ./invitations { invite }
+import ./excuses { ask_about, say_no, say_yes, withdraw_request }
+import ./invitations { start_match }
 import ./main { play }
 import ./passes { in_hand }
 import ./purchases { buy }
@@ -114,7 +114,7 @@ test "mail that can't be sent comes later if it's still needed" {
       else => end_match(bo)
     }
 
-    if meanwhile == "new match" { bo.send(Server.invitations.accept(invite(ann))) }
+    if meanwhile == "new match" { start_match(ann, bo) }
     if meanwhile == "restart" {
       kill()
       start([])
@@ -192,11 +192,7 @@ test "an answer is tried through its month's last open day, and no longer" {
     var mail = Inboxes()
     set_peer("smtp", :down)
     answer = each("granted", "declined")
-    if answer == "granted" {
-      say_yes(bo, shoes)
-    } else {
-      bo.send(Server.excuses.decline(shoes.seen_by(bo), ""))
-    }
+    if answer == "granted" { say_yes(bo, shoes) } else { say_no(bo, shoes) }
 
     is_mended_in_time = each(true, false)
     wait_until(if is_mended_in_time { "04-03 23:45" } else { "04-04 00:00" })
@@ -216,7 +212,7 @@ test "of all that befalls a request while mail is down, only the last is told" {
     for _ in 0..2 {
       ask_about(ann, shoes)
       wait(15m)
-      bo.send(Server.excuses.decline(shoes.seen_by(bo), ""))
+      say_no(bo, shoes)
     }
 
     last = each("declined", "asked", "granted")
@@ -242,7 +238,7 @@ test "a request that's made again while a slow relay has its mail is mailed once
     ask_about(ann, shoes)
     set_peer("smtp", :slow(9m))
     wait(10m + 5s)
-    ann.send(Server.excuses.withdraw(shoes.seen_by(ann)))
+    withdraw_request(ann, shoes)
     ask_about(ann, shoes)
     wait(10m)
     expect mail.by("03-01 10:00").size == 1

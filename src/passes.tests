@@ -3,7 +3,7 @@ import server/scenarios { TestClient, kill, start }
 import ./calendar { date, march }
 import ./couples { ann_and_bo }
 import ./days { outcome_on, skip_days }
-import ./excuses { ask_about, say_yes }
+import ./excuses { ask_about, say_no, say_yes }
 import ./main { play }
 import ./purchases { Bought, buy }
 
@@ -50,7 +50,7 @@ test "declining earns nothing, and a partner's pass can't be spent" {
     earn_pass(ann, bo)
     (shoes, donut) = (buy(ann, march(1), "Shoes"), buy(bo, march(1), "Donut"))
     ask_about(ann, shoes)
-    bo.send(Server.excuses.decline(shoes.seen_by(bo), ""))
+    say_no(bo, shoes)
     expect spend_on(bo, donut) fails e and e.message.starts_with("You have no pass to spend.")
     expect spend_on(ann, donut) fails e and e.message == "That isn't your purchase."
     expect in_hand(ann) == (1, 0)

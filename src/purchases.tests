@@ -5,8 +5,8 @@ import ./account { joined }
 import ./calendar { date, march }
 import ./couples { ann_and_bo, match_of }
 import ./days { back_after, outcome_on, skip_days, stay_clear }
-import ./excuses { ask_about, say_yes }
-import ./invitations { invite }
+import ./excuses { ask_about, say_yes, withdraw_request }
+import ./invitations { start_match }
 import ./main { play }
 
 with scenarios
@@ -28,6 +28,11 @@ pub fn Bought.listed_for(self, viewer: TestClient) -> ListedPurchase {
 
 pub fn Bought.seen_by(self, viewer: TestClient) -> Seen<ShownPurchase> {
   Seen.of(@listed_for(viewer).shown)
+}
+
+pub fn correct_to(buyer: TestClient, bought: Bought, typed: Details) {
+  was = bought.listed_for(buyer).shown.details
+  _ = buyer.send(Server.purchases.correct(match_of(buyer), bought.id, Edit.of(was, typed)))
 }
 
 // The call that a form would make if it were opened now, and given this day and perhaps a name.
@@ -101,13 +106,7 @@ test "once its day counts, a purchase can be corrected but not taken back" {
       and e.message.starts_with("That day has counted")
 
     mended = Details { item: "Shoes", price: 80 }
-    _ = ann.send(
-      Server.purchases.correct(
-        match_of(ann),
-        shoes.id,
-        Edit.of(before_it_counted.value.details, mended),
-      )
-    )
+    correct_to(ann, shoes, mended)
     expect shoes.listed_for(bo).shown.details == mended
   })
 }
@@ -115,7 +114,7 @@ test "once its day counts, a purchase can be corrected but not taken back" {
 test "another couple can't reach a purchase, even with its id" {
   play(() => {
     ((ann, _), mal) = (ann_and_bo(), joined("Mal"))
-    mal.send(Server.invitations.accept(invite(joined("Nia"))))
+    start_match(joined("Nia"), mal)
     shoes = buy(ann, march(1), "Shoes")
     forged = ShownPurchase {
       ..shoes.listed_for(ann).shown,
@@ -184,7 +183,7 @@ test "a purchase reports its new day, and its old one is unreported once it has 
 test "only I move my purchase, and only to another open day" {
   play(() => {
     ((ann, bo), mal, single) = (ann_and_bo(), joined("Mal"), joined("Cy"))
-    mal.send(Server.invitations.accept(invite(joined("Nia"))))
+    start_match(joined("Nia"), mal)
     skip_days(4)
     hat = buy(ann, march(4), "Hat")
     for (caller, to, reason) in [
@@ -245,7 +244,7 @@ test "a withdrawn purchase can move, and still can't be taken back" {
     skip_days(1)
     shoes = buy(ann, march(2), "Shoes")
     ask_about(ann, shoes)
-    ann.send(Server.excuses.withdraw(shoes.seen_by(ann)))
+    withdraw_request(ann, shoes)
     moved = shoes.move_to(ann, march(1))
     expect ann.send(Server.purchases.take_back(moved.seen_by(ann))) fails e
       and e.message == "You've asked about that purchase, so it stays."
@@ -258,14 +257,10 @@ test "a move is refused after another screen's move or new name, and changes not
     skip_days(2)
     pizza = buy(ann, march(3), "Pizza")
     late = pizza.move_call(ann, march(2), "Pasta")
-    was = pizza.seen_by(ann).value.details
     match each("moved", "moved and back", "renamed") {
       "moved" => _ = pizza.move_to(ann, march(1))
       "moved and back" => _ = pizza.move_to(ann, march(1)).move_to(ann, march(3))
-      else => _ = ann.send(Server.purchases.correct(match_of(ann), pizza.id, Edit.of(was, Details {
-        ..was,
-        item: "Pie",
-      })))
+      else => correct_to(ann, pizza, Details { item: "Pie", price: none })
     }
 
     saved = (stored_rows("purchases"), stored_rows("reports"))

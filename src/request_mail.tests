@@ -1,10 +1,9 @@
-import calls { Edit }
 import server/scenarios { stored_rows }
 import ../share/mail_choices { at_first, MailChoices }
-import ./account
+import ./account { rename_to }
 import ./calendar { march }
 import ./couples { ann_and_bo, end_match }
-import ./excuses { ask_about, say_yes }
+import ./excuses { ask_about, say_yes, withdraw_request }
 import ./main { play }
 import ./outbox { Inboxes, skip_to, wait_until }
 import ./passes { earn_pass, spend_on }
@@ -24,7 +23,7 @@ test "the ten minutes begin again if a request is withdrawn and made again" {
     wait_until("03-01 10:00")
     ask_about(ann, television)
     wait_until("03-01 10:05")
-    ann.send(Server.excuses.withdraw(television.seen_by(ann)))
+    withdraw_request(ann, television)
     wait_until("03-01 10:08")
     ask_about(ann, television)
     expect mail.by("03-01 10:17") == []
@@ -44,7 +43,7 @@ test "a request that ends in its first ten minutes isn't mailed, and only an ans
     ending = each("grant", "withdraw", "spend", "end")
     match ending {
       "grant" => say_yes(bo, shoes)
-      "withdraw" => ann.send(Server.excuses.withdraw(shoes.seen_by(ann)))
+      "withdraw" => withdraw_request(ann, shoes)
       "spend" => spend_on(ann, shoes)
       else => end_match(ann)
     }
@@ -69,7 +68,7 @@ test "each purchase is mailed about once a date, and again if it's asked about o
     expect mail.subjects_by("03-01 23:45") == [ann_asks, ann_asks]
     for (bought, when) in [(shoes, "03-01 23:49"), (hat, "03-01 23:51")] {
       wait_until(when)
-      ann.send(Server.excuses.withdraw(bought.seen_by(ann)))
+      withdraw_request(ann, bought)
       ask_about(ann, bought)
     }
 
@@ -113,7 +112,7 @@ test "no name keeps a request from being mailed, or adds a line to it" {
       ("A\u{0}\t\u{7f}nn", "A   nn"),
       ("Zoë\u{85}\u{2028} =?utf-8?q?x?= 🐷", "Zoë\u{85}\u{2028} =?utf-8?q?x?= 🐷"),
     )
-    _ = ann.send(Server.account.rename(Edit.of("Ann", typed)))
+    rename_to(ann, typed)
     var mail = Inboxes()
     ask_about(ann, buy(ann, march(1), "Shoes"))
     expect mail.subjects_by("03-01 10:00") == ["Bo: {shown} asks you to excuse a purchase"]

@@ -1,15 +1,14 @@
 // Which changes stop a decision about a purchase.
-import calls { Edit }
 import test_tabs { BrowserTab, css }
 import server/scenarios { becomes_true, wait }
 import ../../share/details { Details }
 import ../calendar { march }
-import ../couples { ann_and_bo, match_of }
+import ../couples { ann_and_bo }
 import ../days { skip_days, stay_clear }
-import ../excuses { ask_about }
+import ../excuses { ask_about, say_no }
 import ../main { play }
 import ../passes { earn_pass }
-import ../purchases { buy }
+import ../purchases { buy, correct_to }
 
 with scenarios
 
@@ -32,7 +31,7 @@ test "a request from an up-to-date form is saved at the first press" with test_t
       tab.click("Ask to excuse Hat")
       tab.click("Send request")
       expect not was_refused(tab) and tab.is_visible("Waiting for Bo")
-      bo.send(Server.excuses.decline(hat.seen_by(bo), ""))
+      say_no(bo, hat)
       expect becomes_true(5s, () => tab.is_visible("Ask again"))
     }
   })
@@ -62,12 +61,7 @@ test "a correction that's opened after another screen's is saved at the first pr
     tab = ann.open_tab(first_day)
     tab.click("Correct Hat")
     tab.click("Cancel")
-    was = hat.listed_for(ann).shown.details
-    _ = ann.send(Server.purchases.correct(match_of(ann), hat.id, Edit.of(was, Details {
-      ..was,
-      price: 20,
-    })))
-
+    correct_to(ann, hat, Details { item: "Hat", price: 20 })
     wait(5s)
     tab.click("Correct Hat")
     tab.type("What was it?", "Cap")

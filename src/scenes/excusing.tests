@@ -4,7 +4,7 @@ import server/scenarios { becomes_true, wait }
 import ../calendar { march }
 import ../couples { ann_and_bo }
 import ../days { skip_days, stay_clear }
-import ../excuses { ask_about }
+import ../excuses { ask_about, say_no }
 import ../main { play }
 import ../passes { earn_pass, in_hand, spend_on }
 import ../purchases { buy }
@@ -73,7 +73,7 @@ test "a form that was open before a decline can't correct the purchase" with tes
     tab.type("What was it?", "Gum")
     tab.type("Price in USD (optional)", "1")
     ask_about(ann, television)
-    bo.send(Server.excuses.decline(television.seen_by(bo), "We have one"))
+    say_no(bo, television, "We have one")
     wait(each(0s, 5s))
     tab.click("Save")
     expect tab.has_text(css("dialog"), "That purchase has been declined, so it can't be corrected.")

@@ -1,8 +1,7 @@
 // The first screen, from day to day.
-import calls { Edit }
 import test_tabs { BoundingBox, BrowserTab, css }
 import server/scenarios { becomes_true, move_clock, wait }
-import ../account
+import ../account { rename_to }
 import ../calendar { march }
 import ../../share/terms { Terms }
 import ../couples { ann_and_bo, change_to }
@@ -85,7 +84,7 @@ test "a tab that's left open moves to the new month, and recaps the last" with t
 fn crowded_first_screen(name: Str, stake: Str, is_longest: Bool) -> BrowserTab {
   skip_days(29)
   (ann, bo) = ann_and_bo()
-  _ = bo.send(Server.account.rename(Edit.of("Bo", name)))
+  rename_to(bo, name)
   moved = if is_longest {
     Terms { ..usual_terms, stake: "M".repeat(80), zone: "Europe/Berlin" }
   } else {

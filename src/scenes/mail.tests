@@ -7,7 +7,7 @@ import ../account { joined, sign_in_by_form }
 import ../calendar { march }
 import ../couples { ann_and_bo, end_match }
 import ../excuses { ask_about }
-import ../invitations { invite, usual_terms }
+import ../invitations { start_match, usual_terms }
 import ../main { play }
 import ../months { report_days }
 import ../outbox { Inboxes, Received, skip_to, wait_until }
@@ -128,7 +128,7 @@ test "mail stays off in the next match, but a password reset still comes" with t
     var mail = Inboxes()
     expect mail.by("03-02 21:00").map(it => it.to) == ["Ann"]
     end_match(ann)
-    cy.send(Server.invitations.accept(invite(bo)))
+    start_match(bo, cy)
     expect mail.by("03-03 21:00").map(it => it.to) == ["Cy", "Cy"]
 
     anonymous().send(Server.reset.send_link("Bo@example.com"))

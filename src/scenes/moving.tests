@@ -1,18 +1,17 @@
 // Correcting a purchase's day, through the page.
-import calls { Edit }
 import test_tabs { BrowserTab, css }
 import server/scenarios { TestClient, becomes_true, wait }
 import ../../share/details { Details }
 import ../../share/terms { Terms }
 import ../account
 import ../calendar { date, march }
-import ../couples { ann_and_bo, change_to, match_of }
+import ../couples { ann_and_bo, change_to }
 import ../days { back_after, skip_days, stay_clear }
 import ../excuses { ask_about }
 import ../invitations { usual_terms }
 import ../main { play }
 import ../outbox { Inboxes, skip_to }
-import ../purchases { buy, first_days }
+import ../purchases { buy, correct_to, first_days }
 
 with scenarios
 
@@ -234,12 +233,7 @@ test "another screen's new price comes into the form, and moves with it" with te
     pizza = buy(ann, march(2), "Pizza", 18)
     tab = ann.open_tab("/")
     tab.click("Correct Pizza")
-    was = pizza.seen_by(ann).value.details
-    _ = ann.send(Server.purchases.correct(match_of(ann), pizza.id, Edit.of(was, Details {
-      ..was,
-      price: 20,
-    })))
-
+    correct_to(ann, pizza, Details { item: "Pizza", price: 20 })
     expect becomes_true(5s, () => tab.value("Price in USD (optional)") == "20.00")
     tab.type("Day", "Monday, Mar 1")
     tab.click("Save")

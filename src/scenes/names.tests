@@ -1,14 +1,12 @@
 // What a partner who is named "You" is called.
-import calls { Edit }
 import test_tabs { css }
-import server/scenarios { TestClient }
-import ../../share/terms { Terms }
-import ../account { joined }
+import server/scenarios { becomes_true }
+import ../account { joined, rename_to }
 import ../calendar { date, march }
-import ../couples { ann_and_bo, change_to }
+import ../couples { ann_and_bo, set_stake }
 import ../days { back_after, skip_days }
 import ../excuses { ask_about }
-import ../invitations { invite, usual_terms }
+import ../invitations { invite }
 import ../main { play }
 import ../months { report_days }
 import ../outbox { Inboxes }
@@ -17,10 +15,6 @@ import ../purchases { buy }
 
 with scenarios
 
-fn rename(partner: TestClient, was: Str, name: Str) {
-  _ = partner.send(Server.account.rename(Edit.of(was, name)))
-}
-
 test "Ann isn't told that she won because the winner is named You" with test_tabs {
   (name, called) = each(("You", "Your partner"), ("you", "Your partner"), ("Young", "Young"))
   play(() => {
@@ -28,7 +22,7 @@ test "Ann isn't told that she won because the winner is named You" with test_tab
     (ann, bo) = back_after(33)
     report_days(ann, march(1), "s")
     report_days(bo, march(1), "c".repeat(31))
-    rename(bo, "Bo", name)
+    rename_to(bo, name)
     var mail = Inboxes()
     results = mail.by("04-04 20:01").filter(it => it.subject == "The result for March 2027")
     expect results.map(it => it.text.lines()[..2].join(" ")) == [
@@ -44,8 +38,8 @@ test "Ann isn't told that she won because the winner is named You" with test_tab
 test "if both are named You, each is the other's partner, and keeps their own name" with test_tabs {
   play(() => {
     (ann, bo) = ann_and_bo()
-    rename(ann, "Ann", "You")
-    rename(bo, "Bo", "YOU")
+    rename_to(ann, "You")
+    rename_to(bo, "YOU")
     for (partner, typed) in [(copy ann, "You"), (bo, "YOU")] {
       tab = partner.open_tab("/")
       expect tab.texts(css(".own-name, .player strong")) == [typed, "You", "Your partner"]
@@ -64,14 +58,15 @@ fn all_that_ann_reads(name: Str) -> List<Text> {
   play(() => {
     skip_days(30)
     (ann, bo) = (joined("Ann"), joined("Bo"))
-    rename(bo, "Bo", name)
+    rename_to(bo, name)
     tab = ann.open_tab("/join#{invite(bo)}")
+    expect becomes_true(5s, () => tab.is_visible("Accept the challenge"))
     seen += tab.texts(css("main"))
     tab.click("Accept the challenge")
     tab.close()
 
     var mail = Inboxes()
-    change_to(bo, Terms { ..usual_terms, stake: "A car" })
+    set_stake(bo, "A car")
     earn_pass(bo, ann, march(31))
     _ = buy(ann, march(31), "Hat")
     report_days(bo, march(31), "c")

@@ -7,17 +7,13 @@ import ../couples { ann_and_bo, end_match }
 import ../days { skip_days }
 import ../excuses { ask_about }
 import ../home
-import ../invitations { invite }
+import ../invitations { start_match }
 import ../main { play }
 import ../passes { earn_pass }
 import ../purchases { buy, first_days }
 import ../subscriptions { mail_of }
 
 with scenarios
-
-fn start_match(host: TestClient, guest: TestClient) {
-  guest.send(Server.invitations.accept(invite(host)))
-}
 
 fn says_it_ended(tab: BrowserTab) -> Bool { tab.has_text(css("body"), "That match has ended") }
 

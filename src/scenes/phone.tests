@@ -1,13 +1,12 @@
 // Whether the screens fit, above all on a phone.
-import calls { Edit }
 import test_tabs { BrowserTab, css }
 import server/scenarios
 import ../../share/terms { Terms }
-import ../account { joined }
+import ../account { joined, rename_to }
 import ../calendar { date, march }
-import ../couples { ann_and_bo, change_to }
+import ../couples { ann_and_bo, change_to, set_stake }
 import ../days { skip_days, stay_clear }
-import ../excuses { ask_about }
+import ../excuses { ask_about, say_no }
 import ../invitations { invite, usual_terms }
 import ../main { play }
 import ../months { report_days }
@@ -40,8 +39,8 @@ test "every screen holds the widest name, stake, purchase and note" with test_ta
   play(() => {
     skip_days(29)
     (ann, bo) = (joined("Ann"), joined("Bo"))
-    _ = ann.send(Server.account.rename(Edit.of("Ann", wide(40))))
-    _ = bo.send(Server.account.rename(Edit.of("Bo", wide(40))))
+    rename_to(ann, wide(40))
+    rename_to(bo, wide(40))
     code = invite(bo, Terms { ..usual_terms, stake: wide(80) })
     tab = ann.open_tab("/")
     tab.resize(each(360, 1280), 740)
@@ -55,7 +54,7 @@ test "every screen holds the widest name, stake, purchase and note" with test_ta
     earn_pass(bo, ann, march(30), wide(80))
     declined = buy(ann, march(30), wide(80), 99_999_999)
     ask_about(ann, declined, wide(200))
-    bo.send(Server.excuses.decline(declined.seen_by(bo), wide(200)))
+    say_no(bo, declined, wide(200))
     for day in [march(31), date("2027-04-02")] { ask_about(bo, buy(bo, day, wide(80)), wide(200)) }
 
     screens: List<Text> = [
@@ -71,8 +70,8 @@ test "the notices, the warning and a month with no winner hold the widest text" 
   play(() => {
     skip_days(29)
     (ann, bo) = ann_and_bo(Terms { ..usual_terms, stake: wide(80) })
-    _ = bo.send(Server.account.rename(Edit.of("Bo", wide(40))))
-    change_to(bo, Terms { ..usual_terms, stake: wide(78) })
+    rename_to(bo, wide(40))
+    set_stake(bo, wide(78))
     skip_days(3)
     report_days(ann, march(30), "sc")
     report_days(bo, march(30), "c.")

@@ -1,12 +1,10 @@
 // How a month closes when reports are missing.
 import test_tabs { BrowserTab, css }
 import server/scenarios { TestClient, becomes_true }
-import ../../share/terms { Terms }
 import ../calendar { march }
-import ../couples { ann_and_bo, change_to }
+import ../couples { ann_and_bo, set_stake }
 import ../days { back_after, skip_days }
 import ../excuses { ask_about, say_yes }
-import ../invitations { usual_terms }
 import ../main { play }
 import ../months { report_days }
 import ../outbox { Inboxes, skip_to }
@@ -212,7 +210,7 @@ test "an excuse that levels the score ends the warning, and the tie is mailed" w
     report_days(ann, march(30), "c")
     hat = buy(bo, march(30), "Hat")
     skip_to("03-31 23:59")
-    change_to(bo, Terms { ..usual_terms, stake: "A new car" })
+    set_stake(bo, "A new car")
     skip_to("04-02 09:00")
     expect warnings(ann.open_tab("/")) == ["{at_risk} 1 day."]
     ask_about(bo, hat)

@@ -2,15 +2,13 @@
 import test_tabs { css }
 import server/scenarios { TestClient, kill, start }
 import ../../share/terms { Terms }
-import ../couples { ann_and_bo, change_to, end_match }
+import ../couples { ann_and_bo, change_to, end_match, set_stake }
 import ../days { back_after, skip_days }
-import ../invitations { invite, usual_terms }
+import ../invitations { start_match, usual_terms }
 import ../main { play, play_on }
 import ../outbox { Inboxes, skip_to }
 
 with scenarios
-
-fn set_stake(partner: TestClient, stake: Str) { change_to(partner, Terms { ..usual_terms, stake }) }
 
 fn lines_at(partner: TestClient, address: Str) -> List<Text> {
   tab = partner.open_tab(address)
@@ -71,16 +69,15 @@ test "the line follows the stake's last change, and ends with its match" with te
     skip_days(1)
     set_stake(bo, "Tea")
     skip_days(1)
-    in_euros = Terms { ..usual_terms, stake: "Tea", currency: :eur }
-    change_to(ann, in_euros)
+    change_to(ann, Terms { ..usual_terms, stake: "Tea", currency: :eur })
     expect lines_at(ann, "/months/2027-03")
       == ["March began with “Breakfast in bed”. Bo last changed the stake on Mar 6."]
-    change_to(ann, Terms { ..in_euros, stake: "Breakfast in bed " })
+    set_stake(ann, "Breakfast in bed ")
     expect lines_at(ann, "/months/2027-03")
       == ["March began with “Breakfast in bed”. You last changed the stake on Mar 7."]
 
     end_match(bo)
-    bo.send(Server.invitations.accept(invite(ann, Terms { ..usual_terms, stake: "Paris" })))
+    start_match(ann, bo, Terms { ..usual_terms, stake: "Paris" })
     expect ann.open_tab("/months/2027-03").texts(css(".stake, .stake-change"))
       == ["Playing for: Paris"]
     bos = bo.open_tab("/")

@@ -3,7 +3,7 @@ import test_tabs { BrowserTab, css }
 import server/scenarios { TestClient, kill, move_clock, start }
 import ../../share/terms { Terms }
 import ../calendar { date, march }
-import ../couples { ann_and_bo, change_to }
+import ../couples { ann_and_bo, change_to, set_stake }
 import ../days { back_after, skip_days }
 import ../excuses { ask_about }
 import ../invitations { usual_terms }
@@ -97,7 +97,7 @@ test "each month keeps the last stake that it had, through later changes and qui
   play(() => {
     _ = ann_and_bo()
     for (days_later, stake) in [(31, "Tea"), (29, "Cake"), (62, "Paris")] {
-      change_to(back_after(days_later).1, Terms { ..usual_terms, stake })
+      set_stake(back_after(days_later).1, stake)
     }
 
     expect stakes(back_after(31).0)
@@ -112,7 +112,7 @@ test "if the clock is set back into March, it keeps its terms unless they're cha
     (ann, bo) = back_after(-1)
     change_to(bo, car_in_yen)
     expect stakes(ann) == ["Breakfast in bed"]
-    change_to(bo, Terms { ..usual_terms, stake: "Tea" })
+    set_stake(bo, "Tea")
     expect stakes(ann) == ["Tea"]
   })
 }

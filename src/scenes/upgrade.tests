@@ -6,7 +6,7 @@ import ../../share/mail_choices { MailChoices }
 import ../account { signed_in }
 import ../calendar { march }
 import ../days { skip_days }
-import ../excuses { ask_about, say_yes }
+import ../excuses { ask_about, say_yes, withdraw_request }
 import ../main { play_on }
 import ../outbox { Inboxes, wait_until }
 import ../passes { in_hand }
@@ -64,7 +64,7 @@ test "a purchase from before days could be corrected can be moved" {
     skip_days(1)
     bo = signed_in("Bo")
     donut = Bought { date: march(1), id: bo.send(Server.excuses.agenda()).unexcused[0].shown.id }
-    bo.send(Server.excuses.withdraw(donut.seen_by(bo)))
+    withdraw_request(bo, donut)
     _ = donut.move_to(bo, march(2))
     expect first_days(bo, 2) == ["clear", "Donut"]
   })
