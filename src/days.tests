@@ -9,6 +9,8 @@ import ./main { play }
 
 with scenarios
 
+pub const first_day_page = "/days/2027-03-01"
+
 // Moves the server's clock on. A session ends after 30 days.
 pub fn skip_days(count: Int) { move_clock(24h * count) }
 

@@ -2,29 +2,19 @@
 import server/scenarios { TestClient, kill, start, wait }
 import ../share/mail_choices { at_first, MailChoices }
 import ../share/terms { Terms }
-import ./account { signed_in }
 import ./calendar { date, march }
-import ./couples { ann_and_bo, change_to, set_stake }
+import ./couples { change_to, set_stake }
 import ./excuses { ask_about }
 import ./invitations { usual_terms }
 import ./main { play }
-import ./months { report_days }
+import ./months { play_march, report_days }
 import ./outbox { Inboxes, skip_to }
 import ./purchases { buy }
 import ./subscriptions { set_mail }
 
 with scenarios
 
-// Starts a match on March 1, and reports through April 2 that morning. The days after the letters
-// are clear.
-fn play_march(anns: Str, bos: Str) -> (TestClient, TestClient) {
-  _ = ann_and_bo()
-  skip_to("04-02 09:00")
-  (ann, bo) = (signed_in("Ann"), signed_in("Bo"))
-  report_days(ann, march(1), anns.pad_end(33, 'c'))
-  report_days(bo, march(1), bos.pad_end(33, 'c'))
-  (ann, bo)
-}
+const april_2 = date("2027-04-02")
 
 fn report_clear(partners: [TestClient], day: Str) {
   for partner in partners { report_days(partner, date("2027-{day}"), "c") }
@@ -32,7 +22,7 @@ fn report_clear(partners: [TestClient], day: Str) {
 
 test "Bo is warned of what his silence will cost, and then both get the result, once" {
   play(() => {
-    (ann, bo) = play_march("s", "c....")
+    (ann, bo) = play_march("s", "c....", through: april_2)
     var mail = Inboxes()
     set_stake(bo, "A car")
     [reminder] = mail.by("04-03 09:00") else panic("one mail comes")
@@ -73,7 +63,7 @@ test "Bo is warned of what his silence will cost, and then both get the result, 
 test "only a leader whose own withheld days would spoil the month is warned" {
   play(() => {
     (anns, bos, warned) = each(("cc.", "scc..", "Ann"), ("ssc", "cc.", ""), ("c.", ".c", ""))
-    _ = play_march(anns, bos)
+    _ = play_march(anns, bos, through: april_2)
     var mail = Inboxes()
     reminders = mail.by("04-02 20:01")
     expect not reminders.is_empty() and reminders.all(it => it.text.contains("open through Apr 3"))
@@ -83,10 +73,10 @@ test "only a leader whose own withheld days would spoil the month is warned" {
 
 test "a reminder says when March closes just if something in it is March's" {
   play(() => {
-    (ann, _) = play_march("", "")
+    (ann, _) = play_march("", "", through: april_2)
     var mail = Inboxes()
     is_from_march = each(true, false)
-    for day in [if is_from_march { march(31) } else { date("2027-04-01") }, date("2027-04-02")] {
+    for day in [if is_from_march { march(31) } else { date("2027-04-01") }, april_2] {
       ask_about(ann, buy(ann, day, "Shoes"))
     }
 
@@ -109,7 +99,7 @@ const both_results: List<Text> = ["Ann: The result for March 2027", "Bo: The res
 
 test "a result that the server was down for comes at once, through the 7th" {
   play(() => {
-    (ann, bo) = play_march("s", "c....")
+    (ann, bo) = play_march("s", "c....", through: april_2)
     for partner in [ann, bo] { set_mail(partner, only_results) }
     var mail = Inboxes()
     expect mail.by("04-03 12:00") == []
@@ -125,7 +115,7 @@ test "a result that the server was down for comes at once, through the 7th" {
 
 test "a result comes once, whatever happens to the hour, the switch or the zone" {
   play(() => {
-    (ann, bo) = play_march("", "")
+    (ann, bo) = play_march("", "", through: april_2)
     set_mail(ann, only_results)
     set_mail(bo, at_first.all_off())
     var mail = Inboxes()

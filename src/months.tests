@@ -1,7 +1,7 @@
 import server/scenarios { TestClient }
 import ./calendar { date, march }
 import ./couples { ann_and_bo }
-import ./days { skip_days, stay_clear }
+import ./days { back_after, skip_days, stay_clear }
 import ./main { play }
 import ./passes { earn_pass }
 import ./purchases { buy }
@@ -17,6 +17,17 @@ pub fn report_days(partner: TestClient, first: Date, letters: Str) {
     if letter == 'c' { stay_clear(partner, when) }
     if letter == 's' { _ = buy(partner, when, "Treat {when.day}", 10) }
   }
+}
+
+// Starts a match on March 1, and reports its days on the morning of April 2. Those after the
+// letters are clear, as far as `through`.
+pub fn play_march(anns: Str, bos: Str, through: Date = march(31)) -> (TestClient, TestClient) {
+  _ = ann_and_bo()
+  (ann, bo) = back_after(32)
+  count = march(1).through(through).size
+  report_days(ann, march(1), anns.pad_end(count, 'c'))
+  report_days(bo, march(1), bos.pad_end(count, 'c'))
+  (ann, bo)
 }
 
 test "a month's score and totals" {

@@ -4,15 +4,13 @@ import server/scenarios { becomes_true, wait }
 import ../../share/details { Details }
 import ../calendar { march }
 import ../couples { ann_and_bo }
-import ../days { skip_days, stay_clear }
+import ../days { first_day_page, skip_days, stay_clear }
 import ../excuses { ask_about, say_no }
 import ../main { play }
 import ../passes { earn_pass }
 import ../purchases { buy, correct_to }
 
 with scenarios
-
-const first_day = "/days/2027-03-01"
 
 // The page and the server each have their own words for the rest of this.
 fn was_refused(tab: BrowserTab) -> Bool {
@@ -23,7 +21,7 @@ test "a request from an up-to-date form is saved at the first press" with test_t
   play(() => {
     (ann, bo) = ann_and_bo()
     hat = buy(ann, march(1), "Hat")
-    tab = ann.open_tab(first_day)
+    tab = ann.open_tab(first_day_page)
     stay_clear(bo, march(1))
     expect becomes_true(5s, () => tab.is_visible("Bo won"))
     for _ in 0..2 {
@@ -41,7 +39,7 @@ test "a report that comes while the form is open stops one press" with test_tabs
   play(() => {
     (ann, bo) = ann_and_bo()
     hat = buy(ann, march(1), "Hat")
-    tab = ann.open_tab(first_day)
+    tab = ann.open_tab(first_day_page)
     tab.click("Ask to excuse Hat")
     stay_clear(bo, march(1))
     wait(each(0s, 5s))
@@ -58,7 +56,7 @@ test "a correction that's opened after another screen's is saved at the first pr
   play(() => {
     (ann, _) = ann_and_bo()
     hat = buy(ann, march(1), "Hat", 10)
-    tab = ann.open_tab(first_day)
+    tab = ann.open_tab(first_day_page)
     tab.click("Correct Hat")
     tab.click("Cancel")
     correct_to(ann, hat, Details { item: "Hat", price: 20 })

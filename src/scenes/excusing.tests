@@ -3,15 +3,13 @@ import test_tabs { BrowserTab, css }
 import server/scenarios { becomes_true, wait }
 import ../calendar { march }
 import ../couples { ann_and_bo }
-import ../days { skip_days, stay_clear }
+import ../days { first_day_page, skip_days, stay_clear }
 import ../excuses { ask_about, say_no }
 import ../main { play }
 import ../passes { earn_pass, in_hand, spend_on }
 import ../purchases { buy }
 
 with scenarios
-
-const first_day = "/days/2027-03-01"
 
 fn buttons(tab: BrowserTab) -> List<Text> { tab.texts(css(".purchase button")) }
 
@@ -20,7 +18,7 @@ test "Ann asks, and Bo gives up his win for a pass" with test_tabs {
     (ann, bo) = ann_and_bo()
     stay_clear(bo, march(1))
     _ = buy(ann, march(1), "Shoes")
-    (anns, bos) = (ann.open_tab(first_day), bo.open_tab(first_day))
+    (anns, bos) = (ann.open_tab(first_day_page), bo.open_tab(first_day_page))
     expect buttons(anns) == ["Ask to excuse", "Correct"] and buttons(bos).is_empty()
     expect anns.is_visible("An excuse would turn Bo's win into a draw.")
 
@@ -49,11 +47,11 @@ test "Bo declines, so Ann spends a pass" with test_tabs {
     earn_pass(ann, bo)
     _ = buy(bo, march(1), "Donut")
     ask_about(ann, buy(ann, march(1), "Shoes"))
-    bos = bo.open_tab(first_day)
+    bos = bo.open_tab(first_day_page)
     bos.click("Decline Shoes")
     bos.click("Decline the request")
 
-    anns = ann.open_tab(first_day)
+    anns = ann.open_tab(first_day_page)
     expect anns.is_visible("Declined by Bo")
     expect buttons(anns) == ["Ask again", "Spend a pass"]
     anns.click("Spend a pass on Shoes")
@@ -68,7 +66,7 @@ test "a form that was open before a decline can't correct the purchase" with tes
   play(() => {
     (ann, bo) = ann_and_bo()
     television = buy(ann, march(1), "Television", 850)
-    tab = ann.open_tab(first_day)
+    tab = ann.open_tab(first_day_page)
     tab.click("Correct Television")
     tab.type("What was it?", "Gum")
     tab.type("Price in USD (optional)", "1")
@@ -87,7 +85,7 @@ test "a request can be withdrawn" with test_tabs {
   play(() => {
     (ann, _) = ann_and_bo()
     ask_about(ann, buy(ann, march(1), "Shoes"))
-    tab = ann.open_tab(first_day)
+    tab = ann.open_tab(first_day_page)
     expect tab.is_visible("An excuse would make you clear that day.")
     tab.click("Withdraw the request for Shoes")
     expect buttons(tab) == ["Ask again", "Correct"]
@@ -99,7 +97,7 @@ test "of two screens that spend the last pass, the slower one is told" with test
     (ann, bo) = ann_and_bo()
     earn_pass(ann, bo)
     for item in ["Shoes", "Hat"] { _ = buy(ann, march(1), item) }
-    (laptop, phone) = (ann.open_tab(first_day), ann.open_tab(first_day, browser: "phone"))
+    (laptop, phone) = (ann.open_tab(first_day_page), ann.open_tab(first_day_page, browser: "phone"))
     expect laptop.texts(css(".effect"))[0]
       == "An excuse for this alone won't make you clear that day."
     phone.click("Spend a pass on Hat")
@@ -121,7 +119,7 @@ test "a grant that arrives after a pass was spent earns nothing, and says so" wi
     earn_pass(ann, bo)
     shoes = buy(ann, march(1), "Shoes")
     ask_about(ann, shoes)
-    bos = bo.open_tab(first_day)
+    bos = bo.open_tab(first_day_page)
     bos.click("Excuse Shoes")
     bos.set_network(:late_request(2s))
     bos.click("Excuse it and earn a pass")

@@ -6,7 +6,7 @@ import ../../share/terms { Terms }
 import ../account
 import ../calendar { date, march }
 import ../couples { ann_and_bo, change_to }
-import ../days { back_after, skip_days, stay_clear }
+import ../days { back_after, first_day_page, skip_days, stay_clear }
 import ../excuses { ask_about }
 import ../invitations { usual_terms }
 import ../main { play }
@@ -29,8 +29,7 @@ test "last night's pizza is moved to last night, for both partners and the remin
     wait(1m)
     var mail = Inboxes()
     _ = buy(ann, march(2), "Pizza", 18)
-    (anns, bos, bos_first_day) =
-      (ann.open_tab("/"), bo.open_tab("/"), bo.open_tab("/days/2027-03-01"))
+    (anns, bos, bos_first_day) = (ann.open_tab("/"), bo.open_tab("/"), bo.open_tab(first_day_page))
     anns.click("Correct Pizza")
     anns.type("Day", "Monday, Mar 1")
     anns.click("Save")

@@ -3,18 +3,16 @@ import test_tabs { css }
 import server/scenarios { becomes_true, wait }
 import ../calendar { march }
 import ../couples { ann_and_bo }
-import ../days { skip_days }
+import ../days { first_day_page, skip_days }
 import ../main { play }
 import ../purchases { buy }
 
 with scenarios
 
-const first_day = "/days/2027-03-01"
-
 test "each partner reports, and sees the other's report arrive" with test_tabs {
   play(() => {
     (ann, bo) = ann_and_bo()
-    (anns, bos) = (ann.open_tab(first_day), bo.open_tab(first_day))
+    (anns, bos) = (ann.open_tab(first_day_page), bo.open_tab(first_day_page))
     expect anns.texts(css(".outcome")) == ["Waiting for you both"]
     anns.click("I bought something")
     anns.type("What was it?", "Shoes")
@@ -34,7 +32,7 @@ test "each partner reports, and sees the other's report arrive" with test_tabs {
 
 test "a mistake in a purchase is explained, and what was typed stays" with test_tabs {
   play(() => {
-    tab = ann_and_bo().0.open_tab(first_day)
+    tab = ann_and_bo().0.open_tab(first_day_page)
     tab.click("I bought something")
     tab.type("What was it?", "Shoes")
     tab.type("Price in USD (optional)", "-5")
@@ -47,7 +45,7 @@ test "a slip is corrected, and then taken back" with test_tabs {
   play(() => {
     (ann, _) = ann_and_bo()
     _ = buy(ann, march(1), "Shose", 80)
-    tab = ann.open_tab(first_day)
+    tab = ann.open_tab(first_day_page)
     tab.click("Correct Shose")
     tab.type("What was it?", "Shoes")
     tab.click("Save")
@@ -58,7 +56,7 @@ test "a slip is corrected, and then taken back" with test_tabs {
 
 test "a purchase is listed once, whatever the network does" with test_tabs {
   play(() => {
-    tab = ann_and_bo().0.open_tab(first_day)
+    tab = ann_and_bo().0.open_tab(first_day_page)
     tab.click("I bought something")
     tab.type("What was it?", "Shoes")
     tab.set_network(each(:lost_request(1), :lost_reply(1), :repeat(5s)))
@@ -88,7 +86,7 @@ test "only someone whose partner has reported is warned that a purchase will sta
   play(() => {
     (ann, bo) = ann_and_bo()
     _ = buy(bo, march(1), "Donut")
-    (anns, bos) = (ann.open_tab(first_day), bo.open_tab(first_day))
+    (anns, bos) = (ann.open_tab(first_day_page), bo.open_tab(first_day_page))
     anns.click("I bought something")
     bos.click("Add a purchase")
     expect anns.has_text(css("dialog"), "can't be taken back")

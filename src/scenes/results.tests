@@ -6,20 +6,11 @@ import ../couples { ann_and_bo, set_stake }
 import ../days { back_after, skip_days }
 import ../excuses { ask_about, say_yes }
 import ../main { play }
-import ../months { report_days }
+import ../months { play_march, report_days }
 import ../outbox { Inboxes, skip_to }
 import ../purchases { buy }
 
 with scenarios
-
-// Starts a match on March 1, and reports March on April 2. The days after the letters are clear.
-fn play_march(anns: Str, bos: Str) -> (TestClient, TestClient) {
-  _ = ann_and_bo()
-  (ann, bo) = back_after(32)
-  report_days(ann, march(1), anns.pad_end(31, 'c'))
-  report_days(bo, march(1), bos.pad_end(31, 'c'))
-  (ann, bo)
-}
 
 // Checks March's result on the first screen, the Months screen and its own page.
 fn expect_result(partner: TestClient, headline: Str, detail: Str) {

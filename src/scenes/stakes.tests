@@ -5,12 +5,12 @@ import ../../share/terms { Terms }
 import ../couples { ann_and_bo, change_to, end_match, set_stake }
 import ../days { back_after, skip_days }
 import ../invitations { start_match, usual_terms }
-import ../main { play, play_on }
+import ../main { play }
 import ../outbox { Inboxes, skip_to }
 
 with scenarios
 
-fn lines_at(partner: TestClient, address: Str) -> List<Text> {
+pub fn stake_lines_at(partner: TestClient, address: Str) -> List<Text> {
   tab = partner.open_tab(address)
   lines = tab.texts(css(".stake-change"))
   tab.close()
@@ -29,10 +29,10 @@ test "Bo can't hide that he raised March's stake at the last minute" with test_t
     hers = "March began with “Breakfast in bed”. Bo last changed the stake on Mar 31."
     his = "March began with “Breakfast in bed”. You last changed the stake on Mar 31."
     for address in ["/", "/months/2027-03"] {
-      expect lines_at(ann, address) == [hers] and lines_at(bo, address) == [his]
+      expect stake_lines_at(ann, address) == [hers] and stake_lines_at(bo, address) == [his]
     }
 
-    expect lines_at(ann, "/months/2027-04")
+    expect stake_lines_at(ann, "/months/2027-04")
       == ["April began with “A new car”. Bo last changed the stake on Apr 1."]
 
     var mail = Inboxes()
@@ -43,8 +43,8 @@ test "Bo can't hide that he raised March's stake at the last minute" with test_t
     kill()
     start([])
     (ann_in_june, _) = back_after(60)
-    expect lines_at(ann_in_june, "/months/2027-03") == [hers]
-    expect lines_at(ann_in_june, "/months/2027-05") == []
+    expect stake_lines_at(ann_in_june, "/months/2027-03") == [hers]
+    expect stake_lines_at(ann_in_june, "/months/2027-05") == []
   })
 }
 
@@ -53,11 +53,11 @@ test "a month whose stake is changed back has no such line" with test_tabs {
     (ann, bo) = ann_and_bo()
     skip_days(4)
     set_stake(ann, "Dinner")
-    expect lines_at(bo, "/months/2027-03")
+    expect stake_lines_at(bo, "/months/2027-03")
       == ["March began with “Breakfast in bed”. Ann last changed the stake on Mar 5."]
     skip_days(1)
     set_stake(ann, "Breakfast in bed")
-    expect lines_at(bo, "/months/2027-03") == []
+    expect stake_lines_at(bo, "/months/2027-03") == []
   })
 }
 
@@ -70,10 +70,10 @@ test "the line follows the stake's last change, and ends with its match" with te
     set_stake(bo, "Tea")
     skip_days(1)
     change_to(ann, Terms { ..usual_terms, stake: "Tea", currency: :eur })
-    expect lines_at(ann, "/months/2027-03")
+    expect stake_lines_at(ann, "/months/2027-03")
       == ["March began with “Breakfast in bed”. Bo last changed the stake on Mar 6."]
     set_stake(ann, "Breakfast in bed ")
-    expect lines_at(ann, "/months/2027-03")
+    expect stake_lines_at(ann, "/months/2027-03")
       == ["March began with “Breakfast in bed”. You last changed the stake on Mar 7."]
 
     end_match(bo)
@@ -93,7 +93,7 @@ test "the date is the match's at that change, and an empty stake is pride" with 
     change_to(bo, Terms { ..in_tokyo, stake: "Tea" })
     skip_to("03-05 09:00")
     change_to(ann, Terms { stake: "Tea", currency: :eur, zone: "UTC" })
-    expect lines_at(ann, "/months/2027-03")
+    expect stake_lines_at(ann, "/months/2027-03")
       == ["March began with pride. Bo last changed the stake on Mar 2."]
   })
 }
@@ -106,24 +106,7 @@ test "a clock that's set back doesn't let a month's stake change unseen" with te
 
     // The form already has April's stake, which saving a new currency then gives to March.
     change_to(back_after(-days_back).1, Terms { ..usual_terms, stake: "A new car", currency: :eur })
-    expect lines_at(back_after(days_back).0, "/months/2027-03")
+    expect stake_lines_at(back_after(days_back).0, "/months/2027-03")
       == ["March began with “Breakfast in bed”. Bo last changed the stake on {day}."]
-  })
-}
-
-// The last release without these lines saved this in a scene. There Bo changed the stake to "Tea"
-// on March 1, and to "Cake" on April 1.
-const first_file: [u8] = embed "before_stake_lines/state.0"
-const second_file: [u8] = embed "before_stake_lines/state.1"
-
-test "a running match's month begins with its stake at the upgrade" with test_tabs {
-  play_on([("data/state.0", first_file), ("data/state.1", second_file)], () => {
-    (ann, bo) = back_after(32)
-    expect lines_at(ann, "/months/2027-04") == []
-    set_stake(bo, "A new car")
-    expect lines_at(ann, "/months/2027-04")
-      == ["April began with “Cake”. Bo last changed the stake on Apr 2."]
-    expect ann.open_tab("/months/2027-03").texts(css(".stake, .stake-change"))
-      == ["Played for: Tea"]
   })
 }
