@@ -91,7 +91,7 @@ Accepting an invitation takes its link, and so does turning off someone else's m
 Nobody is in two matches or plays against themselves, and names, prices and notes keep to their limits.
 
 ## What's only tested
-- That fair play is accepted, and saved as it was asked. src/model.tests compares random games with a plain model, across month ends and in four time zones.
+- That fair play is accepted, and saved as it was asked. src/model/ compares random games with a plain model, across month ends and in four time zones.
 - Which months are listed, recapped and mailed, the totals, the lists of requests and passes, what an excuse is said to change, and the limit of 20 purchases a day.
 - That a move saves the name and price that were typed, that a refused one changes nothing, and that a move sends no mail.
 - Who is told of new terms, and for how long, and that a warning about last month or a line about a changed stake reaches the screens and the mail.

@@ -1,5 +1,5 @@
-// Plays random moves over a month's end, and compares the mail that comes with a plain model of the
-// ticket's words, which shares no code with the server. Mail always works here.
+// Plays random games over a month's end, and compares the mail that comes with a plain model of the
+// rules for mail in NOTES.md, which shares no code with the server. Mail always works here.
 import random
 import time { Date }
 import server/scenarios { TestClient, checkpoint, kill, move_clock, start, wait }
