@@ -1,6 +1,6 @@
 // The words that the page and the mail have in common.
 import ./scoring { Ending, Score }
-import ./terms { StakeChange }
+import ./terms { ShownStakeChange }
 
 pub fn result(ending: Ending, score: Score, partner_name: Str) -> Text {
   match ending {
@@ -25,7 +25,7 @@ pub fn quoted_stake(agreed: Str) -> Text {
 
 // The page and the mail each have their own way to name a month and a day.
 pub fn stake_change(
-  change: StakeChange,
+  change: ShownStakeChange,
   month_name: Str,
   day_name: Str,
   partner_name: Str,

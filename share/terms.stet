@@ -34,5 +34,6 @@ pub fn MonthTerms.of(terms: Terms) -> MonthTerms {
   MonthTerms { stake: terms.stake, currency: terms.currency }
 }
 
-// What's said of a month whose stake isn't the one that it began with.
-pub data StakeChange { began_with: Stake, last_by: Side, day: Date }
+// What a month's page, recap and mail say, for as long as its stake isn't the one that it began
+// with. It's made from a SavedStakeChange.
+pub data ShownStakeChange { began_with: Stake, last_by: Side, day: Date }

@@ -3,13 +3,13 @@ import calls { Edit }
 import time { Date }
 import tzdata
 import server/backend { Now, Tx, User }
-import ../share/terms { Currency, Terms }
+import ../share/terms { Currency, MonthTerms, Stake, Terms }
 import ./access
 import ./account
 import ./calendar
 import ./daily_mail
 import ./pass_count
-import ./state { Couple, LatestChanges, StakeRecord, State, TermChange }
+import ./state { Couple, LatestChanges, SavedStakeChange, State, SavedTermChange }
 
 // What every screen needs to know about the match.
 pub data Match {
@@ -115,49 +115,80 @@ export mutation change_terms(
 }
 
 fn with_terms(viewer: access.Viewer, agreed: Terms, now: Moment) -> Couple {
-  was = viewer.couple
+  this_month = ThisMonth.of(viewer)
+  Couple {
+    ..viewer.couple,
+    terms: agreed,
+    earlier_terms: terms_before(viewer.couple, this_month),
+    changes: latest_changes(viewer, agreed, now),
+    stake_records: stake_changes(viewer, this_month, agreed.stake),
+  }
+}
 
-  // The clock may have been set back to before the match began.
-  months_ended = max(0, was.number_of(viewer.today.year_month()))
-  earlier_terms = List.filled_by(months_ended, number => was.terms_at(number))
+// The month that takes new terms, and the stake that it has until then.
+data ThisMonth { number: Int, stake: Stake }
 
-  Terms { stake, currency, zone } = was.terms
-  var changes = was.changes
+// This allows for a clock that has been set back. Before the match began, its first month takes the
+// terms. In a month that had ended, the stake is the one that it kept, and not the match's latest.
+fn ThisMonth.of(viewer: access.Viewer) -> ThisMonth {
+  number = max(0, viewer.couple.number_of(viewer.today.year_month()))
+  ThisMonth { number, stake: viewer.couple.terms_at(number).stake }
+}
+
+// The months that have ended keep the terms that they have.
+fn terms_before(couple: Couple, this_month: ThisMonth) -> List<MonthTerms> {
+  List.filled_by(this_month.number, number => couple.terms_at(number))
+}
+
+fn latest_changes(viewer: access.Viewer, agreed: Terms, now: Moment) -> LatestChanges {
+  Terms { stake, currency, zone } = viewer.couple.terms
+  var changes = viewer.couple.changes
   if agreed.stake != stake {
-    changes.stake = TermChange { by_id: viewer.id, made: now, was: stake }
+    changes.stake = SavedTermChange { by_id: viewer.id, made: now, was: stake }
   }
 
   if agreed.currency != currency {
-    changes.currency = TermChange { by_id: viewer.id, made: now, was: currency }
+    changes.currency = SavedTermChange { by_id: viewer.id, made: now, was: currency }
   }
 
   if agreed.zone != zone {
-    changes.zone = TermChange { by_id: viewer.id, made: now, was: zone }
+    changes.zone = SavedTermChange { by_id: viewer.id, made: now, was: zone }
   }
 
-  // If the clock has been set back, this month's stake may not be the one in `was.terms`.
-  months_stake = was.terms_at(months_ended).stake
-  var stake_records = was.stake_records
-  if agreed.stake != months_stake {
-    began_with = was.stake_records.get(months_ended)?.began_with else months_stake
-    stake_records[months_ended] = StakeRecord { began_with, by_id: viewer.id, day: viewer.today }
-  }
-
-  Couple { ..was, terms: agreed, earlier_terms, changes, stake_records }
+  changes
 }
 
-// A term that the viewer's partner has changed lately.
-pub type Notice =
+fn stake_changes(
+  viewer: access.Viewer,
+  this_month: ThisMonth,
+  new_stake: Stake,
+) -> Map<Int, SavedStakeChange> {
+  var by_month = viewer.couple.stake_records
+  if new_stake != this_month.stake {
+    began_with = by_month.get(this_month.number)?.began_with else this_month.stake
+    by_month[this_month.number] = SavedStakeChange {
+      began_with,
+      by_id: viewer.id,
+      day: viewer.today,
+    }
+  }
+
+  by_month
+}
+
+// A notice on the first screen, for seven days after the viewer's partner has changed a term. It's
+// made from a SavedTermChange.
+pub type ShownTermChange =
   | stake(from: Text, to: Text)
   | currency(from: Currency, to: Currency)
   | zone(from: Text, to: Text)
 
 const notice_time = 24h * 7
 
-pub fn notices(viewer: access.Viewer, now: Moment) -> List<Notice> {
+pub fn notices(viewer: access.Viewer, now: Moment) -> List<ShownTermChange> {
   LatestChanges { stake, currency, zone } = viewer.couple.changes
   agreed = viewer.couple.terms
-  var found = List<Notice>()
+  var found = List<ShownTermChange>()
   if stake is some(it) and is_news(it, viewer, now) { found.push(:stake(it.was, agreed.stake)) }
   if currency is some(it) and is_news(it, viewer, now) {
     found.push(:currency(it.was, agreed.currency))
@@ -167,7 +198,7 @@ pub fn notices(viewer: access.Viewer, now: Moment) -> List<Notice> {
   found
 }
 
-fn is_news<T>(change: TermChange<T>, viewer: access.Viewer, now: Moment) -> Bool {
+fn is_news<T>(change: SavedTermChange<T>, viewer: access.Viewer, now: Moment) -> Bool {
   viewer.side_of(change.by_id) is :partner and now < change.made + notice_time
 }
 

@@ -91,7 +91,7 @@ test "if both change the stake at once, the one who is refused is told, and Marc
       expect statuses.sorted() == [200, 400]
       for i, partner in partners {
         shown = partner.send(Server.home.overview()) else panic("they have a match")
-        told = Notice.stake("Breakfast in bed", stakes[1 - i])
+        told = ShownTermChange.stake("Breakfast in bed", stakes[1 - i])
         expect shown.notices == if statuses[i] == 200 { [] } else { [told] }
         expect shown.last_month?.terms.stake == "Breakfast in bed"
       }

@@ -7,7 +7,7 @@ import ./daily_mail
 import ./letters { Letter }
 import ./meaning
 import ./rules { Actor }
-import ./state { Couple, CoupleKey, Pass, Purchase, ReportKey, StakeRecord, State }
+import ./state { Couple, CoupleKey, Pass, Purchase, ReportKey, SavedStakeChange, State }
 
 // This repeats what `State.rules` asks of a change to one couple's reports and purchases, if their
 // match goes on.
@@ -210,8 +210,11 @@ pub proof fn stake_record_is_true(
   spec record = edited.stake_records.get(was.number_of(month))
   claim edited.started == was.started
   claim if has_begun and edited.terms_in(month).stake != stake {
-    record
-      == StakeRecord { began_with: old_record?.began_with else stake, by_id: actor.id, day: today }
+    record == SavedStakeChange {
+      began_with: old_record?.began_with else stake,
+      by_id: actor.id,
+      day: today,
+    }
   } else {
     record == old_record
   }

@@ -2,7 +2,7 @@
 import server/backend { Now, User }
 import ./access
 import ./account
-import ./couples { Match, Notice }
+import ./couples { Match, ShownTermChange }
 import ./days { Day }
 import ./excuses
 import ./months { Month, Summary }
@@ -23,7 +23,7 @@ pub data Overview {
   month: Month,
   open_days: List<Day>,
   last_month: Summary?,
-  notices: List<Notice>,
+  notices: List<ShownTermChange>,
 }
 
 spec fn Overview.is_as_saved(self, db: State, viewer: access.Viewer) -> Bool {

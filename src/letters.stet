@@ -4,7 +4,7 @@ import json { Json }
 import time { Date, YearMonth }
 import ../share/mail_choices { MailChoices }
 import ../share/scoring { Ending, Risk, Score }
-import ../share/terms { StakeChange }
+import ../share/terms { ShownStakeChange }
 import ./access { Viewer }
 import ./account
 import ./calendar
@@ -38,7 +38,7 @@ pub data MonthResult {
   ending: Ending,
   score: Score,
   stake: Text,
-  stake_change: StakeChange?,
+  stake_change: ShownStakeChange?,
 }
 
 pub type News =

@@ -4,7 +4,7 @@ import time { Date, YearMonth }
 import server/backend { Now, User }
 import ../share/details { Money }
 import ../share/scoring { Ending, Outcome, Risk, Score, Standings, Withheld }
-import ../share/terms { MonthTerms, StakeChange }
+import ../share/terms { MonthTerms, ShownStakeChange }
 import ./access { Viewer }
 import ./calendar
 import ./days { Day, PartnersDay }
@@ -17,7 +17,7 @@ pub data Totals { clear_days: Int, longest_run: Int, spent: Money }
 pub data Summary {
   month: YearMonth,
   terms: MonthTerms,
-  stake_change: StakeChange?,
+  stake_change: ShownStakeChange?,
   score: Score,
   withheld: Withheld,
   ending: Ending,  // Until the month has closed, this can still change.
@@ -73,8 +73,15 @@ spec fn saved_standings(db: State, viewer: Viewer, month: YearMonth) -> [Standin
   })
 }
 
-// The score counts each of the month's days once, as the saved rows have it.
 pub spec fn Summary.is_as_saved(self, db: State, viewer: Viewer) -> Bool {
+  @has_saved_score(db, viewer)
+    and @terms == viewer.couple.terms_in(@month)
+    and @has_saved_stake_change(viewer)
+    and @is_closed == calendar.is_closed(@month, viewer.today)
+}
+
+// The score counts each of the month's days once, as the saved rows have it.
+spec fn Summary.has_saved_score(self, db: State, viewer: Viewer) -> Bool {
   outcomes = saved_outcomes(db, viewer, @month)
   @score.mine == outcomes.count(it => it == :i_won)
     and @score.theirs == outcomes.count(it => it == :partner_won)
@@ -83,13 +90,14 @@ pub spec fn Summary.is_as_saved(self, db: State, viewer: Viewer) -> Bool {
     and @withheld == Withheld.of(saved_standings(db, viewer, @month))
     and @ending == Ending.of(saved_standings(db, viewer, @month))
     and @risk == Risk.of(saved_standings(db, viewer, @month))
-    and @terms == viewer.couple.terms_in(@month)
-    and (@stake_change is none) == (viewer.couple.changed_stake_in(@month) is none)
-    and (if @stake_change is some(told) and viewer.couple.changed_stake_in(@month) is some(saved) {
-      (told.began_with, told.day) == (saved.began_with, saved.day)
-        and (told.last_by is :me) == (saved.by_id == viewer.id)
-    })
-    and @is_closed == calendar.is_closed(@month, viewer.today)
+}
+
+// A change is shown just if the month's stake isn't the one that it began with.
+spec fn Summary.has_saved_stake_change(self, viewer: Viewer) -> Bool {
+  saved = viewer.couple.changed_stake_in(@month) else return @stake_change is none
+  @stake_change is some(shown)
+    and (shown.began_with, shown.day) == (saved.began_with, saved.day)
+    and (shown.last_by is :me) == (saved.by_id == viewer.id)
 }
 
 pub spec fn Month.is_as_saved(self, db: State, viewer: Viewer) -> Bool {
@@ -109,7 +117,7 @@ pub fn describe(db: State, viewer: Viewer, month: YearMonth) -> Month {
   summary = Summary {
     month,
     terms: viewer.couple.terms_in(month),
-    stake_change: viewer.couple.changed_stake_in(month).map(it => StakeChange {
+    stake_change: viewer.couple.changed_stake_in(month).map(it => ShownStakeChange {
       began_with: it.began_with,
       last_by: viewer.side_of(it.by_id),
       day: it.day,

@@ -7,7 +7,7 @@ import ../share/status { Status }
 import ./calendar
 import ./state {
   Couple, CoupleKey, DailyCheck, Invitation, LatestChanges, Pass, Purchase, Report, ReportKey,
-  RequestMail, StakeRecord, State, Subscription, TermChange,
+  RequestMail, SavedStakeChange, State, Subscription, SavedTermChange,
 }
 
 // Who is making the change, and when.
@@ -87,11 +87,11 @@ fn is_on_record<T: Equal + Copy>(
   actor: Actor,
   was: T,
   now: T,
-  old_record: TermChange<T>?,
-  record: TermChange<T>?,
+  old_record: SavedTermChange<T>?,
+  record: SavedTermChange<T>?,
 ) -> Bool {
   if was == now { return record == old_record }
-  record == TermChange { by_id: actor.id, made: actor.time, was }
+  record == SavedTermChange { by_id: actor.id, made: actor.time, was }
 }
 
 // Only this month's record changes, just when its stake does, and it keeps what the month began
@@ -102,7 +102,7 @@ fn months_stake_is_on_record(actor: Actor, was: Couple, edited: Couple, today: D
   if edited.terms_at(number).stake == stake { return edited.stake_records == was.stake_records }
   began_with = was.stake_records.get(number)?.began_with else stake
   var expected = was.stake_records
-  expected[number] = StakeRecord { began_with, by_id: actor.id, day: today }
+  expected[number] = SavedStakeChange { began_with, by_id: actor.id, day: today }
   edited.stake_records == expected
 }
 

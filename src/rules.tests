@@ -177,12 +177,15 @@ test "a guest's own invitation ends when they accept another" {
 fn on_terms(terms: Terms, by_id: Str = "ann", day: Date = march(10)) -> Couple {
   made = day.start_of_day()
   var changes = LatestChanges {}
-  if terms.stake != "" { changes.stake = TermChange { by_id, made, was: "" } }
-  if terms.currency != :usd { changes.currency = TermChange { by_id, made, was: :usd } }
-  if terms.zone != "UTC" { changes.zone = TermChange { by_id, made, was: "UTC" } }
+  if terms.stake != "" { changes.stake = SavedTermChange { by_id, made, was: "" } }
+  if terms.currency != :usd {
+    changes.currency = SavedTermChange { by_id, made, was: :usd }
+  }
+
+  if terms.zone != "UTC" { changes.zone = SavedTermChange { by_id, made, was: "UTC" } }
   var couple = Couple { ..couple_of("ann", "bo"), terms, changes }
   if terms.stake != "" {
-    couple.stake_records[day.month - 3] = StakeRecord { began_with: "", by_id, day }
+    couple.stake_records[day.month - 3] = SavedStakeChange { began_with: "", by_id, day }
   }
 
   couple
@@ -192,15 +195,20 @@ test "a month's record keeps the stake that it began with, and names who last ch
   var before = sample_state()
   before.couples.put("us", on_terms(Terms { ..plain_terms, stake: "Tea" }, "bo", march(5)))
   var edited = on_terms(Terms { ..plain_terms, stake: "The car" })
-  edited.changes.stake = TermChange { by_id: "ann", made: march(10).start_of_day(), was: "Tea" }
+  edited.changes.stake = SavedTermChange {
+    by_id: "ann",
+    made: march(10).start_of_day(),
+    was: "Tea",
+  }
+
   expect is_allowed("ann", db => db.couples.put("us", edited), before: before)
 
-  true_record = StakeRecord { began_with: "", by_id: "ann", day: march(10) }
+  true_record = SavedStakeChange { began_with: "", by_id: "ann", day: march(10) }
   match each("wiped", "beginning", "name", "date", "April's") {
     "wiped" => edited.stake_records = Map()
-    "beginning" => edited.stake_records[0] = StakeRecord { ..true_record, began_with: "Tea" }
-    "name" => edited.stake_records[0] = StakeRecord { ..true_record, by_id: "bo" }
-    "date" => edited.stake_records[0] = StakeRecord { ..true_record, day: march(5) }
+    "beginning" => edited.stake_records[0] = SavedStakeChange { ..true_record, began_with: "Tea" }
+    "name" => edited.stake_records[0] = SavedStakeChange { ..true_record, by_id: "bo" }
+    "date" => edited.stake_records[0] = SavedStakeChange { ..true_record, day: march(5) }
     else => edited.stake_records[1] = true_record
   }
 
@@ -208,7 +216,7 @@ test "a month's record keeps the stake that it began with, and names who last ch
 }
 
 test "nobody makes up a record of a month's stake, as a match begins or later" {
-  record = StakeRecord { began_with: "The car", by_id: "bo", day: march(10) }
+  record = SavedStakeChange { began_with: "The car", by_id: "bo", day: march(10) }
   var beginning = new_couple("cy", "di"), running = couple_of("ann", "bo")
   beginning.stake_records[0] = record
   running.stake_records[0] = record

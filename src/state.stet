@@ -33,17 +33,20 @@ pub InvitationIndexes is store.Indexes<Text, Private<Invitation>> {
 // An index's keys aren't private, so an invitation or a subscription is found by its code's hash.
 pub fn hash_of(code: Str) -> Text { codec.hex(sha256.sha256(code)) }
 
-// Who changed a term, when, and what it was until then.
-pub data TermChange<T> { by_id: Text, made: Moment, was: T }
+// Who changed a term, when, and what it was until then. It's kept until that term changes again.
+// The page gets a ShownTermChange.
+pub data SavedTermChange<T> { by_id: Text, made: Moment, was: T }
 
 pub data LatestChanges {
-  stake: TermChange<Stake>? = none,
-  currency: TermChange<Currency>? = none,
-  zone: TermChange<Text>? = none,
+  stake: SavedTermChange<Stake>? = none,
+  currency: SavedTermChange<Currency>? = none,
+  zone: SavedTermChange<Text>? = none,
 }
 
 // The stake that a month began with, and who last changed it in that month, on the match's date.
-pub data StakeRecord { began_with: Stake, by_id: Text, day: Date }
+// It's kept for as long as the match, even if the stake is changed back. The page and the mail get
+// a ShownStakeChange.
+pub data SavedStakeChange { began_with: Stake, by_id: Text, day: Date }
 
 // The host made the invitation, and the guest accepted it. From then on they're equals.
 pub data Couple {
@@ -58,7 +61,7 @@ pub data Couple {
   changes: LatestChanges = LatestChanges {},
 
   // By month number. A month that has none still has the stake that it began with.
-  stake_records: Map<Int, StakeRecord> = Map(),
+  stake_records: Map<Int, SavedStakeChange> = Map(),
 } where host_id != guest_id
 
 pub fn Couple.includes(self, user_id: Str) -> Bool {
@@ -88,7 +91,7 @@ pub fn Couple.terms_at(self, month_number: Int) -> MonthTerms {
 pub fn Couple.terms_in(self, month: YearMonth) -> MonthTerms { @terms_at(@number_of(month)) }
 
 // This is none if the month's stake is the one that it began with.
-pub fn Couple.changed_stake_in(self, month: YearMonth) -> StakeRecord? {
+pub fn Couple.changed_stake_in(self, month: YearMonth) -> SavedStakeChange? {
   record = try @stake_records.get(@number_of(month))
   if record.began_with == @terms_in(month).stake { none } else { record }
 }

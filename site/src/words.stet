@@ -5,7 +5,7 @@ import ../../share/details { Money }
 import ../../share/phrases
 import ../../share/scoring { Outcome, Side }
 import ../../share/terms { Currency }
-import ../../src/couples { Match, Notice }
+import ../../src/couples { Match, ShownTermChange }
 import ../../src/months { Summary }
 import ../../src/purchases { ShownPurchase }
 
@@ -21,7 +21,7 @@ pub fn short_date(date: Date) -> Text { locale.date(date, :month_and_day) }
 
 pub fn month_name(month: YearMonth) -> Text { locale.date(month.first_day(), :month_and_year) }
 
-pub fn notice(change: Notice, contest: Match) -> Text {
+pub fn notice(change: ShownTermChange, contest: Match) -> Text {
   what = match change {
     :stake(from, to) => "stake from {phrases.quoted_stake(from)} to {phrases.quoted_stake(to)}"
     :currency(from, to) => "currency from {from.label} to {to.label}"
