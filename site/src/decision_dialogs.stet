@@ -16,17 +16,23 @@ pub table Step | label: Str                  | button: Str {
   decline      | "Add a reply (optional)"    | "Decline the request"
 }
 
-// Asks for an excuse or answers a request, with a few words if the person likes.
+// Asks for an excuse or answers a request, with a few words if the person likes. It makes its own
+// call, since it stays open until that's saved, so that a refusal doesn't lose what was typed.
 pub view NoteDialog(step: Step, purchase: ShownPurchase, contest: Match, on.close) {
   live decision = calls.deciding_on(purchase)
   live item = purchase.details.item
   live partner = contest.partner_name
   live effect = words.effect(purchase, contest)
-  live text = match step {
-    :ask =>
-      ("Ask {@partner} to excuse “{@item}”?", "{@effect} {@partner} earns a pass by saying yes.")
-    :grant => ("Excuse “{@item}”?", "{@effect} This can't be undone.")
-    :decline => ("Decline to excuse “{@item}”?", "The purchase stands, and you earn no pass.")
+  live title = match step {
+    :ask => "Ask {@partner} to excuse “{@item}”?"
+    :grant => "Excuse “{@item}”?"
+    :decline => "Decline to excuse “{@item}”?"
+  }
+
+  live explanation = match step {
+    :ask => "{@effect} {@partner} earns a pass by saying yes."
+    :grant => "{@effect} This can't be undone."
+    :decline => "The purchase stands, and you earn no pass."
   }
 
   fn send(note: Note) {
@@ -42,9 +48,9 @@ pub view NoteDialog(step: Step, purchase: ShownPurchase, contest: Match, on.clos
     on.close()
   }
 
-  <Dialog aria-label={@text.0} on.close={on.close()}>
+  <Dialog aria-label={@title} on.close={on.close()}>
     <form key={(purchase.id, step)} on.submit={await send(form)}>
-      <hgroup><h2>{@text.0}</h2><p>{@text.1}</p></hgroup>
+      <hgroup><h2>{@title}</h2><p>{@explanation}</p></hgroup>
       <Field label={step.label} name="note" autofocus autocomplete="off"/>
       <footer>
         <button type="button" on.click={on.close()}>"Cancel"</button>
@@ -54,6 +60,8 @@ pub view NoteDialog(step: Step, purchase: ShownPurchase, contest: Match, on.clos
   </Dialog>
 }
 
+// Nothing is typed here, so this closes at the press, and hands the call to the row, which outlasts
+// it. It isn't a `dialog.confirm`, since it has to notice just the changes that come while it's open.
 pub view SpendDialog(
   purchase: ShownPurchase,
   contest: Match,

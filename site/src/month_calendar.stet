@@ -1,4 +1,5 @@
 // A month at a glance. Each day is in its winner's color, with a mark for each partner's report.
+// It isn't an extra/data_table, since it has no records to sort or page.
 import icons { Icon }
 import locale
 import ../../share/scoring { Side, Standing }

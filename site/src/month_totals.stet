@@ -1,4 +1,5 @@
-// The two partners' figures for a month, head to head.
+// The two partners' figures for a month, head to head. They aren't in an extra/data_table, since
+// there are no records to sort or page.
 import ../../src/couples { Match }
 import ../../src/months { Summary }
 import ./words

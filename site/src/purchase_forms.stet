@@ -56,82 +56,96 @@ pub view CorrectDialog() {
     @correcting = none
   }
 
-  if @correcting is some(opened) {
-    <CorrectForm key={opened.shown.id} opened={opened} on.close={@correcting = none}/>
+  if @correcting is some(as_opened) {
+    <CorrectForm key={as_opened.shown.id} as_opened={as_opened} on.close={@correcting = none}/>
   }
 }
 
-view CorrectForm(opened: ListedPurchase, on.close) {
-  live id = opened.shown.id
+// The form shows `current`, which follows other screens' changes for as long as the server has the
+// purchase. It sends the match and the count of moves from `as_opened`, so that the server can tell
+// if either has changed since.
+view CorrectForm(as_opened: ListedPurchase, on.close) {
+  live id = as_opened.shown.id
+  live match_id = as_opened.shown.match_id
   live correction = Server.purchases.correction(@id)
-  live listed = @correction?.listed else opened
-  var draft = Draft.of(@listed.shown.details)
-
-  // This is none while the day is left alone.
-  var new_day: OpenDay? = none
-
+  live current = @correction?.listed else as_opened
   live open_days = @correction?.open_days else []
+  var draft = Draft.of(@current.shown.details)
 
-  // A day that has closed since it was picked stays in the list, so that saving says why not.
-  live target = @open_days.first_where(it => it.date == @new_day?.date) else @new_day
-  live day = @target?.date else @listed.shown.date
-  live dates =
-    Set.of(@open_days.map(it => it.date) + [@listed.shown.date, @day]).into_list().sorted()
-  live is_fixed = @listed.actions.has(:correct) and not @listed.actions.has(:change_day)
+  // Only `move_to` reads this, to fall back on if the day closes. Saving then says why it can't.
+  var as_picked: OpenDay? = none
 
-  fn pick(date: Date) {
-    @new_day = if date == @listed.shown.date {
-      none
-    } else {
-      @open_days.first_where(it => it.date == date)
-    }
-  }
+  // This is none while the purchase is to stay on its day.
+  live move_to = @open_days.first_where(it => it.date == @as_picked?.date) else @as_picked
 
   <Dialog aria-label="Correct a purchase" on.close={on.close()}>
     <form
       edits={edit @draft}
       key={@id}
       on.submit={
-        if @new_day?.date is some(date) {
-          await Server.purchases.move(opened.shown.match_id, @id, opened.times_moved, date, form)
+        if @move_to?.date is some(date) {
+          await Server.purchases.move(@match_id, @id, as_opened.times_moved, date, form)
           toasts.show("“{@draft.item.text()}” is now on {words.short_date(date)}.", kind: :success)
         } else {
-          await Server.purchases.correct(opened.shown.match_id, @id, form)
+          await Server.purchases.correct(@match_id, @id, form)
         }
 
         on.close()
       }
     >
       <h2>"Correct a purchase"</h2>
-      <DetailsFields draft={edit @draft} currency={@target?.currency else @listed.currency}/>
-      <div>
-        <label>
-          "Day"
-          <select
-            aria-label="Day"
-            value={@day}
-            disabled={@is_fixed and @new_day is none}
-            on.change={pick(value)}
-          >
-            for date in @dates { <option value="{date}">{words.day_name(date)}</option> }
-          </select>
-          if @is_fixed {
-            <small>
-              "{words.short_date(@listed.shown.date)} has counted, so the purchase stays there."
-            </small>
-          } else if @target?.would_count == true {
-            <small>
-              "Your partner has reported that day, so this counts at once and can't be moved again or taken back."
-            </small>
-          }
-        </label>
-      </div>
+      <DetailsFields draft={edit @draft} currency={@move_to?.currency else @current.currency}/>
+      <DayField
+        listed={@current}
+        open_days={@open_days}
+        move_to={@move_to}
+        on.pick={@as_picked = value}
+      />
       <footer>
         <button type="button" on.click={on.close()}>"Cancel"</button>
         <button class="primary">"Save"</button>
       </footer>
     </form>
   </Dialog>
+}
+
+// Picking the purchase's own day gives none. This is a plain select and not a combobox, since there
+// are at most 34 open days, in order.
+view DayField(
+  listed: ListedPurchase,
+  open_days: List<OpenDay>,
+  move_to: OpenDay?,
+  on.pick: OpenDay?,
+) {
+  live own_day = listed.shown.date
+  live selected = move_to?.date else @own_day
+  live choices = Set.of(open_days.map(it => it.date) + [@own_day, @selected]).into_list().sorted()
+  live has_counted = listed.actions.has(:correct) and not listed.actions.has(:change_day)
+
+  fn pick(date: Date) {
+    on.pick(if date == @own_day { none } else { open_days.first_where(it => it.date == date) })
+  }
+
+  <div>
+    <label>
+      "Day"
+      <select
+        aria-label="Day"
+        value={@selected}
+        disabled={@has_counted and move_to is none}
+        on.change={pick(value)}
+      >
+        for date in @choices { <option value="{date}">{words.day_name(date)}</option> }
+      </select>
+      if @has_counted {
+        <small>"{words.short_date(@own_day)} has counted, so the purchase stays there."</small>
+      } else if move_to?.would_count == true {
+        <small>
+          "Your partner has reported that day, so this counts at once and can't be moved again or taken back."
+        </small>
+      }
+    </label>
+  </div>
 }
 
 view DetailsFields(edit draft: Draft<Details>, currency: Currency) {

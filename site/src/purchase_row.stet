@@ -65,33 +65,34 @@ view Conversation(purchase: ShownPurchase, contest: Match) {
   }
 }
 
+type OpenDialog = note(Step) | spend
+
 view Buttons(listed: ListedPurchase, contest: Match) {
   live purchase = listed.shown
   live item = @purchase.details.item
 
   // allow(unchecked-edit): a button with no dialog decides on what the page shows at the press.
   live as_shown = Seen.of(@purchase)
-  var step: Step? = none
-  var is_spending = false
+  var open_dialog: OpenDialog? = none
 
   action spend_pass(seen: Seen<ShownPurchase>) {
     overlap if running
 
-    @is_spending = false
+    @open_dialog = none
     await Server.passes.spend(seen)
   }
 
   <div class="row">
     if listed.actions.has(:answer) {
-      <button class="primary small" aria-label="Excuse {@item}" on.click={@step = :grant}>
+      <button class="primary small" aria-label="Excuse {@item}" on.click={@open_dialog = :note(:grant)}>
         "Excuse it"
       </button>
-      <button class="small" aria-label="Decline {@item}" on.click={@step = :decline}>
+      <button class="small" aria-label="Decline {@item}" on.click={@open_dialog = :note(:decline)}>
         "Decline"
       </button>
     }
     if listed.actions.has(:ask) {
-      <button class="small" aria-label="Ask to excuse {@item}" on.click={@step = :ask}>
+      <button class="small" aria-label="Ask to excuse {@item}" on.click={@open_dialog = :note(:ask)}>
         <Icon name={icons.hand_heart}/>
         if @purchase.status is :listed { "Ask to excuse" } else { "Ask again" }
       </button>
@@ -101,7 +102,7 @@ view Buttons(listed: ListedPurchase, contest: Match) {
         class="small"
         aria-label="Spend a pass on {@item}"
         aria-busy={spend_pass.running}
-        on.click={@is_spending = true}
+        on.click={@open_dialog = :spend}
       >
         <Icon name={icons.ticket}/>
         "Spend a pass"
@@ -135,15 +136,15 @@ view Buttons(listed: ListedPurchase, contest: Match) {
       </button>
     }
   </div>
-  if @step is some(chosen) {
-    <NoteDialog step={chosen} purchase={@purchase} contest={contest} on.close={@step = none}/>
-  }
-  if @is_spending {
-    <SpendDialog
+  match @open_dialog {
+    none => {}
+    some(:note(step)) =>
+      <NoteDialog step={step} purchase={@purchase} contest={contest} on.close={@open_dialog = none}/>
+    some(:spend) => <SpendDialog
       purchase={@purchase}
       contest={contest}
       on.spend={spend_pass(value)}
-      on.close={@is_spending = false}
+      on.close={@open_dialog = none}
     />
   }
 }
