@@ -2,7 +2,7 @@
 import editing { Draft }
 import widgets/toasts
 import ../../src/account { UserName }
-import ./layout { Field }
+import ./field { Field }
 
 pub view NameForm(name: UserName) {
   var draft = Draft.of(name)

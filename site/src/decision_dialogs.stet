@@ -7,7 +7,7 @@ import ../../share/details { Note }
 import ../../src/couples { Match }
 import ../../src/excuses
 import ../../src/purchases { ShownPurchase }
-import ./layout { Field }
+import ./field { Field }
 import ./words
 
 pub table Step | label: Str                  | button: Str {

@@ -9,7 +9,7 @@ import ../../share/terms { Currency }
 import ../../src/couples { Match }
 import ../../src/days { Day }
 import ../../src/purchases { ListedPurchase, OpenDay }
-import ./layout { Field }
+import ./field { Field }
 import ./words
 
 pub view AddDialog(day: Day, contest: Match, on.close) {

@@ -1,7 +1,8 @@
 // A form that asks for a link by email, and the form that a reset link opens.
 import router
 import ../../src/reset
-import ./layout { Field, Layout }
+import ./field { Field }
+import ./layout { Layout }
 
 view Narrow(children: view()) in Layout { <main class="flow narrow">children()</main> }
 
