@@ -13,7 +13,9 @@ import ./state {
 // Who is making the change, and when.
 pub data Actor { id: Text, time: Moment }
 
-// ## Invitations and matches
+// ## People and matches
+
+pub fn name_may_change(actor: Actor, user_id: Str) -> Bool { user_id == actor.id }
 
 // `reader` is for the host.
 fn invitation_in(db: State, reader: Reader) -> Invitation? {
@@ -245,10 +247,27 @@ pub fn pass_is_earned(actor: Actor, pass: Pass, was: Purchase?, now: Purchase?) 
 }
 
 // All that can then happen is that its holder spends it, on a purchase that wasn't excused yet.
-pub fn pass_may_be_spent(actor: Actor, was: Pass, now: Pass, purchase: Purchase?) -> Bool {
-  was == Pass { holder_id: actor.id, spent_on: none }
-    and now.holder_id == actor.id
-    and purchase?.status.is_excused() == false
+// `reader` is for the couple in its key.
+pub fn pass_may_be_spent(
+  before: State,
+  after: State,
+  actor: Actor,
+  reader: Reader,
+  key: CoupleKey,
+  was: Pass,
+  now: Pass?,
+) -> Bool {
+  (couple_id, _) = key
+  spent = now else return false
+  purchase_id = spent.spent_on else return false
+
+  // The purchase has to name this pass, or a second one could be used up along with it.
+  some(:passed(used)) =
+    after.purchases.get((couple_id, purchase_id))?.read(reader)?.status else return false
+  (couple_id, used) == key
+    and was == Pass { holder_id: actor.id, spent_on: none }
+    and spent.holder_id == actor.id
+    and before.purchases.get((couple_id, purchase_id))?.read(reader)?.status.is_excused() == false
 }
 
 // ## Mail

@@ -1,4 +1,4 @@
-// What the server saves, and the rules that every change has to follow. rules.stet spells them out.
+// What the server saves. state_checks.stet has what every change to it has to pass.
 import codec
 import sha256
 import time { Date, YearMonth }
@@ -13,6 +13,8 @@ import ../share/terms { Currency, MonthTerms, Stake, Terms }
 import ./calendar
 import ./pass_count
 import ./rules
+
+part state_checks
 
 // A form shows the message that follows each `where`.
 pub type UserName = Text
@@ -228,197 +230,4 @@ pub const database = saved_state.Database<State>.new()
 // Users sign in with an email address that they've shown is theirs. Their session is in a cookie.
 pub const store_options: saved_state.Options = saved_state.Options {
   members: members.Options { token_transport: :cookie, names: :confirmed_emails },
-}
-
-pub State is saved_state.Stored {
-  keeps_members = true
-  keeps_jobs = true
-
-  // This runs after every change, and nothing is saved if a rule is broken. `stet prove` shows that
-  // no mutation can break one.
-  fn rules(before: State, after: State, edit tx: saved_state.Tx) {
-    State {
-      names,
-      invitations,
-      couples,
-      reports,
-      purchases,
-      passes,
-      subscriptions,
-      daily_checks,
-      request_mail,
-    } = after
-
-    actor = rules.Actor { id: tx.user_id, time: tx.now }
-
-    own_name = names.all_changes(before.names, (user_id, _, _) => user_id == actor.id)
-    kept_own_name = tx.keeps_rule("nobody sets someone else's name", own_name)
-    proved require kept_own_name
-
-    own_invitation = invitations.all_changes(before.invitations, (host_id, _, _) => {
-      rules.invitation_may_change(before, after, actor, private_rows.read_as(host_id))
-    })
-
-    kept_own_invitation = tx.keeps_rule(
-      "an invitation is its host's, for seven days or until it's accepted",
-      own_invitation,
-    )
-    proved require kept_own_invitation
-
-    by_consent = couples.all_changes(before.couples, (id, was, now) => {
-      if was is some(couple) {
-        return rules.couple_may_change(after, actor, id, couple, now)
-      }
-
-      couple = now else return true
-      rules.couple_may_begin(before, after, actor, couple, private_rows.read_as(couple.host_id))
-    })
-
-    kept_by_consent =
-      tx.keeps_rule("a match begins by invitation, and only its partners change it", by_consent)
-    proved require kept_by_consent
-
-    own_reports = reports.all_changes(before.reports, (key, _, now) => {
-      rules.goes_with_match(after, key.0, now)
-        or rules.report_may_change(before, after, actor, key, now)
-    })
-
-    kept_own_reports =
-      tx.keeps_rule("only I report my open days, and a day that counts stays counted", own_reports)
-    proved require kept_own_reports
-
-    own_purchases = purchases.all_changes(before.purchases, ((couple_id, _), was, now) => {
-      reader = private_rows.read_as(couple_id)
-      rules.goes_with_match(after, couple_id, now)
-        or rules.purchase_may_change(
-          before,
-          after,
-          actor,
-          couple_id,
-          was?.read(reader),
-          now?.read(reader),
-        )
-    })
-
-    kept_own_purchases = tx.keeps_rule(
-      "only I list or move my purchases or ask about them, and only my partner answers",
-      own_purchases,
-    )
-    proved require kept_own_purchases
-
-    fair_excuses = purchases.all_changes(before.purchases, (key, _, now) => {
-      stored = now else return true
-      purchase = stored.read(private_rows.read_as(key.0)) else return false
-      rules.excuse_is_paid_for(before, after, key, purchase)
-    })
-
-    kept_fair_excuses =
-      tx.keeps_rule("an excuse earns my partner a pass, or costs me one of mine", fair_excuses)
-    proved require kept_fair_excuses
-
-    earned = passes.all_changes(before.passes, (key, was, now) => {
-      (none, some(pass)) = (was, now) else return true
-      reader = private_rows.read_as(key.0)
-      rules.pass_is_earned(
-        actor,
-        pass,
-        before.purchases.get(key)?.read(reader),
-        purchases.get(key)?.read(reader),
-      )
-    })
-
-    kept_earned = tx.keeps_rule("only granting a request earns a pass", earned)
-    proved require kept_earned
-
-    used_once = passes.all_changes(before.passes, (key, was, now) => {
-      (couple_id, _) = key
-      pass = was else return true
-      spent = now else return rules.goes_with_match(after, couple_id, now)
-      purchase_id = spent.spent_on else return false
-      reader = private_rows.read_as(couple_id)
-
-      // The purchase has to name this pass, or a second one could be used up along with it.
-      some(:passed(used)) =
-        purchases.get((couple_id, purchase_id))?.read(reader)?.status else return false
-      if (couple_id, used) != key { return false }
-      rules.pass_may_be_spent(
-        actor,
-        pass,
-        spent,
-        before.purchases.get((couple_id, purchase_id))?.read(reader),
-      )
-    })
-
-    kept_used_once = tx.keeps_rule("a pass is used once, by its holder", used_once)
-    proved require kept_used_once
-
-    own_choices = subscriptions.all_changes(before.subscriptions, (user_id, was, now) => {
-      reader = private_rows.read_as(user_id)
-      rules.subscription_may_change(actor, user_id, was?.read(reader), now?.read(reader))
-    })
-
-    kept_own_choices =
-      tx.keeps_rule("only I choose my mail, though a link can turn it off", own_choices)
-    proved require kept_own_choices
-
-    checked_once = daily_checks.all_changes(before.daily_checks, (_, was, now) => {
-      rules.daily_check_may_change(was, now)
-    })
-
-    kept_checked_once =
-      tx.keeps_rule("a date or a month that was checked stays checked", checked_once)
-    proved require kept_checked_once
-
-    told_once = request_mail.all_changes(before.request_mail, ((couple_id, _), was, now) => {
-      rules.goes_with_match(after, couple_id, now) or rules.request_mail_may_change(was, now)
-    })
-
-    kept_told_once = tx.keeps_rule("a request that was mailed stays mailed", told_once)
-    proved require kept_told_once
-  }
-
-  // These are true of all the rows, so a start tests them too. Each `proved require` shows that no
-  // change can make one false. Keep the `prove` steps: a cached proof passes without them, but
-  // `stet prove --fresh` doesn't.
-  fn invariants(before: State, after: State, edit checks: saved_state.Checks) {
-    owned = after.purchases.all_changes(before.purchases, ((couple_id, _), _, now) => {
-      now is none or now?.owner == couple_id
-    })
-
-    kept_owned = checks.keeps_rule("a purchase belongs to the couple in its key", owned)
-    proved require kept_owned
-
-    have_grants = after.passes.all_changes(before.passes, (key, _, now) => {
-      pass = now else return true
-      rules.pass_has_grant(after, private_rows.read_as(key.0), key, pass)
-    })
-
-    checks.guard_rule("a pass has the grant that earned it", have_grants)
-    prove if checks.have_passed() { have_grants }
-    proved require if pass_count.passes_have_grants(before) and checks.have_passed() {
-      pass_count.passes_have_grants(after)
-    }
-
-    have_excuses = after.passes.all_changes(before.passes, (key, _, now) => {
-      pass = now else return true
-      rules.spent_pass_has_excuse(after, private_rows.read_as(key.0), key, pass)
-    })
-
-    checks.guard_rule("a spent pass has the purchase that it excused", have_excuses)
-    prove if checks.have_passed() { have_excuses }
-    proved require if pass_count.spent_passes_have_excuses(before) and checks.have_passed() {
-      pass_count.spent_passes_have_excuses(after)
-    }
-
-    excuses_backed = after.purchases.all_changes(before.purchases, (key, _, now) => {
-      stored = now else return true
-      rules.excuse_is_backed(after, private_rows.read_as(key.0), key, stored)
-    })
-
-    checks.guard_rule("an excused purchase has the pass that it earned or cost", excuses_backed)
-    prove if checks.have_passed() { excuses_backed }
-    proved require if pass_count.excuses_are_backed(before) and checks.have_passed() {
-      pass_count.excuses_are_backed(after)
-    }
-  }
 }
