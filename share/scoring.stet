@@ -118,18 +118,32 @@ pub fn Withheld.of_side(self, side: Side) -> Size {
   if side is :me { @mine } else { @theirs }
 }
 
+// The counts that a month's result and its leader's warning both come from. `unreported` is the
+// days that I haven't reported.
+pub data Tally { score: Score, withheld: Withheld, unreported: Size }
+
+pub fn Tally.of(days: [Standings]) -> Tally {
+  Tally {
+    score: Score.of(days.map(day => outcome(day.mine, day.theirs))),
+    withheld: Withheld.of(days),
+    unreported: days.count(day => day.mine == :unreported),
+  }
+}
+
 pub type Ending = won(Side) | tie | no_winner
 
-// How a month with these days ends, if it closes as it is.
-pub fn Ending.of(days: [Standings]) -> Ending {
-  claim (result == :tie) == (margin(days, :me) == 0)
-  claim every side: Side {
-    (result == :won(side)) == (margin(days, side) > Withheld.of(days).of_side(side))
-  }
+// How the month ends, if it closes as it is.
+pub fn Tally.ending(self) -> Ending {
+  leader = @score.leader() else return :tie
+  if @score.lead() > @withheld.of_side(leader) { :won(leader) } else { :no_winner }
+}
 
-  score = Score.of(days.map(day => outcome(day.mine, day.theirs)))
-  leader = score.leader() else return :tie
-  if score.lead() > Withheld.of(days).of_side(leader) { :won(leader) } else { :no_winner }
+pub proof fn ending_follows_the_rules(days: [Standings]) {
+  spec ending = Tally.of(days).ending()
+  claim (ending == :tie) == (margin(days, :me) == 0)
+  claim every side: Side {
+    (ending == :won(side)) == (margin(days, side) > Withheld.of(days).of_side(side))
+  }
 }
 
 // The days that this side has won, less those that they've lost.
@@ -151,7 +165,7 @@ spec fn owns_up(days: [Standings], told: [Standings], side: Side) -> Bool {
 // A winner would still be ahead, whatever they did on the days that they didn't report.
 pub proof fn silence_never_wins(days: [Standings], told: [Standings], side: Side) {
   require owns_up(days, told, side)
-  claim if Ending.of(days) == :won(side) { margin(told, side) > 0 }
+  claim if Tally.of(days).ending() == :won(side) { margin(told, side) > 0 }
 
   only_withheld_days_cost(days, told, side)
 }
@@ -166,7 +180,7 @@ proof fn only_withheld_days_cost(days: [Standings], told: [Standings], side: Sid
 // A leader who reported every day wins, whatever their partner left out.
 pub proof fn full_report_keeps_a_win(days: [Standings], side: Side) {
   require every day in days { day.of_side(side) is not :unreported }
-  claim if margin(days, side) > 0 { Ending.of(days) == :won(side) }
+  claim if margin(days, side) > 0 { Tally.of(days).ending() == :won(side) }
 }
 
 // The day as it would stand if this side had spent, unless they've reported it.
@@ -185,21 +199,21 @@ pub proof fn withheld_days_could_all_be_lost(days: [Standings], side: Side) {
 
 // ## Warning the leader
 
-// What the days that I haven't reported do to my lead.
+// What the days that I haven't reported do to my lead. Whoever isn't ahead has none.
 pub type Risk =
   | spoiled                    // The month would close with no winner.
   | at_risk(unreported: Size)  // It would if my partner were clear on all of those days.
 
-pub fn Risk.of(days: [Standings]) -> Risk? {
-  claim (result == some(:spoiled)) == (margin(days, :me) > 0 and Ending.of(days) == :no_winner)
-  claim (result is not none)
-    == (0 < margin(days, :me) <= days.count(day => day.mine == :unreported))
-  claim if result is some(:at_risk(count)) { count == days.count(day => day.mine == :unreported) }
+pub fn Tally.risk(self) -> Risk? {
+  if @score.leader() != some(:me) or @score.lead() > @unreported { return none }
+  if @ending() is :no_winner { :spoiled } else { :at_risk(@unreported) }
+}
 
-  score = Score.of(days.map(day => outcome(day.mine, day.theirs)))
-  unreported = days.count(day => day.mine == :unreported)
-  if score.leader() != some(:me) or score.lead() > unreported { return none }
-  if Ending.of(days) is :no_winner { :spoiled } else { :at_risk(unreported) }
+pub proof fn risk_follows_the_rules(days: [Standings]) {
+  spec (ending, risk) = (Tally.of(days).ending(), Tally.of(days).risk())
+  claim (risk == some(:spoiled)) == (margin(days, :me) > 0 and ending == :no_winner)
+  claim (risk is not none) == (0 < margin(days, :me) <= days.count(day => day.mine == :unreported))
+  claim if risk is some(:at_risk(count)) { count == days.count(day => day.mine == :unreported) }
 }
 
 // Whether `later` differs from `days` only by what my partner does with days that I haven't
@@ -214,8 +228,12 @@ spec fn keeps_my_silence(days: [Standings], later: [Standings]) -> Bool {
 // reported.
 pub proof fn unwarned_leader_wins(days: [Standings], later: [Standings]) {
   require keeps_my_silence(days, later)
-  claim if margin(days, :me) > 0 and Risk.of(days) is none { Ending.of(later) == :won(:me) }
+  claim if margin(days, :me) > 0 and Tally.of(days).risk() is none {
+    Tally.of(later).ending() == :won(:me)
+  }
 
+  risk_follows_the_rules(days)
+  ending_follows_the_rules(later)
   silent_days_never_count(days, later)
 }
 

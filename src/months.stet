@@ -3,7 +3,7 @@ import calls
 import time { Date, YearMonth }
 import server/backend { Now, User }
 import ../share/details { Money }
-import ../share/scoring { Ending, Outcome, Risk, Score, Standings, Withheld }
+import ../share/scoring { Ending, Outcome, Risk, Score, Standings, Tally, Withheld }
 import ../share/terms { MonthTerms, ShownStakeChange }
 import ./access { Viewer }
 import ./calendar
@@ -88,8 +88,8 @@ spec fn Summary.has_saved_score(self, db: State, viewer: Viewer) -> Bool {
     and @score.days_left == outcomes.count(it => it == :not_counted)
     and @score.mine + @score.theirs + @score.drawn + @score.days_left == outcomes.size
     and @withheld == Withheld.of(saved_standings(db, viewer, @month))
-    and @ending == Ending.of(saved_standings(db, viewer, @month))
-    and @risk == Risk.of(saved_standings(db, viewer, @month))
+    and @ending == Tally.of(saved_standings(db, viewer, @month)).ending()
+    and @risk == Tally.of(saved_standings(db, viewer, @month)).risk()
 }
 
 // A change is shown just if the month's stake isn't the one that it began with.
@@ -110,10 +110,11 @@ pub fn describe(db: State, viewer: Viewer, month: YearMonth) -> Month {
   claim result.summary.month == month and result.is_as_saved(db, viewer)
 
   in_play = dates_in_play(month, viewer.couple.started).map(date => days.describe(db, viewer, date))
-  outcomes = in_play.map(day => day.outcome)
-  prove outcomes == saved_outcomes(db, viewer, month)
   standings = in_play.map(day => Standings { mine: day.mine.standing, theirs: day.theirs.standing })
   prove standings == saved_standings(db, viewer, month)
+  prove standings.map(day => scoring.outcome(day.mine, day.theirs))
+    == saved_outcomes(db, viewer, month)
+  tally = Tally.of(standings)
   summary = Summary {
     month,
     terms: viewer.couple.terms_in(month),
@@ -122,10 +123,10 @@ pub fn describe(db: State, viewer: Viewer, month: YearMonth) -> Month {
       last_by: viewer.side_of(it.by_id),
       day: it.day,
     }),
-    score: Score.of(outcomes),
-    withheld: Withheld.of(standings),
-    ending: Ending.of(standings),
-    risk: Risk.of(standings),
+    score: tally.score,
+    withheld: tally.withheld,
+    ending: tally.ending(),
+    risk: tally.risk(),
     last_open_day: calendar.last_open_day(month),
     is_closed: calendar.is_closed(month, viewer.today),
     mine: Totals.of(in_play.map(day => day.mine)),

@@ -24,10 +24,8 @@ pub State is saved_state.Stored {
 
     actor = rules.Actor { id: tx.user_id, time: tx.now }
 
-    kept_own_name = tx.keeps_rule(
-      "nobody sets someone else's name",
-      names_are_own(before, after, actor),
-    )
+    kept_own_name =
+      tx.keeps_rule("nobody sets someone else's name", names_are_own(before, after, actor))
     proved require kept_own_name
 
     kept_own_invitation = tx.keeps_rule(
@@ -60,10 +58,8 @@ pub State is saved_state.Stored {
     )
     proved require kept_fair_excuses
 
-    kept_earned = tx.keeps_rule(
-      "only granting a request earns a pass",
-      passes_are_earned(before, after, actor),
-    )
+    kept_earned =
+      tx.keeps_rule("only granting a request earns a pass", passes_are_earned(before, after, actor))
     proved require kept_earned
 
     kept_used_once = tx.keeps_rule(
@@ -84,10 +80,8 @@ pub State is saved_state.Stored {
     )
     proved require kept_checked_once
 
-    kept_told_once = tx.keeps_rule(
-      "a request that was mailed stays mailed",
-      requests_stay_mailed(before, after),
-    )
+    kept_told_once =
+      tx.keeps_rule("a request that was mailed stays mailed", requests_stay_mailed(before, after))
     proved require kept_told_once
   }
 

@@ -61,7 +61,8 @@ pub view NoteDialog(step: Step, purchase: ShownPurchase, contest: Match, on.clos
 }
 
 // Nothing is typed here, so this closes at the press, and hands the call to the row, which outlasts
-// it. It isn't a `dialog.confirm`, since it has to notice just the changes that come while it's open.
+// it. It isn't a `dialog.confirm`, since it has to notice just the changes that come while it's
+// open.
 pub view SpendDialog(
   purchase: ShownPurchase,
   contest: Match,

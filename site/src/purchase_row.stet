@@ -84,7 +84,11 @@ view Buttons(listed: ListedPurchase, contest: Match) {
 
   <div class="row">
     if listed.actions.has(:answer) {
-      <button class="primary small" aria-label="Excuse {@item}" on.click={@open_dialog = :note(:grant)}>
+      <button
+        class="primary small"
+        aria-label="Excuse {@item}"
+        on.click={@open_dialog = :note(:grant)}
+      >
         "Excuse it"
       </button>
       <button class="small" aria-label="Decline {@item}" on.click={@open_dialog = :note(:decline)}>
@@ -92,7 +96,11 @@ view Buttons(listed: ListedPurchase, contest: Match) {
       </button>
     }
     if listed.actions.has(:ask) {
-      <button class="small" aria-label="Ask to excuse {@item}" on.click={@open_dialog = :note(:ask)}>
+      <button
+        class="small"
+        aria-label="Ask to excuse {@item}"
+        on.click={@open_dialog = :note(:ask)}
+      >
         <Icon name={icons.hand_heart}/>
         if @purchase.status is :listed { "Ask to excuse" } else { "Ask again" }
       </button>
@@ -138,8 +146,12 @@ view Buttons(listed: ListedPurchase, contest: Match) {
   </div>
   match @open_dialog {
     none => {}
-    some(:note(step)) =>
-      <NoteDialog step={step} purchase={@purchase} contest={contest} on.close={@open_dialog = none}/>
+    some(:note(step)) => <NoteDialog
+      step={step}
+      purchase={@purchase}
+      contest={contest}
+      on.close={@open_dialog = none}
+    />
     some(:spend) => <SpendDialog
       purchase={@purchase}
       contest={contest}

@@ -57,9 +57,17 @@ fn withheld_days(side: Side, summary: Summary) -> Text {
 pub fn warning(summary: Summary, contest: Match) -> Text? {
   if summary.is_closed { return none }
   month = locale.month_name(summary.month.month)
-  if summary.risk is some(:at_risk(unreported)) { return phrases.win_at_risk(month, unreported) }
-  if summary.ending is not :no_winner { return none }
-  leader = try summary.score.leader()
+  match summary.risk {
+    some(:at_risk(unreported)) => phrases.win_at_risk(month, unreported)
+    some(:spoiled) => no_winner_warning(:me, month, summary, contest)
+
+    // Only the leader has a risk, and is mailed about it. But both partners see this one here.
+    none if summary.ending is :no_winner => no_winner_warning(:partner, month, summary, contest)
+    none => none
+  }
+}
+
+fn no_winner_warning(leader: Side, month: Str, summary: Summary, contest: Match) -> Text {
   missing = [leader, leader.other()]
     .filter(side => summary.withheld.of_side(side) > 0)
     .map(side => {
