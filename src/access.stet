@@ -38,11 +38,11 @@ pub fn has_match(db: State, user: User) -> Bool {
 // One partner of a match. Only this module can make one, so nobody can ask as someone else.
 pub check Viewer {
   pub readonly id: Text,
-  pub readonly couple_id: Text,
+  pub readonly match_id: Text,
   pub readonly couple: Couple,
   pub readonly today: Date,
   reader: Reader,
-} where reader.owner == couple_id and couple.includes(id)
+} where reader.owner == match_id and couple.includes(id)
 
 pub fn viewer(db: State, user: User, now: Moment) -> Viewer {
   // The Reader is only ever for the user's own match.
@@ -52,7 +52,7 @@ pub fn viewer(db: State, user: User, now: Moment) -> Viewer {
 
   claim if succeeds {
     result.id == user.id
-      and db.couples.row(result.couple_id) == result.couple
+      and db.couples.row(result.match_id) == result.couple
       and calendar.date_in(result.couple.terms.zone, now) == result.today
   }
 
@@ -60,11 +60,11 @@ pub fn viewer(db: State, user: User, now: Moment) -> Viewer {
     every id: Text { db.couples.row(id)?.includes(user.id) != true }
   }
 
-  (couple_id, couple) = db.couples.find(it => it.partner, user.id)
+  (match_id, couple) = db.couples.find(it => it.partner, user.id)
     else fail calls.not_found("You aren't in a match yet.")
 
-  reader = private_rows.read_as(couple_id)
-  Viewer { id: user.id, couple_id, couple, today: couple.today(now), reader }
+  reader = private_rows.read_as(match_id)
+  Viewer { id: user.id, match_id, couple, today: couple.today(now), reader }
 }
 
 // The viewer for a mutation. `match_id` is the match whose screen or form it was sent from, which
@@ -72,7 +72,7 @@ pub fn viewer(db: State, user: User, now: Moment) -> Viewer {
 pub fn sender(db: State, user: User, now: Moment, match_id: Str) -> Viewer {
   claim succeeds == (db.couples.row(match_id)?.includes(user.id) == true)
   claim if succeeds {
-    result.couple_id == match_id and result == viewer(db, user, now)
+    result.match_id == match_id and result == viewer(db, user, now)
   }
 
   if db.couples.get(match_id)?.includes(user.id) != true {
@@ -109,14 +109,14 @@ const month_is_closed = "That month has closed, so its days can't change."
 // A partner can only change their own report, and only while its day is open.
 pub fn Viewer.report_to_change(self, day: Date) -> ReportKey {
   claim succeeds == calendar.is_open(day, @couple.started, @today)
-  claim if succeeds { result == (@couple_id, day, @id) }
+  claim if succeeds { result == (@match_id, day, @id) }
 
   @check_has_been_played(day)
   if not @is_open(day) { fail calls.invalid(month_is_closed) }
   @report_key(day, :me)
 }
 
-fn Viewer.report_key(self, day: Date, side: Side) -> ReportKey { (@couple_id, day, @id_of(side)) }
+fn Viewer.report_key(self, day: Date, side: Side) -> ReportKey { (@match_id, day, @id_of(side)) }
 
 pub fn has_reported(db: State, who: Viewer, day: Date, side: Side) -> Bool {
   db.reports.has(who.report_key(day, side))
@@ -125,20 +125,20 @@ pub fn has_reported(db: State, who: Viewer, day: Date, side: Side) -> Bool {
 // ## Purchases
 
 pub fn read_purchase(db: State, who: Viewer, id: Str) -> Purchase? {
-  stored = try db.purchases.get((who.couple_id, id))
+  stored = try db.purchases.get((who.match_id, id))
   stored.read(who.reader)
 }
 
 // One partner's purchases on a day, with their ids, in the order that they were listed.
 pub fn purchases_on(db: State, who: Viewer, day: Date, side: Side) -> List<(Text, Purchase)> {
   claim every (id, found) in result {
-    meaning.purchase_in(db, who.couple_id, id) == found
+    meaning.purchase_in(db, who.match_id, id) == found
       and found.day == day
       and found.buyer_id == who.id_of(side)
   }
 
   claim every id: Text {
-    if meaning.purchase_in(db, who.couple_id, id) is some(saved)
+    if meaning.purchase_in(db, who.match_id, id) is some(saved)
         and saved.day == day
         and saved.buyer_id == who.id_of(side) {
       result.has((id, saved))
@@ -178,7 +178,7 @@ pub spec fn may(db: State, who: Viewer, purchase: Purchase, action: Action) -> B
   is_own = purchase.buyer_id == who.id
   is_correctable =
     is_own and purchase.status is :listed | :withdrawn and not purchase.declined_earlier
-  has_counted = meaning.has_reported(db, who.couple_id, purchase.day, who.couple.partner_of(who.id))
+  has_counted = meaning.has_reported(db, who.match_id, purchase.day, who.couple.partner_of(who.id))
   calendar.is_open(purchase.day, who.couple.started, who.today) and match action {
     :correct => is_correctable
     :change_day => is_correctable and not has_counted
@@ -188,7 +188,7 @@ pub spec fn may(db: State, who: Viewer, purchase: Purchase, action: Action) -> B
     :answer => not is_own and purchase.status is :asked
     :spend_pass => is_own
       and purchase.status is not :granted | :passed(_)
-      and pass_count.unspent(db, who.couple_id, who.id).size > 0
+      and pass_count.unspent(db, who.match_id, who.id).size > 0
   }
 }
 
@@ -227,7 +227,7 @@ pub fn purchase_to_change(db: State, who: Viewer, id: Str, action: Action) -> Pu
 
 // The rules would all hold if every move were refused, so this says that a fair one isn't.
 pub proof fn fair_move_is_let_through(db: State, who: Viewer, id: Text, action: Action) {
-  claim if meaning.purchase_in(db, who.couple_id, id) is some(saved)
+  claim if meaning.purchase_in(db, who.match_id, id) is some(saved)
       and may(db, who, saved, action) {
     purchase_to_change(db, who, id, action) == saved
   }
@@ -239,23 +239,23 @@ const no_pass = "You have no pass to spend. You earn one by excusing your partne
 
 // Both partners' passes, with their ids, in the order that the purchases behind them were listed.
 pub fn passes(db: State, who: Viewer) -> List<(Text, Pass)> {
-  db.passes.all().under(who.couple_id).map(row => (row.key().1, row.value()))
+  db.passes.all().under(who.match_id).map(row => (row.key().1, row.value()))
 }
 
 pub fn passes_in_hand(db: State, who: Viewer, side: Side) -> Int {
-  claim result == min(pass_count.unspent(db, who.couple_id, who.id_of(side)).size, 1 << 50)
+  claim result == min(pass_count.unspent(db, who.match_id, who.id_of(side)).size, 1 << 50)
 
-  db.passes.count_by(it => it.in_hand, (who.couple_id, who.id_of(side)))
+  db.passes.count_by(it => it.in_hand, (who.match_id, who.id_of(side)))
 }
 
 // Returns the id of one of the viewer's unspent passes. They're all worth the same.
 pub fn pass_to_spend(db: State, who: Viewer) -> Text {
-  claim succeeds == (pass_count.unspent(db, who.couple_id, who.id).size > 0)
+  claim succeeds == (pass_count.unspent(db, who.match_id, who.id).size > 0)
   claim if succeeds {
-    db.passes.row((who.couple_id, result)) == Pass { holder_id: who.id, spent_on: none }
+    db.passes.row((who.match_id, result)) == Pass { holder_id: who.id, spent_on: none }
   }
 
-  unspent = db.passes.all_with_key(it => it.in_hand, (who.couple_id, who.id)).keys()
+  unspent = db.passes.all_with_key(it => it.in_hand, (who.match_id, who.id)).keys()
   (_, id) = unspent.first() else fail calls.forbidden(no_pass)
   id
 }
@@ -285,14 +285,14 @@ pub fn subscription_with_code(db: State, code: Str) -> (Text, Subscription)? {
 pub fn addressee(db: State, user_id: Str, now: Moment) -> (Viewer, Subscription)? {
   claim if result is some((who, theirs)) {
     who.id == user_id
-      and db.couples.row(who.couple_id) == who.couple
+      and db.couples.row(who.match_id) == who.couple
       and calendar.date_in(who.couple.terms.zone, now) == who.today
       and meaning.subscription_in(db, user_id) == theirs
   }
 
-  (couple_id, couple) = try db.couples.find(it => it.partner, user_id)
+  (match_id, couple) = try db.couples.find(it => it.partner, user_id)
   stored = try db.subscriptions.get(user_id)
   subscription = try stored.read(private_rows.read_as(user_id))
-  reader = private_rows.read_as(couple_id)
-  (Viewer { id: user_id, couple_id, couple, today: couple.today(now), reader }, subscription)
+  reader = private_rows.read_as(match_id)
+  (Viewer { id: user_id, match_id, couple, today: couple.today(now), reader }, subscription)
 }

@@ -24,29 +24,29 @@ pub data Match {
 }
 
 // The store's counts stop at 2^50, which is more rows than would fit in memory.
-spec fn granted_less_spent(db: State, couple_id: Str, holder_id: Str, other_id: Str) -> Int {
-  granted = pass_count.granted(db, couple_id, other_id)
-  min(granted.size - pass_count.passed(db, couple_id, holder_id).size, 1 << 50)
+spec fn granted_less_spent(db: State, match_id: Str, holder_id: Str, other_id: Str) -> Int {
+  granted = pass_count.granted(db, match_id, other_id)
+  min(granted.size - pass_count.passed(db, match_id, holder_id).size, 1 << 50)
 }
 
 pub spec fn Match.has_true_passes(self, db: State, viewer: access.Viewer) -> Bool {
-  @my_passes == granted_less_spent(db, viewer.couple_id, viewer.id, viewer.id_of(:partner))
+  @my_passes == granted_less_spent(db, viewer.match_id, viewer.id, viewer.id_of(:partner))
     and @partner_passes
-      == granted_less_spent(db, viewer.couple_id, viewer.id_of(:partner), viewer.id)
+      == granted_less_spent(db, viewer.match_id, viewer.id_of(:partner), viewer.id)
 }
 
 pub fn describe(db: State, viewer: access.Viewer) -> Match {
-  claim if pass_count.is_valid(db) and db.couples.row(viewer.couple_id) == viewer.couple {
+  claim if pass_count.is_valid(db) and db.couples.row(viewer.match_id) == viewer.couple {
     result.has_true_passes(db, viewer)
   } by {
-    pass_count.passes_add_up(db, viewer.couple_id, viewer.id, viewer.id_of(:partner))
+    pass_count.passes_add_up(db, viewer.match_id, viewer.id, viewer.id_of(:partner))
 
     // The partner's passes add up in the same way.
-    pass_count.passes_add_up(db, viewer.couple_id, viewer.id_of(:partner), viewer.id)
+    pass_count.passes_add_up(db, viewer.match_id, viewer.id_of(:partner), viewer.id)
   }
 
   Match {
-    id: viewer.couple_id,
+    id: viewer.match_id,
     my_name: account.name_of(db, viewer.id),
     partner_name: account.as_partner(account.name_of(db, viewer.id_of(:partner))),
     terms: viewer.couple.terms,
@@ -103,7 +103,7 @@ export mutation change_terms(
   }
 
   if agreed != viewer.couple.terms {
-    db.couples.put(viewer.couple_id, with_terms(viewer, agreed, tx.now))
+    db.couples.put(viewer.match_id, with_terms(viewer, agreed, tx.now))
   }
 
   if agreed.zone != viewer.couple.terms.zone {
@@ -203,7 +203,7 @@ fn is_news<T>(change: SavedTermChange<T>, viewer: access.Viewer, now: Moment) ->
 }
 
 export mutation end(user: User, edit db: State, edit tx: Tx, match_id: Text) {
-  id = copy access.sender(db, user, tx.now, match_id).couple_id
+  id = copy access.sender(db, user, tx.now, match_id).match_id
   db.couples.remove(id)
   _ = db.reports.remove_range(:under(id))
   _ = db.purchases.remove_range(:under(id))

@@ -52,7 +52,7 @@ fn take_due_letters(edit db: State, user_id: Str, now: Moment) -> List<Letter> {
     todays_time = calendar.start_of_hour(zone, today, choices.hour)
     if choices.reminders and now >= todays_time and state.is_after(today, was.reminder) {
       next.reminder = today
-      due.push(Letter { to_id: user_id, couple_id: viewer.couple_id, topic: :reminder(today) })
+      due.push(Letter { to_id: user_id, match_id: viewer.match_id, topic: :reminder(today) })
     }
 
     fourth = today.with_day(letters.first_result_day)
@@ -61,7 +61,7 @@ fn take_due_letters(edit db: State, user_id: Str, now: Moment) -> List<Letter> {
         and now >= calendar.start_of_hour(zone, fourth, choices.hour)
         and state.is_after(month, was.month_result) {
       next.month_result = month
-      due.push(Letter { to_id: user_id, couple_id: viewer.couple_id, topic: :month_result(month) })
+      due.push(Letter { to_id: user_id, match_id: viewer.match_id, topic: :month_result(month) })
     }
 
     next.due = if now < todays_time {

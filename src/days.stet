@@ -26,7 +26,7 @@ pub fn count_unexcused(db: State, viewer: Viewer, date: Date, side: Side) -> Int
 }
 
 pub fn standing(db: State, viewer: Viewer, date: Date, side: Side) -> Standing {
-  claim result == meaning.standing(db, viewer.couple_id, date, viewer.id_of(side))
+  claim result == meaning.standing(db, viewer.match_id, date, viewer.id_of(side))
 
   if not access.has_reported(db, viewer, date, side) { return :unreported }
   if count_unexcused(db, viewer, date, side) == 0 { :clear } else { :spent }
@@ -41,12 +41,12 @@ fn partners_day(db: State, viewer: Viewer, date: Date, side: Side) -> PartnersDa
 
 // What the saved rows say about this day, from the viewer's side.
 pub spec fn saved_outcome(db: State, viewer: Viewer, date: Date) -> Outcome {
-  meaning.outcome(db, viewer.couple_id, date, viewer.id, viewer.id_of(:partner))
+  meaning.outcome(db, viewer.match_id, date, viewer.id, viewer.id_of(:partner))
 }
 
 pub spec fn Day.is_as_saved(self, db: State, viewer: Viewer) -> Bool {
-  @mine.standing == meaning.standing(db, viewer.couple_id, @date, viewer.id)
-    and @theirs.standing == meaning.standing(db, viewer.couple_id, @date, viewer.id_of(:partner))
+  @mine.standing == meaning.standing(db, viewer.match_id, @date, viewer.id)
+    and @theirs.standing == meaning.standing(db, viewer.match_id, @date, viewer.id_of(:partner))
     and @outcome == saved_outcome(db, viewer, @date)
     and purchases.are_as_saved(@mine.purchases, db, viewer, @date, :me)
     and purchases.are_as_saved(@theirs.purchases, db, viewer, @date, :partner)

@@ -38,14 +38,14 @@ export mutation ask(
   purchase = purchases.decide_on(db, viewer, seen, :ask)
   declined_earlier = purchase.has_been_declined()
   asked = Purchase { ..purchase, status: :asked, plea, reply: "", declined_earlier }
-  db.put_purchase(viewer.couple_id, seen.value.id, asked)
+  db.put_purchase(viewer.match_id, seen.value.id, asked)
   request_mail.start_waiting(edit db, viewer, seen.value.id, tx.now)
 }
 
 export mutation withdraw(user: User, edit db: State, edit tx: Tx, seen: Seen<ShownPurchase>) {
   viewer = access.sender(db, user, tx.now, seen.value.match_id)
   purchase = purchases.decide_on(db, viewer, seen, :withdraw)
-  db.put_purchase(viewer.couple_id, seen.value.id, Purchase { ..purchase, status: :withdrawn })
+  db.put_purchase(viewer.match_id, seen.value.id, Purchase { ..purchase, status: :withdrawn })
 }
 
 export mutation decline(
@@ -57,11 +57,7 @@ export mutation decline(
 ) {
   viewer = access.sender(db, user, tx.now, seen.value.match_id)
   purchase = purchases.decide_on(db, viewer, seen, :answer)
-  db.put_purchase(viewer.couple_id, seen.value.id, Purchase {
-    ..purchase,
-    status: :declined,
-    reply,
-  })
+  db.put_purchase(viewer.match_id, seen.value.id, Purchase { ..purchase, status: :declined, reply })
 
   request_mail.tell_of_answer(db, edit tx, viewer, seen.value.id)
 }
@@ -75,7 +71,7 @@ export mutation grant(
 ) {
   viewer = access.sender(db, user, tx.now, seen.value.match_id)
   purchase = purchases.decide_on(db, viewer, seen, :answer)
-  db.put_purchase(viewer.couple_id, seen.value.id, Purchase { ..purchase, status: :granted, reply })
-  db.passes.insert((viewer.couple_id, seen.value.id), Pass { holder_id: viewer.id })
+  db.put_purchase(viewer.match_id, seen.value.id, Purchase { ..purchase, status: :granted, reply })
+  db.passes.insert((viewer.match_id, seen.value.id), Pass { holder_id: viewer.id })
   request_mail.tell_of_answer(db, edit tx, viewer, seen.value.id)
 }

@@ -7,16 +7,16 @@ import ./daily_mail
 import ./letters { Letter }
 import ./meaning
 import ./rules { Actor }
-import ./state { Couple, CoupleKey, Pass, Purchase, ReportKey, SavedStakeChange, State }
+import ./state { Couple, MatchKey, Pass, Purchase, ReportKey, SavedStakeChange, State }
 
 // This repeats what `State.rules` asks of a change to one couple's reports and purchases, if their
 // match goes on.
-pub spec fn follows_rules(before: State, after: State, actor: Actor, couple_id: Text) -> Bool {
+pub spec fn follows_rules(before: State, after: State, actor: Actor, match_id: Text) -> Bool {
   (every day: Date {
     every user_id: Text {
-      report_follows_rules(before, after, actor, (couple_id, day, user_id))
+      report_follows_rules(before, after, actor, (match_id, day, user_id))
     }
-  }) and every id: Text { purchase_follows_rules(before, after, actor, couple_id, id) }
+  }) and every id: Text { purchase_follows_rules(before, after, actor, match_id, id) }
 }
 
 spec fn report_follows_rules(before: State, after: State, actor: Actor, key: ReportKey) -> Bool {
@@ -28,15 +28,15 @@ spec fn purchase_follows_rules(
   before: State,
   after: State,
   actor: Actor,
-  couple_id: Text,
+  match_id: Text,
   id: Text,
 ) -> Bool {
-  was = meaning.purchase_in(before, couple_id, id)
-  now = meaning.purchase_in(after, couple_id, id)
+  was = meaning.purchase_in(before, match_id, id)
+  now = meaning.purchase_in(after, match_id, id)
   was == now
-    or (rules.purchase_may_change(before, after, actor, couple_id, was, now)
+    or (rules.purchase_may_change(before, after, actor, match_id, was, now)
       and if now is some(purchase) {
-        rules.excuse_is_paid_for(before, after, (couple_id, id), purchase)
+        rules.excuse_is_paid_for(before, after, (match_id, id), purchase)
       })
 }
 
@@ -45,16 +45,16 @@ pub proof fn closed_month_stands(
   before: State,
   after: State,
   actor: Actor,
-  couple_id: Text,
+  match_id: Text,
   day: Date,
   user_id: Text,
 ) {
-  require follows_rules(before, after, actor, couple_id)
-  claim if before.couples.get(couple_id) is some(couple)
+  require follows_rules(before, after, actor, match_id)
+  claim if before.couples.get(match_id) is some(couple)
       and (calendar.is_closed(day.year_month(), couple.today(actor.time))
         or not couple.includes(actor.id)) {
-    meaning.standing(after, couple_id, day, user_id)
-      == meaning.standing(before, couple_id, day, user_id)
+    meaning.standing(after, match_id, day, user_id)
+      == meaning.standing(before, match_id, day, user_id)
   }
 }
 
@@ -63,32 +63,32 @@ pub proof fn others_cost_me_nothing(
   before: State,
   after: State,
   actor: Actor,
-  couple_id: Text,
+  match_id: Text,
   day: Date,
   me: Text,
 ) {
-  require follows_rules(before, after, actor, couple_id), me != actor.id
-  claim meaning.has_reported(after, couple_id, day, me)
-    == meaning.has_reported(before, couple_id, day, me)
-  claim if meaning.is_all_excused(before, couple_id, day, me) {
-    meaning.is_all_excused(after, couple_id, day, me)
+  require follows_rules(before, after, actor, match_id), me != actor.id
+  claim meaning.has_reported(after, match_id, day, me)
+    == meaning.has_reported(before, match_id, day, me)
+  claim if meaning.is_all_excused(before, match_id, day, me) {
+    meaning.is_all_excused(after, match_id, day, me)
   }
 }
 
 // Once a day counts, I can't get out of it, or clear myself without giving up a pass of my own.
-pub proof fn no_free_escape(before: State, after: State, actor: Actor, couple_id: Text, day: Date) {
-  require follows_rules(before, after, actor, couple_id)
-  require before.couples.get(couple_id) is some(couple)
-    and meaning.counts(before, couple_id, day, couple.host_id, couple.guest_id)
+pub proof fn no_free_escape(before: State, after: State, actor: Actor, match_id: Text, day: Date) {
+  require follows_rules(before, after, actor, match_id)
+  require before.couples.get(match_id) is some(couple)
+    and meaning.counts(before, match_id, day, couple.host_id, couple.guest_id)
 
   spec me = actor.id
-  claim meaning.has_reported(after, couple_id, day, me)
-    == meaning.has_reported(before, couple_id, day, me)
-  claim if meaning.is_all_excused(after, couple_id, day, me)
-      and not meaning.is_all_excused(before, couple_id, day, me) {
+  claim meaning.has_reported(after, match_id, day, me)
+    == meaning.has_reported(before, match_id, day, me)
+  claim if meaning.is_all_excused(after, match_id, day, me)
+      and not meaning.is_all_excused(before, match_id, day, me) {
     any id: Text {
-      before.passes.get((couple_id, id)) == Pass { holder_id: me }
-        and after.passes.get((couple_id, id))?.spent_on is not none
+      before.passes.get((match_id, id)) == Pass { holder_id: me }
+        and after.passes.get((match_id, id))?.spent_on is not none
     }
   }
 }
@@ -99,16 +99,16 @@ pub proof fn only_i_move_my_purchase(
   before: State,
   after: State,
   actor: Actor,
-  couple_id: Text,
+  match_id: Text,
   id: Text,
 ) {
-  require follows_rules(before, after, actor, couple_id)
-  claim if meaning.purchase_in(before, couple_id, id) is some(was)
-      and meaning.purchase_in(after, couple_id, id) is some(now) {
+  require follows_rules(before, after, actor, match_id)
+  claim if meaning.purchase_in(before, match_id, id) is some(was)
+      and meaning.purchase_in(after, match_id, id) is some(now) {
     now.times_moved == was.times_moved + Int(now.day != was.day)
       and if now.day != was.day {
         was.buyer_id == actor.id
-          and before.couples.get(couple_id) is some(couple)
+          and before.couples.get(match_id) is some(couple)
           and calendar.is_open(was.day, couple.started, couple.today(actor.time))
           and calendar.is_open(now.day, couple.started, couple.today(actor.time))
       }
@@ -120,12 +120,12 @@ pub proof fn only_i_move_my_purchase(
 pub proof fn late_days_keep_their_deadline(
   after: State,
   actor: Actor,
-  couple_id: Text,
+  match_id: Text,
   was: Couple,
   edited: Couple,
   day: Date,
 ) {
-  require rules.couple_may_change(after, actor, couple_id, was, edited)
+  require rules.couple_may_change(after, actor, match_id, was, edited)
 
   spec today = was.today(actor.time)
   claim if day.year_month() < today.year_month() and calendar.is_open(day, was.started, today) {
@@ -140,12 +140,12 @@ pub proof fn late_days_keep_their_deadline(
 pub proof fn ended_month_keeps_its_terms(
   after: State,
   actor: Actor,
-  couple_id: Text,
+  match_id: Text,
   was: Couple,
   edited: Couple,
   month: YearMonth,
 ) {
-  require rules.couple_may_change(after, actor, couple_id, was, edited)
+  require rules.couple_may_change(after, actor, match_id, was, edited)
 
   spec this_month = was.today(actor.time).year_month()
   spec kept = edited.terms_in(month)
@@ -168,11 +168,11 @@ pub proof fn changed_stake_shows(
   couples: [Couple],
   states: [State],
   actors: [Actor],
-  couple_id: Text,
+  match_id: Text,
   month: YearMonth,
   at: Int,
 ) {
-  require is_run_of_terms(couples, states, actors, couple_id), 0 <= at <= actors.size
+  require is_run_of_terms(couples, states, actors, match_id), 0 <= at <= actors.size
   require every i in 0..actors.size { couples[i].today(actors[i].time).year_month() >= month }
 
   spec (first, now) = (couples[0], couples[at])
@@ -187,8 +187,8 @@ pub proof fn changed_stake_shows(
   }
 
   if at == 0 { return }
-  changed_stake_shows(couples, states, actors, couple_id, month, at - 1)
-  stake_record_is_true(states[at - 1], actors[at - 1], couple_id, couples[at - 1], now, month)
+  changed_stake_shows(couples, states, actors, match_id, month, at - 1)
+  stake_record_is_true(states[at - 1], actors[at - 1], match_id, couples[at - 1], now, month)
 }
 
 // A month has no record before it begins. From then on, the record names whoever last changed that
@@ -196,12 +196,12 @@ pub proof fn changed_stake_shows(
 pub proof fn stake_record_is_true(
   after: State,
   actor: Actor,
-  couple_id: Text,
+  match_id: Text,
   was: Couple,
   edited: Couple,
   month: YearMonth,
 ) {
-  require rules.couple_may_change(after, actor, couple_id, was, edited)
+  require rules.couple_may_change(after, actor, match_id, was, edited)
   require was.started.year_month() <= month
 
   spec (today, stake) = (was.today(actor.time), was.terms_in(month).stake)
@@ -221,10 +221,9 @@ pub proof fn stake_record_is_true(
 }
 
 // Whether each of these states comes from the one before it, by a change that follows the rules.
-spec fn is_history(states: [State], actors: [Actor], couple_id: Text) -> Bool {
-  states.size == actors.size + 1 and every i in 0..actors.size {
-    follows_rules(states[i], states[i + 1], actors[i], couple_id)
-  }
+spec fn is_history(states: [State], actors: [Actor], match_id: Text) -> Bool {
+  states.size == actors.size + 1
+    and every i in 0..actors.size { follows_rules(states[i], states[i + 1], actors[i], match_id) }
 }
 
 // Once a day counts, no run of changes takes a purchase off it, whether by moving it, by taking it
@@ -232,7 +231,7 @@ spec fn is_history(states: [State], actors: [Actor], couple_id: Text) -> Bool {
 pub proof fn counted_purchase_stays(
   states: [State],
   actors: [Actor],
-  key: CoupleKey,
+  key: MatchKey,
   couple: Couple,
   day: Date,
   at: Int,
@@ -248,13 +247,13 @@ pub proof fn counted_purchase_stays(
   no_change_frees(states[at - 1], states[at], actors[at - 1], key, couple, day)
 }
 
-spec fn has_partners_of(db: State, couple_id: Text, couple: Couple) -> Bool {
-  db.couples.get(couple_id) is some(it)
+spec fn has_partners_of(db: State, match_id: Text, couple: Couple) -> Bool {
+  db.couples.get(match_id) is some(it)
     and it.host_id == couple.host_id
     and it.guest_id == couple.guest_id
 }
 
-spec fn is_on_counted_day(db: State, key: CoupleKey, couple: Couple, day: Date) -> Bool {
+spec fn is_on_counted_day(db: State, key: MatchKey, couple: Couple, day: Date) -> Bool {
   meaning.purchase_in(db, key.0, key.1)?.day == day
     and meaning.counts(db, key.0, day, couple.host_id, couple.guest_id)
 }
@@ -263,7 +262,7 @@ proof fn no_change_frees(
   before: State,
   after: State,
   actor: Actor,
-  key: CoupleKey,
+  key: MatchKey,
   couple: Couple,
   day: Date,
 ) {
@@ -275,19 +274,19 @@ proof fn no_change_frees(
 
 // Once my partner has answered a request, no run of changes alters that purchase's name, price or
 // day.
-pub proof fn answered_purchase_stands(states: [State], actors: [Actor], couple_id: Text, id: Text) {
-  require is_history(states, actors, couple_id)
-  claim if meaning.purchase_in(states[0], couple_id, id) is some(answered)
+pub proof fn answered_purchase_stands(states: [State], actors: [Actor], match_id: Text, id: Text) {
+  require is_history(states, actors, match_id)
+  claim if meaning.purchase_in(states[0], match_id, id) is some(answered)
       and answered.status is :declined | :granted {
-    meaning.purchase_in(states[actors.size], couple_id, id)?.details == answered.details
-      and meaning.purchase_in(states[actors.size], couple_id, id)?.day == answered.day
+    meaning.purchase_in(states[actors.size], match_id, id)?.details == answered.details
+      and meaning.purchase_in(states[actors.size], match_id, id)?.day == answered.day
   }
 
-  answered = meaning.purchase_in(states[0], couple_id, id) else return
-  stays_settled(states, actors, (couple_id, id), answered, actors.size)
+  answered = meaning.purchase_in(states[0], match_id, id) else return
+  stays_settled(states, actors, (match_id, id), answered, actors.size)
 }
 
-spec fn is_settled(db: State, key: CoupleKey, bought: Purchase) -> Bool {
+spec fn is_settled(db: State, key: MatchKey, bought: Purchase) -> Bool {
   meaning.purchase_in(db, key.0, key.1) is some(saved)
     and saved.details == bought.details
     and saved.day == bought.day
@@ -295,13 +294,7 @@ spec fn is_settled(db: State, key: CoupleKey, bought: Purchase) -> Bool {
     and (saved.has_been_declined() or saved.status.is_excused())
 }
 
-proof fn stays_settled(
-  states: [State],
-  actors: [Actor],
-  key: CoupleKey,
-  bought: Purchase,
-  at: Int,
-) {
+proof fn stays_settled(states: [State], actors: [Actor], key: MatchKey, bought: Purchase, at: Int) {
   require is_history(states, actors, key.0), 0 <= at <= actors.size
   claim if is_settled(states[0], key, bought) { is_settled(states[at], key, bought) }
 
@@ -314,7 +307,7 @@ proof fn no_change_unsettles(
   before: State,
   after: State,
   actor: Actor,
-  key: CoupleKey,
+  key: MatchKey,
   bought: Purchase,
 ) {
   require follows_rules(before, after, actor, key.0)

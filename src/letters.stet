@@ -24,9 +24,13 @@ pub type Topic =
 Topic is Json { is_saved = true }
 
 // A mail that's waiting to be sent.
-pub data Letter { to_id: Text, couple_id: Text, topic: Topic }
+pub data Letter { to_id: Text, match_id: Text, topic: Topic }
 
-pub Letter is Json { is_saved = true }
+// Mail that an earlier release queued has the id under its old name.
+pub Letter is Json {
+  is_saved = true
+  match_id as "couple_id"
+}
 
 // Last month, while it's open.
 pub data Closing { month: YearMonth, last_open_day: Date, risk: Risk? }
@@ -54,7 +58,7 @@ pub data Contents { news: News, today: Date, partner_name: Text, stop_code: Text
 pub fn contents(db: State, letter: Letter, now: Moment) -> Contents? {
   // It goes only to someone who is in that match, and has that kind of mail on.
   claim if result is some(said) {
-    db.couples.row(letter.couple_id)?.includes(letter.to_id) == true
+    db.couples.row(letter.match_id)?.includes(letter.to_id) == true
       and meaning.subscription_in(db, letter.to_id) is some(theirs)
       and is_switched_on(theirs.choices, said.news)
       and said.stop_code == theirs.stop_code
@@ -69,7 +73,7 @@ pub fn contents(db: State, letter: Letter, now: Moment) -> Contents? {
   }
 
   (viewer, subscription) = try access.addressee(db, letter.to_id, now)
-  if viewer.couple_id != letter.couple_id { return none }
+  if viewer.match_id != letter.match_id { return none }
   news = try news_for(db, viewer, subscription.choices, letter.topic)
   partner_name = account.as_partner(account.name_of(db, viewer.id_of(:partner)))
   Contents { news, today: viewer.today, partner_name, stop_code: subscription.stop_code }
@@ -95,12 +99,12 @@ fn news_for(db: State, viewer: Viewer, choices: MailChoices, topic: Topic) -> Ne
 
 // This leaves out requests from before the app sent mail.
 pub fn times_asked(db: State, viewer: Viewer, purchase_id: Str) -> Int {
-  db.request_mail.get((viewer.couple_id, purchase_id))?.times_asked else 0
+  db.request_mail.get((viewer.match_id, purchase_id))?.times_asked else 0
 }
 
 fn request(db: State, viewer: Viewer, purchase_id: Str) -> News? {
   purchase = try access.read_purchase(db, viewer, purchase_id)
-  told_on = db.request_mail.get((viewer.couple_id, purchase_id))?.told_on
+  told_on = db.request_mail.get((viewer.match_id, purchase_id))?.told_on
   is_waiting = access.refusal(db, viewer, purchase, :answer) is none
   if is_waiting and state.is_after(viewer.today, told_on) { :request(purchase.day) } else { none }
 }
@@ -191,21 +195,19 @@ spec fn are_unreported(listed: [Date], db: State, viewer: Viewer) -> Bool {
   every day: Date {
     listed.has(day)
       == (calendar.is_open(day, viewer.couple.started, viewer.today)
-        and not meaning.has_reported(db, viewer.couple_id, day, viewer.id))
+        and not meaning.has_reported(db, viewer.match_id, day, viewer.id))
   }
 }
 
 spec fn is_waiting_untold(db: State, viewer: Viewer, id: Text, day: Date) -> Bool {
-  meaning.purchase_in(db, viewer.couple_id, id) is some(saved)
+  meaning.purchase_in(db, viewer.match_id, id) is some(saved)
     and saved.day == day
     and access.may(db, viewer, saved, :answer)
-    and if db.request_mail.row((viewer.couple_id, id))?.told_on is some(told) {
-      told < viewer.today
-    }
+    and if db.request_mail.row((viewer.match_id, id))?.told_on is some(told) { told < viewer.today }
 }
 
 spec fn is_answered(db: State, viewer: Viewer, id: Text, day: Date, is_granted: Bool) -> Bool {
-  meaning.purchase_in(db, viewer.couple_id, id) is some(saved)
+  meaning.purchase_in(db, viewer.match_id, id) is some(saved)
     and saved.day == day
     and not calendar.is_closed(day.year_month(), viewer.today)
     and if is_granted { saved.status is :granted } else { saved.status is :declined }

@@ -129,3 +129,9 @@ test "a result comes once, whatever happens to the hour, the switch or the zone"
     expect mail.by("04-10 00:00") == []
   })
 }
+
+test "a letter is queued just as earlier releases queued it" {
+  queued = `{"to_id":"ann","couple_id":"us","topic":{"reminder":"2027-03-01"}}`
+  letter = Letter { to_id: "ann", match_id: "us", topic: :reminder(march(1)) }
+  expect json.decode<Letter>(queued) == letter and json.encode(letter) == queued
+}

@@ -3,47 +3,47 @@
 import time { Date, YearMonth }
 import server/private_rows
 import ../share/scoring { Outcome, Standing }
-import ./state { CoupleKey, Purchase, State, Subscription }
+import ./state { MatchKey, Purchase, State, Subscription }
 
-pub spec fn purchase_in(db: State, couple_id: Str, id: Str) -> Purchase? {
-  stored = try db.purchases.get((couple_id, id))
-  stored.read(private_rows.read_as(couple_id))
+pub spec fn purchase_in(db: State, match_id: Str, id: Str) -> Purchase? {
+  stored = try db.purchases.get((match_id, id))
+  stored.read(private_rows.read_as(match_id))
 }
 
 // `State.invariants` keeps this true.
 pub spec fn are_all_owned(db: State) -> Bool {
-  every key: CoupleKey {
+  every key: MatchKey {
     if db.purchases.row(key) is some(stored) { stored.owner == key.0 }
   }
 }
 
 // ## Days
 
-pub spec fn has_reported(db: State, couple_id: Str, day: Date, user_id: Str) -> Bool {
-  db.reports.get((couple_id, day, user_id)) is not none
+pub spec fn has_reported(db: State, match_id: Str, day: Date, user_id: Str) -> Bool {
+  db.reports.get((match_id, day, user_id)) is not none
 }
 
 // Whether every purchase that they listed for the day is excused.
-pub spec fn is_all_excused(db: State, couple_id: Str, day: Date, user_id: Str) -> Bool {
+pub spec fn is_all_excused(db: State, match_id: Str, day: Date, user_id: Str) -> Bool {
   every id: Text {
-    if purchase_in(db, couple_id, id) is some(it) and it.day == day and it.buyer_id == user_id {
+    if purchase_in(db, match_id, id) is some(it) and it.day == day and it.buyer_id == user_id {
       it.status is :granted | :passed(_)
     }
   }
 }
 
-pub spec fn standing(db: State, couple_id: Str, day: Date, user_id: Str) -> Standing {
-  if not has_reported(db, couple_id, day, user_id) { return :unreported }
-  if is_all_excused(db, couple_id, day, user_id) { :clear } else { :spent }
+pub spec fn standing(db: State, match_id: Str, day: Date, user_id: Str) -> Standing {
+  if not has_reported(db, match_id, day, user_id) { return :unreported }
+  if is_all_excused(db, match_id, day, user_id) { :clear } else { :spent }
 }
 
-pub spec fn counts(db: State, couple_id: Str, day: Date, me: Str, partner: Str) -> Bool {
-  has_reported(db, couple_id, day, me) and has_reported(db, couple_id, day, partner)
+pub spec fn counts(db: State, match_id: Str, day: Date, me: Str, partner: Str) -> Bool {
+  has_reported(db, match_id, day, me) and has_reported(db, match_id, day, partner)
 }
 
-pub spec fn outcome(db: State, couple_id: Str, day: Date, me: Str, partner: Str) -> Outcome {
-  if not counts(db, couple_id, day, me, partner) { return :not_counted }
-  match (is_all_excused(db, couple_id, day, me), is_all_excused(db, couple_id, day, partner)) {
+pub spec fn outcome(db: State, match_id: Str, day: Date, me: Str, partner: Str) -> Outcome {
+  if not counts(db, match_id, day, me, partner) { return :not_counted }
+  match (is_all_excused(db, match_id, day, me), is_all_excused(db, match_id, day, partner)) {
     (true, false) => :i_won
     (false, true) => :partner_won
     (true, true) => :both_clear

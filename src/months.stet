@@ -68,8 +68,8 @@ spec fn saved_outcomes(db: State, viewer: Viewer, month: YearMonth) -> [Outcome]
 
 spec fn saved_standings(db: State, viewer: Viewer, month: YearMonth) -> [Standings] {
   meaning.days_in_play(month, viewer.couple.started).map(date => Standings {
-    mine: meaning.standing(db, viewer.couple_id, date, viewer.id),
-    theirs: meaning.standing(db, viewer.couple_id, date, viewer.id_of(:partner)),
+    mine: meaning.standing(db, viewer.match_id, date, viewer.id),
+    theirs: meaning.standing(db, viewer.match_id, date, viewer.id_of(:partner)),
   })
 }
 

@@ -85,7 +85,7 @@ fn note_sent(edit db: State, edit _tx: Tx, letter: Letter, sent_on: Date?) {
   claim meaning.has_same_matches(old db, db)
 
   (:request(purchase_id, _), some(date)) = (letter.topic, sent_on) else return
-  _ = db.request_mail.update((letter.couple_id, purchase_id), request => {
+  _ = db.request_mail.update((letter.match_id, purchase_id), request => {
     if state.is_after(date, request.told_on) { request.told_on = date }
   })
 }

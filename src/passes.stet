@@ -13,12 +13,9 @@ export mutation spend(user: User, edit db: State, edit tx: Tx, seen: Seen<ShownP
   viewer = access.sender(db, user, tx.now, seen.value.match_id)
   purchase = purchases.decide_on(db, viewer, seen, :spend_pass)
   pass_id = access.pass_to_spend(db, viewer)
-  db.put_purchase(viewer.couple_id, seen.value.id, Purchase {
-    ..purchase,
-    status: :passed(pass_id),
-  })
+  db.put_purchase(viewer.match_id, seen.value.id, Purchase { ..purchase, status: :passed(pass_id) })
 
-  db.passes.put((viewer.couple_id, pass_id), Pass { holder_id: viewer.id, spent_on: seen.value.id })
+  db.passes.put((viewer.match_id, pass_id), Pass { holder_id: viewer.id, spent_on: seen.value.id })
 }
 
 pub data Excused { item: Text, date: Date }

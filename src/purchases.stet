@@ -10,7 +10,7 @@ import ../share/terms { Currency }
 import ./access { Action, Viewer }
 import ./days
 import ./meaning
-import ./state { CoupleKey, Purchase, Report, State }
+import ./state { MatchKey, Purchase, Report, State }
 
 const max_per_day = 20
 
@@ -57,7 +57,7 @@ fn show(db: State, viewer: Viewer, id: Str, purchase: Purchase) -> ShownPurchase
   buyer = viewer.side_of(buyer_id)
   effect = if stage.is_excused() { none } else { some(effect_of_excuse(db, viewer, day, buyer)) }
   ShownPurchase {
-    match_id: viewer.couple_id,
+    match_id: viewer.match_id,
     id,
     date: day,
     buyer,
@@ -86,8 +86,8 @@ spec fn ListedPurchase.is_as_saved(
   date: Date,
   side: Side,
 ) -> Bool {
-  meaning.purchase_in(db, viewer.couple_id, @shown.id) is some(saved)
-    and @shown.match_id == viewer.couple_id
+  meaning.purchase_in(db, viewer.match_id, @shown.id) is some(saved)
+    and @shown.match_id == viewer.match_id
     and (saved.day, saved.buyer_id) == (date, viewer.id_of(side))
     and (@shown.date, @shown.buyer, @shown.details, @shown.status)
       == (date, side, saved.details, saved.status)
@@ -107,7 +107,7 @@ pub spec fn are_as_saved(
   side: Side,
 ) -> Bool {
   (every it in listed { it.is_as_saved(db, viewer, date, side) }) and every id: Text {
-    if meaning.purchase_in(db, viewer.couple_id, id) is some(saved)
+    if meaning.purchase_in(db, viewer.match_id, id) is some(saved)
         and saved.day == date
         and saved.buyer_id == viewer.id_of(side) {
       any it in listed { it.shown.id == id }
@@ -130,8 +130,8 @@ pub fn listed_on(db: State, viewer: Viewer, date: Date, side: Side) -> List<List
 // Returns the saved purchase, if the viewer may do this to it and it's still as they saw it.
 pub fn decide_on(db: State, viewer: Viewer, seen: Seen<ShownPurchase>, action: Action) -> Purchase {
   claim if succeeds {
-    db.purchases.get((viewer.couple_id, seen.value.id)) is some(stored)
-      and identical(stored, Private(viewer.couple_id, result))
+    db.purchases.get((viewer.match_id, seen.value.id)) is some(stored)
+      and identical(stored, Private(viewer.match_id, result))
       and access.may(db, viewer, result, action)
   }
 
@@ -155,9 +155,9 @@ fn unreport_if_emptied(edit db: State, viewer: Viewer, date: Date) {
   claim identical(db.purchases, (old db).purchases)
   claim if succeeds
       and meaning.are_all_owned(old db)
-      and meaning.has_reported(db, viewer.couple_id, date, viewer.id) {
+      and meaning.has_reported(db, viewer.match_id, date, viewer.id) {
     any id: Text {
-      meaning.purchase_in(db, viewer.couple_id, id) is some(it)
+      meaning.purchase_in(db, viewer.match_id, id) is some(it)
         and it.day == date
         and it.buyer_id == viewer.id
     }
@@ -168,7 +168,7 @@ fn unreport_if_emptied(edit db: State, viewer: Viewer, date: Date) {
   // The first of the day's rows is such a purchase.
   spec left = db.purchases.rows_with(it => it.report, key).keys()
   prove if meaning.are_all_owned(db) and left.size > 0 {
-    meaning.purchase_in(db, viewer.couple_id, left[0].1) is some(it)
+    meaning.purchase_in(db, viewer.match_id, left[0].1) is some(it)
       and it.day == date
       and it.buyer_id == viewer.id
   }
@@ -188,7 +188,7 @@ export mutation add(
   viewer = access.sender(db, user, tx.now, match_id)
   report_for_purchase(edit db, viewer, date, tx.now)
   purchase = Purchase { buyer_id: viewer.id, day: date, details: bought }
-  db.purchases.insert((viewer.couple_id, tx.new_id()), Private(viewer.couple_id, purchase))
+  db.purchases.insert((viewer.match_id, tx.new_id()), Private(viewer.match_id, purchase))
 }
 
 // A day that a purchase could be moved to. `would_count` says that the partner has reported it.
@@ -204,7 +204,7 @@ spec fn Correction.is_as_saved(self, db: State, viewer: Viewer, id: Text) -> Boo
     and (every day in @open_days {
       day.currency == viewer.couple.terms_in(day.date.year_month()).currency
         and day.would_count
-          == meaning.has_reported(db, viewer.couple_id, day.date, viewer.id_of(:partner))
+          == meaning.has_reported(db, viewer.match_id, day.date, viewer.id_of(:partner))
     })
     and every date: Date {
       viewer.is_open(date) == any day in @open_days { day.date == date }
@@ -238,7 +238,7 @@ export mutation correct(
   viewer = access.sender(db, user, tx.now, match_id)
   purchase = access.purchase_to_change(db, viewer, id, :correct)
   corrected = change.over(purchase.details)
-  db.put_purchase(viewer.couple_id, id, Purchase { ..purchase, details: corrected })
+  db.put_purchase(viewer.match_id, id, Purchase { ..purchase, details: corrected })
   corrected
 }
 
@@ -263,7 +263,7 @@ export mutation move(
 
   // No purchase is added or lost, and no other changes.
   claim if succeeds {
-    every key: CoupleKey {
+    every key: MatchKey {
       key == (match_id, id) or identical(db.purchases.row(key), (old db).purchases.row(key))
     }
   }
@@ -282,7 +282,7 @@ export mutation move(
 
   viewer = access.sender(db, user, tx.now, match_id)
   purchase = access.purchase_to_change(db, viewer, id, :change_day)
-  prove meaning.purchase_in(db, viewer.couple_id, id) == purchase
+  prove meaning.purchase_in(db, viewer.match_id, id) == purchase
   if purchase.times_moved != times_moved {
     fail calls.invalid("That purchase has been moved on another screen since you opened this form.")
   }
@@ -291,7 +291,7 @@ export mutation move(
   corrected = change.over(purchase.details)
   report_for_purchase(edit db, viewer, date, tx.now)
   moved = Purchase { ..purchase, day: date, details: corrected, times_moved: times_moved + 1 }
-  db.put_purchase(viewer.couple_id, id, moved)
+  db.put_purchase(viewer.match_id, id, moved)
   unreport_if_emptied(edit db, viewer, purchase.day)
   corrected
 }
@@ -299,6 +299,6 @@ export mutation move(
 export mutation take_back(user: User, edit db: State, edit tx: Tx, seen: Seen<ShownPurchase>) {
   viewer = access.sender(db, user, tx.now, seen.value.match_id)
   purchase = decide_on(db, viewer, seen, :take_back)
-  db.purchases.remove((viewer.couple_id, seen.value.id))
+  db.purchases.remove((viewer.match_id, seen.value.id))
   unreport_if_emptied(edit db, viewer, purchase.day)
 }

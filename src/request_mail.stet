@@ -5,14 +5,14 @@ import ./access { Viewer }
 import ./letters { Letter }
 import ./meaning
 import ./outbox
-import ./state { CoupleKey, database, RequestMail, State }
+import ./state { MatchKey, database, RequestMail, State }
 
 // Many requests are answered or withdrawn in this time, and then need no mail.
 const patience = 10m
 
 // Call this when the viewer has asked about the purchase.
 pub fn start_waiting(edit db: State, viewer: Viewer, purchase_id: Str, now: Moment) {
-  key: CoupleKey = (viewer.couple_id, purchase_id)
+  key: MatchKey = (viewer.match_id, purchase_id)
   db.request_mail.put(key, RequestMail {
     to_id: viewer.id_of(:partner),
     times_asked: letters.times_asked(db, viewer, purchase_id) + 1,
@@ -26,15 +26,15 @@ pub fn tell_when_due() {
   jobs.when_due(database, db => db.request_mail.times(it => it.due), tell_of_request)
 }
 
-fn tell_of_request(edit db: State, edit tx: Tx, key: CoupleKey) {
+fn tell_of_request(edit db: State, edit tx: Tx, key: MatchKey) {
   claim meaning.has_same_matches(old db, db)
   claim before outbox.post(_, _, letter) { letter.topic is :request(_, _) }
 
   waited = db.request_mail.get(key) else panic("a row that's due is there")
   db.request_mail.put(key, RequestMail { ..waited, due: none })
-  (couple_id, purchase_id) = key
+  (match_id, purchase_id) = key
   topic = letters.Topic.request(purchase_id, waited.times_asked)
-  outbox.post(db, edit tx, Letter { to_id: waited.to_id, couple_id, topic })
+  outbox.post(db, edit tx, Letter { to_id: waited.to_id, match_id, topic })
 }
 
 // Call this once the viewer's answer is in `db`.
@@ -44,7 +44,7 @@ pub fn tell_of_answer(db: State, edit tx: Tx, viewer: Viewer, purchase_id: Str) 
   topic = letters.Topic.answer(purchase_id, letters.times_asked(db, viewer, purchase_id))
   outbox.post(db, edit tx, Letter {
     to_id: viewer.id_of(:partner),
-    couple_id: viewer.couple_id,
+    match_id: viewer.match_id,
     topic,
   })
 }

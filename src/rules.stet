@@ -6,7 +6,7 @@ import server/private_rows { Private, Reader }
 import ../share/status { Status }
 import ./calendar
 import ./state {
-  Couple, CoupleKey, DailyCheck, Invitation, LatestChanges, Pass, Purchase, Report, ReportKey,
+  Couple, MatchKey, DailyCheck, Invitation, LatestChanges, Pass, Purchase, Report, ReportKey,
   RequestMail, SavedStakeChange, State, Subscription, SavedTermChange,
 }
 
@@ -117,31 +117,31 @@ fn only_ended_months_keep_terms(was: Couple, edited: Couple, this_month: YearMon
   edited.earlier_terms.is_empty() or edited.earlier_terms.size <= ended
 }
 
-fn has_no_rows(db: State, couple_id: Str) -> Bool {
-  db.reports.count_under(couple_id) == 0
-    and db.purchases.count_under(couple_id) == 0
-    and db.passes.count_under(couple_id) == 0
-    and db.request_mail.count_under(couple_id) == 0
+fn has_no_rows(db: State, match_id: Str) -> Bool {
+  db.reports.count_under(match_id) == 0
+    and db.purchases.count_under(match_id) == 0
+    and db.passes.count_under(match_id) == 0
+    and db.request_mail.count_under(match_id) == 0
 }
 
 // A row that's removed with its whole match needn't follow the rules below.
-pub fn goes_with_match<T>(after: State, couple_id: Str, now: T?) -> Bool {
-  now is none and not after.couples.has(couple_id)
+pub fn goes_with_match<T>(after: State, match_id: Str, now: T?) -> Bool {
+  now is none and not after.couples.has(match_id)
 }
 
 // ## Days and purchases
 
 // Whether the actor is one of this couple, and the day is still open for them.
-fn is_playing(before: State, actor: Actor, couple_id: Str, day: Date) -> Bool {
-  before.couples.get(couple_id) is some(couple)
+fn is_playing(before: State, actor: Actor, match_id: Str, day: Date) -> Bool {
+  before.couples.get(match_id) is some(couple)
     and couple.includes(actor.id)
     and calendar.is_open(day, couple.started, couple.today(actor.time))
 }
 
-fn has_counted(before: State, couple_id: Str, day: Date) -> Bool {
-  before.couples.get(couple_id) is some(couple)
-    and before.reports.has((couple_id, day, couple.host_id))
-    and before.reports.has((couple_id, day, couple.guest_id))
+fn has_counted(before: State, match_id: Str, day: Date) -> Bool {
+  before.couples.get(match_id) is some(couple)
+    and before.reports.has((match_id, day, couple.host_id))
+    and before.reports.has((match_id, day, couple.guest_id))
 }
 
 pub fn report_may_change(
@@ -151,12 +151,12 @@ pub fn report_may_change(
   key: ReportKey,
   now: Report?,
 ) -> Bool {
-  (couple_id, day, reporter_id) = key
+  (match_id, day, reporter_id) = key
   may_go =
-    not has_counted(before, couple_id, day) and after.purchases.count_by(it => it.report, key) == 0
+    not has_counted(before, match_id, day) and after.purchases.count_by(it => it.report, key) == 0
 
   reporter_id == actor.id
-    and is_playing(before, actor, couple_id, day)
+    and is_playing(before, actor, match_id, day)
     and (now is not none or may_go)
 }
 
@@ -164,17 +164,17 @@ pub fn purchase_may_change(
   before: State,
   after: State,
   actor: Actor,
-  couple_id: Str,
+  match_id: Str,
   was: Purchase?,
   now: Purchase?,
 ) -> Bool {
   purchase = was else now else return true
   is_own_and_unasked = purchase.buyer_id == actor.id and purchase.status is :listed
-  is_playing(before, actor, couple_id, purchase.day) and match (was, now) {
-    (none, _) => is_own_and_unasked and after.reports.has((couple_id, purchase.day, actor.id))
-    (_, none) => is_own_and_unasked and not has_counted(before, couple_id, purchase.day)
+  is_playing(before, actor, match_id, purchase.day) and match (was, now) {
+    (none, _) => is_own_and_unasked and after.reports.has((match_id, purchase.day, actor.id))
+    (_, none) => is_own_and_unasked and not has_counted(before, match_id, purchase.day)
     (_, some(edited)) if edited.day == purchase.day => is_fair_edit(actor, purchase, edited)
-    (_, some(moved)) => is_fair_change_of_day(before, after, actor, couple_id, purchase, moved)
+    (_, some(moved)) => is_fair_change_of_day(before, after, actor, match_id, purchase, moved)
   }
 }
 
@@ -189,14 +189,14 @@ fn is_fair_change_of_day(
   before: State,
   after: State,
   actor: Actor,
-  couple_id: Str,
+  match_id: Str,
   was: Purchase,
   now: Purchase,
 ) -> Bool {
   is_correctable(actor, was)
-    and not has_counted(before, couple_id, was.day)
-    and is_playing(before, actor, couple_id, now.day)
-    and after.reports.has((couple_id, now.day, actor.id))
+    and not has_counted(before, match_id, was.day)
+    and is_playing(before, actor, match_id, now.day)
+    and after.reports.has((match_id, now.day, actor.id))
     and now
       == Purchase { ..was, day: now.day, details: now.details, times_moved: was.times_moved + 1 }
 }
@@ -222,15 +222,15 @@ table is_fair_step(was: Status, now: Status, is_buyer: Bool) -> Bool {
 
 // ## Passes
 
-pub fn excuse_is_paid_for(before: State, after: State, key: CoupleKey, purchase: Purchase) -> Bool {
-  (couple_id, id) = key
+pub fn excuse_is_paid_for(before: State, after: State, key: MatchKey, purchase: Purchase) -> Bool {
+  (match_id, id) = key
   match purchase.status {
     :granted => not before.passes.has(key) and after.passes.has(key)
 
     :passed(pass_id) => {
       holder_id = purchase.buyer_id
-      before.passes.get((couple_id, pass_id)) == Pass { holder_id, spent_on: none }
-        and after.passes.get((couple_id, pass_id)) == Pass { holder_id, spent_on: id }
+      before.passes.get((match_id, pass_id)) == Pass { holder_id, spent_on: none }
+        and after.passes.get((match_id, pass_id)) == Pass { holder_id, spent_on: id }
     }
 
     else => true
@@ -253,21 +253,21 @@ pub fn pass_may_be_spent(
   after: State,
   actor: Actor,
   reader: Reader,
-  key: CoupleKey,
+  key: MatchKey,
   was: Pass,
   now: Pass?,
 ) -> Bool {
-  (couple_id, _) = key
+  (match_id, _) = key
   spent = now else return false
   purchase_id = spent.spent_on else return false
 
   // The purchase has to name this pass, or a second one could be used up along with it.
   some(:passed(used)) =
-    after.purchases.get((couple_id, purchase_id))?.read(reader)?.status else return false
-  (couple_id, used) == key
+    after.purchases.get((match_id, purchase_id))?.read(reader)?.status else return false
+  (match_id, used) == key
     and was == Pass { holder_id: actor.id, spent_on: none }
     and spent.holder_id == actor.id
-    and before.purchases.get((couple_id, purchase_id))?.read(reader)?.status.is_excused() == false
+    and before.purchases.get((match_id, purchase_id))?.read(reader)?.status.is_excused() == false
 }
 
 // ## Mail
@@ -303,13 +303,13 @@ fn never_goes_back<T: Ordered + Copy>(was: T?, now: T?) -> Bool {
 
 // ## What's true of all the rows
 
-pub fn is_partner(db: State, couple_id: Str, user_id: Str) -> Bool {
-  db.couples.get(couple_id) is some(couple) and couple.includes(user_id)
+pub fn is_partner(db: State, match_id: Str, user_id: Str) -> Bool {
+  db.couples.get(match_id) is some(couple) and couple.includes(user_id)
 }
 
 // A pass is the partner's reward for the granted purchase that has its key. Here and below,
 // `reader` is for the couple in that key.
-pub fn pass_has_grant(db: State, reader: Reader, key: CoupleKey, pass: Pass) -> Bool {
+pub fn pass_has_grant(db: State, reader: Reader, key: MatchKey, pass: Pass) -> Bool {
   purchase = db.purchases.get(key)?.read(reader) else return false
   is_partner(db, key.0, pass.holder_id)
     and purchase.status is :granted
@@ -317,7 +317,7 @@ pub fn pass_has_grant(db: State, reader: Reader, key: CoupleKey, pass: Pass) -> 
 }
 
 // A pass that's spent has excused the purchase that it names.
-pub fn spent_pass_has_excuse(db: State, reader: Reader, key: CoupleKey, pass: Pass) -> Bool {
+pub fn spent_pass_has_excuse(db: State, reader: Reader, key: MatchKey, pass: Pass) -> Bool {
   id = pass.spent_on else return true
   db.purchases.get((key.0, id))?.read(reader)?.status is some(:passed(used))
     and (key.0, used) == key
@@ -327,7 +327,7 @@ pub fn spent_pass_has_excuse(db: State, reader: Reader, key: CoupleKey, pass: Pa
 pub fn excuse_is_backed(
   db: State,
   reader: Reader,
-  key: CoupleKey,
+  key: MatchKey,
   stored: Private<Purchase>,
 ) -> Bool {
   purchase = stored.read(reader) else return false

@@ -50,6 +50,7 @@ pub data LatestChanges {
 // a ShownStakeChange.
 pub data SavedStakeChange { began_with: Stake, by_id: Text, day: Date }
 
+// One match, as it's saved. If the same two people start another, that's a new row with a new id.
 // The host made the invitation, and the guest accepted it. From then on they're equals.
 pub data Couple {
   host_id: Text,
@@ -108,7 +109,7 @@ pub CoupleIndexes is store.Indexes<Text, Couple> {
   }
 }
 
-// The couple's id, the day, and the id of the partner who reported it.
+// The match's id, the day, and the id of the partner who reported it.
 pub type ReportKey = (Text, Date, Text)
 
 pub data Report { made: Moment }
@@ -126,13 +127,13 @@ pub data Purchase {
 
 pub fn Purchase.has_been_declined(self) -> Bool { @status is :declined or @declined_earlier }
 
-// The couple's id, and then the row's own.
-pub type CoupleKey = (Text, Text)
+// The match's id, and then the row's own.
+pub type MatchKey = (Text, Text)
 
 pub data PurchaseIndexes { report: store.Index<ReportKey> }
 
-pub PurchaseIndexes is store.Indexes<CoupleKey, Private<Purchase>> {
-  fn add_keys(edit self, key: CoupleKey, stored: Private<Purchase>) {
+pub PurchaseIndexes is store.Indexes<MatchKey, Private<Purchase>> {
+  fn add_keys(edit self, key: MatchKey, stored: Private<Purchase>) {
     purchase = stored.read_for_index(@report)
     @report.add((key.0, purchase.day, purchase.buyer_id))
   }
@@ -142,11 +143,11 @@ pub PurchaseIndexes is store.Indexes<CoupleKey, Private<Purchase>> {
 // `spent_on` is the id of the purchase that they then used it for.
 pub data Pass { holder_id: Text, spent_on: Text? = none }
 
-// The key is the couple's id and the holder's.
+// The key is the match's id and the holder's.
 pub data PassIndexes { in_hand: store.Index<(Text, Text)> }
 
-pub PassIndexes is store.Indexes<CoupleKey, Pass> {
-  fn add_keys(edit self, key: CoupleKey, pass: Pass) {
+pub PassIndexes is store.Indexes<MatchKey, Pass> {
+  fn add_keys(edit self, key: MatchKey, pass: Pass) {
     if pass.spent_on is none { @in_hand.add((key.0, pass.holder_id)) }
   }
 }
@@ -184,8 +185,8 @@ pub data RequestMail { to_id: Text, times_asked: Int, due: Moment?, told_on: Dat
 
 pub data RequestMailIndexes { due: store.Due }
 
-pub RequestMailIndexes is store.Indexes<CoupleKey, RequestMail> {
-  fn add_keys(edit self, _key: CoupleKey, request: RequestMail) { @due.add(request.due) }
+pub RequestMailIndexes is store.Indexes<MatchKey, RequestMail> {
+  fn add_keys(edit self, _key: MatchKey, request: RequestMail) { @due.add(request.due) }
 }
 
 pub type State {
@@ -194,13 +195,15 @@ pub type State {
   // By the host's id, who also owns the row.
   pub invitations: store.Table<Text, Private<Invitation>, store.InMemory, InvitationIndexes> =
     store.Table(),
+
+  // By the match's id.
   pub couples: store.Table<Text, Couple, store.InMemory, CoupleIndexes> = store.Table(),
   pub reports: store.Table<ReportKey, Report> = store.Table(),
 
   // Each row's owner is its couple.
-  pub purchases: store.Table<CoupleKey, Private<Purchase>, store.InMemory, PurchaseIndexes> =
+  pub purchases: store.Table<MatchKey, Private<Purchase>, store.InMemory, PurchaseIndexes> =
     store.Table(),
-  pub passes: store.Table<CoupleKey, Pass, store.InMemory, PassIndexes> = store.Table(),
+  pub passes: store.Table<MatchKey, Pass, store.InMemory, PassIndexes> = store.Table(),
 
   // By user id, who also owns the row.
   pub subscriptions: store.Table<Text, Private<Subscription>, store.InMemory, SubscriptionIndexes> =
@@ -211,14 +214,14 @@ pub type State {
     store.Table(),
 
   // By the purchase's key.
-  pub request_mail: store.Table<CoupleKey, RequestMail, store.InMemory, RequestMailIndexes> =
+  pub request_mail: store.Table<MatchKey, RequestMail, store.InMemory, RequestMailIndexes> =
     store.Table(),
 }
 
 pub State is store.Tables
 
-pub fn State.put_purchase(edit self, couple_id: Str, id: Str, take purchase: Purchase) {
-  @purchases.put((couple_id, id), Private(couple_id, purchase))
+pub fn State.put_purchase(edit self, match_id: Str, id: Str, take purchase: Purchase) {
+  @purchases.put((match_id, id), Private(match_id, purchase))
 }
 
 pub fn State.put_subscription(edit self, user_id: Str, take subscription: Subscription) {

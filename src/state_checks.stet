@@ -89,8 +89,8 @@ pub State is saved_state.Stored {
   // change can make one false. Keep the `prove` steps: a cached proof passes without them, but
   // `stet prove --fresh` doesn't.
   fn invariants(before: State, after: State, edit checks: saved_state.Checks) {
-    owned = after.purchases.all_changes(before.purchases, ((couple_id, _), _, now) => {
-      now is none or now?.owner == couple_id
+    owned = after.purchases.all_changes(before.purchases, ((match_id, _), _, now) => {
+      now is none or now?.owner == match_id
     })
 
     kept_owned = checks.keeps_rule("a purchase belongs to the couple in its key", owned)
@@ -164,14 +164,14 @@ fn reports_are_own(before: State, after: State, actor: rules.Actor) -> Bool {
 }
 
 fn purchases_are_own(before: State, after: State, actor: rules.Actor) -> Bool {
-  after.purchases.all_changes(before.purchases, ((couple_id, _), was, now) => {
-    reader = private_rows.read_as(couple_id)
-    rules.goes_with_match(after, couple_id, now)
+  after.purchases.all_changes(before.purchases, ((match_id, _), was, now) => {
+    reader = private_rows.read_as(match_id)
+    rules.goes_with_match(after, match_id, now)
       or rules.purchase_may_change(
         before,
         after,
         actor,
-        couple_id,
+        match_id,
         was?.read(reader),
         now?.read(reader),
       )
@@ -221,7 +221,7 @@ fn dates_stay_checked(before: State, after: State) -> Bool {
 }
 
 fn requests_stay_mailed(before: State, after: State) -> Bool {
-  after.request_mail.all_changes(before.request_mail, ((couple_id, _), was, now) => {
-    rules.goes_with_match(after, couple_id, now) or rules.request_mail_may_change(was, now)
+  after.request_mail.all_changes(before.request_mail, ((match_id, _), was, now) => {
+    rules.goes_with_match(after, match_id, now) or rules.request_mail_may_change(was, now)
   })
 }
