@@ -1,6 +1,7 @@
 // Who may see and do what. Queries and mutations get their rows from these functions, and don't
 // test the user themselves.
 import calls
+import json { Json }
 import time { Date }
 import server/backend { User }
 import server/private_rows { Reader }
@@ -149,7 +150,10 @@ pub fn purchases_on(db: State, who: Viewer, day: Date, side: Side) -> List<(Text
   keys.map(((_, id)) => (id, read_purchase(db, who, id) else panic("a couple owns its purchases")))
 }
 
-pub type Action = correct | change_day | take_back | ask | withdraw | answer | spend_pass
+pub type Action = correct | move | take_back | ask | withdraw | answer | spend_pass
+
+// A tab from an earlier release knows a move by its old name.
+pub Action is Json { move as "change_day" }
 
 // What stops someone from answering about their partner's purchase.
 table answer_refusal(status: Status) -> Str? {
@@ -181,7 +185,7 @@ pub spec fn may(db: State, who: Viewer, purchase: Purchase, action: Action) -> B
   has_counted = meaning.has_reported(db, who.match_id, purchase.day, who.couple.partner_of(who.id))
   calendar.is_open(purchase.day, who.couple.started, who.today) and match action {
     :correct => is_correctable
-    :change_day => is_correctable and not has_counted
+    :move => is_correctable and not has_counted
     :ask => is_own and purchase.status is :listed | :withdrawn | :declined
     :take_back => is_own and purchase.status is :listed and not has_counted
     :withdraw => is_own and purchase.status is :asked
@@ -206,11 +210,11 @@ pub fn refusal(db: State, who: Viewer, purchase: Purchase, action: Action) -> St
   }
 
   if buyer_refusal(action, purchase.status) is some(reason) { return reason }
-  if action is :correct | :change_day and purchase.has_been_declined() {
+  if action is :correct | :move and purchase.has_been_declined() {
     return "That purchase has been declined, so it can't be corrected."
   }
 
-  if action is :take_back | :change_day and has_reported(db, who, purchase.day, :partner) {
+  if action is :take_back | :move and has_reported(db, who, purchase.day, :partner) {
     return "That day has counted, so the purchase stays. You can still have it excused."
   }
 
@@ -225,8 +229,8 @@ pub fn purchase_to_change(db: State, who: Viewer, id: Str, action: Action) -> Pu
   purchase
 }
 
-// The rules would all hold if every move were refused, so this says that a fair one isn't.
-pub proof fn fair_move_is_let_through(db: State, who: Viewer, id: Text, action: Action) {
+// The rules would all hold if every action were refused, so this says that a fair one isn't.
+pub proof fn fair_action_is_let_through(db: State, who: Viewer, id: Text, action: Action) {
   claim if meaning.purchase_in(db, who.match_id, id) is some(saved)
       and may(db, who, saved, action) {
     purchase_to_change(db, who, id, action) == saved

@@ -104,4 +104,5 @@ fn day_name(date: Date) -> Text { zone.format("%A, %b %-d", date.start_of_day())
 
 fn short_date(date: Date) -> Text { zone.format("%b %-d", date.start_of_day()) }
 
+// As in "March".
 fn month_name(month: YearMonth) -> Text { time.month_names[month.month - 1] }

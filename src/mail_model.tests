@@ -120,7 +120,7 @@ fn decide(edit model: Model, players: [TestClient], at: Int, choice: Int) {
 }
 
 // This sends no mail, but changes what a reminder lists.
-fn change_day(edit model: Model, players: [TestClient], at: Int, to: Date) {
+fn move_purchase(edit model: Model, players: [TestClient], at: Int, to: Date) {
   Entry { bought, buyer, is_waiting, was_answered, .. } = copy model.entries[at]
   from = bought.date
   is_fixed = is_waiting or was_answered or model.reported.has((1 - buyer, from))
@@ -132,7 +132,7 @@ fn change_day(edit model: Model, players: [TestClient], at: Int, to: Date) {
   }
 }
 
-fn make_move(edit model: Model, players: [TestClient], edit rng: random.Rng) {
+fn take_step(edit model: Model, players: [TestClient], edit rng: random.Rng) {
   (me, roll, open_days) = (rng.below(2), rng.below(24), model.open_days())
   day = open_days[rng.below(open_days.size)]
   if roll < 3 {
@@ -159,7 +159,7 @@ fn make_move(edit model: Model, players: [TestClient], edit rng: random.Rng) {
     if roll < 20 {
       decide(edit model, players, at, choice: rng.below(6))
     } else {
-      change_day(edit model, players, at, day)
+      move_purchase(edit model, players, at, day)
     }
   }
 }
@@ -177,8 +177,8 @@ test "the mail agrees with a plain model, and gives away no purchase" with scena
       passes_time = rng.below(3) == 0
       model.now += if passes_time { 3m * (1 + rng.below(150)) } else { 3m }
       move_clock(Duration.from_ms(model.now.ms() - checkpoint().at))
-      for has_moved in [false, true] {
-        if has_moved { make_move(edit model, players, edit rng) }
+      for takes_step in [false, true] {
+        if takes_step { take_step(edit model, players, edit rng) }
         wait(3s)
         for me in 0..2 { model.check_hour(me) }
         for at in 0..model.entries.size { model.check_request(at) }

@@ -1,4 +1,4 @@
-// Sends letters in the background, so that mail never holds up a move.
+// Sends letters in the background, so that mail never holds up play.
 import error
 import smtp
 import time { Date }

@@ -86,7 +86,7 @@ pub fn Inboxes.days_by(edit self, when: Str) -> List<Text> {
   })
 }
 
-test "a relay that's down or hangs holds up no move" {
+test "a relay that's down or hangs doesn't hold up play" {
   play(() => {
     (ann, bo) = ann_and_bo()
     set_peer("smtp", each(:down, :stall))
@@ -275,7 +275,7 @@ test "mail waits while none is set up, and comes once it is" {
   })
 }
 
-test "moves at the same time as the check repeat no reminder" {
+test "new choices at the same time as the check repeat no reminder" {
   play(() => {
     (ann, bo) = ann_and_bo()
     var mail = Inboxes()

@@ -78,7 +78,7 @@ fn effect_of_excuse(db: State, viewer: Viewer, date: Date, buyer: Side) -> Effec
   :changes(from, to)
 }
 
-// It's one of the viewer's own couple's purchases, and offers just the moves that they may make.
+// It's one of the viewer's own couple's purchases, and offers just the actions that they may take.
 spec fn ListedPurchase.is_as_saved(
   self,
   db: State,
@@ -281,7 +281,7 @@ export mutation move(
   }
 
   viewer = access.sender(db, user, tx.now, match_id)
-  purchase = access.purchase_to_change(db, viewer, id, :change_day)
+  purchase = access.purchase_to_change(db, viewer, id, :move)
   prove meaning.purchase_in(db, viewer.match_id, id) == purchase
   if purchase.times_moved != times_moved {
     fail calls.invalid("That purchase has been moved on another screen since you opened this form.")

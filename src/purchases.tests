@@ -180,6 +180,15 @@ test "a purchase reports its new day, and its old one is unreported once it has 
   })
 }
 
+test "a move is offered by the name that a tab from an earlier release knows" {
+  play(() => {
+    (ann, _) = ann_and_bo()
+    _ = buy(ann, march(1), "Hat")
+    expect ann.post_call(Server.days.one(march(1)))
+      .contains(`"actions":["correct","change_day","take_back","ask"]`)
+  })
+}
+
 test "only I move my purchase, and only to another open day" {
   play(() => {
     ((ann, bo), mal, single) = (ann_and_bo(), joined("Mal"), joined("Cy"))

@@ -174,7 +174,7 @@ pub fn purchase_may_change(
     (none, _) => is_own_and_unasked and after.reports.has((match_id, purchase.day, actor.id))
     (_, none) => is_own_and_unasked and not has_counted(before, match_id, purchase.day)
     (_, some(edited)) if edited.day == purchase.day => is_fair_edit(actor, purchase, edited)
-    (_, some(moved)) => is_fair_change_of_day(before, after, actor, match_id, purchase, moved)
+    (_, some(moved)) => is_fair_move(before, after, actor, match_id, purchase, moved)
   }
 }
 
@@ -185,7 +185,7 @@ fn is_correctable(actor: Actor, purchase: Purchase) -> Bool {
 }
 
 // Leaving a day that counts would get the buyer out of a purchase without a pass.
-fn is_fair_change_of_day(
+fn is_fair_move(
   before: State,
   after: State,
   actor: Actor,

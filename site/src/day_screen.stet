@@ -17,7 +17,9 @@ view DayScreen(date: Date) at "/days/{date}" in Shell {
       <hgroup>
         <h1>{words.day_name(date)}</h1>
         <p>
-          <a href="/months/{date.year_month()}">"All of {words.month_name(date.year_month())}"</a>
+          <a href="/months/{date.year_month()}">
+            "All of {words.month_and_year(date.year_month())}"
+          </a>
         </p>
       </hgroup>
       <div class="row">

@@ -35,7 +35,7 @@ view ThisMonth(overview: Overview) {
   live has_news = not overview.notices.is_empty() or overview.last_month is not none
 
   <hgroup>
-    <h1>{words.month_name(@summary.month)}</h1>
+    <h1>{words.month_and_year(@summary.month)}</h1>
     <p>"Playing for: {phrases.stake(@summary.terms.stake)}"</p>
   </hgroup>
   <div class="board" class.has-news={@has_news}>

@@ -15,10 +15,10 @@ view MonthScreen(which: YearMonth) at "/months/{which}" in Shell {
   live summary = @month.summary
   live verb = if which < @contest.today.year_month() { "Played" } else { "Playing" }
 
-  <title>{words.month_name(which)}</title>
+  <title>{words.month_and_year(which)}</title>
   <main class="flow">
     <hgroup>
-      <h1>{words.month_name(which)}</h1>
+      <h1>{words.month_and_year(which)}</h1>
       <p class="stake">"{@verb} for: {phrases.stake(@summary.terms.stake)}"</p>
       if words.stake_change(@summary, @contest) is some(line) { <p class="stake-change">{line}</p> }
       if @summary.is_closed {

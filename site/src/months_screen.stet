@@ -69,7 +69,9 @@ view MonthTable(played: List<Summary>, contest: Match) {
   <data_table.Table table={@table} label="Months">
     view cell(row, field) {
       match field {
-        "month" => <a class="row-link" href="/months/{row.month}">{words.month_name(row.month)}</a>
+        "month" => <a class="row-link" href="/months/{row.month}">
+          {words.month_and_year(row.month)}
+        </a>
         "i_spent" => "{words.money(row.i_spent, row.currency)}"
         "they_spent" => "{words.money(row.they_spent, row.currency)}"
         else => "{@table.cell_text(row, field)}"

@@ -120,7 +120,7 @@ view DayField(
   live own_day = listed.shown.date
   live selected = move_to?.date else @own_day
   live choices = Set.of(open_days.map(it => it.date) + [@own_day, @selected]).into_list().sorted()
-  live has_counted = listed.actions.has(:correct) and not listed.actions.has(:change_day)
+  live has_counted = listed.actions.has(:correct) and not listed.actions.has(:move)
 
   fn pick(date: Date) {
     on.pick(if date == @own_day { none } else { open_days.first_where(it => it.date == date) })

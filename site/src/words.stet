@@ -19,7 +19,8 @@ pub fn day_name(date: Date) -> Text { "{locale.date(date, :weekday)}, {short_dat
 // As in "Mar 1".
 pub fn short_date(date: Date) -> Text { locale.date(date, :month_and_day) }
 
-pub fn month_name(month: YearMonth) -> Text { locale.date(month.first_day(), :month_and_year) }
+// As in "March 2027".
+pub fn month_and_year(month: YearMonth) -> Text { locale.date(month.first_day(), :month_and_year) }
 
 pub fn notice(change: ShownTermChange, contest: Match) -> Text {
   what = match change {

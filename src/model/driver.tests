@@ -14,7 +14,7 @@ import ../home
 import ../months
 import ../passes { in_hand }
 import ../purchases { Bought, ListedPurchase, buy }
-import ./plain { Entry, Model, Move, Place, Saving }
+import ./plain { Decision, Entry, Model, Place, Saving }
 
 // Starts a match at 09:00 UTC on that day.
 pub fn begin(day: Date, place: Place) -> (Model, List<TestClient>) {
@@ -32,10 +32,10 @@ pub fn pass_time(edit model: Model, hours: Int) {
 }
 
 // Returns the reply's status.
-fn send(client: TestClient, move: Move, bought: Bought) -> Int {
+fn send(client: TestClient, decision: Decision, bought: Bought) -> Int {
   seen = bought.seen_by(client)
   renamed = Edit.of(seen.value.details, Details { item: "Renamed", price: none })
-  reply = match move {
+  reply = match decision {
     :correct => client.post_call(Server.purchases.correct(match_of(client), bought.id, renamed))
     :take_back => client.post_call(Server.purchases.take_back(seen))
     :ask => client.post_call(Server.excuses.ask(seen, ""))
@@ -48,7 +48,7 @@ fn send(client: TestClient, move: Move, bought: Bought) -> Int {
   reply.status()
 }
 
-table button_for(move: Move) -> Action {
+table button_for(decision: Decision) -> Action {
   :correct           => :correct
   :take_back         => :take_back
   :ask               => :ask
@@ -75,7 +75,7 @@ pub fn report(edit model: Model, client: TestClient, player: Int, day: Date, is_
   model.reported.add((player, day))
 }
 
-// Tries every move that the model refuses, and then makes one of those that it allows.
+// Tries every decision that the model refuses, and then makes one of those that it allows.
 pub fn decide(
   edit model: Model,
   client: TestClient,
@@ -89,21 +89,21 @@ pub fn decide(
     entry.bought.listed_for(client)
   expect shown.effect == model.effect(player, at)
   expect currency == model.terms_of(entry.bought.date.year_month()).currency
-  expect offered.has(:change_day) == model.may_leave_day(player, entry)
-  allowed = Move.all.filter(move => model.allows(player, move, entry))
-  for move in Move.all {
-    expect offered.has(button_for(move)) == allowed.has(move)
-    if not allowed.has(move) { expect send(client, move, entry.bought) == 403 }
+  expect offered.has(:move) == model.may_leave_day(player, entry)
+  allowed = Decision.all.filter(decision => model.allows(player, decision, entry))
+  for decision in Decision.all {
+    expect offered.has(button_for(decision)) == allowed.has(decision)
+    if not allowed.has(decision) { expect send(client, decision, entry.bought) == 403 }
   }
 
-  wanted = allowed.filter(move => move is not :spend_pass or not saves_passes)
+  wanted = allowed.filter(decision => decision is not :spend_pass or not saves_passes)
   if wanted.is_empty() { return }
-  move = wanted[choice % wanted.size]
-  expect send(client, move, entry.bought) == 200
-  model.apply(player, move, at)
+  decision = wanted[choice % wanted.size]
+  expect send(client, decision, entry.bought) == 200
+  model.apply(player, decision, at)
 }
 
-pub fn change_day(edit model: Model, client: TestClient, player: Int, at: Int, day: Date) {
+pub fn move_purchase(edit model: Model, client: TestClient, player: Int, at: Int, day: Date) {
   entry = copy model.entries[at]
   from = entry.bought.date
   status = client.post_call(entry.bought.move_call(client, day)).status()

@@ -8,7 +8,7 @@ import ../account { signed_in }
 import ../calendar { date, march }
 import ../invitations { usual_terms }
 import ../main { play }
-import ./driver { begin, change_day, compare, decide, pass_time, report, save_terms }
+import ./driver { begin, compare, decide, move_purchase, pass_time, report, save_terms }
 import ./plain { Model, Place, plus }
 
 test "the server agrees with a plain model, on four crowded days" with scenarios {
@@ -58,7 +58,7 @@ test "the server agrees with a plain model, as purchases move over a month's end
           decide(edit model, client, player, at, choice: rng.below(12))
         } else {
           mover = if roll < 8 { player } else { was.buyer }
-          change_day(edit model, players[mover], mover, at, day)
+          move_purchase(edit model, players[mover], mover, at, day)
           months_crossed.add((was.bought.date.month, model.entries[at].bought.date.month))
         }
       }

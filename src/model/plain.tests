@@ -23,7 +23,7 @@ pub fn Place.terms(self) -> Terms { Terms { ..usual_terms, zone: @zone } }
 
 pub fn plus(day: Date, count: Int) -> Date { day.plus_days(count) else panic("that's a date") }
 
-pub type Move = correct | take_back | ask | withdraw | grant | decline | spend_pass
+pub type Decision = correct | take_back | ask | withdraw | grant | decline | spend_pass
 
 pub data Entry {
   bought: Bought,
@@ -183,9 +183,9 @@ pub fn Model.is_out_of_reach(self, month: YearMonth) -> Bool {
   })
 }
 
-pub fn Model.allows(self, player: Int, move: Move, entry: Entry) -> Bool {
+pub fn Model.allows(self, player: Int, decision: Decision, entry: Entry) -> Bool {
   is_own = entry.buyer == player and not entry.is_excused
-  @is_open(entry.bought.date) and match move {
+  @is_open(entry.bought.date) and match decision {
     :correct => is_own and not entry.is_waiting and not entry.was_declined
     :ask => is_own and not entry.is_waiting
     :take_back => is_own and not entry.was_asked and not @counts(entry.bought.date)
@@ -195,9 +195,9 @@ pub fn Model.allows(self, player: Int, move: Move, entry: Entry) -> Bool {
   }
 }
 
-pub fn Model.apply(edit self, player: Int, move: Move, at: Int) {
-  if move is :correct { return }
-  if move is :take_back {
+pub fn Model.apply(edit self, player: Int, decision: Decision, at: Int) {
+  if decision is :correct { return }
+  if decision is :take_back {
     day = @entries.remove(at).bought.date
     if @entries_on(player, day).is_empty() { _ = @reported.swap_remove((player, day)) }
     return
@@ -205,11 +205,11 @@ pub fn Model.apply(edit self, player: Int, move: Move, at: Int) {
 
   edit entry = @entries[at]
   entry.was_asked = true
-  if move is :decline { entry.was_declined = true }
-  entry.is_waiting = move is :ask
-  entry.is_excused = move is :grant | :spend_pass
-  if move is :grant { @held[player] += 1 }
-  if move is :spend_pass {
+  if decision is :decline { entry.was_declined = true }
+  entry.is_waiting = decision is :ask
+  entry.is_excused = decision is :grant | :spend_pass
+  if decision is :grant { @held[player] += 1 }
+  if decision is :spend_pass {
     @held[player] -= 1
     @carried[player] = max(0, @carried[player] - 1)
   }
@@ -220,8 +220,8 @@ pub fn Model.may_leave_day(self, player: Int, entry: Entry) -> Bool {
   @allows(player, :correct, entry) and not @counts(entry.bought.date)
 }
 
-// The ids of the purchases on which the player could make one of these moves.
-pub fn Model.ids_for(self, player: Int, moves: [Move]) -> List<Text> {
-  entries = @entries.filter(entry => moves.any(move => @allows(player, move, entry)))
+// The ids of the purchases on which the player could make one of these decisions.
+pub fn Model.ids_for(self, player: Int, decisions: [Decision]) -> List<Text> {
+  entries = @entries.filter(entry => decisions.any(decision => @allows(player, decision, entry)))
   entries.map(entry => entry.bought.id).sorted()
 }
